@@ -1,0 +1,44 @@
+// Marks for the tests to draw.
+import random
+import ./curves { Vec, vec }
+
+pub type Doodle = scale | dash | ring | brick | vee | zigzag | dot
+
+fn arc(degrees: F64) -> List<Vec> {
+  List.filled_by(13, i => curves.toward((degrees * F64(i) / 12.0).to_radians()) * 0.5)
+}
+
+// Each is about 1 wide.
+fn Doodle.form(self) -> List<Vec> {
+  match self {
+    :scale => arc(180.0).map(point => point - vec(0.0, 0.25))
+    :dash => [vec(-0.5, 0.0), vec(0.5, 0.0)]
+    :ring => arc(360.0)
+    :brick => [vec(-0.5, -0.2), vec(0.5, -0.2), vec(0.5, 0.2), vec(-0.5, 0.2), vec(-0.5, -0.2)]
+    :vee => [vec(-0.5, -0.3), vec(0.0, 0.3), vec(0.5, -0.3)]
+    :zigzag => List.filled_by(5, i => vec(F64(i) / 4.0 - 0.5, F64(i % 2) * 0.8 - 0.4))
+    :dot => [vec(0.0, 0.0), vec(0.0, 0.0)]
+  }
+}
+
+// The middle of the box round the mark is at x and y, unless it's turned.
+pub fn Doodle.at(self, x: F64, y: F64, size: F64 = 300.0, degrees: F64 = 0.0) -> List<Vec> {
+  @form().map(point => vec(x, y) + point.rotate(curves.toward(degrees.to_radians())) * size)
+}
+
+// The mark as a hand might draw it: a little out of place, size, angle and shape.
+pub fn shaky(curve: [Vec], seed: Int) -> List<Vec> {
+  var rng = random.new(u64(seed))
+  var slips = List<F64>()
+  for _ in 0..8 { slips.push(rng.float() * 2.0 - 1.0) }
+
+  points = curves.resample(curve, 24)
+  center = curves.center_of(points)
+  moved = center + vec(slips[0], slips[1]) * 30.0
+  twist = curves.toward(slips[2] * 0.14) * (1.0 + slips[3] * 0.1)
+  List.filled_by(points.size, i => {
+    wave = F64(i) * 0.3
+    wobble = vec(slips[4] * (wave + slips[5] * 3.0).sin(), slips[6] * (wave + slips[7] * 3.0).sin())
+    moved + (points[i] - center).rotate(twist) + wobble * 12.0
+  })
+}

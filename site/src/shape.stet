@@ -1,0 +1,94 @@
+// What makes two strokes the same mark, wherever they are and whichever way they face.
+import ./curves { Vec, vec }
+
+const sample_count = 17
+
+// A stroke smaller than this is a dot, and its form is only the shaking of a hand.
+const dot_size = 50.0
+
+// One hand's tries at a mark usually differ by under 0.2. A dash and a half circle differ by 0.4.
+const most_mismatch = 0.31
+const most_size_ratio = 2.5
+
+// A dash fits another at two angles, and a ring at any. This much mismatch for each radian
+// settles it in favor of the smaller turn.
+const cost_of_turning = 0.12
+
+pub type Shape {
+  pub readonly center: Vec,
+  // The width of the circle round the center that holds the whole stroke.
+  pub readonly size: F64,
+  // Evenly spaced points, measured from the center and scaled so that their squares add up to 1.
+  form: List<Vec>,
+  pub readonly is_loop: Bool,
+}
+
+pub fn Shape.new(curve: [Vec]) -> Shape {
+  samples = curves.resample(curve, sample_count)
+
+  // The midpoints weigh each part of a loop once, where its two ends would count twice.
+  points = List.filled_by(sample_count - 1, i => samples[i].mix(samples[i + 1], 0.5))
+  center = curves.center_of(points)
+  radius = samples.map(sample => curves.distance(center, sample)).max() else 0.0
+  spread = max(points.sum(point => (point - center).length_squared()).sqrt(), 1e-9)
+  Shape {
+    center,
+    size: max(2.0 * radius, dot_size),
+    form: points.map(point => (point - center) / spread),
+    is_loop: curves.distance(samples[0], samples[sample_count - 1]) < 0.6 * radius,
+  }
+}
+
+pub fn Shape.is_dot(self) -> Bool { @size <= dot_size }
+
+// How far one shape has to be turned to lie on another, and how different they are then, from 0
+// to 1.
+pub data Fit { turn: F64, mismatch: F64 }
+
+// Any fit that's close enough comes before any that isn't, however far it turns.
+fn Fit.cost(self) -> F64 {
+  if @mismatch > most_mismatch {
+    1.0 + @mismatch
+  } else {
+    @mismatch + cost_of_turning * @turn.abs()
+  }
+}
+
+// Pairs the points up, starting `shift` points along the second form, and finds the best turn.
+fn fit_in_order(from: [Vec], to: [Vec], shift: Int, is_backward: Bool) -> Fit {
+  var agreement = vec(0.0, 0.0)
+  for i, point in from {
+    index = (i + shift) % to.size
+    partner = to[if is_backward { to.size - 1 - index } else { index }]
+    agreement += vec(point.dot(partner), point.cross(partner))
+  }
+
+  Fit {
+    turn: curves.angle_of(agreement),
+    mismatch: max(1.0 - agreement.length_squared(), 0.0).sqrt(),
+  }
+}
+
+// A mark may be drawn from either end, and a loop from anywhere on it.
+pub fn fit(from: Shape, to: Shape) -> Fit {
+  if from.is_dot() or to.is_dot() {
+    are_both_specks = max(from.size, to.size) < 1.6 * dot_size
+    return Fit { turn: 0.0, mismatch: if are_both_specks { 0.0 } else { 1.0 } }
+  }
+
+  shifts = if from.is_loop and to.is_loop { to.form.size } else { 1 }
+  var best = Fit { turn: 0.0, mismatch: 1.0 }
+  for shift in 0..shifts {
+    for is_backward in [false, true] {
+      tried = fit_in_order(from.form, to.form, shift, is_backward)
+      if tried.cost() < best.cost() { best = tried }
+    }
+  }
+
+  best
+}
+
+pub fn are_similar(a: Shape, b: Shape) -> Bool {
+  max(a.size, b.size) <= most_size_ratio * min(a.size, b.size)
+    and fit(a, b).mismatch <= most_mismatch
+}

@@ -1,0 +1,34 @@
+import ./doodles { Doodle, shaky }
+
+test "a mark is similar to itself moved, turned, enlarged or drawn backward" {
+  doodle = each(Doodle.all)
+  other = doodle.at(900.0, 40.0, size: 500.0, degrees: each(0.0, 70.0, 180.0))
+  expect are_similar(Shape(doodle.at(0.0, 0.0)), Shape(other))
+  expect are_similar(Shape(doodle.at(0.0, 0.0)), Shape(other.reversed()))
+}
+
+test "a shaky hand still draws the same mark" (doodle: Doodle, first: u16, second: u16) {
+  mark = doodle.at(0.0, 0.0)
+  expect are_similar(Shape(shaky(mark, first)), Shape(shaky(mark, second)))
+}
+
+test "different marks aren't similar" {
+  kinds = [Doodle.scale, Doodle.dash, Doodle.ring, Doodle.zigzag, Doodle.dot]
+  (a, b) = (each(kinds), each(kinds))
+  expect are_similar(Shape(a.at(0.0, 0.0)), Shape(b.at(0.0, 0.0))) == (a == b)
+}
+
+test "a long line isn't a stitch" {
+  stitch = Shape(Doodle.dash.at(0.0, 0.0))
+  expect not are_similar(stitch, Shape(Doodle.dash.at(0.0, 0.0, size: 900.0)))
+}
+
+test "the fit finds the smallest turn" {
+  dash = Shape(Doodle.dash.at(0.0, 0.0))
+  expect fit(dash, Shape(Doodle.dash.at(0.0, 0.0, degrees: 160.0))).turn
+    .to_degrees()
+    .is_near(-20.0, 0.1)
+
+  ring = Shape(Doodle.ring.at(0.0, 0.0))
+  expect fit(ring, Shape(Doodle.ring.at(0.0, 0.0, degrees: 90.0))).turn.is_near(0.0, 0.01)
+}
