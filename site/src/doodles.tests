@@ -1,6 +1,8 @@
 // Marks for the tests to draw.
 import random
 import ./curves { Vec, vec }
+import ./offer { Proposal }
+import ./stroke { Guess, Origin, Stroke }
 
 pub type Doodle = scale | dash | ring | brick | vee | zigzag | dot
 
@@ -41,4 +43,20 @@ pub fn shaky(curve: [Vec], seed: Int) -> List<Vec> {
     wobble = vec(slips[4] * (wave + slips[5] * 3.0).sin(), slips[6] * (wave + slips[7] * 3.0).sin())
     moved + (points[i] - center).rotate(twist) + wobble * 12.0
   })
+}
+
+pub fn straight(x1: F64, y1: F64, x2: F64, y2: F64) -> List<Vec> { [vec(x1, y1), vec(x2, y2)] }
+
+// The scale at this position of a level row that starts at (1000, 1000), with one every 400.
+pub fn nth_scale(position: Int, origin: Origin = :drawn) -> Stroke {
+  Stroke(Doodle.scale.at(1000.0 + 400.0 * F64(position), 1000.0), origin: origin, millis: 500)
+}
+
+// A proposal to carry that row on from its third scale.
+pub fn more_scales(count: Int) -> Proposal {
+  Proposal {
+    models: [nth_scale(2)],
+    start: nth_scale(2).center(),
+    guesses: List.filled_by(count, i => Guess([nth_scale(3 + i, origin: :guessed)])),
+  }
 }

@@ -1,0 +1,127 @@
+// The rules on what may be suggested. The guesser can propose anything, and this decides.
+import ./curves { Vec }
+import ./geometry { Line }
+import ./stroke { Guess, Stroke }
+
+pub const marks_needed = 3
+
+// The part of a stroke of the ink that runs between two of its points.
+pub data Stretch { stroke: Int, from: Int, to: Int }
+
+pub data Proposal {
+  // The artist's latest stroke of each kind that the row repeats, in the order they were drawn.
+  models: List<Stroke>,
+  // The middle of the artist's latest mark.
+  start: Vec,
+  // The part of an outline that the row runs along.
+  edge: Stretch? = none,
+  guesses: List<Guess>,
+}
+
+// How many strokes like this one have been drawn by hand, counting itself.
+pub fn times_drawn(ink: [Stroke], model: Stroke) -> Int {
+  ink.count(stroke => stroke.is_by_hand() and stroke.is_like(model))
+}
+
+// An outline came with the sheet, is much larger than the row's marks, or isn't a repeated mark.
+pub fn is_outline(stroke: Stroke, ink: [Stroke], models: [Stroke]) -> Bool {
+  stroke.origin == :printed
+    or models.all(model => stroke.size() > 2.0 * model.size())
+    or ink.count(other => other.origin != :printed and other.is_like(stroke)) < marks_needed
+}
+
+// Stitches cross the edge that they follow, and leaves touch their stem. So that stretch of an
+// outline may be touched by guesses too, but only if one of the artist's own strokes touches it.
+pub fn seam_of(ink: [Stroke], models: [Stroke], edge: Stretch?) -> Stretch? {
+  claim if result is some(seam) {
+    edge == seam and 0 <= seam.stroke < ink.size and any model in models {
+      model.line.touches_part(ink[seam.stroke].line, seam.from, seam.to)
+    }
+  }
+
+  stretch = try edge
+  outline = try ink.get(stretch.stroke)
+  is_touched = models.any(model => model.line.touches_part(outline.line, stretch.from, stretch.to))
+  if is_touched { stretch } else { none }
+}
+
+spec fn is_on_seam(seam: Stretch?, stroke: Int, segment: Int) -> Bool {
+  seam is some(stretch) and stretch.stroke == stroke and stretch.from <= segment < stretch.to
+}
+
+// No segment of the line meets any segment of any outline, apart from those on the seam.
+spec fn is_clear(line: Line, ink: [Stroke], models: [Stroke], seam: Stretch?) -> Bool {
+  every i in 0..ink.size {
+    every segment in 0..ink[i].line.points.size - 1 {
+      not is_outline(ink[i], ink, models)
+        or is_on_seam(seam, i, segment)
+        or not line.meets_segment(ink[i].line, segment)
+    }
+  }
+}
+
+fn meets_outline(line: Line, ink: [Stroke], models: [Stroke], seam: Stretch?) -> Bool {
+  claim result == not is_clear(line, ink, models, seam)
+
+  for i, stroke in ink {
+    is_touched = match seam {
+      some(stretch) if stretch.stroke == i => line.touches_part(stroke.line, 0, stretch.from)
+        or line.touches_part(stroke.line, stretch.to, stroke.line.points.size)
+      else => line.touches(stroke.line)
+    }
+
+    if is_touched and is_outline(stroke, ink, models) { return true }
+  }
+
+  false
+}
+
+// The way to a guess from the mark before it. A row mustn't step over an outline between two marks.
+fn Proposal.step_to(self, index: Int) -> Line {
+  require 0 <= index < @guesses.size
+
+  from = if index == 0 { @start } else { @guesses[index - 1].center }
+  curves.to_line([from, @guesses[index].center])
+}
+
+spec fn is_reachable(ink: [Stroke], proposal: Proposal, index: Int) -> Bool {
+  seam = seam_of(ink, proposal.models, proposal.edge)
+  0 <= index < proposal.guesses.size
+    and is_clear(proposal.step_to(index), ink, proposal.models, seam)
+    and every stroke in proposal.guesses[index].strokes {
+      is_clear(stroke.line, ink, proposal.models, seam)
+    }
+}
+
+spec fn is_practiced(ink: [Stroke], models: [Stroke]) -> Bool {
+  models.size > 0 and every model in models {
+    ink.count(stroke => stroke.is_by_hand() and stroke.is_like(model)) >= 3
+  }
+}
+
+// The guesses that may be shown.
+pub fn allowed(ink: [Stroke], proposal: Proposal) -> List<Guess> {
+  // Nothing is suggested until each stroke of the pattern has been drawn by hand three times.
+  claim if not is_practiced(ink, proposal.models) { result.is_empty() }
+
+  // The row never touches an outline, steps over one, or starts again beyond one.
+  claim result.size <= proposal.guesses.size
+  claim every i in 0..result.size {
+    identical(result[i], proposal.guesses[i]) and is_reachable(ink, proposal, i)
+  }
+
+  // It isn't cut short for any other reason.
+  claim if is_practiced(ink, proposal.models) { not is_reachable(ink, proposal, result.size) }
+
+  models = proposal.models
+  if models.is_empty() or models.any(model => times_drawn(ink, model) < marks_needed) { return [] }
+
+  seam = seam_of(ink, models, proposal.edge)
+  for i, guess in proposal.guesses {
+    is_blocked = meets_outline(proposal.step_to(i), ink, models, seam)
+      or guess.strokes.any(stroke => meets_outline(stroke.line, ink, models, seam))
+    if is_blocked { return proposal.guesses[..i] }
+  }
+
+  proposal.guesses
+}

@@ -1,0 +1,52 @@
+import ./doodles { Doodle, more_scales, nth_scale, straight }
+
+fn three_scales() -> List<Stroke> { List.filled_by(3, i => nth_scale(i)) }
+
+// The guesses are 300 wide, at x = 2200, 2600, 3000 and so on.
+fn count_allowed(other: [Vec], edge: Stretch? = none) -> Int {
+  allowed([Stroke(other)] + three_scales(), Proposal { ..more_scales(10), edge }).size
+}
+
+test "it takes three similar marks" {
+  count = each(0..=4)
+  ink = List.filled_by(count, i => nth_scale(i))
+  expect allowed(ink, more_scales(10)).size == if count < 3 { 0 } else { 10 }
+}
+
+test "other shapes, printed marks and accepted guesses don't make up the three" {
+  third = each(
+    Stroke(Doodle.ring.at(1000.0, 1000.0)),
+    nth_scale(0, origin: :printed),
+    nth_scale(0, origin: :guessed),
+  )
+  expect allowed([third, nth_scale(1), nth_scale(2)], more_scales(10)).is_empty()
+}
+
+test "the row stops before the mark that would touch an outline" {
+  expect count_allowed(straight(3150.0, 0.0, 3150.0, 3000.0)) == 2
+  expect count_allowed(straight(3151.0, 0.0, 3151.0, 3000.0)) == 3
+}
+
+test "the row doesn't step over an outline that lies between two marks" {
+  expect count_allowed(straight(2000.0, 0.0, 2000.0, 3000.0)) == 0
+  expect count_allowed(straight(3600.0, 0.0, 3600.0, 3000.0)) == 4
+}
+
+test "a small shape that stands alone is an outline too" {
+  expect count_allowed(Doodle.ring.at(3400.0, 1050.0, size: 200.0)) == 3
+}
+
+test "an earlier row of marks isn't an outline" {
+  expect count_allowed(Doodle.scale.at(3100.0, 950.0)) == 10
+}
+
+test "a seam that the artist's marks cross can be crossed, but the rest of that outline can't" {
+  seam_and_corner = straight(0.0, 1000.0, 4100.0, 1000.0) + [curves.vec(4100.0, 3000.0)]
+  expect count_allowed(seam_and_corner) == 0
+  expect count_allowed(seam_and_corner, edge: Stretch { stroke: 0, from: 0, to: 1 }) == 5
+}
+
+test "an edge that the artist's marks keep off is no seam" {
+  slope = straight(0.0, 0.0, 6000.0, 1800.0)
+  expect count_allowed(slope, edge: Stretch { stroke: 0, from: 0, to: 1 }) == 2
+}

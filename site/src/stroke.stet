@@ -1,0 +1,60 @@
+import ./curves { Vec }
+import ./geometry { Line }
+import ./shape { Shape }
+
+pub table Color | label: Str | css: Literal {
+  black         | "Black"    | "#23232e"
+  blue          | "Blue"     | "#1f4f9c"
+  red           | "Red"      | "#c8402a"
+  gold          | "Gold"     | "#b9801a"
+  green         | "Green"    | "#35714a"
+}
+
+pub table Nib | label: Str | width: F64 {
+  fine        | "Fine"     | 16.0
+  medium      | "Medium"   | 27.0
+  bold        | "Bold"     | 46.0
+}
+
+pub data Pen { color: Color = :black, nib: Nib = :medium }
+
+// A stroke came with the sheet, was drawn by the artist, or is a guess that the artist accepted.
+pub type Origin = printed | drawn | guessed
+
+pub type Stroke {
+  pub readonly line: Frozen<Line>,
+  pub readonly shape: Frozen<Shape>,
+  pub readonly pen: Pen,
+  pub readonly origin: Origin,
+  // How long the pen was down. A guess has the time of the stroke that it copies.
+  pub readonly millis: u16,
+}
+
+pub fn Stroke.new(
+  curve: [Vec],
+  pen: Pen = Pen {},
+  origin: Origin = :drawn,
+  millis: u16 = 0,
+) -> Stroke {
+  line = curves.to_line(curve)
+  shape = Frozen.of(Shape(curves.from_line(line)))
+  Stroke { line: Frozen.of(line), shape, pen, origin, millis }
+}
+
+pub fn Stroke.curve(self) -> List<Vec> { curves.from_line(@line) }
+
+pub fn Stroke.center(self) -> Vec { @shape.center }
+
+pub fn Stroke.size(self) -> F64 { @shape.size }
+
+pub fn Stroke.is_by_hand(self) -> Bool { @origin == :drawn }
+
+pub fn Stroke.is_like(self, other: Stroke) -> Bool { shape.are_similar(@shape, other.shape) }
+
+// One mark that the pen could add. It may take several strokes, as a cross does.
+pub data Guess { strokes: List<Stroke>, center: Vec }
+
+pub fn Guess.new(take strokes: List<Stroke>) -> Guess {
+  center = curves.center_of(strokes.map(stroke => stroke.center()))
+  Guess { strokes, center }
+}
