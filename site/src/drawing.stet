@@ -1,0 +1,85 @@
+// The ink, the guesses, and every way in which either can change.
+import extra/undo
+import ./offer { Proposal }
+import ./stroke { Guess, Stroke }
+
+pub const dozen = 12
+
+// `row` has all the guesses up to where the row ends. They're offered a dozen at a time.
+pub data Sheet { ink: List<Stroke>, row: List<Guess> = [] }
+
+pub type Drawing { pub readonly sheet: Sheet, history: undo.History<Sheet> }
+  claim @history.max_steps > 0
+
+pub fn Drawing.new(take ink: List<Stroke>) -> Drawing {
+  claim result.sheet.row.is_empty()
+
+  Drawing { sheet: Sheet { ink }, history: undo.History<Sheet>.new(max_steps: 200) }
+}
+
+pub fn Drawing.offered(self) -> [Guess] { @sheet.row[..min(@sheet.row.size, dozen)] }
+
+pub fn Drawing.can_undo(self) -> Bool { @history.can_undo() }
+
+pub fn Drawing.can_redo(self) -> Bool { @history.can_redo() }
+
+pub fn Drawing.undo(edit self) { @history.undo(edit @sheet) }
+
+pub fn Drawing.redo(edit self) { @history.redo(edit @sheet) }
+
+fn Drawing.step_to(edit self, take sheet: Sheet) { @history.record(replace(edit @sheet, sheet)) }
+
+pub fn Drawing.draw(edit self, stroke: Stroke) {
+  // Drawing on adds that one stroke, and the guesses that were showing are dropped.
+  claim identical(@sheet.ink, old @sheet.ink + [stroke]) and @sheet.row.is_empty()
+
+  @step_to(Sheet { ink: @sheet.ink + [stroke] })
+}
+
+pub fn Drawing.suggest(edit self, proposal: Proposal) {
+  claim identical(@sheet.ink, old @sheet.ink)
+  claim identical(@sheet.row, offer.allowed(@sheet.ink, proposal))
+
+  @sheet.row = offer.allowed(@sheet.ink, proposal)
+}
+
+pub fn Drawing.dismiss(edit self) {
+  claim identical(@sheet.ink, old @sheet.ink) and @sheet.row.is_empty()
+
+  @sheet.row.clear()
+}
+
+// The strokes of those of the first `count` guesses that were chosen.
+spec fn batch(row: [Guess], chosen: [Int], count: Int) -> [Stroke] {
+  if count <= 0 or count > row.size { return [] }
+  earlier = batch(row, chosen, count - 1)
+  if chosen.has(count - 1) { earlier + row[count - 1].strokes } else { earlier }
+}
+
+fn after_undo(take drawing: Drawing) -> Sheet {
+  drawing.undo()
+  drawing.sheet
+}
+
+// Inks the offered guesses that are at these positions, as one step.
+pub fn Drawing.accept(edit self, chosen: [Int]) {
+  claim identical(@sheet.ink, old @sheet.ink + batch(old @sheet.row, chosen, old @offered().size))
+
+  // One undo puts the sheet back exactly as it was, with those guesses pale again.
+  claim if chosen.any(i => 0 <= i < old @offered().size) { identical(after_undo(self), old @sheet) }
+
+  // The guesses that are left were all in the row before.
+  claim every left in @sheet.row {
+    any guess in old @sheet.row { identical(left, guess) }
+  }
+
+  count = @offered().size
+  var ink = @sheet.ink, passed_over = List<Guess>()
+  for i in 0..count {
+    if chosen.has(i) { ink.extend(@sheet.row[i].strokes) } else { passed_over.push(@sheet.row[i]) }
+  }
+
+  if chosen.any(i => 0 <= i < count) {
+    @step_to(Sheet { ink, row: passed_over + @sheet.row[count..] })
+  }
+}

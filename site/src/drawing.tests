@@ -1,0 +1,47 @@
+import ./doodles { more_scales, nth_scale }
+
+fn with_guesses(count: Int) -> Drawing {
+  var drawing = Drawing([])
+  for i in 0..3 { drawing.draw(nth_scale(i)) }
+  drawing.suggest(more_scales(count))
+  drawing
+}
+
+fn position_of(stroke: Stroke) -> Int { (stroke.line.bounds.left - 850) / 400 }
+
+fn inked(drawing: Drawing) -> List<Int> { drawing.sheet.ink.map(position_of) }
+
+test "just the chosen guesses are inked, and the offer is topped up to a dozen" {
+  var drawing = with_guesses(30)
+  drawing.accept([2, 0, 2])
+  expect inked(drawing) == [0, 1, 2, 3, 5]
+  offered = drawing.offered().map(guess => position_of(guess.strokes[0]))
+  expect offered == [4, 6, 7, 8, 9, 10, 11, 12, 13, 14, 15, 16]
+}
+
+test "a guess that isn't on offer can't be accepted, and trying leaves no step to undo" {
+  var drawing = with_guesses(30)
+  drawing.accept([-1, 12, 99])
+  expect inked(drawing) == [0, 1, 2]
+  drawing.undo()
+  expect inked(drawing) == [0, 1]
+}
+
+test "each undo takes back one batch, and redo restores it" {
+  var drawing = with_guesses(6)
+  drawing.accept([0, 1])
+  drawing.accept([0, 1, 2])
+  drawing.dismiss()
+  drawing.undo()
+  expect inked(drawing) == [0, 1, 2, 3, 4] and drawing.offered().size == 4
+  drawing.undo()
+  expect inked(drawing) == [0, 1, 2] and drawing.offered().size == 6
+  drawing.redo()
+  expect inked(drawing) == [0, 1, 2, 3, 4]
+}
+
+test "drawing on inks none of the guesses" {
+  var drawing = with_guesses(6)
+  drawing.draw(nth_scale(20))
+  expect inked(drawing) == [0, 1, 2, 20] and drawing.offered().is_empty()
+}
