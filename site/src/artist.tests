@@ -1,0 +1,38 @@
+// Helpers for page tests, which draw as a person would and read back what the sheet shows.
+import test_tabs { BrowserTab, css }
+import ./curves { Vec, vec }
+
+pub fn put_down(tab: BrowserTab, curve: [Vec]) {
+  tab.point_at(css("#paper"), curve[0].x, curve[0].y)
+  tab.pointer_down()
+  for point in curve[1..] { tab.point_at(css("#paper"), point.x, point.y) }
+}
+
+pub fn drag(tab: BrowserTab, curve: [Vec]) {
+  put_down(tab, curve)
+  tab.pointer_up()
+}
+
+// The path data of each mark in a layer, such as ".ink".
+pub fn paths_in(tab: BrowserTab, layer: Str) -> List<Text> {
+  List.filled_by(tab.count(css("{layer} > .mark")), i => {
+    tab.attribute(css("{layer} > .mark:nth-child({i + 1})"), "d") else panic("a mark has no path")
+  })
+}
+
+fn middle_of(path: Str) -> (Int, Int) {
+  var low = vec(1e9, 1e9), high = vec(-1e9, -1e9)
+  for pair in path[1..path.size - 1].split(' ') {
+    numbers = pair.split(',').list().map(number => number.to_float() else panic("not a number"))
+    low = low.min(vec(numbers[0], numbers[1]))
+    high = high.max(vec(numbers[0], numbers[1]))
+  }
+
+  hundreds = ((low + high) / 200.0).map(F64.round)
+  (hundreds.x.to_int_clamped() * 100, hundreds.y.to_int_clamped() * 100)
+}
+
+// The middle of each mark in a layer, to the nearest hundred.
+pub fn places_in(tab: BrowserTab, layer: Str) -> List<(Int, Int)> {
+  paths_in(tab, layer).map(path => middle_of(path))
+}

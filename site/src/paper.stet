@@ -1,0 +1,42 @@
+// The sheet, and all that's drawn on it.
+import extra/zoomable { Zoomable }
+import ./desk
+import ./geometry { sheet_height, sheet_width }
+import ./paths
+import ./pointer
+import ./stroke { Stroke }
+
+pub view Paper() {
+  <Zoomable label="Sheet" most={6.0} fills={true}>
+    <svg
+      id="paper"
+      viewBox="0 0 {sheet_width} {sheet_height}"
+      role="img"
+      aria-label="Your drawing"
+      on.pointerdown={pointer.press(event)}
+      on.pointermove={pointer.move(event)}
+      on.pointerup={pointer.lift(event)}
+      on.pointercancel={pointer.cancel(event)}
+    >
+      <g class="ink">
+        for i, stroke in desk.current.sheet.ink key i { <Mark stroke={stroke}/> }
+      </g>
+      <WetInk/>
+    </svg>
+  </Zoomable>
+}
+
+pub view Mark(stroke: Stroke) {
+  <path
+    class="mark"
+    d={paths.ribbon(stroke)}
+    style.color={stroke.pen.color.css}
+    stroke-width={paths.edging(stroke)}
+  />
+}
+
+view WetInk() {
+  gesture = pointer.held else return
+
+  <g class="wet"><Mark stroke={Stroke(gesture.curve(), pen: desk.pen)}/></g>
+}
