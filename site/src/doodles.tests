@@ -60,3 +60,28 @@ pub fn more_scales(count: Int) -> Proposal {
     guesses: List.filled_by(count, i => Guess([nth_scale(3 + i, origin: :guessed)])),
   }
 }
+
+// `mark` is given 0, 1, 2 and so on.
+pub fn strokes(count: Int, mark: fn(F64) -> List<Vec>) -> List<Stroke> {
+  List.filled_by(count, i => Stroke(mark(F64(i))))
+}
+
+// A level row from (1000, 1000), with a mark every 400, that goes round and round the kinds.
+pub fn row_of(kinds: [Doodle], count: Int) -> List<Stroke> {
+  List.filled_by(count, i => Stroke(kinds[i % kinds.size].at(1000.0 + 400.0 * F64(i), 1000.0)))
+}
+
+// The same row, of crosses that take two strokes each.
+pub fn crosses(count: Int) -> List<Stroke> {
+  strokes(2 * count, n => {
+    Doodle.dash.at(
+      1000.0 + 400.0 * (n / 2.0).floor(),
+      1000.0,
+      degrees: 45.0 + 90.0 * n.floor_mod(2.0),
+    )
+  })
+}
+
+pub fn by_shaky_hand(ink: [Stroke], seed: Int) -> List<Stroke> {
+  List.filled_by(ink.size, i => Stroke(shaky(ink[i].curve(), seed * 100 + i)))
+}

@@ -51,10 +51,14 @@ pub fn Stroke.is_by_hand(self) -> Bool { @origin == :drawn }
 
 pub fn Stroke.is_like(self, other: Stroke) -> Bool { shape.are_similar(@shape, other.shape) }
 
+pub fn center_of(strokes: [Stroke]) -> Vec {
+  curves.center_of(strokes.map(stroke => stroke.center()))
+}
+
 // One mark that the pen could add. It may take several strokes, as a cross does.
 pub data Guess { strokes: List<Stroke>, center: Vec }
 
 pub fn Guess.new(take strokes: List<Stroke>) -> Guess {
-  center = curves.center_of(strokes.map(stroke => stroke.center()))
+  center = center_of(strokes)
   Guess { strokes, center }
 }

@@ -1,0 +1,117 @@
+// Finds the pattern that the latest strokes repeat.
+import ./curves { Vec }
+import ./shape
+import ./stroke { Stroke }
+
+const longest_period = 6
+const strokes_considered = 36
+
+// Only this many repeats shape the guesses, so that they keep up with a hand that changes its mind.
+const repeats_kept = 6
+
+// Whole repeats of a pattern of `period` strokes, oldest first.
+pub data Run { strokes: List<Stroke>, period: Int }
+
+pub fn Run.repeats(self) -> Int { @strokes.size / @period }
+
+pub fn Run.repeat(self, index: Int) -> [Stroke] { @strokes[index * @period..(index + 1) * @period] }
+
+pub fn Run.latest(self) -> [Stroke] { @repeat(@repeats() - 1) }
+
+pub fn Run.centers(self) -> List<Vec> {
+  List.filled_by(@repeats(), i => stroke.center_of(@repeat(i)))
+}
+
+// The usual distance from one repeat to the next.
+pub fn Run.stride(self) -> F64 { curves.length_of(@centers()) / F64(@repeats() - 1) }
+
+pub fn Run.mark_size(self) -> F64 {
+  @latest().map(one => one.size()).max() else panic("an empty run")
+}
+
+// What happened to a stroke from one repeat to the next. `growth` is a logarithm.
+data Change { step: Vec, growth: F64, turn: F64, mismatch: F64 }
+
+fn change(from: Stroke, to: Stroke) -> Change {
+  fit = shape.fit(from.shape, to.shape)
+  Change {
+    step: to.center() - from.center(),
+    growth: (to.size() / from.size()).ln(),
+    turn: fit.turn,
+    mismatch: fit.mismatch,
+  }
+}
+
+// Going over a mark again doesn't repeat it, and nor does drawing its like across the sheet.
+fn is_repeated_by(earlier: Stroke, later: Stroke, period: Int) -> Bool {
+  gap = curves.distance(earlier.center(), later.center())
+  earlier.origin != :printed
+    and earlier.pen == later.pen
+    and earlier.is_like(later)
+    and max(0.05 * later.size(), 30.0) <= gap <= (4.0 * later.size() + 1000.0) * F64(period)
+}
+
+fn bend(first: Change, second: Change) -> F64 { curves.turn_between(first.step, second.step) }
+
+// Whether a stroke's changes over a few repeats agree. The limits are wide enough for a mouse, and
+// still tell a new row from the old one.
+fn are_steady(changes: [Change]) -> Bool {
+  [first, second, ..] = changes else return true
+  has_kink = changes.get(2) is some(third)
+    and (bend(first, second) - bend(second, third)).abs() > 45.0.to_radians()
+  not has_kink
+    and bend(first, second).abs() < 76.0.to_radians()
+    and (second.step.length() / first.step.length()).ln().abs() < 0.6
+    and (second.growth - first.growth).abs() < 0.65
+    and curves.shortest(second.turn - first.turn).abs() < 50.0.to_radians()
+}
+
+// How many of the latest strokes keep to a pattern with this period.
+fn reach(strokes: [Stroke], period: Int) -> Int {
+  for i in reverse 0..strokes.size - period {
+    changes = List.filled_by(min((strokes.size - 1 - i) / period, 3), n => {
+      change(strokes[i + n * period], strokes[i + (n + 1) * period])
+    })
+
+    keeps_to_it = is_repeated_by(strokes[i], strokes[i + period], period) and are_steady(changes)
+    if not keeps_to_it { return strokes.size - 1 - i }
+  }
+
+  strokes.size
+}
+
+// How far the repeats are from being evenly spaced copies of each other.
+fn Run.roughness(self) -> F64 {
+  changes = List.filled_by(@strokes.size - @period, i => change(@strokes[i], @strokes[i + @period]))
+  spacing = curves.mean(changes.map(one => one.step.length())) / F64(@period)
+  stumbles = List.filled_by(changes.size - @period, i => {
+    curves.distance(changes[i].step, changes[i + @period].step) / spacing
+  })
+
+  curves.mean(changes.map(one => one.mismatch + one.growth.abs() + one.turn.abs()))
+    + curves.mean(stumbles)
+}
+
+fn last_repeats(strokes: [Stroke], period: Int, repeats: Int) -> Run {
+  Run { strokes: strokes[strokes.size - period * repeats..], period }
+}
+
+// The simplest pattern that has come three times, unless a longer one goes back further or fits
+// much better.
+pub fn find(ink: [Stroke]) -> Run? {
+  recent = ink[max(ink.size - strokes_considered, 0)..]
+  var best: Run? = none, best_reach = 0
+  for period in 1..=longest_period {
+    reached = reach(recent, period)
+    if reached < 3 * period { continue }
+
+    found = last_repeats(recent, period, min(reached / period, repeats_kept))
+    fits_better = best is some(simpler) and 2.0 * found.roughness() + 0.1 < simpler.roughness()
+    if reached >= best_reach + period or fits_better {
+      best = found
+      best_reach = max(reached, best_reach)
+    }
+  }
+
+  best
+}

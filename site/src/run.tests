@@ -1,0 +1,67 @@
+import ./doodles { Doodle, by_shaky_hand, crosses, row_of, strokes }
+import ./stroke { Pen }
+
+fn period_of(ink: [Stroke]) -> Int? { find(ink)?.period }
+
+test "a run takes three repeats" {
+  kind = each(Doodle.all)
+  expect period_of(row_of([kind], each(0..3))) is none
+  expect period_of(row_of([kind], 3)) == 1
+}
+
+test "a long plain row is still the simplest pattern" {
+  expect period_of(row_of([Doodle.scale], 25)) == 1
+}
+
+test "shapes can alternate" {
+  expect period_of(row_of([Doodle.ring, Doodle.dash], 5)) is none
+  expect period_of(row_of([Doodle.ring, Doodle.dash], 6)) == 2
+  expect period_of(row_of([Doodle.scale, Doodle.vee], 7)) == 2
+  expect period_of(row_of([Doodle.dot, Doodle.dot, Doodle.dash], 9)) == 3
+  expect period_of(row_of([Doodle.ring, Doodle.dash, Doodle.dash, Doodle.dash], 12)) == 4
+}
+
+test "so can sizes, angles, heights and gaps" {
+  odd = [0.0, 1.0, 0.0, 1.0, 0.0, 1.0]
+  (size, angle, height, gap) = each(
+    (90.0, 0.0, 0.0, 0.0),
+    (0.0, 180.0, 0.0, 0.0),
+    (0.0, 0.0, 150.0, 0.0),
+    (0.0, 0.0, 0.0, 100.0),
+  )
+  ink = List.filled_by(6, i => {
+    (x, y) = (1000.0 + 400.0 * F64(i) + gap * odd[i], 1000.0 + height * odd[i])
+    Stroke(Doodle.scale.at(x, y, size: 250.0 + size * odd[i], degrees: angle * odd[i]))
+  })
+
+  expect period_of(ink) == 2
+}
+
+test "so can colors" {
+  plain = row_of([Doodle.scale], 6)
+  ink = List.filled_by(6, i => Stroke(plain[i].curve(), pen: Pen {
+    color: if i % 2 == 0 { :red } else { :blue },
+  }))
+
+  expect period_of(ink) == 2
+}
+
+test "two crosses aren't a run, though they have four similar strokes" {
+  expect period_of(crosses(2)) is none
+  expect period_of(crosses(3)) == 2
+}
+
+test "marks that are scattered, or drawn over each other, aren't a run" {
+  expect period_of(strokes(3, n => Doodle.ring.at(1000.0 + 300.0 * n * n, 1000.0))) is none
+  expect period_of(strokes(3, _ => Doodle.ring.at(1000.0, 1000.0))) is none
+}
+
+test "a new row is a run of its own" {
+  ink = row_of([Doodle.scale], 8) + strokes(3, n => Doodle.scale.at(3600.0 - 400.0 * n, 1300.0))
+  expect find(ink).map(found => found.strokes.size) == 3
+}
+
+test "a shaky hand's patterns are found" (kind: Doodle, seed: u16) {
+  expect period_of(by_shaky_hand(row_of([kind], 3), seed)) == 1
+  expect period_of(by_shaky_hand(crosses(3), seed)) == 2
+}
