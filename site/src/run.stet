@@ -29,6 +29,27 @@ pub fn Run.mark_size(self) -> F64 {
   @latest().map(one => one.size()).max() else panic("an empty run")
 }
 
+fn are_one_mark(a: Stroke, b: Stroke) -> Bool {
+  size = max(a.size(), b.size())
+  curve = a.curve()
+  a.line.touches(b.line)
+    or curves.distance(a.center(), b.center()) < 0.3 * size
+    or b.curve().any(point => curves.distance_to(curve, point) < 0.1 * size)
+}
+
+// The range of a repeat's strokes that each of its marks takes. Strokes that join are one mark.
+pub fn Run.marks(self) -> List<(Int, Int)> {
+  latest = @latest()
+  var marks = List<(Int, Int)>(), from = 0
+  for to in 1..=@period {
+    if to < @period and latest[from..to].any(one => are_one_mark(one, latest[to])) { continue }
+    marks.push((from, to))
+    from = to
+  }
+
+  marks
+}
+
 // What happened to a stroke from one repeat to the next. `growth` is a logarithm.
 data Change { step: Vec, growth: F64, turn: F64, mismatch: F64 }
 

@@ -51,6 +51,11 @@ pub fn Stroke.is_by_hand(self) -> Bool { @origin == :drawn }
 
 pub fn Stroke.is_like(self, other: Stroke) -> Bool { shape.are_similar(@shape, other.shape) }
 
+// A copy of this stroke, with each of its points moved.
+pub fn Stroke.guessed_at(self, move: fn(Vec) -> Vec) -> Stroke {
+  Stroke(@curve().map(move), pen: @pen, origin: :guessed, millis: @millis)
+}
+
 pub fn center_of(strokes: [Stroke]) -> Vec {
   curves.center_of(strokes.map(stroke => stroke.center()))
 }

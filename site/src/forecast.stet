@@ -1,0 +1,72 @@
+// Carries a run on along a track, with copies of the artist's own marks.
+import ./curves
+import ./run { Run }
+import ./stroke { Guess, Stroke }
+import ./track { Track }
+import ./trend { Trend, Turning }
+
+// The guesses copy this many of the latest repeats in turn, so that they vary as the artist's do.
+const repeats_copied = 3
+
+// This much of a mark's straying from the track is copied with it.
+const straying_kept = 0.5
+
+const most_guesses = 200
+
+pub data Forecast {
+  run: Run,
+  track: Track,
+  // Where each of the run's repeats is on the track.
+  places: List<F64>,
+  spacing: Trend,
+  size: Trend,
+  turning: Turning,
+}
+
+pub fn Forecast.new(take run: Run, take track: Track) -> Forecast {
+  places = run.centers().map(center => track.place_of(center))
+  size = trend.of_size(run)
+  gaps = List.filled_by(places.size - 1, i => (places[i + 1] - places[i]).abs())
+  spacing = trend.of_spacing(gaps, size)
+  turning = trend.of_angle(run, places.map(place => track.heading_at(place)))
+  Forecast { run, track, places, spacing, size, turning }
+}
+
+// Copies a mark of the repeat `source`, for the repeat that's `ahead` of the latest, at `place`.
+fn Forecast.copy_of(self, mark: [Stroke], source: Int, ahead: Int, place: F64) -> Guess {
+  behind = source - (@run.repeats() - 1)
+  center = stroke.center_of(mark)
+  from = @track.place_of(center)
+  to = place + (from - @places[source]) * @spacing.length_at(ahead) / @spacing.length_at(behind)
+
+  row_turn = @track.heading_at(to) - @track.heading_at(from)
+  spin = @turning.spin * F64(ahead - behind)
+  scale = @size.length_at(ahead) / @size.length_at(behind)
+  twist = curves.toward(if @turning.follows_row { row_turn + spin } else { spin }) * scale
+
+  straying = stroke.center_of(@run.repeat(source)) - @track.point_at(@places[source])
+  aside = center - @track.point_at(from) - straying * (1.0 - straying_kept)
+  landing = @track.point_at(to) + aside.rotate(curves.toward(row_turn)) * scale
+  Guess(mark.map(one => one.guessed_at(point => landing + (point - center).rotate(twist))))
+}
+
+// The rest of the row, up to the end of the track or the edge of the sheet.
+pub fn Forecast.guesses(self) -> List<Guess> {
+  repeats = @run.repeats()
+  copied = min(repeats, repeats_copied)
+  marks = @run.marks()
+  var guesses = List<Guess>(), place = @places[repeats - 1]
+  for ahead in 1..=most_guesses / marks.size {
+    place += @spacing.length_at(ahead)
+    if place > @track.end() { break }
+
+    source = repeats - copied + (ahead - 1) % copied
+    for (from, to) in marks {
+      guess = @copy_of(@run.repeat(source)[from..to], source, ahead, place)
+      if not guess.strokes.all(one => one.line.bounds.is_on_sheet()) { return guesses }
+      guesses.push(guess)
+    }
+  }
+
+  guesses
+}

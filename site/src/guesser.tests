@@ -1,0 +1,91 @@
+import ./curves { Vec, vec }
+import ./doodles { Doodle, by_shaky_hand, crosses, row_of, strokes }
+import ./shape
+import ./stroke { Guess }
+
+fn guesses(ink: [Stroke]) -> List<Guess> { offer.allowed(ink, propose(ink) else return []) }
+
+// Whether the guesses after the first `drawn` strokes begin with the rest, point for point.
+fn foresees(whole: [Stroke], drawn: Int, within: F64 = 5.0) -> Bool {
+  guessed = guesses(whole[..drawn]).flat_map(guess => guess.strokes)
+  for i, meant in whole[drawn..] {
+    (guess, curve) = (guessed.get(i) else return false, meant.curve())
+    if guess.line.points.size != curve.size { return false }
+    for at, point in guess.curve() {
+      if curves.distance(point, curve[at]) > within { return false }
+    }
+  }
+
+  true
+}
+
+fn round_a_circle(radius: F64, degrees: F64) -> Vec {
+  vec(6000.0, 4000.0) + curves.toward(degrees.to_radians()) * radius
+}
+
+test "an even row goes on to the edge of the sheet" {
+  expect foresees(row_of([each(Doodle.all)], 28), 3)
+  expect guesses(row_of([Doodle.scale], 3)).size == 25
+}
+
+test "a pattern goes on from wherever the artist stopped in it" {
+  expect foresees(row_of([Doodle.ring, Doodle.dash], 20), each(6, 7))
+  expect foresees(row_of([Doodle.dot, Doodle.dot, Doodle.vee], 24), each(9, 10, 11))
+}
+
+test "a cross is one guess, and a ring and a dash are two" {
+  expect foresees(crosses(15), 6)
+  expect guesses(crosses(3)).map(guess => guess.strokes.size) == [2; 25]
+  expect guesses(row_of([Doodle.ring, Doodle.dash], 6)).map(guess => guess.strokes.size) == [1; 22]
+}
+
+test "marks go on growing, shrinking, turning and spreading" {
+  expect foresees(
+    strokes(12, n => Doodle.vee.at(1000.0 + 600.0 * n, 1000.0, size: 200.0 + 40.0 * n)),
+    3,
+  )
+  expect foresees(
+    strokes(6, n => Doodle.vee.at(1000.0 + 600.0 * n, 1000.0, size: 500.0 - 60.0 * n)),
+    3,
+  )
+  expect foresees(
+    strokes(15, n => Doodle.dash.at(1000.0 + 400.0 * n, 1000.0, degrees: 15.0 * n)),
+    3,
+  )
+  expect foresees(strokes(10, n => Doodle.ring.at(1000.0 + 300.0 * n + 40.0 * n * n, 1000.0)), 4)
+}
+
+test "a row that bends goes once round its circle, whether its marks turn or stay upright" {
+  turn = each(0.0, 20.0)
+  wreath = strokes(18, n => {
+    spot = round_a_circle(1500.0, 20.0 * n)
+    Doodle.dash.at(spot.x, spot.y, degrees: turn * n)
+  })
+
+  // Rounding three marks to the grid changes their circle by half a percent, which adds up in a
+  // lap.
+  expect foresees(wreath, 3, within: 60.0)
+  expect guesses(wreath[..3]).size == 15
+}
+
+test "a shaky hand's slips aren't taken for trends" (seed: u16) {
+  meant = Stroke(Doodle.scale.at(0.0, 0.0))
+  dozen = guesses(by_shaky_hand(row_of([Doodle.scale], 3), seed))[..12]
+  for i, guess in dozen {
+    expect curves.distance(guess.center, vec(2200.0 + 400.0 * F64(i), 1070.0))
+      < 110.0 + 45.0 * F64(i)
+    expect (guess.strokes[0].size() / meant.size()).is_near(1.0, 0.2)
+    expect shape.fit(meant.shape, guess.strokes[0].shape).turn.to_degrees().abs() < 15.0
+  }
+}
+
+test "the guesses copy each of the last three marks in turn" {
+  widths = [300.0, 330.0, 280.0]
+  expect foresees(
+    List.filled_by(
+      12,
+      i => Stroke(Doodle.dash.at(1000.0 + 400.0 * F64(i), 1000.0, size: widths[i % 3])),
+    ),
+    3,
+  )
+}

@@ -1,0 +1,65 @@
+// The line that a row of marks runs along.
+import ./curves { Vec }
+
+// A track has about this many points for each repeat of the pattern.
+pub const detail = 8
+
+// It begins this many strides before the run's first repeat, so that all of that lies beside it.
+pub const lead_in = 0.6
+
+pub const most_repeats = 160
+
+const full_turn = 360.0.to_radians()
+
+pub type Guide = straight | arc
+
+pub data Track { points: List<Vec>, guide: Guide }
+
+pub fn Track.end(self) -> F64 { F64(@points.size - 1) }
+
+pub fn Track.place_of(self, point: Vec) -> F64 { curves.nearest_place(@points, point) }
+
+pub fn Track.point_at(self, place: F64) -> Vec { curves.point_at(@points, place) }
+
+pub fn Track.heading_at(self, place: F64) -> F64 {
+  curves.angle_of(@point_at(place + 2.0) - @point_at(place - 2.0))
+}
+
+// A row that's within a few degrees of level or upright was probably meant to be.
+fn squared_up(heading: F64) -> F64 {
+  square = (heading / (full_turn / 4.0)).round() * (full_turn / 4.0)
+  if (heading - square).abs() < 3.0.to_radians() { square } else { heading }
+}
+
+fn straight(centers: [Vec], stride: F64) -> Track {
+  chord = centers[centers.size - 1] - centers[0]
+  direction = curves.toward(squared_up(curves.angle_of(chord)))
+  middle = curves.center_of(centers)
+  start = middle + direction * ((centers[0] - middle).dot(direction) - lead_in * stride)
+  points =
+    List.filled_by(most_repeats * detail, i => start + direction * (stride * F64(i) / F64(detail)))
+  Track { points, guide: :straight }
+}
+
+// At most one lap of the circle through three points.
+fn arc(first: Vec, middle: Vec, last: Vec, stride: F64) -> Track {
+  (a, b) = (middle - first, last - first)
+  hub = first
+    + (a * b.length_squared() - b * a.length_squared()).perpendicular() / (2.0 * a.cross(b))
+  spoke = first - hub
+  turn = (stride / spoke.length() / F64(detail)).copysign(a.cross(b))
+  count = (full_turn / turn.abs()).to_int_clamped(2, most_repeats * detail)
+  points = List.filled_by(
+    count,
+    i => hub + spoke.rotate(curves.toward(turn * (F64(i) - lead_in * F64(detail)))),
+  )
+  Track { points, guide: :arc }
+}
+
+// With nothing to follow, a row goes straight on, unless it has plainly been bending.
+pub fn freehand(centers: [Vec], stride: F64) -> Track {
+  (first, middle, last) = (centers[0], centers[centers.size / 2], centers[centers.size - 1])
+  least_bend = (if centers.size == 3 { 18.0 } else { 14.0 }).to_radians()
+  is_bending = curves.turn_between(middle - first, last - middle).abs() > least_bend
+  if is_bending { arc(first, middle, last, stride) } else { straight(centers, stride) }
+}
