@@ -37,3 +37,14 @@ h1 em { color: var(--primary-text); font-weight: 400 }
 }
 
 #paper * { pointer-events: none }
+
+.guesses .mark { fill: var(--guess); stroke: var(--guess); opacity: 0.42; transition: opacity 120ms }
+.guesses .mark.swept { fill: currentColor; stroke: currentColor; opacity: 0.85 }
+
+.brush { fill: none; stroke: var(--guess); stroke-linecap: round; stroke-linejoin: round; opacity: 0.18 }
+
+@media (prefers-reduced-motion: no-preference) {
+  .guesses .mark { animation: appear 220ms backwards }
+}
+
+@keyframes appear { from { opacity: 0 } }

@@ -1,6 +1,6 @@
-import test_tabs { css, open_tab }
-import ./artist { drag, places_in, put_down }
-import ./doodles { Doodle }
+import test_tabs { css, open_tab, wait }
+import ./artist { drag, draw_three_scales, paths_in, places_in, put_down, row }
+import ./doodles { Doodle, straight }
 
 with test_tabs
 
@@ -25,4 +25,52 @@ test "a resting palm draws nothing, and nor does an interrupted touch" {
   tab.finger_down(css("#paper"), 3000.0, 3000.0)
   tab.cancel_touch()
   expect places_in(tab, ".ink") == [(1500, 1000)] and places_in(tab, ".wet").is_empty()
+}
+
+test "a dozen guesses come with the third similar mark, and not before" {
+  tab = open_tab("/")
+  drag(tab, Doodle.zigzag.at(600.0, 1000.0))
+  for x in [1000.0, 1400.0, 1800.0] {
+    expect places_in(tab, ".guesses").is_empty()
+    drag(tab, Doodle.scale.at(x, 1000.0))
+  }
+
+  expect places_in(tab, ".guesses") == row(2200, 6600)
+  expect places_in(tab, ".ink") == row(600, 1800)
+}
+
+test "a sweep inks just the guesses that it passed over, exactly as they were shown" {
+  tab = open_tab("/")
+  draw_three_scales(tab)
+  (drawn, shown) = (paths_in(tab, ".ink"), paths_in(tab, ".guesses"))
+  put_down(tab, straight(2100.0, 1020.0, 3400.0, 1020.0))
+  expect tab.count(css(".swept")) == 4 and paths_in(tab, ".ink") == drawn
+  tab.pointer_up()
+  expect paths_in(tab, ".ink") == drawn + shown[..4]
+  expect places_in(tab, ".guesses") == row(3800, 8200)
+}
+
+test "hovering, waiting, an interrupted sweep and drawing on all leave the guesses uninked" {
+  tab = open_tab("/")
+  draw_three_scales(tab)
+  for x in [2200.0, 2600.0, 3000.0] { tab.point_at(css("#paper"), x, 1020.0) }
+  wait(1m)
+  tab.finger_down(css("#paper"), 2100.0, 1020.0)
+  tab.finger_move(css("#paper"), 5000.0, 1020.0)
+  tab.cancel_touch()
+  expect places_in(tab, ".ink") == row(1000, 1800)
+
+  drag(tab, Doodle.scale.at(2200.0, 1100.0))
+  expect places_in(tab, ".ink") == row(1000, 1800) + [(2200, 1100)]
+}
+
+test "the guesses stop at an outline, even one that's drawn across them afterward" {
+  tab = open_tab("/")
+  draw_three_scales(tab)
+  drag(tab, straight(4000.0, 200.0, 4000.0, 3000.0))
+  expect places_in(tab, ".ink") == row(1000, 1800) + [(4000, 1600)]
+  expect places_in(tab, ".guesses").is_empty()
+
+  for x in [2200.0, 2600.0, 3000.0] { drag(tab, Doodle.scale.at(x, 1000.0)) }
+  expect places_in(tab, ".guesses") == row(3400, 3800)
 }

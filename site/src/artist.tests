@@ -1,6 +1,7 @@
 // Helpers for page tests, which draw as a person would and read back what the sheet shows.
 import test_tabs { BrowserTab, css }
 import ./curves { Vec, vec }
+import ./doodles { Doodle }
 
 pub fn put_down(tab: BrowserTab, curve: [Vec]) {
   tab.point_at(css("#paper"), curve[0].x, curve[0].y)
@@ -35,4 +36,14 @@ fn middle_of(path: Str) -> (Int, Int) {
 // The middle of each mark in a layer, to the nearest hundred.
 pub fn places_in(tab: BrowserTab, layer: Str) -> List<(Int, Int)> {
   paths_in(tab, layer).map(path => middle_of(path))
+}
+
+// The guesses then begin at x = 2200, and come every 400.
+pub fn draw_three_scales(tab: BrowserTab) {
+  for x in [1000.0, 1400.0, 1800.0] { drag(tab, Doodle.scale.at(x, 1000.0)) }
+}
+
+// The places of that row, from one x to another.
+pub fn row(from: Int, to: Int) -> List<(Int, Int)> {
+  List.filled_by((to - from) / 400 + 1, i => (from + 400 * i, 1000))
 }

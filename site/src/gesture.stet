@@ -1,6 +1,11 @@
 // What the pen does between touching the sheet and leaving it.
 import ./curves { Vec }
-import ./stroke { Pen, Stroke }
+import ./stroke { Guess, Pen, Stroke }
+import ./sweep
+
+// These are in the screen's pixels.
+const reach_in_pixels = 7.0
+const longest_tap = 4.0
 
 pub type Gesture {
   pub readonly trail: List<Vec>,
@@ -8,13 +13,35 @@ pub type Gesture {
   began: F64,
   // The width of one of the screen's pixels, in the sheet's units.
   pixel: F64,
+  // The positions of the offered guesses that the pen has passed over.
+  reached: List<Int> = [],
+  // Once the page has shown a gesture as a sweep, it stays one.
+  pub readonly is_sweep: Bool = false,
 }
 
 pub fn Gesture.new(point: Vec, time: F64, pixel: F64) -> Gesture {
   Gesture { trail: [point, point], began: time, pixel }
 }
 
-pub fn Gesture.move_to(edit self, point: Vec) { @trail.push(point) }
+pub fn Gesture.reach(self) -> F64 { reach_in_pixels * @pixel }
+
+pub fn Gesture.move_to(edit self, point: Vec, offered: [Guess]) {
+  from = @trail[@trail.size - 1]
+  for i, guess in offered {
+    if not @reached.has(i) and sweep.reaches(from, point, guess, @reach()) { @reached.push(i) }
+  }
+
+  @trail.push(point)
+  @is_sweep = @is_sweep or sweep.is_sweep(@trail, offered, @reached, @reach())
+}
+
+// The guesses that lifting the pen now would accept. If there are none, it would leave a stroke.
+pub fn Gesture.chosen(self, offered: [Guess]) -> List<Int> {
+  if @is_sweep { return @reached }
+  if curves.length_of(@trail) > longest_tap * @pixel { return [] }
+
+  [sweep.tapped(@trail[0], offered, @reach()) else return []]
+}
 
 // The trail without the stair steps of the screen's pixels.
 pub fn Gesture.curve(self) -> List<Vec> {

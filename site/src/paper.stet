@@ -21,22 +21,44 @@ pub view Paper() {
       <g class="ink">
         for i, stroke in desk.current.sheet.ink key i { <Mark stroke={stroke}/> }
       </g>
+      <Guesses/>
       <WetInk/>
     </svg>
   </Zoomable>
 }
 
-pub view Mark(stroke: Stroke) {
+pub view Mark(stroke: Stroke, ...path) {
   <path
     class="mark"
     d={paths.ribbon(stroke)}
     style.color={stroke.pen.color.css}
     stroke-width={paths.edging(stroke)}
+    ...
   />
+}
+
+view Guesses() {
+  live swept: List<Int> = if pointer.held is some(gesture) and gesture.is_sweep {
+    gesture.chosen(desk.offered)
+  } else {
+    []
+  }
+
+  <g class="guesses">
+    for i, guess in desk.offered key "{i} {guess.center.x} {guess.center.y}" {
+      for n, stroke in guess.strokes key n {
+        <Mark stroke={stroke} class.swept={@swept.has(i)} style.animation-delay="{i * 25}ms"/>
+      }
+    }
+  </g>
 }
 
 view WetInk() {
   gesture = pointer.held else return
 
-  <g class="wet"><Mark stroke={Stroke(gesture.curve(), pen: desk.pen)}/></g>
+  if gesture.is_sweep {
+    <path class="brush" d={paths.polyline(gesture.trail)} stroke-width={2.0 * gesture.reach()}/>
+  } else {
+    <g class="wet"><Mark stroke={Stroke(gesture.curve(), pen: desk.pen)}/></g>
+  }
 }

@@ -28,13 +28,18 @@ pub fn press(event: PointerEvent) {
 
 pub fn move(event: PointerEvent) {
   if event.id != @pointer_id { return }
-  if edit @held is some(moving) { moving.move_to(point_of(event)) }
+  if edit @held is some(moving) { moving.move_to(point_of(event), desk.offered) }
 }
 
 pub fn lift(event: PointerEvent) {
   if event.id != @pointer_id { return }
   finished = @held.take() else return
-  desk.draw(finished.stroke(desk.pen, event.time_stamp))
+  chosen = finished.chosen(desk.offered)
+  if chosen.is_empty() {
+    desk.draw(finished.stroke(desk.pen, event.time_stamp))
+  } else {
+    desk.accept(chosen)
+  }
 }
 
 pub fn cancel(event: PointerEvent) {

@@ -1,0 +1,47 @@
+import ./curves { vec }
+import ./doodles { Doodle, shaky, straight }
+
+fn offer_of(kind: Doodle, spacing: F64, degrees: F64 = 0.0) -> List<Guess> {
+  List.filled_by(12, i => Guess([
+    Stroke(kind.at(2000.0 + spacing * F64(i), 1000.0, degrees: degrees)),
+  ]))
+}
+
+fn chosen_by(trail: [Vec], offered: [Guess]) -> List<Int> {
+  var gesture = Gesture(trail[0], 0.0, 12.0)
+  for point in trail[1..] { gesture.move_to(point, offered) }
+  gesture.chosen(offered).sorted()
+}
+
+test "a sweep takes what it passes over, in either direction and at any speed" {
+  trail = curves.resample(straight(1900.0, 1000.0, 3200.0, 1000.0), each(2, 60))
+  offered = offer_of(each(Doodle.all), 400.0)
+  expect chosen_by(trail, offered) == [0, 1, 2, 3]
+  expect chosen_by(trail.reversed(), offered) == [0, 1, 2, 3]
+}
+
+test "a sweep can start back on the ink, or partway along" {
+  offered = offer_of(:scale, 400.0)
+  expect chosen_by(straight(800.0, 1000.0, 3200.0, 1000.0), offered) == [0, 1, 2, 3]
+  expect chosen_by(straight(2700.0, 1000.0, 3300.0, 1000.0), offered) == [2, 3]
+}
+
+test "drawing the next mark on top of crowded guesses accepts nothing" (kind: Doodle, seed: u16) {
+  expect chosen_by(shaky(kind.at(2000.0, 1000.0), seed), offer_of(kind, 280.0)).is_empty()
+
+  hatch = shaky(Doodle.dash.at(2000.0, 1000.0, degrees: 60.0), seed)
+  expect chosen_by(hatch, offer_of(:dash, 70.0, degrees: 60.0)).is_empty()
+}
+
+test "an outline across the row accepts nothing, even if it crosses twice" {
+  offered = offer_of(:scale, 300.0)
+  expect chosen_by(straight(2750.0, 0.0, 2750.0, 2000.0), offered).is_empty()
+  expect chosen_by(straight(1750.0, 0.0, 3750.0, 2000.0), offered).is_empty()
+  expect chosen_by(Doodle.ring.at(3500.0, 1000.0, size: 2100.0), offered).is_empty()
+}
+
+test "a tap accepts one guess, unless it misses or the guesses are dots" {
+  expect chosen_by([vec(2800.0, 1000.0)], offer_of(:ring, 400.0)) == [2]
+  expect chosen_by([vec(2800.0, 1400.0)], offer_of(:ring, 400.0)).is_empty()
+  expect chosen_by([vec(2000.0, 1000.0)], offer_of(:dot, 400.0)).is_empty()
+}

@@ -1,0 +1,57 @@
+// One pen both draws and accepts, and the artist's next mark usually lands right on the first
+// guess. So a stroke only counts as a sweep once it has gone further along the row than a mark
+// would.
+import ./curves { Vec }
+import ./stroke { Guess, Stroke }
+
+// The points of a move, close enough together that a fast hand skips nothing within its reach.
+fn points_along(from: Vec, to: Vec, reach: F64) -> List<Vec> {
+  curves.resample([from, to], (2.0 + curves.distance(from, to) / reach).to_int_clamped(2, 2000))
+}
+
+pub fn passes_over(from: Vec, to: Vec, stroke: Stroke, reach: F64) -> Bool {
+  if curves.distance_to([from, to], stroke.center()) > stroke.size() + reach { return false }
+
+  curve = stroke.curve()
+  points_along(from, to, reach).any(point => curves.distance_to(curve, point) <= reach)
+}
+
+pub fn reaches(from: Vec, to: Vec, guess: Guess, reach: F64) -> Bool {
+  curves.distance_to([from, to], guess.center) <= reach
+    or guess.strokes.any(stroke => passes_over(from, to, stroke, reach))
+}
+
+fn extent_along(points: [Vec], direction: Vec) -> F64 {
+  distances = points.map(point => point.dot(direction))
+  (distances.max() else 0.0) - (distances.min() else 0.0)
+}
+
+// The length of the row between guesses that are neighbors, and were both reached.
+fn length_covered(offered: [Guess], reached: [Int]) -> F64 {
+  joined = reached.filter(i => reached.has(i + 1))
+  joined.sum(i => curves.distance(offered[i].center, offered[i + 1].center))
+}
+
+// `reached` has the positions of the guesses that the trail has passed over, in that order.
+pub fn is_sweep(trail: [Vec], offered: [Guess], reached: [Int], reach: F64) -> Bool {
+  [first, second, ..] = reached else return false
+  along = (offered[second].center - offered[first].center).normalize_or_zero()
+  traveled = extent_along(trail, along)
+  is_past_one_mark = reached.all(i => {
+    width = extent_along(offered[i].strokes.flat_map(stroke => stroke.curve()), along)
+    traveled > 1.4 * width + reach
+  })
+
+  // A line that only cuts across the row is a new outline, even if it comes back across further on.
+  span = max(traveled, extent_along(trail, along.perpendicular()))
+  is_past_one_mark and length_covered(offered, reached) >= 0.4 * span
+}
+
+// The guess that a tap accepts. While dots are on offer there's none, since a tap draws the next
+// dot.
+pub fn tapped(point: Vec, offered: [Guess], reach: F64) -> Int? {
+  if offered.any(guess => guess.strokes.any(stroke => stroke.shape.is_dot())) { return none }
+
+  under = List.filled_by(offered.size, i => i).filter(i => reaches(point, point, offered[i], reach))
+  under.min_by(i => curves.distance(point, offered[i].center).to_int_clamped())
+}
