@@ -45,3 +45,7 @@ test "a tap accepts one guess, unless it misses or the guesses are dots" {
   expect chosen_by([vec(2800.0, 1400.0)], offer_of(:ring, 400.0)).is_empty()
   expect chosen_by([vec(2000.0, 1000.0)], offer_of(:dot, 400.0)).is_empty()
 }
+
+test "a short flick from one scale to the next takes both" {
+  expect chosen_by(straight(2000.0, 1050.0, 2400.0, 1050.0), offer_of(:scale, 400.0)) == [0, 1]
+}
