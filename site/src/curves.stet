@@ -85,6 +85,10 @@ pub fn resample(curve: [Vec], count: Int) -> List<Vec> {
   points
 }
 
+pub fn resample_every(curve: [Vec], spacing: F64) -> List<Vec> {
+  resample(curve, (length_of(curve) / spacing + 1.5).to_int_clamped(2, 4000))
+}
+
 // Takes the tremble out of a curve, and leaves its ends where they are.
 pub fn smooth(curve: [Vec], passes: Int) -> List<Vec> {
   var points: List<Vec> = curve

@@ -1,6 +1,7 @@
 // Marks for the tests to draw.
 import random
 import ./curves { Vec, vec }
+import ./guesser
 import ./offer { Proposal }
 import ./stroke { Guess, Origin, Stroke }
 
@@ -84,4 +85,9 @@ pub fn crosses(count: Int) -> List<Stroke> {
 
 pub fn by_shaky_hand(ink: [Stroke], seed: Int) -> List<Stroke> {
   List.filled_by(ink.size, i => Stroke(shaky(ink[i].curve(), seed * 100 + i)))
+}
+
+// All that the pen would suggest after this ink.
+pub fn guesses(ink: [Stroke]) -> List<Guess> {
+  offer.allowed(ink, guesser.propose(ink) else return [])
 }

@@ -45,8 +45,7 @@ pub fn Gesture.chosen(self, offered: [Guess]) -> List<Int> {
 
 // The trail without the stair steps of the screen's pixels.
 pub fn Gesture.curve(self) -> List<Vec> {
-  count = (curves.length_of(@trail) / (2.0 * @pixel)).to_int_clamped(2, 1200)
-  curves.smooth(curves.resample(@trail, count), 2)
+  curves.smooth(curves.resample_every(@trail, 2.0 * @pixel), 2)
 }
 
 pub fn Gesture.stroke(self, pen: Pen, ended: F64) -> Stroke {

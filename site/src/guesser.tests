@@ -1,9 +1,6 @@
 import ./curves { Vec, vec }
-import ./doodles { Doodle, by_shaky_hand, crosses, row_of, strokes }
+import ./doodles { Doodle, by_shaky_hand, crosses, guesses, row_of, strokes }
 import ./shape
-import ./stroke { Guess }
-
-fn guesses(ink: [Stroke]) -> List<Guess> { offer.allowed(ink, propose(ink) else return []) }
 
 // Whether the guesses after the first `drawn` strokes begin with the rest, point for point.
 fn foresees(whole: [Stroke], drawn: Int, within: F64 = 5.0) -> Bool {

@@ -5,8 +5,27 @@ import ./stroke { Guess, Stroke }
 
 pub const marks_needed = 3
 
-// The part of a stroke of the ink that runs between two of its points.
-pub data Stretch { stroke: Int, from: Int, to: Int }
+// The part of a stroke of the ink that runs from one of its points to another. On a loop, that may
+// be by way of the join, where the stroke ends and begins.
+pub data Stretch { stroke: Int, from: Int, to: Int, crosses_join: Bool = false }
+
+pub fn Stretch.has(self, segment: Int) -> Bool {
+  if @crosses_join { segment >= @from or segment < @to } else { @from <= segment < @to }
+}
+
+pub fn Stretch.is_touched_by(self, line: Line, outline: Line) -> Bool {
+  claim result == any segment in 0..outline.points.size - 1 {
+    @has(segment) and line.meets_segment(outline, segment)
+  }
+
+  if not @crosses_join { return line.touches_part(outline, @from, @to) }
+  line.touches_part(outline, @from, outline.points.size) or line.touches_part(outline, 0, @to)
+}
+
+// All the rest of the same stroke.
+fn Stretch.rest(self) -> Stretch {
+  Stretch { stroke: @stroke, from: @to, to: @from, crosses_join: not @crosses_join }
+}
 
 pub data Proposal {
   // The artist's latest stroke of each kind that the row repeats, in the order they were drawn.
@@ -34,19 +53,19 @@ pub fn is_outline(stroke: Stroke, ink: [Stroke], models: [Stroke]) -> Bool {
 // outline may be touched by guesses too, but only if one of the artist's own strokes touches it.
 pub fn seam_of(ink: [Stroke], models: [Stroke], edge: Stretch?) -> Stretch? {
   claim if result is some(seam) {
-    edge == seam and 0 <= seam.stroke < ink.size and any model in models {
-      model.line.touches_part(ink[seam.stroke].line, seam.from, seam.to)
-    }
+    edge == seam
+      and 0 <= seam.stroke < ink.size
+      and any model in models { seam.is_touched_by(model.line, ink[seam.stroke].line) }
   }
 
   stretch = try edge
   outline = try ink.get(stretch.stroke)
-  is_touched = models.any(model => model.line.touches_part(outline.line, stretch.from, stretch.to))
+  is_touched = models.any(model => stretch.is_touched_by(model.line, outline.line))
   if is_touched { stretch } else { none }
 }
 
 spec fn is_on_seam(seam: Stretch?, stroke: Int, segment: Int) -> Bool {
-  seam is some(stretch) and stretch.stroke == stroke and stretch.from <= segment < stretch.to
+  seam is some(stretch) and stretch.stroke == stroke and stretch.has(segment)
 }
 
 // No segment of the line meets any segment of any outline, apart from those on the seam.
@@ -65,8 +84,7 @@ fn meets_outline(line: Line, ink: [Stroke], models: [Stroke], seam: Stretch?) ->
 
   for i, stroke in ink {
     is_touched = match seam {
-      some(stretch) if stretch.stroke == i => line.touches_part(stroke.line, 0, stretch.from)
-        or line.touches_part(stroke.line, stretch.to, stroke.line.points.size)
+      some(stretch) if stretch.stroke == i => stretch.rest().is_touched_by(line, stroke.line)
       else => line.touches(stroke.line)
     }
 

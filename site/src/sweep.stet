@@ -36,7 +36,9 @@ fn length_covered(offered: [Guess], reached: [Int]) -> F64 {
 // of theirs is straight.
 fn is_flick(trail: [Vec], pair: [Guess; 2], reach: F64) -> Bool {
   gap = curves.distance(pair[0].center, pair[1].center)
-  is_straight(trail) and gap > 3.0 * reach and curves.length_of(trail) > 0.8 * gap
+  is_straight(trail)
+    and gap > 3.0 * reach
+    and curves.length_of(trail) > 0.8 * gap
     and pair.all(guess => curves.distance_to(trail, guess.center) <= reach)
     and not pair.any(guess => guess.strokes.any(stroke => is_straight(stroke.curve())))
 }
@@ -57,7 +59,8 @@ pub fn is_sweep(trail: [Vec], offered: [Guess], reached: [Int], reach: F64) -> B
 
   // A line that only cuts across the row is a new outline, even if it comes back across further on.
   span = max(traveled, extent_along(trail, along.perpendicular()))
-  (is_past_one_mark or is_flick(trail, [offered[first], offered[second]], reach)) and length_covered(offered, reached) >= 0.4 * span
+  (is_past_one_mark or is_flick(trail, [offered[first], offered[second]], reach))
+    and length_covered(offered, reached) >= 0.4 * span
 }
 
 // The guess that a tap accepts. While dots are on offer there's none, since a tap draws the next

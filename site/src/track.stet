@@ -1,5 +1,7 @@
 // The line that a row of marks runs along.
 import ./curves { Vec }
+import ./offer { Stretch }
+import ./run { Run }
 
 // A track has about this many points for each repeat of the pattern.
 pub const detail = 8
@@ -11,9 +13,10 @@ pub const most_repeats = 160
 
 const full_turn = 360.0.to_radians()
 
-pub type Guide = straight | arc
+pub type Guide = straight | arc | edge(Stretch)
 
-pub data Track { points: List<Vec>, guide: Guide }
+// `gap` is how far the track is from what it follows.
+pub data Track { points: List<Vec>, guide: Guide, gap: F64 = 0.0 }
 
 pub fn Track.end(self) -> F64 { F64(@points.size - 1) }
 
@@ -23,6 +26,34 @@ pub fn Track.point_at(self, place: F64) -> Vec { curves.point_at(@points, place)
 
 pub fn Track.heading_at(self, place: F64) -> F64 {
   curves.angle_of(@point_at(place + 2.0) - @point_at(place - 2.0))
+}
+
+// Whether the run has been keeping to this track, and has room to go on along it.
+pub fn Track.suits(self, run: Run) -> Bool {
+  centers = run.centers()
+  leeway = max(min(0.13 * curves.length_of(centers), 0.25 * (run.stride() + run.mark_size())), 50.0)
+  (first, last) = (@place_of(centers[0]), @place_of(centers[centers.size - 1]))
+  centers.all(center => curves.distance_to(@points, center) <= leeway)
+    and last - first >= 0.7 * F64(detail * (centers.size - 1))
+    and last + F64(detail) <= @end()
+}
+
+// The curve that runs beside a guide as far from it as the centers are, and that distance. The
+// guide's direction is taken over `span` points each way, so that its bumps aren't magnified.
+pub fn parallel_to(guide: [Vec], centers: [Vec], span: Int) -> (List<Vec>, F64) {
+  normals = List.filled_by(guide.size, i => {
+    (at, steps) = (F64(i), F64(min(i, guide.size - 1 - i).clamp(1, span)))
+    chord = curves.point_at(guide, at + steps) - curves.point_at(guide, at - steps)
+    chord.normalize_or_zero().perpendicular()
+  })
+
+  offsets = centers.map(center => {
+    place = curves.nearest_place(guide, center)
+    (center - curves.point_at(guide, place)).dot(curves.point_at(normals, place))
+  })
+
+  offset = curves.mean(offsets)
+  (List.filled_by(guide.size, i => guide[i] + normals[i] * offset), offset.abs())
 }
 
 // A row that's within a few degrees of level or upright was probably meant to be.
