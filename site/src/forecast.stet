@@ -23,13 +23,18 @@ pub data Forecast {
   turning: Turning,
 }
 
-pub fn Forecast.new(take run: Run, take track: Track) -> Forecast {
-  places = run.centers().map(center => track.place_of(center))
+pub fn Forecast.new(take run: Run, take path: Track) -> Forecast {
+  places = run.centers().map(center => path.place_of(center))
   size = trend.of_size(run)
   gaps = List.filled_by(places.size - 1, i => (places[i + 1] - places[i]).abs())
-  spacing = trend.of_spacing(gaps, size)
-  turning = trend.of_angle(run, places.map(place => track.heading_at(place)))
-  Forecast { run, track, places, spacing, size, turning }
+  spacing = if path.guide is :row(true) {
+    Trend { level: F64(track.detail) }
+  } else {
+    trend.of_spacing(gaps, size)
+  }
+
+  turning = trend.of_angle(run, places.map(place => path.heading_at(place)))
+  Forecast { run, track: path, places, spacing, size, turning }
 }
 
 // Copies a mark of the repeat `source`, for the repeat that's `ahead` of the latest, at `place`.

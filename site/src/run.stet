@@ -7,12 +7,14 @@ const longest_period = 6
 const strokes_considered = 36
 
 // Only this many repeats shape the guesses, so that they keep up with a hand that changes its mind.
-const repeats_kept = 6
+pub const repeats_kept = 6
 
 // Whole repeats of a pattern of `period` strokes, oldest first.
 pub data Run { strokes: List<Stroke>, period: Int }
 
 pub fn Run.repeats(self) -> Int { @strokes.size / @period }
+
+pub fn Run.is_pair(self) -> Bool { @repeats() == 2 }
 
 pub fn Run.repeat(self, index: Int) -> [Stroke] { @strokes[index * @period..(index + 1) * @period] }
 
@@ -135,4 +137,18 @@ pub fn find(ink: [Stroke]) -> Run? {
   }
 
   best
+}
+
+// Just two repeats, both drawn by hand and closely alike. That's too few to set a course by, but
+// it's enough to start a row beside an earlier one.
+pub fn find_pair(ink: [Stroke]) -> Run? {
+  for period in 1..=min(longest_period, ink.size / 2) {
+    pair = last_repeats(ink, period, 2)
+    changes = List.filled_by(period, i => change(pair.strokes[i], pair.strokes[i + period]))
+    are_twins = changes.all(one => one.growth.abs() < 0.45 and one.turn.abs() < 35.0.to_radians())
+    is_by_hand = pair.strokes.all(one => one.is_by_hand())
+    if are_twins and is_by_hand and reach(pair.strokes, period) == 2 * period { return pair }
+  }
+
+  none
 }

@@ -13,14 +13,17 @@ pub const most_repeats = 160
 
 const full_turn = 360.0.to_radians()
 
-pub type Guide = straight | arc | edge(Stretch)
+pub type Guide = straight | arc | edge(Stretch) | row(is_in_step: Bool)
 
 // `gap` is how far the track is from what it follows.
 pub data Track { points: List<Vec>, guide: Guide, gap: F64 = 0.0 }
 
 pub fn Track.end(self) -> F64 { F64(@points.size - 1) }
 
-pub fn Track.place_of(self, point: Vec) -> F64 { curves.nearest_place(@points, point) }
+// Only the start of the track is searched, where the run is, since it may come round again.
+pub fn Track.place_of(self, point: Vec) -> F64 {
+  curves.nearest_place(@points[..min(@points.size, (run.repeats_kept + 3) * detail)], point)
+}
 
 pub fn Track.point_at(self, place: F64) -> Vec { curves.point_at(@points, place) }
 

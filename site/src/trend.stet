@@ -30,7 +30,11 @@ pub fn Trend.length_at(self, ahead: Int) -> F64 {
 pub fn of_size(run: Run) -> Trend {
   sizes =
     List.filled_by(run.repeats(), i => curves.mean(run.repeat(i).map(stroke => stroke.size())))
-  Trend(sizes, 0.26 * curves.mean(sizes))
+  if run.is_pair() {
+    Trend { level: curves.mean(sizes) }
+  } else {
+    Trend(sizes, 0.26 * curves.mean(sizes))
+  }
 }
 
 pub fn of_spacing(gaps: [F64], size: Trend) -> Trend {
@@ -55,6 +59,8 @@ fn turn_after(run: Run, repeat: Int) -> F64 {
 
 // `headings` has the direction of the row at each repeat.
 pub fn of_angle(run: Run, headings: [F64]) -> Turning {
+  if run.is_pair() { return Turning { follows_row: true, spin: 0.0 } }
+
   var row_turn = 0.0, on_sheet: List<F64> = [0.0], on_row: List<F64> = [0.0]
   for i in 0..run.repeats() - 1 {
     row_turn += curves.shortest(headings[i + 1] - headings[i])

@@ -1,0 +1,56 @@
+import ./curves { vec }
+import ./doodles { Doodle, by_shaky_hand, crosses, guesses, row_of, strokes }
+
+fn second_row(count: Int, spacing: F64) -> List<Stroke> {
+  strokes(count, n => Doodle.brick.at(1200.0 + spacing * n, 1200.0))
+}
+
+test "two bricks beside a finished course are enough, and two on their own aren't" {
+  course = row_of([Doodle.brick], 15)
+  expect guesses(course + second_row(1, 400.0)).is_empty()
+  expect guesses(course + second_row(2, 400.0)).size == 25
+  expect guesses(course + strokes(2, n => Doodle.brick.at(1200.0 + 400.0 * n, 5000.0))).is_empty()
+}
+
+test "two marks of a new kind aren't enough, even beside a row" {
+  expect guesses(row_of([Doodle.zigzag], 15) + second_row(2, 400.0)).is_empty()
+  expect guesses(strokes(15, n => Doodle.ring.at(1000.0 + 400.0 * n, 600.0)) + crosses(2))
+    .is_empty()
+}
+
+test "a staggered course keeps in step, though the artist's spacing was off" {
+  row = guesses(row_of([Doodle.brick], 15) + second_row(2, 440.0))
+  for i, guess in row[..12] {
+    expect curves.distance(guess.center, vec(2040.0 + 400.0 * F64(i), 1200.0)) < 3.0
+  }
+}
+
+test "a shaky second course follows a shaky first" (seed: u16) {
+  row = guesses(by_shaky_hand(row_of([Doodle.brick], 15) + second_row(2, 400.0), seed))
+  expect row.size >= 12
+  for i, guess in row[..12] {
+    expect curves.distance(guess.center, vec(2000.0 + 400.0 * F64(i), 1200.0)) < 110.0
+  }
+}
+
+test "a row bends where the earlier one does, in whatever order that was inked" {
+  bent =
+    strokes(20, n => Doodle.ring.at(1000.0 + 400.0 * n, 1000.0 + 10.0 * max(n - 5.0, 0.0).powi(2)))
+  row = guesses(
+    each(bent, bent.reversed()) + strokes(2, n => Doodle.ring.at(1200.0 + 400.0 * n, 1350.0))
+  )
+  middles = bent.map(mark => mark.center())
+  expect row[..17].all(guess => curves.distance_to(middles, guess.center).is_near(350.0, 15.0))
+}
+
+test "a row can turn back along the one that it has just finished" {
+  row = guesses(
+    row_of([Doodle.ring], 8) + strokes(2, n => Doodle.ring.at(3600.0 - 400.0 * n, 1300.0))
+  )
+  expect row.map(guess => guess.center.y.round()) == [1300.0; 7]
+}
+
+test "a row stops where it would land on marks that are already there" {
+  others = strokes(4, n => Doodle.ring.at(3400.0, 200.0 + 400.0 * n))
+  expect guesses(others + row_of([Doodle.ring], 3)).size == 3
+}
