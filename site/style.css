@@ -48,3 +48,28 @@ h1 em { color: var(--primary-text); font-weight: 400 }
 }
 
 @keyframes appear { from { opacity: 0 } }
+
+.rubbed .mark { fill: var(--paper); stroke: var(--paper); stroke-width: 60; opacity: 0.85 }
+
+#paper[data-tool="eraser"] { cursor: cell }
+#paper[data-tool="hand"] { cursor: grab }
+
+/* The tools, and the line under the sheet */
+
+.toolbar, .prompt {
+  display: flex;
+  background: var(--card);
+  border-radius: 0.875rem;
+  box-shadow: 0 1px 3px #0002;
+}
+
+.toolbar { grid-area: tools; flex-direction: column; align-self: start; max-height: 100%; overflow-y: auto }
+.toolbar > div { display: flex; flex-direction: inherit; gap: 2px; padding: 0.4rem }
+.toolbar > div + div { border-top: 1px solid var(--border) }
+.toolbar [aria-pressed="true"] { background: color-mix(in srgb, var(--guess) 18%, transparent); box-shadow: inset 0 0 0 1.5px var(--guess) }
+
+.nib { width: 1.25rem; fill: none; stroke: currentColor; stroke-linecap: round }
+.swatch { width: 1.15rem; height: 1.15rem; border-radius: 50%; box-shadow: 0 0 0 1.5px var(--paper) }
+
+.prompt { align-items: center; gap: 0.5rem; padding: 0.5rem 0.5rem 0.5rem 1rem }
+.prompt p { flex: 1; margin: 0; font-size: 1rem }

@@ -36,6 +36,23 @@ pub fn Drawing.draw(edit self, stroke: Stroke) {
   @step_to(Sheet { ink: @sheet.ink + [stroke] })
 }
 
+// Takes out the strokes at these positions, as one step. The guesses go too, since they may rest on
+// those.
+pub fn Drawing.erase(edit self, positions: [Int]) {
+  claim every left in @sheet.ink {
+    any stroke in old @sheet.ink { identical(left, stroke) }
+  }
+
+  claim @sheet.row.is_empty()
+
+  var ink = List<Stroke>()
+  for i, stroke in @sheet.ink {
+    if not positions.has(i) { ink.push(stroke) }
+  }
+
+  @step_to(Sheet { ink })
+}
+
 pub fn Drawing.suggest(edit self, proposal: Proposal) {
   claim identical(@sheet.ink, old @sheet.ink)
   claim identical(@sheet.row, offer.allowed(@sheet.ink, proposal))

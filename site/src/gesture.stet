@@ -51,3 +51,15 @@ pub fn Gesture.curve(self) -> List<Vec> {
 pub fn Gesture.stroke(self, pen: Pen, ended: F64) -> Stroke {
   Stroke(@curve(), pen: pen, millis: u16((ended - @began).to_int_clamped(0, 60_000)))
 }
+
+// The eraser's gesture. `rubbed` has the positions of the strokes that it has passed over.
+pub data Rubbing { last: Vec, rubbed: List<Int> = [] }
+
+pub fn Rubbing.move_to(edit self, point: Vec, ink: [Stroke], pixel: F64) {
+  for i, stroke in ink {
+    if stroke.origin == :printed or @rubbed.has(i) { continue }
+    if sweep.passes_over(@last, point, stroke, reach_in_pixels * pixel) { @rubbed.push(i) }
+  }
+
+  @last = point
+}

@@ -10,6 +10,7 @@ pub view Paper() {
   <Zoomable label="Sheet" most={6.0} fills={true}>
     <svg
       id="paper"
+      data-tool={desk.tool.name}
       viewBox="0 0 {sheet_width} {sheet_height}"
       role="img"
       aria-label="Your drawing"
@@ -22,7 +23,7 @@ pub view Paper() {
         for i, stroke in desk.current.sheet.ink key i { <Mark stroke={stroke}/> }
       </g>
       <Guesses/>
-      <WetInk/>
+      <UnderWay/>
     </svg>
   </Zoomable>
 }
@@ -38,7 +39,7 @@ pub view Mark(stroke: Stroke, ...path) {
 }
 
 view Guesses() {
-  live swept: List<Int> = if pointer.held is some(gesture) and gesture.is_sweep {
+  live swept: List<Int> = if pointer.held is :pen(gesture) and gesture.is_sweep {
     gesture.chosen(desk.offered)
   } else {
     []
@@ -53,12 +54,18 @@ view Guesses() {
   </g>
 }
 
-view WetInk() {
-  gesture = pointer.held else return
-
-  if gesture.is_sweep {
-    <path class="brush" d={paths.polyline(gesture.trail)} stroke-width={2.0 * gesture.reach()}/>
-  } else {
-    <g class="wet"><Mark stroke={Stroke(gesture.curve(), pen: desk.pen)}/></g>
+// What the gesture that's under way will do.
+view UnderWay() {
+  match pointer.held {
+    :pen(gesture) if gesture.is_sweep => <path
+      class="brush"
+      d={paths.polyline(gesture.trail)}
+      stroke-width={2.0 * gesture.reach()}
+    />
+    :pen(gesture) => <g class="wet"><Mark stroke={Stroke(gesture.curve(), pen: desk.pen)}/></g>
+    :eraser(rubbing) => <g class="rubbed">
+      for i in rubbing.rubbed { <Mark stroke={desk.current.sheet.ink[i]}/> }
+    </g>
+    :nothing => {}
   }
 }

@@ -2,9 +2,11 @@
 import ./curves { Vec }
 import ./desk
 import ./geometry { sheet_height, sheet_width }
-import ./gesture { Gesture }
+import ./gesture { Gesture, Rubbing }
 
-pub var held: Gesture? = none
+pub type Held = nothing | pen(Gesture) | eraser(Rubbing)
+
+pub var held = Held.nothing
 
 // Only the pointer that began a gesture can go on with it, so a resting palm draws nothing.
 var pointer_id = 0
@@ -19,29 +21,48 @@ fn point_of(event: PointerEvent) -> Vec {
 }
 
 pub fn press(event: PointerEvent) {
-  // Otherwise the frame round the sheet would take the drag, and pan.
+  // The frame round the sheet pans with any press that reaches it.
+  if desk.tool == :hand or event.button != 0 { return }
   event.stop_propagation()
-  if event.button != 0 or (@held is not none and event.id != @pointer_id) { return }
+  if @held is not :nothing and event.id != @pointer_id { return }
+
   @pointer_id = event.id
-  @held = Gesture(point_of(event), event.time_stamp, pixel_of(event))
+  @held = if desk.tool == :eraser {
+    :eraser(Rubbing { last: point_of(event) })
+  } else {
+    :pen(Gesture(point_of(event), event.time_stamp, pixel_of(event)))
+  }
+
+  move(event)
 }
 
 pub fn move(event: PointerEvent) {
-  if event.id != @pointer_id { return }
-  if edit @held is some(moving) { moving.move_to(point_of(event), desk.offered) }
+  if event.id != @pointer_id or @held is :nothing { return }
+  match edit @held {
+    :pen(gesture) => gesture.move_to(point_of(event), desk.offered)
+    :eraser(rubbing) => rubbing.move_to(point_of(event), desk.current.sheet.ink, pixel_of(event))
+    :nothing => {}
+  }
 }
 
 pub fn lift(event: PointerEvent) {
   if event.id != @pointer_id { return }
-  finished = @held.take() else return
-  chosen = finished.chosen(desk.offered)
-  if chosen.is_empty() {
-    desk.draw(finished.stroke(desk.pen, event.time_stamp))
-  } else {
-    desk.accept(chosen)
+  match replace(edit @held, :nothing) {
+    :pen(gesture) => {
+      chosen = gesture.chosen(desk.offered)
+      if chosen.is_empty() {
+        desk.draw(gesture.stroke(desk.pen, event.time_stamp))
+      } else {
+        desk.accept(chosen)
+      }
+    }
+    :eraser(rubbing) => desk.erase(rubbing.rubbed)
+    :nothing => {}
   }
 }
 
 pub fn cancel(event: PointerEvent) {
-  if event.id == @pointer_id { @held = none }
+  if event.id == @pointer_id { abandon() }
 }
+
+pub fn abandon() { @held = :nothing }

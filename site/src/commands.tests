@@ -1,0 +1,74 @@
+import test_tabs { css, open_tab }
+import ./artist { drag, draw_three_scales, paths_in, places_in, put_down, row }
+import ./doodles { Doodle, straight }
+
+with test_tabs
+
+test "one undo removes exactly the last batch, and redo brings it back" {
+  tab = open_tab("/")
+  expect tab.is_disabled("Undo") and tab.is_disabled("Accept all")
+  draw_three_scales(tab)
+  drag(tab, straight(2100.0, 1020.0, 3000.0, 1020.0))
+  after_sweep = paths_in(tab, ".ink")
+  tab.click("Accept all")
+  expect places_in(tab, ".ink") == row(1000, 7800)
+  expect tab.texts(css(".prompt p")) == ["10 guesses ahead. Drag along to accept, or keep drawing."]
+
+  tab.click("Undo")
+  expect paths_in(tab, ".ink") == after_sweep and places_in(tab, ".guesses") == row(3400, 7800)
+  tab.press("ctrl+z")
+  expect places_in(tab, ".ink") == row(1000, 1800)
+  tab.click("Redo")
+  expect paths_in(tab, ".ink") == after_sweep
+}
+
+test "dismissed guesses can't be accepted, and a line can be drawn where they were" {
+  tab = open_tab("/")
+  draw_three_scales(tab)
+  tab.press("escape")
+  tab.press("a")
+  drag(tab, straight(2100.0, 1000.0, 3100.0, 1000.0))
+  expect places_in(tab, ".ink") == row(1000, 1800) + [(2600, 1000)]
+}
+
+test "an undo in the middle of a sweep ends it, so that other guesses aren't taken in their place" {
+  tab = open_tab("/")
+  draw_three_scales(tab)
+  tab.press("a")
+  put_down(tab, straight(6900.0, 1020.0, 8000.0, 1020.0))
+  tab.press("ctrl+z")
+  tab.pointer_up()
+  expect places_in(tab, ".ink") == row(1000, 1800)
+}
+
+test "erasing one of three marks takes the guesses away too" {
+  tab = open_tab("/")
+  draw_three_scales(tab)
+  tab.click("Eraser")
+  drag(tab, straight(3000.0, 1020.0, 1800.0, 1020.0))
+  expect places_in(tab, ".ink") == row(1000, 1400) and places_in(tab, ".guesses").is_empty()
+
+  drag(tab, straight(5000.0, 5000.0, 6000.0, 5000.0))
+  tab.click("Undo")
+  expect places_in(tab, ".ink") == row(1000, 1800)
+}
+
+test "accepted guesses have the ink and nib of the marks that they copy" {
+  tab = open_tab("/")
+  tab.click("Red ink")
+  tab.click("Bold nib")
+  draw_three_scales(tab)
+  tab.click("Blue ink")
+  tab.press("a")
+  expect tab.count(css(".ink > [stroke-width='23'][style*='200, 64, 42']")) == 15
+}
+
+test "the hand leaves no ink, and the pen draws under the pointer when zoomed in" {
+  tab = open_tab("/")
+  tab.click("Zoom in")
+  tab.click("Move the sheet")
+  drag(tab, straight(6000.0, 4000.0, 5000.0, 4000.0))
+  tab.click("Pen")
+  drag(tab, Doodle.ring.at(6500.0, 4200.0))
+  expect places_in(tab, ".ink") == [(6500, 4200)]
+}
