@@ -73,3 +73,19 @@ h1 em { color: var(--primary-text); font-weight: 400 }
 
 .prompt { align-items: center; gap: 0.5rem; padding: 0.5rem 0.5rem 0.5rem 1rem }
 .prompt p { flex: 1; margin: 0; font-size: 1rem }
+
+/* The notes */
+
+.studio > aside { grid-area: notes; display: flex; flex-direction: column; gap: 0.75rem; overflow-y: auto; padding: 2px; margin: -2px }
+aside section { padding: 1rem; background: var(--card); border-radius: 0.875rem; box-shadow: 0 1px 3px #0002 }
+aside h2 { margin: 0 0 0.5rem; font-size: 1.1rem; font-style: italic; font-weight: 400 }
+aside p { margin: 0; color: var(--muted-foreground) }
+aside dl { display: grid; grid-template-columns: 1fr; gap: 0.35rem; margin: 0.75rem 0 0 }
+aside dl > div { display: flex; justify-content: space-between; gap: 0.5rem }
+aside dd { margin: 0; font-weight: 600; font-variant-numeric: tabular-nums; text-align: end }
+
+.savings strong { font: 600 2.75rem/1 var(--font-heading); color: var(--primary-text) }
+.savings label { margin-top: 1rem }
+.share { height: 0.5rem; margin-top: 0.6rem; border-radius: 1rem; background: var(--border); overflow: hidden }
+.share div { height: 100%; background: var(--guess); transition: width 400ms }
+.shows-share .ink .guessed { fill: #d6338a; stroke: #d6338a }

@@ -1,15 +1,18 @@
 import widgets/shortcuts
 import widgets/tooltips
 import ./commands
+import ./notes { Savings }
 import ./paper { Paper }
 import ./prompt { Prompt }
 import ./toolbar { Toolbar }
 
 view Page() {
   var listener = shortcuts.Listener()
+  var shows_share = false
 
   <div
     class="studio"
+    class.shows-share={@shows_share}
     on.keydown={if @listener.press(event, commands.with_keys) is some(id) { commands.run(id) }}
   >
     <header><h1>"The Pen That " <em>"Guesses Ahead"</em></h1></header>
@@ -18,6 +21,9 @@ view Page() {
       <div class="easel"><Paper/></div>
       <Prompt/>
     </main>
+    <aside>
+      <Savings shows_share={edit @shows_share}/>
+    </aside>
     <tooltips.Tooltips/>
   </div>
 }

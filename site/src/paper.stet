@@ -30,7 +30,7 @@ pub view Paper() {
 
 pub view Mark(stroke: Stroke, ...path) {
   <path
-    class="mark"
+    class="mark {stroke.origin.name}"
     d={paths.ribbon(stroke)}
     style.color={stroke.pen.color.css}
     stroke-width={paths.edging(stroke)}
