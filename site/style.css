@@ -89,3 +89,6 @@ aside dd { margin: 0; font-weight: 600; font-variant-numeric: tabular-nums; text
 .share { height: 0.5rem; margin-top: 0.6rem; border-radius: 1rem; background: var(--border); overflow: hidden }
 .share div { height: 100%; background: var(--guess); transition: width 400ms }
 .shows-share .ink .guessed { fill: #d6338a; stroke: #d6338a }
+
+.noticed svg { width: 100%; height: 6rem; background: var(--paper); border: 1px solid var(--border); border-radius: 0.5rem }
+.noticed ul { margin: 0.5rem 0 0; padding-inline-start: 1.1rem; color: var(--muted-foreground) }

@@ -1,7 +1,7 @@
 import widgets/shortcuts
 import widgets/tooltips
 import ./commands
-import ./notes { Savings }
+import ./notes { Noticed, Savings }
 import ./paper { Paper }
 import ./prompt { Prompt }
 import ./toolbar { Toolbar }
@@ -23,6 +23,7 @@ view Page() {
     </main>
     <aside>
       <Savings shows_share={edit @shows_share}/>
+      <Noticed/>
     </aside>
     <tooltips.Tooltips/>
   </div>

@@ -12,7 +12,8 @@ test "one undo removes exactly the last batch, and redo brings it back" {
   after_sweep = paths_in(tab, ".ink")
   tab.click("Accept all")
   expect places_in(tab, ".ink") == row(1000, 7800)
-  expect tab.texts(css(".prompt p")) == ["10 guesses ahead. Drag along to accept, or keep drawing."]
+  expect tab.texts(css(".prompt p"))
+    == ["10 guesses ahead. Drag along them to accept, or keep drawing."]
 
   tab.click("Undo")
   expect paths_in(tab, ".ink") == after_sweep and places_in(tab, ".guesses") == row(3400, 7800)

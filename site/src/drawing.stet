@@ -1,12 +1,18 @@
 // The ink, the guesses, and every way in which either can change.
 import extra/undo
 import ./offer { Proposal }
+import ./reading { Reading }
 import ./stroke { Guess, Stroke }
 
 pub const dozen = 12
 
-// `row` has all the guesses up to where the row ends. They're offered a dozen at a time.
-pub data Sheet { ink: List<Stroke>, row: List<Guess> = [] }
+pub data Sheet {
+  ink: List<Stroke>,
+  // All the guesses up to where the row ends. They're offered a dozen at a time.
+  row: List<Guess> = [],
+  ends_at_outline: Bool = false,
+  reading: Reading? = none,
+}
 
 pub type Drawing { pub readonly sheet: Sheet, history: undo.History<Sheet> }
   claim @history.max_steps > 0
@@ -58,12 +64,16 @@ pub fn Drawing.suggest(edit self, proposal: Proposal) {
   claim identical(@sheet.row, offer.allowed(@sheet.ink, proposal))
 
   @sheet.row = offer.allowed(@sheet.ink, proposal)
+  @sheet.ends_at_outline =
+    @sheet.row.size < proposal.guesses.size and offer.has_seen_enough(@sheet.ink, proposal.models)
+  @sheet.reading = proposal.reading
 }
 
 pub fn Drawing.dismiss(edit self) {
   claim identical(@sheet.ink, old @sheet.ink) and @sheet.row.is_empty()
 
   @sheet.row.clear()
+  @sheet.ends_at_outline = false
 }
 
 // The strokes of those of the first `count` guesses that were chosen.
@@ -97,6 +107,6 @@ pub fn Drawing.accept(edit self, chosen: [Int]) {
   }
 
   if chosen.any(i => 0 <= i < count) {
-    @step_to(Sheet { ink, row: passed_over + @sheet.row[count..] })
+    @step_to(Sheet { ..@sheet, ink, row: passed_over + @sheet.row[count..] })
   }
 }

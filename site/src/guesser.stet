@@ -3,6 +3,7 @@ import ./curves { Vec }
 import ./edges
 import ./forecast { Forecast }
 import ./offer { Proposal }
+import ./reading { Reading }
 import ./rows
 import ./run { Run }
 import ./stroke { Guess, Stroke }
@@ -52,7 +53,13 @@ pub fn propose(ink: [Stroke]) -> Proposal? {
   outlook = try look_ahead(ink)
   models = outlook.run.latest()
   guesses = uncrowded(outlook.guesses(), ink, outlook.run)
-  var proposal = Proposal { models, start: (try ink.last()).center(), guesses }
+  var proposal = Proposal {
+    models,
+    start: (try ink.last()).center(),
+    guesses,
+    reading: Reading(outlook),
+  }
+
   if outlook.track.guide is :edge(edge) {
     proposal.edge = edge
     if offer.seam_of(ink, models, edge) is none {

@@ -1,5 +1,8 @@
 // The notes beside the sheet.
 import ./desk
+import ./geometry { Bounds }
+import ./paper { Mark }
+import ./stroke { Stroke }
 import ./tally { Tally }
 
 pub view Savings(edit shows_share: Bool) {
@@ -18,4 +21,42 @@ pub view Savings(edit shows_share: Bool) {
       <input type="checkbox" role="switch" checked={edit @shows_share}/>"Show the pen's share"
     </label>
   </section>
+}
+
+pub view Noticed() {
+  <section class="noticed">
+    <h2>"What the pen sees"</h2>
+    if desk.current.sheet.reading is some(reading) and not desk.offered.is_empty() {
+      <Sample strokes={reading.sample}/>
+      <dl>
+        <div><dt>"Pattern"</dt><dd>{reading.pattern}</dd></div>
+        <div><dt>"Course"</dt><dd>{reading.course}</dd></div>
+        <div><dt>"Spacing"</dt><dd>{reading.spacing}</dd></div>
+        <div><dt>"Size"</dt><dd>{reading.size}</dd></div>
+        <div><dt>"Angle"</dt><dd>{reading.angle}</dd></div>
+      </dl>
+    } else {
+      <p>"No row to carry on just now. Try marks that:"</p>
+      <ul>
+        <li>"run along an outline"</li>
+        <li>"take turns, like o – o – o –"</li>
+        <li>"grow, shrink or spin"</li>
+        <li>"curl round into a wreath"</li>
+        <li>"sit beside an earlier row"</li>
+      </ul>
+    }
+  </section>
+}
+
+view Sample(strokes: [Stroke]) {
+  bounds = Bounds.around(strokes.flat_map(stroke => stroke.line.points))
+  (width, height) = (bounds.right - bounds.left, bounds.bottom - bounds.top)
+
+  <svg
+    viewBox="{bounds.left - 120} {bounds.top - 120} {width + 240} {height + 240}"
+    role="img"
+    aria-label="Your latest marks"
+  >
+    for i, stroke in strokes key i { <Mark stroke={stroke}/> }
+  </svg>
 }

@@ -24,3 +24,55 @@ test "the tally counts what was accepted, at the artist's pace, and follows an u
   tab.click("Undo")
   expect figures(tab) == ["0%", "3", "0", "0 s"]
 }
+
+test "the pen says that marks are growing, spreading and turning" {
+  tab = open_tab("/")
+  for n in [0.0, 1.0, 2.0] {
+    drag(
+      tab,
+      Doodle.vee.at(
+        1000.0 + 400.0 * n + 50.0 * n * n,
+        1000.0,
+        size: 250.0 + 60.0 * n,
+        degrees: -20.0 * n,
+      ),
+    )
+  }
+
+  expect tab.texts(css(".noticed dd"))
+    == ["One mark", "Straight on", "Widening", "Growing", "Turning left"]
+  expect tab.count(css(".noticed .mark")) == 3
+  tab.click("Dismiss")
+  expect tab.count(css(".noticed dd")) == 0
+}
+
+test "the pen says that marks alternate along an outline" {
+  tab = open_tab("/")
+  drag(tab, straight(500.0, 1300.0, 6000.0, 1300.0))
+  for x in [1000.0, 1800.0, 2600.0] {
+    drag(tab, Doodle.vee.at(x, 1000.0))
+    drag(tab, Doodle.dot.at(x + 400.0, 1000.0))
+  }
+
+  expect tab.texts(css(".noticed dd"))
+    == ["2 marks in turn", "Along an outline", "Steady", "Steady", "Steady"]
+}
+
+test "the line under the sheet leads through a row, and into the next" {
+  tab = open_tab("/")
+  expect tab.is_visible("Draw the same small mark three times in a row.")
+  drag(tab, straight(2800.0, 200.0, 2800.0, 2000.0))
+  drag(tab, Doodle.vee.at(1000.0, 1000.0))
+  expect tab.is_visible("That's one. Draw two more like it, in a row.")
+  drag(tab, Doodle.vee.at(1400.0, 1000.0))
+  expect tab.is_visible("That's two. One more, and the pen can guess.")
+  drag(tab, Doodle.vee.at(1800.0, 1000.0))
+  expect tab.is_visible("2 guesses up to the outline. Drag along them to accept, or keep drawing.")
+  drag(tab, Doodle.dot.at(2200.0, 1000.0))
+  expect tab.is_visible("1 guess up to the outline. Tap it to accept, or keep drawing.")
+  drag(tab, Doodle.dot.at(2600.0, 1000.0))
+  expect tab.is_visible("For another row beside that one, two marks will do.")
+  for x in [1200.0, 1600.0] { drag(tab, Doodle.vee.at(x, 1250.0)) }
+  expect tab.texts(css(".noticed dd"))
+    == ["One mark", "Beside a row", "In step", "Steady", "Steady"]
+}

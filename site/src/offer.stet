@@ -1,6 +1,7 @@
 // The rules on what may be suggested. The guesser can propose anything, and this decides.
 import ./curves { Vec }
 import ./geometry { Line }
+import ./reading { Reading }
 import ./stroke { Guess, Stroke }
 
 pub const marks_needed = 3
@@ -35,6 +36,7 @@ pub data Proposal {
   // The part of an outline that the row runs along.
   edge: Stretch? = none,
   guesses: List<Guess>,
+  reading: Reading? = none,
 }
 
 // How many strokes like this one have been drawn by hand, counting itself.
@@ -117,6 +119,10 @@ spec fn is_practiced(ink: [Stroke], models: [Stroke]) -> Bool {
   }
 }
 
+pub fn has_seen_enough(ink: [Stroke], models: [Stroke]) -> Bool {
+  not models.is_empty() and models.all(model => times_drawn(ink, model) >= marks_needed)
+}
+
 // The guesses that may be shown.
 pub fn allowed(ink: [Stroke], proposal: Proposal) -> List<Guess> {
   // Nothing is suggested until each stroke of the pattern has been drawn by hand three times.
@@ -132,7 +138,7 @@ pub fn allowed(ink: [Stroke], proposal: Proposal) -> List<Guess> {
   claim if is_practiced(ink, proposal.models) { not is_reachable(ink, proposal, result.size) }
 
   models = proposal.models
-  if models.is_empty() or models.any(model => times_drawn(ink, model) < marks_needed) { return [] }
+  if not has_seen_enough(ink, models) { return [] }
 
   seam = seam_of(ink, models, proposal.edge)
   for i, guess in proposal.guesses {

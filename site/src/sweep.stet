@@ -63,10 +63,10 @@ pub fn is_sweep(trail: [Vec], offered: [Guess], reached: [Int], reach: F64) -> B
     and length_covered(offered, reached) >= 0.4 * span
 }
 
-// The guess that a tap accepts. While dots are on offer there's none, since a tap draws the next
-// dot.
+// The guess that a tap accepts. There's none while the next of several is a dot, since a tap is how
+// the artist would draw that.
 pub fn tapped(point: Vec, offered: [Guess], reach: F64) -> Int? {
-  if offered.any(guess => guess.strokes.any(stroke => stroke.shape.is_dot())) { return none }
+  if offered is [next, _, ..] and next.strokes.any(stroke => stroke.shape.is_dot()) { return none }
 
   under = List.filled_by(offered.size, i => i).filter(i => reaches(point, point, offered[i], reach))
   under.min_by(i => curves.distance(point, offered[i].center).to_int_clamped())
