@@ -38,6 +38,8 @@ h1 em { color: var(--primary-text); font-weight: 400 }
 
 #paper * { pointer-events: none }
 
+.invitation { font: italic 280px var(--font-heading); text-anchor: middle; fill: #17707a }
+
 .guesses .mark { fill: var(--guess); stroke: var(--guess); opacity: 0.42; transition: opacity 120ms }
 .guesses .mark.swept { fill: currentColor; stroke: currentColor; opacity: 0.85 }
 

@@ -1,6 +1,9 @@
 import widgets/shortcuts
+import widgets/tabs
 import widgets/tooltips
 import ./commands
+import ./desk
+import ./header { Header }
 import ./notes { Noticed, Savings }
 import ./paper { Paper }
 import ./prompt { Prompt }
@@ -15,10 +18,10 @@ view Page() {
     class.shows-share={@shows_share}
     on.keydown={if @listener.press(event, commands.with_keys) is some(id) { commands.run(id) }}
   >
-    <header><h1>"The Pen That " <em>"Guesses Ahead"</em></h1></header>
+    <Header/>
     <Toolbar/>
     <main>
-      <div class="easel"><Paper/></div>
+      <tabs.Panel id="sheets" class="easel"><Paper key={desk.subject}/></tabs.Panel>
       <Prompt/>
     </main>
     <aside>

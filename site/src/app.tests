@@ -1,11 +1,11 @@
-import test_tabs { css, open_tab, wait }
-import ./artist { drag, draw_three_scales, paths_in, places_in, put_down, row }
+import test_tabs { css, wait }
+import ./artist { blank_sheet, drag, draw_three_scales, paths_in, places_in, put_down, row }
 import ./doodles { Doodle, straight }
 
 with test_tabs
 
 test "a stroke shows while it's drawn, and is ink once the pen lifts" {
-  tab = open_tab("/")
+  tab = blank_sheet()
   put_down(tab, Doodle.scale.at(3000.0, 2000.0))
   expect places_in(tab, ".wet") == [(3000, 2000)] and places_in(tab, ".ink").is_empty()
   tab.pointer_up()
@@ -13,7 +13,7 @@ test "a stroke shows while it's drawn, and is ink once the pen lifts" {
 }
 
 test "a resting palm draws nothing, and nor does an interrupted touch" {
-  tab = open_tab("/")
+  tab = blank_sheet()
   tab.finger_down(css("#paper"), 1000.0, 1000.0)
   tab.finger_down(css("#paper"), 5000.0, 5000.0, finger: 2)
   tab.finger_move(css("#paper"), 6000.0, 5000.0, finger: 2)
@@ -28,7 +28,7 @@ test "a resting palm draws nothing, and nor does an interrupted touch" {
 }
 
 test "a dozen guesses come with the third similar mark, and not before" {
-  tab = open_tab("/")
+  tab = blank_sheet()
   drag(tab, Doodle.zigzag.at(600.0, 1000.0))
   for x in [1000.0, 1400.0, 1800.0] {
     expect places_in(tab, ".guesses").is_empty()
@@ -40,7 +40,7 @@ test "a dozen guesses come with the third similar mark, and not before" {
 }
 
 test "a sweep inks just the guesses that it passed over, exactly as they were shown" {
-  tab = open_tab("/")
+  tab = blank_sheet()
   draw_three_scales(tab)
   (drawn, shown) = (paths_in(tab, ".ink"), paths_in(tab, ".guesses"))
   put_down(tab, straight(2100.0, 1020.0, 3400.0, 1020.0))
@@ -51,7 +51,7 @@ test "a sweep inks just the guesses that it passed over, exactly as they were sh
 }
 
 test "hovering, waiting, an interrupted sweep and drawing on all leave the guesses uninked" {
-  tab = open_tab("/")
+  tab = blank_sheet()
   draw_three_scales(tab)
   for x in [2200.0, 2600.0, 3000.0] { tab.point_at(css("#paper"), x, 1020.0) }
   wait(1m)
@@ -65,7 +65,7 @@ test "hovering, waiting, an interrupted sweep and drawing on all leave the guess
 }
 
 test "the guesses stop at an outline, even one that's drawn across them afterward" {
-  tab = open_tab("/")
+  tab = blank_sheet()
   draw_three_scales(tab)
   drag(tab, straight(4000.0, 200.0, 4000.0, 3000.0))
   expect places_in(tab, ".ink") == row(1000, 1800) + [(4000, 1600)]

@@ -1,7 +1,13 @@
 // Helpers for page tests, which draw as a person would and read back what the sheet shows.
-import test_tabs { BrowserTab, css }
+import test_tabs { BrowserTab, css, open_tab }
 import ./curves { Vec, vec }
 import ./doodles { Doodle }
+
+pub fn blank_sheet() -> BrowserTab {
+  tab = open_tab("/")
+  tab.click("Blank")
+  tab
+}
 
 pub fn put_down(tab: BrowserTab, curve: [Vec]) {
   tab.point_at(css("#paper"), curve[0].x, curve[0].y)

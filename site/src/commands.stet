@@ -2,8 +2,9 @@
 import widgets/shortcuts
 import ./desk { Tool }
 import ./pointer
+import ./subjects { Subject }
 
-pub type Command = accept_all | dismiss | undo | redo | pick(Tool)
+pub type Command = accept_all | dismiss | undo | redo | pick(Tool) | turn_to(Subject)
 
 pub const with_keys: List<shortcuts.Command<Command>> = [
   shortcuts.Command { id: :accept_all, label: "Accept all the guesses", keys: "a" },
@@ -24,5 +25,6 @@ pub fn run(command: Command) {
     :undo => desk.undo()
     :redo => desk.redo()
     :pick(tool) => desk.pick_tool(tool)
+    :turn_to(subject) => desk.turn_to(subject)
   }
 }

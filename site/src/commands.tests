@@ -1,11 +1,11 @@
-import test_tabs { css, open_tab }
-import ./artist { drag, draw_three_scales, paths_in, places_in, put_down, row }
+import test_tabs { css }
+import ./artist { blank_sheet, drag, draw_three_scales, paths_in, places_in, put_down, row }
 import ./doodles { Doodle, straight }
 
 with test_tabs
 
 test "one undo removes exactly the last batch, and redo brings it back" {
-  tab = open_tab("/")
+  tab = blank_sheet()
   expect tab.is_disabled("Undo") and tab.is_disabled("Accept all")
   draw_three_scales(tab)
   drag(tab, straight(2100.0, 1020.0, 3000.0, 1020.0))
@@ -24,7 +24,7 @@ test "one undo removes exactly the last batch, and redo brings it back" {
 }
 
 test "dismissed guesses can't be accepted, and a line can be drawn where they were" {
-  tab = open_tab("/")
+  tab = blank_sheet()
   draw_three_scales(tab)
   tab.press("escape")
   tab.press("a")
@@ -33,7 +33,7 @@ test "dismissed guesses can't be accepted, and a line can be drawn where they we
 }
 
 test "an undo in the middle of a sweep ends it, so that other guesses aren't taken in their place" {
-  tab = open_tab("/")
+  tab = blank_sheet()
   draw_three_scales(tab)
   tab.press("a")
   put_down(tab, straight(6900.0, 1020.0, 8000.0, 1020.0))
@@ -43,7 +43,7 @@ test "an undo in the middle of a sweep ends it, so that other guesses aren't tak
 }
 
 test "erasing one of three marks takes the guesses away too" {
-  tab = open_tab("/")
+  tab = blank_sheet()
   draw_three_scales(tab)
   tab.click("Eraser")
   drag(tab, straight(3000.0, 1020.0, 1800.0, 1020.0))
@@ -55,7 +55,7 @@ test "erasing one of three marks takes the guesses away too" {
 }
 
 test "accepted guesses have the ink and nib of the marks that they copy" {
-  tab = open_tab("/")
+  tab = blank_sheet()
   tab.click("Red ink")
   tab.click("Bold nib")
   draw_three_scales(tab)
@@ -65,7 +65,7 @@ test "accepted guesses have the ink and nib of the marks that they copy" {
 }
 
 test "the hand leaves no ink, and the pen draws under the pointer when zoomed in" {
-  tab = open_tab("/")
+  tab = blank_sheet()
   tab.click("Zoom in")
   tab.click("Move the sheet")
   drag(tab, straight(6000.0, 4000.0, 5000.0, 4000.0))

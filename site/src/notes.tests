@@ -1,5 +1,5 @@
-import test_tabs { BrowserTab, css, open_tab, wait }
-import ./artist { drag, put_down }
+import test_tabs { BrowserTab, css, wait }
+import ./artist { blank_sheet, drag, put_down }
 import ./doodles { Doodle, straight }
 
 with test_tabs
@@ -7,7 +7,7 @@ with test_tabs
 fn figures(tab: BrowserTab) -> List<Text> { tab.texts(css(".savings strong, .savings dd")) }
 
 test "the tally counts what was accepted, at the artist's pace, and follows an undo" {
-  tab = open_tab("/")
+  tab = blank_sheet()
   expect figures(tab) == ["0%", "0", "0", "0 s"]
   for x in [1000.0, 1400.0, 1800.0] {
     put_down(tab, Doodle.dash.at(x, 1000.0))
@@ -26,7 +26,7 @@ test "the tally counts what was accepted, at the artist's pace, and follows an u
 }
 
 test "the pen says that marks are growing, spreading and turning" {
-  tab = open_tab("/")
+  tab = blank_sheet()
   for n in [0.0, 1.0, 2.0] {
     drag(
       tab,
@@ -47,7 +47,7 @@ test "the pen says that marks are growing, spreading and turning" {
 }
 
 test "the pen says that marks alternate along an outline" {
-  tab = open_tab("/")
+  tab = blank_sheet()
   drag(tab, straight(500.0, 1300.0, 6000.0, 1300.0))
   for x in [1000.0, 1800.0, 2600.0] {
     drag(tab, Doodle.vee.at(x, 1000.0))
@@ -59,7 +59,7 @@ test "the pen says that marks alternate along an outline" {
 }
 
 test "the line under the sheet leads through a row, and into the next" {
-  tab = open_tab("/")
+  tab = blank_sheet()
   expect tab.is_visible("Draw the same small mark three times in a row.")
   drag(tab, straight(2800.0, 200.0, 2800.0, 2000.0))
   drag(tab, Doodle.vee.at(1000.0, 1000.0))

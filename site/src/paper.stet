@@ -19,6 +19,11 @@ pub view Paper() {
       on.pointerup={pointer.lift(event)}
       on.pointercancel={pointer.cancel(event)}
     >
+      if desk.is_untouched {
+        <text class="invitation" x={desk.subject.hint_x} y={desk.subject.hint_y}>
+          {desk.subject.hint}
+        </text>
+      }
       <g class="ink">
         for i, stroke in desk.current.sheet.ink key i { <Mark stroke={stroke}/> }
       </g>
