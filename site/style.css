@@ -27,6 +27,8 @@ h1 em { color: var(--primary-text); font-weight: 400 }
 
 /* The sheet */
 
+.easel { margin: 0; padding: 0; background: light-dark(#ded5c3, #161513); border-radius: 0.875rem; overflow: hidden }
+
 #paper { background: var(--paper); cursor: crosshair; touch-action: none; user-select: none }
 
 .mark {
@@ -40,15 +42,18 @@ h1 em { color: var(--primary-text); font-weight: 400 }
 
 .invitation { font: italic 280px var(--font-heading); text-anchor: middle; fill: #17707a }
 
-.guesses .mark { fill: var(--guess); stroke: var(--guess); opacity: 0.42; transition: opacity 120ms }
+.guesses .mark { fill: var(--guess); stroke: var(--guess); opacity: 0.5; transition: opacity 120ms }
 .guesses .mark.swept { fill: currentColor; stroke: currentColor; opacity: 0.85 }
 
-.brush { fill: none; stroke: var(--guess); stroke-linecap: round; stroke-linejoin: round; opacity: 0.18 }
+.brush, .cue { fill: none; stroke: var(--guess); stroke-linecap: round; stroke-linejoin: round; opacity: 0.18 }
+.cue { stroke-width: 200; opacity: 0.08 }
 
 @media (prefers-reduced-motion: no-preference) {
   .guesses .mark { animation: appear 220ms backwards }
+  .cue { stroke-dasharray: 8 200; opacity: 0.22; animation: sweep-along 2.6s ease-in-out infinite }
 }
 
+@keyframes sweep-along { from { stroke-dashoffset: 8 } to { stroke-dashoffset: -110 } }
 @keyframes appear { from { opacity: 0 } }
 
 .rubbed .mark { fill: var(--paper); stroke: var(--paper); stroke-width: 60; opacity: 0.85 }
@@ -80,10 +85,10 @@ h1 em { color: var(--primary-text); font-weight: 400 }
 
 .studio > aside { grid-area: notes; display: flex; flex-direction: column; gap: 0.75rem; overflow-y: auto; padding: 2px; margin: -2px }
 aside section { padding: 1rem; background: var(--card); border-radius: 0.875rem; box-shadow: 0 1px 3px #0002 }
-aside h2 { margin: 0 0 0.5rem; font-size: 1.1rem; font-style: italic; font-weight: 400 }
+aside h2 { margin: 0 0 0.5rem; font: italic 1.2rem var(--font-heading) }
 aside p { margin: 0; color: var(--muted-foreground) }
 aside dl { display: grid; grid-template-columns: 1fr; gap: 0.35rem; margin: 0.75rem 0 0 }
-aside dl > div { display: flex; justify-content: space-between; gap: 0.5rem }
+aside dl > div { display: flex; align-items: baseline; justify-content: space-between; gap: 0.5rem }
 aside dd { margin: 0; font-weight: 600; font-variant-numeric: tabular-nums; text-align: end }
 
 .savings strong { font: 600 2.75rem/1 var(--font-heading); color: var(--primary-text) }

@@ -1,5 +1,6 @@
 // The sheet, and all that's drawn on it.
 import extra/zoomable { Zoomable }
+import ./curves
 import ./desk
 import ./geometry { sheet_height, sheet_width }
 import ./paths
@@ -14,11 +15,13 @@ pub view Paper() {
       viewBox="0 0 {sheet_width} {sheet_height}"
       role="img"
       aria-label="Your drawing"
+      on.mousedown={if desk.tool != :hand { event.prevent_default() }}
       on.pointerdown={pointer.press(event)}
       on.pointermove={pointer.move(event)}
       on.pointerup={pointer.lift(event)}
       on.pointercancel={pointer.cancel(event)}
     >
+      <Washes/>
       if desk.is_untouched {
         <text class="invitation" x={desk.subject.hint_x} y={desk.subject.hint_y}>
           {desk.subject.hint}
@@ -27,6 +30,7 @@ pub view Paper() {
       <g class="ink">
         for i, stroke in desk.current.sheet.ink key i { <Mark stroke={stroke}/> }
       </g>
+      <SweepCue/>
       <Guesses/>
       <UnderWay/>
     </svg>
@@ -41,6 +45,20 @@ pub view Mark(stroke: Stroke, ...path) {
     stroke-width={paths.edging(stroke)}
     ...
   />
+}
+
+view Washes() {
+  for i, wash in desk.subject.washes() key i {
+    <path d={paths.polyline(wash.curve)} fill={wash.tint.css}/>
+  }
+}
+
+// Until the artist has accepted something, a dot runs along the guesses to show how.
+view SweepCue() {
+  if desk.offered.size > 1 and desk.current.sheet.ink.all(stroke => stroke.origin != :guessed) {
+    route = curves.through(desk.offered.map(guess => guess.center), 4)
+    <path class="cue" d={paths.polyline(route)} pathLength="100"/>
+  }
 }
 
 view Guesses() {

@@ -40,8 +40,30 @@ fn parse_curve(line: Str) -> List<Vec> {
   curve
 }
 
+pub table Tint | css: Literal {
+  apricot      | "#fde9c9"
+  rose         | "#fbdcd0"
+  sky          | "#e0e9f1"
+  sage         | "#e8efdc"
+  paper        | "#fffcf4"
+}
+
+// A patch of color under the ink. Its line of art has a name such as "rose wash".
+pub data Wash { tint: Tint, curve: List<Vec> }
+
+// Washes are a little out of register, as in a print that was made by hand.
+const misregister = curves.vec(60.0, 50.0)
+
+fn tint_of(line: Str) -> Tint? { Tint.from_name(line.cut_text(" wash:").0) }
+
+pub fn Subject.washes(self) -> List<Wash> {
+  art_of(self).lines().filter_map(line => {
+    tint_of(line)
+      .map(tint => Wash { tint, curve: parse_curve(line).map(point => point + misregister) })
+  })
+}
+
 pub fn Subject.outlines(self) -> List<Stroke> {
-  art_of(self)
-    .lines()
-    .map(line => Stroke(parse_curve(line), pen: Pen { nib: :bold }, origin: :printed))
+  lines = art_of(self).lines().filter(line => tint_of(line) is none)
+  lines.map(line => Stroke(parse_curve(line), pen: Pen { nib: :bold }, origin: :printed))
 }
