@@ -78,8 +78,9 @@ h1 em { color: var(--primary-text); font-weight: 400 }
 .nib { width: 1.25rem; fill: none; stroke: currentColor; stroke-linecap: round }
 .swatch { width: 1.15rem; height: 1.15rem; border-radius: 50%; box-shadow: 0 0 0 1.5px var(--paper) }
 
-.prompt { align-items: center; gap: 0.5rem; padding: 0.5rem 0.5rem 0.5rem 1rem }
-.prompt p { flex: 1; margin: 0; font-size: 1rem }
+/* Its height is fixed, so that the sheet never moves under the pen. */
+.prompt { height: 3.25rem; outline: none; align-items: center; gap: 0.5rem; padding: 0.5rem 0.5rem 0.5rem 1rem }
+.prompt p { flex: 1; margin: 0; font-size: 1rem; line-height: 1.2 }
 
 /* The notes */
 

@@ -1,10 +1,11 @@
 // All that a button or a key can do.
 import widgets/shortcuts
+import ./demo
 import ./desk { Tool }
 import ./pointer
 import ./subjects { Subject }
 
-pub type Command = accept_all | dismiss | undo | redo | pick(Tool) | turn_to(Subject)
+pub type Command = accept_all | show_me | dismiss | undo | redo | pick(Tool) | turn_to(Subject)
 
 pub const with_keys: List<shortcuts.Command<Command>> = [
   shortcuts.Command { id: :accept_all, label: "Accept all the guesses", keys: "a" },
@@ -19,8 +20,10 @@ pub const with_keys: List<shortcuts.Command<Command>> = [
 pub fn run(command: Command) {
   // A gesture that's under way was aimed at the sheet as it was.
   pointer.abandon()
+  demo.stop()
   match command {
     :accept_all => desk.accept(List.filled_by(desk.offered.size, i => i))
+    :show_me => demo.play()
     :dismiss => desk.dismiss()
     :undo => desk.undo()
     :redo => desk.redo()

@@ -6,7 +6,7 @@ with test_tabs
 
 test "one undo removes exactly the last batch, and redo brings it back" {
   tab = blank_sheet()
-  expect tab.is_disabled("Undo") and tab.is_disabled("Accept all")
+  expect tab.is_disabled("Undo") and not tab.is_visible("Accept all")
   draw_three_scales(tab)
   drag(tab, straight(2100.0, 1020.0, 3000.0, 1020.0))
   after_sweep = paths_in(tab, ".ink")

@@ -1,6 +1,7 @@
 // The sheet, and all that's drawn on it.
 import extra/zoomable { Zoomable }
 import ./curves
+import ./demo
 import ./desk
 import ./geometry { sheet_height, sheet_width }
 import ./paths
@@ -33,6 +34,7 @@ pub view Paper() {
       <SweepCue/>
       <Guesses/>
       <UnderWay/>
+      if demo.wet is some(stroke) { <g class="wet"><Mark stroke={stroke}/></g> }
     </svg>
   </Zoomable>
 }

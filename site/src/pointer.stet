@@ -1,5 +1,6 @@
 // Turns the pointer's events into gestures. The drawing only changes when one is finished.
 import ./curves { Vec }
+import ./demo
 import ./desk
 import ./geometry { sheet_height, sheet_width }
 import ./gesture { Gesture, Rubbing }
@@ -26,6 +27,7 @@ pub fn press(event: PointerEvent) {
   event.stop_propagation()
   if @held is not :nothing and event.id != @pointer_id { return }
 
+  demo.stop()
   @pointer_id = event.id
   @held = if desk.tool == :eraser {
     :eraser(Rubbing { last: point_of(event) })

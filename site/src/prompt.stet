@@ -1,4 +1,5 @@
 // The line under the sheet, which says what can be done next.
+import icons { Icon }
 import widgets/shortcuts { KeyCaps }
 import ./commands
 import ./desk
@@ -39,25 +40,19 @@ fn what_is_offered(sheet: Sheet, count: Int) -> Text {
 }
 
 pub view Prompt() {
-  live has_guesses = not desk.offered.is_empty()
-
-  <div class="prompt">
+  <div class="prompt" tabindex="-1">
     <p role="status">{@advice}</p>
-    <button
-      class="ghost"
-      aria-label="Dismiss"
-      disabled={not @has_guesses}
-      on.click={commands.run(:dismiss)}
-    >
-      "Dismiss" <KeyCaps keys="escape"/>
-    </button>
-    <button
-      class="primary"
-      aria-label="Accept all"
-      disabled={not @has_guesses}
-      on.click={commands.run(:accept_all)}
-    >
-      "Accept all" <KeyCaps keys="a"/>
-    </button>
+    if not desk.offered.is_empty() {
+      <button class="ghost" aria-label="Dismiss" on.click={commands.run(:dismiss)}>
+        "Dismiss" <KeyCaps keys="escape"/>
+      </button>
+      <button class="primary" aria-label="Accept all" on.click={commands.run(:accept_all)}>
+        "Accept all" <KeyCaps keys="a"/>
+      </button>
+    } else if desk.is_untouched {
+      <button class="primary" on.click={commands.run(:show_me)}>
+        <Icon name={icons.play}/>"Show me"
+      </button>
+    }
   </div>
 }

@@ -29,7 +29,7 @@ fn parse_knot(pair: Str) -> Vec {
 
 // A line of art has a name, a colon, and the knots that a curve goes through. A bar makes a corner
 // of the knot before it.
-fn parse_curve(line: Str) -> List<Vec> {
+pub fn parse_curve(line: Str) -> List<Vec> {
   var curve = List<Vec>()
   for piece in (line.cut(':').1 else panic("a line of art has no name")).split('|') {
     var knots = piece.words().list().map(pair => parse_knot(pair))
