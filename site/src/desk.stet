@@ -1,12 +1,17 @@
 // The page's state: the drawing, and the pen that's in hand.
+import storage
 import ./drawing { Drawing }
 import ./guesser
+import ./pointer
+import ./saved { Sketchbook }
 import ./stroke { Guess, Pen, Stroke }
 import ./subjects { Subject }
 
 pub type Tool = pen | eraser | hand
 
-var drawings: List<Drawing> = Subject.all.map(one => Drawing(one.outlines()))
+live sketchbook = storage.slot("sketchbook", Sketchbook {}, on.outside_change: catch_up())
+
+var drawings: List<Drawing> = Subject.all.map(one => opened(one, @sketchbook.value))
 pub var subject = Subject.fish
 pub var tool = Tool.pen
 pub var pen = Pen {}
@@ -15,7 +20,25 @@ pub live current = @drawings[Int(@subject)]
 pub live offered: List<Guess> = @current.offered()
 pub live is_untouched = @current.sheet.ink.all(stroke => stroke.origin == :printed)
 
-fn change(make_change: fn(edit Drawing)) { make_change(edit @drawings[Int(@subject)]) }
+fn opened(sheet: Subject, book: Sketchbook) -> Drawing {
+  Drawing(sheet.outlines() + book.ink_of(sheet.name))
+}
+
+// A sheet that another tab has changed starts a new history, or Undo would erase that tab's work.
+fn catch_up() {
+  for sheet in Subject.all {
+    latest = opened(sheet, @sketchbook.value)
+    if latest.sheet.ink == @drawings[Int(sheet)].sheet.ink { continue }
+    if sheet == @subject { pointer.abandon() }
+    @drawings[Int(sheet)] = latest
+  }
+}
+
+fn change(make_change: fn(edit Drawing)) {
+  make_change(edit @drawings[Int(@subject)])
+  (name, strokes) = (@subject.name, saved.pack(@current.sheet.ink))
+  @sketchbook.change(book => book.sheets[name] = copy strokes)
+}
 
 fn guess_ahead(edit drawing: Drawing) {
   if guesser.propose(drawing.sheet.ink) is some(proposal) { drawing.suggest(proposal) }
