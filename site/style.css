@@ -22,6 +22,9 @@ body { background: var(--desk) }
 .studio > header { grid-area: top; display: flex; flex-wrap: wrap; align-items: center; gap: 0.25rem 2rem }
 .studio > main { grid-area: sheet; display: grid; grid-template: minmax(0, 1fr) auto / minmax(0, 1fr); gap: 0.75rem }
 
+.actions { display: flex; margin-inline-start: auto }
+.help li + li { margin-top: 0.5rem }
+
 h1 { margin: 0; font-size: 1.5rem; font-weight: 600 }
 h1 em { color: var(--primary-text); font-weight: 400 }
 

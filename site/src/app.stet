@@ -1,5 +1,6 @@
 import widgets/shortcuts
 import widgets/tabs
+import widgets/toasts
 import widgets/tooltips
 import ./commands
 import ./desk
@@ -28,6 +29,7 @@ view Page() {
       <Savings shows_share={edit @shows_share}/>
       <Noticed/>
     </aside>
+    <toasts.ToastList/>
     <tooltips.Tooltips/>
   </div>
 }
