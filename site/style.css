@@ -103,3 +103,29 @@ aside dd { margin: 0; font-weight: 600; font-variant-numeric: tabular-nums; text
 
 .noticed svg { width: 100%; height: 6rem; background: var(--paper); border: 1px solid var(--border); border-radius: 0.5rem }
 .noticed ul { margin: 0.5rem 0 0; padding-inline-start: 1.1rem; color: var(--muted-foreground) }
+
+/* On a narrow screen, the tools go above the sheet and the notes below it. */
+
+@media (max-width: 60rem) {
+  .studio {
+    grid-template: "top" "tools" "sheet" minmax(20rem, min(100vw + 5rem, 100dvh - 13rem)) "notes" / minmax(0, 1fr);
+    gap: 0.5rem;
+    height: auto;
+    padding: 0.5rem;
+  }
+
+  .studio > header { gap: 0 0.5rem; padding-inline: 0.25rem }
+  .studio > main { gap: 0.5rem }
+  .studio > aside { flex-flow: row wrap; gap: 0.5rem }
+  aside section { flex: 1 1 16rem }
+  h1 { margin-inline-end: 1rem }
+
+  .toolbar { flex-flow: row wrap; justify-content: space-evenly; padding: 0.15rem }
+  .toolbar > div { padding: 0.15rem }
+  .toolbar > div + div { border: 0 }
+  .toolbar > div:nth-child(2) { margin-inline-start: 5rem }
+
+  .prompt { height: 4rem; gap: 0.25rem; padding-inline-start: 0.75rem }
+  .prompt p { font-size: 0.85rem }
+  .prompt kbd { display: none }
+}

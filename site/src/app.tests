@@ -1,4 +1,4 @@
-import test_tabs { css, wait }
+import test_tabs { css, open_blank_tab, wait }
 import ./artist { blank_sheet, drag, draw_three_scales, paths_in, places_in, put_down, row }
 import ./doodles { Doodle, straight }
 
@@ -73,4 +73,20 @@ test "the guesses stop at an outline, even one that's drawn across them afterwar
 
   for x in [2200.0, 2600.0, 3000.0] { drag(tab, Doodle.scale.at(x, 1000.0)) }
   expect places_in(tab, ".guesses") == row(3400, 3800)
+}
+
+test "on a phone, the page fits and a finger can draw and sweep" {
+  tab = open_blank_tab()
+  tab.add_touch_screen()
+  tab.resize(390, 800)
+  tab.visit("/")
+  tab.tap("Blank")
+  for (from, to) in [(500.0, 1500.0), (2000.0, 3000.0), (3500.0, 4500.0), (5000.0, 8500.0)] {
+    tab.finger_down(css("#paper"), from, 3000.0)
+    tab.finger_move(css("#paper"), to, 3000.0)
+    tab.finger_up()
+  }
+
+  expect places_in(tab, ".ink") == List.filled_by(6, i => (1000 + 1500 * i, 3000))
+  expect not tab.overflows_horizontally(css("html"))
 }
