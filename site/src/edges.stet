@@ -97,7 +97,7 @@ pub fn tracks(ink: [Stroke], run: Run) -> List<Track> {
   for index, outline in ink[..ink.size - run.strokes.size] {
     is_near = curves.distance(outline.center(), latest) <= outline.size() + farthest
       and curves.distance_to(outline.curve(), latest) <= farthest
-    if not is_near or not offer.is_outline(outline, ink, run.latest()) { continue }
+    if not is_near or not offer.is_outline(outline, run.latest()) { continue }
     if track_beside(outline, index, run) is some(beside) { found.push(beside) }
   }
 

@@ -44,11 +44,13 @@ pub fn times_drawn(ink: [Stroke], model: Stroke) -> Int {
   ink.count(stroke => stroke.is_by_hand() and stroke.is_like(model))
 }
 
-// An outline came with the sheet, is much larger than the row's marks, or isn't a repeated mark.
-pub fn is_outline(stroke: Stroke, ink: [Stroke], models: [Stroke]) -> Bool {
-  stroke.origin == :printed
-    or models.all(model => stroke.size() > 2.0 * model.size())
-    or ink.count(other => other.origin != :printed and other.is_like(stroke)) < marks_needed
+// Whatever was printed or drawn is an outline, unless it's one of the marks that the row repeats.
+pub fn is_outline(stroke: Stroke, models: [Stroke]) -> Bool {
+  match stroke.origin {
+    :printed => true
+    :drawn => not models.any(model => stroke.size() <= 1.5 * model.size() and stroke.is_like(model))
+    :guessed => false
+  }
 }
 
 // Stitches cross the edge that they follow, and leaves touch their stem. So that stretch of an
@@ -74,7 +76,7 @@ spec fn is_on_seam(seam: Stretch?, stroke: Int, segment: Int) -> Bool {
 spec fn is_clear(line: Line, ink: [Stroke], models: [Stroke], seam: Stretch?) -> Bool {
   every i in 0..ink.size {
     every segment in 0..ink[i].line.points.size - 1 {
-      not is_outline(ink[i], ink, models)
+      not is_outline(ink[i], models)
         or is_on_seam(seam, i, segment)
         or not line.meets_segment(ink[i].line, segment)
     }
@@ -90,7 +92,7 @@ fn meets_outline(line: Line, ink: [Stroke], models: [Stroke], seam: Stretch?) ->
       else => line.touches(stroke.line)
     }
 
-    if is_touched and is_outline(stroke, ink, models) { return true }
+    if is_touched and is_outline(stroke, models) { return true }
   }
 
   false
