@@ -9,7 +9,7 @@
   --guess: #1d8f9c;
 }
 
-body { background: var(--desk) }
+html, body { background: var(--desk) }
 
 .studio {
   display: grid;
@@ -23,6 +23,7 @@ body { background: var(--desk) }
 .studio > main { grid-area: sheet; display: grid; grid-template: minmax(0, 1fr) auto / minmax(0, 1fr); gap: 0.75rem }
 
 .actions { display: flex; margin-inline-start: auto }
+.toasts { --toasts-inset: auto 1rem 5rem auto }
 .help li + li { margin-top: 0.5rem }
 
 h1 { margin: 0; font-size: 1.5rem; font-weight: 600 }
@@ -30,7 +31,7 @@ h1 em { color: var(--primary-text); font-weight: 400 }
 
 /* The sheet */
 
-.easel { margin: 0; padding: 0; background: light-dark(#ded5c3, #161513); border-radius: 0.875rem; overflow: hidden }
+.easel { margin: 0; padding: 0.75rem; background: light-dark(#ded5c3, #161513); border-radius: 0.875rem; overflow: hidden }
 
 #paper { background: var(--paper); cursor: crosshair; touch-action: none; user-select: none }
 
@@ -123,9 +124,14 @@ aside dd { margin: 0; font-weight: 600; font-variant-numeric: tabular-nums; text
   .toolbar { flex-flow: row wrap; justify-content: space-evenly; padding: 0.15rem }
   .toolbar > div { padding: 0.15rem }
   .toolbar > div + div { border: 0 }
-  .toolbar > div:nth-child(2) { margin-inline-start: 5rem }
+  .easel { padding: 0.25rem }
 
   .prompt { height: 4rem; gap: 0.25rem; padding-inline-start: 0.75rem }
   .prompt p { font-size: 0.85rem }
   .prompt kbd { display: none }
+}
+
+@media (max-width: 32rem) {
+  .toolbar { display: grid; grid-template-columns: auto auto; justify-content: space-between }
+  .toolbar > div:nth-child(even) { justify-self: end }
 }
