@@ -50,3 +50,12 @@ test "an edge that the artist's marks keep off is no seam" {
   slope = straight(0.0, 0.0, 6000.0, 1800.0)
   expect count_allowed(slope, edge: Stretch { stroke: 0, from: 0, to: 1 }) == 2
 }
+
+test "short fences are outlines, even when there are three alike" {
+  fences = [2800.0, 4000.0, 5200.0].map(x => Stroke(straight(x, 800.0, x, 1300.0)))
+  expect allowed(fences + three_scales(), more_scales(10)).size == 2
+}
+
+test "a curve of the marks' own shape is an outline if it's plainly larger" {
+  expect count_allowed(Doodle.scale.at(3100.0, 1000.0, size: 500.0, degrees: 90.0)) == 2
+}
