@@ -30,7 +30,7 @@ pub fn Forecast.new(take run: Run, take path: Track) -> Forecast {
   spacing = if path.guide is :row(true) {
     Trend { level: F64(track.detail) }
   } else {
-    trend.of_spacing(gaps, size)
+    trend.of_spacing(run, gaps, size)
   }
 
   turning = trend.of_angle(run, places.map(place => path.heading_at(place)))

@@ -28,7 +28,7 @@ pub fn look_ahead(ink: [Stroke]) -> Forecast? {
   if guided_track(ink, found) is some(guided) { return Forecast(found, guided) }
 
   // The end of one row and the first two marks of the next can look like three that bend.
-  next_row(ink) else Forecast(found, track.freehand(found.centers(), found.stride()))
+  next_row(ink) else Forecast(found, track.freehand(found))
 }
 
 fn room_at(point: Vec, others: [Stroke]) -> F64 {

@@ -86,3 +86,39 @@ test "the guesses copy each of the last three marks in turn" {
     3,
   )
 }
+
+test "shaky hatching goes straight on, though its gaps are as small as its slips" (seed: u16) {
+  hatching = strokes(3, n => Doodle.dash.at(3000.0 + 130.0 * n, 4000.0, size: 600.0, degrees: 60.0))
+  row = guesses(by_shaky_hand(hatching, seed))
+  expect row.size >= 12
+  expect row[11].center.x.is_near(3000.0 + 130.0 * 14.0, 500.0)
+}
+
+type Across = Int where 4000 <= it <= 9000
+type Tilt = Int where -3000 <= it <= 3000
+
+// This is checked by the fence's own equation, and shares no code with offer.stet.
+test "no guess gets past a fence, at any slant" (
+  kinds: [Doodle; 2],
+  x: Across,
+  tilt: Tilt,
+  seed: u16,
+) {
+  fence = Stroke(doodles.straight(F64(x), 0.0, F64(x + tilt), 8000.0))
+  for guess in guesses([fence] + by_shaky_hand(row_of(kinds, 6), seed)) {
+    points = guess.strokes.flat_map(one => one.line.points)
+    expect points.all(point => point.x * 8000 < x * 8000 + tilt * point.y)
+  }
+}
+
+test "scribbles, however odd, never make it panic or guess off the sheet" (
+  outline: List<(u8, u8)>,
+  mark: List<(u8, u8)>,
+  step: (u8, u8),
+) {
+  long = [vec(0.0, 0.0)] + outline.map(((x, y)) => vec(F64(x), F64(y)) * 8.0)
+  short = [vec(0.0, 0.0)] + mark.map(((x, y)) => vec(F64(x), F64(y)))
+  ink = [Stroke(long)]
+    + strokes(4, n => short.map(point => point + vec(F64(step.0), F64(step.1)) * n))
+  expect guesses(ink).all(guess => guess.strokes.all(one => one.line.bounds.is_on_sheet()))
+}

@@ -31,6 +31,10 @@ pub fn Run.mark_size(self) -> F64 {
   @latest().map(one => one.size()).max() else panic("an empty run")
 }
 
+// How far a hand may put a mark of this size from where it was meant to go. Between marks that are
+// close together, as in hatching, that can be a large part of the gap.
+pub fn slip(size: F64) -> F64 { 30.0 + 0.15 * size }
+
 fn are_one_mark(a: Stroke, b: Stroke) -> Bool {
   size = max(a.size(), b.size())
   curve = a.curve()
@@ -69,6 +73,7 @@ fn change(from: Stroke, to: Stroke) -> Change {
 fn is_repeated_by(earlier: Stroke, later: Stroke, period: Int) -> Bool {
   gap = curves.distance(earlier.center(), later.center())
   earlier.origin != :printed
+    and later.origin != :printed
     and earlier.pen == later.pen
     and earlier.is_like(later)
     and max(0.05 * later.size(), 30.0) <= gap <= (4.0 * later.size() + 1000.0) * F64(period)
@@ -76,15 +81,22 @@ fn is_repeated_by(earlier: Stroke, later: Stroke, period: Int) -> Bool {
 
 fn bend(first: Change, second: Change) -> F64 { curves.turn_between(first.step, second.step) }
 
-// Whether a stroke's changes over a few repeats agree. The limits are wide enough for a mouse, and
-// still tell a new row from the old one.
-fn are_steady(changes: [Change]) -> Bool {
+fn is_smooth_course(changes: [Change]) -> Bool {
   [first, second, ..] = changes else return true
   has_kink = changes.get(2) is some(third)
     and (bend(first, second) - bend(second, third)).abs() > 45.0.to_radians()
   not has_kink
     and bend(first, second).abs() < 76.0.to_radians()
     and (second.step.length() / first.step.length()).ln().abs() < 0.6
+}
+
+// Whether a stroke's changes over a few repeats agree. The limits are wide enough for a mouse, and
+// still tell a new row from the old one.
+fn are_steady(changes: [Change], size: F64) -> Bool {
+  [first, second, ..] = changes else return true
+  is_only_a_slip = first.step.dot(second.step) > 0.0
+    and curves.distance(first.step, second.step) < 2.0 * slip(size)
+  (is_only_a_slip or is_smooth_course(changes))
     and (second.growth - first.growth).abs() < 0.65
     and curves.shortest(second.turn - first.turn).abs() < 50.0.to_radians()
 }
@@ -96,7 +108,8 @@ fn reach(strokes: [Stroke], period: Int) -> Int {
       change(strokes[i + n * period], strokes[i + (n + 1) * period])
     })
 
-    keeps_to_it = is_repeated_by(strokes[i], strokes[i + period], period) and are_steady(changes)
+    keeps_to_it = is_repeated_by(strokes[i], strokes[i + period], period)
+      and are_steady(changes, strokes[i].size())
     if not keeps_to_it { return strokes.size - 1 - i }
   }
 

@@ -1,7 +1,7 @@
 // The line that a row of marks runs along.
 import ./curves { Vec }
 import ./offer { Stretch }
-import ./run { Run }
+import ./run { Run, slip }
 
 // A track has about this many points for each repeat of the pattern.
 pub const detail = 8
@@ -34,7 +34,10 @@ pub fn Track.heading_at(self, place: F64) -> F64 {
 // Whether the run has been keeping to this track, and has room to go on along it.
 pub fn Track.suits(self, run: Run) -> Bool {
   centers = run.centers()
-  leeway = max(min(0.13 * curves.length_of(centers), 0.25 * (run.stride() + run.mark_size())), 50.0)
+  leeway = max(
+    min(0.13 * curves.length_of(centers), 0.25 * (run.stride() + run.mark_size())),
+    slip(run.mark_size()),
+  )
   (first, last) = (@place_of(centers[0]), @place_of(centers[centers.size - 1]))
   centers.all(center => curves.distance_to(@points, center) <= leeway)
     and last - first >= 0.7 * F64(detail * (centers.size - 1))
@@ -91,9 +94,11 @@ fn arc(first: Vec, middle: Vec, last: Vec, stride: F64) -> Track {
 }
 
 // With nothing to follow, a row goes straight on, unless it has plainly been bending.
-pub fn freehand(centers: [Vec], stride: F64) -> Track {
+pub fn freehand(run: Run) -> Track {
+  (centers, stride) = (run.centers(), run.stride())
   (first, middle, last) = (centers[0], centers[centers.size / 2], centers[centers.size - 1])
   least_bend = (if centers.size == 3 { 18.0 } else { 14.0 }).to_radians()
   is_bending = curves.turn_between(middle - first, last - middle).abs() > least_bend
+    and curves.distance_to([first, last], middle) > slip(run.mark_size())
   if is_bending { arc(first, middle, last, stride) } else { straight(centers, stride) }
 }

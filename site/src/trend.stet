@@ -1,7 +1,7 @@
 // How a run's spacing, size and angle are changing. A hand never repeats itself exactly, and a slip
 // that's carried on for a dozen marks looks absurd, so a change has to be plain to be believed.
 import ./curves
-import ./run { Run }
+import ./run { Run, slip }
 import ./shape
 
 // A measure at the latest repeat, and what each repeat adds to it.
@@ -37,12 +37,12 @@ pub fn of_size(run: Run) -> Trend {
   }
 }
 
-pub fn of_spacing(gaps: [F64], size: Trend) -> Trend {
+pub fn of_spacing(run: Run, gaps: [F64], size: Trend) -> Trend {
   // Marks that grow usually spread out too, so that takes less evidence.
   slight = Trend(gaps, 0.08 * curves.mean(gaps))
   if slight.slope * size.slope > 0.0 { return slight }
 
-  Trend(gaps, 0.32 * curves.mean(gaps))
+  Trend(gaps, max(0.32, 1.5 * slip(run.mark_size()) / run.stride()) * curves.mean(gaps))
 }
 
 // `spin` is how far each mark turns from the last, beyond any turning with the row.
