@@ -69,7 +69,7 @@ test "a shaky hand's slips aren't taken for trends" (seed: u16) {
   meant = Stroke(Doodle.scale.at(0.0, 0.0))
   dozen = guesses(by_shaky_hand(row_of([Doodle.scale], 3), seed))[..12]
   for i, guess in dozen {
-    expect curves.distance(guess.center, vec(2200.0 + 400.0 * F64(i), 1070.0))
+    expect curves.distance(guess.center, vec(2200.0 + 400.0 * F64(i), 1020.0))
       < 110.0 + 45.0 * F64(i)
     expect (guess.strokes[0].size() / meant.size()).is_near(1.0, 0.2)
     expect shape.fit(meant.shape, guess.strokes[0].shape).turn.to_degrees().abs() < 15.0
