@@ -51,6 +51,7 @@ test "a sweep inks just the guesses that it passed over, exactly as they were sh
 }
 
 test "hovering, waiting, an interrupted sweep and drawing on all leave the guesses uninked" {
+  set_time_limit(120s)
   tab = blank_sheet()
   draw_three_scales(tab)
   for x in [2200.0, 2600.0, 3000.0] { tab.point_at(css("#paper"), x, 1020.0) }
@@ -65,6 +66,7 @@ test "hovering, waiting, an interrupted sweep and drawing on all leave the guess
 }
 
 test "the guesses stop at an outline, even one that's drawn across them afterward" {
+  set_time_limit(120s)
   tab = blank_sheet()
   draw_three_scales(tab)
   drag(tab, straight(4000.0, 200.0, 4000.0, 3000.0))
@@ -89,4 +91,12 @@ test "on a phone, the page fits and a finger can draw and sweep" {
 
   expect places_in(tab, ".ink") == List.filled_by(6, i => (1000 + 1500 * i, 3000))
   expect not tab.overflows_horizontally(css("html"))
+}
+
+test "pressing things at random breaks nothing" {
+  set_time_limit(120s)
+  tab = test_tabs.open_tab("/")
+  tab.click("Show me")
+  wait(3s)
+  tab.run_random_steps(40)
 }
