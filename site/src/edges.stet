@@ -104,15 +104,17 @@ pub fn tracks(ink: [Stroke], run: Run) -> List<Track> {
   found
 }
 
-// Eases a guess away from a bump in the edge that it follows, which would otherwise end the row.
+// Eases a guess away from the edge that it follows, where a bump or its own growth would end the
+// row.
 pub fn kept_off(guess: Guess, outline: Stroke, edge: Stretch) -> Guess {
   curve = outline.curve()
   nearest = curves.point_at(curve, curves.nearest_place(curve, guess.center))
   away = (guess.center - nearest).normalize_or_zero()
+  nudge = away * max(guess.strokes[0].size() / 25.0, 15.0)
   var eased = guess
-  for _ in 0..8 {
+  for _ in 0..12 {
     if not eased.strokes.any(one => edge.is_touched_by(one.line, outline.line)) { return eased }
-    eased = Guess(eased.strokes.map(one => one.guessed_at(point => point + away * 20.0)))
+    eased = Guess(eased.strokes.map(one => one.guessed_at(point => point + nudge)))
   }
 
   guess

@@ -59,3 +59,9 @@ test "an outline that the row is heading for is met, and not followed" {
   row = guesses([Stroke(straight(0.0, 3000.0, 6000.0, 0.0))] + row_of([Doodle.ring], 3))
   expect row.map(guess => guess.center.y.round()) == [1000.0; 4]
 }
+
+test "marks that grow stand further off the edge, and don't stop at it" {
+  rings = strokes(3, n => Doodle.ring.at(1000.0 + 700.0 * n, 1000.0, size: 200.0 + 40.0 * n))
+  row = guesses([Stroke(straight(0.0, 800.0, 12_000.0, 800.0))] + rings)
+  expect row.size >= 12 and row.all(guess => guess.strokes[0].line.bounds.top > 800)
+}
