@@ -44,6 +44,7 @@ test "a sweep inks just the guesses that it passed over, exactly as they were sh
   draw_three_scales(tab)
   (drawn, shown) = (paths_in(tab, ".ink"), paths_in(tab, ".guesses"))
   put_down(tab, straight(2100.0, 1020.0, 3400.0, 1020.0))
+  expect tab.count(css(".swept:nth-child(-n + 4)")) == 4
   expect tab.count(css(".swept")) == 4 and paths_in(tab, ".ink") == drawn
   tab.pointer_up()
   expect paths_in(tab, ".ink") == drawn + shown[..4]

@@ -18,6 +18,7 @@ test "the tally counts what was accepted, at the artist's pace, and follows an u
   expect figures(tab) == ["0%", "3", "0", "0 s"]
   drag(tab, straight(2100.0, 1000.0, 3400.0, 1000.0))
   expect figures(tab) == ["57%", "3", "4", "8 s"]
+  expect tab.count(css(".share > [style*='57%']")) == 1
 
   tab.click("Show the pen's share")
   expect tab.count(css(".shows-share .ink > .guessed")) == 4
