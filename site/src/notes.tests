@@ -72,7 +72,7 @@ test "the line under the sheet leads through a row, and into the next" {
   drag(tab, Doodle.dot.at(2200.0, 1000.0))
   expect tab.is_visible("1 guess up to the outline. Tap it to accept, or keep drawing.")
   drag(tab, Doodle.dot.at(2600.0, 1000.0))
-  expect tab.is_visible("For another row beside that one, two marks will do.")
+  expect tab.is_visible("Start another row beside that one. Two repeats are usually enough.")
   for x in [1200.0, 1600.0] { drag(tab, Doodle.vee.at(x, 1250.0)) }
   expect tab.texts(css(".noticed dd"))
     == ["One mark", "Beside a row", "In step", "Steady", "Steady"]
