@@ -16,7 +16,10 @@ live advice: Text = match desk.tool {
 fn how_to_get_guesses(sheet: Sheet) -> Text {
   latest = sheet.ink.last_where(stroke => stroke.origin != :printed)
     else return "Draw the same small mark three times in a row."
-  if not latest.is_by_hand() { return "Start another row beside that one. Two repeats are usually enough." }
+  if not latest.is_by_hand() {
+    return "Start another row beside that one. Two repeats are usually enough."
+  }
+
   if sheet.ends_at_outline {
     return "The row has reached an outline. Start another beside it."
   }
