@@ -115,6 +115,7 @@ pub fn kept_off(guess: Guess, outline: Stroke, edge: Stretch) -> Guess {
   for _ in 0..12 {
     if not eased.strokes.any(one => edge.is_touched_by(one.line, outline.line)) { return eased }
     eased = Guess(eased.strokes.map(one => one.guessed_at(point => point + nudge)))
+    if not eased.is_on_sheet() { break }
   }
 
   guess

@@ -65,3 +65,9 @@ test "marks that grow stand further off the edge, and don't stop at it" {
   row = guesses([Stroke(straight(0.0, 800.0, 12_000.0, 800.0))] + rings)
   expect row.size >= 12 and row.all(guess => guess.strokes[0].line.bounds.top > 800)
 }
+
+test "a guess isn't eased off the sheet" {
+  outline = Stroke([vec(0.0, 0.0), vec(8.0, 0.0), vec(0.0, 328.0)])
+  row = guesses([outline] + strokes(4, n => straight(0.0, 30.0 * n, 1.0, 30.0 * n)))
+  expect not row.is_empty() and row.all(guess => guess.strokes[0].line.bounds.left >= 0)
+}

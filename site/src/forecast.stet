@@ -68,7 +68,7 @@ pub fn Forecast.guesses(self) -> List<Guess> {
     source = repeats - copied + (ahead - 1) % copied
     for (from, to) in marks {
       guess = @copy_of(@run.repeat(source)[from..to], source, ahead, place)
-      if not guess.strokes.all(one => one.line.bounds.is_on_sheet()) { return guesses }
+      if not guess.is_on_sheet() { return guesses }
       guesses.push(guess)
     }
   }

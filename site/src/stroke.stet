@@ -67,3 +67,5 @@ pub fn Guess.new(take strokes: List<Stroke>) -> Guess {
   center = center_of(strokes)
   Guess { strokes, center }
 }
+
+pub fn Guess.is_on_sheet(self) -> Bool { @strokes.all(stroke => stroke.line.bounds.is_on_sheet()) }
