@@ -122,3 +122,8 @@ test "scribbles, however odd, never make it panic or guess off the sheet" (
     + strokes(4, n => short.map(point => point + vec(F64(step.0), F64(step.1)) * n))
   expect guesses(ink).all(guess => guess.strokes.all(one => one.line.bounds.is_on_sheet()))
 }
+
+test "one misplaced mark out of three doesn't make the row tighten" {
+  ink = [1000.0, 1470.0, 1800.0].map(x => Stroke(Doodle.dash.at(x, 1000.0)))
+  expect guesses(ink)[..3].map(guess => guess.center.x.round()) == [2200.0, 2600.0, 3000.0]
+}

@@ -42,7 +42,8 @@ pub fn of_spacing(run: Run, gaps: [F64], size: Trend) -> Trend {
   slight = Trend(gaps, 0.08 * curves.mean(gaps))
   if slight.slope * size.slope > 0.0 { return slight }
 
-  Trend(gaps, max(0.32, 1.5 * slip(run.mark_size()) / run.stride()) * curves.mean(gaps))
+  // One slip counts twice, since it lengthens one gap and shortens the next.
+  Trend(gaps, max(0.32, 2.0 * slip(run.mark_size()) / run.stride()) * curves.mean(gaps))
 }
 
 // `spin` is how far each mark turns from the last, beyond any turning with the row.
