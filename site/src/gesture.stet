@@ -37,7 +37,7 @@ pub fn Gesture.move_to(edit self, point: Vec, offered: [Guess]) {
 
 // The guesses that lifting the pen now would accept. If there are none, it would leave a stroke.
 pub fn Gesture.chosen(self, offered: [Guess]) -> List<Int> {
-  if @is_sweep { return @reached }
+  if @is_sweep or sweep.is_flick(@trail, offered, @reached, @reach()) { return @reached }
   if curves.length_of(@trail) > longest_tap * @pixel { return [] }
 
   [sweep.tapped(@trail[0], offered, @reach()) else return []]

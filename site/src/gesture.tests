@@ -49,3 +49,7 @@ test "a tap accepts one guess, unless it misses or the guesses are dots" {
 test "a short flick from one scale to the next takes both" {
   expect chosen_by(straight(2000.0, 1050.0, 2400.0, 1050.0), offer_of(:scale, 400.0)) == [0, 1]
 }
+
+test "the first side of a brick isn't a flick" {
+  expect chosen_by(shaky(Doodle.brick.at(2000.0, 1000.0), 8091), offer_of(:brick, 280.0)).is_empty()
+}

@@ -32,13 +32,16 @@ fn length_covered(offered: [Guess], reached: [Int]) -> F64 {
   joined.sum(i => curves.distance(offered[i].center, offered[i + 1].center))
 }
 
-// Whether the trail goes straight from the middle of one guess to that of the other, when no stroke
-// of theirs is straight.
-fn is_flick(trail: [Vec], pair: [Guess; 2], reach: F64) -> Bool {
+// Whether a finished trail goes straight from the middle of one guess to that of another, when no
+// stroke of theirs is straight. Until it's finished, it could be the first side of a brick.
+pub fn is_flick(trail: [Vec], offered: [Guess], reached: [Int], reach: F64) -> Bool {
+  if reached.size != 2 { return false }
+
+  pair = reached.map(i => offered[i])
   gap = curves.distance(pair[0].center, pair[1].center)
   is_straight(trail)
     and gap > 3.0 * reach
-    and curves.length_of(trail) > 0.8 * gap
+    and 0.8 * gap < curves.length_of(trail) < 2.0 * gap
     and pair.all(guess => curves.distance_to(trail, guess.center) <= reach)
     and not pair.any(guess => guess.strokes.any(stroke => is_straight(stroke.curve())))
 }
@@ -59,8 +62,7 @@ pub fn is_sweep(trail: [Vec], offered: [Guess], reached: [Int], reach: F64) -> B
 
   // A line that only cuts across the row is a new outline, even if it comes back across further on.
   span = max(traveled, extent_along(trail, along.perpendicular()))
-  (is_past_one_mark or is_flick(trail, [offered[first], offered[second]], reach))
-    and length_covered(offered, reached) >= 0.4 * span
+  is_past_one_mark and length_covered(offered, reached) >= 0.4 * span
 }
 
 // The guess that a tap accepts. There's none while the next of several is a dot, since a tap is how
