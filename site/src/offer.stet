@@ -98,12 +98,15 @@ fn meets_outline(line: Line, ink: [Stroke], models: [Stroke], seam: Stretch?) ->
   false
 }
 
-// The way to a guess from the mark before it. A row mustn't step over an outline between two marks.
+// The way from the mark before to a guess, and on to each of its strokes. A row mustn't step over
+// an outline that lies between two marks, or between two strokes of one.
 fn Proposal.step_to(self, index: Int) -> Line {
   require 0 <= index < @guesses.size
 
   from = if index == 0 { @start } else { @guesses[index - 1].center }
-  curves.to_line([from, @guesses[index].center])
+  curves.to_line(
+    [from, @guesses[index].center] + @guesses[index].strokes.map(stroke => stroke.center())
+  )
 }
 
 spec fn is_reachable(ink: [Stroke], proposal: Proposal, index: Int) -> Bool {

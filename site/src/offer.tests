@@ -59,3 +59,10 @@ test "short fences are outlines, even when there are three alike" {
 test "a curve of the marks' own shape is an outline if it's plainly larger" {
   expect count_allowed(Doodle.scale.at(3100.0, 1000.0, size: 500.0, degrees: 90.0)) == 2
 }
+
+test "a mark of two strokes doesn't straddle an outline" {
+  pair = Guess([nth_scale(3, origin: :guessed), nth_scale(4, origin: :guessed)])
+  fence = Stroke(straight(2430.0, 0.0, 2430.0, 3000.0))
+  expect allowed([fence] + three_scales(), Proposal { ..more_scales(0), guesses: [pair] })
+    .is_empty()
+}
