@@ -37,8 +37,8 @@ only tested. So are redo, saving and the download.
 
 **Guesses stop at an existing outline.** It's proved that the row ends just before the first guess that
 would touch an outline or step over one. That's of the lines' middles, and not their thickness. The
-proof relies on the formula for whether two segments meet, and on this choice of what's an outline,
-which are only tested:
+proof relies on the formula for whether two segments meet, on the route that a step takes from mark to
+mark, and on this choice of what's an outline. Those are only tested.
 
 - An outline is any printed or hand-drawn stroke, except one that's like the row's own marks and at
   most half as large again. Accepted guesses aren't outlines.
