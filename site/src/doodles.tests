@@ -91,3 +91,28 @@ pub fn by_shaky_hand(ink: [Stroke], seed: Int) -> List<Stroke> {
 pub fn guesses(ink: [Stroke]) -> List<Guess> {
   offer.allowed(ink, guesser.propose(ink) else return [])
 }
+
+// Whether there's one guess at each of these distances across the sheet, give or take 30.
+pub fn are_at(row: [Guess], xs: [F64]) -> Bool {
+  row.size == xs.size
+    and List.filled_by(xs.size, i => row[i].center.x - xs[i]).all(miss => miss.abs() <= 30.0)
+}
+
+pub fn spaced(count: Int, from: F64, gap: F64) -> List<F64> {
+  List.filled_by(count, i => from + gap * F64(i))
+}
+
+// The way round a box, clockwise from its top left corner.
+pub fn box(left: F64, top: F64, right: F64, bottom: F64) -> List<Vec> {
+  [vec(left, top), vec(right, top), vec(right, bottom), vec(left, bottom), vec(left, top)]
+}
+
+// A stroke for each side of a figure.
+pub fn sides_of(figure: [Vec]) -> List<Stroke> {
+  List.filled_by(figure.size - 1, i => Stroke(figure[i..=i + 1]))
+}
+
+// Lines from y = 1100 to 1900, each with its top `lean` to the right of its middle.
+pub fn hatching(middles: [F64], lean: F64 = 400.0) -> List<Stroke> {
+  middles.map(x => Stroke(straight(x + lean, 1100.0, x - lean, 1900.0)))
+}

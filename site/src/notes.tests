@@ -1,6 +1,6 @@
 import test_tabs { BrowserTab, css, wait }
-import ./artist { blank_sheet, drag, put_down }
-import ./doodles { Doodle, straight }
+import ./artist { blank_sheet, drag, places_in, put_down }
+import ./doodles { Doodle, box, hatching, sides_of, spaced, straight }
 
 with test_tabs
 
@@ -76,4 +76,17 @@ test "the line under the sheet leads through a row, and into the next" {
   for x in [1200.0, 1600.0] { drag(tab, Doodle.vee.at(x, 1250.0)) }
   expect tab.texts(css(".noticed dd"))
     == ["One mark", "Beside a row", "In step", "Steady", "Steady"]
+}
+
+test "hatching in a box of four strokes is offered up to the outline" {
+  set_time_limit(120s)
+  tab = blank_sheet()
+  ink = sides_of(box(1000.0, 1000.0, 4000.0, 2000.0)) + hatching(spaced(3, 2300.0, 200.0))
+  for one in ink {
+    tab.press("escape")
+    drag(tab, one.curve())
+  }
+
+  expect places_in(tab, ".guesses") == List.filled_by(4, i => (2900 + 200 * i, 1500))
+  expect tab.is_visible("4 guesses up to the outline. Drag along them to accept, or keep drawing.")
 }
