@@ -1,5 +1,7 @@
+import ./curves
 import ./doodles {
-  Doodle, are_at, box, guesses, hatching, row_of, sides_of, spaced, straight, strokes,
+  Doodle, are_at, box, by_shaky_hand, guesses, hatching, row_of, sides_of, spaced, straight,
+  strokes,
 }
 import ./stroke { Stroke }
 
@@ -16,4 +18,47 @@ test "dashes stop at an upright line that's hardly longer than they are" {
 test "bubbles stop at a slightly larger circle" {
   circle = Stroke(Doodle.ring.at(4000.0, 1150.0, size: 420.0))
   expect are_at(guesses([circle] + row_of([Doodle.ring], 3)), spaced(4, 2200.0, 400.0))
+}
+
+// A share of a range, so that generated values are spread all over it.
+fn between(low: F64, high: F64, share: u8) -> F64 { low + (high - low) * F64(share) / 255.0 }
+
+// The stroke is never just where the next mark would go, since it would then be one of the row.
+test "no guess touches or steps over a stroke that stands alone, however like the marks it is" (
+  kind: Doodle,
+  shares: [u8; 4],
+  seed: u16,
+) {
+  alone = Stroke(
+    kind.at(
+      between(2500.0, 6000.0, shares[0]),
+      between(850.0, 1150.0, shares[1]),
+      size: between(150.0, 450.0, shares[2]),
+      degrees: between(0.0, 360.0, shares[3]),
+    )
+  )
+
+  marks = by_shaky_hand(row_of([kind], 3), seed)
+  var from = marks[2].center()
+  for guess in guesses([alone] + marks) {
+    expect not guess.strokes[0].line.touches(alone.line)
+    expect not curves.to_line([from, guess.center]).touches(alone.line)
+    from = guess.center
+  }
+}
+
+test "hatching and then cross-hatching fill a box of four strokes, and stay inside it" (
+  shares: [u8; 4],
+) {
+  (right, gap) = (between(4000.0, 6000.0, shares[0]), between(120.0, 300.0, shares[1]))
+  (lean, margin) = (between(250.0, 400.0, shares[2]), between(40.0, 150.0, shares[3]))
+  figure = box(500.0, 1100.0 - margin, right, 1900.0 + margin)
+  var ink = sides_of(each(figure, figure.reversed()))
+  for (from, slant) in [(2000.0, lean), (2000.0 + gap / 2.0, -lean)] {
+    ink.extend(hatching(spaced(3, from, gap), lean: slant))
+    row = guesses(ink).flat_map(guess => guess.strokes)
+    reached = F64(row.map(one => one.line.bounds.right).max() else 0)
+    expect right - gap - 30.0 < reached < right
+    ink.extend(row)
+  }
 }
