@@ -1,9 +1,11 @@
+import random
 import ./curves
 import ./doodles {
   Doodle, are_at, box, by_shaky_hand, guesses, hatching, row_of, sides_of, spaced, straight,
   strokes,
 }
-import ./stroke { Stroke }
+import ./guesser
+import ./stroke { Pen, Stroke }
 
 test "hatching stops at the far side of a box that was drawn in four strokes" {
   ink = sides_of(box(1000.0, 1000.0, 4000.0, 2000.0)) + hatching(spaced(3, 2300.0, 200.0))
@@ -61,4 +63,75 @@ test "hatching and then cross-hatching fill a box of four strokes, and stay insi
     expect right - gap - 30.0 < reached < right
     ink.extend(row)
   }
+}
+
+// The lower halves of circles that are 400 across.
+fn scales(count: Int, from: F64, y: F64) -> List<Stroke> {
+  strokes(count, n => Doodle.scale.at(from + 400.0 * n, y, size: 400.0))
+}
+
+test "scales overlap an earlier row" {
+  ink = scales(10, 1000.0, 1000.0) + scales(3, 1200.0, 1170.0)
+  expect are_at(guesses(ink)[..12], spaced(12, 2400.0, 400.0))
+}
+
+test "hatching crosses earlier hatching, however open that is" {
+  earlier = each(
+    hatching(spaced(10, 1500.0, 200.0)),
+    strokes(10, n => straight(1900.0 + 1000.0 * n, 1300.0, 1100.0 + 1000.0 * n, 2100.0)),
+  )
+  ink = earlier + hatching(spaced(3, 1500.0, 200.0), lean: -400.0)
+  expect are_at(guesses(ink)[..12], spaced(12, 2100.0, 200.0))
+}
+
+fn with_accepted(ink: [Stroke], count: Int) -> List<Stroke> {
+  ink + guesses(ink)[..count].flat_map(guess => guess.strokes)
+}
+
+type Inking =
+  | in_order
+  | in_any_order
+  | between_other_strokes
+  | in_two_colors
+  | with_guesses
+  | with_a_gap
+  | with_one_redrawn
+
+// A row of eight scales, from (3000, 1000).
+fn Inking.row(self, seed: u16) -> List<Stroke> {
+  var row = by_shaky_hand(scales(8, 3000.0, 1000.0), seed), rng = random.new(u64(seed))
+  match self {
+    :in_order => {}
+    :in_any_order => rng.shuffle(edit row)
+    :between_other_strokes =>
+      row = row.flat_map(one => [one, Stroke(Doodle.dot.at(9000.0 * rng.float(), 7000.0))])
+    :in_two_colors => row = List.filled_by(8, i => Stroke(row[i].curve(), pen: Pen {
+      color: if i % 2 == 0 { :red } else { :blue },
+    }))
+    :with_guesses => row = with_accepted(row[..3], 5)
+    :with_a_gap => _ = row.remove(2 + rng.below(4))
+    :with_one_redrawn => {
+      row = with_accepted(row[..3], 5)
+      erased = row.remove(rng.below(8))
+      row.push(Stroke(erased.curve()))
+    }
+  }
+
+  row
+}
+
+// Whether an outline cuts short a new row of scales that sets out across the sheet at this height.
+fn stops_scales(earlier: [Stroke], y: F64) -> Bool {
+  ink = earlier + scales(3, 400.0, y)
+  proposal = guesser.propose(ink) else panic("no row was found")
+  guesses(ink).size < proposal.guesses.size
+}
+
+test "an earlier row doesn't stop a new one, however it was inked" (seed: u16) {
+  expect not stops_scales(each(Inking.all).row(seed), 1170.0)
+}
+
+test "the two that start a row beside another don't stop a third, whatever was accepted" {
+  ink = with_accepted(scales(10, 1200.0, 1000.0) + scales(2, 3400.0, 1170.0), each(0, 1, 6))
+  expect are_at(guesses(ink + scales(3, 400.0, 1340.0)), spaced(26, 1600.0, 400.0))
 }
