@@ -3,6 +3,7 @@ import random
 import ./curves { Vec, vec }
 import ./guesser
 import ./offer { Proposal }
+import ./run { Run }
 import ./stroke { Guess, Origin, Stroke }
 
 pub type Doodle = scale | dash | ring | brick | vee | zigzag | dot
@@ -56,7 +57,7 @@ pub fn nth_scale(position: Int, origin: Origin = :drawn) -> Stroke {
 // A proposal to carry that row on from its third scale.
 pub fn more_scales(count: Int) -> Proposal {
   Proposal {
-    models: [nth_scale(2)],
+    run: Run { strokes: List.filled_by(3, i => nth_scale(i)), period: 1 },
     start: nth_scale(2).center(),
     guesses: List.filled_by(count, i => Guess([nth_scale(3 + i, origin: :guessed)])),
   }

@@ -65,7 +65,7 @@ pub fn Drawing.suggest(edit self, proposal: Proposal) {
 
   @sheet.row = offer.allowed(@sheet.ink, proposal)
   @sheet.ends_at_outline =
-    @sheet.row.size < proposal.guesses.size and offer.has_seen_enough(@sheet.ink, proposal.models)
+    @sheet.row.size < proposal.guesses.size and offer.has_seen_enough(@sheet.ink, proposal.models())
   @sheet.reading = proposal.reading
 }
 

@@ -89,6 +89,16 @@ fn track_beside(outline: Stroke, index: Int, run: Run) -> Track? {
   if beside.suits(run) { beside } else { none }
 }
 
+// An outline that resembles the marks is only followed as a seam, which they touch. Otherwise a row
+// of bubbles would curl round any stray bubble that it passed.
+fn can_follow(ink: [Stroke], index: Int, run: Run) -> Bool {
+  outline = ink[index]
+  is_passed_by = outline.is_by_hand()
+    and offer.resembles(outline, run.latest())
+    and not run.latest().any(model => model.line.touches(outline.line))
+  not is_passed_by and offer.is_outline(ink, index, run)
+}
+
 // A track for each outline that the run is keeping beside.
 pub fn tracks(ink: [Stroke], run: Run) -> List<Track> {
   latest = stroke.center_of(run.latest())
@@ -97,7 +107,7 @@ pub fn tracks(ink: [Stroke], run: Run) -> List<Track> {
   for index, outline in ink[..ink.size - run.strokes.size] {
     is_near = curves.distance(outline.center(), latest) <= outline.size() + farthest
       and curves.distance_to(outline.curve(), latest) <= farthest
-    if not is_near or not offer.is_outline(outline, run.latest()) { continue }
+    if not is_near or not can_follow(ink, index, run) { continue }
     if track_beside(outline, index, run) is some(beside) { found.push(beside) }
   }
 

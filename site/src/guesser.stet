@@ -19,8 +19,7 @@ fn guided_track(ink: [Stroke], found: Run) -> Track? {
 
 fn next_row(ink: [Stroke]) -> Forecast? {
   pair = try run.find_pair(ink)
-  beside = try rows.track_beside(ink, pair)
-  if beside.guide is :row(true) { Forecast(pair, beside) } else { none }
+  Forecast(pair, try rows.track_in_step(ink, pair))
 }
 
 pub fn look_ahead(ink: [Stroke]) -> Forecast? {
@@ -51,10 +50,9 @@ fn uncrowded(guesses: [Guess], ink: [Stroke], found: Run) -> List<Guess> {
 
 pub fn propose(ink: [Stroke]) -> Proposal? {
   outlook = try look_ahead(ink)
-  models = outlook.run.latest()
   guesses = uncrowded(outlook.guesses(), ink, outlook.run)
   var proposal = Proposal {
-    models,
+    run: outlook.run,
     start: (try ink.last()).center(),
     guesses,
     reading: Reading(outlook),
@@ -62,7 +60,7 @@ pub fn propose(ink: [Stroke]) -> Proposal? {
 
   if outlook.track.guide is :edge(edge) {
     proposal.edge = edge
-    if offer.seam_of(ink, models, edge) is none {
+    if offer.seam_of(ink, proposal.models(), edge) is none {
       proposal.guesses =
         proposal.guesses.map(guess => edges.kept_off(guess, ink[edge.stroke], edge))
     }

@@ -1,5 +1,5 @@
 import random
-import ./curves
+import ./curves { vec }
 import ./doodles {
   Doodle, are_at, box, by_shaky_hand, guesses, hatching, row_of, sides_of, spaced, straight,
   strokes,
@@ -25,7 +25,6 @@ test "bubbles stop at a slightly larger circle" {
 // A share of a range, so that generated values are spread all over it.
 fn between(low: F64, high: F64, share: u8) -> F64 { low + (high - low) * F64(share) / 255.0 }
 
-// The stroke is never just where the next mark would go, since it would then be one of the row.
 test "no guess touches or steps over a stroke that stands alone, however like the marks it is" (
   kind: Doodle,
   shares: [u8; 4],
@@ -33,7 +32,7 @@ test "no guess touches or steps over a stroke that stands alone, however like th
 ) {
   alone = Stroke(
     kind.at(
-      between(2500.0, 6000.0, shares[0]),
+      between(2000.0, 6000.0, shares[0]),
       between(850.0, 1150.0, shares[1]),
       size: between(150.0, 450.0, shares[2]),
       degrees: between(0.0, 360.0, shares[3]),
@@ -134,4 +133,31 @@ test "an earlier row doesn't stop a new one, however it was inked" (seed: u16) {
 test "the two that start a row beside another don't stop a third, whatever was accepted" {
   ink = with_accepted(scales(10, 1200.0, 1000.0) + scales(2, 3400.0, 1170.0), each(0, 1, 6))
   expect are_at(guesses(ink + scales(3, 400.0, 1340.0)), spaced(26, 1600.0, 400.0))
+}
+
+test "a circle is still an outline once a row of bubbles has come up to it" {
+  circle = Stroke(Doodle.ring.at(3800.0, 1000.0, size: each(300.0, 420.0)))
+  ink = with_accepted([circle] + row_of([Doodle.ring], 3), 4)
+  second_row = strokes(3, n => Doodle.ring.at(1200.0 + 400.0 * n, 1190.0))
+  expect are_at(guesses(ink + second_row), spaced(3, 2400.0, 400.0))
+}
+
+test "the sides of three boxes that stand in line aren't a row of hatching" {
+  step = each(vec(3500.0, 0.0), vec(0.0, 1300.0))
+  boxes = [0.0, 1.0, 2.0].flat_map(n => {
+    sides_of(box(1000.0, 1000.0, 4000.0, 2000.0).map(corner => corner + step * n))
+  })
+
+  expect are_at(guesses(boxes + hatching(spaced(3, 2300.0, 200.0))), spaced(4, 2900.0, 200.0))
+}
+
+test "stitches cross a seam that's hardly longer than they are" {
+  seam = Stroke(straight(1000.0, 1500.0, 2100.0, 1500.0))
+  stitches = strokes(3, n => straight(1100.0 + 150.0 * n, 1250.0, 1100.0 + 150.0 * n, 2050.0))
+  expect are_at(guesses([seam] + stitches), spaced(4, 1550.0, 150.0))
+}
+
+test "bubbles go straight past a stray bubble that isn't in their way" {
+  stray = Stroke(Doodle.ring.at(1400.0, 2000.0, size: 400.0))
+  expect guesses([stray] + row_of([Doodle.ring], 3)) == guesses(row_of([Doodle.ring], 3))
 }

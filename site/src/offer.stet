@@ -1,7 +1,9 @@
 // The rules on what may be suggested. The guesser can propose anything, and this decides.
 import ./curves { Vec }
 import ./geometry { Line }
+import ./membership
 import ./reading { Reading }
+import ./run { Run }
 import ./stroke { Guess, Stroke }
 
 pub const marks_needed = 3
@@ -29,8 +31,8 @@ fn Stretch.rest(self) -> Stretch {
 }
 
 pub data Proposal {
-  // The artist's latest stroke of each kind that the row repeats, in the order they were drawn.
-  models: List<Stroke>,
+  // The strokes at the end of the ink that the guesses carry on.
+  run: Run,
   // The middle of the artist's latest mark.
   start: Vec,
   // The part of an outline that the row runs along.
@@ -39,16 +41,28 @@ pub data Proposal {
   reading: Reading? = none,
 }
 
+// The artist's latest stroke of each kind that the row repeats, in the order they were drawn.
+pub fn Proposal.models(self) -> [Stroke] { @run.latest() }
+
 // How many strokes like this one have been drawn by hand, counting itself.
 pub fn times_drawn(ink: [Stroke], model: Stroke) -> Int {
   ink.count(stroke => stroke.is_by_hand() and stroke.is_like(model))
 }
 
-// Whatever was printed or drawn is an outline, unless it's one of the marks that the row repeats.
-pub fn is_outline(stroke: Stroke, models: [Stroke]) -> Bool {
-  match stroke.origin {
+pub fn resembles(stroke: Stroke, models: [Stroke]) -> Bool {
+  models.any(model => stroke.size() <= 1.5 * model.size() and stroke.is_like(model))
+}
+
+// Whatever was printed or drawn is an outline, unless it's one of a row of marks like the run's.
+pub fn is_outline(ink: [Stroke], index: Int, run: Run) -> Bool {
+  require 0 <= index < ink.size
+
+  // A stroke of the artist's that's in no row is an outline, however like the marks it is.
+  claim if ink[index].is_by_hand() and not membership.is_in_row(ink, index, run) { result }
+
+  match ink[index].origin {
     :printed => true
-    :drawn => not models.any(model => stroke.size() <= 1.5 * model.size() and stroke.is_like(model))
+    :drawn => not (resembles(ink[index], run.latest()) and membership.is_in_row(ink, index, run))
     :guessed => false
   }
 }
@@ -73,18 +87,18 @@ spec fn is_on_seam(seam: Stretch?, stroke: Int, segment: Int) -> Bool {
 }
 
 // No segment of the line meets any segment of any outline, apart from those on the seam.
-spec fn is_clear(line: Line, ink: [Stroke], models: [Stroke], seam: Stretch?) -> Bool {
+spec fn is_clear(line: Line, ink: [Stroke], run: Run, seam: Stretch?) -> Bool {
   every i in 0..ink.size {
     every segment in 0..ink[i].line.points.size - 1 {
-      not is_outline(ink[i], models)
+      not is_outline(ink, i, run)
         or is_on_seam(seam, i, segment)
         or not line.meets_segment(ink[i].line, segment)
     }
   }
 }
 
-fn meets_outline(line: Line, ink: [Stroke], models: [Stroke], seam: Stretch?) -> Bool {
-  claim result == not is_clear(line, ink, models, seam)
+fn meets_outline(line: Line, ink: [Stroke], run: Run, seam: Stretch?) -> Bool {
+  claim result == not is_clear(line, ink, run, seam)
 
   for i, stroke in ink {
     is_touched = match seam {
@@ -92,7 +106,7 @@ fn meets_outline(line: Line, ink: [Stroke], models: [Stroke], seam: Stretch?) ->
       else => line.touches(stroke.line)
     }
 
-    if is_touched and is_outline(stroke, models) { return true }
+    if is_touched and is_outline(ink, i, run) { return true }
   }
 
   false
@@ -110,11 +124,11 @@ fn Proposal.step_to(self, index: Int) -> Line {
 }
 
 spec fn is_reachable(ink: [Stroke], proposal: Proposal, index: Int) -> Bool {
-  seam = seam_of(ink, proposal.models, proposal.edge)
+  seam = seam_of(ink, proposal.models(), proposal.edge)
   0 <= index < proposal.guesses.size
-    and is_clear(proposal.step_to(index), ink, proposal.models, seam)
+    and is_clear(proposal.step_to(index), ink, proposal.run, seam)
     and every stroke in proposal.guesses[index].strokes {
-      is_clear(stroke.line, ink, proposal.models, seam)
+      is_clear(stroke.line, ink, proposal.run, seam)
     }
 }
 
@@ -131,7 +145,7 @@ pub fn has_seen_enough(ink: [Stroke], models: [Stroke]) -> Bool {
 // The guesses that may be shown.
 pub fn allowed(ink: [Stroke], proposal: Proposal) -> List<Guess> {
   // Nothing is suggested until each stroke of the pattern has been drawn by hand three times.
-  claim if not is_practiced(ink, proposal.models) { result.is_empty() }
+  claim if not is_practiced(ink, proposal.models()) { result.is_empty() }
 
   // The row never touches an outline, steps over one, or starts again beyond one.
   claim result.size <= proposal.guesses.size
@@ -140,15 +154,15 @@ pub fn allowed(ink: [Stroke], proposal: Proposal) -> List<Guess> {
   }
 
   // It isn't cut short for any other reason.
-  claim if is_practiced(ink, proposal.models) { not is_reachable(ink, proposal, result.size) }
+  claim if is_practiced(ink, proposal.models()) { not is_reachable(ink, proposal, result.size) }
 
-  models = proposal.models
+  models = proposal.models()
   if not has_seen_enough(ink, models) { return [] }
 
   seam = seam_of(ink, models, proposal.edge)
   for i, guess in proposal.guesses {
-    is_blocked = meets_outline(proposal.step_to(i), ink, models, seam)
-      or guess.strokes.any(stroke => meets_outline(stroke.line, ink, models, seam))
+    is_blocked = meets_outline(proposal.step_to(i), ink, proposal.run, seam)
+      or guess.strokes.any(stroke => meets_outline(stroke.line, ink, proposal.run, seam))
     if is_blocked { return proposal.guesses[..i] }
   }
 

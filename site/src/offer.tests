@@ -1,4 +1,4 @@
-import ./doodles { Doodle, more_scales, nth_scale, straight }
+import ./doodles { Doodle, more_scales, nth_scale, straight, strokes }
 
 fn three_scales() -> List<Stroke> { List.filled_by(3, i => nth_scale(i)) }
 
@@ -36,8 +36,10 @@ test "a small shape that stands alone is an outline too" {
   expect count_allowed(Doodle.ring.at(3400.0, 1050.0, size: 200.0)) == 3
 }
 
-test "an earlier row of marks isn't an outline" {
-  expect count_allowed(Doodle.scale.at(3100.0, 950.0)) == 10
+test "an earlier row of marks isn't an outline, but one or two such marks on their own are" {
+  count = each(1..=3)
+  earlier = strokes(count, n => Doodle.scale.at(3100.0 + 400.0 * n, 950.0))
+  expect allowed(earlier + three_scales(), more_scales(10)).size == if count < 3 { 2 } else { 10 }
 }
 
 test "a seam that the artist's marks cross can be crossed, but the rest of that outline can't" {

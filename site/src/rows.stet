@@ -83,3 +83,9 @@ pub fn track_beside(ink: [Stroke], run: Run) -> Track? {
   beside = Track { points, gap, guide: :row(is_in_step) }
   if beside.suits(run) { beside } else { none }
 }
+
+// Two repeats are enough to start a row, if they're in step with the one beside them.
+pub fn track_in_step(ink: [Stroke], pair: Run) -> Track? {
+  beside = try track_beside(ink, pair)
+  if beside.guide is :row(true) { beside } else { none }
+}

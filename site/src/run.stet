@@ -3,7 +3,7 @@ import ./curves { Vec }
 import ./shape
 import ./stroke { Stroke }
 
-const longest_period = 6
+pub const longest_period = 6
 const strokes_considered = 36
 
 // Only this many repeats shape the guesses, so that they keep up with a hand that changes its mind.
@@ -114,6 +114,12 @@ fn reach(strokes: [Stroke], period: Int) -> Int {
   }
 
   strokes.size
+}
+
+// Whether three repeats of a pattern with this period begin at this position of the ink.
+pub fn begins_at(ink: [Stroke], from: Int, period: Int) -> Bool {
+  to = from + 3 * period
+  to <= ink.size and reach(ink[from..to], period) == 3 * period
 }
 
 // How far the repeats are from being evenly spaced copies of each other.

@@ -1,0 +1,84 @@
+// Whether a stroke is one of a row, or stands alone.
+import ./curves { Vec }
+import ./rows
+import ./run { Run }
+import ./shape
+import ./stroke { Stroke }
+
+// Strokes that didn't come as a run only make a row if they're at most this many of the new row's
+// strides apart. Otherwise the sides of boxes that stand in line would.
+const widest_step = 2.5
+
+// Whether it was inked as part of three repeats, one straight after another. The pattern is no
+// longer than the new row's, since three boxes in a row repeat a pattern too.
+fn is_in_run(ink: [Stroke], index: Int, new_row: Run) -> Bool {
+  for period in 1..=new_row.period {
+    for from in max(index + 1 - 3 * period, 0)..=index {
+      if run.begins_at(ink, from, period) { return true }
+    }
+  }
+
+  false
+}
+
+fn are_twins(a: Stroke, b: Stroke) -> Bool {
+  (a.size() / b.size()).ln().abs() < 0.28
+    and a.is_like(b)
+    and shape.fit(a.shape, b.shape).turn.abs() < 22.0.to_radians()
+}
+
+// Whether a third center is in line with these two, one step before or after them. It may be two
+// steps, where a mark has been erased.
+fn has_third(centers: [Vec], first: Vec, second: Vec, size: F64) -> Bool {
+  leeway = min(run.slip(size), 0.25 * curves.distance(first, second))
+  for (from, by_way_of) in [(first, second), (second, first)] {
+    for steps in [2.0, 3.0] {
+      is_found = centers.any(third => {
+        curves.distance(from.mix(third, 1.0 / steps), by_way_of) < leeway
+          and centers.count(center => curves.distance_to([from, third], center) < leeway) == 3
+      })
+
+      if is_found { return true }
+    }
+  }
+
+  false
+}
+
+// Whether it's evenly spaced with two twins, in whatever order they were drawn. Guesses that came
+// later don't count, since a row of them often ends about a step from the outline that stopped it.
+fn is_lined_up(earlier: [Stroke], index: Int, new_row: Run) -> Bool {
+  (mark, widest) = (earlier[index], widest_step * new_row.stride())
+  var twins = List<Vec>()
+  for i, other in earlier {
+    counts = other.is_by_hand() or (other.origin == :guessed and i < index)
+    is_near = curves.distance(mark.center(), other.center()) <= 4.0 * widest
+    if counts and is_near and are_twins(mark, other) { twins.push(other.center()) }
+  }
+
+  twins.any(next => {
+    curves.distance(mark.center(), next) <= widest
+      and has_third(twins, mark.center(), next, mark.size())
+  })
+}
+
+// Whether it's in one of the two repeats that started a row beside another.
+fn is_in_pair(ink: [Stroke], index: Int, new_row: Run) -> Bool {
+  for end in index + 1..=min(index + 2 * run.longest_period, ink.size) {
+    pair = run.find_pair(ink[..end]) else continue
+    is_its_pair =
+      end - pair.strokes.size <= index and pair.stride() <= widest_step * new_row.stride()
+    if is_its_pair and rows.track_in_step(ink[..end], pair) is not none { return true }
+  }
+
+  false
+}
+
+// `new_row` is the run that the ink ends with.
+pub fn is_in_row(ink: [Stroke], index: Int, new_row: Run) -> Bool {
+  earlier = ink[..ink.size - new_row.strokes.size]
+  index >= earlier.size
+    or is_in_run(ink, index, new_row)
+    or is_lined_up(earlier, index, new_row)
+    or is_in_pair(ink, index, new_row)
+}
