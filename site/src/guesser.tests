@@ -1,5 +1,7 @@
 import ./curves { Vec, vec }
-import ./doodles { Doodle, by_shaky_hand, crosses, guesses, row_of, strokes }
+import ./doodles {
+  Doodle, are_at, box, by_shaky_hand, crosses, guesses, hatching, row_of, sides_of, spaced, strokes,
+}
 import ./shape
 
 // Whether the guesses after the first `drawn` strokes begin with the rest, point for point.
@@ -126,4 +128,9 @@ test "scribbles, however odd, never make it panic or guess off the sheet" (
 test "one misplaced mark out of three doesn't make the row tighten" {
   ink = [1000.0, 1470.0, 1800.0].map(x => Stroke(Doodle.dash.at(x, 1000.0)))
   expect guesses(ink)[..3].map(guess => guess.center.x.round()) == [2200.0, 2600.0, 3000.0]
+}
+
+test "hatching that starts beside the last side of a box keeps its own spacing" {
+  ink = sides_of(box(1000.0, 1000.0, 4000.0, 2000.0)) + hatching(spaced(3, 1500.0, 200.0))
+  expect are_at(guesses(ink), spaced(8, 2100.0, 200.0))
 }

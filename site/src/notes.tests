@@ -78,15 +78,20 @@ test "the line under the sheet leads through a row, and into the next" {
     == ["One mark", "Beside a row", "In step", "Steady", "Steady"]
 }
 
-test "hatching in a box of four strokes is offered up to the outline" {
+test "hatching in a box of four strokes goes on steadily up to the outline" {
   set_time_limit(120s)
+  (first, count) = each((2300, 4), (1500, 8))
   tab = blank_sheet()
-  ink = sides_of(box(1000.0, 1000.0, 4000.0, 2000.0)) + hatching(spaced(3, 2300.0, 200.0))
+  ink = sides_of(box(1000.0, 1000.0, 4000.0, 2000.0)) + hatching(spaced(3, F64(first), 200.0))
   for one in ink {
     tab.press("escape")
     drag(tab, one.curve())
   }
 
-  expect places_in(tab, ".guesses") == List.filled_by(4, i => (2900 + 200 * i, 1500))
-  expect tab.is_visible("4 guesses up to the outline. Drag along them to accept, or keep drawing.")
+  expect places_in(tab, ".guesses") == List.filled_by(count, i => (first + 600 + 200 * i, 1500))
+  expect tab.is_visible(
+    "{count} guesses up to the outline. Drag along them to accept, or keep drawing."
+  )
+  expect tab.texts(css(".noticed dd"))
+    == ["One mark", "Along an outline", "Steady", "Steady", "Steady"]
 }
