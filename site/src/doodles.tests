@@ -117,3 +117,6 @@ pub fn sides_of(figure: [Vec]) -> List<Stroke> {
 pub fn hatching(middles: [F64], lean: F64 = 400.0) -> List<Stroke> {
   middles.map(x => Stroke(straight(x + lean, 1100.0, x - lean, 1900.0)))
 }
+
+// A share of a range, so that generated values are spread all over it.
+pub fn between(low: F64, high: F64, share: u8) -> F64 { low + (high - low) * F64(share) / 255.0 }

@@ -1,6 +1,7 @@
 import ./curves { Vec, vec }
 import ./doodles {
-  Doodle, are_at, box, by_shaky_hand, crosses, guesses, hatching, row_of, sides_of, spaced, strokes,
+  Doodle, are_at, between, box, by_shaky_hand, crosses, guesses, hatching, row_of, sides_of, spaced,
+  strokes,
 }
 import ./shape
 
@@ -133,4 +134,33 @@ test "one misplaced mark out of three doesn't make the row tighten" {
 test "hatching that starts beside the last side of a box keeps its own spacing" {
   ink = sides_of(box(1000.0, 1000.0, 4000.0, 2000.0)) + hatching(spaced(3, 1500.0, 200.0))
   expect are_at(guesses(ink), spaced(8, 2100.0, 200.0))
+}
+
+test "a stroke that came just before a row, and is out of step with it, changes no guess" (
+  kind: Doodle,
+  shares: [u8; 5],
+) {
+  (size, gap) = (between(200.0, 1200.0, shares[0]), between(120.0, 500.0, shares[1]))
+  marks = strokes(each(3..=6), n => kind.at(3000.0 + gap * n, 2000.0, size: size, degrees: 60.0))
+  before = Stroke(
+    kind.at(
+      3000.0 - gap - between(100.0, 800.0, shares[2]),
+      2000.0,
+      size: size * between(0.7, 1.3, shares[3]),
+      degrees: between(0.0, 120.0, shares[4]),
+    )
+  )
+
+  // If it's in the guesses' way, it's an outline that stops them.
+  clear = guesses(marks).all(guess => not guess.strokes[0].line.touches(before.line))
+  if clear { expect guesses([before] + marks) == guesses(marks) }
+}
+
+test "hatching is the same in a box of four strokes as in a box of one" (shares: [u8; 3]) {
+  (gap, lean) = (between(120.0, 300.0, shares[0]), between(-400.0, 400.0, shares[1]))
+  first = 1000.0 + max(lean.abs(), gap) + between(80.0, 600.0, shares[2])
+  marks = hatching(spaced(each(3..=6), first, gap), lean: lean)
+  figure = box(1000.0, 1000.0, 5000.0, 2000.0)
+  (in_four, in_one) = (guesses(sides_of(figure) + marks), guesses([Stroke(figure)] + marks))
+  expect are_at(in_four, in_one.map(guess => guess.center.x))
 }

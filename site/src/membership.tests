@@ -1,7 +1,7 @@
 import random
 import ./curves { vec }
 import ./doodles {
-  Doodle, are_at, box, by_shaky_hand, guesses, hatching, row_of, sides_of, spaced, straight,
+  Doodle, are_at, between, box, by_shaky_hand, guesses, hatching, row_of, sides_of, spaced, straight,
   strokes,
 }
 import ./guesser
@@ -21,9 +21,6 @@ test "bubbles stop at a slightly larger circle" {
   circle = Stroke(Doodle.ring.at(4000.0, 1150.0, size: 420.0))
   expect are_at(guesses([circle] + row_of([Doodle.ring], 3)), spaced(4, 2200.0, 400.0))
 }
-
-// A share of a range, so that generated values are spread all over it.
-fn between(low: F64, high: F64, share: u8) -> F64 { low + (high - low) * F64(share) / 255.0 }
 
 test "no guess touches or steps over a stroke that stands alone, however like the marks it is" (
   kind: Doodle,
