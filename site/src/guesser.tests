@@ -156,11 +156,14 @@ test "a stroke that came just before a row, and is out of step with it, changes 
   if clear { expect guesses([before] + marks) == guesses(marks) }
 }
 
-test "hatching is the same in a box of four strokes as in a box of one" (shares: [u8; 3]) {
+test "hatching keeps the artist's spacing all across a box of four strokes" (shares: [u8; 3]) {
   (gap, lean) = (between(120.0, 300.0, shares[0]), between(-400.0, 400.0, shares[1]))
   first = 1000.0 + max(lean.abs(), gap) + between(80.0, 600.0, shares[2])
   marks = hatching(spaced(each(3..=6), first, gap), lean: lean)
-  figure = box(1000.0, 1000.0, 5000.0, 2000.0)
-  (in_four, in_one) = (guesses(sides_of(figure) + marks), guesses([Stroke(figure)] + marks))
-  expect are_at(in_four, in_one.map(guess => guess.center.x))
+  row = guesses(sides_of(box(1000.0, 1000.0, 5000.0, 2000.0)) + marks)
+  expect are_at(row, spaced(row.size, first + gap * F64(marks.size), gap))
+
+  // One more would touch the far side, or crowd its middle.
+  next = row[row.size - 1].center.x + gap
+  expect 5000.0 - next < max(lean.abs(), gap / 2.0) + 3.0
 }

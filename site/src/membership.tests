@@ -1,8 +1,8 @@
 import random
 import ./curves { vec }
 import ./doodles {
-  Doodle, are_at, between, box, by_shaky_hand, guesses, hatching, row_of, sides_of, spaced, straight,
-  strokes,
+  Doodle, are_at, between, box, by_shaky_hand, guesses, hatching, row_of, sides_of, spaced,
+  straight, strokes,
 }
 import ./guesser
 import ./stroke { Pen, Stroke }
@@ -157,4 +157,12 @@ test "stitches cross a seam that's hardly longer than they are" {
 test "bubbles go straight past a stray bubble that isn't in their way" {
   stray = Stroke(Doodle.ring.at(1400.0, 2000.0, size: 400.0))
   expect guesses([stray] + row_of([Doodle.ring], 3)) == guesses(row_of([Doodle.ring], 3))
+}
+
+test "a side that's drawn just before or after some hatching still stops a later row" {
+  side = [Stroke(straight(4000.0, 1000.0, 4000.0, 2000.0))]
+  earlier = hatching(spaced(3, 3100.0, 200.0))
+  ink = each(earlier + side, side + earlier.reversed())
+    + strokes(3, n => straight(1100.0 + 200.0 * n, 1000.0, 1800.0 + 200.0 * n, 1700.0))
+  expect are_at(guesses(ink), spaced(8, 2050.0, 200.0))
 }

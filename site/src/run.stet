@@ -116,10 +116,60 @@ fn reach(strokes: [Stroke], period: Int) -> Int {
   strokes.size
 }
 
-// Whether three repeats of a pattern with this period begin at this position of the ink.
-pub fn begins_at(ink: [Stroke], from: Int, period: Int) -> Bool {
+// How much two changes in a row differ in step, growth and turn. A shaky hand's is usually under 1.
+fn jolt(first: Change, second: Change) -> F64 {
+  stride = min(first.step.length(), second.step.length())
+  parts = [
+    curves.distance(first.step, second.step) / (120.0 + 0.2 * stride),
+    (second.growth - first.growth) / 0.42,
+    curves.shortest(second.turn - first.turn) / 35.0.to_radians(),
+  ]
+
+  parts.sum(part => part * part).sqrt()
+}
+
+// The worst jolt in the three repeats that begin at this position, or none if they aren't a run.
+fn jolt_at(ink: [Stroke], from: Int, period: Int) -> F64? {
   to = from + 3 * period
-  to <= ink.size and reach(ink[from..to], period) == 3 * period
+  if from < 0 or to > ink.size or reach(ink[from..to], period) < 3 * period { return none }
+
+  changes = List.filled_by(2 * period, i => change(ink[from + i], ink[from + i + period]))
+  List.filled_by(period, i => jolt(changes[i], changes[i + period])).max()
+}
+
+// Whether the three repeats at this position are far less even than the rest of their run, which
+// comes after them if `direction` is 1 and before them if it's -1. Three strokes alone are forgiven
+// a lot, so it takes a fourth to show that the one at the end was something else, such as the side
+// of a box. Later guesses are even whatever the hand did, so they show nothing.
+fn stands_out(ink: [Stroke], from: Int, period: Int, direction: Int) -> Bool {
+  var others = List<F64>()
+  for repeat in 1..=repeats_kept - 3 {
+    at = from + direction * repeat * period
+    other = jolt_at(ink, at, period) else break
+    if direction > 0 and not ink[at + 3 * period - 1].is_by_hand() { break }
+    others.push(other)
+  }
+
+  worst = others.max() else return false
+  jolt_at(ink, from, period) is some(own) and own > 0.3 + 1.5 * worst.sqrt()
+}
+
+// Whether three repeats of a pattern begin at this position, with no stray stroke among them.
+pub fn begins_at(ink: [Stroke], from: Int, period: Int) -> Bool {
+  jolt_at(ink, from, period) is not none
+    and not stands_out(ink, from, period, 1)
+    and not stands_out(ink, from, period, -1)
+}
+
+// The run without any stray strokes that only happened to come just before its marks.
+fn Run.without_strays(self) -> Run {
+  for repeat in reverse 0..@repeats() - 3 {
+    if stands_out(@strokes, repeat * @period, @period, 1) {
+      return last_repeats(@strokes, @period, @repeats() - repeat - 1)
+    }
+  }
+
+  self
 }
 
 // How far the repeats are from being evenly spaced copies of each other.
@@ -155,7 +205,7 @@ pub fn find(ink: [Stroke]) -> Run? {
     }
   }
 
-  best
+  best.map(found => found.without_strays())
 }
 
 // Just two repeats, both drawn by hand and closely alike. That's too few to set a course by, but
