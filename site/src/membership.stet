@@ -66,9 +66,12 @@ fn is_lined_up(earlier: [Stroke], index: Int, new_row: Run) -> Bool {
 fn is_in_pair(ink: [Stroke], index: Int, new_row: Run) -> Bool {
   for end in index + 1..=min(index + 2 * run.longest_period, ink.size) {
     pair = run.find_pair(ink[..end]) else continue
-    is_its_pair =
-      end - pair.strokes.size <= index and pair.stride() <= widest_step * new_row.stride()
-    if is_its_pair and rows.track_in_step(ink[..end], pair) is not none { return true }
+    from = end - pair.strokes.size
+    is_started = from <= index
+      and pair.stride() <= widest_step * new_row.stride()
+      and not run.stands_out(ink, from, pair.period, 1)
+      and rows.track_in_step(ink[..end], pair) is not none
+    if is_started { return true }
   }
 
   false

@@ -166,3 +166,11 @@ test "a side that's drawn just before or after some hatching still stops a later
     + strokes(3, n => straight(1100.0 + 200.0 * n, 1000.0, 1800.0 + 200.0 * n, 1700.0))
   expect are_at(guesses(ink), spaced(8, 2050.0, 200.0))
 }
+
+test "a box's last side and its first hatch line aren't two that start a row" {
+  below = strokes(16, n => straight(800.0 + 200.0 * n, 2500.0, 400.0 + 200.0 * n, 3300.0))
+  hatched =
+    sides_of(box(1000.0, 1000.0, 4000.0, 2000.0)) + hatching(spaced(3, 1400.0, 200.0), lean: 200.0)
+  back = strokes(3, n => straight(3300.0 - 200.0 * n, 1050.0, 3700.0 - 200.0 * n, 1750.0))
+  expect are_at(guesses(below + hatched + back), spaced(9, 2900.0, -200.0))
+}

@@ -141,7 +141,7 @@ fn jolt_at(ink: [Stroke], from: Int, period: Int) -> F64? {
 // comes after them if `direction` is 1 and before them if it's -1. Three strokes alone are forgiven
 // a lot, so it takes a fourth to show that the one at the end was something else, such as the side
 // of a box. Later guesses are even whatever the hand did, so they show nothing.
-fn stands_out(ink: [Stroke], from: Int, period: Int, direction: Int) -> Bool {
+pub fn stands_out(ink: [Stroke], from: Int, period: Int, direction: Int) -> Bool {
   var others = List<F64>()
   for repeat in 1..=repeats_kept - 3 {
     at = from + direction * repeat * period
