@@ -9,12 +9,31 @@ import ./stroke { Stroke }
 // strides apart. Otherwise the sides of boxes that stand in line would.
 const widest_step = 2.5
 
+// A corner of a figure turns by at least this much.
+const least_corner = 40.0.to_radians()
+
+// Whether it's a straight line with a corner at each end, where it meets a stroke that was drawn
+// within three of it, as the other sides of a box are.
+fn is_side(ink: [Stroke], index: Int) -> Bool {
+  side = ink[index]
+  meets_corners = side.ends().all(corner => {
+    ink[max(index - 3, 0)..min(index + 4, ink.size)].any(other => {
+      other.is_by_hand()
+        and other.ends().any(end => curves.distance(end, corner) < run.slip(side.size()))
+        and curves.turn_between(side.chord(), other.chord()).sin().abs() > least_corner.sin()
+    })
+  })
+
+  meets_corners and curves.length_of(side.curve()) < 1.1 * side.chord().length()
+}
+
 // Whether it was inked as part of three repeats, one straight after another. The pattern is no
 // longer than the new row's, since three boxes in a row repeat a pattern too.
 fn is_in_run(ink: [Stroke], index: Int, new_row: Run) -> Bool {
   for period in 1..=new_row.period {
     for from in max(index + 1 - 3 * period, 0)..=index {
-      if run.begins_at(ink, from, period) { return true }
+      if not run.begins_at(ink, from, period) { continue }
+      if period > 1 or not [from, from + 1, from + 2].any(at => is_side(ink, at)) { return true }
     }
   }
 
@@ -80,8 +99,12 @@ fn is_in_pair(ink: [Stroke], index: Int, new_row: Run) -> Bool {
 // `new_row` is the run that the ink ends with.
 pub fn is_in_row(ink: [Stroke], index: Int, new_row: Run) -> Bool {
   earlier = ink[..ink.size - new_row.strokes.size]
-  index >= earlier.size
-    or is_in_run(ink, index, new_row)
+  if index >= earlier.size { return true }
+
+  // The side of a figure can be part of a mark, such as a brick, but never the whole of one.
+  if new_row.period == 1 and is_side(ink, index) { return false }
+
+  is_in_run(ink, index, new_row)
     or is_lined_up(earlier, index, new_row)
     or is_in_pair(ink, index, new_row)
 }

@@ -174,3 +174,27 @@ test "a box's last side and its first hatch line aren't two that start a row" {
   back = strokes(3, n => straight(3300.0 - 200.0 * n, 1050.0, 3700.0 - 200.0 * n, 1750.0))
   expect are_at(guesses(below + hatched + back), spaced(9, 2900.0, -200.0))
 }
+
+test "hatching stays in a box of any proportions, whichever side was drawn first" (
+  shares: [u8; 2],
+  seed: u16,
+) {
+  (right, lean) = (between(2200.0, 3500.0, shares[0]), between(-200.0, 200.0, shares[1]))
+  var sides = sides_of(box(1000.0, 1000.0, right, 2000.0)), rng = random.new(u64(seed))
+  rng.shuffle(edit sides)
+  row = guesses(sides + by_shaky_hand(hatching(spaced(3, 1350.0, 170.0), lean: lean), seed))
+  expect row.all(guess => not sides.any(side => side.line.touches(guess.strokes[0].line)))
+}
+
+test "the sides of a hexagon aren't a row, though each repeats the last" {
+  corners = spaced(7, 30.0, 60.0)
+    .map(degrees => vec(2000.0, 1500.0) + curves.toward(degrees.to_radians()) * 1100.0)
+  ink = sides_of(corners) + hatching(spaced(3, 1400.0, 200.0), lean: 200.0)
+  expect are_at(guesses(ink), spaced(4, 2000.0, 200.0))
+}
+
+test "bricks of four strokes each may touch the course before" {
+  course = spaced(8, 1000.0, 500.0).flat_map(x => sides_of(box(x, 1000.0, x + 400.0, 1300.0)))
+  next = spaced(3, 1250.0, 500.0).flat_map(x => sides_of(box(x, 1280.0, x + 400.0, 1580.0)))
+  expect are_at(guesses(course + next)[..12], spaced(12, 2950.0, 500.0))
+}

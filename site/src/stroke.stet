@@ -43,6 +43,13 @@ pub fn Stroke.new(
 
 pub fn Stroke.curve(self) -> List<Vec> { curves.from_line(@line) }
 
+pub fn Stroke.ends(self) -> [Vec; 2] {
+  (first, last) = (@line.points[0], @line.points[@line.points.size - 1])
+  [curves.vec(F64(first.x), F64(first.y)), curves.vec(F64(last.x), F64(last.y))]
+}
+
+pub fn Stroke.chord(self) -> Vec { @ends()[1] - @ends()[0] }
+
 pub fn Stroke.center(self) -> Vec { @shape.center }
 
 pub fn Stroke.size(self) -> F64 { @shape.size }
