@@ -151,7 +151,7 @@ pub fn stands_out(ink: [Stroke], from: Int, period: Int, direction: Int) -> Bool
   }
 
   worst = others.max() else return false
-  jolt_at(ink, from, period) is some(own) and own > 0.3 + 1.5 * worst.sqrt()
+  jolt_at(ink, from, period) is some(own) and own > 0.3 + 1.5 * max(worst, worst.sqrt())
 }
 
 // Whether three repeats of a pattern begin at this position, with no stray stroke among them.

@@ -65,3 +65,12 @@ test "a shaky hand's patterns are found" (kind: Doodle, seed: u16) {
   expect period_of(by_shaky_hand(row_of([kind], 3), seed)) == 1
   expect period_of(by_shaky_hand(crosses(3), seed)) == 2
 }
+
+test "no mark of a run that bends sharply but evenly is a stray" {
+  wreath = strokes(6, n => {
+    spot = curves.toward((60.0 * n).to_radians()) * 1500.0
+    Doodle.ring.at(6000.0 + spot.x, 4000.0 + spot.y, size: 800.0)
+  })
+
+  expect find(wreath)?.repeats() == 6 and begins_at(wreath, each(0..=3), 1)
+}
