@@ -198,3 +198,8 @@ test "bricks of four strokes each may touch the course before" {
   next = spaced(3, 1250.0, 500.0).flat_map(x => sides_of(box(x, 1280.0, x + 400.0, 1580.0)))
   expect are_at(guesses(course + next)[..12], spaced(12, 2950.0, 500.0))
 }
+
+test "two fences don't make a row with the first mark that's drawn after them" {
+  fences = [6000.0, 4000.0].map(x => Stroke(straight(x, 1000.0, x, 2000.0)))
+  expect are_at(guesses(fences + hatching(spaced(3, 2300.0, 200.0))), spaced(4, 2900.0, 200.0))
+}

@@ -9,6 +9,9 @@ const strokes_considered = 36
 // Only this many repeats shape the guesses, so that they keep up with a hand that changes its mind.
 pub const repeats_kept = 6
 
+// A smaller jolt than this never makes a stroke a stray, however even the other marks are.
+const least_jolt = 0.3
+
 // Whole repeats of a pattern of `period` strokes, oldest first.
 pub data Run { strokes: List<Stroke>, period: Int }
 
@@ -142,23 +145,34 @@ fn jolt_at(ink: [Stroke], from: Int, period: Int) -> F64? {
 // a lot, so it takes a fourth to show that the one at the end was something else, such as the side
 // of a box. Later guesses are even whatever the hand did, so they show nothing.
 pub fn stands_out(ink: [Stroke], from: Int, period: Int, direction: Int) -> Bool {
-  var others = List<F64>()
+  own = jolt_at(ink, from, period) else return false
+  if own <= least_jolt { return false }
+
+  var compared = 0
   for repeat in 1..=repeats_kept - 3 {
     at = from + direction * repeat * period
     other = jolt_at(ink, at, period) else break
     if direction > 0 and not ink[at + 3 * period - 1].is_by_hand() { break }
-    others.push(other)
+
+    // The root allows for a shaky hand that has been steady by chance.
+    if own <= least_jolt + 1.5 * max(other, other.sqrt()) { return false }
+    compared += 1
   }
 
-  worst = others.max() else return false
-  jolt_at(ink, from, period) is some(own) and own > 0.3 + 1.5 * max(worst, worst.sqrt())
+  compared > 0
 }
 
 // Whether three repeats of a pattern begin at this position, with no stray stroke among them.
 pub fn begins_at(ink: [Stroke], from: Int, period: Int) -> Bool {
-  jolt_at(ink, from, period) is not none
-    and not stands_out(ink, from, period, 1)
-    and not stands_out(ink, from, period, -1)
+  own = jolt_at(ink, from, period) else return false
+  [1, -1].all(direction => {
+    // Where one run ends on the repeat that another begins with, that belongs to the more even one.
+    is_borrowed = own > least_jolt
+      and jolt_at(ink, from + direction * period, period) is none
+      and jolt_at(ink, from + 2 * direction * period, period) is some(other)
+      and other < own
+    not is_borrowed and not stands_out(ink, from, period, direction)
+  })
 }
 
 // The run without any stray strokes that only happened to come just before its marks.
