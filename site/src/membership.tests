@@ -203,3 +203,16 @@ test "two fences don't make a row with the first mark that's drawn after them" {
   fences = [6000.0, 4000.0].map(x => Stroke(straight(x, 1000.0, x, 2000.0)))
   expect are_at(guesses(fences + hatching(spaced(3, 2300.0, 200.0))), spaced(4, 2900.0, 200.0))
 }
+
+test "an earlier row counts even if its marks wobble too much to be carried on" {
+  wobbly = strokes(3, n => {
+    Doodle.scale.at(
+      3000.0 + 400.0 * n,
+      1000.0,
+      size: 400.0,
+      degrees: 15.0 - 30.0 * n.floor_mod(2.0),
+    )
+  })
+
+  expect guesses(wobbly).is_empty() and not stops_scales(wobbly, 1170.0)
+}

@@ -93,13 +93,18 @@ fn is_smooth_course(changes: [Change]) -> Bool {
     and (second.step.length() / first.step.length()).ln().abs() < 0.6
 }
 
+fn keeps_course(changes: [Change], size: F64) -> Bool {
+  [first, second, ..] = changes else return true
+  is_only_a_slip = first.step.dot(second.step) > 0.0
+    and curves.distance(first.step, second.step) < 2.0 * slip(size)
+  is_only_a_slip or is_smooth_course(changes)
+}
+
 // Whether a stroke's changes over a few repeats agree. The limits are wide enough for a mouse, and
 // still tell a new row from the old one.
 fn are_steady(changes: [Change], size: F64) -> Bool {
   [first, second, ..] = changes else return true
-  is_only_a_slip = first.step.dot(second.step) > 0.0
-    and curves.distance(first.step, second.step) < 2.0 * slip(size)
-  (is_only_a_slip or is_smooth_course(changes))
+  keeps_course(changes, size)
     and (second.growth - first.growth).abs() < 0.65
     and curves.shortest(second.turn - first.turn).abs() < 50.0.to_radians()
 }
@@ -131,13 +136,24 @@ fn jolt(first: Change, second: Change) -> F64 {
   parts.sum(part => part * part).sqrt()
 }
 
-// The worst jolt in the three repeats that begin at this position, or none if they aren't a run.
+// The worst jolt in the three repeats that begin at this position, or none if they don't keep to
+// one course.
 fn jolt_at(ink: [Stroke], from: Int, period: Int) -> F64? {
-  to = from + 3 * period
-  if from < 0 or to > ink.size or reach(ink[from..to], period) < 3 * period { return none }
+  if from < 0 or from + 3 * period > ink.size { return none }
 
-  changes = List.filled_by(2 * period, i => change(ink[from + i], ink[from + i + period]))
-  List.filled_by(period, i => jolt(changes[i], changes[i + period])).max()
+  var worst = 0.0
+  for i in from..from + period {
+    (first, second, third) = (ink[i], ink[i + period], ink[i + 2 * period])
+    if not is_repeated_by(first, second, period) or not is_repeated_by(second, third, period) {
+      return none
+    }
+
+    changes = [change(first, second), change(second, third)]
+    if not keeps_course(changes, first.size()) { return none }
+    worst = max(worst, jolt(changes[0], changes[1]))
+  }
+
+  worst
 }
 
 // Whether the three repeats at this position are far less even than the rest of their run, which
