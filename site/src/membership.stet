@@ -46,18 +46,22 @@ fn are_twins(a: Stroke, b: Stroke) -> Bool {
     and shape.fit(a.shape, b.shape).turn.abs() < 22.0.to_radians()
 }
 
-// Whether a third center is in line with these two, one step before or after them. It may be two
-// steps, where a mark has been erased.
-fn has_third(centers: [Vec], first: Vec, second: Vec, size: F64) -> Bool {
-  leeway = min(run.slip(size), 0.25 * curves.distance(first, second))
-  for (from, by_way_of) in [(first, second), (second, first)] {
-    for steps in [2.0, 3.0] {
-      is_found = centers.any(third => {
-        curves.distance(from.mix(third, 1.0 / steps), by_way_of) < leeway
-          and centers.count(center => curves.distance_to([from, third], center) < leeway) == 3
+// Whether a twin of the mark is in line with it and the next, one step before or after them, with
+// no others between. It may be two steps, where a mark has been erased.
+fn has_third(near: [Stroke], mark: Stroke, next: Vec) -> Bool {
+  leeway = min(run.slip(mark.size()), 0.25 * curves.distance(mark.center(), next))
+  for (from, by_way_of) in [(mark.center(), next), (next, mark.center())] {
+    for third in near {
+      to = third.center()
+      is_in_line =
+        [2.0, 3.0].any(steps => curves.distance(from.mix(to, 1.0 / steps), by_way_of) < leeway)
+      if not is_in_line or not are_twins(mark, third) { continue }
+
+      on_the_way = near.count(other => {
+        curves.distance_to([from, to], other.center()) < leeway and are_twins(mark, other)
       })
 
-      if is_found { return true }
+      if on_the_way == 3 { return true }
     }
   }
 
@@ -68,16 +72,18 @@ fn has_third(centers: [Vec], first: Vec, second: Vec, size: F64) -> Bool {
 // later don't count, since a row of them often ends about a step from the outline that stopped it.
 fn is_lined_up(earlier: [Stroke], index: Int, new_row: Run) -> Bool {
   (mark, widest) = (earlier[index], widest_step * new_row.stride())
-  var twins = List<Vec>()
+  var near = List<Stroke>()
   for i, other in earlier {
     counts = other.is_by_hand() or (other.origin == :guessed and i < index)
-    is_near = curves.distance(mark.center(), other.center()) <= 4.0 * widest
-    if counts and is_near and are_twins(mark, other) { twins.push(other.center()) }
+    if counts and curves.distance(mark.center(), other.center()) <= 3.0 * widest {
+      near.push(other)
+    }
   }
 
-  twins.any(next => {
-    curves.distance(mark.center(), next) <= widest
-      and has_third(twins, mark.center(), next, mark.size())
+  near.any(next => {
+    curves.distance(mark.center(), next.center()) <= widest
+      and are_twins(mark, next)
+      and has_third(near, mark, next.center())
   })
 }
 

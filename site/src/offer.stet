@@ -97,19 +97,17 @@ spec fn is_clear(line: Line, ink: [Stroke], run: Run, seam: Stretch?) -> Bool {
   }
 }
 
-fn meets_outline(line: Line, ink: [Stroke], run: Run, seam: Stretch?) -> Bool {
-  claim result == not is_clear(line, ink, run, seam)
-
-  for i, stroke in ink {
-    is_touched = match seam {
-      some(stretch) if stretch.stroke == i => stretch.rest().is_touched_by(line, stroke.line)
-      else => line.touches(stroke.line)
-    }
-
-    if is_touched and is_outline(ink, i, run) { return true }
+// Whether the line meets this stroke of the ink, other than on the seam.
+fn meets(line: Line, ink: [Stroke], index: Int, seam: Stretch?) -> Bool {
+  require 0 <= index < ink.size
+  claim result == any segment in 0..ink[index].line.points.size - 1 {
+    not is_on_seam(seam, index, segment) and line.meets_segment(ink[index].line, segment)
   }
 
-  false
+  match seam {
+    some(stretch) if stretch.stroke == index => stretch.rest().is_touched_by(line, ink[index].line)
+    else => line.touches(ink[index].line)
+  }
 }
 
 // The way from the mark before to a guess, and on to each of its strokes. A row mustn't step over
@@ -130,6 +128,15 @@ spec fn is_reachable(ink: [Stroke], proposal: Proposal, index: Int) -> Bool {
     and every stroke in proposal.guesses[index].strokes {
       is_clear(stroke.line, ink, proposal.run, seam)
     }
+}
+
+// Whether the guess, or the step to it, meets this stroke of the ink other than on the seam.
+spec fn runs_into(ink: [Stroke], proposal: Proposal, guess: Int, index: Int) -> Bool {
+  seam = seam_of(ink, proposal.models(), proposal.edge)
+  0 <= guess < proposal.guesses.size
+    and 0 <= index < ink.size
+    and (meets(proposal.step_to(guess), ink, index, seam)
+      or any stroke in proposal.guesses[guess].strokes { meets(stroke.line, ink, index, seam) })
 }
 
 spec fn is_practiced(ink: [Stroke], models: [Stroke]) -> Bool {
@@ -160,11 +167,32 @@ pub fn allowed(ink: [Stroke], proposal: Proposal) -> List<Guess> {
   if not has_seen_enough(ink, models) { return [] }
 
   seam = seam_of(ink, models, proposal.edge)
-  for i, guess in proposal.guesses {
-    is_blocked = meets_outline(proposal.step_to(i), ink, proposal.run, seam)
-      or guess.strokes.any(stroke => meets_outline(stroke.line, ink, proposal.run, seam))
-    if is_blocked { return proposal.guesses[..i] }
+  guesses = proposal.guesses
+  steps = List.filled_by(guesses.size, i => proposal.step_to(i))
+
+  // Telling whether a stroke is an outline is slow, so that's asked once, and only if it's met.
+  var count = guesses.size
+  for index in 0..ink.size {
+    invariant 0 <= count <= guesses.size and not is_reachable(ink, proposal, count)
+    invariant every done in 0..index {
+      every i in 0..count {
+        not (runs_into(ink, proposal, i, done) and is_outline(ink, done, proposal.run))
+      }
+    }
+
+    var clear = 0
+    while clear < count {
+      invariant 0 <= clear <= count
+        and every i in 0..clear { not runs_into(ink, proposal, i, index) }
+
+      is_met = meets(steps[clear], ink, index, seam)
+        or guesses[clear].strokes.any(stroke => meets(stroke.line, ink, index, seam))
+      if is_met { break }
+      clear += 1
+    }
+
+    if clear < count and is_outline(ink, index, proposal.run) { count = clear }
   }
 
-  proposal.guesses
+  guesses[..count]
 }
