@@ -40,11 +40,14 @@ would touch an outline or step over one. That's of the lines' middles, and not t
 proof relies on the formula for whether two segments meet, on the route that a step takes from mark to
 mark, and on this choice of what's an outline. Those are only tested.
 
-- An outline is any printed or hand-drawn stroke, except one that's like the row's own marks and at
-  most half as large again. Accepted guesses aren't outlines.
+- An outline is any printed or hand-drawn stroke, except one that's like the row's own marks, is at
+  most half as large again, and is itself [in a row](#what-counts-as-a-row). It's proved that a
+  hand-drawn stroke is an outline if no row is found for it. Finding its row is only tested.
+- Accepted guesses aren't outlines.
 - Stitches cross the edge that they follow. So if your latest repeat touches the stretch of outline that
   the row runs along, its guesses may touch that stretch too. It's proved that this takes such a touch.
   That the stretch ends at the next corner is only tested.
+- An outline that resembles the marks is only followed if your latest repeat touches it.
 
 **One undo removes exactly the batch that was last accepted.** It's proved that an undo straight after
 accepting puts the sheet back exactly as it was, with those guesses pale again. If you've drawn or
@@ -53,6 +56,39 @@ erased since, undo takes that back first. Longer histories are only tested.
 It's also proved that the tally's percentage is the pen's share of its two counts, rounded down. The
 counts, where the guesses go, and all that the page shows are only tested. The proofs are about calls
 that finish, and don't rule out a panic.
+
+## What counts as a row
+
+An earlier row doesn't stop a new one of the same marks, so scales can overlap and hatching can cross.
+Besides the marks that the pen is carrying on, a stroke is in a row if it's:
+
+- **One of three or more alike, inked one after another** along a line or a gentle curve. They can be
+  accepted guesses, or part of a pattern that has no more strokes than the new row's.
+- **One of three that match closely and are evenly spaced in a straight line,** in any order or color.
+  One gap may be double, where a mark was erased, so long as the stroke still has a neighbor. Guesses
+  that were accepted after the stroke don't count here.
+- **One of the two that started a row beside another,** even if you accepted no guess.
+
+The last two kinds can be at most two and a half times as far apart as the new row's marks.
+
+A straight stroke with a corner at each end is the side of a figure, if the strokes that it meets were
+drawn within three of it. It stops any row of single strokes.
+
+A stroke at the end of a run of four or more is left out if it fits far worse than the others fit each
+other. So a line that you drew just before your marks doesn't set their spacing.
+
+**An outline can still be mistaken for a mark,** and crossed, where it's like the marks and:
+
+- it's one of three or more in line, such as the posts of a fence or the lines of a grid;
+- it's about where the next mark of a row would go, and either matches them closely or was drawn just
+  before or after them. If it came just before, it can also shift the spacing. The shakier the marks,
+  the further off it can be;
+- it was drawn just before only two marks. The pen takes those for three, and may guess from them, even
+  from the side of a box. A third mark usually puts that right;
+- it's one of two that were drawn in step beside a row; or
+- it's a side of one of several figures in line, and the new row's pattern takes several strokes.
+
+The other way round, a mark that's far out of step, or that erasing has left on its own, is an outline.
 
 ## The code
 
@@ -63,6 +99,7 @@ It's all in site/src.
 | geometry, offer, drawing, tally | The rules, with their claims |
 | curves, shape, stroke | Strokes, and when two are alike |
 | guesser, run, trend, track, edges, rows, forecast, reading | Finding a pattern and carrying it on |
+| membership | Whether a stroke is in a row |
 | gesture, sweep | Telling a sweep from a stroke |
 | desk, pointer, commands, demo, saved | The page's state |
 | app, header, toolbar, paper, prompt, notes, paths, export | What's drawn |
