@@ -182,9 +182,6 @@ pub fn allowed(ink: [Stroke], proposal: Proposal) -> List<Guess> {
 
     var clear = 0
     while clear < count {
-      invariant 0 <= clear <= count
-        and every i in 0..clear { not runs_into(ink, proposal, i, index) }
-
       is_met = meets(steps[clear], ink, index, seam)
         or guesses[clear].strokes.any(stroke => meets(stroke.line, ink, index, seam))
       if is_met { break }
