@@ -66,6 +66,11 @@ test "a shaky hand's patterns are found" (kind: Doodle, seed: u16) {
   expect period_of(by_shaky_hand(crosses(3), seed)) == 2
 }
 
+test "a shaky zigzag is found even if its corners come early in one mark and late in the next" {
+  ink = by_shaky_hand(row_of([Doodle.zigzag], 3), each(25_710, 65_000))
+  expect period_of(ink) == 1 and doodles.guesses(ink).size >= 12
+}
+
 test "no mark of a run that bends sharply but evenly is a stray" {
   wreath = strokes(6, n => {
     spot = curves.toward((60.0 * n).to_radians()) * 1500.0

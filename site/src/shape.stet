@@ -10,6 +10,12 @@ const dot_size = 50.0
 const most_mismatch = 0.31
 const most_size_ratio = 2.5
 
+// A form that's longer than this is folded up, as a zigzag is. A vee's is 1.1 long.
+const longest_unfolded = 1.3
+
+// How far a hand's slips may move the middle of a folded stroke along it, in its form's points.
+const most_slide = 0.5
+
 // A dash fits another at two angles, and a ring at any. This much mismatch for each radian
 // settles it in favor of the smaller turn.
 const cost_of_turning = 0.12
@@ -23,6 +29,12 @@ pub type Shape {
   pub readonly is_loop: Bool,
 }
 
+fn scaled_form(points: [Vec]) -> List<Vec> {
+  center = curves.center_of(points)
+  spread = max(points.sum(point => (point - center).length_squared()).sqrt(), 1e-9)
+  points.map(point => (point - center) / spread)
+}
+
 pub fn Shape.new(curve: [Vec]) -> Shape {
   samples = curves.resample(curve, sample_count)
 
@@ -30,11 +42,10 @@ pub fn Shape.new(curve: [Vec]) -> Shape {
   points = List.filled_by(sample_count - 1, i => samples[i].mix(samples[i + 1], 0.5))
   center = curves.center_of(points)
   radius = samples.map(sample => curves.distance(center, sample)).max() else 0.0
-  spread = max(points.sum(point => (point - center).length_squared()).sqrt(), 1e-9)
   Shape {
     center,
     size: max(2.0 * radius, dot_size),
-    form: points.map(point => (point - center) / spread),
+    form: scaled_form(points),
     is_loop: curves.distance(samples[0], samples[sample_count - 1]) < 0.6 * radius,
   }
 }
@@ -88,7 +99,26 @@ pub fn fit(from: Shape, to: Shape) -> Fit {
   best
 }
 
+// The same shape, with the points of its form moved along it. Those in the middle move the most.
+fn Shape.slid(self, slide: F64) -> Shape {
+  points = List.filled_by(@form.size, i => {
+    along = (F64(i) + 0.5) / F64(@form.size)
+    curves.point_at(@form, F64(i) + 4.0 * slide * along * (1.0 - along))
+  })
+
+  Shape { ..self, form: scaled_form(points) }
+}
+
 pub fn are_similar(a: Shape, b: Shape) -> Bool {
-  max(a.size, b.size) <= most_size_ratio * min(a.size, b.size)
-    and fit(a, b).mismatch <= most_mismatch
+  if max(a.size, b.size) > most_size_ratio * min(a.size, b.size) { return false }
+
+  mismatch = fit(a, b).mismatch
+  if mismatch <= most_mismatch { return true }
+
+  // If a zigzag's first legs are a little long, all its corners come late, and the points that are
+  // paired up are far apart. So a folded stroke that nearly fits gets a second try.
+  mismatch <= 1.5 * most_mismatch
+    and not b.is_loop
+    and curves.length_of(b.form) > longest_unfolded
+    and [-most_slide, most_slide].any(slide => fit(a, b.slid(slide)).mismatch <= most_mismatch)
 }

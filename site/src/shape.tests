@@ -18,6 +18,18 @@ test "different marks aren't similar" {
   expect are_similar(Shape(a.at(0.0, 0.0)), Shape(b.at(0.0, 0.0))) == (a == b)
 }
 
+test "a zigzag's second try doesn't make it like another mark, or one with more legs" (
+  first: u16,
+  second: u16,
+) {
+  zigzag = Shape(shaky(Doodle.zigzag.at(0.0, 0.0), first))
+  six_legs = List.filled_by(7, i => vec(50.0 * F64(i), 240.0 * F64(i % 2)))
+  others = [Doodle.scale, :dash, :ring, :brick, :vee].map(kind => kind.at(0.0, 0.0)) + [six_legs]
+  for other in others.map(curve => Shape(shaky(curve, second))) {
+    expect not are_similar(zigzag, other) and not are_similar(other, zigzag)
+  }
+}
+
 test "a long line isn't a stitch" {
   stitch = Shape(Doodle.dash.at(0.0, 0.0))
   expect not are_similar(stitch, Shape(Doodle.dash.at(0.0, 0.0, size: 900.0)))
