@@ -136,6 +136,18 @@ test "hatching that starts beside the last side of a box keeps its own spacing" 
   expect are_at(guesses(ink), spaced(8, 2100.0, 200.0))
 }
 
+// The guesses before the first that touches the outline or steps over it.
+fn up_to(outline: Stroke, row: [Guess], latest: Stroke) -> [Guess] {
+  var from = latest.center()
+  for i, guess in row {
+    step = curves.to_line([from, guess.center])
+    if step.touches(outline.line) or guess.strokes[0].line.touches(outline.line) { return row[..i] }
+    from = guess.center
+  }
+
+  row
+}
+
 test "a stroke that came just before a row, and is out of step with it, changes no guess" (
   kind: Doodle,
   shares: [u8; 5],
@@ -151,9 +163,16 @@ test "a stroke that came just before a row, and is out of step with it, changes 
     )
   )
 
-  // If it's in the guesses' way, it's an outline that stops them.
-  clear = guesses(marks).all(guess => not guess.strokes[0].line.touches(before.line))
-  if clear { expect guesses([before] + marks) == guesses(marks) }
+  // It's an outline, which may be followed as a seam if the latest mark touches it.
+  (ink, latest) = ([before] + marks, marks[marks.size - 1])
+  is_seam = propose(ink)?.edge is not none and latest.line.touches(before.line)
+  if not is_seam { expect guesses(ink) == up_to(before, guesses(marks), latest) }
+}
+
+test "a stroke that came just before a row stops it, if it lies along the way to the first guess" {
+  marks = strokes(3, n => Doodle.dash.at(3000.0 + 120.0 * n, 2000.0, size: 933.0, degrees: 60.0))
+  expect guesses([Stroke(Doodle.dash.at(2780.0, 2000.0, size: 900.0))] + marks) == guesses(marks)
+  expect guesses([Stroke(Doodle.dash.at(2780.0, 2000.0, size: 940.0))] + marks).is_empty()
 }
 
 test "hatching keeps the artist's spacing all across a box of four strokes" (shares: [u8; 3]) {
