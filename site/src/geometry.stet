@@ -1,5 +1,6 @@
 // Ink lies on a grid of whole numbers, so whether two lines touch has an exact answer.
 // A unit is about a tenth of a pixel when the whole sheet shows on a laptop.
+import ./crossing
 
 pub const sheet_width = 12_000
 pub const sheet_height = 8_000
@@ -61,6 +62,9 @@ fn are_on_one_side(first: Int, second: Int) -> Bool {
 
 // Whether the segment from a to b has any point in common with the one from c to d.
 pub fn segments_meet(a: Point, b: Point, c: Point, d: Point) -> Bool {
+  claim result == crossing.share_a_point(a, b, c, d)
+
+  proof crossing.sides_decide(a, b, c, d)
   Bounds.between(a, b).overlaps(Bounds.between(c, d))
     and not are_on_one_side(side(a, b, c), side(a, b, d))
     and not are_on_one_side(side(c, d, a), side(c, d, b))
@@ -73,6 +77,7 @@ pub type Line { pub readonly points: List<Point>, pub readonly bounds: Bounds }
 
 pub fn Line.new(take points: List<Point>) -> Line {
   require points.size > 0
+  claim result.points == if points.size == 1 { points + points } else { points }
 
   if points.size == 1 { points.push(points[0]) }
   bounds = Bounds.around(points)
@@ -109,4 +114,8 @@ pub fn Line.touches_part(self, other: Line, from: Int, to: Int) -> Bool {
   false
 }
 
-pub fn Line.touches(self, other: Line) -> Bool { @touches_part(other, 0, other.points.size) }
+pub fn Line.touches(self, other: Line) -> Bool {
+  claim result == any at in 0..other.points.size - 1 { @meets_segment(other, at) }
+
+  @touches_part(other, 0, other.points.size)
+}
