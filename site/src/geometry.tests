@@ -42,3 +42,8 @@ test "segments meet just when a search finds a point on both" (ends: [(Small, Sm
   p = ends.map(((x, y)) => Point { x, y })
   expect segments_meet(p[0], p[1], p[2], p[3]) == share_a_point(p[0], p[1], p[2], p[3])
 }
+
+test "a spot goes to the nearest point of the grid" (x: i16, y: i16) {
+  off = each(-0.49, 0.0, 0.49)
+  expect Point.nearest(F64(x) + off, F64(y) - off) == Point { x, y }
+}

@@ -1,6 +1,6 @@
 // The rules on what may be suggested. The guesser can propose anything, and this decides.
 import ./curves { Vec }
-import ./geometry { Line }
+import ./geometry { Line, Point }
 import ./membership
 import ./reading { Reading }
 import ./run { Run }
@@ -12,7 +12,7 @@ pub const marks_needed = 3
 // be by way of the join, where the stroke ends and begins.
 pub data Stretch { stroke: Int, from: Int, to: Int, crosses_join: Bool = false }
 
-pub fn Stretch.has(self, segment: Int) -> Bool {
+spec fn Stretch.has(self, segment: Int) -> Bool {
   if @crosses_join { segment >= @from or segment < @to } else { @from <= segment < @to }
 }
 
@@ -42,7 +42,11 @@ pub data Proposal {
 }
 
 // The artist's latest stroke of each kind that the row repeats, in the order they were drawn.
-pub fn Proposal.models(self) -> [Stroke] { @run.latest() }
+pub fn Proposal.models(self) -> [Stroke] {
+  claim identical(result, @run.strokes[@run.strokes.size - @run.period..])
+
+  @run.latest()
+}
 
 // How many strokes like this one have been drawn by hand, counting itself.
 pub fn times_drawn(ink: [Stroke], model: Stroke) -> Int {
@@ -53,12 +57,23 @@ pub fn resembles(stroke: Stroke, models: [Stroke]) -> Bool {
   models.any(model => stroke.size() <= 1.5 * model.size() and stroke.is_like(model))
 }
 
-// Whatever was printed or drawn is an outline, unless it's one of a row of marks like the run's.
-pub fn is_outline(ink: [Stroke], index: Int, run: Run) -> Bool {
+// Whatever was printed or drawn is an outline, unless it was drawn as one of a row, is like one of
+// the latest marks, and is at most half as large again.
+spec fn must_stop_at(ink: [Stroke], index: Int, run: Run) -> Bool {
   require 0 <= index < ink.size
 
-  // A stroke of the artist's that's in no row is an outline, however like the marks it is.
-  claim if ink[index].is_by_hand() and not membership.is_in_row(ink, index, run) { result }
+  stroke = ink[index]
+  is_unlike = every model in run.latest() {
+    not (stroke.shape.size <= 1.5 * model.shape.size and stroke.is_like(model))
+  }
+
+  stroke.origin == :printed
+    or (stroke.origin == :drawn and (is_unlike or not membership.is_in_row(ink, index, run)))
+}
+
+pub fn is_outline(ink: [Stroke], index: Int, run: Run) -> Bool {
+  require 0 <= index < ink.size
+  claim result == must_stop_at(ink, index, run)
 
   match ink[index].origin {
     :printed => true
@@ -76,6 +91,12 @@ pub fn seam_of(ink: [Stroke], models: [Stroke], edge: Stretch?) -> Stretch? {
       and any model in models { seam.is_touched_by(model.line, ink[seam.stroke].line) }
   }
 
+  claim if edge is some(stretch) and 0 <= stretch.stroke < ink.size {
+    (result is none) == every model in models {
+      not stretch.is_touched_by(model.line, ink[stretch.stroke].line)
+    }
+  }
+
   stretch = try edge
   outline = try ink.get(stretch.stroke)
   is_touched = models.any(model => stretch.is_touched_by(model.line, outline.line))
@@ -90,7 +111,7 @@ spec fn is_on_seam(seam: Stretch?, stroke: Int, segment: Int) -> Bool {
 spec fn is_clear(line: Line, ink: [Stroke], run: Run, seam: Stretch?) -> Bool {
   every i in 0..ink.size {
     every segment in 0..ink[i].line.points.size - 1 {
-      not is_outline(ink, i, run)
+      not must_stop_at(ink, i, run)
         or is_on_seam(seam, i, segment)
         or not line.meets_segment(ink[i].line, segment)
     }
@@ -110,10 +131,21 @@ fn meets(line: Line, ink: [Stroke], index: Int, seam: Stretch?) -> Bool {
   }
 }
 
+spec fn on_grid(spot: Vec) -> Point { Point.nearest(spot.x, spot.y) }
+
 // The way from the mark before to a guess, and on to each of its strokes. A row mustn't step over
 // an outline that lies between two marks, or between two strokes of one.
 fn Proposal.step_to(self, index: Int) -> Line {
   require 0 <= index < @guesses.size
+  spec guess = @guesses[index]
+
+  // The steps join up, so there's no gap for an outline to slip through.
+  claim result.points.size == 2 + guess.strokes.size
+  claim result.points[0] == on_grid(if index == 0 { @start } else { @guesses[index - 1].center })
+  claim result.points[1] == on_grid(guess.center)
+  claim every i in 0..guess.strokes.size {
+    result.points[2 + i] == on_grid(guess.strokes[i].shape.center)
+  }
 
   from = if index == 0 { @start } else { @guesses[index - 1].center }
   curves.to_line(
@@ -141,7 +173,7 @@ spec fn runs_into(ink: [Stroke], proposal: Proposal, guess: Int, index: Int) -> 
 
 spec fn is_practiced(ink: [Stroke], models: [Stroke]) -> Bool {
   models.size > 0 and every model in models {
-    ink.count(stroke => stroke.is_by_hand() and stroke.is_like(model)) >= 3
+    ink.count(stroke => stroke.origin == :drawn and stroke.is_like(model)) >= 3
   }
 }
 
@@ -176,7 +208,7 @@ pub fn allowed(ink: [Stroke], proposal: Proposal) -> List<Guess> {
     invariant 0 <= count <= guesses.size and not is_reachable(ink, proposal, count)
     invariant every done in 0..index {
       every i in 0..count {
-        not (runs_into(ink, proposal, i, done) and is_outline(ink, done, proposal.run))
+        not (runs_into(ink, proposal, i, done) and must_stop_at(ink, done, proposal.run))
       }
     }
 

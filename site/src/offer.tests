@@ -53,6 +53,12 @@ test "an edge that the artist's marks keep off is no seam" {
   expect count_allowed(slope, edge: Stretch { stroke: 0, from: 0, to: 1 }) == 2
 }
 
+test "a row of the very same marks is an outline if it was printed, and isn't if it was accepted" {
+  (origin, count) = each((stroke.Origin.printed, 2), (:drawn, 10), (:guessed, 10))
+  earlier = [3100.0, 3500.0, 3900.0].map(x => Stroke(Doodle.scale.at(x, 950.0), origin: origin))
+  expect allowed(earlier + three_scales(), more_scales(10)).size == count
+}
+
 test "short fences are outlines, even when there are three alike" {
   fences = [2800.0, 4000.0, 5200.0].map(x => Stroke(straight(x, 800.0, x, 1300.0)))
   expect allowed(fences + three_scales(), more_scales(10)).size == 2

@@ -14,6 +14,7 @@ const least_jolt = 0.3
 
 // Whole repeats of a pattern of `period` strokes, oldest first.
 pub data Run { strokes: List<Stroke>, period: Int }
+  where period >= 1 and strokes.size >= 2 * period and strokes.size % period == 0
 
 pub fn Run.repeats(self) -> Int { @strokes.size / @period }
 
@@ -21,7 +22,11 @@ pub fn Run.is_pair(self) -> Bool { @repeats() == 2 }
 
 pub fn Run.repeat(self, index: Int) -> [Stroke] { @strokes[index * @period..(index + 1) * @period] }
 
-pub fn Run.latest(self) -> [Stroke] { @repeat(@repeats() - 1) }
+pub fn Run.latest(self) -> [Stroke] {
+  claim identical(result, @strokes[@strokes.size - @period..])
+
+  @repeat(@repeats() - 1)
+}
 
 pub fn Run.centers(self) -> List<Vec> {
   List.filled_by(@repeats(), i => stroke.center_of(@repeat(i)))
