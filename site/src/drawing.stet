@@ -60,6 +60,7 @@ pub fn Drawing.erase(edit self, positions: [Int]) {
 }
 
 pub fn Drawing.suggest(edit self, proposal: Proposal) {
+  proved require proposal.carries_on(@sheet.ink)
   claim identical(@sheet.ink, old @sheet.ink)
   claim identical(@sheet.row, offer.allowed(@sheet.ink, proposal))
 

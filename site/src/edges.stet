@@ -92,6 +92,8 @@ fn track_beside(outline: Stroke, index: Int, run: Run) -> Track? {
 // An outline that resembles the marks is only followed as a seam, which they touch. Otherwise a row
 // of bubbles would curl round any stray bubble that it passed.
 fn can_follow(ink: [Stroke], index: Int, run: Run) -> Bool {
+  proved require run.ends(ink)
+
   outline = ink[index]
   is_passed_by = outline.is_by_hand()
     and offer.resembles(outline, run.latest())
@@ -101,6 +103,8 @@ fn can_follow(ink: [Stroke], index: Int, run: Run) -> Bool {
 
 // A track for each outline that the run is keeping beside.
 pub fn tracks(ink: [Stroke], run: Run) -> List<Track> {
+  proved require run.ends(ink)
+
   latest = stroke.center_of(run.latest())
   farthest = 3.0 * run.mark_size() + 500.0
   var found = List<Track>()

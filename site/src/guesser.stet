@@ -12,6 +12,8 @@ import ./track { Track }
 // A row follows the nearest thing that it has been keeping beside. An earlier row that it's in step
 // with counts as nearer than it is.
 fn guided_track(ink: [Stroke], found: Run) -> Track? {
+  proved require found.ends(ink)
+
   var tracks = edges.tracks(ink, found)
   if rows.track_beside(ink, found) is some(beside) { tracks.push(beside) }
   tracks.min_by(one => (one.gap * if one.guide is :row(true) { 0.4 } else { 1.0 }).to_int_clamped())
@@ -23,6 +25,8 @@ fn next_row(ink: [Stroke]) -> Forecast? {
 }
 
 pub fn look_ahead(ink: [Stroke]) -> Forecast? {
+  claim if result is some(outlook) { outlook.run.ends(ink) }
+
   found = run.find(ink) else return next_row(ink)
   if guided_track(ink, found) is some(guided) { return Forecast(found, guided) }
 
@@ -49,6 +53,8 @@ fn uncrowded(guesses: [Guess], ink: [Stroke], found: Run) -> List<Guess> {
 }
 
 pub fn propose(ink: [Stroke]) -> Proposal? {
+  claim if result is some(proposal) { proposal.carries_on(ink) }
+
   outlook = try look_ahead(ink)
   guesses = uncrowded(outlook.guesses(), ink, outlook.run)
   var proposal = Proposal {

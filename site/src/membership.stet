@@ -102,8 +102,10 @@ fn is_in_pair(ink: [Stroke], index: Int, new_row: Run) -> Bool {
   false
 }
 
-// `new_row` is the run that the ink ends with.
 pub fn is_in_row(ink: [Stroke], index: Int, new_row: Run) -> Bool {
+  // The last strokes of the ink are taken for the new row's own.
+  proved require new_row.ends(ink)
+
   earlier = ink[..ink.size - new_row.strokes.size]
   if index >= earlier.size { return true }
 

@@ -48,6 +48,11 @@ pub fn Proposal.models(self) -> [Stroke] {
   @run.latest()
 }
 
+// The run is the end of the ink, and the row sets out from its last stroke.
+pub spec fn Proposal.carries_on(self, ink: [Stroke]) -> Bool {
+  @run.ends(ink) and identical(@start, ink[ink.size - 1].shape.center)
+}
+
 // How many strokes like this one have been drawn by hand, counting itself.
 pub fn times_drawn(ink: [Stroke], model: Stroke) -> Int {
   ink.count(stroke => stroke.is_by_hand() and stroke.is_like(model))
@@ -60,7 +65,7 @@ pub fn resembles(stroke: Stroke, models: [Stroke]) -> Bool {
 // Whatever was printed or drawn is an outline, unless it was drawn as one of a row, is like one of
 // the latest marks, and is at most half as large again.
 spec fn must_stop_at(ink: [Stroke], index: Int, run: Run) -> Bool {
-  require 0 <= index < ink.size
+  require 0 <= index < ink.size and run.ends(ink)
 
   stroke = ink[index]
   is_unlike = every model in run.latest() {
@@ -73,6 +78,7 @@ spec fn must_stop_at(ink: [Stroke], index: Int, run: Run) -> Bool {
 
 pub fn is_outline(ink: [Stroke], index: Int, run: Run) -> Bool {
   require 0 <= index < ink.size
+  proved require run.ends(ink)
   claim result == must_stop_at(ink, index, run)
 
   match ink[index].origin {
@@ -109,6 +115,8 @@ spec fn is_on_seam(seam: Stretch?, stroke: Int, segment: Int) -> Bool {
 
 // No segment of the line meets any segment of any outline, apart from those on the seam.
 spec fn is_clear(line: Line, ink: [Stroke], run: Run, seam: Stretch?) -> Bool {
+  require run.ends(ink)
+
   every i in 0..ink.size {
     every segment in 0..ink[i].line.points.size - 1 {
       not must_stop_at(ink, i, run)
@@ -154,6 +162,8 @@ fn Proposal.step_to(self, index: Int) -> Line {
 }
 
 spec fn is_reachable(ink: [Stroke], proposal: Proposal, index: Int) -> Bool {
+  require proposal.run.ends(ink)
+
   seam = seam_of(ink, proposal.models(), proposal.edge)
   0 <= index < proposal.guesses.size
     and is_clear(proposal.step_to(index), ink, proposal.run, seam)
@@ -183,6 +193,8 @@ pub fn has_seen_enough(ink: [Stroke], models: [Stroke]) -> Bool {
 
 // The guesses that may be shown.
 pub fn allowed(ink: [Stroke], proposal: Proposal) -> List<Guess> {
+  proved require proposal.carries_on(ink)
+
   // Nothing is suggested until each stroke of the pattern has been drawn by hand three times.
   claim if not is_practiced(ink, proposal.models()) { result.is_empty() }
 

@@ -16,6 +16,29 @@ const least_jolt = 0.3
 pub data Run { strokes: List<Stroke>, period: Int }
   where period >= 1 and strokes.size >= 2 * period and strokes.size % period == 0
 
+// The run is the last strokes of the ink, and no more of them than repeat: each is like the one
+// that's a period later, with the same pen, and none was printed.
+pub spec fn Run.ends(self, ink: [Stroke]) -> Bool {
+  @strokes.size <= ink.size
+    and identical(@strokes, ink[ink.size - @strokes.size..])
+    and @period <= 6
+    and @strokes.size <= 6 * @period
+    and repeat_from(@strokes, 0, @period)
+}
+
+spec fn repeat_from(strokes: [Stroke], from: Int, period: Int) -> Bool {
+  from >= 0
+    and period >= 1
+    and every i in from..strokes.size - period { is_repeat(strokes[i], strokes[i + period]) }
+}
+
+spec fn is_repeat(earlier: Stroke, later: Stroke) -> Bool {
+  earlier.origin != :printed
+    and later.origin != :printed
+    and earlier.pen == later.pen
+    and earlier.is_like(later)
+}
+
 pub fn Run.repeats(self) -> Int { @strokes.size / @period }
 
 pub fn Run.is_pair(self) -> Bool { @repeats() == 2 }
@@ -116,6 +139,9 @@ fn are_steady(changes: [Change], size: F64) -> Bool {
 
 // How many of the latest strokes keep to a pattern with this period.
 fn reach(strokes: [Stroke], period: Int) -> Int {
+  require period >= 1
+  claim 0 <= result <= strokes.size and repeat_from(strokes, strokes.size - result, period)
+
   for i in reverse 0..strokes.size - period {
     changes = List.filled_by(min((strokes.size - 1 - i) / period, 3), n => {
       change(strokes[i + n * period], strokes[i + (n + 1) * period])
@@ -198,6 +224,10 @@ pub fn begins_at(ink: [Stroke], from: Int, period: Int) -> Bool {
 
 // The run without any stray strokes that only happened to come just before its marks.
 fn Run.without_strays(self) -> Run {
+  claim result.period == @period and result.strokes.size <= @strokes.size
+  claim result.strokes.size >= min(@strokes.size, 3 * @period)
+  claim identical(result.strokes, @strokes[@strokes.size - result.strokes.size..])
+
   for repeat in reverse 0..@repeats() - 3 {
     if stands_out(@strokes, repeat * @period, @period, 1) {
       return last_repeats(@strokes, @period, @repeats() - repeat - 1)
@@ -226,9 +256,13 @@ fn last_repeats(strokes: [Stroke], period: Int, repeats: Int) -> Run {
 // The simplest pattern that has come three times, unless a longer one goes back further or fits
 // much better.
 pub fn find(ink: [Stroke]) -> Run? {
+  claim if result is some(found) { found.ends(ink) and found.strokes.size >= 3 * found.period }
+
   recent = ink[max(ink.size - strokes_considered, 0)..]
   var best: Run? = none, best_reach = 0
   for period in 1..=longest_period {
+    invariant if best is some(found) { found.ends(ink) and found.strokes.size >= 3 * found.period }
+
     reached = reach(recent, period)
     if reached < 3 * period { continue }
 
@@ -246,6 +280,8 @@ pub fn find(ink: [Stroke]) -> Run? {
 // Just two repeats, both drawn by hand and closely alike. That's too few to set a course by, but
 // it's enough to start a row beside an earlier one.
 pub fn find_pair(ink: [Stroke]) -> Run? {
+  claim if result is some(pair) { pair.ends(ink) and pair.strokes.size == 2 * pair.period }
+
   for period in 1..=min(longest_period, ink.size / 2) {
     pair = last_repeats(ink, period, 2)
     changes = List.filled_by(period, i => change(pair.strokes[i], pair.strokes[i + period]))
