@@ -121,6 +121,9 @@ pub fn tracks(ink: [Stroke], run: Run) -> List<Track> {
 // Eases a guess away from the edge that it follows, where a bump or its own growth would end the
 // row.
 pub fn kept_off(guess: Guess, outline: Stroke, edge: Stretch) -> Guess {
+  claim result.strokes.size == guess.strokes.size
+  claim every i in 0..guess.strokes.size { result.strokes[i].is_copy_of(guess.strokes[i]) }
+
   curve = outline.curve()
   nearest = curves.point_at(curve, curves.nearest_place(curve, guess.center))
   away = (guess.center - nearest).normalize_or_zero()

@@ -39,6 +39,9 @@ pub fn Forecast.new(take run: Run, take path: Track) -> Forecast {
 
 // Copies a mark of the repeat `source`, for the repeat that's `ahead` of the latest, at `place`.
 fn Forecast.copy_of(self, mark: [Stroke], source: Int, ahead: Int, place: F64) -> Guess {
+  claim result.strokes.size == mark.size
+  claim every i in 0..mark.size { result.strokes[i].is_copy_of(mark[i]) }
+
   behind = source - (@run.repeats() - 1)
   center = stroke.center_of(mark)
   from = @track.place_of(center)
@@ -57,6 +60,8 @@ fn Forecast.copy_of(self, mark: [Stroke], source: Int, ahead: Int, place: F64) -
 
 // The rest of the row, up to the end of the track or the edge of the sheet.
 pub fn Forecast.guesses(self) -> List<Guess> {
+  claim every guess in result { guess.copies(@run.strokes) }
+
   repeats = @run.repeats()
   copied = min(repeats, repeats_copied)
   marks = @run.marks()

@@ -3,7 +3,7 @@ import ./doodles { Doodle, shaky, straight }
 
 fn offer_of(kind: Doodle, spacing: F64, degrees: F64 = 0.0) -> List<Guess> {
   List.filled_by(12, i => Guess([
-    Stroke(kind.at(2000.0 + spacing * F64(i), 1000.0, degrees: degrees)),
+    Stroke(kind.at(2000.0 + spacing * F64(i), 1000.0, degrees: degrees), origin: :guessed),
   ]))
 }
 

@@ -90,6 +90,19 @@ test "the guesses copy each of the last three marks in turn" {
   )
 }
 
+test "each guess has the very shape of one of the artist's tries at its mark" (seed: u16) {
+  kinds = each([Doodle.scale, :zigzag], [Doodle.ring, :dash], [Doodle.vee, :brick])
+  ink = by_shaky_hand(row_of(kinds, 6), seed)
+  guessed = guesses(ink).flat_map(guess => guess.strokes)
+  expect guessed.size >= 12
+
+  // Only rounding to the grid tells them apart.
+  for i, one in guessed {
+    tries = [0, 2, 4].map(at => ink[at + i % 2])
+    expect tries.any(source => shape.fit(source.shape, one.shape).mismatch < 0.015)
+  }
+}
+
 test "shaky hatching goes straight on, though its gaps are as small as its slips" (seed: u16) {
   hatching = strokes(3, n => Doodle.dash.at(3000.0 + 130.0 * n, 4000.0, size: 600.0, degrees: 60.0))
   row = guesses(by_shaky_hand(hatching, seed))

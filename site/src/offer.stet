@@ -48,9 +48,12 @@ pub fn Proposal.models(self) -> [Stroke] {
   @run.latest()
 }
 
-// The run is the end of the ink, and the row sets out from its last stroke.
+// The run is the end of the ink, the row sets out from its last stroke, and the guesses are copies
+// of the run's marks.
 pub spec fn Proposal.carries_on(self, ink: [Stroke]) -> Bool {
-  @run.ends(ink) and identical(@start, ink[ink.size - 1].shape.center)
+  @run.ends(ink)
+    and identical(@start, ink[ink.size - 1].shape.center)
+    and every guess in @guesses { guess.copies(@run.strokes) }
 }
 
 // How many strokes like this one have been drawn by hand, counting itself.

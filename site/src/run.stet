@@ -76,6 +76,8 @@ fn are_one_mark(a: Stroke, b: Stroke) -> Bool {
 
 // The range of a repeat's strokes that each of its marks takes. Strokes that join are one mark.
 pub fn Run.marks(self) -> List<(Int, Int)> {
+  claim every mark in result { 0 <= mark.0 < mark.1 <= @period }
+
   latest = @latest()
   var marks = List<(Int, Int)>(), from = 0
   for to in 1..=@period {

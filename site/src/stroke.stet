@@ -58,8 +58,18 @@ pub fn Stroke.is_by_hand(self) -> Bool { @origin == :drawn }
 
 pub fn Stroke.is_like(self, other: Stroke) -> Bool { shape.are_similar(@shape, other.shape) }
 
+// Made by the pen from the source, point for point. This doesn't say where the points went.
+pub spec fn Stroke.is_copy_of(self, source: Stroke) -> Bool {
+  @origin == :guessed
+    and @pen == source.pen
+    and @millis == source.millis
+    and @line.points.size == source.line.points.size
+}
+
 // A copy of this stroke, with each of its points moved.
 pub fn Stroke.guessed_at(self, move: fn(Vec) -> Vec) -> Stroke {
+  claim result.is_copy_of(self)
+
   Stroke(@curve().map(move), pen: @pen, origin: :guessed, millis: @millis)
 }
 
@@ -68,11 +78,21 @@ pub fn center_of(strokes: [Stroke]) -> Vec {
 }
 
 // One mark that the pen could add. It may take several strokes, as a cross does.
-pub data Guess { strokes: List<Stroke>, center: Vec }
+pub type Guess { pub readonly strokes: List<Stroke>, pub readonly center: Vec }
+  // So accepting one never adds to what counts as drawn by hand, or as an outline.
+  claim every stroke in @strokes { stroke.origin == :guessed }
 
 pub fn Guess.new(take strokes: List<Stroke>) -> Guess {
+  proved require every stroke in strokes { stroke.origin == :guessed }
+
   center = center_of(strokes)
   Guess { strokes, center }
 }
 
 pub fn Guess.is_on_sheet(self) -> Bool { @strokes.all(stroke => stroke.line.bounds.is_on_sheet()) }
+
+pub spec fn Guess.copies(self, sources: [Stroke]) -> Bool {
+  @strokes.size > 0 and every stroke in @strokes {
+    any source in sources { stroke.is_copy_of(source) }
+  }
+}
