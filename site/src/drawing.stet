@@ -18,12 +18,16 @@ pub type Drawing { pub readonly sheet: Sheet, history: undo.History<Sheet> }
   claim @history.max_steps > 0
 
 pub fn Drawing.new(take ink: List<Stroke>) -> Drawing {
-  claim result.sheet.row.is_empty()
+  claim identical(result.sheet.ink, ink) and result.sheet.row.is_empty()
 
   Drawing { sheet: Sheet { ink }, history: undo.History<Sheet>.new(max_steps: 200) }
 }
 
-pub fn Drawing.offered(self) -> [Guess] { @sheet.row[..min(@sheet.row.size, dozen)] }
+pub fn Drawing.offered(self) -> [Guess] {
+  claim identical(result, @sheet.row[..min(@sheet.row.size, 12)])
+
+  @sheet.row[..min(@sheet.row.size, dozen)]
+}
 
 pub fn Drawing.can_undo(self) -> Bool { @history.can_undo() }
 
@@ -42,18 +46,31 @@ pub fn Drawing.draw(edit self, stroke: Stroke) {
   @step_to(Sheet { ink: @sheet.ink + [stroke] })
 }
 
-// Takes out the strokes at these positions, as one step. The guesses go too, since they may rest on
-// those.
+// Those of the first `count` strokes that are printed, or aren't at these positions.
+spec fn spared(ink: [Stroke], positions: [Int], count: Int) -> [Stroke] {
+  if count <= 0 or count > ink.size { return [] }
+  (earlier, stroke) = (spared(ink, positions, count - 1), ink[count - 1])
+  if positions.has(count - 1) and stroke.origin != :printed { earlier } else { earlier + [stroke] }
+}
+
+spec fn printed(ink: [Stroke]) -> [Stroke] { ink.filter(stroke => stroke.origin == :printed) }
+
+// Takes out the artist's strokes at these positions, as one step. The guesses go too, since they
+// may rest on those.
 pub fn Drawing.erase(edit self, positions: [Int]) {
+  claim identical(@sheet.ink, spared(old @sheet.ink, positions, old @sheet.ink.size))
+  claim @sheet.row.is_empty()
+
+  // Whatever it's asked to take out, it adds nothing, and leaves the sheet's own outlines.
   claim every left in @sheet.ink {
     any stroke in old @sheet.ink { identical(left, stroke) }
   }
 
-  claim @sheet.row.is_empty()
+  claim identical(printed(@sheet.ink), printed(old @sheet.ink))
 
   var ink = List<Stroke>()
   for i, stroke in @sheet.ink {
-    if not positions.has(i) { ink.push(stroke) }
+    if stroke.origin == :printed or not positions.has(i) { ink.push(stroke) }
   }
 
   @step_to(Sheet { ink })
@@ -84,6 +101,17 @@ spec fn batch(row: [Guess], chosen: [Int], count: Int) -> [Stroke] {
   if chosen.has(count - 1) { earlier + row[count - 1].strokes } else { earlier }
 }
 
+// Those of the first `count` guesses that weren't chosen.
+spec fn unchosen(row: [Guess], chosen: [Int], count: Int) -> [Guess] {
+  if count <= 0 or count > row.size { return [] }
+  earlier = unchosen(row, chosen, count - 1)
+  if chosen.has(count - 1) { earlier } else { earlier + [row[count - 1]] }
+}
+
+spec fn stroke_count(sheet: Sheet) -> Int {
+  sheet.ink.size + sheet.row.sum(guess => guess.strokes.size)
+}
+
 fn after_undo(take drawing: Drawing) -> Sheet {
   drawing.undo()
   drawing.sheet
@@ -91,14 +119,26 @@ fn after_undo(take drawing: Drawing) -> Sheet {
 
 // Inks the offered guesses that are at these positions, as one step.
 pub fn Drawing.accept(edit self, chosen: [Int]) {
-  claim identical(@sheet.ink, old @sheet.ink + batch(old @sheet.row, chosen, old @offered().size))
+  spec was = old @sheet
+  spec on_offer = min(was.row.size, 12)
+  claim identical(@sheet.ink, was.ink + batch(was.row, chosen, on_offer))
+
+  // The row keeps just the other guesses, in their order.
+  claim identical(@sheet.row, unchosen(was.row, chosen, on_offer) + was.row[on_offer..])
+
+  // No guess is lost, or is left to be inked a second time.
+  claim stroke_count(@sheet) == stroke_count(was)
 
   // One undo puts the sheet back exactly as it was, with those guesses pale again.
-  claim if chosen.any(i => 0 <= i < old @offered().size) { identical(after_undo(self), old @sheet) }
+  claim if chosen.any(i => 0 <= i < on_offer) {
+    identical(after_undo(self), was)
+  } else {
+    identical(self, old self)
+  }
 
   // The guesses that are left were all in the row before.
   claim every left in @sheet.row {
-    any guess in old @sheet.row { identical(left, guess) }
+    any guess in was.row { identical(left, guess) }
   }
 
   count = @offered().size

@@ -45,3 +45,10 @@ test "drawing on inks none of the guesses" {
   drawing.draw(nth_scale(20))
   expect inked(drawing) == [0, 1, 2, 20] and drawing.offered().is_empty()
 }
+
+test "erasing takes out just the strokes that it's asked to, and never a printed one" {
+  var drawing = Drawing([nth_scale(0, origin: :printed)])
+  for i in 1..5 { drawing.draw(nth_scale(i)) }
+  drawing.erase([3, 0, 1, 3, 99])
+  expect inked(drawing) == [0, 2, 4]
+}
