@@ -50,16 +50,18 @@ pub fn shaky(curve: [Vec], seed: Int) -> List<Vec> {
 pub fn straight(x1: F64, y1: F64, x2: F64, y2: F64) -> List<Vec> { [vec(x1, y1), vec(x2, y2)] }
 
 // The scale at this position of a level row that starts at (1000, 1000), with one every 400.
-pub fn nth_scale(position: Int, origin: Origin = :drawn) -> Stroke {
-  Stroke(Doodle.scale.at(1000.0 + 400.0 * F64(position), 1000.0), origin: origin, millis: 500)
+pub fn nth_scale(position: Int, origin: Origin = :drawn, y: F64 = 1000.0) -> Stroke {
+  Stroke(Doodle.scale.at(1000.0 + 400.0 * F64(position), y), origin: origin, millis: 500)
 }
 
+pub fn position_of(scale: Stroke) -> Int { (scale.line.bounds.left - 850) / 400 }
+
 // A proposal to carry that row on from its third scale.
-pub fn more_scales(count: Int) -> Proposal {
+pub fn more_scales(count: Int, y: F64 = 1000.0) -> Proposal {
   Proposal {
-    run: Run { strokes: List.filled_by(3, i => nth_scale(i)), period: 1 },
-    start: nth_scale(2).center(),
-    guesses: List.filled_by(count, i => Guess([nth_scale(3 + i, origin: :guessed)])),
+    run: Run { strokes: List.filled_by(3, i => nth_scale(i, y: y)), period: 1 },
+    start: nth_scale(2, y: y).center(),
+    guesses: List.filled_by(count, i => Guess([nth_scale(3 + i, origin: :guessed, y: y)])),
   }
 }
 

@@ -3,6 +3,7 @@ import extra/undo
 import ./offer { Proposal }
 import ./reading { Reading }
 import ./stroke { Guess, Stroke }
+import ./undoing { is_one_step_after }
 
 pub const dozen = 12
 
@@ -15,10 +16,11 @@ pub data Sheet {
 }
 
 pub type Drawing { pub readonly sheet: Sheet, history: undo.History<Sheet> }
-  claim @history.max_steps > 0
+  claim @history.max_steps == 200
 
 pub fn Drawing.new(take ink: List<Stroke>) -> Drawing {
   claim identical(result.sheet.ink, ink) and result.sheet.row.is_empty()
+  claim not result.can_undo() and not result.can_redo()
 
   Drawing { sheet: Sheet { ink }, history: undo.History<Sheet>.new(max_steps: 200) }
 }
@@ -33,6 +35,7 @@ pub fn Drawing.can_undo(self) -> Bool { @history.can_undo() }
 
 pub fn Drawing.can_redo(self) -> Bool { @history.can_redo() }
 
+// Their claims are in undoing.stet, since each is stated by way of the other.
 pub fn Drawing.undo(edit self) { @history.undo(edit @sheet) }
 
 pub fn Drawing.redo(edit self) { @history.redo(edit @sheet) }
@@ -42,6 +45,7 @@ fn Drawing.step_to(edit self, take sheet: Sheet) { @history.record(replace(edit 
 pub fn Drawing.draw(edit self, stroke: Stroke) {
   // Drawing on adds that one stroke, and the guesses that were showing are dropped.
   claim identical(@sheet.ink, old @sheet.ink + [stroke]) and @sheet.row.is_empty()
+  claim is_one_step_after(self, old self)
 
   @step_to(Sheet { ink: @sheet.ink + [stroke] })
 }
@@ -60,6 +64,7 @@ spec fn printed(ink: [Stroke]) -> [Stroke] { ink.filter(stroke => stroke.origin 
 pub fn Drawing.erase(edit self, positions: [Int]) {
   claim identical(@sheet.ink, spared(old @sheet.ink, positions, old @sheet.ink.size))
   claim @sheet.row.is_empty()
+  claim is_one_step_after(self, old self)
 
   // Whatever it's asked to take out, it adds nothing, and leaves the sheet's own outlines.
   claim every left in @sheet.ink {
@@ -78,7 +83,7 @@ pub fn Drawing.erase(edit self, positions: [Int]) {
 
 pub fn Drawing.suggest(edit self, proposal: Proposal) {
   proved require proposal.carries_on(@sheet.ink)
-  claim identical(@sheet.ink, old @sheet.ink)
+  claim identical(@sheet.ink, old @sheet.ink) and identical(@history, old @history)
   claim identical(@sheet.row, offer.allowed(@sheet.ink, proposal))
 
   @sheet.row = offer.allowed(@sheet.ink, proposal)
@@ -88,7 +93,8 @@ pub fn Drawing.suggest(edit self, proposal: Proposal) {
 }
 
 pub fn Drawing.dismiss(edit self) {
-  claim identical(@sheet.ink, old @sheet.ink) and @sheet.row.is_empty()
+  claim identical(@sheet.ink, old @sheet.ink) and identical(@history, old @history)
+  claim @sheet.row.is_empty()
 
   @sheet.row.clear()
   @sheet.ends_at_outline = false
@@ -112,11 +118,6 @@ spec fn stroke_count(sheet: Sheet) -> Int {
   sheet.ink.size + sheet.row.sum(guess => guess.strokes.size)
 }
 
-fn after_undo(take drawing: Drawing) -> Sheet {
-  drawing.undo()
-  drawing.sheet
-}
-
 // Inks the offered guesses that are at these positions, as one step.
 pub fn Drawing.accept(edit self, chosen: [Int]) {
   spec was = old @sheet
@@ -131,7 +132,7 @@ pub fn Drawing.accept(edit self, chosen: [Int]) {
 
   // One undo puts the sheet back exactly as it was, with those guesses pale again.
   claim if chosen.any(i => 0 <= i < on_offer) {
-    identical(after_undo(self), was)
+    is_one_step_after(self, old self)
   } else {
     identical(self, old self)
   }

@@ -1,4 +1,4 @@
-import ./doodles { more_scales, nth_scale }
+import ./doodles { more_scales, nth_scale, position_of }
 
 fn with_guesses(count: Int) -> Drawing {
   var drawing = Drawing([])
@@ -6,8 +6,6 @@ fn with_guesses(count: Int) -> Drawing {
   drawing.suggest(more_scales(count))
   drawing
 }
-
-fn position_of(stroke: Stroke) -> Int { (stroke.line.bounds.left - 850) / 400 }
 
 fn inked(drawing: Drawing) -> List<Int> { drawing.sheet.ink.map(position_of) }
 

@@ -1,0 +1,86 @@
+import ./doodles { more_scales, nth_scale, position_of }
+
+type Position = Int where -1 <= it <= 14
+type Step = start_row | accept([Position; 2]) | erase(Position) | dismiss | undo | redo
+
+// A sheet, as the positions of its scales along the row.
+data Model { ink: List<Int> = [], row: List<Int> = [] }
+
+fn model_of(drawing: Drawing) -> Model {
+  Model {
+    ink: drawing.sheet.ink.map(position_of),
+    row: drawing.sheet.row.map(guess => position_of(guess.strokes[0])),
+  }
+}
+
+// Every sheet that undo and redo can reach, and which of them is showing.
+data Timeline { sheets: List<Model> = [Model {}], now: Int = 0 }
+
+fn Timeline.add(edit self, sheet: Model) {
+  @sheets.truncate(@now + 1)
+  @sheets.push(sheet)
+  @now += 1
+}
+
+fn Timeline.follow(edit self, step: Step) {
+  sheet = copy @sheets[@now]
+  match step {
+    :start_row => {
+      for count in 1..=3 { @add(Model { ink: sheet.ink + [0, 1, 2][..count] }) }
+      @sheets[@now].row = List.filled_by(15, i => 3 + i)
+    }
+    :accept(chosen) => {
+      offered = List.filled_by(min(sheet.row.size, 12), i => i)
+      batch = offered.filter(i => chosen.any(one => one == i)).map(i => sheet.row[i])
+      if batch.is_empty() { return }
+      @add(Model { ink: sheet.ink + batch, row: sheet.row.filter(one => not batch.has(one)) })
+    }
+    :erase(at) => {
+      kept = List.filled_by(sheet.ink.size, i => i).filter(i => i != at)
+      @add(Model { ink: kept.map(i => sheet.ink[i]) })
+    }
+    :dismiss => @sheets[@now].row.clear()
+    :undo => @now = max(@now - 1, 0)
+    :redo => @now = min(@now + 1, @sheets.size - 1)
+  }
+}
+
+// Each row is started at its own height, so that no earlier stroke is in its way.
+fn take_step(edit drawing: Drawing, step: Step, y: F64) {
+  match step {
+    :start_row => {
+      for i in 0..3 { drawing.draw(nth_scale(i, y: y)) }
+      drawing.suggest(more_scales(15, y: y))
+    }
+    :accept(chosen) => drawing.accept(chosen.map(one => Int(one)))
+    :erase(at) => drawing.erase([at])
+    :dismiss => drawing.dismiss()
+    :undo => drawing.undo()
+    :redo => drawing.redo()
+  }
+}
+
+type Steps = List<Step> where it.size <= 60
+
+test "any history agrees with a plain list of sheets, all the way back" (steps: Steps) {
+  var drawing = Drawing([]), timeline = Timeline {}
+  for i, step in [Step.start_row] + steps + List.filled(3 * steps.size + 4, Step.undo) {
+    take_step(edit drawing, step, 300.0 * F64(i))
+    timeline.follow(step)
+    expect model_of(drawing) == timeline.sheets[timeline.now]
+    expect drawing.can_undo() == (timeline.now > 0)
+    expect drawing.can_redo() == (timeline.now < timeline.sheets.size - 1)
+  }
+}
+
+test "the last 200 batches come off one at a time, and earlier ones stay" {
+  var drawing = Drawing(List.filled_by(3, i => nth_scale(i)))
+  drawing.suggest(more_scales(210))
+  for _ in 0..205 { drawing.accept([0]) }
+  for left in reverse 5..205 {
+    drawing.undo()
+    expect model_of(drawing).ink == List.filled_by(3 + left, i => i)
+  }
+
+  expect not drawing.can_undo()
+}
