@@ -2,13 +2,25 @@ import widgets/shortcuts
 import widgets/tabs
 import widgets/toasts
 import widgets/tooltips
-import ./commands
+import ./commands { Command }
 import ./desk
+import ./drawing { Drawing }
 import ./header { Header }
 import ./notes { Noticed, Savings }
 import ./paper { Paper }
+import ./pointer { Held }
 import ./prompt { Prompt }
 import ./toolbar { Toolbar }
+
+// Whatever is pressed, a guess can only be inked by these two functions, whose claims say when.
+claim never uses Drawing.accept except [Command.apply_to, Held.finish]
+claim never uses Command.apply_to except [commands.run]
+claim never uses Held.finish except [pointer.lift]
+
+// Ink that was taken back only returns by a command, or from what was saved.
+claim never uses Drawing.undo except [Command.apply_to]
+claim never uses Drawing.redo except [Command.apply_to]
+claim never uses Drawing.new except [desk.opened]
 
 view Page() {
   var listener = shortcuts.Listener()

@@ -66,6 +66,18 @@ test "hovering, waiting, an interrupted sweep and drawing on all leave the guess
   expect places_in(tab, ".ink") == row(1000, 1800) + [(2200, 1100)]
 }
 
+test "a palm that lifts during a sweep accepts nothing" {
+  tab = blank_sheet()
+  draw_three_scales(tab)
+  tab.finger_down(css("#paper"), 2100.0, 1020.0)
+  tab.finger_move(css("#paper"), 3400.0, 1020.0)
+  tab.finger_down(css("#paper"), 5000.0, 1020.0, finger: 2)
+  tab.finger_up(finger: 2)
+  expect places_in(tab, ".ink") == row(1000, 1800)
+  tab.finger_up()
+  expect places_in(tab, ".ink") == row(1000, 3400)
+}
+
 test "the guesses stop at an outline, even one that's drawn across them afterward" {
   set_time_limit(120s)
   tab = blank_sheet()

@@ -4,9 +4,11 @@ import widgets/shortcuts
 import widgets/toasts
 import ./demo
 import ./desk { Tool }
+import ./drawing { Drawing }
 import ./export
 import ./pointer
 import ./subjects { Subject }
+import ./undoing { is_one_step_after, redone, undone }
 
 pub type Command =
   | accept_all
@@ -29,10 +31,40 @@ pub const with_keys: List<shortcuts.Command<Command>> = [
   shortcuts.Command { id: :pick(:hand), label: "Move the sheet", keys: "m" },
 ]
 
-fn clear() {
-  ink = desk.current.sheet.ink
-  desk.erase(List.filled_by(ink.size, i => i).filter(i => ink[i].origin != :printed))
-  toasts.show("The sheet is clear. Undo brings your work back.")
+// The only key that accepts guesses is A.
+claim every shortcut in with_keys { (shortcut.id is :accept_all) == (shortcut.keys == "a") }
+
+// What a command does to the drawing.
+fn Command.apply_to(self, edit drawing: Drawing) {
+  spec was = old drawing
+  claim match self {
+    :accept_all =>
+      identical(drawing.sheet.ink, was.sheet.ink + was.offered().flat_map(guess => guess.strokes))
+    :undo => identical(drawing, undone(was))
+    :redo => identical(drawing, redone(was))
+    :clear => every stroke in drawing.sheet.ink { stroke.origin == :printed }
+    else => identical(drawing.sheet.ink, was.sheet.ink)
+  }
+
+  claim if self is :accept_all and not was.offered().is_empty() { is_one_step_after(drawing, was) }
+
+  match self {
+    :accept_all => {
+      all = List.filled_by(drawing.offered().size, i => i)
+      prove every i in 0..all.size { all[i] == i and all.has(i) }
+      drawing.accept(all)
+    }
+    :clear => {
+      ink = drawing.sheet.ink
+      own = List.filled_by(ink.size, i => i).filter(i => ink[i].origin != :printed)
+      prove every i in 0..ink.size { own.has(i) or ink[i].origin == :printed }
+      desk.erase_and_guess(edit drawing, own)
+    }
+    :dismiss => drawing.dismiss()
+    :undo => drawing.undo()
+    :redo => drawing.redo()
+    :download | :show_me | :pick(_) | :turn_to(_) => {}
+  }
 }
 
 fn download() {
@@ -45,14 +77,15 @@ pub fn run(command: Command) {
   pointer.abandon()
   demo.stop()
   match command {
-    :accept_all => desk.accept(List.filled_by(desk.offered.size, i => i))
-    :clear => clear()
+    :accept_all | :clear | :dismiss | :undo | :redo =>
+      desk.change(drawing => command.apply_to(edit drawing))
     :download => download()
     :show_me => demo.play()
-    :dismiss => desk.dismiss()
-    :undo => desk.undo()
-    :redo => desk.redo()
     :pick(tool) => desk.pick_tool(tool)
     :turn_to(subject) => desk.turn_to(subject)
+  }
+
+  if command is :clear {
+    toasts.show("The sheet is clear. Undo brings your work back.")
   }
 }

@@ -1,4 +1,4 @@
-import test_tabs { css }
+import test_tabs { BrowserTab, css, open_tab, wait }
 import ./artist { blank_sheet, drag, draw_three_scales, paths_in, places_in, put_down, row }
 import ./doodles { Doodle, straight }
 
@@ -72,4 +72,44 @@ test "the hand leaves no ink, and the pen draws under the pointer when zoomed in
   tab.click("Pen")
   drag(tab, Doodle.ring.at(6500.0, 4200.0))
   expect places_in(tab, ".ink") == [(6500, 4200)]
+}
+
+fn with_guesses() -> BrowserTab {
+  tab = open_tab("/")
+  tab.click("Show me")
+  wait(5s)
+  expect tab.count(css(".guesses > .mark")) == 12
+  tab
+}
+
+test "of all the buttons, only Accept all inks a guess" {
+  label = each(
+    "Accept all",
+    "Dismiss",
+    "Undo",
+    "Clear",
+    "Download",
+    "Help",
+    "Pen",
+    "Eraser",
+    "Move the sheet",
+    "Bold nib",
+    "Blue ink",
+    "Show the pen's share",
+    "Scales",
+    "Bricks",
+  )
+  tab = with_guesses()
+  tab.click(label)
+  if label == "Bricks" { tab.click("Scales") }
+  expect tab.count(css(".ink > .guessed")) == if label == "Accept all" { 12 } else { 0 }
+}
+
+test "of all the keys, only A inks a guess" {
+  tab = with_guesses()
+  letters = "bcdefghijklmnopqrstuvwxyz".chars.list().map(letter => "{letter}")
+  for key in letters + ["enter", "space", "right", "ctrl+a", "ctrl+shift+z"] { tab.press(key) }
+  expect tab.count(css(".ink > .guessed")) == 0
+  tab.press("a")
+  expect tab.count(css(".ink > .guessed")) == 12
 }

@@ -1,5 +1,6 @@
 // "Show me" starts a row. It leaves the guesses for the artist to accept.
 import ./desk
+import ./drawing { Drawing }
 import ./lessons
 import ./stroke { Pen, Stroke }
 
@@ -11,6 +12,8 @@ pub var wet: Stroke? = none
 pub action play() {
   skip if running
 
+  claim never uses Drawing.accept
+
   for step in lessons.steps_for(desk.subject) {
     pen = Pen { color: step.color }
     desk.pick_pen(pen)
@@ -20,7 +23,8 @@ pub action play() {
     }
 
     @wet = none
-    desk.draw(Stroke(step.curve, pen: pen, millis: frames_per_stroke * frame_millis))
+    stroke = Stroke(step.curve, pen: pen, millis: frames_per_stroke * frame_millis)
+    desk.change(drawing => desk.draw_and_guess(edit drawing, stroke))
     await sleep(150ms)
   }
 }

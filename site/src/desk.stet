@@ -1,11 +1,12 @@
 // The page's state: the drawing, and the pen that's in hand.
 import storage
-import ./drawing { Drawing }
+import ./drawing { Drawing, inks_no_guess, spared }
 import ./guesser
 import ./pointer
 import ./saved { Sketchbook }
 import ./stroke { Guess, Pen, Stroke }
 import ./subjects { Subject }
+import ./undoing { is_one_step_after }
 
 pub type Tool = pen | eraser | hand
 
@@ -34,7 +35,8 @@ fn catch_up() {
   }
 }
 
-fn change(make_change: fn(edit Drawing)) {
+// Changes the sheet that's showing, and saves it.
+pub fn change(make_change: fn(edit Drawing)) {
   make_change(edit @drawings[Int(@subject)])
   (name, strokes) = (@subject.name, saved.pack(@current.sheet.ink))
   @sketchbook.change(book => book.sheets[name] = copy strokes)
@@ -44,28 +46,31 @@ fn guess_ahead(edit drawing: Drawing) {
   if guesser.propose(drawing.sheet.ink) is some(proposal) { drawing.suggest(proposal) }
 }
 
-pub fn draw(stroke: Stroke) {
-  change(drawing => {
-    drawing.draw(stroke)
-    guess_ahead(edit drawing)
-  })
+pub fn draw_and_guess(edit drawing: Drawing, stroke: Stroke) {
+  proved require stroke.origin == :drawn
+
+  // The guesses that a stroke brings aren't inked, and aren't a step of their own to undo.
+  claim identical(drawing.sheet.ink, old drawing.sheet.ink + [stroke])
+  claim is_one_step_after(drawing, old drawing)
+
+  drawing.draw(stroke)
+  guess_ahead(edit drawing)
 }
 
-pub fn erase(positions: [Int]) {
+pub fn erase_and_guess(edit drawing: Drawing, positions: [Int]) {
+  spec was = old drawing
+  claim inks_no_guess(was.sheet.ink, drawing.sheet.ink)
+  claim if positions.is_empty() {
+    identical(drawing, was)
+  } else {
+    identical(drawing.sheet.ink, spared(was.sheet.ink, positions, was.sheet.ink.size))
+      and is_one_step_after(drawing, was)
+  }
+
   if positions.is_empty() { return }
-  change(drawing => {
-    drawing.erase(positions)
-    guess_ahead(edit drawing)
-  })
+  drawing.erase(positions)
+  guess_ahead(edit drawing)
 }
-
-pub fn accept(chosen: [Int]) { change(drawing => drawing.accept(chosen)) }
-
-pub fn dismiss() { change(drawing => drawing.dismiss()) }
-
-pub fn undo() { change(drawing => drawing.undo()) }
-
-pub fn redo() { change(drawing => drawing.redo()) }
 
 pub fn turn_to(picked: Subject) { @subject = picked }
 

@@ -18,6 +18,33 @@ pub data Sheet {
 pub type Drawing { pub readonly sheet: Sheet, history: undo.History<Sheet> }
   claim @history.max_steps == 200
 
+  // Only accepting inks a guess. Undo and redo bring back whole sheets, as undoing.stet says.
+  claim every pub method except [accept, undo, redo] { inks_no_guess(old @sheet.ink, @sheet.ink) }
+
+  // Only suggesting, which asks offer.allowed, adds to the guesses.
+  claim every pub method except [suggest, undo, redo] {
+    every left in @sheet.row {
+      any guess in old @sheet.row { identical(left, guess) }
+    }
+  }
+
+  // Any change to the ink is one step to undo, and leaves the sheet's own outlines.
+  claim every pub method except [undo, redo] {
+    (identical(@sheet.ink, old @sheet.ink) or is_one_step_after(self, old self))
+      and identical(printed(@sheet.ink), printed(old @sheet.ink))
+  }
+
+// Each stroke was there before or has just been drawn by hand, and the pen has no more than it had.
+pub spec fn inks_no_guess(before: [Stroke], after: [Stroke]) -> Bool {
+  after.count(stroke => stroke.origin == :guessed)
+      <= before.count(stroke => stroke.origin == :guessed)
+    and every stroke in after {
+      stroke.origin == :drawn or any earlier in before { identical(stroke, earlier) }
+    }
+}
+
+spec fn printed(ink: [Stroke]) -> [Stroke] { ink.filter(stroke => stroke.origin == :printed) }
+
 pub fn Drawing.new(take ink: List<Stroke>) -> Drawing {
   claim identical(result.sheet.ink, ink) and result.sheet.row.is_empty()
   claim not result.can_undo() and not result.can_redo()
@@ -43,6 +70,8 @@ pub fn Drawing.redo(edit self) { @history.redo(edit @sheet) }
 fn Drawing.step_to(edit self, take sheet: Sheet) { @history.record(replace(edit @sheet, sheet)) }
 
 pub fn Drawing.draw(edit self, stroke: Stroke) {
+  proved require stroke.origin == :drawn
+
   // Drawing on adds that one stroke, and the guesses that were showing are dropped.
   claim identical(@sheet.ink, old @sheet.ink + [stroke]) and @sheet.row.is_empty()
   claim is_one_step_after(self, old self)
@@ -51,13 +80,16 @@ pub fn Drawing.draw(edit self, stroke: Stroke) {
 }
 
 // Those of the first `count` strokes that are printed, or aren't at these positions.
-spec fn spared(ink: [Stroke], positions: [Int], count: Int) -> [Stroke] {
+pub spec fn spared(ink: [Stroke], positions: [Int], count: Int) -> [Stroke] {
+  claim if count <= ink.size
+      and every i in 0..count { positions.has(i) or ink[i].origin == :printed } {
+    every stroke in result { stroke.origin == :printed }
+  }
+
   if count <= 0 or count > ink.size { return [] }
   (earlier, stroke) = (spared(ink, positions, count - 1), ink[count - 1])
   if positions.has(count - 1) and stroke.origin != :printed { earlier } else { earlier + [stroke] }
 }
-
-spec fn printed(ink: [Stroke]) -> [Stroke] { ink.filter(stroke => stroke.origin == :printed) }
 
 // Takes out the artist's strokes at these positions, as one step. The guesses go too, since they
 // may rest on those.
@@ -66,12 +98,10 @@ pub fn Drawing.erase(edit self, positions: [Int]) {
   claim @sheet.row.is_empty()
   claim is_one_step_after(self, old self)
 
-  // Whatever it's asked to take out, it adds nothing, and leaves the sheet's own outlines.
+  // Whatever it's asked to take out, it adds nothing.
   claim every left in @sheet.ink {
     any stroke in old @sheet.ink { identical(left, stroke) }
   }
-
-  claim identical(printed(@sheet.ink), printed(old @sheet.ink))
 
   var ink = List<Stroke>()
   for i, stroke in @sheet.ink {
@@ -102,6 +132,10 @@ pub fn Drawing.dismiss(edit self) {
 
 // The strokes of those of the first `count` guesses that were chosen.
 spec fn batch(row: [Guess], chosen: [Int], count: Int) -> [Stroke] {
+  claim if 0 <= count <= row.size and every i in 0..count { chosen.has(i) } {
+    identical(result, row[..count].flat_map(guess => guess.strokes))
+  }
+
   if count <= 0 or count > row.size { return [] }
   earlier = batch(row, chosen, count - 1)
   if chosen.has(count - 1) { earlier + row[count - 1].strokes } else { earlier }
@@ -135,11 +169,6 @@ pub fn Drawing.accept(edit self, chosen: [Int]) {
     is_one_step_after(self, old self)
   } else {
     identical(self, old self)
-  }
-
-  // The guesses that are left were all in the row before.
-  claim every left in @sheet.row {
-    any guess in was.row { identical(left, guess) }
   }
 
   count = @offered().size

@@ -18,14 +18,23 @@ pub type Gesture {
   // Once the page has shown a gesture as a sweep, it stays one.
   pub readonly is_sweep: Bool = false,
 }
+  claim @trail.size >= 2
 
 pub fn Gesture.new(point: Vec, time: F64, pixel: F64) -> Gesture {
+  claim result.reached.is_empty() and not result.is_sweep
+
   Gesture { trail: [point, point], began: time, pixel }
 }
 
 pub fn Gesture.reach(self) -> F64 { reach_in_pixels * @pixel }
 
 pub fn Gesture.move_to(edit self, point: Vec, offered: [Guess]) {
+  claim every i in @reached {
+    (old @reached).has(i)
+      or (0 <= i < offered.size
+        and sweep.reaches((old @trail)[old @trail.size - 1], point, offered[i], @reach()))
+  }
+
   from = @trail[@trail.size - 1]
   for i, guess in offered {
     if not @reached.has(i) and sweep.reaches(from, point, guess, @reach()) { @reached.push(i) }
@@ -37,6 +46,12 @@ pub fn Gesture.move_to(edit self, point: Vec, offered: [Guess]) {
 
 // The guesses that lifting the pen now would accept. If there are none, it would leave a stroke.
 pub fn Gesture.chosen(self, offered: [Guess]) -> List<Int> {
+  // A guess is only chosen if the pen came within reach of it.
+  claim every i in result {
+    @reached.has(i)
+      or (0 <= i < offered.size and sweep.reaches(@trail[0], @trail[0], offered[i], @reach()))
+  }
+
   if @is_sweep or sweep.is_flick(@trail, offered, @reached, @reach()) { return @reached }
   if curves.length_of(@trail) > longest_tap * @pixel { return [] }
 

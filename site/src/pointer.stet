@@ -2,8 +2,11 @@
 import ./curves { Vec }
 import ./demo
 import ./desk
+import ./drawing { Drawing, inks_no_guess }
 import ./geometry { sheet_height, sheet_width }
 import ./gesture { Gesture, Rubbing }
+import ./stroke { Pen }
+import ./undoing { accepted }
 
 pub type Held = nothing | pen(Gesture) | eraser(Rubbing)
 
@@ -22,6 +25,8 @@ fn point_of(event: PointerEvent) -> Vec {
 }
 
 pub fn press(event: PointerEvent) {
+  claim never uses Drawing.accept
+
   // The frame round the sheet pans with any press that reaches it.
   if desk.tool == :hand or event.button != 0 { return }
   event.stop_propagation()
@@ -39,6 +44,8 @@ pub fn press(event: PointerEvent) {
 }
 
 pub fn move(event: PointerEvent) {
+  claim never uses Drawing.accept
+
   if event.id != @pointer_id or @held is :nothing { return }
   match edit @held {
     :pen(gesture) => gesture.move_to(point_of(event), desk.offered)
@@ -47,23 +54,38 @@ pub fn move(event: PointerEvent) {
   }
 }
 
-pub fn lift(event: PointerEvent) {
-  if event.id != @pointer_id { return }
-  match replace(edit @held, :nothing) {
+// What lifting the pen or the eraser does to the drawing.
+fn Held.finish(self, edit drawing: Drawing, pen: Pen, time: F64) {
+  // It accepts just the guesses that the pen's gesture chose. If that chose none, it inks none.
+  claim if self is :pen(gesture) and not gesture.chosen(old drawing.offered()).is_empty() {
+    identical(drawing, accepted(old drawing, gesture.chosen(old drawing.offered())))
+  } else {
+    inks_no_guess(old drawing.sheet.ink, drawing.sheet.ink)
+  }
+
+  match self {
     :pen(gesture) => {
-      chosen = gesture.chosen(desk.offered)
+      chosen = gesture.chosen(drawing.offered())
       if chosen.is_empty() {
-        desk.draw(gesture.stroke(desk.pen, event.time_stamp))
+        desk.draw_and_guess(edit drawing, gesture.stroke(pen, time))
       } else {
-        desk.accept(chosen)
+        drawing.accept(chosen)
       }
     }
-    :eraser(rubbing) => desk.erase(rubbing.rubbed)
+    :eraser(rubbing) => desk.erase_and_guess(edit drawing, rubbing.rubbed)
     :nothing => {}
   }
 }
 
+pub fn lift(event: PointerEvent) {
+  if event.id != @pointer_id or @held is :nothing { return }
+  (lifted, pen) = (replace(edit @held, :nothing), desk.pen)
+  desk.change(drawing => lifted.finish(edit drawing, pen, event.time_stamp))
+}
+
 pub fn cancel(event: PointerEvent) {
+  claim never uses Drawing.accept
+
   if event.id == @pointer_id { abandon() }
 }
 

@@ -1,12 +1,12 @@
 // What undo and redo do over several steps. Only claims use this file.
 import ./drawing { Drawing }
 
-fn undone(take drawing: Drawing) -> Drawing {
+pub fn undone(take drawing: Drawing) -> Drawing {
   drawing.undo()
   drawing
 }
 
-fn redone(take drawing: Drawing) -> Drawing {
+pub fn redone(take drawing: Drawing) -> Drawing {
   drawing.redo()
   drawing
 }
