@@ -132,6 +132,7 @@ pub fn Drawing.dismiss(edit self) {
 
 // The strokes of those of the first `count` guesses that were chosen.
 spec fn batch(row: [Guess], chosen: [Int], count: Int) -> [Stroke] {
+  claim every stroke in result { stroke.origin == :guessed }
   claim if 0 <= count <= row.size and every i in 0..count { chosen.has(i) } {
     identical(result, row[..count].flat_map(guess => guess.strokes))
   }

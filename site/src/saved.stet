@@ -33,6 +33,9 @@ fn SavedStroke.new(stroke: Stroke) -> SavedStroke {
 }
 
 fn SavedStroke.restored(self) -> Stroke {
+  claim result.origin == if @was_guessed { :guessed } else { :drawn }
+  claim result.millis == @millis
+
   var curve = List<Vec>(), point = curves.vec(0.0, 0.0)
   for i in 0..@moves.size / 2 {
     point += curves.vec(F64(@moves[2 * i]), F64(@moves[2 * i + 1]))
@@ -48,6 +51,13 @@ fn SavedStroke.restored(self) -> Stroke {
 }
 
 pub fn pack(ink: [Stroke]) -> List<SavedStroke> {
+  // A reload can't turn the artist's strokes into the pen's, or the other way round.
+  spec own = ink.filter(stroke => stroke.origin != :printed)
+  claim result.size == own.size
+  claim every i in 0..own.size {
+    result[i].was_guessed == (own[i].origin == :guessed) and result[i].millis == own[i].millis
+  }
+
   ink.filter(stroke => stroke.origin != :printed).map(stroke => SavedStroke(stroke))
 }
 
