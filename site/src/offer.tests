@@ -7,10 +7,18 @@ fn count_allowed(other: [Vec], edge: Stretch? = none) -> Int {
   allowed([Stroke(other)] + three_scales(), Proposal { ..more_scales(10), edge }).size
 }
 
+// A proposal that rests on just the second and third scales, as one beside an earlier row can.
+fn from_two_scales() -> Proposal {
+  Proposal { ..more_scales(10), run: Run { strokes: [nth_scale(1), nth_scale(2)], period: 1 } }
+}
+
 test "it takes three similar marks" {
   count = each(0..=4)
-  ink = List.filled_by(count, i => nth_scale(i))
-  expect allowed(ink, more_scales(10)).size == if count < 3 { 0 } else { 10 }
+  ink = List.filled_by(count, i => nth_scale(3 - count + i))
+  expect has_seen_enough(ink, [nth_scale(2)]) == (count >= 3)
+  if count >= 2 {
+    expect allowed(ink, from_two_scales()).size == if count < 3 { 0 } else { 10 }
+  }
 }
 
 test "other shapes, printed marks and accepted guesses don't make up the three" {
@@ -19,7 +27,7 @@ test "other shapes, printed marks and accepted guesses don't make up the three" 
     nth_scale(0, origin: :printed),
     nth_scale(0, origin: :guessed),
   )
-  expect allowed([third, nth_scale(1), nth_scale(2)], more_scales(10)).is_empty()
+  expect allowed([third, nth_scale(1), nth_scale(2)], from_two_scales()).is_empty()
 }
 
 test "the row stops before the mark that would touch an outline" {
