@@ -27,6 +27,14 @@ test "a resting palm draws nothing, and nor does an interrupted touch" {
   expect places_in(tab, ".ink") == [(1500, 1000)] and places_in(tab, ".wet").is_empty()
 }
 
+test "the right button draws nothing" {
+  tab = blank_sheet()
+  tab.right_click(css("#paper"))
+  expect places_in(tab, ".ink").is_empty()
+  tab.click(css("#paper"))
+  expect places_in(tab, ".ink").size == 1
+}
+
 test "a dozen guesses come with the third similar mark, and not before" {
   tab = blank_sheet()
   drag(tab, Doodle.zigzag.at(600.0, 1000.0))

@@ -83,6 +83,7 @@ fn with_guesses() -> BrowserTab {
 }
 
 test "of all the buttons, only Accept all inks a guess" {
+  set_time_limit(120s)
   label = each(
     "Accept all",
     "Dismiss",

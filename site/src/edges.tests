@@ -1,5 +1,6 @@
 import ./curves { vec }
 import ./doodles { Doodle, by_shaky_hand, guesses, row_of, straight, strokes }
+import ./guesser
 
 const hub = vec(6000.0, 4000.0)
 
@@ -53,6 +54,12 @@ test "a row stops at a corner of the outline that it follows" {
   frame = straight(200.0, y, 4100.0, y) + [vec(4100.0, 3000.0), vec(200.0, 3000.0), vec(200.0, y)]
   row = guesses([Stroke(frame)] + row_of([Doodle.ring], 3))
   expect row.map(guess => (guess.center.x / 100.0).round()) == [22.0, 26.0, 30.0, 34.0, 38.0]
+}
+
+test "the seam is just the side that the row runs along, whichever way the outline was drawn" {
+  frame = [vec(600.0, 3000.0), vec(600.0, 1000.0), vec(4100.0, 1000.0), vec(4100.0, 3000.0)]
+  ink = [Stroke(each(frame, frame.reversed()))] + row_of([Doodle.ring], 3)
+  expect guesser.propose(ink)?.edge == Stretch { stroke: 0, from: 1, to: 2 }
 }
 
 test "an outline that the row is heading for is met, and not followed" {

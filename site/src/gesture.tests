@@ -53,3 +53,8 @@ test "a short flick from one scale to the next takes both" {
 test "the first side of a brick isn't a flick" {
   expect chosen_by(shaky(Doodle.brick.at(2000.0, 1000.0), 8091), offer_of(:brick, 280.0)).is_empty()
 }
+
+test "a sweep takes nothing that it misses by more than seven pixels" {
+  (y, count) = each((1080.0, 4), (1090.0, 0))
+  expect chosen_by(straight(1900.0, y, 3300.0, y), offer_of(:dash, 400.0)).size == count
+}

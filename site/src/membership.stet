@@ -106,6 +106,15 @@ pub fn is_in_row(ink: [Stroke], index: Int, new_row: Run) -> Bool {
   // The last strokes of the ink are taken for the new row's own.
   proved require new_row.ends(ink)
 
+  // No stroke before those is let off unless one of the three kinds of row is found for it.
+  spec own_from = ink.size - new_row.strokes.size
+  claim if index >= own_from { result }
+  claim if index < own_from and result {
+    is_in_run(ink, index, new_row)
+      or is_lined_up(ink[..own_from], index, new_row)
+      or is_in_pair(ink, index, new_row)
+  }
+
   earlier = ink[..ink.size - new_row.strokes.size]
   if index >= earlier.size { return true }
 

@@ -216,3 +216,47 @@ test "an earlier row counts even if its marks wobble too much to be carried on" 
 
   expect guesses(wobbly).is_empty() and not stops_scales(wobbly, 1170.0)
 }
+
+// Whether this stroke is in a row, when the new one is of scales 400 apart, far below it.
+fn is_in_a_row(earlier: [Stroke], index: Int) -> Bool {
+  ink = earlier + scales(3, 400.0, 7000.0)
+  is_in_row(ink, index, run.find(ink) else panic("no row was found"))
+}
+
+fn scale_at(x: F64, size: F64 = 400.0, degrees: F64 = 0.0) -> Stroke {
+  Stroke(Doodle.scale.at(x, 1000.0, size: size, degrees: degrees))
+}
+
+// In these, the middle one comes first, so that the three aren't a run.
+test "three in line are a row only up to two and a half of the new row's steps apart" {
+  (gap, is_row) = each((990.0, true), (1010.0, false))
+  expect is_in_a_row([3000.0, 3000.0 - gap, 3000.0 + gap].map(x => scale_at(x)), each(0..3))
+    == is_row
+}
+
+test "three in line are a row with one mark missing, but not with two" {
+  (last, is_row) = each((3800.0, true), (4200.0, false))
+  expect is_in_a_row([3000.0, 2600.0, last].map(x => scale_at(x)), 0) == is_row
+}
+
+test "three in line are a row only if they match closely in size and angle" {
+  (size, degrees, is_row) =
+    each((500.0, 0.0, true), (560.0, 0.0, false), (400.0, 18.0, true), (400.0, 26.0, false))
+  odd = scale_at(3000.0, size: size, degrees: degrees)
+  expect is_in_a_row([odd, scale_at(2600.0), scale_at(3400.0)], 0) == is_row
+}
+
+test "a mark isn't in a row by being evenly spaced with every other mark of one" {
+  expect not is_in_a_row([3600.0, 2400.0, 3000.0, 2700.0, 2100.0].map(x => scale_at(x)), 0)
+}
+
+test "the two that start a row beside another are only a row up to the same distance apart" {
+  (gap, is_row) = each((950.0, true), (1050.0, false))
+  beside = strokes(8, n => Doodle.scale.at(1000.0 + gap * n, 700.0, size: 400.0))
+  expect is_in_a_row(beside + [scale_at(2500.0), scale_at(2500.0 + gap)], each(8, 9)) == is_row
+}
+
+test "figures in line aren't a row if they take more strokes than the new row's pattern" {
+  figures = [1000.0, 2500.0, 4000.0].flat_map(x => [scale_at(x), Stroke(Doodle.ring.at(x, 1500.0))])
+  expect run.find(figures)?.period == 2 and not is_in_a_row(figures, each(0..6))
+}

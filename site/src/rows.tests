@@ -18,6 +18,10 @@ test "two marks of a new kind aren't enough, even beside a row" {
     .is_empty()
 }
 
+test "two bricks beside a course aren't enough if they're out of step with it" {
+  expect guesses(row_of([Doodle.brick], 15) + second_row(2, 600.0)).is_empty()
+}
+
 test "a staggered course keeps in step, though the artist's spacing was off" {
   row = guesses(row_of([Doodle.brick], 15) + second_row(2, 440.0))
   for i, guess in row[..12] {

@@ -1,5 +1,6 @@
 import test_tabs { BrowserTab, css, open_blank_tab, open_tab, wait }
-import ./artist { paths_in }
+import ./artist { blank_sheet, drag, draw_three_scales, paths_in, places_in, put_down, row }
+import ./doodles { straight }
 
 fn with_a_row() -> BrowserTab {
   tab = open_tab("/")
@@ -42,6 +43,18 @@ test "Undo can't take back what another tab did" with test_tabs {
   second = with_a_row()
   expect paths_in(first, ".ink") == paths_in(second, ".ink")
   expect first.is_disabled("Undo") and first.is_disabled("Redo")
+}
+
+test "rubbing out ends if another tab changes the sheet, so the wrong stroke isn't erased"
+    with test_tabs {
+  (first, second) = (blank_sheet(), blank_sheet())
+  draw_three_scales(first)
+  for tab in [first, second] { tab.click("Eraser") }
+  over_first_scale = straight(1000.0, 500.0, 1000.0, 1500.0)
+  put_down(first, over_first_scale)
+  drag(second, over_first_scale)
+  first.pointer_up()
+  expect places_in(first, ".ink") == row(1400, 1800)
 }
 
 test "a damaged save opens as clean sheets" with test_tabs {

@@ -35,6 +35,21 @@ test "a long line isn't a stitch" {
   expect not are_similar(stitch, Shape(Doodle.dash.at(0.0, 0.0, size: 900.0)))
 }
 
+test "marks are alike only up to two and a half times the size" {
+  (size, is_alike) = each((740.0, true), (760.0, false))
+  (small, large) = (Shape(Doodle.vee.at(0.0, 0.0)), Shape(Doodle.vee.at(0.0, 0.0, size: size)))
+  expect are_similar(small, large) == is_alike and are_similar(large, small) == is_alike
+}
+
+// It's about one in a hundred, so a wider limit of likeness shows here.
+test "a shaky scale is seldom taken for a shaky dash" {
+  (scale, dash) = (Doodle.scale.at(0.0, 0.0), Doodle.dash.at(0.0, 0.0))
+  confused = List
+    .filled_by(1000, i => i)
+    .count(i => are_similar(Shape(shaky(scale, i)), Shape(shaky(dash, 1000 + i))))
+  expect confused <= 20
+}
+
 test "the fit finds the smallest turn" {
   dash = Shape(Doodle.dash.at(0.0, 0.0))
   expect fit(dash, Shape(Doodle.dash.at(0.0, 0.0, degrees: 160.0))).turn
