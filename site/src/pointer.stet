@@ -63,6 +63,11 @@ fn Held.finish(self, edit drawing: Drawing, pen: Pen, time: F64) {
     inks_no_guess(old drawing.sheet.ink, drawing.sheet.ink)
   }
 
+  // A gesture that chose none leaves its own stroke, and nothing else.
+  claim if self is :pen(gesture) and gesture.chosen(old drawing.offered()).is_empty() {
+    identical(drawing.sheet.ink, old drawing.sheet.ink + [gesture.stroke(pen, time)])
+  }
+
   match self {
     :pen(gesture) => {
       chosen = gesture.chosen(drawing.offered())
