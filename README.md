@@ -27,35 +27,53 @@ guesses and undo history don't outlast a reload. *Download* gives an SVG file.
 The guesser can propose anything, and a small proved check, `offer.allowed`, decides what's shown.
 
 **Nothing is suggested until three similar marks have been drawn.** It's proved that no guess is
-allowed until each stroke of the pattern has three like it on the sheet, drawn by hand. What counts as
-alike, and finding the pattern, are only tested.
+allowed until each stroke of the pattern has three like it on the sheet, drawn by hand. It's also
+proved that the marks that are carried on are the last on the sheet, that each is like its fellow in
+the next repeat, and that each guessed stroke has the pen, the time and the number of points of one of
+them. What counts as alike, that a pattern is found at all, and that a guess keeps its mark's shape are
+only tested.
 
-**Guesses never become ink without being accepted.** It's proved that accepting adds just the chosen
-guesses out of those on offer, that drawing adds just the stroke that was drawn, and that suggesting,
-dismissing and erasing add no ink. Telling a sweep from a stroke, and which guesses it passed over, is
-only tested. So are redo, saving and the download.
+**Guesses never become ink without being accepted.** These are proved:
+
+- Whatever is pressed, the page can only accept guesses by the command *Accept all*, which inks just
+  those on offer, or by lifting the pen, which inks just those that its gesture chose. A is the only
+  shortcut for that command.
+- Accepting moves just the chosen guesses from the row to the ink, and leaves the others in order.
+- Drawing adds just the stroke that was drawn. Erasing takes out just the strokes that it's given,
+  apart from printed ones. Suggesting and dismissing leave the ink alone.
+- The only other ways that the pen's strokes reach the ink are undo, redo and reading what was saved.
+
+Telling a sweep from a stroke, which guesses and strokes a gesture passed over, and that each button
+and event runs the right command are only tested. So are the download, and that only ink is saved.
 
 **Guesses stop at an existing outline.** It's proved that the row ends just before the first guess that
-would touch an outline or step over one. That's of the lines' middles, and not their thickness. The
-proof relies on the formula for whether two segments meet, on the route that a step takes from mark to
-mark, and on this choice of what's an outline. Those are only tested.
+would touch an outline or step over one. To touch is to share a point, by the lines' middles and not
+their thickness. The steps are straight, from the middle of your last stroke to the middle of each
+guess in turn, and from there through the middles of its own strokes. Finding those middles, and
+rounding them to the grid, are only tested.
 
-- An outline is any printed or hand-drawn stroke, except one that's like the row's own marks, is at
-  most half as large again, and is itself [in a row](#what-counts-as-a-row). It's proved that a
-  hand-drawn stroke is an outline if no row is found for it. Finding its row is only tested.
+- It's proved that an outline is any printed or hand-drawn stroke, except a hand-drawn one that's like
+  the row's own marks, is at most half as large again, and is found to be
+  [in a row](#what-counts-as-a-row). Finding its row is only tested.
 - Accepted guesses aren't outlines.
 - Stitches cross the edge that they follow. So if your latest repeat touches the stretch of outline that
   the row runs along, its guesses may touch that stretch too. It's proved that this takes such a touch.
   That the stretch ends at the next corner is only tested.
-- An outline that resembles the marks is only followed if your latest repeat touches it.
+- An outline that resembles the marks is only followed if your latest repeat touches it, which is only
+  tested.
 
-**One undo removes exactly the batch that was last accepted.** It's proved that an undo straight after
-accepting puts the sheet back exactly as it was, with those guesses pale again. If you've drawn or
-erased since, undo takes that back first. Longer histories are only tested.
+**One undo removes exactly the batch that was last accepted.** It's proved that an undo after accepting
+puts the sheet back exactly as it was, with those guesses pale again, even if you've dismissed the rest.
+If you've drawn, erased or accepted once since, the first undo takes that back, and the second the
+batch. It's also proved that undo and redo cancel each other exactly. Going back more than two steps is
+only tested, as far as the 200 that are kept.
 
-It's also proved that the tally's percentage is the pen's share of its two counts, rounded down. The
-counts, where the guesses go, and all that the page shows are only tested. The proofs are about calls
-that finish, and don't rule out a panic.
+**The tally.** It's proved that its counts and time are those of the strokes on the sheet, that all you
+accept is counted as the pen's and none as yours, and that the percentage is the pen's share, rounded
+down.
+
+Where the guesses go, and all that the page shows, are only tested. The proofs are about calls that
+finish, and don't rule out a panic.
 
 ## What counts as a row
 
@@ -97,11 +115,12 @@ It's all in site/src.
 | Files | Their job |
 |-|-|
 | geometry, offer, drawing, tally | The rules, with their claims |
+| crossing, undoing | Proofs of when segments meet, and of undo and redo |
 | curves, shape, stroke | Strokes, and when two are alike |
 | guesser, run, trend, track, edges, rows, forecast, reading | Finding a pattern and carrying it on |
 | membership | Whether a stroke is in a row |
 | gesture, sweep | Telling a sweep from a stroke |
-| desk, pointer, commands, demo, saved | The page's state |
+| desk, pointer, commands, demo, saved | The page's state, and what each press does to it |
 | app, header, toolbar, paper, prompt, notes, paths, export | What's drawn |
 | subjects, lessons, art/ | The practice sheets |
 
