@@ -57,7 +57,6 @@ fn Command.apply_to(self, edit drawing: Drawing) {
     :clear => {
       ink = drawing.sheet.ink
       own = List.filled_by(ink.size, i => i).filter(i => ink[i].origin != :printed)
-      prove every i in 0..ink.size { own.has(i) or ink[i].origin == :printed }
       desk.erase_and_guess(edit drawing, own)
     }
     :dismiss => drawing.dismiss()

@@ -43,7 +43,6 @@ spec fn interlock(a: Point, b: Point, c: Point, d: Point) -> Bool {
 pub proof fn sides_decide(a: Point, b: Point, c: Point, d: Point) {
   claim share_a_point(a, b, c, d) == interlock(a, b, c, d)
 
-  unfold share_a_point(a, b, c, d)
   prove every places: Places {
     if coincide(places, a, b, c, d) { interlock(a, b, c, d) }
   } by {
@@ -55,19 +54,11 @@ pub proof fn sides_decide(a: Point, b: Point, c: Point, d: Point) {
   }
 }
 
-// A blend of two numbers lies between them.
-proof fn blend_is_between(from: Int, to: Int, share: Int, parts: Int) {
-  require 0 <= share <= parts
-  claim min(from, to) * parts <= from * parts + (to - from) * share <= max(from, to) * parts
-}
-
+// A blend of two numbers lies between them, so ranges that share a blend overlap.
 proof fn blends_overlap(a: Int, b: Int, c: Int, d: Int, first: Int, second: Int, parts: Int) {
   require parts > 0, 0 <= first <= parts, 0 <= second <= parts
   require a * parts + (b - a) * first == c * parts + (d - c) * second
   claim overlap(a, b, c, d)
-
-  blend_is_between(a, b, first, parts)
-  blend_is_between(c, d, second, parts)
 }
 
 // The shared point has no turn from the first segment, and its turn is a blend of c's and d's.
@@ -76,16 +67,6 @@ proof fn meeting_straddles(places: Places, a: Point, b: Point, c: Point, d: Poin
   claim straddle(turn(a, b, c), turn(a, b, d))
 
   Places { first, second, parts } = places
-  multiply_both_sides(
-    a.x * parts + (b.x - a.x) * first,
-    c.x * parts + (d.x - c.x) * second,
-    b.y - a.y,
-  )
-  multiply_both_sides(
-    a.y * parts + (b.y - a.y) * first,
-    c.y * parts + (d.y - c.y) * second,
-    b.x - a.x,
-  )
   blends_overlap(0, 0, turn(a, b, c), turn(a, b, d), 0, second, parts)
 }
 
@@ -96,6 +77,8 @@ proof fn meeting_interlocks(places: Places, a: Point, b: Point, c: Point, d: Poi
   Places { first, second, parts } = places
   blends_overlap(a.x, b.x, c.x, d.x, first, second, parts)
   blends_overlap(a.y, b.y, c.y, d.y, first, second, parts)
+
+  // Each segment straddles the other.
   meeting_straddles(places, a, b, c, d)
   meeting_straddles(Places { first: second, second: first, parts }, c, d, a, b)
 }
@@ -105,9 +88,6 @@ proof fn meet_at(places: Places, a: Point, b: Point, c: Point, d: Point) {
   claim share_a_point(a, b, c, d) and share_a_point(c, d, a, b)
 
   prove coincide(Places { ..places, first: places.second, second: places.first }, c, d, a, b)
-
-  unfold share_a_point(a, b, c, d)
-  unfold share_a_point(c, d, a, b)
 }
 
 // Cramer's rule gives the place where segments that aren't parallel cross.
@@ -143,8 +123,8 @@ proof fn end_meets(a: Point, b: Point, c: Point, d: Point, end: Point) {
     ((end.y - a.y).abs(), (b.y - a.y).abs())
   }
 
-  prove (b.x - a.x) * first == (end.x - a.x) * parts
-  prove (b.y - a.y) * first == (end.y - a.y) * parts
+  // The end is that far along in both directions.
+  prove (b.x - a.x) * first == (end.x - a.x) * parts, (b.y - a.y) * first == (end.y - a.y) * parts
   if end == c {
     meet_at(Places { first, second: 0, parts }, a, b, c, d)
   } else {

@@ -220,6 +220,7 @@ pub fn allowed(ink: [Stroke], proposal: Proposal) -> List<Guess> {
   // Telling whether a stroke is an outline is slow, so that's asked once, and only if it's met.
   var count = guesses.size
   for index in 0..ink.size {
+    // The row is only ever cut at a guess that an outline is in the way of.
     invariant 0 <= count <= guesses.size and not is_reachable(ink, proposal, count)
     invariant every done in 0..index {
       every i in 0..count {
