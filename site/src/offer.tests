@@ -82,3 +82,10 @@ test "a mark of two strokes doesn't straddle an outline" {
   expect allowed([fence] + three_scales(), Proposal { ..more_scales(0), guesses: [pair] })
     .is_empty()
 }
+
+test "hatching stays in a box that the pen drew" {
+  boxes = strokes(3, n => doodles.box(500.0 + 2200.0 * n, 1000.0, 2300.0 + 2200.0 * n, 2000.0))
+  fourth = doodles.guesses(boxes)[0].strokes
+  marks = strokes(3, n => Doodle.dash.at(7300.0 + 200.0 * n, 1200.0, size: 200.0, degrees: 60.0))
+  expect doodles.are_at(doodles.guesses(boxes + fourth + marks), doodles.spaced(5, 7900.0, 200.0))
+}
