@@ -260,3 +260,17 @@ test "figures in line aren't a row if they take more strokes than the new row's 
   figures = [1000.0, 2500.0, 4000.0].flat_map(x => [scale_at(x), Stroke(Doodle.ring.at(x, 1500.0))])
   expect run.find(figures)?.period == 2 and not is_in_a_row(figures, each(0..6))
 }
+
+test "a figure guides and stops a row in the same way, whether the artist or the pen drew it" (
+  kind: Doodle,
+  shares: [u8; 3],
+) {
+  (width, size) = (between(2000.0, 3000.0, shares[0]), between(200.0, 800.0, shares[1]))
+  frame = box(1000.0, 1000.0, 1000.0 + width, 2000.0)
+  figure =
+    each([Stroke(frame)], sides_of(frame), [Stroke(Doodle.ring.at(2000.0, 1500.0, size: width))])
+  accepted = figure.map(one => one.guessed_at(point => point))
+  gap = between(120.0, 250.0, shares[2])
+  marks = strokes(3, n => kind.at(1600.0 + gap * n, 1500.0, size: size, degrees: 70.0))
+  expect guesses(accepted + marks) == guesses(figure + marks)
+}

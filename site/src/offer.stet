@@ -207,6 +207,15 @@ pub fn allowed(ink: [Stroke], proposal: Proposal) -> List<Guess> {
     identical(result[i], proposal.guesses[i]) and is_reachable(ink, proposal, i)
   }
 
+  // Whoever inked a stroke that's unlike the marks, no guess touches it, unless it's being followed.
+  claim every guess in result {
+    every i in 0..ink.size {
+      proposal.edge?.stroke == i
+        or proposal.models().any(model => ink[i].is_like(model))
+        or every stroke in guess.strokes { not stroke.line.touches(ink[i].line) }
+    }
+  }
+
   // It isn't cut short for any other reason.
   claim if is_practiced(ink, proposal.models()) { not is_reachable(ink, proposal, result.size) }
 
