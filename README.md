@@ -52,10 +52,9 @@ their thickness. The steps are straight, from the middle of your last stroke to 
 guess in turn, and from there through the middles of its own strokes. Finding those middles, and
 rounding them to the grid, are only tested.
 
-- It's proved that an outline is any printed or hand-drawn stroke, except a hand-drawn one that's like
+- It's proved that an outline is any stroke of the ink, except one of yours or the pen's that's like
   the row's own marks, is at most half as large again, and is found to be
   [in a row](#what-counts-as-a-row). Finding its row is only tested.
-- Accepted guesses aren't outlines.
 - Stitches cross the edge that they follow. So if your latest repeat touches the stretch of outline that
   the row runs along, its guesses may touch that stretch too. It's proved that this takes such a touch.
   That the stretch ends at the next corner is only tested.
@@ -80,6 +79,7 @@ finish, and don't rule out a panic.
 An earlier row doesn't stop a new one of the same marks, so scales can overlap and hatching can cross.
 Besides the marks that the pen is carrying on, a stroke is in a row if it's:
 
+- **A guess that you accepted.**
 - **One of three or more alike, inked one after another** along a line or a gentle curve. They can be
   accepted guesses, or part of a pattern that has no more strokes than the new row's.
 - **One of three that match closely and are evenly spaced in a straight line,** in any order or color.

@@ -95,7 +95,7 @@ fn can_follow(ink: [Stroke], index: Int, run: Run) -> Bool {
   proved require run.ends(ink)
 
   outline = ink[index]
-  is_passed_by = outline.is_by_hand()
+  is_passed_by = outline.origin != :printed
     and offer.resembles(outline, run.latest())
     and not run.latest().any(model => model.line.touches(outline.line))
   not is_passed_by and offer.is_outline(ink, index, run)

@@ -18,7 +18,7 @@ fn is_side(ink: [Stroke], index: Int) -> Bool {
   side = ink[index]
   meets_corners = side.ends().all(corner => {
     ink[max(index - 3, 0)..min(index + 4, ink.size)].any(other => {
-      other.is_by_hand()
+      other.origin != :printed
         and other.ends().any(end => curves.distance(end, corner) < run.slip(side.size()))
         and curves.turn_between(side.chord(), other.chord()).sin().abs() > least_corner.sin()
     })
@@ -106,10 +106,11 @@ pub fn is_in_row(ink: [Stroke], index: Int, new_row: Run) -> Bool {
   // The last strokes of the ink are taken for the new row's own.
   proved require new_row.ends(ink)
 
-  // No stroke before those is let off unless one of the three kinds of row is found for it.
+  // No hand-drawn stroke before those is let off unless one of the three kinds of row is found for
+  // it.
   spec own_from = ink.size - new_row.strokes.size
   claim if index >= own_from { result }
-  claim if index < own_from and result {
+  claim if index < own_from and result and ink[index].origin != :guessed {
     is_in_run(ink, index, new_row)
       or is_lined_up(ink[..own_from], index, new_row)
       or is_in_pair(ink, index, new_row)
@@ -121,7 +122,9 @@ pub fn is_in_row(ink: [Stroke], index: Int, new_row: Run) -> Bool {
   // The side of a figure can be part of a mark, such as a brick, but never the whole of one.
   if new_row.period == 1 and is_side(ink, index) { return false }
 
-  is_in_run(ink, index, new_row)
+  // A guess was made as one of a row, whichever of the others were accepted.
+  ink[index].origin == :guessed
+    or is_in_run(ink, index, new_row)
     or is_lined_up(earlier, index, new_row)
     or is_in_pair(ink, index, new_row)
 }

@@ -5,7 +5,7 @@ import ./doodles {
   straight, strokes,
 }
 import ./guesser
-import ./stroke { Pen, Stroke }
+import ./stroke { Guess, Pen, Stroke }
 
 test "hatching stops at the far side of a box that was drawn in four strokes" {
   ink = sides_of(box(1000.0, 1000.0, 4000.0, 2000.0)) + hatching(spaced(3, 2300.0, 200.0))
@@ -125,6 +125,15 @@ fn stops_scales(earlier: [Stroke], y: F64) -> Bool {
 
 test "an earlier row doesn't stop a new one, however it was inked" (seed: u16) {
   expect not stops_scales(each(Inking.all).row(seed), 1170.0)
+}
+
+test "an earlier row's guesses don't stop a new one, whichever were accepted and in any order" (
+  seed: u16,
+) {
+  marks = by_shaky_hand(scales(3, 3000.0, 1000.0), seed)
+  var dozen: List<Guess> = copy guesses(marks)[..12], rng = random.new(u64(seed))
+  rng.shuffle(edit dozen)
+  expect not stops_scales(marks + dozen[..rng.below(13)].flat_map(guess => guess.strokes), 1170.0)
 }
 
 test "the two that start a row beside another don't stop a third, whatever was accepted" {

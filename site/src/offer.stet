@@ -65,8 +65,8 @@ pub fn resembles(stroke: Stroke, models: [Stroke]) -> Bool {
   models.any(model => stroke.size() <= 1.5 * model.size() and stroke.is_like(model))
 }
 
-// Whatever was printed or drawn is an outline, unless it was drawn as one of a row, is like one of
-// the latest marks, and is at most half as large again.
+// Any ink is an outline, unless the artist or the pen made it as one of a row, it's like one of the
+// latest marks, and it's at most half as large again.
 spec fn must_stop_at(ink: [Stroke], index: Int, run: Run) -> Bool {
   require 0 <= index < ink.size and run.ends(ink)
 
@@ -75,8 +75,7 @@ spec fn must_stop_at(ink: [Stroke], index: Int, run: Run) -> Bool {
     not (stroke.shape.size <= 1.5 * model.shape.size and stroke.is_like(model))
   }
 
-  stroke.origin == :printed
-    or (stroke.origin == :drawn and (is_unlike or not membership.is_in_row(ink, index, run)))
+  stroke.origin == :printed or is_unlike or not membership.is_in_row(ink, index, run)
 }
 
 pub fn is_outline(ink: [Stroke], index: Int, run: Run) -> Bool {
@@ -86,8 +85,8 @@ pub fn is_outline(ink: [Stroke], index: Int, run: Run) -> Bool {
 
   match ink[index].origin {
     :printed => true
-    :drawn => not (resembles(ink[index], run.latest()) and membership.is_in_row(ink, index, run))
-    :guessed => false
+    :drawn | :guessed =>
+      not (resembles(ink[index], run.latest()) and membership.is_in_row(ink, index, run))
   }
 }
 
@@ -207,7 +206,8 @@ pub fn allowed(ink: [Stroke], proposal: Proposal) -> List<Guess> {
     identical(result[i], proposal.guesses[i]) and is_reachable(ink, proposal, i)
   }
 
-  // Whoever inked a stroke that's unlike the marks, no guess touches it, unless it's being followed.
+  // Whoever inked a stroke that's unlike the marks, no guess touches it, unless it's being
+  // followed.
   claim every guess in result {
     every i in 0..ink.size {
       proposal.edge?.stroke == i

@@ -79,7 +79,7 @@ pub fn center_of(strokes: [Stroke]) -> Vec {
 
 // One mark that the pen could add. It may take several strokes, as a cross does.
 pub type Guess { pub readonly strokes: List<Stroke>, pub readonly center: Vec }
-  // So accepting one never adds to what counts as drawn by hand, or as an outline.
+  // So accepting one never adds to what counts as drawn by hand.
   claim every stroke in @strokes { stroke.origin == :guessed }
 
 pub fn Guess.new(take strokes: List<Stroke>) -> Guess {
