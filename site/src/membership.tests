@@ -283,3 +283,8 @@ test "a figure guides and stops a row in the same way, whether the artist or the
   marks = strokes(3, n => kind.at(1600.0 + gap * n, 1500.0, size: size, degrees: 70.0))
   expect guesses(accepted + marks) == guesses(figure + marks)
 }
+
+test "hatching stops at a wall that was drawn in three strokes, end to end" {
+  wall = strokes(3, n => straight(4000.0, 1000.0 * n, 4000.0, 1000.0 * (n + 1.0)))
+  expect are_at(guesses(wall + hatching(spaced(3, 2300.0, 200.0))), spaced(4, 2900.0, 200.0))
+}
