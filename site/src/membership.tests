@@ -288,3 +288,23 @@ test "hatching stops at a wall that was drawn in three strokes, end to end" {
   wall = strokes(3, n => straight(4000.0, 1000.0 * n, 4000.0, 1000.0 * (n + 1.0)))
   expect are_at(guesses(wall + hatching(spaced(3, 2300.0, 200.0))), spaced(4, 2900.0, 200.0))
 }
+
+test "no guess gets past a line, however many strokes it was drawn in" (shares: [u8; 5]) {
+  (length, overlap) = (between(700.0, 1400.0, shares[0]), between(-0.05, 0.3, shares[1]))
+  (top, bend) = (between(0.0, 1000.0, shares[2]), between(-0.0001, 0.0001, shares[3]))
+  pieces = strokes(each(3..=6), n => {
+    [-overlap, 0.5, 1.0].map(part => {
+      (y, aside) = (top + length * (n + part), between(0.0, 40.0, shares[4]) * n.floor_mod(2.0))
+      vec(5000.0 + aside + bend * (y - 1500.0).powi(2), y)
+    })
+  })
+
+  line = each(pieces, pieces.reversed())
+  marks = hatching(spaced(3, 1300.0, 900.0))
+  crosses = marks.flat_map(one => [one] + hatching([one.center().x], lean: -400.0))
+  row = guesses(line + each(hatching(spaced(3, 2300.0, 200.0)), crosses))
+  expect not row.is_empty()
+  for one in row.flat_map(guess => guess.strokes) {
+    expect one.center().x < 5000.0 and not line.any(piece => piece.line.touches(one.line))
+  }
+}
