@@ -90,7 +90,8 @@ Besides the marks that the pen is carrying on, a stroke is in a row if it's:
 The last two kinds can be at most two and a half times as far apart as the new row's marks.
 
 A straight stroke with a corner at each end is the side of a figure, if the strokes that it meets were
-drawn within three of it. It stops any row of single strokes.
+drawn within three of it. It stops any row of single strokes. Straight strokes that carry each other
+on, end to end and one after another, are pieces of one line, and stop any row.
 
 A stroke at the end of a run of four or more is left out if it fits far worse than the others fit each
 other. So a line that you drew just before your marks doesn't set their spacing.

@@ -12,6 +12,14 @@ const widest_step = 2.5
 // A corner of a figure turns by at least this much.
 const least_corner = 40.0.to_radians()
 
+fn is_straight(stroke: Stroke) -> Bool {
+  curves.length_of(stroke.curve()) < 1.1 * stroke.chord().length()
+}
+
+fn make_a_corner(a: Stroke, b: Stroke) -> Bool {
+  curves.turn_between(a.chord(), b.chord()).sin().abs() > least_corner.sin()
+}
+
 // Whether it's a straight line with a corner at each end, where it meets a stroke that was drawn
 // within three of it, as the other sides of a box are.
 fn is_side(ink: [Stroke], index: Int) -> Bool {
@@ -20,11 +28,23 @@ fn is_side(ink: [Stroke], index: Int) -> Bool {
     ink[max(index - 3, 0)..min(index + 4, ink.size)].any(other => {
       other.origin != :printed
         and other.ends().any(end => curves.distance(end, corner) < run.slip(side.size()))
-        and curves.turn_between(side.chord(), other.chord()).sin().abs() > least_corner.sin()
+        and make_a_corner(side, other)
     })
   })
 
-  meets_corners and curves.length_of(side.curve()) < 1.1 * side.chord().length()
+  meets_corners and is_straight(side)
+}
+
+// Whether it's part of a longer line, which the stroke just before or after it carries on.
+fn is_piece(ink: [Stroke], index: Int) -> Bool {
+  piece = ink[index]
+  is_straight(piece) and ink[max(index - 1, 0)..min(index + 2, ink.size)].any(other => {
+    other.origin != :printed
+      and is_straight(other)
+      and not make_a_corner(piece, other)
+      and curves.distance(piece.center(), other.center()) > 0.5 * piece.size()
+      and piece.ends().any(end => curves.distance_to(other.curve(), end) < 0.1 * piece.size())
+  })
 }
 
 // Whether it was inked as part of three repeats, one straight after another. The pattern is no
@@ -121,6 +141,7 @@ pub fn is_in_row(ink: [Stroke], index: Int, new_row: Run) -> Bool {
 
   // The side of a figure can be part of a mark, such as a brick, but never the whole of one.
   if new_row.period == 1 and is_side(ink, index) { return false }
+  if is_piece(ink, index) { return false }
 
   // A guess was made as one of a row, whichever of the others were accepted.
   ink[index].origin == :guessed
