@@ -79,3 +79,14 @@ test "no mark of a run that bends sharply but evenly is a stray" {
 
   expect find(wreath)?.repeats() == 6 and begins_at(wreath, each(0..=3), 1)
 }
+
+test "three hatch lines aren't the third repeat of a curve that was drawn in six pieces" {
+  pieces = strokes(6, n => {
+    [0.05, 0.5, 1.0].map(part => {
+      y = 788.0 + 1241.0 * (n + part)
+      curves.vec(5000.0 + 17.0 * n.floor_mod(2.0) + 0.0000757 * (y - 1500.0).powi(2), y)
+    })
+  })
+
+  expect period_of(pieces.reversed() + doodles.hatching([2300.0, 2500.0, 2700.0])) == 1
+}
