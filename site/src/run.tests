@@ -1,4 +1,4 @@
-import ./doodles { Doodle, by_shaky_hand, crosses, row_of, strokes }
+import ./doodles { Doodle, between, by_shaky_hand, crosses, row_of, strokes }
 import ./stroke { Pen }
 
 fn period_of(ink: [Stroke]) -> Int? { find(ink)?.period }
@@ -89,4 +89,16 @@ test "three hatch lines aren't the third repeat of a curve that was drawn in six
   })
 
   expect period_of(pieces.reversed() + doodles.hatching([2300.0, 2500.0, 2700.0])) == 1
+}
+
+test "a close row is a run of its own, even if it's in line with two widely spaced ones" (
+  kind: Doodle,
+  shares: [u8; 2],
+) {
+  (wide, close) = (between(700.0, 1200.0, shares[0]), between(120.0, 250.0, shares[1]))
+  ink = [(1000.0, wide), (2500.0, wide), (4000.0, close)].flat_map(((y, gap)) => {
+    strokes(3, n => kind.at(5000.0 + gap * (n - 1.0), y))
+  })
+
+  expect period_of(ink) == 1
 }
