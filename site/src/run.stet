@@ -139,6 +139,15 @@ fn are_steady(changes: [Change], size: F64) -> Bool {
     and curves.shortest(second.turn - first.turn).abs() < 50.0.to_radians()
 }
 
+// Whether the gap after the stroke at this position is anything like the one that's a repeat later.
+fn keeps_layout(strokes: [Stroke], at: Int, period: Int) -> Bool {
+  if period == 1 or at + period + 1 >= strokes.size { return true }
+
+  first = curves.distance(strokes[at].center(), strokes[at + 1].center())
+  second = curves.distance(strokes[at + period].center(), strokes[at + period + 1].center())
+  (first - second).abs() < max(0.6 * max(first, second), 2.0 * slip(strokes[at].size()))
+}
+
 // How many of the latest strokes keep to a pattern with this period.
 fn reach(strokes: [Stroke], period: Int) -> Int {
   require period >= 1
@@ -151,6 +160,7 @@ fn reach(strokes: [Stroke], period: Int) -> Int {
 
     keeps_to_it = is_repeated_by(strokes[i], strokes[i + period], period)
       and are_steady(changes, strokes[i].size())
+      and keeps_layout(strokes, i, period)
     if not keeps_to_it { return strokes.size - 1 - i }
   }
 
