@@ -199,3 +199,13 @@ test "hatching keeps the artist's spacing all across a box of four strokes" (sha
   next = row[row.size - 1].center.x + gap
   expect 5000.0 - next < max(lean.abs(), gap / 2.0) + 3.0
 }
+
+test "hatching goes on past the middle of a box that was drawn in one stroke" {
+  ink = [Stroke(box(1000.0, 1000.0, 3000.0, 2000.0))] + hatching(spaced(3, 1450.0, 120.0))
+  expect are_at(guesses(ink), spaced(7, 1810.0, 120.0))
+}
+
+test "cross-hatching goes on where its lines cross the middles of the first" {
+  ink = hatching(spaced(30, 1500.0, 200.0)) + hatching(spaced(3, 1550.0, 130.0), lean: -400.0)
+  expect guesses(ink).size >= 12
+}
