@@ -209,3 +209,16 @@ test "cross-hatching goes on where its lines cross the middles of the first" {
   ink = hatching(spaced(30, 1500.0, 200.0)) + hatching(spaced(3, 1550.0, 130.0), lean: -400.0)
   expect guesses(ink).size >= 12
 }
+
+test "lines that a row doesn't touch, or only crosses as hatching, change none of its guesses" (
+  shares: [u8; 4],
+) {
+  (gap, radius) = (between(100.0, 250.0, shares[0]), between(900.0, 1400.0, shares[1]))
+  marks = strokes(3, n => Doodle.dash.at(5500.0 + gap * n, 4000.0, size: 1200.0, degrees: 90.0))
+  (other_gap, slant) = (between(150.0, 400.0, shares[2]), between(30.0, 60.0, shares[3]))
+  around = Stroke(Doodle.ring.at(6200.0, 4000.0, size: 2.0 * radius + 200.0))
+  crossed =
+    strokes(12, n => Doodle.dash.at(6400.0 + other_gap * n, 4000.0, size: 1200.0, degrees: slant))
+  expect guesses([around] + marks) == up_to(around, guesses(marks), marks[2])
+  expect guesses(crossed + marks) == guesses(marks)
+}
