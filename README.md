@@ -61,6 +61,9 @@ rounding them to the grid, are only tested.
 - An outline that resembles the marks is only followed if your latest repeat touches it, which is only
   tested.
 
+A row also ends at the edge of the sheet, and where a guess would land on a mark that's already there.
+Straight lines that cross don't count as that. Both are only tested.
+
 **One undo removes exactly the batch that was last accepted.** It's proved that an undo after accepting
 puts the sheet back exactly as it was, with those guesses pale again, even if you've dismissed the rest.
 If you've drawn, erased or accepted once since, the first undo takes that back, and the second the

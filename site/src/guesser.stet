@@ -9,6 +9,9 @@ import ./run { Run }
 import ./stroke { Guess, Stroke }
 import ./track { Track }
 
+// Straight strokes that are nearer than this to parallel lie on each other, and don't cross.
+const least_crossing = 22.0.to_radians()
+
 // A row follows the nearest thing that it has been keeping beside. An earlier row that it's in step
 // with counts as nearer than it is.
 fn guided_track(ink: [Stroke], found: Run) -> Track? {
@@ -34,22 +37,42 @@ pub fn look_ahead(ink: [Stroke]) -> Forecast? {
   next_row(ink) else Forecast(found, track.freehand(found))
 }
 
-fn room_at(point: Vec, others: [Stroke]) -> F64 {
-  others.map(other => curves.distance(point, other.center())).min() else F64.infinity()
+// Whether a mark would be crowded by being put where this stroke is. The middle of a larger shape
+// is empty, and hatching is meant to cross.
+fn can_crowd(other: Stroke, mark: [Stroke], found: Run) -> Bool {
+  is_crossed = mark is [line]
+    and line.is_straight()
+    and other.is_straight()
+    and line.slant_to(other) > least_crossing
+  is_a_mark = other.size() <= found.mark_size()
+    or (other.size() <= 2.0 * found.mark_size()
+      and found.latest().any(model => other.is_like(model)))
+  other.origin != :printed and is_a_mark and not is_crossed
+}
+
+// The distance to the nearest stroke that could crowd the mark, up to a mark's size.
+fn room_for(mark: [Stroke], others: [Stroke], found: Run) -> F64 {
+  center = stroke.center_of(mark)
+  var room = found.mark_size()
+  for other in others {
+    gap = curves.distance(center, other.center())
+    if gap < room and can_crowd(other, mark, found) { room = gap }
+  }
+
+  room
 }
 
 // The guesses before the first that has much less room than the artist gave their own marks.
 fn uncrowded(guesses: [Guess], ink: [Stroke], found: Run) -> List<Guess> {
-  size = found.mark_size()
-  marks = ink.filter(other => other.origin != :printed and other.size() <= 2.0 * size)
-  start = marks.size - found.period
+  start = ink.size - found.period
   rooms = found.marks().map(((from, to)) => {
-    others = marks[..start + from] + marks[start + to..]
-    room_at(stroke.center_of(found.latest()[from..to]), others)
+    room_for(found.latest()[from..to], ink[..start + from] + ink[start + to..], found)
   })
 
-  least = 0.5 * min(rooms.min() else size, size)
-  guesses[..guesses.find_where(guess => room_at(guess.center, marks) < least) else guesses.size]
+  least = 0.5 * (rooms.min() else panic("a run has no marks"))
+  guesses[
+    ..guesses.find_where(guess => room_for(guess.strokes, ink, found) < least) else guesses.size
+  ]
 }
 
 pub fn propose(ink: [Stroke]) -> Proposal? {

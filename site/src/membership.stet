@@ -12,14 +12,6 @@ const widest_step = 2.5
 // A corner of a figure turns by at least this much.
 const least_corner = 40.0.to_radians()
 
-fn is_straight(stroke: Stroke) -> Bool {
-  curves.length_of(stroke.curve()) < 1.1 * stroke.chord().length()
-}
-
-fn make_a_corner(a: Stroke, b: Stroke) -> Bool {
-  curves.turn_between(a.chord(), b.chord()).sin().abs() > least_corner.sin()
-}
-
 // Whether it's a straight line with a corner at each end, where it meets a stroke that was drawn
 // within three of it, as the other sides of a box are.
 fn is_side(ink: [Stroke], index: Int) -> Bool {
@@ -28,20 +20,20 @@ fn is_side(ink: [Stroke], index: Int) -> Bool {
     ink[max(index - 3, 0)..min(index + 4, ink.size)].any(other => {
       other.origin != :printed
         and other.ends().any(end => curves.distance(end, corner) < run.slip(side.size()))
-        and make_a_corner(side, other)
+        and side.slant_to(other) > least_corner
     })
   })
 
-  meets_corners and is_straight(side)
+  meets_corners and side.is_straight()
 }
 
 // Whether it's part of a longer line, which the stroke just before or after it carries on.
 fn is_piece(ink: [Stroke], index: Int) -> Bool {
   piece = ink[index]
-  is_straight(piece) and ink[max(index - 1, 0)..min(index + 2, ink.size)].any(other => {
+  piece.is_straight() and ink[max(index - 1, 0)..min(index + 2, ink.size)].any(other => {
     other.origin != :printed
-      and is_straight(other)
-      and not make_a_corner(piece, other)
+      and other.is_straight()
+      and piece.slant_to(other) <= least_corner
       and curves.distance(piece.center(), other.center()) > 0.5 * piece.size()
       and piece.ends().any(end => curves.distance_to(other.curve(), end) < 0.1 * piece.size())
   })

@@ -50,6 +50,13 @@ pub fn Stroke.ends(self) -> [Vec; 2] {
 
 pub fn Stroke.chord(self) -> Vec { @ends()[1] - @ends()[0] }
 
+pub fn Stroke.is_straight(self) -> Bool { curves.length_of(@curve()) < 1.1 * @chord().length() }
+
+// The angle between the two chords, whichever way each was drawn. It's at most a right angle.
+pub fn Stroke.slant_to(self, other: Stroke) -> F64 {
+  @chord().cross(other.chord()).abs().atan2(@chord().dot(other.chord()).abs())
+}
+
 pub fn Stroke.center(self) -> Vec { @shape.center }
 
 pub fn Stroke.size(self) -> F64 { @shape.size }
