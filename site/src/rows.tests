@@ -58,3 +58,8 @@ test "a row stops where it would land on marks that are already there" {
   others = strokes(4, n => Doodle.ring.at(3400.0, 200.0 + 400.0 * n))
   expect guesses(others + row_of([Doodle.ring], 3)).size == 3
 }
+
+test "two crosses aren't enough beside a row of dashes, though their strokes are dashes too" {
+  expect guesses(strokes(15, n => Doodle.dash.at(1000.0 + 400.0 * n, 600.0)) + crosses(2))
+    .is_empty()
+}
