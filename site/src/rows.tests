@@ -1,5 +1,5 @@
 import ./curves { vec }
-import ./doodles { Doodle, by_shaky_hand, crosses, guesses, row_of, strokes }
+import ./doodles { Doodle, by_shaky_hand, crosses, guesses, row_of, between, spaced, strokes }
 
 fn second_row(count: Int, spacing: F64) -> List<Stroke> {
   strokes(count, n => Doodle.brick.at(1200.0 + spacing * n, 1200.0))
@@ -62,4 +62,25 @@ test "a row stops where it would land on marks that are already there" {
 test "two crosses aren't enough beside a row of dashes, though their strokes are dashes too" {
   expect guesses(strokes(15, n => Doodle.dash.at(1000.0 + 400.0 * n, 600.0)) + crosses(2))
     .is_empty()
+}
+
+// A level row of a mark whose strokes are given round the origin.
+fn marks_at(mark: [List<Vec>], xs: [F64], y: F64) -> List<Stroke> {
+  xs.flat_map(x => mark.map(curve => Stroke(curve.map(point => point + vec(x, y)))))
+}
+
+test "two marks of several strokes are enough beside a row of that mark, but not of its parts" (
+  shares: [u8; 2],
+) {
+  kinds =
+    each([Doodle.dash, :dash], [Doodle.ring, :dash], [Doodle.dash, :zigzag], [Doodle.ring, :dot])
+  (slant, turn) = (between(0.0, 180.0, shares[0]), between(60.0, 120.0, shares[1]))
+  mark = [kinds[0].at(0.0, 0.0, degrees: slant), kinds[1].at(0.0, 0.0, degrees: slant + turn)]
+  two = marks_at(mark, spaced(2, 1200.0, 400.0), 1400.0)
+  expect guesses(marks_at(mark, spaced(15, 1000.0, 400.0), 1000.0) + two).size >= 12
+
+  // Each part has been drawn three times, but never with the other.
+  parts = marks_at(mark[1..], spaced(3, 1000.0, 400.0), 5000.0)
+    + marks_at(mark[..1], spaced(15, 1000.0, 400.0), 1000.0)
+  expect guesses(parts + two).is_empty()
 }
