@@ -31,7 +31,8 @@ allowed until each stroke of the pattern has three like it on the sheet, drawn b
 proved that the marks that are carried on are the last on the sheet, that each is like its fellow in
 the next repeat, and that each guessed stroke has the pen, the time and the number of points of one of
 them. What counts as alike, that a pattern is found at all, and that a guess keeps its mark's shape are
-only tested.
+only tested. The proof counts strokes, so it's also only tested that a mark of several, such as a cross,
+has been made three times as a whole.
 
 **Guesses never become ink without being accepted.** These are proved:
 

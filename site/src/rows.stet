@@ -84,8 +84,38 @@ pub fn track_beside(ink: [Stroke], run: Run) -> Track? {
   if beside.suits(run) { beside } else { none }
 }
 
+// Whether some of these strokes are put together as the mark's are, and face the same way.
+fn has_whole(strokes: [Stroke], mark: [Stroke]) -> Bool {
+  strokes.any(first => {
+    shift = first.center() - mark[0].center()
+    var used = List<Int>()
+    for part in mark {
+      match_at = List.filled_by(strokes.size, i => i).first_where(i => {
+        curves.distance(strokes[i].center(), part.center() + shift) < run.slip(part.size())
+          and not used.has(i)
+          and run.are_fellows(strokes[i], part)
+      })
+
+      used.push(match_at else return false)
+    }
+
+    true
+  })
+}
+
 // Two repeats are enough to start a row, if they're in step with the one beside them.
 pub fn track_in_step(ink: [Stroke], pair: Run) -> Track? {
   beside = try track_beside(ink, pair)
-  if beside.guide is :row(true) { beside } else { none }
+  if beside.guide is not :row(true) { return none }
+
+  // offer.stet counts strokes, and two crosses have four. So a third whole cross has to be close
+  // by.
+  (latest, farthest) = (stroke.center_of(pair.latest()), beside.gap + 3.0 * pair.stride())
+  near = ink[..ink.size - pair.strokes.size].filter(one => {
+    one.origin != :printed and curves.distance(one.center(), latest) <= farthest
+  })
+
+  is_third =
+    pair.marks().all(((from, to)) => to - from == 1 or has_whole(near, pair.latest()[from..to]))
+  if is_third { beside } else { none }
 }

@@ -289,6 +289,12 @@ pub fn find(ink: [Stroke]) -> Run? {
   best.map(found => found.without_strays())
 }
 
+// Whether two strokes are alike, and have about the same size and angle.
+pub fn are_fellows(a: Stroke, b: Stroke) -> Bool {
+  difference = change(a, b)
+  a.is_like(b) and difference.growth.abs() < 0.45 and difference.turn.abs() < 35.0.to_radians()
+}
+
 // Just two repeats, both drawn by hand and closely alike. That's too few to set a course by, but
 // it's enough to start a row beside an earlier one.
 pub fn find_pair(ink: [Stroke]) -> Run? {
@@ -296,8 +302,9 @@ pub fn find_pair(ink: [Stroke]) -> Run? {
 
   for period in 1..=min(longest_period, ink.size / 2) {
     pair = last_repeats(ink, period, 2)
-    changes = List.filled_by(period, i => change(pair.strokes[i], pair.strokes[i + period]))
-    are_twins = changes.all(one => one.growth.abs() < 0.45 and one.turn.abs() < 35.0.to_radians())
+    are_twins = List
+      .filled_by(period, i => i)
+      .all(i => are_fellows(pair.strokes[i], pair.strokes[i + period]))
     is_by_hand = pair.strokes.all(one => one.is_by_hand())
     if are_twins and is_by_hand and reach(pair.strokes, period) == 2 * period { return pair }
   }
