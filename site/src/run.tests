@@ -102,3 +102,7 @@ test "a close row is a run of its own, even if it's in line with two widely spac
 
   expect period_of(ink) == 1
 }
+
+test "scales and vees that take turns are a pattern of two, even by a shaky hand" {
+  expect period_of(by_shaky_hand(row_of([Doodle.scale, Doodle.vee], 6), 1)) == 2
+}
