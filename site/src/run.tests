@@ -106,3 +106,13 @@ test "a close row is a run of its own, even if it's in line with two widely spac
 test "scales and vees that take turns are a pattern of two, even by a shaky hand" {
   expect period_of(by_shaky_hand(row_of([Doodle.scale, Doodle.vee], 6), 1)) == 2
 }
+
+// A shaky try at one mark is now and then nearer to another, so this can't hold for every hand.
+test "any two shapes that take turns are told apart, and one shape isn't taken for two" {
+  (first, second) = (each(Doodle.all), each(Doodle.all))
+  row = row_of([first, second], each(6, 9))
+  meant = if first == second { 1 } else { 2 }
+  misread =
+    List.filled_by(100, seed => seed).count(seed => period_of(by_shaky_hand(row, seed)) != meant)
+  expect misread <= if first == second { 1 } else { 5 }
+}
