@@ -249,9 +249,13 @@ fn Run.without_strays(self) -> Run {
   self
 }
 
+fn Run.changes(self) -> List<Change> {
+  List.filled_by(@strokes.size - @period, i => change(@strokes[i], @strokes[i + @period]))
+}
+
 // How far the repeats are from being evenly spaced copies of each other.
 fn Run.roughness(self) -> F64 {
-  changes = List.filled_by(@strokes.size - @period, i => change(@strokes[i], @strokes[i + @period]))
+  changes = @changes()
   spacing = curves.mean(changes.map(one => one.step.length())) / F64(@period)
   stumbles = List.filled_by(changes.size - @period, i => {
     curves.distance(changes[i].step, changes[i + @period].step) / spacing
@@ -259,6 +263,13 @@ fn Run.roughness(self) -> F64 {
 
   curves.mean(changes.map(one => one.mismatch + one.growth.abs() + one.turn.abs()))
     + curves.mean(stumbles)
+}
+
+fn Run.mismatch(self) -> F64 { curves.mean(@changes().map(one => one.mismatch)) }
+
+// Shape is also weighed alone, since a hand's other slips can drown what tells a scale from a vee.
+fn Run.fits_better_than(self, simpler: Run) -> Bool {
+  2.0 * @roughness() + 0.1 < simpler.roughness() or 1.5 * @mismatch() + 0.04 < simpler.mismatch()
 }
 
 fn last_repeats(strokes: [Stroke], period: Int, repeats: Int) -> Run {
@@ -279,7 +290,7 @@ pub fn find(ink: [Stroke]) -> Run? {
     if reached < 3 * period { continue }
 
     found = last_repeats(recent, period, min(reached / period, repeats_kept))
-    fits_better = best is some(simpler) and 2.0 * found.roughness() + 0.1 < simpler.roughness()
+    fits_better = best is some(simpler) and found.fits_better_than(simpler)
     if reached >= best_reach + period or fits_better {
       best = found
       best_reach = max(reached, best_reach)
