@@ -116,3 +116,13 @@ test "any two shapes that take turns are told apart, and one shape isn't taken f
     List.filled_by(100, seed => seed).count(seed => period_of(by_shaky_hand(row, seed)) != meant)
   expect misread <= if first == second { 1 } else { 5 }
 }
+
+// The ink once these marks' first guesses are accepted, and the next is drawn by hand.
+fn carried_on(marks: [Stroke], accepted: Int, seed: Int) -> List<Stroke> {
+  row = doodles.guesses(marks).flat_map(guess => guess.strokes)
+  marks + row[..accepted] + by_shaky_hand([row[accepted]], seed)
+}
+
+test "a plain row is still one mark after a dozen are accepted and one more is drawn" {
+  expect period_of(carried_on(by_shaky_hand(row_of([Doodle.scale], 3), 1), 12, 2)) == 1
+}
