@@ -126,3 +126,17 @@ fn carried_on(marks: [Stroke], accepted: Int, seed: Int) -> List<Stroke> {
 test "a plain row is still one mark after a dozen are accepted and one more is drawn" {
   expect period_of(carried_on(by_shaky_hand(row_of([Doodle.scale], 3), 1), 12, 2)) == 1
 }
+
+test "accepting guesses doesn't change what the pattern is" (seed: u16, share: u8) {
+  kinds: List<Doodle> = each(
+    [Doodle.scale],
+    [Doodle.dash],
+    [Doodle.zigzag],
+    [Doodle.ring, :dash],
+    [Doodle.scale, :vee],
+    [Doodle.vee, :vee, :scale],
+  )
+  marks = by_shaky_hand(row_of(kinds, 3 * kinds.size), seed)
+  ink = marks + doodles.guesses(marks).flat_map(guess => guess.strokes)[..share % 16]
+  if period_of(marks) == kinds.size { expect period_of(ink) == kinds.size }
+}
