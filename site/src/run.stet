@@ -267,13 +267,33 @@ fn Run.roughness(self) -> F64 {
 
 fn Run.mismatch(self) -> F64 { curves.mean(@changes().map(one => one.mismatch)) }
 
-// Shape is also weighed alone, since a hand's other slips can drown what tells a scale from a vee.
-fn Run.fits_better_than(self, simpler: Run) -> Bool {
-  2.0 * @roughness() + 0.1 < simpler.roughness() or 1.5 * @mismatch() + 0.04 < simpler.mismatch()
-}
-
 fn last_repeats(strokes: [Stroke], period: Int, repeats: Int) -> Run {
   Run { strokes: strokes[strokes.size - period * repeats..], period }
+}
+
+// The latest strokes of the row that make three repeats or more with no accepted guess among them.
+fn drawn_stretch(ink: [Stroke], period: Int) -> [Stroke]? {
+  var row = ink[ink.size - reach(ink, period)..]
+  while row.size >= 3 * period {
+    guess = row.find_last_where(one => not one.is_by_hand()) else return row
+    if row.size - guess > 3 * period { return row[guess + 1..] }
+    row = row[..guess]
+  }
+
+  none
+}
+
+// Whether the longer pattern fits much better. Only the artist's own strokes can show that, since
+// guesses copy a few marks in turn, and so make a perfect pattern of any row.
+fn fits_better(ink: [Stroke], longer: Int, simpler: Int) -> Bool {
+  drawn = drawn_stretch(ink, longer) else return false
+  long = last_repeats(drawn, longer, min(drawn.size / longer, repeats_kept))
+  short = last_repeats(drawn, simpler, min(drawn.size / simpler, repeats_kept))
+
+  // Shape is also weighed alone, since a hand's other slips can drown what tells a scale from a
+  // vee.
+  2.0 * long.roughness() + 0.1 < short.roughness()
+    or 1.5 * long.mismatch() + 0.04 < short.mismatch()
 }
 
 // The simplest pattern that has come three times, unless a longer one goes back further or fits
@@ -290,8 +310,8 @@ pub fn find(ink: [Stroke]) -> Run? {
     if reached < 3 * period { continue }
 
     found = last_repeats(recent, period, min(reached / period, repeats_kept))
-    fits_better = best is some(simpler) and found.fits_better_than(simpler)
-    if reached >= best_reach + period or fits_better {
+    if reached >= best_reach + period
+        or (best is some(simpler) and fits_better(ink, period, simpler.period)) {
       best = found
       best_reach = max(reached, best_reach)
     }
