@@ -58,3 +58,8 @@ test "a sweep takes nothing that it misses by more than seven pixels" {
   (y, count) = each((1080.0, 4), (1090.0, 0))
   expect chosen_by(straight(1900.0, y, 3300.0, y), offer_of(:dash, 400.0)).size == count
 }
+
+test "a ring that's drawn on top of guessed dots is a ring, and accepts none of them" {
+  ring = curves.resample(Doodle.ring.at(2100.0, 1000.0), 30)
+  expect chosen_by(ring, offer_of(:dot, 250.0)).is_empty()
+}
