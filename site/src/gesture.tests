@@ -1,5 +1,5 @@
 import ./curves { vec }
-import ./doodles { Doodle, shaky, straight }
+import ./doodles { Doodle, between, shaky, straight }
 
 fn offer_of(kind: Doodle, spacing: F64, degrees: F64 = 0.0) -> List<Guess> {
   List.filled_by(12, i => Guess([
@@ -62,4 +62,21 @@ test "a sweep takes nothing that it misses by more than seven pixels" {
 test "a ring that's drawn on top of guessed dots is a ring, and accepts none of them" {
   ring = curves.resample(Doodle.ring.at(2100.0, 1000.0), 30)
   expect chosen_by(ring, offer_of(:dot, 250.0)).is_empty()
+}
+
+test "no small mark but a straight line accepts the guesses that it's drawn on" (
+  guessed: Doodle,
+  shares: [u8; 5],
+  seed: u16,
+) {
+  offered =
+    offer_of(guessed, between(70.0, 500.0, shares[0]), degrees: between(0.0, 180.0, shares[1]))
+  mark = each(Doodle.scale, :ring, :brick, :vee, :zigzag).at(
+    between(1900.0, 3000.0, shares[2]),
+    1000.0,
+    size: between(150.0, 600.0, shares[3]),
+    degrees: between(0.0, 360.0, shares[4]),
+  )
+
+  expect chosen_by(shaky(mark, seed), offered).is_empty()
 }
