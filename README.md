@@ -13,7 +13,9 @@ in Chromium, with simulated hands.
 - **Draw a small mark three times in a row,** or press *Show me*. Pale guesses appear ahead. They follow
   an outline or an earlier row that you're beside, and carry on any plain change of spacing, size or angle.
 - **Drag along the guesses** to accept them, tap one, or press A for all that show. If they're wrong,
-  keep drawing, even on top of them. To draw a long line where they are, press Escape first.
+  keep drawing, even on top of them. A stroke along them is a sweep if it's straight or goes more than
+  70 pixels, so to draw one like that, press Escape first. While the next of several guesses is a dot,
+  a tap draws a dot.
 - **Patterns** can have up to six strokes, which may differ in shape, size, angle or color. Draw the
   whole pattern three times. Beside a row of the same marks, twice is usually enough.
 - **The tally** counts the strokes on the sheet. The time saved is how long the pen was down for the

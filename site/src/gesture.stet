@@ -15,6 +15,7 @@ pub type Gesture {
   pixel: F64,
   // The positions of the offered guesses that the pen has passed over.
   reached: List<Int> = [],
+  has_run_along: Bool = false,
   // Once the page has shown a gesture as a sweep, it stays one.
   pub readonly is_sweep: Bool = false,
 }
@@ -41,7 +42,8 @@ pub fn Gesture.move_to(edit self, point: Vec, offered: [Guess]) {
   }
 
   @trail.push(point)
-  @is_sweep = @is_sweep or sweep.is_sweep(@trail, offered, @reached, @reach())
+  @has_run_along = @has_run_along or sweep.runs_along(@trail, offered, @reached, @reach())
+  @is_sweep = @is_sweep or (@has_run_along and sweep.is_larger_than_a_mark(@trail, @reach()))
 }
 
 // The guesses that lifting the pen now would accept. If there are none, it would leave a stroke.
@@ -52,7 +54,10 @@ pub fn Gesture.chosen(self, offered: [Guess]) -> List<Int> {
       or (0 <= i < offered.size and sweep.reaches(@trail[0], @trail[0], offered[i], @reach()))
   }
 
-  if @is_sweep or sweep.is_flick(@trail, offered, @reached, @reach()) { return @reached }
+  // A sweep that's no larger than a mark has to be straight, which only shows once it's finished.
+  is_short_sweep = (@has_run_along and sweep.is_straight(@trail))
+    or sweep.is_flick(@trail, offered, @reached, @reach())
+  if @is_sweep or is_short_sweep { return @reached }
   if curves.length_of(@trail) > longest_tap * @pixel { return [] }
 
   [sweep.tapped(@trail[0], offered, @reach()) else return []]

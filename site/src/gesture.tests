@@ -26,6 +26,11 @@ test "a sweep can start back on the ink, or partway along" {
   expect chosen_by(straight(2700.0, 1000.0, 3300.0, 1000.0), offered) == [2, 3]
 }
 
+test "a sweep can overshoot the last guesses, by a little or a lot" {
+  trail = curves.resample(straight(1950.0, 1000.0, each(2300.0, 2700.0, 5000.0), 1000.0), 60)
+  expect chosen_by(trail, offer_of(:dot, 100.0)[..3]) == [0, 1, 2]
+}
+
 test "drawing the next mark on top of crowded guesses accepts nothing" (kind: Doodle, seed: u16) {
   expect chosen_by(shaky(kind.at(2000.0, 1000.0), seed), offer_of(kind, 280.0)).is_empty()
 

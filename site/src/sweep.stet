@@ -1,8 +1,11 @@
 // One pen both draws and accepts, and the artist's next mark usually lands right on the first
-// guess. So a stroke only counts as a sweep once it has gone further along the row than a mark
-// would.
+// guess. So a stroke only counts as a sweep once it has gone further along the row than one of its
+// marks would, and can't be some other small mark.
 import ./curves { Vec }
 import ./stroke { Guess, Stroke }
+
+// A small mark is at most this many times the pen's reach across.
+const widest_mark = 10.0
 
 // The points of a move, close enough together that a fast hand skips nothing within its reach.
 fn points_along(from: Vec, to: Vec, reach: F64) -> List<Vec> {
@@ -46,12 +49,12 @@ pub fn is_flick(trail: [Vec], offered: [Guess], reached: [Int], reach: F64) -> B
     and not pair.any(guess => guess.strokes.any(stroke => is_straight(stroke.curve())))
 }
 
-fn is_straight(curve: [Vec]) -> Bool {
+pub fn is_straight(curve: [Vec]) -> Bool {
   curves.distance(curve[0], curve[curve.size - 1]) > 0.85 * curves.length_of(curve)
 }
 
 // `reached` has the positions of the guesses that the trail has passed over, in that order.
-pub fn is_sweep(trail: [Vec], offered: [Guess], reached: [Int], reach: F64) -> Bool {
+pub fn runs_along(trail: [Vec], offered: [Guess], reached: [Int], reach: F64) -> Bool {
   [first, second, ..] = reached else return false
   along = (offered[second].center - offered[first].center).normalize_or_zero()
   traveled = extent_along(trail, along)
@@ -63,6 +66,10 @@ pub fn is_sweep(trail: [Vec], offered: [Guess], reached: [Int], reach: F64) -> B
   // A line that only cuts across the row is a new outline, even if it comes back across further on.
   span = max(traveled, extent_along(trail, along.perpendicular()))
   is_past_one_mark and length_covered(offered, reached) >= 0.4 * span
+}
+
+pub fn is_larger_than_a_mark(trail: [Vec], reach: F64) -> Bool {
+  trail.any(point => curves.distance(trail[0], point) > widest_mark * reach)
 }
 
 // The guess that a tap accepts. There's none while the next of several is a dot, since a tap is how
