@@ -85,3 +85,17 @@ test "no small mark but a straight line accepts the guesses that it's drawn on" 
 
   expect chosen_by(shaky(mark, seed), offered).is_empty()
 }
+
+// A level row whose marks take turns at these heights. Each repeat moves on by 400.
+fn offer_at(heights: [F64], stagger: F64) -> List<Guess> {
+  List.filled_by(12, i => {
+    x = 2000.0 + 400.0 * F64(i / heights.size) + stagger * F64(i % heights.size)
+    Guess([Stroke(Doodle.dash.at(x, heights[i % heights.size], size: 200.0), origin: :guessed)])
+  })
+}
+
+test "a sweep takes a double row, or just the one of its lines that it runs along" {
+  trail = curves.resample(straight(1800.0, 1000.0, 3300.0, 1000.0), 60)
+  expect chosen_by(trail, offer_at([940.0, 1060.0], 0.0)) == [0, 1, 2, 3, 4, 5, 6, 7]
+  expect chosen_by(trail, offer_at([1000.0, 1300.0], 0.0)) == [0, 2, 4, 6]
+}
