@@ -99,3 +99,17 @@ test "a sweep takes a double row, or just the one of its lines that it runs alon
   expect chosen_by(trail, offer_at([940.0, 1060.0], 0.0)) == [0, 1, 2, 3, 4, 5, 6, 7]
   expect chosen_by(trail, offer_at([1000.0, 1300.0], 0.0)) == [0, 2, 4, 6]
 }
+
+test "a sweep takes just what it passes over, however the pattern is laid out" (
+  lanes: [Bool; 3],
+  shares: [u8; 2],
+) {
+  period = each(1..=3)
+  near = [1000.0, between(930.0, 1070.0, shares[0]), 1060.0]
+  heights =
+    List.filled_by(period, i => if i == 0 or lanes[i] { near[i] } else { 1200.0 + 150.0 * F64(i) })
+  offered = offer_at(each(heights, heights.reversed()), between(0.0, 130.0, shares[1]))
+  trail = curves.resample(straight(1700.0, 1000.0, 7000.0, 1000.0), 200)
+  passed = List.filled_by(12, i => i).filter(i => offered[i].center.y < 1100.0)
+  expect chosen_by(trail, offered) == passed
+}
