@@ -29,10 +29,14 @@ fn extent_along(points: [Vec], direction: Vec) -> F64 {
   (distances.max() else 0.0) - (distances.min() else 0.0)
 }
 
-// The length of the row between guesses that are neighbors, and were both reached.
-fn length_covered(offered: [Guess], reached: [Int]) -> F64 {
-  joined = reached.filter(i => reached.has(i + 1))
-  joined.sum(i => curves.distance(offered[i].center, offered[i + 1].center))
+// The length of the row between guesses that are `step` apart, and were both reached. A sweep may
+// only meet one mark of each repeat, but it takes three to tell that from crossing the row twice.
+fn length_covered(offered: [Guess], reached: [Int], step: Int) -> F64 {
+  joined = reached.filter(i => {
+    reached.has(i + step) and (step == 1 or reached.has(i - step) or reached.has(i + 2 * step))
+  })
+
+  joined.sum(i => curves.distance(offered[i].center, offered[i + step].center))
 }
 
 // Whether a finished trail goes straight from the middle of one guess to that of another, when no
@@ -55,8 +59,10 @@ pub fn is_straight(curve: [Vec]) -> Bool {
 
 // `reached` has the positions of the guesses that the trail has passed over, in that order.
 pub fn runs_along(trail: [Vec], offered: [Guess], reached: [Int], reach: F64) -> Bool {
-  [first, second, ..] = reached else return false
-  along = (offered[second].center - offered[first].center).normalize_or_zero()
+  if reached.size < 2 { return false }
+
+  // The first two may be abreast, as in a double row.
+  along = (offered[reached[reached.size - 1]].center - offered[reached[0]].center).normalize_or_zero()
   traveled = extent_along(trail, along)
   is_past_one_mark = reached.all(i => {
     width = extent_along(offered[i].strokes.flat_map(stroke => stroke.curve()), along)
@@ -65,7 +71,8 @@ pub fn runs_along(trail: [Vec], offered: [Guess], reached: [Int], reach: F64) ->
 
   // A line that only cuts across the row is a new outline, even if it comes back across further on.
   span = max(traveled, extent_along(trail, along.perpendicular()))
-  is_past_one_mark and length_covered(offered, reached) >= 0.4 * span
+  steps = List.filled_by(offered.size / 2, i => i + 1)
+  is_past_one_mark and steps.any(step => length_covered(offered, reached, step) >= 0.4 * span)
 }
 
 pub fn is_larger_than_a_mark(trail: [Vec], reach: F64) -> Bool {
