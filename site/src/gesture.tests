@@ -113,3 +113,8 @@ test "a sweep takes just what it passes over, however the pattern is laid out" (
   passed = List.filled_by(12, i => i).filter(i => offered[i].center.y < 1100.0)
   expect chosen_by(trail, offered) == passed
 }
+
+test "an outline that slants across close hatching accepts none of it" {
+  outline = curves.resample(straight(1600.0, 0.0, 3600.0, 2000.0), 60)
+  expect chosen_by(outline, offer_of(:dash, 120.0, degrees: 120.0)).is_empty()
+}
