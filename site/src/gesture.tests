@@ -118,3 +118,16 @@ test "an outline that slants across close hatching accepts none of it" {
   outline = curves.resample(straight(1600.0, 0.0, 3600.0, 2000.0), 60)
   expect chosen_by(outline, offer_of(:dash, 120.0, degrees: 120.0)).is_empty()
 }
+
+test "no line that cuts across a row at 40 degrees or more accepts anything" (
+  guessed: Doodle,
+  shares: [u8; 6],
+) {
+  gap = between(70.0, 500.0, shares[0])
+  offered = offer_of(guessed, gap, degrees: between(0.0, 180.0, shares[1]))
+  crossing = vec(2000.0 + between(0.0, 11.0 * gap, shares[2]), 1000.0)
+  heading = curves.toward((each(0.0, 180.0) + between(40.0, 140.0, shares[3])).to_radians())
+  ends = [-between(0.0, 1500.0, shares[4]), between(100.0, 1500.0, shares[5])]
+  trail = curves.resample(ends.map(way => crossing + heading * way), 40)
+  expect chosen_by(trail, offered).is_empty()
+}
