@@ -13,7 +13,7 @@ in Chromium, with simulated hands.
 - **Draw a small mark three times in a row,** or press *Show me*. Pale guesses appear ahead. They follow
   an outline or an earlier row that you're beside, and carry on any plain change of spacing, size or angle.
 - **Drag along the guesses** to accept them, tap one, or press A for all that show. If they're wrong,
-  keep drawing, even on top of them. A stroke along them is a sweep if it's straight or goes more than
+  keep drawing, even on top of them. A stroke within 35° of their row is a sweep if it's straight or goes more than
   70 pixels, so to draw one like that, press Escape first. While the next of several guesses is a dot,
   a tap draws a dot.
 - **Patterns** can have up to six strokes, which may differ in shape, size, angle or color. Draw the

@@ -7,6 +7,9 @@ import ./stroke { Guess, Stroke }
 // A small mark is at most this many times the pen's reach across.
 const widest_mark = 10.0
 
+// A line that's at more than this to a row cuts across it.
+const widest_slant = 35.0.to_radians()
+
 // The points of a move, close enough together that a fast hand skips nothing within its reach.
 fn points_along(from: Vec, to: Vec, reach: F64) -> List<Vec> {
   curves.resample([from, to], (2.0 + curves.distance(from, to) / reach).to_int_clamped(2, 2000))
@@ -70,9 +73,9 @@ pub fn runs_along(trail: [Vec], offered: [Guess], reached: [Int], reach: F64) ->
   })
 
   // A line that only cuts across the row is a new outline, even if it comes back across further on.
-  span = max(traveled, extent_along(trail, along.perpendicular()))
+  cuts_across = extent_along(trail, along.perpendicular()) > widest_slant.tan() * traveled
   steps = List.filled_by(offered.size / 2, i => i + 1)
-  is_past_one_mark and steps.any(step => length_covered(offered, reached, step) >= 0.4 * span)
+  is_past_one_mark and not cuts_across and steps.any(step => length_covered(offered, reached, step) >= 0.4 * traveled)
 }
 
 pub fn is_larger_than_a_mark(trail: [Vec], reach: F64) -> Bool {
