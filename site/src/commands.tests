@@ -114,3 +114,14 @@ test "of all the keys, only A inks a guess" {
   tab.press("a")
   expect tab.count(css(".ink > .guessed")) == 12
 }
+
+test "holding A down accepts the dozen that showed, and one undo takes them back" {
+  tab = blank_sheet()
+  draw_three_scales(tab)
+  tab.key_down("a")
+  for _ in 0..3 { tab.key_repeat("a") }
+  tab.key_up("a")
+  expect places_in(tab, ".ink") == row(1000, 6600)
+  tab.press("ctrl+z")
+  expect places_in(tab, ".ink") == row(1000, 1800)
+}
