@@ -125,3 +125,20 @@ test "holding A down accepts the dozen that showed, and one undo takes them back
   tab.press("ctrl+z")
   expect places_in(tab, ".ink") == row(1000, 1800)
 }
+
+test "holding a key does no more than pressing it, apart from undo and redo" {
+  set_time_limit(120s)
+  key = each(with_keys.filter(one => one.id is not (:undo | :redo)).map(one => Text(one.keys)))
+  (pressed, held) = (open_tab("/", browser: "one"), open_tab("/", browser: "other"))
+  for tab in [pressed, held] {
+    tab.click("Stitches")
+    tab.click("Show me")
+  }
+
+  wait(10s)
+  pressed.press(key)
+  held.key_down(key)
+  held.key_repeat(key)
+  held.key_up(key)
+  expect held.screen() == pressed.screen()
+}
