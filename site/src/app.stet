@@ -29,7 +29,7 @@ view Page() {
   <div
     class="studio"
     class.shows-share={@shows_share}
-    on.keydown={if @listener.press(event, commands.with_keys) is some(id) { commands.run(id) }}
+    on.keydown={if @listener.press(event, commands.with_keys) is some(id) { commands.run_by_key(id, event) }}
   >
     <Header/>
     <Toolbar/>

@@ -88,3 +88,9 @@ pub fn run(command: Command) {
     toasts.show("The sheet is clear. Undo brings your work back.")
   }
 }
+
+pub fn run_by_key(command: Command, event: KeyEvent) {
+  // A key that's held down would accept each dozen before it could be seen.
+  if event.repeat and command is not (:undo | :redo) { return }
+  run(command)
+}
