@@ -142,3 +142,12 @@ test "holding a key does no more than pressing it, apart from undo and redo" {
   held.key_up(key)
   expect held.screen() == pressed.screen()
 }
+
+test "pressing A just before the third mark is finished doesn't lose it" {
+  tab = blank_sheet()
+  for x in [1000.0, 1400.0] { drag(tab, Doodle.scale.at(x, 1000.0)) }
+  put_down(tab, Doodle.scale.at(1800.0, 1000.0))
+  tab.press("a")
+  tab.pointer_up()
+  expect places_in(tab, ".ink") == row(1000, 1800)
+}
