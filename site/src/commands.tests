@@ -151,3 +151,18 @@ test "pressing A just before the third mark is finished doesn't lose it" {
   tab.pointer_up()
   expect places_in(tab, ".ink") == row(1000, 1800)
 }
+
+test "only Escape, undo and redo cancel a stroke that's being drawn" {
+  set_time_limit(120s)
+  tab = with_guesses()
+  for i, shortcut in with_keys {
+    tab.press("p")
+    before = tab.count(css(".ink > .drawn"))
+    put_down(tab, straight(500.0, 500.0 + 100.0 * F64(i), 2000.0, 500.0))
+    tab.press(shortcut.keys.replace("mod", "ctrl"))
+    is_cancelled = tab.count(css(".wet")) == 0
+    expect is_cancelled == (shortcut.id is :dismiss | :undo | :redo)
+    tab.pointer_up()
+    if not is_cancelled { expect tab.count(css(".ink > .drawn")) == before + 1 }
+  }
+}
