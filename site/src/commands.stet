@@ -73,7 +73,7 @@ fn download() {
 
 pub fn run(command: Command) {
   // A gesture that's under way was aimed at the sheet as it was.
-  pointer.abandon()
+  if command is not (:pick(_) | :download) { pointer.abandon() }
   demo.stop()
   match command {
     :accept_all | :clear | :dismiss | :undo | :redo =>
@@ -92,5 +92,8 @@ pub fn run(command: Command) {
 pub fn run_by_key(command: Command, event: KeyEvent) {
   // A key that's held down would accept each dozen before it could be seen.
   if event.repeat and command is not (:undo | :redo) { return }
+
+  // An A that comes before the pen has lifted would throw its stroke away.
+  if command is :accept_all and pointer.held is not :nothing { return }
   run(command)
 }
