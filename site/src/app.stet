@@ -29,7 +29,9 @@ view Page() {
   <div
     class="studio"
     class.shows-share={@shows_share}
-    on.keydown={if @listener.press(event, commands.with_keys) is some(id) { commands.run_by_key(id, event) }}
+    on.keydown={
+      if @listener.press(event, commands.with_keys) is some(id) { commands.run_by_key(id, event) }
+    }
   >
     <Header/>
     <Toolbar/>

@@ -86,6 +86,16 @@ test "a palm that lifts during a sweep accepts nothing" {
   expect places_in(tab, ".ink") == row(1000, 3400)
 }
 
+// Tests have no stylus, so the mouse stands in for one.
+test "a palm that lands on a guess before the pen does neither accepts it nor blocks the pen" {
+  tab = blank_sheet()
+  draw_three_scales(tab)
+  tab.finger_down(css("#paper"), 4200.0, 1020.0)
+  drag(tab, Doodle.dash.at(2000.0, 3000.0))
+  tab.finger_up()
+  expect places_in(tab, ".ink") == row(1000, 1800) + [(2000, 3000)]
+}
+
 test "the guesses stop at an outline, even one that's drawn across them afterward" {
   set_time_limit(120s)
   tab = blank_sheet()
