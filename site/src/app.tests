@@ -96,6 +96,29 @@ test "a palm that lands on a guess before the pen does neither accepts it nor bl
   expect places_in(tab, ".ink") == row(1000, 1800) + [(2000, 3000)]
 }
 
+test "only the pen's stroke is inked, whenever a sliding palm lands and lifts" {
+  set_time_limit(120s)
+  (lands_first, lifts_first) = (each(false, true), each(false, true))
+  tab = test_tabs.open_tab("/")
+  tab.click("Show me")
+  wait(5s)
+  before = places_in(tab, ".ink")
+  for is_palm in [lands_first, not lands_first] {
+    if is_palm {
+      tab.finger_down(css("#paper"), 5000.0, 2400.0)
+      tab.finger_move(css("#paper"), 6500.0, 2700.0)
+    } else {
+      put_down(tab, straight(500.0, 500.0, 1500.0, 500.0))
+    }
+  }
+
+  for is_palm in [lifts_first, not lifts_first] {
+    if is_palm { tab.finger_up() } else { tab.pointer_up() }
+  }
+
+  expect places_in(tab, ".ink") == before + [(1000, 500)]
+}
+
 test "the guesses stop at an outline, even one that's drawn across them afterward" {
   set_time_limit(120s)
   tab = blank_sheet()
