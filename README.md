@@ -19,6 +19,8 @@ in Chromium, with simulated hands.
 - **Patterns** can have up to six strokes, which may differ in shape, size, angle or color. Draw the
   whole pattern three times. Beside a row of the same marks, twice is usually enough.
 - **Escape, undo and redo** cancel a stroke that's under way. A does nothing until the pen has lifted.
+- **A stylus or a mouse** takes over from a touch, so your hand can rest on the sheet while you draw. A
+  touch that ends with no stroke of theirs meanwhile is taken for a finger, and draws or accepts.
 - **The tally** counts the strokes on the sheet. The time saved is how long the pen was down for the
   strokes that were copied. The marks of *Show me* count as drawn by hand.
 

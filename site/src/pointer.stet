@@ -14,6 +14,7 @@ pub var held = Held.nothing
 
 // Only the pointer that began a gesture can go on with it, so a resting palm draws nothing.
 var pointer_id = 0
+var is_touch = false
 
 fn pixel_of(event: PointerEvent) -> F64 { F64(sheet_width) / max(event.width, 1.0) }
 
@@ -30,10 +31,13 @@ pub fn press(event: PointerEvent) {
   // The frame round the sheet pans with any press that reaches it.
   if desk.tool == :hand or event.button != 0 { return }
   event.stop_propagation()
-  if @held is not :nothing and event.id != @pointer_id { return }
+
+  // A palm usually lands before the stylus does, so a touch gives way.
+  takes_over = @is_touch and not event.touch
+  if @held is not :nothing and event.id != @pointer_id and not takes_over { return }
 
   demo.stop()
-  @pointer_id = event.id
+  (@pointer_id, @is_touch) = (event.id, event.touch)
   @held = if desk.tool == :eraser {
     :eraser(Rubbing { last: point_of(event) })
   } else {
