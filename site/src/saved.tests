@@ -57,6 +57,25 @@ test "rubbing out ends if another tab changes the sheet, so the wrong stroke isn
   expect places_in(first, ".ink") == row(1400, 1800)
 }
 
+// A tab that's frozen, or that Back returns to, isn't told what another has saved meanwhile.
+fn miss_a_row(tab: BrowserTab) {
+  other = open_tab("/", browser: "other")
+  other.click("Show me")
+  wait(5s)
+  other.click("Accept all")
+  tab.hide()
+  tab.store(:local, "sketchbook", other.stored(:local, "sketchbook"), is_heard: false)
+  tab.show()
+}
+
+test "a stroke in a tab that was asleep is added to what another tab drew" with test_tabs {
+  tab = open_tab("/")
+  miss_a_row(tab)
+  drag(tab, straight(500.0, 500.0, 1500.0, 500.0))
+  tab.reload()
+  expect tab.texts(css(".savings dd")) == ["4", "12", "6 s"]
+}
+
 test "a damaged save opens as clean sheets" with test_tabs {
   tab = open_blank_tab()
   tab.store(
