@@ -1,5 +1,6 @@
 import test_tabs { BrowserTab, css, open_blank_tab, open_tab, wait }
 import ./artist { blank_sheet, drag, draw_three_scales, paths_in, places_in, put_down, row }
+import ./commands
 import ./doodles { straight }
 
 fn with_a_row() -> BrowserTab {
@@ -74,6 +75,18 @@ test "a stroke in a tab that was asleep is added to what another tab drew" with 
   drag(tab, straight(500.0, 500.0, 1500.0, 500.0))
   tab.reload()
   expect tab.texts(css(".savings dd")) == ["4", "12", "6 s"]
+}
+
+test "no key in a tab that was asleep loses what another tab drew" with test_tabs {
+  set_time_limit(120s)
+  tab = open_tab("/")
+  tab.click("Show me")
+  wait(5s)
+  tab.click("Undo")
+  miss_a_row(tab)
+  tab.press(each(commands.with_keys).keys.replace("mod", "ctrl"))
+  tab.reload()
+  expect tab.count(css(".ink > .guessed")) == 12
 }
 
 test "a damaged save opens as clean sheets" with test_tabs {
