@@ -35,8 +35,12 @@ fn catch_up() {
   }
 }
 
+// A tab that was frozen hasn't heard what the others saved meanwhile.
+pub fn refresh() { @sketchbook.read_again() }
+
 // Changes the sheet that's showing, and saves it.
 pub fn change(make_change: fn(edit Drawing)) {
+  refresh()
   make_change(edit @drawings[Int(@subject)])
   (name, strokes) = (@subject.name, saved.pack(@current.sheet.ink))
   @sketchbook.change(book => book.sheets[name] = copy strokes)

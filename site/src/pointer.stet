@@ -37,6 +37,7 @@ pub fn press(event: PointerEvent) {
   if @held is not :nothing and event.id != @pointer_id and not takes_over { return }
 
   demo.stop()
+  desk.refresh()
   (@pointer_id, @is_touch) = (event.id, event.touch)
   @held = if desk.tool == :eraser {
     :eraser(Rubbing { last: point_of(event) })
@@ -88,6 +89,9 @@ fn Held.finish(self, edit drawing: Drawing, pen: Pen, time: F64) {
 
 pub fn lift(event: PointerEvent) {
   if event.id != @pointer_id or @held is :nothing { return }
+
+  // If this finds that the sheet has changed, the gesture is abandoned.
+  desk.refresh()
   (lifted, pen) = (replace(edit @held, :nothing), desk.pen)
   desk.change(drawing => lifted.finish(edit drawing, pen, event.time_stamp))
 }

@@ -89,6 +89,30 @@ test "no key in a tab that was asleep loses what another tab drew" with test_tab
   expect tab.count(css(".ink > .guessed")) == 12
 }
 
+test "rubbing out ends if the sheet turns out to have changed, so the wrong stroke isn't erased"
+    with test_tabs {
+  tab = open_tab("/")
+  drag(tab, straight(500.0, 500.0, 1500.0, 500.0))
+  tab.click("Eraser")
+  put_down(tab, straight(1000.0, 300.0, 1000.0, 700.0))
+  miss_a_row(tab)
+  tab.pointer_up()
+  expect tab.texts(css(".savings dd")) == ["3", "12", "6 s"]
+}
+
+test "while storage is full the work stays on the sheet, and is saved once there's room"
+    with test_tabs {
+  tab = open_tab("/")
+  tab.set_storage_full(true)
+  tab.click("Show me")
+  wait(5s)
+  expect tab.count(css(".ink > .drawn")) == 3 and tab.count(test_tabs.role(:alert)) == 1
+  tab.set_storage_full(false)
+  tab.click("Accept all")
+  tab.reload()
+  expect tab.texts(css(".savings dd")) == ["3", "12", "6 s"]
+}
+
 test "a damaged save opens as clean sheets" with test_tabs {
   tab = open_blank_tab()
   tab.store(
