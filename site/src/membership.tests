@@ -308,3 +308,21 @@ test "no guess gets past a line, however many strokes it was drawn in" (shares: 
     expect one.center().x < 5000.0 and not line.any(piece => piece.line.touches(one.line))
   }
 }
+
+// Marks that are scattered over most of the sheet, as in stippling.
+fn scattered(kind: Doodle, count: Int, seed: Int) -> List<Stroke> {
+  var rng = random.new(u64(seed)), ink = List<Stroke>()
+  for _ in 0..count {
+    ink.push(
+      Stroke(kind.at(2000.0 + 8000.0 * rng.float(), 1000.0 + 6000.0 * rng.float(), size: 200.0))
+    )
+  }
+
+  ink
+}
+
+// This fails by running past a test's limit on steps.
+test "a wide row on a sheet of 2,500 scattered rings is guessed without a long wait" {
+  marks = strokes(3, n => Doodle.ring.at(500.0 + 1200.0 * n, 2000.0, size: 200.0))
+  expect guesses(scattered(:ring, 2500, 1) + marks).size < 12
+}
