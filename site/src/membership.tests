@@ -326,3 +326,13 @@ test "a wide row on a sheet of 2,500 scattered rings is guessed without a long w
   marks = strokes(3, n => Doodle.ring.at(500.0 + 1200.0 * n, 2000.0, size: 200.0))
   expect guesses(scattered(:ring, 2500, 1) + marks).size < 12
 }
+
+test "guessing stays quick on a crowded sheet, whatever the marks and however wide their row" {
+  (kind, gap) = (each(Doodle.all), each(400.0, 1000.0, 1700.0))
+  ink = scattered(kind, 2500, 2) + strokes(3, n => kind.at(500.0 + gap * n, 4000.0, size: 200.0))
+
+  // Scattered marks now and then make a row by chance, so the pen is asked after each of them too.
+  for count in ink.size - 10..=ink.size {
+    expect guesses(ink[..count]).all(guess => guess.is_on_sheet())
+  }
+}
