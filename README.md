@@ -93,7 +93,7 @@ Besides the marks that the pen is carrying on, a stroke is in a row if it's:
   accepted guesses, or part of a pattern that has no more strokes than the new row's.
 - **One of three that match closely and are evenly spaced in a straight line,** in any order or color.
   One gap may be double, where a mark was erased, so long as the stroke still has a neighbor. Guesses
-  that were accepted after the stroke don't count here.
+  that were accepted after the stroke don't count here, and only the 60 nearest of its size are tried.
 - **One of the two that started a row beside another,** even if you accepted no guess.
 
 The last two kinds can be at most two and a half times as far apart as the new row's marks.

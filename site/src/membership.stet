@@ -9,6 +9,11 @@ import ./stroke { Stroke }
 // strides apart. Otherwise the sides of boxes that stand in line would.
 const widest_step = 2.5
 
+// A row is only looked for among this many strokes of about a mark's size, so that the work is
+// bounded on a crowded sheet. Where marks are packed evenly, that reaches over three steps each
+// way.
+const most_neighbors = 60
+
 // A corner of a figure turns by at least this much.
 const least_corner = 40.0.to_radians()
 
@@ -52,51 +57,49 @@ fn is_in_run(ink: [Stroke], index: Int, new_row: Run) -> Bool {
   false
 }
 
-fn are_twins(a: Stroke, b: Stroke) -> Bool {
-  (a.size() / b.size()).ln().abs() < 0.28
-    and a.is_like(b)
-    and shape.fit(a.shape, b.shape).turn.abs() < 22.0.to_radians()
+// The middles of the strokes round this one that match it closely, and its own. Guesses that came
+// later don't count, since a row of them often ends about a step from the outline that stopped it.
+fn twins_near(earlier: [Stroke], index: Int, farthest: F64) -> List<Vec> {
+  mark = earlier[index]
+  var near = List<(Int, Int)>()
+  for i, other in earlier {
+    gap = curves.distance(mark.center(), other.center())
+    counts = other.is_by_hand() or (other.origin == :guessed and i < index)
+    if counts and gap <= farthest and (mark.size() / other.size()).ln().abs() < 0.28 {
+      near.push((gap.to_int_clamped(), i))
+    }
+  }
+
+  near.sort()
+  near.truncate(most_neighbors)
+  twins = near.map(((_, i)) => earlier[i]).filter(other => {
+    mark.is_like(other) and shape.fit(mark.shape, other.shape).turn.abs() < 22.0.to_radians()
+  })
+
+  twins.map(twin => twin.center())
 }
 
 // Whether a twin of the mark is in line with it and the next, one step before or after them, with
 // no others between. It may be two steps, where a mark has been erased.
-fn has_third(near: [Stroke], mark: Stroke, next: Vec) -> Bool {
+fn has_third(twins: [Vec], mark: Stroke, next: Vec) -> Bool {
   leeway = min(run.slip(mark.size()), 0.25 * curves.distance(mark.center(), next))
   for (from, by_way_of) in [(mark.center(), next), (next, mark.center())] {
-    for third in near {
-      to = third.center()
+    for to in twins {
       is_in_line =
         [2.0, 3.0].any(steps => curves.distance(from.mix(to, 1.0 / steps), by_way_of) < leeway)
-      if not is_in_line or not are_twins(mark, third) { continue }
-
-      on_the_way = near.count(other => {
-        curves.distance_to([from, to], other.center()) < leeway and are_twins(mark, other)
-      })
-
-      if on_the_way == 3 { return true }
+      if not is_in_line { continue }
+      if twins.count(twin => curves.distance_to([from, to], twin) < leeway) == 3 { return true }
     }
   }
 
   false
 }
 
-// Whether it's evenly spaced with two twins, in whatever order they were drawn. Guesses that came
-// later don't count, since a row of them often ends about a step from the outline that stopped it.
+// Whether it's evenly spaced with two twins, in whatever order they were drawn.
 fn is_lined_up(earlier: [Stroke], index: Int, new_row: Run) -> Bool {
   (mark, widest) = (earlier[index], widest_step * new_row.stride())
-  var near = List<Stroke>()
-  for i, other in earlier {
-    counts = other.is_by_hand() or (other.origin == :guessed and i < index)
-    if counts and curves.distance(mark.center(), other.center()) <= 3.0 * widest {
-      near.push(other)
-    }
-  }
-
-  near.any(next => {
-    curves.distance(mark.center(), next.center()) <= widest
-      and are_twins(mark, next)
-      and has_third(near, mark, next.center())
-  })
+  twins = twins_near(earlier, index, 3.0 * widest)
+  twins.any(next => curves.distance(mark.center(), next) <= widest and has_third(twins, mark, next))
 }
 
 // Whether it's in one of the two repeats that started a row beside another.

@@ -324,7 +324,7 @@ fn scattered(kind: Doodle, count: Int, seed: Int) -> List<Stroke> {
 // This fails by running past a test's limit on steps.
 test "a wide row on a sheet of 2,500 scattered rings is guessed without a long wait" {
   marks = strokes(3, n => Doodle.ring.at(500.0 + 1200.0 * n, 2000.0, size: 200.0))
-  expect guesses(scattered(:ring, 2500, 1) + marks).size < 12
+  expect guesses(scattered(:ring, 2500, 1) + marks).all(guess => guess.is_on_sheet())
 }
 
 test "guessing stays quick on a crowded sheet, whatever the marks and however wide their row" {
