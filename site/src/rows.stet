@@ -34,7 +34,8 @@ fn walk(centers: [Vec], from: Vec, first: Vec, most_steps: Int) -> List<Vec> {
   var visited = List<Vec>(), at = from, step = first
   for _ in 0..most_steps {
     goal = at + step
-    next = centers.min_by(center => curves.distance(center, goal).to_int_clamped()) else break
+    next = centers.min_by(center => curves.distance(center, goal).to_int_clamped())
+      else panic("a row has no marks")
     if curves.distance(next, goal) > 0.45 * step.length() { break }
     visited.push(next)
     step = step.mix(next - at, 0.7)

@@ -41,7 +41,7 @@ pub fn Shape.new(curve: [Vec]) -> Shape {
   // The midpoints weigh each part of a loop once, where its two ends would count twice.
   points = List.filled_by(sample_count - 1, i => samples[i].mix(samples[i + 1], 0.5))
   center = curves.center_of(points)
-  radius = samples.map(sample => curves.distance(center, sample)).max() else 0.0
+  radius = samples.map(sample => curves.distance(center, sample)).max() else panic("no samples")
   Shape {
     center,
     size: max(2.0 * radius, dot_size),

@@ -29,7 +29,7 @@ pub fn reaches(from: Vec, to: Vec, guess: Guess, reach: F64) -> Bool {
 
 fn extent_along(points: [Vec], direction: Vec) -> F64 {
   distances = points.map(point => point.dot(direction))
-  (distances.max() else 0.0) - (distances.min() else 0.0)
+  (distances.max() else panic("no points")) - (distances.min() else panic("no points"))
 }
 
 // The length of the row between guesses that are `step` apart, and were both reached. A sweep may
@@ -65,7 +65,8 @@ pub fn runs_along(trail: [Vec], offered: [Guess], reached: [Int], reach: F64) ->
   if reached.size < 2 { return false }
 
   // The first two may be abreast, as in a double row.
-  along = (offered[reached[reached.size - 1]].center - offered[reached[0]].center).normalize_or_zero()
+  along =
+    (offered[reached[reached.size - 1]].center - offered[reached[0]].center).normalize_or_zero()
   traveled = extent_along(trail, along)
   is_past_one_mark = reached.all(i => {
     width = extent_along(offered[i].strokes.flat_map(stroke => stroke.curve()), along)
@@ -75,7 +76,9 @@ pub fn runs_along(trail: [Vec], offered: [Guess], reached: [Int], reach: F64) ->
   // A line that only cuts across the row is a new outline, even if it comes back across further on.
   cuts_across = extent_along(trail, along.perpendicular()) > widest_slant.tan() * traveled
   steps = List.filled_by(offered.size / 2, i => i + 1)
-  is_past_one_mark and not cuts_across and steps.any(step => length_covered(offered, reached, step) >= 0.4 * traveled)
+  is_past_one_mark
+    and not cuts_across
+    and steps.any(step => length_covered(offered, reached, step) >= 0.4 * traveled)
 }
 
 pub fn is_larger_than_a_mark(trail: [Vec], reach: F64) -> Bool {
