@@ -39,7 +39,7 @@ fn is_piece(ink: [Stroke], index: Int) -> Bool {
     other.origin != :printed
       and other.is_straight()
       and piece.slant_to(other) <= least_corner
-      and curves.distance(piece.center(), other.center()) > 0.5 * piece.size()
+      and curves.distance(piece.center(), other.center()) > 0.5 * max(piece.size(), other.size())
       and piece.ends().any(end => curves.distance_to(other.curve(), end) < 0.1 * piece.size())
   })
 }

@@ -309,6 +309,12 @@ test "no guess gets past a line, however many strokes it was drawn in" (shares: 
   }
 }
 
+test "a mark that leans on a long line isn't a piece of it" {
+  edge = Stroke(straight(500.0, 1000.0, 9000.0, 1000.0))
+  feathers = strokes(4, n => straight(1000.0 + 300.0 * n, 1000.0, 1500.0 + 300.0 * n, 1290.0))
+  expect is_in_a_row([edge] + feathers, each(1..=4))
+}
+
 // Marks that are scattered over most of the sheet, as in stippling.
 fn scattered(kind: Doodle, count: Int, seed: Int) -> List<Stroke> {
   var rng = random.new(u64(seed)), ink = List<Stroke>()
