@@ -8,14 +8,35 @@ in Chromium, with simulated hands.
     stet prove          # proves the claims
     stet test           # runs the tests, some of them in Chromium
 
+## Questions for the owner
+
+The spec leaves these open. Each says what the page does today, and what it could do instead.
+
+- **Should a fence or a grid stop hatching?** Three like lines in a row don't, since they look just like
+  hatching that's to be crossed. Stopping at them would end cross-hatching.
+  [The other doubtful outlines](#what-counts-as-a-row) are listed below.
+- **Should a guess keep clear of an outline's thickness?** It may come up to the line's middle, so bold
+  ink can overlap by a few pixels. A margin would end rows a little sooner.
+- **Are a scale and a vee similar marks?** They count as such, so scale, vee, scale brings guesses, which
+  seldom alternate until there are six. A stricter likeness would turn away shaky zigzags.
+- **Should a row's own first mark stop it?** It does if the marks overlap and it's over half as large again
+  as the last. The same strokes could be a circle with two bubbles inside.
+- **Should fingers stop drawing once a stylus has been used?** They don't, so a palm that lands and lifts
+  between strokes can leave a dot or accept a guess. Ignoring them would end sweeping with a finger.
+- **Should the keyboard accept one guess, or erase one stroke?** It can only accept all, undo or clear,
+  and can't draw. That would take a cursor that steps through the guesses and the ink.
+- **Should work be safer?** *Clear* can't be undone after a reload, a browser that's killed can lose a
+  minute, and a full one shows a notice but lets the tab close. The page could ask before clearing, and
+  move the sheets to `storage.records`.
+
 ## Using it
 
 - **Draw a small mark three times in a row,** or press *Show me*. Pale guesses appear ahead. They follow
   an outline or an earlier row that you're beside, and carry on any plain change of spacing, size or angle.
 - **Drag along the guesses** to accept them, tap one, or press A for all that show. If they're wrong,
-  keep drawing, even on top of them. A stroke within 35° of their row is a sweep if it's straight or goes more than
-  70 pixels, so to draw one like that, press Escape first. While the next of several guesses is a dot,
-  a tap draws a dot.
+  keep drawing, even on top of them. A stroke within 35° of their row is a sweep if it's straight or
+  goes more than 70 pixels, so to draw one like that, press Escape first. While the next of several
+  guesses is a dot, a tap draws a dot.
 - **Patterns** can have up to six strokes, which may differ in shape, size, angle or color. Draw the
   whole pattern three times. Beside a row of the same marks, twice is usually enough.
 - **Escape, undo and redo** cancel a stroke that's under way. A does nothing until the pen has lifted.
@@ -52,23 +73,26 @@ has been made three times as a whole.
 Telling a sweep from a stroke, which guesses and strokes a gesture passed over, and that each button
 and event runs the right command are only tested. So are the download, and that only ink is saved.
 
-**Guesses stop at an existing outline.** It's proved that the row ends just before the first guess that
-would touch an outline or step over one. To touch is to share a point, by the lines' middles and not
-their thickness. The steps are straight, from the middle of your last stroke to the middle of each
-guess in turn, and from there through the middles of its own strokes. Finding those middles, and
+**Guesses stop at an existing outline.** It's proved that a proposed row is cut just before the first
+guess that would touch an outline or step over one. To touch is to share a point, by the lines' middles
+and not their thickness. The steps are straight, from the middle of your last stroke to the middle of
+each guess in turn, and from there through the middles of its own strokes. Finding those middles, and
 rounding them to the grid, are only tested.
 
 - It's proved that an outline is any stroke of the ink, except one of yours or the pen's that's like
   the row's own marks, is at most half as large again, and is found to be
   [in a row](#what-counts-as-a-row). Finding its row is only tested.
+- Apart from that rule, it's proved that no guess touches a stroke that's unlike the row's marks, whoever
+  inked it, unless it's the one that the row follows.
 - Stitches cross the edge that they follow. So if your latest repeat touches the stretch of outline that
   the row runs along, its guesses may touch that stretch too. It's proved that this takes such a touch.
   That the stretch ends at the next corner is only tested.
 - An outline that resembles the marks is only followed if your latest repeat touches it, which is only
   tested.
 
-A row also ends at the edge of the sheet, and where a guess would land on a mark that's already there.
-Straight lines that cross don't count as that. Both are only tested.
+The guesser ends a row sooner at the edge of the sheet, at the end of what it follows, and where a guess
+would land on a mark that's already there, unless they're straight lines that cross. So that a row goes
+on as far as an outline is only tested.
 
 **One undo removes exactly the batch that was last accepted.** It's proved that an undo after accepting
 puts the sheet back exactly as it was, with those guesses pale again, even if you've dismissed the rest.
@@ -99,8 +123,9 @@ Besides the marks that the pen is carrying on, a stroke is in a row if it's:
 The last two kinds can be at most two and a half times as far apart as the new row's marks.
 
 A straight stroke with a corner at each end is the side of a figure, if the strokes that it meets were
-drawn within three of it. It stops any row of single strokes. Straight strokes that carry each other
-on, end to end and one after another, are pieces of one line, and stop any row.
+inked within three of it. It stops any row of single strokes. Straight strokes that carry each other
+on, end to end and one after another, are pieces of one line, and stop any row. Both apply to accepted
+guesses too.
 
 A stroke at the end of a run of four or more is left out if it fits far worse than the others fit each
 other. So a line that you drew just before your marks doesn't set their spacing.
@@ -111,9 +136,10 @@ other. So a line that you drew just before your marks doesn't set their spacing.
 - it's about where the next mark of a row would go, and either matches them closely or was drawn just
   before or after them. If it came just before, it can also shift the spacing. The shakier the marks,
   the further off it can be;
-- it was drawn just before only two marks. The pen takes those for three, and may guess from them, even
-  from the side of a box. A third mark usually puts that right;
-- it's one of two that were drawn in step beside a row; or
+- it was drawn just before only two marks. The pen takes those for three, and may guess from them. A
+  third mark usually puts that right;
+- it's one of two that were drawn in step beside a row;
+- it's an accepted guess, and isn't a straight side of a figure or a piece of a line; or
 - it's a side of one of several figures in line, and the new row's pattern takes several strokes.
 
 The other way round, a mark that's far out of step, or that erasing has left on its own, is an outline.
