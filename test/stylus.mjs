@@ -5,7 +5,7 @@ import { after, test } from "node:test";
 import { openTablet } from "./helpers/tablet.mjs";
 
 const tablet = await openTablet();
-const { stylus, finger, mouse } = tablet;
+const { stylus, barrelButton, finger, thumb, mouse } = tablet;
 after(() => tablet.close());
 
 const scaleAt = x => Array.from({ length: 13 }, (_, i) => {
@@ -48,3 +48,68 @@ test("a palm doesn't erase, and the stylus does", async () => {
   await stylus.drag([700, 2000], [2000, 2000]);
   expectEqual(await tally(), [0, 0]);
 });
+
+// All that's on the sheet, where the sheet is, and what has been saved.
+const everything = () => tablet.ask(() => {
+  const paper = document.querySelector("#paper");
+  return [paper.innerHTML, paper.getBoundingClientRect().toJSON(), JSON.stringify(localStorage)];
+});
+
+// Each passes over the middle of the sheet, where "Show me" leaves ink and guesses on Stitches.
+const touches = {
+  "a tap": () => finger.drag([6850, 2500]),
+  "a double tap": async () => {
+    await finger.drag([6000, 4000]);
+    await finger.drag([6000, 4000]);
+  },
+  "a sweep": () => finger.drag([5400, 2880], [5650, 2585], [6000, 2425], [6850, 2500], [7300, 3200]),
+  "a pinch": async () => {
+    await finger.putDown([5650, 2585]);
+    await thumb.putDown([6500, 4000], [7000, 4500], [8000, 5000]);
+    await finger.lift();
+    await thumb.lift();
+  },
+};
+
+const firstUses = {
+  "drawn": () => stylus.drag(...scaleAt(1000)),
+  "only erased": async () => {
+    await mouse.press("Eraser");
+    await stylus.drag([1000, 1000]);
+  },
+  "only moved a sheet": async () => {
+    await mouse.press("Move the sheet");
+    await stylus.drag([1000, 1000], [1500, 1000]);
+  },
+  "only touched with its button held": () => barrelButton.drag([1000, 1000]),
+};
+
+for (const [use, useStylus] of Object.entries(firstUses)) {
+  test(`no touch changes or moves a sheet, once a stylus has ${use}`, async () => {
+    await tablet.startAfresh();
+    await useStylus();
+    await finger.press("Stitches");
+    await finger.press("Show me");
+    await tablet.until(() => document.querySelectorAll(".ink > .drawn").length === 6);
+    await finger.press("Zoom in");
+    await tablet.until(() => document.getAnimations().every(one => one.animationName === "sweep-along"));
+    for (const tool of ["Pen", "Eraser"]) {
+      await finger.press(tool);
+      const before = await everything();
+      for (const [name, touch] of Object.entries(touches)) {
+        await touch();
+        expectEqual(await everything(), before, `${name} with the ${tool}`);
+      }
+    }
+  });
+
+  test(`a touch that was already down leaves nothing, once a stylus has ${use}`, async () => {
+    await startWithThreeScales(mouse);
+    await finger.putDown([2100, 2000], [6700, 2000]);
+    await useStylus();
+    const before = await tally();
+    await finger.lift();
+    expectEqual(await tally(), before);
+    expectEqual(before[1], 0);
+  });
+}
