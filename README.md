@@ -6,7 +6,7 @@ in Chromium, with simulated hands.
 
     stet run --watch    # serves the page, and needs Node 22.15 or later
     stet prove          # proves the claims
-    stet test           # runs the tests, some of them in Chromium
+    stet test --scripts # runs the tests, some of them in Chromium
 
 ## Questions for the owner
 
@@ -21,8 +21,6 @@ The spec leaves these open. Each says what the page does today, and what it coul
   seldom alternate until there are six. A stricter likeness would turn away shaky zigzags.
 - **Should a row's own first mark stop it?** It does if the marks overlap and it's over half as large again
   as the last. The same strokes could be a circle with two bubbles inside.
-- **Should fingers stop drawing once a stylus has been used?** They don't, so a palm that lands and lifts
-  between strokes can leave a dot or accept a guess. Ignoring them would end sweeping with a finger.
 - **Should the keyboard accept one guess, or erase one stroke?** It can only accept all, undo or clear,
   and can't draw. That would take a cursor that steps through the guesses and the ink.
 - **Should work be safer?** *Clear* can't be undone after a reload, a browser that's killed can lose a
@@ -40,8 +38,12 @@ The spec leaves these open. Each says what the page does today, and what it coul
 - **Patterns** can have up to six strokes, which may differ in shape, size, angle or color. Draw the
   whole pattern three times. Beside a row of the same marks, twice is usually enough.
 - **Escape, undo and redo** cancel a stroke that's under way. A does nothing until the pen has lifted.
-- **A stylus or a mouse** takes over from a touch, so your hand can rest on the sheet while you draw. A
-  touch that ends with no stroke of theirs meanwhile is taken for a finger, and draws or accepts.
+- **Once a stylus has touched a sheet,** a touch on any sheet does nothing with the pen or the eraser, so
+  your hand can rest there. Touches still work the buttons, *Move the sheet* and the border round the
+  sheet, which pans and zooms. A switch appears, *Fingers draw*, which lets them draw again until you turn
+  it off. A reload starts afresh, so a palm can still draw before the first stylus stroke.
+- **A mouse** always works, and brings no switch. While fingers can draw, a stylus or a mouse takes over
+  from a touch that's down.
 - **The tally** counts the strokes on the sheet. The time saved is how long the pen was down for the
   strokes that were copied. The marks of *Show me* count as drawn by hand.
 
@@ -99,6 +101,12 @@ puts the sheet back exactly as it was, with those guesses pale again, even if yo
 If you've drawn, erased or accepted once since, the first undo takes that back, and the second the
 batch. It's also proved that undo and redo cancel each other exactly. Going back more than two steps is
 only tested, as far as the 200 that are kept.
+
+**After a stylus, no touch changes the ink or the guesses unless *Fingers draw* is on.** It's proved that
+while the switch is off, no gesture that's recorded as a touch's is under way, even one that began
+earlier. Telling a touch from a stylus, that a stylus turns the switch off, and that a touch can't lift
+another pointer's gesture or move the sheet are only tested. Stet's page tests have no stylus, so
+test/stylus.mjs sends Chromium the events of one.
 
 **The tally.** It's proved that its counts and time are those of the strokes on the sheet, that all you
 accept is counted as the pen's and none as yours, and that the percentage is the pen's share, rounded

@@ -96,6 +96,8 @@ aside dl { display: grid; grid-template-columns: 1fr; gap: 0.35rem; margin: 0.75
 aside dl > div { display: flex; align-items: baseline; justify-content: space-between; gap: 0.5rem }
 aside dd { margin: 0; font-weight: 600; font-variant-numeric: tabular-nums; text-align: end }
 
+aside .fingers { padding-block: 0.75rem }
+
 .savings strong { font: 600 2.75rem/1 var(--font-heading); color: var(--primary-text) }
 .savings label { margin-top: 1rem }
 .share { height: 0.5rem; margin-top: 0.6rem; border-radius: 1rem; background: var(--border); overflow: hidden }
@@ -119,6 +121,7 @@ aside dd { margin: 0; font-weight: 600; font-variant-numeric: tabular-nums; text
   .studio > main { gap: 0.5rem }
   .studio > aside { flex-flow: row wrap; gap: 0.5rem }
   aside section { flex: 1 1 16rem }
+  aside .fingers { flex-basis: 100% }
   h1 { margin-inline-end: 1rem }
 
   .toolbar { flex-flow: row wrap; justify-content: space-evenly; padding: 0.15rem }

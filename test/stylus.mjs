@@ -55,7 +55,10 @@ const everything = () => tablet.ask(() => {
   return [paper.innerHTML, paper.getBoundingClientRect().toJSON(), JSON.stringify(localStorage)];
 });
 
-// Each passes over the middle of the sheet, where "Show me" leaves ink and guesses on Stitches.
+// The cue that runs along the guesses never stops.
+const untilStill = () => tablet.until(() => document.getAnimations().every(one => one.animationName === "sweep-along"));
+
+// These are aimed at the ink and the guesses that "Show me" leaves on Stitches.
 const touches = {
   "a tap": () => finger.drag([6850, 2500]),
   "a double tap": async () => {
@@ -92,7 +95,7 @@ for (const [use, useStylus] of Object.entries(firstUses)) {
     await finger.press("Show me");
     await tablet.until(() => document.querySelectorAll(".ink > .drawn").length === 6);
     await finger.press("Zoom in");
-    await tablet.until(() => document.getAnimations().every(one => one.animationName === "sweep-along"));
+    await untilStill();
     for (const tool of ["Pen", "Eraser"]) {
       await finger.press(tool);
       const before = await everything();
@@ -113,3 +116,88 @@ for (const [use, useStylus] of Object.entries(firstUses)) {
     expectEqual(before[1], 0);
   });
 }
+
+// Whether the switch is on, or null if it doesn't show.
+const fingersDraw = () => tablet.ask(() => document.querySelector(".fingers [role=switch]")?.checked ?? null);
+
+const sweep = [[2100, 2000], [6700, 2000]];
+
+test("fingers sweep only while Fingers draw is on", async () => {
+  await startWithThreeScales(stylus);
+  expectEqual(await fingersDraw(), false);
+  await finger.press("Fingers draw");
+  await finger.drag(...sweep);
+  expectEqual(await tally(), [3, 12]);
+  await finger.press("Undo");
+  expectEqual(await tally(), [3, 0]);
+  await finger.press("Fingers draw");
+  await finger.drag(...sweep);
+  expectEqual(await tally(), [3, 0]);
+  expectEqual(await guesses(), dozen);
+});
+
+test("the switch stays on when the stylus comes back, and a reload starts afresh", async () => {
+  await startWithThreeScales(stylus);
+  await finger.press("Fingers draw");
+  await stylus.drag([1000, 5000], [3000, 5000]);
+  expectEqual(await fingersDraw(), true);
+  await finger.drag([5000, 6000]);
+  expectEqual(await tally(), [5, 0]);
+
+  await finger.press("Fingers draw");
+  await tablet.reload();
+  expectEqual(await fingersDraw(), null);
+  await finger.drag([5000, 6000]);
+  expectEqual(await tally(), [1, 0]);
+});
+
+test("turning the switch off ends a finger's sweep", async () => {
+  await startWithThreeScales(stylus);
+  await finger.press("Fingers draw");
+  await finger.putDown(...sweep);
+  await stylus.press("Fingers draw");
+  await finger.lift();
+  expectEqual(await tally(), [3, 0]);
+});
+
+test("a mouse or a finger brings no switch, and a finger's tap accepts a guess", async () => {
+  for (const pointer of [mouse, finger]) {
+    await startWithThreeScales(pointer);
+    await stylus.press("Pen");
+    expectEqual(await fingersDraw(), null);
+    await finger.drag([4200, 2000]);
+    expectEqual(await tally(), [3, 1]);
+  }
+});
+
+const sheetBox = () => tablet.ask(() => document.querySelector("#paper").getBoundingClientRect().toJSON());
+
+test("after a stylus, a mouse still draws and a finger still moves the sheet with that tool", async () => {
+  await startWithThreeScales(stylus);
+  await mouse.drag(...sweep);
+  expectEqual(await tally(), [3, 12]);
+
+  await finger.press("Zoom in");
+  await finger.press("Move the sheet");
+  await untilStill();
+  const before = await sheetBox();
+  await finger.drag([6000, 4000], [5500, 4000], [5000, 4000]);
+  expectEqual((await sheetBox()).x < before.x - 50, true);
+});
+
+test("a palm that rests for long opens no menu", async () => {
+  await startWithThreeScales(stylus);
+  const opensMenu = pointerType => tablet.ask(pointerType => document.querySelector("#paper")
+    .dispatchEvent(new PointerEvent("contextmenu", { pointerType, bubbles: true, cancelable: true })), pointerType);
+  expectEqual([await opensMenu("touch"), await opensMenu("mouse")], [false, true]);
+});
+
+test("the switch doesn't move the sheet from under the stylus as it appears", async () => {
+  for (const [width, height] of [[1280, 800], [1024, 600], [820, 1180], [390, 800]]) {
+    await tablet.startAfresh(width, height);
+    const before = await sheetBox();
+    await stylus.putDown([1000, 1000]);
+    expectEqual([await fingersDraw(), await sheetBox()], [false, before]);
+    await stylus.lift();
+  }
+});

@@ -6,7 +6,7 @@ import ./commands { Command }
 import ./desk
 import ./drawing { Drawing }
 import ./header { Header }
-import ./notes { Noticed, Savings }
+import ./notes { FingerSwitch, Noticed, Savings }
 import ./paper { Paper }
 import ./pointer { Held }
 import ./prompt { Prompt }
@@ -40,6 +40,7 @@ view Page() {
       <Prompt/>
     </main>
     <aside>
+      <FingerSwitch/>
       <Savings shows_share={edit @shows_share}/>
       <Noticed/>
     </aside>

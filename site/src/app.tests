@@ -86,7 +86,7 @@ test "a palm that lifts during a sweep accepts nothing" {
   expect places_in(tab, ".ink") == row(1000, 3400)
 }
 
-// Tests have no stylus, so the mouse stands in for one.
+// Page tests have no stylus, so the mouse stands in for one. test/stylus.mjs has a real one.
 test "a palm that lands on a guess before the pen does neither accepts it nor blocks the pen" {
   tab = blank_sheet()
   draw_three_scales(tab)

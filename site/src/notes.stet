@@ -2,8 +2,26 @@
 import ./desk
 import ./geometry { Bounds }
 import ./paper { Mark }
+import ./pointer
 import ./stroke { Stroke }
 import ./tally { Tally }
+
+// It appears during a stylus's first stroke, so it has to be where it can't move the sheet.
+pub view FingerSwitch() {
+  if pointer.fingers != :hidden {
+    <section class="fingers">
+      <label>
+        <input
+          type="checkbox"
+          role="switch"
+          checked={pointer.fingers == :on}
+          on.change={pointer.let_fingers_draw(checked)}
+        />
+        "Fingers draw"
+      </label>
+    </section>
+  }
+}
 
 pub view Savings(edit shows_share: Bool) {
   live counted = Tally(desk.current.sheet.ink)

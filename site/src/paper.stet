@@ -8,7 +8,7 @@ import ./paths
 import ./pointer
 import ./stroke { Stroke }
 
-// A press that draws doesn't focus the frame, and holding the pen still opens no menu.
+// A press that draws doesn't focus the frame, and holding the pen or a palm still opens no menu.
 pub view Paper() {
   <Zoomable label="Sheet" most={6.0} fills={true}>
     <svg
@@ -18,7 +18,11 @@ pub view Paper() {
       role="img"
       aria-label="Your drawing"
       on.mousedown={if desk.tool != :hand { event.prevent_default() }}
-      on.contextmenu={if pointer.held is not :nothing { event.prevent_default() }}
+      on.contextmenu={
+        if pointer.held is not :nothing or pointer.fingers.ignores(event) {
+          event.prevent_default()
+        }
+      }
       on.pointerdown={pointer.press(event)}
       on.pointermove={pointer.move(event)}
       on.pointerup={pointer.lift(event)}

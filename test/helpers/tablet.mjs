@@ -5,6 +5,7 @@ import { mkdtempSync, readFileSync, rmSync } from "node:fs";
 import { createServer } from "node:http";
 import { tmpdir } from "node:os";
 import { extname, join } from "node:path";
+import { setTimeout as sleep } from "node:timers/promises";
 
 const types = { ".html": "text/html", ".js": "text/javascript", ".css": "text/css", ".wasm": "application/wasm" };
 
@@ -114,8 +115,11 @@ export async function openTablet() {
     ...spot, pointerType, button, clickCount: 1,
   }));
 
-  const touches = new Map();
-  const finger = id => pointer((phase, spot) => {
+  const touches = new Map(), sliding = new Set();
+  const finger = id => pointer(async (phase, spot) => {
+    // Chromium takes a finger that lifts on the move for a fling, and spends the next tap stopping it.
+    if (phase === "up" && sliding.delete(id)) await sleep(120);
+    if (phase === "move") sliding.add(id);
     if (phase === "up") touches.delete(id);
     else touches.set(id, { id, ...spot });
     return send("Input.dispatchTouchEvent", {
