@@ -27,7 +27,7 @@ pub fn paths_in(tab: BrowserTab, layer: Str) -> List<Text> {
   })
 }
 
-fn middle_of(path: Str) -> (Int, Int) {
+fn middle_of(path: Str) -> Vec {
   var low = vec(1e9, 1e9), high = vec(-1e9, -1e9)
   for pair in path[1..path.size - 1].split(' ') {
     numbers = pair.split(',').list().map(number => number.to_float() else panic("not a number"))
@@ -35,13 +35,19 @@ fn middle_of(path: Str) -> (Int, Int) {
     high = high.max(vec(numbers[0], numbers[1]))
   }
 
-  hundreds = ((low + high) / 200.0).map(F64.round)
-  (hundreds.x.to_int_clamped() * 100, hundreds.y.to_int_clamped() * 100)
+  (low + high) / 2.0
+}
+
+pub fn middles_in(tab: BrowserTab, layer: Str) -> List<Vec> {
+  paths_in(tab, layer).map(path => middle_of(path))
 }
 
 // The middle of each mark in a layer, to the nearest hundred.
 pub fn places_in(tab: BrowserTab, layer: Str) -> List<(Int, Int)> {
-  paths_in(tab, layer).map(path => middle_of(path))
+  middles_in(tab, layer).map(middle => {
+    hundreds = (middle / 100.0).map(F64.round)
+    (hundreds.x.to_int_clamped() * 100, hundreds.y.to_int_clamped() * 100)
+  })
 }
 
 // The guesses then begin at x = 2200, and come every 400.

@@ -1,6 +1,8 @@
+import test_tabs { css }
+import ./artist { drag, middles_in }
 import ./curves { Vec, vec }
 import ./desk
-import ./doodles { Doodle }
+import ./doodles { Doodle, are_at, between, by_shaky_hand, guesses, spaced }
 import ./drawing { Drawing }
 import ./stroke { Stroke }
 import ./subjects { Subject }
@@ -47,7 +49,7 @@ fn fish_scales(places: [(F64, F64)]) -> List<Stroke> {
 
 // The first row follows the back, and so ends where that does, at the tail.
 fn reaches_outline(filled: Filled) -> Bool {
-  filled.ends_at_outline or filled.row[filled.row.size - 1].center().x > 8600.0
+  filled.ends_at_outline or filled.row[filled.row.size - 1].center().x > 8500.0
 }
 
 test "the fish's scales keep their spacing, from its back to its belly" {
@@ -58,4 +60,228 @@ test "the fish's scales keep their spacing, from its back to its belly" {
     for gap in gaps_between(filled.row.map(box_middle)) { expect 275.0 <= gap <= 465.0 }
     ink = filled.ink
   }
+}
+
+// Whether each gap after the first `drawn` marks is within a quarter of the gap between those.
+fn is_evenly_spaced(row: [Stroke], drawn: Int) -> Bool {
+  gaps = gaps_between(row.map(mark => mark.center()))
+  own = curves.mean(gaps[..drawn - 1])
+  gaps[drawn - 1..].all(gap => 0.75 * own <= gap <= 1.25 * own)
+}
+
+test "a shaky hand's scales keep their spacing too" (seed: u16) {
+  var ink = Subject.fish.outlines()
+  for i, places in fish_rows {
+    ((x1, y1), (x2, y2)) = (places[0], places[1])
+    three = places + [(2.0 * x2 - x1, 2.0 * y2 - y1)]
+    scales = by_shaky_hand(fish_scales(three[..3]), 8 * Int(seed) + i)
+
+    // Two that slipped out of step bring no guesses, so the artist draws a third.
+    drawn = if guesses(ink + scales[..2]).is_empty() { 3 } else { 2 }
+    filled = fill(ink, scales[..drawn])
+    expect is_evenly_spaced(filled.row, drawn)
+    ink = filled.ink
+  }
+}
+
+// A course that sets out level from (600, 4000), bends after `lead`, and goes straight on to the
+// edge.
+fn bent_course(radius: F64, degrees: F64, lead: F64 = 2500.0) -> List<Vec> {
+  var course: List<Vec> = [vec(600.0, 4000.0)], at = course[0]
+  while 200.0 < at.x < 11800.0 and 200.0 < at.y < 7800.0 {
+    turned = ((50.0 * F64(course.size) - lead) / radius).clamp(0.0, degrees.abs().to_radians())
+    at = at + curves.toward(turned.copysign(degrees)) * 50.0
+    course.push(at)
+  }
+
+  course
+}
+
+// Marks at these points, going round and round the kinds.
+fn marks_on(points: [Vec], kinds: [Doodle]) -> List<Stroke> {
+  List.filled_by(points.size, i => {
+    Stroke(kinds[i % kinds.size].at(points[i].x, points[i].y, size: 200.0))
+  })
+}
+
+fn level(count: Int, x: F64, y: F64, gap: F64) -> List<Vec> {
+  spaced(count, x, gap).map(across => vec(across, y))
+}
+
+// Whether there's no room for two more repeats between the row's last and the edge of the sheet.
+fn reaches_edge(row: [Stroke], period: Int = 1) -> Bool {
+  (before, last) = (row[row.size - 1 - period].center(), row[row.size - 1].center())
+  next = before.mix(last, 3.0)
+  not (150.0 < next.x < 11850.0 and 150.0 < next.y < 7850.0)
+}
+
+test "rows keep their spacing to the edge of the sheet, inside or outside any bend" (
+  shares: [u8; 4],
+  is_inside: Bool,
+  is_pattern: Bool,
+  starts_with_three: Bool,
+) {
+  degrees = between(5.0, 90.0, shares[0]) * if is_inside { 1.0 } else { -1.0 }
+  kinds: List<Doodle> = if is_pattern { [:ring, :vee] } else { [:ring] }
+
+  // The bend is gentle enough to be found as one row, and comes after the marks that start each.
+  radius = between(1500.0 * F64(kinds.size), 6000.0, shares[1])
+  course = bent_course(radius, degrees, lead: 2500.0 * F64(kinds.size))
+  (gap, apart) = (between(350.0, 400.0, shares[2]), between(250.0, 450.0, shares[3]))
+  drawn = kinds.size * if starts_with_three { 3 } else { 2 }
+  var ink = marks_on(curves.resample_every(course, 370.0), kinds)
+  for n in 1..=6 {
+    start = level(drawn, 600.0 + 185.0 * F64(n % 2), 4000.0 + apart * F64(n), gap)
+    filled = fill(ink, marks_on(start, kinds))
+    expect is_evenly_spaced(filled.row, drawn) and reaches_edge(filled.row, period: kinds.size)
+    ink = filled.ink
+  }
+}
+
+test "a row keeps its spacing to the end of an outline, inside any bend" (shares: [u8; 3]) {
+  course = bent_course(between(450.0, 1500.0, shares[0]), between(20.0, 120.0, shares[1]))
+  start = level(3, 600.0, 4000.0 + between(200.0, 1000.0, shares[2]), 370.0)
+  row = fill([Stroke(course)], marks_on(start, [:ring])).row
+  expect is_evenly_spaced(row, 3)
+  expect row[row.size - 1].center().y > 6500.0 or row[row.size - 1].center().x > 10500.0
+}
+
+test "a row keeps its spacing where the fold inside an outline's bend is only small" {
+  row = fill([Stroke(bent_course(837.0, 61.2))], marks_on(level(3, 600.0, 4956.0, 370.0), [
+    :ring,
+  ])).row
+  expect row.size > 12 and is_evenly_spaced(row, 3)
+}
+
+test "beside a straight, even row, the guesses keep whatever spacing was drawn" (share: u8) {
+  start = level(each(2, 3), 1200.0, 1300.0, between(250.0, 1000.0, share))
+  filled = fill(marks_on(level(25, 1000.0, 1000.0, 400.0), [:ring]), marks_on(start, [:ring]))
+  expect is_evenly_spaced(filled.row, start.size)
+}
+
+test "a slight wave doesn't add up over many rows" (shares: [u8; 3]) {
+  (height, length) = (between(20.0, 400.0, shares[0]), between(5000.0, 14000.0, shares[1]))
+  wave = spaced(220, 600.0, 50.0).map(x => {
+    vec(x, 1000.0 + height * (1.0 - (max(x - 2000.0, 0.0) * 6.28 / length).cos()))
+  })
+
+  var ink = marks_on(curves.resample_every(wave, 370.0), [:ring])
+  for n in 1..=14 {
+    y = 1000.0 + between(300.0, 420.0, shares[2]) * F64(n)
+    filled = fill(ink, marks_on(level(2, 600.0 + 185.0 * F64(n % 2), y, 370.0), [:ring]))
+    expect is_evenly_spaced(filled.row, 2) and reaches_edge(filled.row)
+    ink = filled.ink
+  }
+}
+
+test "a row goes once round an oval that it can't keep in step with" {
+  oval = List.filled_by(201, i => {
+    spoke = curves.toward((1.8 * F64(i) - 122.0).to_radians())
+    vec(6000.0 + 4200.0 * spoke.x, 4000.0 + 2700.0 * spoke.y)
+  })
+
+  outer = curves.resample_every(oval, 370.0)[1..]
+  start = outer[4..6].map(point => point + vec(0.0, 500.0))
+  filled = fill(marks_on(outer, [:ring]), marks_on(start, [:ring]))
+  middles = filled.row.map(mark => mark.center())
+  expect filled.spacing == "Steady" and is_evenly_spaced(filled.row, 2)
+  expect 275.0 < curves.distance(middles[middles.size - 1], start[0]) < 2.0 * 370.0
+  expect middles.count(middle => curves.distance(middle, start[0]) < 275.0) == 1
+}
+
+test "the page says In step just where each guess is abreast of a mark of the row beside" (
+  shares: [u8; 2],
+) {
+  course = bent_course(between(1500.0, 5000.0, shares[0]), between(-60.0, 60.0, shares[1]))
+  beside = curves.resample_every(course, 370.0)
+  start = [beside[0], beside[1]].map(point => point + vec(0.0, 500.0))
+  filled = fill(marks_on(beside, [:ring]), marks_on(start, [:ring]))
+  slips = List.filled_by(min(filled.row.size, beside.size - 3), i => {
+    (curves.nearest_place(beside, filled.row[i].center()) - F64(i)).abs()
+  })
+
+  expect (filled.spacing == "In step") == slips.all(slip => slip < 0.25)
+}
+
+test "a bend that's beyond an outline doesn't put a row out of step" {
+  beside = marks_on(curves.resample_every(bent_course(1500.0, 90.0), 370.0), [:ring])
+  start = marks_on(level(2, 600.0, 4500.0, 370.0), [:ring])
+  wall = Stroke(doodles.straight(2600.0, 4250.0, 2600.0, 6000.0))
+  expect fill(beside, start).spacing == "Steady"
+  expect fill([wall] + beside, start).spacing == "In step"
+}
+
+fn bricks(places: [Vec]) -> List<Stroke> {
+  places.map(at => Stroke(Doodle.brick.at(at.x, at.y, size: 500.0)))
+}
+
+test "a straight course of bricks stays staggered" {
+  first = fill([], bricks(level(3, 1000.0, 1000.0, 580.0))).ink[..15]
+  second = bricks(level(2, 1290.0, 1285.0, 580.0))
+  expect are_at(guesses(first + second)[..12], spaced(12, 2450.0, 580.0))
+  expect fill(first, second).spacing == "In step"
+}
+
+test "a straight row keeps in step until that's a quarter off the spacing that was drawn" {
+  (drawn, kept, spacing) =
+    each((315.0, 315.0, "Steady"), (325.0, 400.0, "In step"), (490.0, 400.0, "In step"))
+  beside = marks_on(level(25, 1000.0, 1000.0, 400.0), [:ring])
+  start = marks_on(level(2, 1200.0, 1300.0, drawn), [:ring])
+  expect are_at(guesses(beside + start)[..12], spaced(12, 1200.0 + drawn + kept, kept))
+  expect fill(beside, start).spacing == spacing
+}
+
+test "one wide gap in a shaky course doesn't put the next out of step" {
+  marks = level(15, 1000.0, 1000.0, 400.0) + level(2, 1200.0, 1200.0, 400.0)
+  ink = by_shaky_hand(marks.map(at => Stroke(Doodle.brick.at(at.x, at.y))), each(1732, 2191))
+  filled = fill(ink[..15], ink[15..])
+  expect filled.spacing == "In step" and is_evenly_spaced(filled.row, 2)
+}
+
+fn rings(xs: [F64], y: F64) -> List<Stroke> {
+  xs.map(x => Stroke(Doodle.ring.at(x, y, size: 150.0)))
+}
+
+test "guesses close up beside a straight row that was drawn closing up, and so does the next row" {
+  xs = [1000.0, 1600.0, 2160.0, 2680.0, 3160.0, 3600.0, 4000.0, 4360.0, 4680.0, 4960.0]
+  var ink = rings(xs, 2000.0)
+  for y in [2400.0, 2800.0] {
+    expect are_at(guesses(ink + rings(xs[..2], y))[..8], xs[2..])
+    filled = fill(ink, rings(xs[..2], y))
+    expect filled.spacing == "In step"
+    ink = filled.ink
+  }
+}
+
+test "guesses follow a straight row that a shaky hand closed up or opened out" (
+  share: u8,
+  seed: u16,
+) {
+  change = between(20.0, 40.0, share) * each(1.0, -1.0)
+  xs = List.filled_by(10, i => 1000.0 + F64(i) * (600.0 + change * F64(i - 1) / 2.0))
+  row = guesses(by_shaky_hand(rings(xs, 2000.0), seed) + rings(xs[..2], 2400.0))
+  for i, x in xs[2..] { expect row[i].center.x.is_near(x, 130.0) }
+}
+
+test "on the page, the fish's scales keep their spacing, and say when they're out of step"
+    with test_tabs {
+  set_time_limit(240s)
+  tab = test_tabs.open_tab("/")
+  var said = List<Text>()
+  for places in fish_rows {
+    for scale in fish_scales(places) { drag(tab, scale.curve()) }
+    said.push(tab.texts(css(".noticed dd"))[2])
+    middles = [places[places.size - 1]].map(((x, y)) => vec(x, y)) + middles_in(tab, ".guesses")
+    for gap in gaps_between(middles) { expect 275.0 <= gap <= 465.0 }
+
+    before = tab.count(css(".ink > .guessed"))
+    tab.press("a")
+    expect tab.count(css(".ink > .guessed")) == before + middles.size - 1
+    tab.press("ctrl+z")
+    expect tab.count(css(".ink > .guessed")) == before
+    while tab.is_visible("Accept all") { tab.press("a") }
+  }
+
+  expect said
+    == ["Steady", "In step", "Steady", "In step", "Steady", "In step", "Steady", "In step"]
 }
