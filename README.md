@@ -108,12 +108,34 @@ earlier. Telling a touch from a stylus, that a stylus turns the switch off, and 
 another pointer's gesture or move the sheet are only tested. Stet's page tests have no stylus, so
 test/stylus.mjs sends Chromium the events of one.
 
+**Beside evenly spaced rows, the guesses keep your spacing to within a quarter.** This is only tested.
+[How rows are spaced](#how-rows-are-spaced) gives its limits.
+
 **The tally.** It's proved that its counts and time are those of the strokes on the sheet, that all you
 accept is counted as the pen's and none as yours, and that the percentage is the pen's share, rounded
 down.
 
 Where the guesses go, and all that the page shows, are only tested. The proofs are about calls that
 finish, and don't rule out a panic.
+
+## How rows are spaced
+
+A row that starts in step with the one beside it stays in step, so that staggered rows stay staggered.
+But if that would put any gap more than a quarter off the one that you drew, or a fifth beside a row
+that bends, your spacing wins for the whole row. It follows the same course just as far, and the page
+doesn't say *In step*. Your gap is the average over the last six repeats or fewer, between their middles.
+
+The pen can't tell a row that you closed up on a bend from one that the bend closed up. So the guesses
+only go past those limits, closing up or opening out with the row beside, if that row is **straight and
+plainly uneven**:
+
+- It's straight if no mark is off the line between its ends by more than a twentieth of its length.
+- It's plainly uneven if the gaps that you drew in it, taken up to three at a time, differ by over a tenth
+  and by more than a hand's slips. Where the pen drew them, they have to differ by over two thirds.
+
+A row that you drew by hand is only followed while it turns by less than about 18° from one repeat to
+the next. Beside a row that closes on itself, the guesses may go straight on, and a new row that starts
+just where it closed may be misread as part of a longer pattern.
 
 ## What counts as a row
 
@@ -162,6 +184,7 @@ It's all in site/src.
 | crossing, undoing | Proofs of when segments meet, and of undo and redo |
 | curves, shape, stroke | Strokes, and when two are alike |
 | guesser, run, trend, track, edges, rows, forecast, reading | Finding a pattern and carrying it on |
+| spacing | Whether guesses keep the artist's spacing |
 | membership | Whether a stroke is in a row |
 | gesture, sweep | Telling a sweep from a stroke |
 | desk, pointer, commands, demo, saved | The page's state, and what each press does to it |

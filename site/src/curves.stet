@@ -37,6 +37,8 @@ pub fn steps_of(curve: [Vec]) -> List<Vec> {
   List.filled_by(curve.size - 1, i => curve[i + 1] - curve[i])
 }
 
+pub fn gaps_of(curve: [Vec]) -> List<F64> { steps_of(curve).map(step => step.length()) }
+
 pub fn length_of(curve: [Vec]) -> F64 { steps_of(curve).sum(step => step.length()) }
 
 // A place on a curve is the index of a point, plus the fraction of the way to the next one.
@@ -69,7 +71,7 @@ pub fn distance_to(curve: [Vec], point: Vec) -> F64 {
 pub fn resample(curve: [Vec], count: Int) -> List<Vec> {
   require curve.size >= 2 and count >= 2
 
-  lengths = steps_of(curve).map(step => step.length())
+  lengths = gaps_of(curve)
   spacing = lengths.sum() / F64(count - 1)
   var points = List<Vec>(), index = 0, passed = 0.0
   for i in 0..count {

@@ -83,8 +83,10 @@ fn track_beside(outline: Stroke, index: Int, run: Run) -> Track? {
   part = smooth_part(samples, centers)
   if part.size <= 2 * corner_span { return none }
 
-  (parallel, gap) = track.parallel_to(curves.smooth(part, 10), centers, 5)
-  points = curves.resample_every(curves.smooth(parallel, 2), run.stride() / F64(track.detail))
+  guide = curves.smooth(part, 10)
+  (parallel, gap) = track.parallel_to(guide, centers, 5)
+  course = curves.smooth(track.unfolded(parallel, guide, gap), 2)
+  points = curves.resample_every(course, run.stride() / F64(track.detail))
   beside = Track { points, gap, guide: :edge(stretch_of(part, curve, index)) }
   if beside.suits(run) { beside } else { none }
 }

@@ -37,6 +37,13 @@ pub fn Forecast.new(take run: Run, take path: Track) -> Forecast {
   Forecast { run, track: path, places, spacing, size, turning }
 }
 
+// How far along the track a copy of this mark is from the middle of its repeat.
+fn Forecast.lead_of(self, mark: [Stroke], source: Int, ahead: Int) -> F64 {
+  behind = source - (@run.repeats() - 1)
+  lead = @track.place_of(stroke.center_of(mark)) - @places[source]
+  lead * @spacing.length_at(ahead) / @spacing.length_at(behind)
+}
+
 // Copies a mark of the repeat `source`, for the repeat that's `ahead` of the latest, at `place`.
 fn Forecast.copy_of(self, mark: [Stroke], source: Int, ahead: Int, place: F64) -> Guess {
   claim result.strokes.size == mark.size
@@ -45,7 +52,7 @@ fn Forecast.copy_of(self, mark: [Stroke], source: Int, ahead: Int, place: F64) -
   behind = source - (@run.repeats() - 1)
   center = stroke.center_of(mark)
   from = @track.place_of(center)
-  to = place + (from - @places[source]) * @spacing.length_at(ahead) / @spacing.length_at(behind)
+  to = place + @lead_of(mark, source, ahead)
 
   row_turn = @track.heading_at(to) - @track.heading_at(from)
   spin = @turning.spin * F64(ahead - behind)
@@ -66,13 +73,18 @@ pub fn Forecast.guesses(self) -> List<Guess> {
   copied = min(repeats, repeats_copied)
   marks = @run.marks()
   var guesses = List<Guess>(), place = @places[repeats - 1]
+  var last = @track.place_of(stroke.center_of(@run.latest()[marks[marks.size - 1].0..]))
   for ahead in 1..=most_guesses / marks.size {
     place += @spacing.length_at(ahead)
     if place > @track.end() { break }
 
     source = repeats - copied + (ahead - 1) % copied
     for (from, to) in marks {
-      guess = @copy_of(@run.repeat(source)[from..to], source, ahead, place)
+      mark = @run.repeat(source)[from..to]
+      lead = @lead_of(mark, source, ahead)
+      place += @track.detour(last, place + lead)
+      last = place + lead
+      guess = @copy_of(mark, source, ahead, place)
       if not guess.is_on_sheet() { return guesses }
       guesses.push(guess)
     }

@@ -6,6 +6,7 @@ import ./offer { Proposal }
 import ./reading { Reading }
 import ./rows
 import ./run { Run }
+import ./spacing
 import ./stroke { Guess, Stroke }
 import ./track { Track }
 
@@ -75,14 +76,14 @@ fn uncrowded(guesses: [Guess], ink: [Stroke], found: Run) -> List<Guess> {
   ]
 }
 
-pub fn propose(ink: [Stroke]) -> Proposal? {
-  claim if result is some(proposal) { proposal.carries_on(ink) }
+fn proposal_for(ink: [Stroke], outlook: Forecast) -> Proposal {
+  proved require outlook.run.ends(ink)
+  claim result.carries_on(ink)
 
-  outlook = try look_ahead(ink)
   guesses = uncrowded(outlook.guesses(), ink, outlook.run)
   var proposal = Proposal {
     run: outlook.run,
-    start: (try ink.last()).center(),
+    start: ink[ink.size - 1].center(),
     guesses,
     reading: Reading(outlook),
   }
@@ -93,6 +94,32 @@ pub fn propose(ink: [Stroke]) -> Proposal? {
       proposal.guesses =
         proposal.guesses.map(guess => edges.kept_off(guess, ink[edge.stroke], edge))
     }
+  }
+
+  proposal
+}
+
+// What lies beyond an outline is never shown, so it doesn't count.
+fn keeps_spacing(ink: [Stroke], proposal: Proposal, leeway: F64) -> Bool {
+  proved require proposal.carries_on(ink)
+
+  misplaced = spacing.first_misplaced(proposal.run, proposal.guesses, leeway) else return true
+  so_far = Proposal { ..proposal, guesses: proposal.guesses[..=misplaced] }
+  offer.allowed(ink, so_far).size <= misplaced
+}
+
+pub fn propose(ink: [Stroke]) -> Proposal? {
+  claim if result is some(proposal) { proposal.carries_on(ink) }
+
+  outlook = try look_ahead(ink)
+  var proposal = proposal_for(ink, outlook)
+  if outlook.track.guide is not :row(_) or keeps_spacing(ink, proposal, spacing.bend_leeway) {
+    return proposal
+  }
+
+  for steadier in rows.steadier_tracks(ink, outlook.run) {
+    proposal = proposal_for(ink, Forecast(copy outlook.run, steadier))
+    if keeps_spacing(ink, proposal, spacing.most_leeway) { break }
   }
 
   proposal

@@ -257,10 +257,17 @@ test "guesses follow a straight row that a shaky hand closed up or opened out" (
   share: u8,
   seed: u16,
 ) {
+  // The gaps stay wide enough for the row to be found whole, however the hand slips.
   change = between(20.0, 40.0, share) * each(1.0, -1.0)
-  xs = List.filled_by(10, i => 1000.0 + F64(i) * (600.0 + change * F64(i - 1) / 2.0))
+  xs = List.filled_by(10, i => 1000.0 + F64(i) * (800.0 + change * F64(i - 1) / 2.0))
   row = guesses(by_shaky_hand(rings(xs, 2000.0), seed) + rings(xs[..2], 2400.0))
   for i, x in xs[2..] { expect row[i].center.x.is_near(x, 130.0) }
+}
+
+test "guesses follow a shaky row that opens out by little more than a quarter" {
+  xs = List.filled_by(10, i => 1000.0 + F64(i) * (590.0 + 10.0 * F64(i)))
+  ink = by_shaky_hand(rings(xs, 2000.0), 48168)
+  expect fill(ink, rings(xs[..2], 2400.0)).spacing == "In step"
 }
 
 test "on the page, the fish's scales keep their spacing, and say when they're out of step"

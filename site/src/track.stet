@@ -31,6 +31,21 @@ pub fn Track.heading_at(self, place: F64) -> F64 {
   curves.angle_of(@point_at(place + 2.0) - @point_at(place - 2.0))
 }
 
+// Round a corner, two places are closer than the way between them is long. This is how much further
+// on the second has to be, for marks there not to look bunched.
+pub fn Track.detour(self, from: F64, to: F64) -> F64 {
+  way = List.filled_by(detail + 1, i => @point_at(from + (to - from) * F64(i) / F64(detail)))
+
+  // The way is measured by its middling step, since those that cut a corner come out short.
+  least = 0.85 * curves.gaps_of(way).sorted()[detail / 2] * F64(detail)
+  var further = 0.0
+  while to + further < @end() and curves.distance(way[0], @point_at(to + further)) < least {
+    further += 0.25
+  }
+
+  further
+}
+
 // Whether the run has been keeping to this track, and has room to go on along it.
 pub fn Track.suits(self, run: Run) -> Bool {
   centers = run.centers()
@@ -60,6 +75,17 @@ pub fn parallel_to(guide: [Vec], centers: [Vec], span: Int) -> (List<Vec>, F64) 
 
   offset = curves.mean(offsets)
   (List.filled_by(guide.size, i => guide[i] + normals[i] * offset), offset.abs())
+}
+
+// Inside a tight bend a parallel folds back over itself, and marks would pile up there. This cuts
+// out the fold, which is nearer to the guide than the rest, and leaves a corner.
+pub fn unfolded(parallel: [Vec], guide: [Vec], gap: F64) -> List<Vec> {
+  (steps, guide_steps) = (curves.steps_of(parallel), curves.steps_of(guide))
+  turns_back = List.filled_by(steps.size, i => steps[i].dot(guide_steps[i])).any(way => way < 0.0)
+  if not turns_back { return parallel }
+
+  kept = parallel.filter(point => curves.distance_to(guide, point) >= 0.97 * gap)
+  if kept.size < 2 { parallel } else { kept }
 }
 
 // A row that's within a few degrees of level or upright was probably meant to be.
