@@ -8,25 +8,6 @@ in Chromium, with simulated hands.
     stet prove          # proves the claims
     stet test --scripts # runs the tests, some of them in Chromium
 
-## Questions for the owner
-
-The spec leaves these open. Each says what the page does today, and what it could do instead.
-
-- **Should a fence or a grid stop hatching?** Three like lines in a row don't, since they look just like
-  hatching that's to be crossed. Stopping at them would end cross-hatching.
-  [The other doubtful outlines](#what-counts-as-a-row) are listed below.
-- **Should a guess keep clear of an outline's thickness?** It may come up to the line's middle, so bold
-  ink can overlap by a few pixels. A margin would end rows a little sooner.
-- **Are a scale and a vee similar marks?** They count as such, so scale, vee, scale brings guesses, which
-  seldom alternate until there are six. A stricter likeness would turn away shaky zigzags.
-- **Should a row's own first mark stop it?** It does if the marks overlap and it's over half as large again
-  as the last. The same strokes could be a circle with two bubbles inside.
-- **Should the keyboard accept one guess, or erase one stroke?** It can only accept all, undo or clear,
-  and can't draw. That would take a cursor that steps through the guesses and the ink.
-- **Should work be safer?** *Clear* can't be undone after a reload, a browser that's killed can lose a
-  minute, and a full one shows a notice but lets the tab close. The page could ask before clearing, and
-  move the sheets to `storage.records`.
-
 ## Using it
 
 - **Draw a small mark three times in a row,** or press *Show me*. Pale guesses appear ahead. They follow
@@ -49,6 +30,18 @@ The spec leaves these open. Each says what the page does today, and what it coul
 
 There are three sheets to practice on and a blank one. Their ink is kept in the browser, though
 guesses and undo history don't outlast a reload. *Download* gives an SVG file.
+
+## Limits
+
+- **A fence or a grid doesn't stop hatching,** since three like lines in a row look just like hatching
+  that's to be crossed. [The other doubtful outlines](#what-counts-as-a-row) are listed below.
+- **A guess may come up to an outline's middle,** so bold ink can overlap by a few pixels.
+- **A scale and a vee are similar marks.** So scale, vee, scale brings guesses, which seldom alternate
+  until there are six.
+- **A row's own first mark may stop it,** if the marks overlap and it's over half as large again as the last.
+- **The keyboard** can accept all, undo or clear. It can't draw, accept one guess or erase one stroke.
+- **Work can be lost.** *Clear* can't be undone after a reload, a browser that's killed can lose a minute,
+  and a full one shows a notice but lets the tab close.
 
 ## The rules that it keeps
 
@@ -92,9 +85,9 @@ rounding them to the grid, are only tested.
 - An outline that resembles the marks is only followed if your latest repeat touches it, which is only
   tested.
 
-The guesser ends a row sooner at the edge of the sheet, at the end of what it follows, and where a guess
-would land on a mark that's already there, unless they're straight lines that cross. So that a row goes
-on as far as an outline is only tested.
+The guesser ends a row sooner at the edge of the sheet, at the end of what it follows, after one lap of
+a loop, and where a guess would land on a mark that's already there, unless they're straight lines that
+cross. So that a row goes on as far as an outline is only tested.
 
 **One undo removes exactly the batch that was last accepted.** It's proved that an undo after accepting
 puts the sheet back exactly as it was, with those guesses pale again, even if you've dismissed the rest.
