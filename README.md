@@ -18,7 +18,9 @@ in Chromium, with simulated hands.
   guesses is a dot, a tap draws a dot.
 - **Patterns** can have up to six strokes, which may differ in shape, size, angle or color. Draw the
   whole pattern three times. Beside a row of the same marks, twice is usually enough.
-- **Escape, undo and redo** cancel a stroke that's under way. A does nothing until the pen has lifted.
+- **Start a second row beside the first,** and press *Fill the area* or F. Pale rows
+  [cover the whole area](#filling-an-area), and you accept them in the same ways.
+- **Escape, undo and redo** cancel a stroke that's under way. A and F do nothing until the pen has lifted.
 - **Once a stylus has touched a sheet,** a touch on any sheet does nothing with the pen or the eraser, so
   your hand can rest there. Touches still work the buttons, *Move the sheet* and the border round the
   sheet, which pans and zooms. A switch appears, *Fingers draw*, which lets them draw again until you turn
@@ -30,6 +32,22 @@ in Chromium, with simulated hands.
 
 There are three sheets to practice on and a blank one. Their ink is kept in the browser, though
 guesses and undo history don't outlast a reload. *Download* gives an SVG file.
+
+## Filling an area
+
+A fill is ready when the last marks that you drew by hand start a row beside another of the same marks,
+whatever became of their guesses. Until then, asking changes nothing, and the page says what to draw.
+
+- **The area** is the paper that can be reached from the middle of your last mark without crossing an
+  outline or leaving the sheet. **An opening under 120 wide counts as closed.** That's about ten pixels,
+  on a sheet of 12,000 by 8,000.
+- **The rows** follow the course of yours, as far apart as yours, and keep your spacing to within a
+  quarter. Straight rows keep your stagger. Marks that were growing, spinning or closing up stay as they
+  last were.
+- **A guess is left out** if it would touch an outline, even a seam, or land on a mark. Its neighbors keep
+  their places.
+- **At most 500 guesses show,** those nearest your last mark. Ask again for what's still missing.
+- **Escape, drawing and erasing** dismiss a fill. Asking is no step to undo.
 
 ## Limits
 
