@@ -67,6 +67,12 @@ pub fn distance_to(curve: [Vec], point: Vec) -> F64 {
   distance(point_at(curve, nearest_place(curve, point)), point)
 }
 
+// How far the point is to the curve's right, or to that of the line that carries it straight on.
+pub fn aside_of(curve: [Vec], point: Vec) -> F64 {
+  index = nearest_place(curve, point).to_int_clamped(0, curve.size - 2)
+  (curve[index + 1] - curve[index]).normalize_or_zero().cross(point - curve[index])
+}
+
 // Spaces `count` points evenly from one end of the curve to the other.
 pub fn resample(curve: [Vec], count: Int) -> List<Vec> {
   require curve.size >= 2 and count >= 2

@@ -8,6 +8,9 @@ import ./track { Track }
 // A course is carried this many steps past each end of the row that it's taken from.
 const overrun = 8
 
+// Whether rows of marks of this size are side by side, when they're this far apart.
+pub fn is_beside(apart: F64, size: F64) -> Bool { 0.15 * size <= apart <= 2.0 * size + 400.0 }
+
 // The earlier mark that's most nearly abreast of the run's latest.
 fn neighbor(earlier: [Stroke], run: Run, heading: Vec) -> Stroke? {
   (latest, size) = (stroke.center_of(run.latest()), run.mark_size())
@@ -17,14 +20,14 @@ fn neighbor(earlier: [Stroke], run: Run, heading: Vec) -> Stroke? {
     mark.origin != :printed
       and mark.size() <= 2.0 * max(size, stride)
       and offset.dot(heading).abs() <= max(stride, mark.size())
-      and 0.15 * size <= offset.cross(heading).abs() <= 2.0 * size + 400.0
+      and is_beside(offset.cross(heading).abs(), size)
   })
 
   abreast.min_by(mark => curves.distance(mark.center(), latest).to_int_clamped())
 }
 
 // The step from a mark to the next in its row, where that goes much the same way as the heading.
-fn first_step(centers: [Vec], from: Vec, heading: Vec, shortest: F64) -> Vec? {
+pub fn first_step(centers: [Vec], from: Vec, heading: Vec, shortest: F64) -> Vec? {
   steps = centers.map(center => (center - from) * (center - from).dot(heading).sign())
   in_line = steps.filter(
     step => step.length() > shortest and step.cross(heading).abs() < 0.45 * step.length()
@@ -171,7 +174,7 @@ pub fn steadier_tracks(ink: [Stroke], run: Run) -> List<Track> {
 }
 
 // Whether some of these strokes are put together as the mark's are, and face the same way.
-fn has_whole(strokes: [Stroke], mark: [Stroke]) -> Bool {
+pub fn has_whole(strokes: [Stroke], mark: [Stroke]) -> Bool {
   strokes.any(first => {
     shift = first.center() - mark[0].center()
     var used = List<Int>()

@@ -267,7 +267,7 @@ fn Run.roughness(self) -> F64 {
 
 fn Run.mismatch(self) -> F64 { curves.mean(@changes().map(one => one.mismatch)) }
 
-fn last_repeats(strokes: [Stroke], period: Int, repeats: Int) -> Run {
+pub fn last_repeats(strokes: [Stroke], period: Int, repeats: Int) -> Run {
   Run { strokes: strokes[strokes.size - period * repeats..], period }
 }
 
@@ -328,16 +328,26 @@ pub fn are_fellows(a: Stroke, b: Stroke) -> Bool {
 
 // Just two repeats, both drawn by hand and closely alike. That's too few to set a course by, but
 // it's enough to start a row beside an earlier one.
+pub fn pair_of(ink: [Stroke], period: Int) -> Run? {
+  require 1 <= period <= longest_period
+  claim if result is some(pair) { pair.ends(ink) and pair.strokes.size == 2 * pair.period }
+
+  if ink.size < 2 * period { return none }
+  pair = last_repeats(ink, period, 2)
+  are_twins = List
+    .filled_by(period, i => i)
+    .all(i => are_fellows(pair.strokes[i], pair.strokes[i + period]))
+  is_by_hand = pair.strokes.all(one => one.is_by_hand())
+  is_pair = are_twins and is_by_hand and reach(pair.strokes, period) == 2 * period
+  if is_pair { pair } else { none }
+}
+
+// The pair with the simplest pattern.
 pub fn find_pair(ink: [Stroke]) -> Run? {
   claim if result is some(pair) { pair.ends(ink) and pair.strokes.size == 2 * pair.period }
 
-  for period in 1..=min(longest_period, ink.size / 2) {
-    pair = last_repeats(ink, period, 2)
-    are_twins = List
-      .filled_by(period, i => i)
-      .all(i => are_fellows(pair.strokes[i], pair.strokes[i + period]))
-    is_by_hand = pair.strokes.all(one => one.is_by_hand())
-    if are_twins and is_by_hand and reach(pair.strokes, period) == 2 * period { return pair }
+  for period in 1..=longest_period {
+    if pair_of(ink, period) is some(pair) { return pair }
   }
 
   none

@@ -1,0 +1,226 @@
+// Finds the two rows that a fill carries on: the artist's latest, and the one that it's beside.
+import ./curves { Vec }
+import ./offer
+import ./rows
+import ./run { Run }
+import ./stroke { Stroke }
+
+// Rows that are closer than this are one row, drawn by a shaky hand.
+const least_apart = 30.0
+
+// The row beside is looked for among this many strokes, so that a crowded sheet isn't slow.
+const most_neighbors = 60
+
+pub data Swatch {
+  // The ink up to here ends with the run. All that comes later was accepted.
+  drawn: Int,
+  run: Run,
+  // Each repeat is known by one of its strokes, which is at this position in it.
+  key: Int,
+  // The key strokes of each row, in the direction that the run goes.
+  own: List<Stroke>,
+  beside: List<Stroke>,
+}
+
+pub fn middles_of(strokes: [Stroke]) -> List<Vec> { strokes.map(one => one.center()) }
+
+// How badly the run's repeat fits the strokes, once it's been moved by `shift`. A part that's there
+// in another color, size or angle counts for less than one that's missing.
+fn misfit(near: [Stroke], found: Run, shift: Vec) -> Int {
+  repeat = found.latest()
+  is_one_pen = repeat.all(part => part.pen == repeat[0].pen)
+  repeat.sum(part => {
+    there = near.filter(other => {
+      curves.distance(other.center(), part.center() + shift) < 2.0 * run.slip(part.size())
+        and other.is_like(part)
+    })
+
+    is_matched =
+      there.any(other => (is_one_pen or other.pen == part.pen) and run.are_fellows(other, part))
+    if is_matched { 0 } else if there.is_empty() { 2 } else { 1 }
+  })
+}
+
+// The key stroke of the nearest repeat that's abreast of the run, of those that match it best.
+fn neighbor(earlier: [Stroke], found: Run, model: Stroke, keys: [Vec]) -> Stroke? {
+  (stride, span) = (found.stride(), keys[keys.size - 1] - keys[0])
+  heading = try span.normalize()
+  farthest = 2.0 * stride + 3.0 * found.mark_size() + 400.0
+  var near = earlier.filter(one => {
+    one.origin != :printed and curves.distance_to(keys, one.center()) <= farthest
+  })
+
+  near.sort_by(one => curves.distance_to(keys, one.center()).to_int_clamped())
+  near.truncate(most_neighbors)
+
+  // The order isn't compared here, since a row that was drawn the other way has it backward.
+  has_same_marks = found.marks().all(((from, to)) => {
+    mark = found.latest()[from..to]
+    if mark is [only] { near.any(one => one.is_like(only)) } else { rows.has_whole(near, mark) }
+  })
+
+  if not has_same_marks { return none }
+  abreast = near.filter(one => {
+    (along, aside) =
+      ((one.center() - keys[0]).dot(heading), curves.aside_of(keys, one.center()).abs())
+
+    // One that's behind the run could be an earlier mark of its own row, which slipped.
+    least = if along < 0.0 { 2.0 * run.slip(one.size()) } else { least_apart }
+    -0.75 * stride <= along <= span.length() + 1.1 * stride
+      and aside >= least
+      and rows.is_beside(aside, found.mark_size())
+      and one.is_like(model)
+  })
+
+  abreast.min_by(one => misfit(near, found, one.center() - model.center()))
+}
+
+// How far a mark may be from where its row would put it: a share of a step along the row, and a
+// distance aside.
+data Leeway { along: F64, aside: F64 }
+
+// The marks that carry a row on from this one. Where two rows cross, it keeps to those that face
+// the same way.
+fn walk(marks: [Stroke], from: Stroke, first: Vec, leeway: Leeway) -> List<Stroke> {
+  var row: List<Stroke> = [from], step = first
+  loop {
+    last = copy row[row.size - 1]
+    (goal, length) = (last.center() + step, step.length())
+    ahead = marks.filter(one => {
+      miss = one.center() - goal
+      miss.dot(step).abs() < leeway.along * length * length
+        and miss.cross(step).abs() < leeway.aside * length
+        and one.origin != :printed
+        and one.is_like(last)
+    })
+
+    next = ahead.min_by(one => {
+      (not run.are_fellows(one, last), curves.distance(one.center(), goal).to_int_clamped())
+    }) else break
+
+    if row.any(one => one.center() == next.center()) { break }
+    step = step.mix(next.center() - last.center(), 0.6)
+    row.push(next)
+  }
+
+  row[1..]
+}
+
+// The whole row that goes through this mark. If it's a loop, it goes round once.
+fn row_through(marks: [Stroke], mark: Stroke, step: Vec, leeway: Leeway) -> List<Stroke> {
+  onward = [mark] + walk(marks, mark, step, leeway)
+  behind = walk(marks, mark, -step, leeway)
+  lap = behind.find_where(one => onward.any(other => other.center() == one.center()))
+  behind[..lap else behind.size].reversed() + onward
+}
+
+// Whether the keys are all about as far from the row as the nearest is. Past its ends, where it
+// can only be guessed at, it's enough that they don't carry it on.
+fn keeps_beside(row: [Vec], keys: [Vec], found: Run) -> Bool {
+  nearest = keys.min_by(key => curves.distance_to(row, key).to_int_clamped()) else panic("no keys")
+  apart = curves.aside_of(row, nearest)
+  leeway = min(0.6 * apart.abs(), max(0.3 * found.stride(), 2.0 * run.slip(found.mark_size())))
+  apart.abs() >= least_apart and keys.all(key => {
+    aside = curves.aside_of(row, key)
+    if 0.0 < curves.nearest_place(row, key) < F64(row.size - 1) {
+      (aside - apart).abs() <= leeway
+    } else {
+      aside / apart > 0.4 or curves.distance_to(row, key) > apart.abs() + 2.0 * found.stride()
+    }
+  })
+}
+
+fn swatch_of(ink: [Stroke], found: Run) -> Swatch? {
+  proved require found.ends(ink)
+  claim if result is some(swatch) { swatch.drawn == ink.size and identical(swatch.run, found) }
+
+  key = found.latest().find_where(one => one.size() == found.mark_size()) else panic("no largest")
+  own = List.filled_by(found.repeats(), i => found.repeat(i)[key])
+  (earlier, keys) = (ink[..ink.size - found.strokes.size], middles_of(own))
+  mark = try neighbor(earlier, found, own[own.size - 1], keys)
+  apart = curves.aside_of(keys, mark.center()).abs()
+
+  // A row of one mark may have a spacing of its own. In a pattern, that would be some other stroke.
+  var step = curves.steps_of(keys)[
+    curves.nearest_place(keys, mark.center()).to_int_clamped(0, keys.size - 2)
+  ]
+  if found.period == 1 {
+    in_line = earlier.filter(one => {
+      offset = one.center() - mark.center()
+      offset.length() < 3.0 * step.length()
+        and offset.cross(step).abs() < 0.7 * apart * step.length()
+        and one.is_like(mark)
+    })
+
+    step = try rows.first_step(
+      middles_of(in_line),
+      mark.center(),
+      step.normalize_or_zero(),
+      0.3 * step.length(),
+    )
+  }
+
+  leeway = Leeway {
+    along: 0.55 / F64(found.marks().size),
+    aside: min(max(0.45 * step.length(), run.slip(mark.size())), 0.7 * apart),
+  }
+
+  beside = row_through(earlier, mark, step, leeway)
+  if beside.size < 2 or not keeps_beside(middles_of(beside), keys, found) { return none }
+
+  // Two marks are only a row if they started one beside another.
+  position = earlier.find_where(one => one.center() == mark.center()) else panic("not in the ink")
+  if beside.size == 2 and offer.is_outline(ink, position, found) { return none }
+
+  behind = walk(earlier, own[0], keys[0] - keys[1], leeway)
+  Swatch { drawn: ink.size, run: found, key, own: behind.reversed() + own, beside }
+}
+
+// Whether the pair's repeat is itself a shorter one over again, as any two bricks are.
+fn is_padded(pair: Run) -> Bool {
+  strokes = pair.strokes
+  List.filled_by(pair.period - 1, i => i + 1).any(period => {
+    List.filled_by(strokes.size - period, i => i).all(i => {
+      strokes[i].pen == strokes[i + period].pen and run.are_fellows(strokes[i], strokes[i + period])
+    })
+  })
+}
+
+// The ways to read the end of the ink as a run, with the likeliest first.
+fn readings(ink: [Stroke]) -> List<Run> {
+  claim every found in result { found.ends(ink) }
+
+  var plain = List<Run>(), padded = List<Run>()
+
+  // The end of one row can look like the start of the next, so each shorter run is tried too.
+  if run.find(ink) is some(found) {
+    for repeats in 2..=found.repeats() {
+      plain.push(run.last_repeats(found.strokes, found.period, repeats))
+    }
+  }
+
+  for period in 1..=run.longest_period {
+    pair = run.pair_of(ink, period) else continue
+    if is_padded(pair) {
+      padded.push(pair)
+    } else if not plain.any(found => found.period == period) {
+      plain.push(pair)
+    }
+  }
+
+  plain.sorted_by(found => -found.strokes.size) + padded
+}
+
+pub fn find(ink: [Stroke]) -> Swatch? {
+  claim if result is some(swatch) {
+    0 <= swatch.drawn <= ink.size and swatch.run.ends(ink[..swatch.drawn])
+  }
+
+  drawn = ink[..=try ink.find_last_where(one => one.is_by_hand())]
+  for found in readings(drawn) {
+    swatch = swatch_of(drawn, found) else continue
+    if offer.has_seen_enough(drawn, found.latest()) { return swatch }
+  }
+
+  none
+}

@@ -1,0 +1,51 @@
+// What the tests of a fill draw before they ask for one.
+import ./curves { Vec, vec }
+import ./doodles { Doodle, spaced }
+import ./stroke { Color, Pen, Stroke }
+
+pub fn the_box() -> Stroke { Stroke(doodles.box(1000.0, 1000.0, 6000.0, 3200.0)) }
+
+pub fn level(count: Int, x: F64, y: F64, gap: F64) -> List<Vec> {
+  spaced(count, x, gap).map(across => vec(across, y))
+}
+
+pub fn marks(kind: Doodle, size: F64, places: [Vec]) -> List<Stroke> {
+  places.map(at => Stroke(kind.at(at.x, at.y, size: size)))
+}
+
+pub fn bricks(places: [Vec]) -> List<Stroke> { marks(:brick, 500.0, places) }
+
+// Three bricks from this place on, and two staggered below them.
+pub fn five_bricks(x: F64 = 1400.0, y: F64 = 1200.0) -> List<Stroke> {
+  bricks(level(3, x, y, 600.0) + level(2, x + 300.0, y + 300.0, 600.0))
+}
+
+// Marks 240 across, which go round and round the pattern.
+pub fn in_turn(pattern: [(Doodle, Color)], places: [Vec]) -> List<Stroke> {
+  List.filled_by(places.size, i => {
+    (kind, color) = pattern[i % pattern.size]
+    Stroke(kind.at(places[i].x, places[i].y, size: 240.0), pen: Pen { color })
+  })
+}
+
+pub const ring_and_vee: List<(Doodle, Color)> = [(:ring, :red), (:vee, :blue)]
+
+pub fn checkers() -> List<Stroke> {
+  in_turn(ring_and_vee, level(8, 1300.0, 1300.0, 400.0) + level(4, 1700.0, 1700.0, 400.0))
+}
+
+pub fn five_scales() -> List<Stroke> {
+  places = [(4100.0, 2437.0), (4470.0, 2389.0), (4840.0, 2363.0), (4280.0, 2872.0), (4650.0, 2843.0)]
+  places.map(((x, y)) => Stroke(Doodle.scale.at(x, y, size: 400.0, degrees: -90.0).reversed()))
+}
+
+// The ink, with all the guesses that its last stroke brings.
+pub fn accepted(ink: [Stroke]) -> List<Stroke> {
+  ink + doodles.guesses(ink).flat_map(guess => guess.strokes)
+}
+
+// The middle of the box round a mark.
+pub fn place_of(mark: Stroke) -> Vec {
+  bounds = mark.line.bounds
+  vec(F64(bounds.left + bounds.right), F64(bounds.top + bounds.bottom)) / 2.0
+}
