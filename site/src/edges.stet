@@ -62,6 +62,21 @@ fn smooth_part(samples: [Vec], centers: [Vec]) -> [Vec] {
   samples[from..=to]
 }
 
+// The part of an outline that's beside the first of these centers, from corner to corner, and
+// whether that's a whole loop. It goes the way that they do.
+pub fn side_beside(outline: Stroke, centers: [Vec]) -> (List<Vec>, Bool) {
+  samples = in_run_order(outline.curve(), centers)
+  is_loop = as_loop(curves.resample_every(outline.curve(), sample_gap)) is not none
+
+  // With a lap on each side, the part can run past the join either way.
+  (laps, lead) = if is_loop { (samples + samples + samples, samples.size) } else { (samples, 0) }
+  var from = lead + index_near(samples, centers[0]), to = from
+  while from > 0 and not is_corner(laps, from - 1) { from -= 1 }
+  while to < laps.size - 1 and not is_corner(laps, to + 1) { to += 1 }
+
+  if to - from > samples.size { (samples, true) } else { (laps[from..=to], false) }
+}
+
 // Which of the stroke's own segments the part lies on.
 fn stretch_of(part: [Vec], curve: [Vec], index: Int) -> Stretch {
   ends = [part[0], part[part.size - 1]].map(point => curves.nearest_place(curve, point))
@@ -103,12 +118,14 @@ fn can_follow(ink: [Stroke], index: Int, run: Run) -> Bool {
   not is_passed_by and offer.is_outline(ink, index, run)
 }
 
+pub fn farthest_followed(mark_size: F64) -> F64 { 3.0 * mark_size + 500.0 }
+
 // A track for each outline that the run is keeping beside.
 pub fn tracks(ink: [Stroke], run: Run) -> List<Track> {
   proved require run.ends(ink)
 
   latest = stroke.center_of(run.latest())
-  farthest = 3.0 * run.mark_size() + 500.0
+  farthest = farthest_followed(run.mark_size())
   var found = List<Track>()
   for index, outline in ink[..ink.size - run.strokes.size] {
     is_near = curves.distance(outline.center(), latest) <= outline.size() + farthest

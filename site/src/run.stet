@@ -334,9 +334,8 @@ pub fn pair_of(ink: [Stroke], period: Int) -> Run? {
 
   if ink.size < 2 * period { return none }
   pair = last_repeats(ink, period, 2)
-  are_twins = List
-    .filled_by(period, i => i)
-    .all(i => are_fellows(pair.strokes[i], pair.strokes[i + period]))
+  are_twins =
+    List.filled_by(period, i => i).all(i => are_fellows(pair.strokes[i], pair.strokes[i + period]))
   is_by_hand = pair.strokes.all(one => one.is_by_hand())
   is_pair = are_twins and is_by_hand and reach(pair.strokes, period) == 2 * period
   if is_pair { pair } else { none }

@@ -54,7 +54,8 @@ fn neighbor(earlier: [Stroke], found: Run, model: Stroke, keys: [Vec]) -> Stroke
   near.truncate(most_neighbors)
 
   // The order isn't compared here, since a row that was drawn the other way has it backward.
-  has_same_marks = found.marks().all(((from, to)) => {
+  marks = found.marks()
+  has_same_marks = marks.all(((from, to)) => {
     mark = found.latest()[from..to]
     if mark is [only] { near.any(one => one.is_like(only)) } else { rows.has_whole(near, mark) }
   })
@@ -66,7 +67,7 @@ fn neighbor(earlier: [Stroke], found: Run, model: Stroke, keys: [Vec]) -> Stroke
 
     // One that's behind the run could be an earlier mark of its own row, which slipped.
     least = if along < 0.0 { 2.0 * run.slip(one.size()) } else { least_apart }
-    -0.75 * stride <= along <= span.length() + 1.1 * stride
+    -0.7 * stride / F64(marks.size) <= along <= span.length() + 1.1 * stride
       and aside >= least
       and rows.is_beside(aside, found.mark_size())
       and one.is_like(model)
@@ -88,8 +89,8 @@ fn walk(marks: [Stroke], from: Stroke, first: Vec, leeway: Leeway) -> List<Strok
     (goal, length) = (last.center() + step, step.length())
     ahead = marks.filter(one => {
       miss = one.center() - goal
-      miss.dot(step).abs() < leeway.along * length * length
-        and miss.cross(step).abs() < leeway.aside * length
+      (along, aside) = (miss.dot(step) / (leeway.along * length), miss.cross(step) / leeway.aside)
+      along * along + aside * aside < length * length
         and one.origin != :printed
         and one.is_like(last)
     })
@@ -99,7 +100,7 @@ fn walk(marks: [Stroke], from: Stroke, first: Vec, leeway: Leeway) -> List<Strok
     }) else break
 
     if row.any(one => one.center() == next.center()) { break }
-    step = step.mix(next.center() - last.center(), 0.6)
+    step = step.mix(next.center() - last.center(), 0.7)
     row.push(next)
   }
 
@@ -161,8 +162,8 @@ fn swatch_of(ink: [Stroke], found: Run) -> Swatch? {
   }
 
   leeway = Leeway {
-    along: 0.55 / F64(found.marks().size),
-    aside: min(max(0.45 * step.length(), run.slip(mark.size())), 0.7 * apart),
+    along: 0.6 / F64(found.marks().size),
+    aside: min(max(0.55 * step.length(), run.slip(mark.size())), 0.7 * apart),
   }
 
   beside = row_through(earlier, mark, step, leeway)
@@ -172,7 +173,9 @@ fn swatch_of(ink: [Stroke], found: Run) -> Swatch? {
   position = earlier.find_where(one => one.center() == mark.center()) else panic("not in the ink")
   if beside.size == 2 and offer.is_outline(ink, position, found) { return none }
 
-  behind = walk(earlier, own[0], keys[0] - keys[1], leeway)
+  taken = middles_of(beside)
+  behind =
+    walk(earlier.filter(one => not taken.has(one.center())), own[0], keys[0] - keys[1], leeway)
   Swatch { drawn: ink.size, run: found, key, own: behind.reversed() + own, beside }
 }
 

@@ -67,6 +67,10 @@ test "a shaky hand's two rows are found" (kind: Doodle, seed: u16) {
   if not doodles.guesses(shaky).is_empty() { expect sizes(shaky) == (1, 2, 3) }
 }
 
+test "a pair that points at the other row's first mark doesn't take it for its own" {
+  expect sizes(by_shaky_hand(five_bricks(), 34160)) == (1, 2, 3)
+}
+
 test "the fish's two rows are found" {
   expect sizes(Subject.fish.outlines() + five_scales()) == (1, 2, 3)
 }

@@ -89,7 +89,7 @@ pub fn unfolded(parallel: [Vec], guide: [Vec], gap: F64) -> List<Vec> {
 }
 
 // A row that's within a few degrees of level or upright was probably meant to be.
-fn squared_up(heading: F64) -> F64 {
+pub fn squared_up(heading: F64) -> F64 {
   square = (heading / (full_turn / 4.0)).round() * (full_turn / 4.0)
   if (heading - square).abs() < 3.0.to_radians() { square } else { heading }
 }

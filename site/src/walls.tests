@@ -35,7 +35,9 @@ pub fn checkers() -> List<Stroke> {
 }
 
 pub fn five_scales() -> List<Stroke> {
-  places = [(4100.0, 2437.0), (4470.0, 2389.0), (4840.0, 2363.0), (4280.0, 2872.0), (4650.0, 2843.0)]
+  places = [
+    (4100.0, 2437.0), (4470.0, 2389.0), (4840.0, 2363.0), (4280.0, 2872.0), (4650.0, 2843.0),
+  ]
   places.map(((x, y)) => Stroke(Doodle.scale.at(x, y, size: 400.0, degrees: -90.0).reversed()))
 }
 
