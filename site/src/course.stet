@@ -26,6 +26,11 @@ pub type Source = straight | arc | outline | rows
 // straight on past the sheet at both ends.
 pub data Course { points: List<Vec>, source: Source, is_loop: Bool = false }
 
+// Which way the course goes, where it's nearest to the point.
+pub fn Course.heading_at(self, point: Vec) -> Vec {
+  curves.heading_at(@points, curves.nearest_place(@points, point))
+}
+
 fn open_course(curve: [Vec], source: Source) -> Course {
   steps = curves.steps_of(curve)
   before = curve[0] - steps[0].normalize_or_zero() * diagonal
@@ -133,8 +138,7 @@ fn merged(long: [Vec], short: [Vec]) -> List<Vec> {
   apart = curves.aside_of(long, nearest)
   smooth = eased(short, 2)
   moved = List.filled_by(short.size, i => {
-    along = curves.point_at(smooth, F64(i) + 0.5) - curves.point_at(smooth, F64(i) - 0.5)
-    short[i] - along.normalize_or_zero().perpendicular() * apart
+    short[i] - curves.heading_at(smooth, F64(i)).perpendicular() * apart
   })
 
   half_step = curves.mean(curves.gaps_of(long)) / 2.0
@@ -197,7 +201,7 @@ pub fn find(ink: [Stroke], found: Swatch) -> Course {
   own = of_rows(rows, run.slip(size))
 
   // Where the artist drew, and the marks of the other row that are nearest to that.
-  drawn = List.filled_by(found.run.repeats(), i => found.run.repeat(i)[found.key].center())
+  drawn = middles_of(found.keys())
   abreast = curves.nearest_place(rows[1], drawn[0]).to_int_clamped(0, rows[1].size - 2)
   starts: List<List<Vec>> = [drawn, drawn[drawn.size - 2..], rows[1][abreast..abreast + 2]]
 
@@ -229,6 +233,10 @@ pub type Parallels {
 }
 
 pub fn Parallels.new(take course: Course) -> Parallels {
+  if course.points.size == 2 {
+    course.points = curves.resample_every(course.points, point_gap)
+  }
+
   (points, last) = (course.points, course.points.size - 1)
   normals = List.filled_by(points.size, i => {
     is_join = course.is_loop and (i == 0 or i == last)

@@ -48,6 +48,10 @@ pub fn point_at(curve: [Vec], place: F64) -> Vec {
   curve[index].mix(curve[index + 1], place - F64(index))
 }
 
+pub fn heading_at(curve: [Vec], place: F64) -> Vec {
+  (point_at(curve, place + 0.5) - point_at(curve, place - 0.5)).normalize_or_zero()
+}
+
 pub fn nearest_place(curve: [Vec], point: Vec) -> F64 {
   var place = 0.0, least = F64.infinity()
   for i in 0..curve.size - 1 {

@@ -6,10 +6,10 @@ import ./track { Track }
 import ./trend { Trend, Turning }
 
 // The guesses copy this many of the latest repeats in turn, so that they vary as the artist's do.
-const repeats_copied = 3
+pub const repeats_copied = 3
 
 // This much of a mark's straying from the track is copied with it.
-const straying_kept = 0.5
+pub const straying_kept = 0.5
 
 const most_guesses = 200
 

@@ -22,6 +22,11 @@ pub data Swatch {
   beside: List<Stroke>,
 }
 
+// The key strokes of the run alone.
+pub fn Swatch.keys(self) -> List<Stroke> {
+  List.filled_by(@run.repeats(), i => @run.repeat(i)[@key])
+}
+
 pub fn middles_of(strokes: [Stroke]) -> List<Vec> { strokes.map(one => one.center()) }
 
 // How badly the run's repeat fits the strokes, once it's been moved by `shift`. A part that's there
@@ -179,14 +184,22 @@ fn swatch_of(ink: [Stroke], found: Run) -> Swatch? {
   Swatch { drawn: ink.size, run: found, key, own: behind.reversed() + own, beside }
 }
 
-// Whether the pair's repeat is itself a shorter one over again, as any two bricks are.
-fn is_padded(pair: Run) -> Bool {
-  strokes = pair.strokes
-  List.filled_by(pair.period - 1, i => i + 1).any(period => {
-    List.filled_by(strokes.size - period, i => i).all(i => {
-      strokes[i].pen == strokes[i + period].pen and run.are_fellows(strokes[i], strokes[i + period])
+// Whether the repeat is itself a shorter one over again, as any two bricks are.
+fn is_padded(repeat: [Stroke]) -> Bool {
+  List.filled_by(repeat.size / 2, i => i + 1).any(period => {
+    repeat.size % period == 0 and List.filled_by(repeat.size - period, i => i).all(i => {
+      repeat[i].pen == repeat[i + period].pen and run.are_fellows(repeat[i], repeat[i + period])
     })
   })
+}
+
+// Whether each stroke moves on by about the same step. They don't where a pair spans two rows.
+fn moves_as_one(pair: Run) -> Bool {
+  steps = List.filled_by(pair.period, i => pair.repeat(1)[i].center() - pair.repeat(0)[i].center())
+  steps.all(
+    step => curves.distance(step, steps[0])
+      < 0.25 * pair.stride() + 2.0 * run.slip(pair.mark_size())
+  )
 }
 
 // The ways to read the end of the ink as a run, with the likeliest first.
@@ -204,7 +217,8 @@ fn readings(ink: [Stroke]) -> List<Run> {
 
   for period in 1..=run.longest_period {
     pair = run.pair_of(ink, period) else continue
-    if is_padded(pair) {
+    if not moves_as_one(pair) { continue }
+    if is_padded(pair.latest()) {
       padded.push(pair)
     } else if not plain.any(found => found.period == period) {
       plain.push(pair)

@@ -1,0 +1,217 @@
+// Every place on the sheet where a fill could put a mark. These depend only on the artist's two
+// rows, so asking again gives the same ones.
+import ./course { Course, Parallels }
+import ./curves { Vec, vec }
+import ./geometry { sheet_height, sheet_width }
+import ./spacing
+import ./stencil { Stamp }
+import ./stroke { Guess, Stroke }
+import ./swatch { Swatch, middles_of }
+import ./trend
+
+// A stagger that's this near to none or to half a gap was probably meant to be.
+const stagger_slip = 40.0
+
+// A little under the most that a gap may be off, since a copy strays too.
+const spacing_leeway = spacing.most_leeway - 0.02
+
+pub data Slot { center: Vec, heading: Vec, stamp: Int, row: Int, turn: Int }
+
+pub type Layout {
+  pub readonly path: Course,
+  stamps: List<Stamp>,
+  // The keys of the artist's row and of the one beside it, and the last that was drawn by hand.
+  own: List<Vec>,
+  beside: List<Vec>,
+  anchor: Vec,
+  // How far the artist's row is to the right of the course, and of the row beside.
+  aside: F64,
+  apart: F64,
+  // The distance from one repeat to the next, as it was drawn and as it's carried on.
+  drawn_stride: F64,
+  stride: F64,
+  // How far each row is ahead of the one before.
+  stagger: F64,
+}
+
+fn aside_of(row: [Vec], path: Course) -> F64 {
+  curves.mean(row.map(center => curves.aside_of(path.points, center)))
+}
+
+fn is_close_to(stride: F64, drawn: F64) -> Bool { stride.is_near(drawn, spacing_leeway * drawn) }
+
+// A long row measures a stride far better than a short one, so each row counts by its length,
+// unless it has a spacing of its own.
+fn steady_stride(rows: [List<Stroke>], path: Course, drawn: F64) -> F64 {
+  var sum = 0.0, weights = 0.0
+  for row in rows {
+    centers = middles_of(row)
+    stride = curves.mean(List.filled_by(row.size - 1, i => {
+      (centers[i + 1] - centers[i]).dot(path.heading_at(centers[i].mix(centers[i + 1], 0.5)))
+    }))
+
+    if not is_close_to(stride, drawn) or spacing.is_meant_to_change(row) { continue }
+    weight = F64(row.size * (row.size * row.size - 1))
+    sum += weight * stride
+    weights += weight
+  }
+
+  if weights > 0.0 { sum / weights } else { drawn }
+}
+
+// How far the keys are ahead of the nearest ones beside them, less any whole strides.
+fn stagger_of(keys: [Vec], beside: [Vec], path: Course, stride: F64, marks: Int) -> F64 {
+  per_stride = 360.0.to_radians() / stride
+  phases = keys.map(key => {
+    other = beside.min_by(one => curves.distance(one, key).to_int_clamped()) else panic("no row")
+    ahead = (key - other).dot(path.heading_at(key.mix(other, 0.5)))
+    curves.toward(ahead * per_stride) / max(ahead.abs() / stride, 1.0)
+  })
+
+  stagger = curves.angle_of(curves.center_of(phases)) / per_stride
+  half_gap = stride / F64(2 * marks)
+  meant = (stagger / half_gap).round() * half_gap
+  if stagger.is_near(meant, min(stagger_slip, half_gap / 3.0)) { meant } else { stagger }
+}
+
+pub fn Layout.new(found: Swatch, take path: Course) -> Layout {
+  (own, beside) = (middles_of(found.own), middles_of(found.beside))
+  keys = found.keys()
+  aside = aside_of(own, path)
+  apart = aside - aside_of(beside, path)
+  stamps = stencil.stamps_of(found, path, apart.abs())
+
+  // A spacing that was changing stays as it last was.
+  gaps = curves.gaps_of(middles_of(keys))
+  change = trend.of_spacing(found.run, gaps, trend.of_size(found.run))
+  is_uneven = spacing.is_meant_to_change(keys) and spacing.is_meant_to_change(found.beside)
+  drawn = if is_uneven { gaps[gaps.size - 1] } else { change.level }
+  stride = if is_uneven or change.slope != 0.0 {
+    drawn
+  } else {
+    steady_stride([found.own, found.beside], path, drawn)
+  }
+
+  stagger = stagger_of(middles_of(keys), beside, path, stride, stamps.size)
+  anchor = keys[keys.size - 1].center()
+  Layout { path, stamps, own, beside, anchor, aside, apart, drawn_stride: drawn, stride, stagger }
+}
+
+fn is_near_sheet(point: Vec, margin: F64) -> Bool {
+  -margin <= point.x <= F64(sheet_width) + margin
+    and -margin <= point.y <= F64(sheet_height) + margin
+}
+
+// The part of a line that's after a place on it, or before it and backward.
+fn onward(line: [Vec], place: F64) -> List<Vec> {
+  [curves.point_at(line, place)] + line[min(place.to_int_clamped() + 1, line.size)..]
+}
+
+fn backward(line: [Vec], place: F64) -> List<Vec> {
+  [curves.point_at(line, place)] + line[..place.ceil().to_int_clamped()].reversed()
+}
+
+// Points along the line, until it leaves the sheet for good. Each is `gap` from the last as the
+// crow flies, so that marks don't bunch up round a corner.
+fn paced(line: [Vec], gap: F64) -> List<Vec> {
+  end = line.find_last_where(point => is_near_sheet(point, 2.0 * gap + 500.0)) else return []
+  var knots = List<Vec>(), last = line[0]
+  for i in 1..min(end + 2, line.size) {
+    way = (line[i] - line[i - 1]).normalize_or_zero()
+    while curves.distance(last, line[i]) >= gap {
+      from = last - line[i - 1]
+      last =
+        line[i - 1] + way * (from.dot(way) + max(gap * gap - from.cross(way).powi(2), 0.0).sqrt())
+      knots.push(last)
+    }
+  }
+
+  knots
+}
+
+// A row has a knot for each mark of each repeat. The one at `first` is the first of its keys. A
+// loop has a spare knot at each end, which repeats one at the other.
+data Row { knots: List<Vec>, first: Int, spare: F64 = 0.0 }
+
+// The row along this line that has keys at these points, and goes on evenly from them both ways.
+fn Layout.row_on(self, piece: [Vec], keys: [Vec]) -> Row {
+  (marks, start) = (@stamps.size, curves.nearest_place(piece, keys[0]))
+  is_loop = curves.distance(piece[0], piece[piece.size - 1]) < @stride
+  line: List<Vec> = if is_loop {
+    onward(piece, start) + backward(piece, start).reversed()
+  } else {
+    copy piece
+  }
+
+  places = List.filled_by(keys.size, i => if i == 0 and is_loop {
+    0.0
+  } else {
+    curves.nearest_place(line, keys[i])
+  })
+
+  known = List.filled_by((keys.size - 1) * marks + 1, i => {
+    (from, to) = (places[i / marks], places[i.ceil_div(marks)])
+    curves.point_at(line, from + (to - from) * F64(i % marks) / F64(marks))
+  })
+
+  // Round a loop, the repeats close up or open out a little, so that the last meets the first.
+  rest = onward(line, places[places.size - 1])
+  if is_loop and rest.size > 1 {
+    repeats = (curves.length_of(rest) / @stride).round().to_int_clamped()
+    if repeats > 2 and is_close_to(curves.length_of(rest) / F64(repeats), @drawn_stride) {
+      even = curves.resample(rest, repeats * marks + 1)
+      return Row { knots: [even[even.size - 2]] + known + even[1..], first: 1, spare: 1.0 }
+    }
+  }
+
+  behind = paced(backward(line, places[0]), @stride / F64(marks))
+  Row { knots: behind.reversed() + known + paced(rest, @stride / F64(marks)), first: behind.size }
+}
+
+// Where a row that the artist hasn't begun has the key that's nearest to their last.
+fn Layout.first_key(self, piece: [Vec], number: Int) -> Vec {
+  across = @path.heading_at(@anchor).perpendicular() * (@apart * F64(number))
+  place = curves.nearest_place(piece, @anchor + across)
+  ahead = (@stagger * F64(number) + @stride / 2.0).floor_mod(@stride) - @stride / 2.0
+  curves.point_at(piece, place) + curves.heading_at(piece, place) * ahead
+}
+
+// All the places that are on the sheet, row by row, apart from those of the two rows' own keys.
+pub fn Layout.slots(self) -> List<Slot> {
+  (parallels, marks) = (Parallels(copy @path), @stamps.size)
+  most = (course.diagonal / @apart.abs()).to_int_clamped()
+  var slots = List<Slot>(), rows = 0
+  for number in -most..=most {
+    for piece in parallels.at(@aside + @apart * F64(number)) {
+      if not piece.any(point => is_near_sheet(point, @stride + 500.0)) { continue }
+
+      begun: [Vec] = if number == 0 { @own } else if number == -1 { @beside } else { [] }
+      inked = begun.filter(key => curves.distance_to(piece, key) < @apart.abs())
+      keys: List<Vec> = if inked.is_empty() { [@first_key(piece, number)] } else { copy inked }
+      Row { knots, first, spare } = @row_on(piece, keys)
+      if knots.size < 2 { continue }
+
+      for repeat in -first / marks - 2..=(knots.size - first) / marks + 1 {
+        for i, stamp in @stamps {
+          place = F64(first) + (F64(repeat) + stamp.lead) * F64(marks)
+          is_inked = stamp.has_key and 0 <= repeat < inked.size
+          if is_inked or not (spare - 0.5 < place < F64(knots.size) - spare - 0.5) { continue }
+
+          heading = curves.heading_at(knots, place)
+          center = curves.point_at(knots, place) + heading.perpendicular() * stamp.aside
+          if is_near_sheet(center, 0.0) {
+            slots.push(Slot { center, heading, stamp: i, row: rows, turn: repeat + number })
+          }
+        }
+      }
+
+      rows += 1
+    }
+  }
+
+  slots
+}
+
+pub fn Layout.guess_at(self, slot: Slot) -> Guess {
+  @stamps[slot.stamp].copy_at(slot.center, slot.heading, slot.turn)
+}
