@@ -28,11 +28,11 @@ pub fn Bounds.is_on_sheet(self) -> Bool {
   @left >= 0 and @top >= 0 and @right <= sheet_width and @bottom <= sheet_height
 }
 
-fn Bounds.overlaps(self, other: Bounds) -> Bool {
+pub fn Bounds.overlaps(self, other: Bounds) -> Bool {
   @left <= other.right and other.left <= @right and @top <= other.bottom and other.top <= @bottom
 }
 
-fn Bounds.between(a: Point, b: Point) -> Bounds {
+pub fn Bounds.between(a: Point, b: Point) -> Bounds {
   Bounds { left: min(a.x, b.x), top: min(a.y, b.y), right: max(a.x, b.x), bottom: max(a.y, b.y) }
 }
 

@@ -44,6 +44,11 @@ fn is_piece(ink: [Stroke], index: Int) -> Bool {
   })
 }
 
+// The side of a figure can be part of a mark, such as a brick, but never the whole of one.
+pub fn is_side_or_piece(ink: [Stroke], index: Int, new_row: Run) -> Bool {
+  (new_row.period == 1 and is_side(ink, index)) or is_piece(ink, index)
+}
+
 // Whether it was inked as part of three repeats, one straight after another. The pattern is no
 // longer than the new row's, since three boxes in a row repeat a pattern too.
 fn is_in_run(ink: [Stroke], index: Int, new_row: Run) -> Bool {
@@ -134,9 +139,7 @@ pub fn is_in_row(ink: [Stroke], index: Int, new_row: Run) -> Bool {
   earlier = ink[..ink.size - new_row.strokes.size]
   if index >= earlier.size { return true }
 
-  // The side of a figure can be part of a mark, such as a brick, but never the whole of one.
-  if new_row.period == 1 and is_side(ink, index) { return false }
-  if is_piece(ink, index) { return false }
+  if is_side_or_piece(ink, index, new_row) { return false }
 
   // A guess was made as one of a row, whichever of the others were accepted.
   ink[index].origin == :guessed

@@ -67,7 +67,7 @@ pub fn resembles(stroke: Stroke, models: [Stroke]) -> Bool {
 
 // Any ink is an outline, unless the artist or the pen made it as one of a row, it's like one of the
 // latest marks, and it's at most half as large again.
-spec fn must_stop_at(ink: [Stroke], index: Int, run: Run) -> Bool {
+pub spec fn must_stop_at(ink: [Stroke], index: Int, run: Run) -> Bool {
   require 0 <= index < ink.size and run.ends(ink)
 
   stroke = ink[index]
@@ -183,7 +183,7 @@ spec fn runs_into(ink: [Stroke], proposal: Proposal, guess: Int, index: Int) -> 
       or any stroke in proposal.guesses[guess].strokes { meets(stroke.line, ink, index, seam) })
 }
 
-spec fn is_practiced(ink: [Stroke], models: [Stroke]) -> Bool {
+pub spec fn is_practiced(ink: [Stroke], models: [Stroke]) -> Bool {
   models.size > 0 and every model in models {
     ink.count(stroke => stroke.origin == :drawn and stroke.is_like(model)) >= 3
   }

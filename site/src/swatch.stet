@@ -1,5 +1,6 @@
 // Finds the two rows that a fill carries on: the artist's latest, and the one that it's beside.
 import ./curves { Vec }
+import ./geometry { Point }
 import ./offer
 import ./rows
 import ./run { Run }
@@ -20,6 +21,21 @@ pub data Swatch {
   // The key strokes of each row, in the direction that the run goes.
   own: List<Stroke>,
   beside: List<Stroke>,
+}
+
+pub spec fn Swatch.is_from(self, ink: [Stroke]) -> Bool {
+  0 <= @drawn <= ink.size and @run.ends(ink[..@drawn])
+}
+
+// The middle of the artist's last mark. A stitch's may be right on its seam, so this is a hair's
+// breadth toward the other row.
+pub fn Swatch.start(self) -> Point {
+  marks = @run.marks()
+  middle = stroke.center_of(@run.latest()[marks[marks.size - 1].0..])
+  row = middles_of(@beside)
+  across = curves.point_at(row, curves.nearest_place(row, middle)) - middle
+  start = middle + across.normalize_or_zero() * 2.0
+  Point.nearest(start.x, start.y)
 }
 
 // The key strokes of the run alone.
@@ -229,9 +245,7 @@ fn readings(ink: [Stroke]) -> List<Run> {
 }
 
 pub fn find(ink: [Stroke]) -> Swatch? {
-  claim if result is some(swatch) {
-    0 <= swatch.drawn <= ink.size and swatch.run.ends(ink[..swatch.drawn])
-  }
+  claim if result is some(swatch) { swatch.is_from(ink) }
 
   drawn = ink[..=try ink.find_last_where(one => one.is_by_hand())]
   for found in readings(drawn) {
