@@ -20,7 +20,12 @@ const wobble = 60.0
 // A shorter row can't show how much of its bend is only the shaking of a hand.
 const shortest_telling = 6
 
-pub type Source = straight | arc | outline | rows
+pub table Source | label: Str {
+  straight       | "Straight on"
+  arc            | "Round a curve"
+  outline        | "Along an outline"
+  rows           | "Beside a row"
+}
 
 // It goes the way that the artist's row does. A loop ends where it began, and any other course runs
 // straight on past the sheet at both ends.

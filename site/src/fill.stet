@@ -2,6 +2,7 @@
 import ./geometry { Line, Point }
 import ./membership
 import ./offer
+import ./reading { Reading }
 import ./stroke { Guess, Stroke }
 import ./swatch { Swatch }
 
@@ -16,6 +17,9 @@ pub data Proposal {
   // Each guess's way sets out from the end of the last one's, and visits each of its strokes.
   // Together they show that the guesses are in the area.
   ways: List<Line>,
+  // Whether more would fit than these.
+  has_more: Bool = false,
+  reading: Reading? = none,
 }
 
 // An outline is whatever stopped the artist's row when they drew it, and any guess that they've

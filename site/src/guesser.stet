@@ -40,7 +40,7 @@ pub fn look_ahead(ink: [Stroke]) -> Forecast? {
 
 // Whether a mark would be crowded by being put where this stroke is. The middle of a larger shape
 // is empty, and hatching is meant to cross.
-fn can_crowd(other: Stroke, mark: [Stroke], found: Run) -> Bool {
+pub fn can_crowd(other: Stroke, mark: [Stroke], found: Run) -> Bool {
   is_crossed = mark is [line]
     and line.is_straight()
     and other.is_straight()

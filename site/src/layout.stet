@@ -213,5 +213,46 @@ pub fn Layout.slots(self) -> List<Slot> {
 }
 
 pub fn Layout.guess_at(self, slot: Slot) -> Guess {
-  @stamps[slot.stamp].copy_at(slot.center, slot.heading, slot.turn)
+  Guess(@stamps[slot.stamp].copy_at(slot.center, slot.heading, slot.turn), row: slot.row)
+}
+
+// How far a move goes along a row or across it, whichever is more. The next mark is about 1 away.
+pub fn Layout.cells_in(self, move: Vec, heading: Vec) -> F64 {
+  max(
+    move.dot(heading).abs() * F64(@stamps.size) / @stride,
+    move.cross(heading).abs() / @apart.abs(),
+  )
+}
+
+// The distance from a mark to the corner of the cell that's round it.
+pub fn Layout.cell_reach(self) -> F64 { vec(@stride / F64(@stamps.size), @apart).length() }
+
+// For each mark of the pattern, how many cells it is from its middle to another mark's stroke.
+pub fn Layout.rooms(self) -> List<F64> {
+  heading = @path.heading_at(@anchor)
+  var rooms = List.filled(@stamps.size, 1.0)
+  for number in -2..=2 {
+    for repeat in -2..=2 {
+      for i, stamp in @stamps {
+        center = vec(
+          (F64(repeat) + stamp.lead) * @stride + F64(number) * @stagger,
+          F64(number) * @apart + stamp.aside,
+        )
+        for other in stamp.copy_at(center.rotate(heading), heading, 0) {
+          for j, own in @stamps {
+            if number == 0 and repeat == 0 and i == j { continue }
+            middle = vec(own.lead * @stride, own.aside).rotate(heading)
+            rooms[j] = min(rooms[j], @cells_in(other.center() - middle, heading))
+          }
+        }
+      }
+    }
+  }
+
+  rooms
+}
+
+// Whether a spot is on one of the artist's two rows.
+pub fn Layout.is_on_own_rows(self, spot: Vec) -> Bool {
+  min(curves.distance_to(@own, spot), curves.distance_to(@beside, spot)) < 0.4 * @apart.abs()
 }

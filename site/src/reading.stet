@@ -1,5 +1,6 @@
 // What the pen has noticed about a row, in words.
 import ./forecast { Forecast }
+import ./run { Run }
 import ./stroke { Stroke }
 import ./track { Guide }
 
@@ -23,8 +24,8 @@ fn change_of(slope: F64, rising: Str, falling: Str) -> Text {
   if slope > 0.0 { rising } else if slope < 0.0 { falling } else { "Steady" }
 }
 
-pub fn Reading.new(outlook: Forecast) -> Reading {
-  run = outlook.run
+// A fill's marks neither spread, grow nor spin.
+pub fn Reading.steady(run: Run, course: Str) -> Reading {
   marks = run.marks().size
   Reading {
     sample: run.strokes[max(run.strokes.size - 3 * run.period, 0)..],
@@ -35,7 +36,16 @@ pub fn Reading.new(outlook: Forecast) -> Reading {
     } else {
       "One mark"
     },
-    course: course_of(outlook.track.guide),
+    course,
+    spacing: "Steady",
+    size: "Steady",
+    angle: "Steady",
+  }
+}
+
+pub fn Reading.new(outlook: Forecast) -> Reading {
+  Reading {
+    ..Reading.steady(outlook.run, course_of(outlook.track.guide)),
     spacing: if outlook.track.guide is :row(true) {
       "In step"
     } else {

@@ -5,7 +5,7 @@ import ./forecast
 import ./offer
 import ./run { Run }
 import ./shape
-import ./stroke { Guess, Stroke }
+import ./stroke { Stroke }
 import ./swatch { Swatch, middles_of }
 import ./trend
 
@@ -26,12 +26,14 @@ pub type Stamp {
 }
 
 // A copy of one of the samples, which are taken in turn, for a row that goes this way here.
-pub fn Stamp.copy_at(self, center: Vec, heading: Vec, turn: Int) -> Guess {
+pub fn Stamp.copy_at(self, center: Vec, heading: Vec, turn: Int) -> List<Stroke> {
+  claim every copied in result { copied.origin == :guessed }
+
   sample = @samples[turn.floor_mod(@samples.size)]
   twist = if @follows_row { sample.twist.rotate(heading) } else { sample.twist }
   (from, to) =
     (stroke.center_of(sample.strokes), center + heading.perpendicular() * sample.straying)
-  Guess(sample.strokes.map(one => one.guessed_at(point => to + (point - from).rotate(twist))))
+  sample.strokes.map(one => one.guessed_at(point => to + (point - from).rotate(twist)))
 }
 
 fn turning_of(row: Run, path: Course) -> trend.Turning {

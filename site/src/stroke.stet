@@ -85,15 +85,20 @@ pub fn center_of(strokes: [Stroke]) -> Vec {
 }
 
 // One mark that the pen could add. It may take several strokes, as a cross does.
-pub type Guess { pub readonly strokes: List<Stroke>, pub readonly center: Vec }
+pub type Guess {
+  pub readonly strokes: List<Stroke>,
+  pub readonly center: Vec,
+  // Which row of a fill it's in, if it's part of one.
+  pub readonly row: Int?,
+}
   // So accepting one never adds to what counts as drawn by hand.
   claim every stroke in @strokes { stroke.origin == :guessed }
 
-pub fn Guess.new(take strokes: List<Stroke>) -> Guess {
+pub fn Guess.new(take strokes: List<Stroke>, row: Int? = none) -> Guess {
   proved require every stroke in strokes { stroke.origin == :guessed }
 
   center = center_of(strokes)
-  Guess { strokes, center }
+  Guess { strokes, center, row }
 }
 
 pub fn Guess.is_on_sheet(self) -> Bool { @strokes.all(stroke => stroke.line.bounds.is_on_sheet()) }

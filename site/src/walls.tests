@@ -1,7 +1,9 @@
 // What the tests of a fill draw before they ask for one.
 import ./curves { Vec, vec }
 import ./doodles { Doodle, spaced }
-import ./stroke { Color, Pen, Stroke }
+import ./fill
+import ./filler
+import ./stroke { Color, Guess, Pen, Stroke }
 
 pub fn the_box() -> Stroke { Stroke(doodles.box(1000.0, 1000.0, 6000.0, 3200.0)) }
 
@@ -50,4 +52,23 @@ pub fn accepted(ink: [Stroke]) -> List<Stroke> {
 pub fn place_of(mark: Stroke) -> Vec {
   bounds = mark.line.bounds
   vec(F64(bounds.left + bounds.right), F64(bounds.top + bounds.bottom)) / 2.0
+}
+
+// All that a fill would show after this ink.
+pub fn fill_of(ink: [Stroke]) -> List<Guess> {
+  fill.allowed(ink, filler.propose(ink) else panic("a fill isn't ready"))
+}
+
+pub fn filled(ink: [Stroke]) -> List<Stroke> { fill_of(ink).flat_map(guess => guess.strokes) }
+
+// Whether there's one of these at each place and nowhere else, give or take 50.
+pub fn are_at(found: [Vec], places: [Vec]) -> Bool {
+  found.size == places.size
+    and places.all(place => found.count(one => curves.distance(one, place) <= 50.0) == 1)
+}
+
+// The 53 places that bricks have in the box.
+pub fn wall() -> List<Vec> {
+  spaced(4, 1200.0, 600.0).flat_map(y => level(8, 1400.0, y, 600.0))
+    + spaced(3, 1500.0, 600.0).flat_map(y => level(7, 1700.0, y, 600.0))
 }

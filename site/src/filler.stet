@@ -1,0 +1,112 @@
+// Works out a fill. What it proposes is only shown if fill.stet allows it.
+import ./area { Area, Stop }
+import ./course
+import ./curves
+import ./fill { Proposal }
+import ./geometry { Point }
+import ./guesser
+import ./layout { Layout, Slot }
+import ./reading { Reading }
+import ./rows
+import ./run { Run }
+import ./stroke { Guess, Stroke }
+import ./swatch { Swatch }
+
+// A guess lands on a mark that leaves it less than this share of its usual room, or less than the
+// second share if they touch. The first is over a half, so that none fits between two marks of a
+// row.
+const least_room = 0.6
+const least_room_touching = 0.85
+
+// The swatch, with those of its row's own guesses that were accepted. A fill's guesses are left
+// out, since accepting them mustn't move the rows.
+fn carried_on(ink: [Stroke], found: Swatch) -> Swatch {
+  claim identical(result, Swatch { ..found, own: result.own })
+
+  var own = found.own
+  accepted = ink[found.drawn..]
+  if not accepted.is_empty()
+      and guesser.propose(ink[..found.drawn]) is some(ahead)
+      and ahead.run.period == found.run.period {
+    strokes = ahead.guesses.flat_map(guess => guess.strokes)
+    for i in found.key..strokes.size by found.run.period {
+      if not accepted.any(one => one.line.points == strokes[i].line.points) { break }
+      own.push(strokes[i])
+    }
+  }
+
+  Swatch { ..found, own }
+}
+
+// Whether the guess for this slot would land on one of the strokes.
+fn lands_on(near: [Stroke], guess: Guess, slot: Slot, room: F64, plan: Layout, found: Run) -> Bool {
+  is_crowded = near.any(other => {
+    share = plan.cells_in(other.center() - slot.center, slot.heading) / room
+    if share >= least_room_touching or not guesser.can_crowd(other, guess.strokes, found) {
+      return false
+    }
+
+    // Any other kind of mark is an outline, and may be as close as it likes if it's not underneath.
+    if not found.latest().any(model => other.is_like(model)) {
+      middle = Point.nearest(other.center().x, other.center().y)
+      return share < least_room and guess.strokes.any(part => part.line.bounds.has(middle))
+    }
+
+    // The artist's own two rows are where they should be, however their hand slipped.
+    share < least_room
+      or (guess.strokes is [only]
+        and only.line.touches(other.line)
+        and not plan.is_on_own_rows(other.center()))
+  })
+
+  if is_crowded or fill.doubles(guess, near) { return true }
+
+  // A mark of several strokes may have none at its middle.
+  guess.strokes.size > 1
+    and rows.has_whole(
+      near.filter(other => {
+        guess.strokes.any(
+          part => plan.cells_in(other.center() - part.center(), slot.heading) < least_room
+        )
+      }),
+      guess.strokes,
+    )
+}
+
+// `order` is its slot's position, row by row.
+data Placed { order: Int, guess: Guess, stops: List<Stop> }
+
+pub fn propose(ink: [Stroke]) -> Proposal? {
+  claim if result is some(proposal) { proposal.swatch.is_from(ink) }
+
+  found = carried_on(ink, try swatch.find(ink))
+  plan = Layout(found, course.find(ink[..found.drawn], found))
+  (slots, rooms, reach) = (plan.slots(), plan.rooms(), plan.cell_reach() + found.run.mark_size())
+  start = curves.vec(F64(found.start().x), F64(found.start().y))
+  gaps = slots.map(slot => curves.distance(slot.center, start).to_int_clamped())
+
+  // One more than can show is looked for, to tell whether there are more.
+  var paper = Area(ink, found), taken: List<Stroke> = ink, placed = List<Placed>()
+  for order in List.filled_by(slots.size, i => i).sorted_by(i => gaps[i]) {
+    slot = slots[order]
+    if paper.is_far_from(slot.center) { continue }
+
+    guess = plan.guess_at(slot)
+    near = taken.filter(other => (other.center() - slot.center).length_squared() < reach * reach)
+    if lands_on(near, guess, slot, rooms[slot.stamp], plan, found.run) { continue }
+
+    stops = paper.stops_for(guess) else continue
+    taken.extend(guess.strokes)
+    placed.push(Placed { order, guess, stops })
+    if placed.size > fill.most_guesses { break }
+  }
+
+  shown = placed[..min(placed.size, fill.most_guesses)].sorted_by(one => one.order)
+  Proposal {
+    swatch: found,
+    guesses: shown.map(one => one.guess),
+    ways: paper.ways_through(shown.map(one => one.stops)),
+    has_more: placed.size > shown.size,
+    reading: Reading.steady(found.run, plan.path.source.label),
+  }
+}
