@@ -1,5 +1,6 @@
+import random
 import ./curves { Vec, vec }
-import ./doodles { Doodle, box, spaced, straight }
+import ./doodles { Doodle, between, box, by_shaky_hand, sides_of, spaced, straight }
 import ./subjects { Subject }
 import ./walls {
   accepted, are_at, bricks, checkers, fill_of, filled, five_bricks, five_scales, in_turn, level,
@@ -101,4 +102,161 @@ test "the fish is filled from gill to tail and from back to belly, in rows that 
       .any(one => before.x < place_of(one).x < after.x and place_of(one).y.is_near(after.y, 250.0))
     expect skips_drawn or 275.0 <= curves.distance(before, after) <= 465.0
   }
+}
+
+fn nearest_gap(middles: [Vec], to: Vec) -> F64 {
+  middles.map(one => curves.distance(one, to)).filter(gap => gap > 0.0).min() else F64.infinity()
+}
+
+test "a shaky hand's wall has no bald patch and no knot, whatever it accepted first" (
+  seed: u16,
+  takes_first: Bool,
+  takes_second: Bool,
+) {
+  drawn = by_shaky_hand(five_bricks(), seed)
+  var ink = [Stroke(box(900.0, 900.0, 6100.0, 3300.0))] + drawn[..3]
+  if takes_first { ink = accepted(ink) }
+  ink += drawn[3..]
+  if takes_second { ink = accepted(ink) }
+
+  middles = (ink + filled(ink))[1..].map(one => one.center())
+  expect middles.all(middle => nearest_gap(middles, middle) > 270.0)
+  for y in spaced(16, 1350.0, 100.0) {
+    expect level(36, 1700.0, y, 100.0).all(spot => nearest_gap(middles, spot) < 400.0)
+  }
+}
+
+test "a shaky hand's fish is covered too" (seed: u16) {
+  drawn = by_shaky_hand(five_scales(), seed)
+  middles = (drawn + filled(Subject.fish.outlines() + drawn)).map(one => one.center())
+  expect middles.size >= 60 and middles.all(middle => nearest_gap(middles, middle) > 250.0)
+  for y in spaced(9, 3000.0, 250.0) {
+    expect level(11, 4300.0, y, 250.0).all(spot => nearest_gap(middles, spot) < 450.0)
+  }
+}
+
+// Two rows of a mark that takes these strokes, which are given round the origin.
+fn two_rows(mark: [List<Vec>], gap: F64, apart: F64, stagger: F64) -> List<Stroke> {
+  places = level(4, 2000.0, 1800.0, gap) + level(3, 2000.0 + stagger, 1800.0 + apart, gap)
+  places.flat_map(at => mark.map(curve => Stroke(curve.map(point => point + at))))
+}
+
+fn lines_of(ink: [Stroke]) -> Set<List<Point>> { Set.of(ink.map(one => one.line.points)) }
+
+fn brick_in_four() -> List<List<Vec>> {
+  sides_of(Doodle.brick.at(0.0, 0.0, size: 400.0)).map(side => side.curve())
+}
+
+fn cross() -> List<List<Vec>> {
+  [45.0, 135.0].map(degrees => Doodle.dash.at(0.0, 0.0, degrees: degrees))
+}
+
+test "however often a fill is asked for and partly accepted, it offers just what's missing" (
+  kind: Doodle,
+  shares: [u8; 3],
+  seed: u16,
+) {
+  mark = each<List<List<Vec>>>([kind.at(0.0, 0.0)], cross(), brick_in_four())
+  (gap, apart) = (between(500.0, 700.0, shares[0]), between(300.0, 450.0, shares[1]))
+  drawn = by_shaky_hand(two_rows(mark, gap, apart, between(0.0, gap, shares[2])), seed)
+  var ink = [the_box(), Stroke(Doodle.ring.at(4800.0, 2300.0, size: 900.0))] + drawn
+  if swatch.find(ink) is none { return }
+
+  var rng = random.new(u64(seed)), missing = fill_of(ink)
+  for round in 0..4 {
+    var left = List<Guess>()
+    for guess in missing {
+      if round == 3 or rng.below(3) == 0 { ink.extend(guess.strokes) } else { left.push(guess) }
+    }
+
+    missing = fill_of(ink)
+    expect lines_of(missing.flat_map(one => one.strokes))
+      == lines_of(left.flat_map(one => one.strokes))
+  }
+}
+
+test "a mark of several strokes is filled whole, and isn't doubled once a part has been erased" {
+  mark = each(cross(), brick_in_four())
+  ink = [the_box()] + two_rows(mark, 500.0, 400.0, 250.0)
+  guesses = fill_of(ink)
+  expect guesses.size == 41 and guesses.all(guess => guess.strokes.size == mark.size)
+  expect fill_of(ink + filled(ink)[each(1..mark.size)..]).is_empty()
+}
+
+test "rows that were drawn overlapping still overlap, in a shaky hand too" (seed: u16) {
+  drawn = two_rows([Doodle.scale.at(0.0, 0.0, size: 600.0)], 480.0, 220.0, 240.0)
+  scales = filled([the_box()] + drawn)
+  expect scales.size == 8 * 9 - 7
+  expect scales.all(one => scales.count(other => other.line.touches(one.line)) > 1)
+
+  shaky = by_shaky_hand(drawn, seed)
+  middles = (shaky + filled([the_box()] + shaky)).map(one => one.center())
+  for y in spaced(12, 1500.0, 100.0) {
+    expect level(34, 1800.0, y, 100.0).all(spot => nearest_gap(middles, spot) < 330.0)
+  }
+}
+
+test "no guess touches the seam that the artist's stitches cross, or lies beyond it" {
+  seam = Stroke(straight(0.0, 1800.0, 12000.0, 1800.0))
+  (apart, is_first_on_seam) = (each(400.0, -400.0), each(true, false))
+  rows = two_rows(cross(), 400.0, apart, 0.0)
+  drawn = rows.map(
+    one => Stroke(one.curve().map(p => p - vec(0.0, if is_first_on_seam { 0.0 } else { apart })))
+  )
+  stitches = filled([seam] + drawn)
+  is_below = (apart > 0.0) == is_first_on_seam
+  expect stitches.size > 200
+  expect stitches.all(one => if is_below {
+    one.line.bounds.top > 1800
+  } else {
+    one.line.bounds.bottom < 1800
+  })
+}
+
+test "a guess that would land on a mark is left out, and its neighbors keep their places" {
+  (others, gaps) = each<(List<Stroke>, List<(F64, F64)>)>(
+    (marks(:ring, 100.0, [vec(4450.0, 2400.0)]), [(4400.0, 2400.0)]),
+    (marks(:dot, 0.0, [vec(4400.0, 2550.0)]), []),
+    (bricks([vec(4100.0, 2400.0)]), [(3800.0, 2400.0), (4400.0, 2400.0)]),
+    (bricks(level(3, 3330.0, 2400.0, 600.0)), spaced(4, 3200.0, 600.0).map(x => (x, 2400.0))),
+  )
+
+  expect are_at(covered([the_box()] + others, five_bricks()), wall_without(gaps))
+}
+
+test "hatching crosses the hatching that filled the area before it" {
+  line = Doodle.dash.at(0.0, 0.0, size: 400.0, degrees: 45.0)
+  first = [the_box()] + two_rows([line], 200.0, 400.0, 0.0)
+  ink = first + filled(first) + two_rows([line.map(p => vec(-p.x, p.y))], 200.0, 400.0, 0.0)
+  expect filled(first).size > 100 and filled(ink).size == filled(first).size
+}
+
+test "a fill keeps to its side of any lines, and touches none of them" (kind: Doodle, seed: u16) {
+  var rng = random.new(u64(seed)), fence: List<Vec> = [vec(4500.0, 0.0)]
+  for y in spaced(8, 1000.0, 1000.0) { fence.push(vec(4500.0 + 2000.0 * rng.float(), y)) }
+
+  // The fence is drawn in pieces, which stop up to 110 short of each other.
+  pieces = sides_of(fence).map(side => {
+    [from, to] = side.ends()
+    Stroke(
+      [from, to + (from - to).normalize_or_zero() * (110.0 * F64(seed % 3) / 2.0)],
+      origin: :printed,
+    )
+  })
+
+  shown = filled(pieces + by_shaky_hand(two_rows([kind.at(0.0, 0.0)], 450.0, 400.0, 200.0), seed))
+  expect shown.size > 100
+  for one in shown {
+    expect not pieces.any(piece => piece.line.touches(one.line))
+    expect one.center().x < curves.point_at(fence, one.center().y / 1000.0).x + 60.0
+  }
+}
+
+test "the check takes nothing away from what the filler proposes" (kind: Doodle, seed: u16) {
+  ink = Subject.cottage.outlines() + by_shaky_hand(
+    marks(kind, 250.0, level(3, 2900.0, 6700.0, 400.0) + level(3, 3100.0, 6400.0, 400.0)),
+    seed,
+  )
+  proposal = propose(ink) else return
+  expect proposal.guesses.size > 80 and fill.allowed(ink, proposal).size == proposal.guesses.size
 }

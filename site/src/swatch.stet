@@ -94,15 +94,15 @@ fn neighbor(earlier: [Stroke], found: Run, model: Stroke, keys: [Vec]) -> Stroke
       and one.is_like(model)
   })
 
-  abreast.min_by(one => misfit(near, found, one.center() - model.center()))
+  abreast.min_by(one => (misfit(near, found, one.center() - model.center()), not run.are_fellows(one, model)))
 }
 
 // How far a mark may be from where its row would put it: a share of a step along the row, and a
-// distance aside.
-data Leeway { along: F64, aside: F64 }
+// distance aside. Unless the artist's marks change fast, one that faces another way is in a row that
+// crosses theirs.
+data Leeway { along: F64, aside: F64, may_change: Bool }
 
-// The marks that carry a row on from this one. Where two rows cross, it keeps to those that face
-// the same way.
+// The marks that carry a row on from this one.
 fn walk(marks: [Stroke], from: Stroke, first: Vec, leeway: Leeway) -> List<Stroke> {
   var row: List<Stroke> = [from], step = first
   loop {
@@ -113,13 +113,10 @@ fn walk(marks: [Stroke], from: Stroke, first: Vec, leeway: Leeway) -> List<Strok
       (along, aside) = (miss.dot(step) / (leeway.along * length), miss.cross(step) / leeway.aside)
       along * along + aside * aside < length * length
         and one.origin != :printed
-        and one.is_like(last)
+        and if leeway.may_change { one.is_like(last) } else { run.are_fellows(one, last) }
     })
 
-    next = ahead.min_by(one => {
-      (not run.are_fellows(one, last), curves.distance(one.center(), goal).to_int_clamped())
-    }) else break
-
+    next = ahead.min_by(one => curves.distance(one.center(), goal).to_int_clamped()) else break
     if row.any(one => one.center() == next.center()) { break }
     step = step.mix(next.center() - last.center(), 0.7)
     row.push(next)
@@ -185,6 +182,7 @@ fn swatch_of(ink: [Stroke], found: Run) -> Swatch? {
   leeway = Leeway {
     along: 0.6 / F64(found.marks().size),
     aside: min(max(0.55 * step.length(), run.slip(mark.size())), 0.7 * apart),
+    may_change: not run.are_fellows(own[0], own[own.size - 1]),
   }
 
   beside = row_through(earlier, mark, step, leeway)
