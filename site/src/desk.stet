@@ -1,6 +1,7 @@
 // The page's state: the drawing, and the pen that's in hand.
 import storage
 import ./drawing { Drawing, inks_no_guess, spared }
+import ./filler
 import ./guesser
 import ./pointer
 import ./saved { Sketchbook }
@@ -74,6 +75,16 @@ pub fn erase_and_guess(edit drawing: Drawing, positions: [Int]) {
   if positions.is_empty() { return }
   drawing.erase(positions)
   guess_ahead(edit drawing)
+}
+
+// Until a second row has been started, this changes nothing.
+pub fn offer_fill(edit drawing: Drawing) {
+  claim identical(drawing.sheet.ink, old drawing.sheet.ink)
+  claim drawing.can_undo() == old drawing.can_undo()
+    and drawing.can_redo() == old drawing.can_redo()
+  claim if filler.propose(old drawing.sheet.ink) is none { identical(drawing, old drawing) }
+
+  if filler.propose(drawing.sheet.ink) is some(proposal) { drawing.offer_fill(proposal) }
 }
 
 pub fn turn_to(picked: Subject) { @subject = picked }

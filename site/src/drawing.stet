@@ -1,5 +1,6 @@
 // The ink, the guesses, and every way in which either can change.
 import extra/undo
+import ./fill
 import ./offer { Proposal }
 import ./reading { Reading }
 import ./stroke { Guess, Stroke }
@@ -7,10 +8,15 @@ import ./undoing { is_one_step_after }
 
 pub const dozen = 12
 
+// Whether the guesses are one row's, or a fill of the whole area, or of just its nearest part.
+pub type Extent = row | area | part_of_area
+
 pub data Sheet {
   ink: List<Stroke>,
-  // All the guesses up to where the row ends. They're offered a dozen at a time.
+  // All the guesses up to where the row ends, which are offered a dozen at a time. A fill's are all
+  // offered at once, row by row.
   row: List<Guess> = [],
+  extent: Extent = :row,
   ends_at_outline: Bool = false,
   reading: Reading? = none,
 }
@@ -21,8 +27,8 @@ pub type Drawing { pub readonly sheet: Sheet, history: undo.History<Sheet> }
   // Only accepting inks a guess. Undo and redo bring back whole sheets, as undoing.stet says.
   claim every pub method except [accept, undo, redo] { inks_no_guess(old @sheet.ink, @sheet.ink) }
 
-  // Only suggesting, which asks offer.allowed, adds to the guesses.
-  claim every pub method except [suggest, undo, redo] {
+  // Only suggesting and filling add to the guesses, and they ask offer.allowed and fill.allowed.
+  claim every pub method except [suggest, offer_fill, undo, redo] {
     every left in @sheet.row {
       any guess in old @sheet.row { identical(left, guess) }
     }
@@ -52,10 +58,14 @@ pub fn Drawing.new(take ink: List<Stroke>) -> Drawing {
   Drawing { sheet: Sheet { ink }, history: undo.History<Sheet>.new(max_steps: 200) }
 }
 
-pub fn Drawing.offered(self) -> [Guess] {
-  claim identical(result, @sheet.row[..min(@sheet.row.size, 12)])
+spec fn count_offered(sheet: Sheet) -> Int {
+  if sheet.extent == :row { min(sheet.row.size, 12) } else { sheet.row.size }
+}
 
-  @sheet.row[..min(@sheet.row.size, dozen)]
+pub fn Drawing.offered(self) -> [Guess] {
+  claim identical(result, @sheet.row[..count_offered(@sheet)])
+
+  @sheet.row[..if @sheet.extent == :row { min(@sheet.row.size, dozen) } else { @sheet.row.size }]
 }
 
 pub fn Drawing.can_undo(self) -> Bool { @history.can_undo() }
@@ -114,11 +124,24 @@ pub fn Drawing.erase(edit self, positions: [Int]) {
 pub fn Drawing.suggest(edit self, proposal: Proposal) {
   proved require proposal.carries_on(@sheet.ink)
   claim identical(@sheet.ink, old @sheet.ink) and identical(@history, old @history)
-  claim identical(@sheet.row, offer.allowed(@sheet.ink, proposal))
+  claim identical(@sheet.row, offer.allowed(@sheet.ink, proposal)) and @sheet.extent == :row
 
   @sheet.row = offer.allowed(@sheet.ink, proposal)
+  @sheet.extent = :row
   @sheet.ends_at_outline =
     @sheet.row.size < proposal.guesses.size and offer.has_seen_enough(@sheet.ink, proposal.models())
+  @sheet.reading = proposal.reading
+}
+
+// A fill takes the place of any guesses, and is no step to undo.
+pub fn Drawing.offer_fill(edit self, proposal: fill.Proposal) {
+  proved require proposal.swatch.is_from(@sheet.ink)
+  claim identical(@sheet.ink, old @sheet.ink) and identical(@history, old @history)
+  claim identical(@sheet.row, fill.allowed(@sheet.ink, proposal)) and @sheet.extent != :row
+
+  @sheet.row = fill.allowed(@sheet.ink, proposal)
+  @sheet.extent = if proposal.has_more { :part_of_area } else { :area }
+  @sheet.ends_at_outline = false
   @sheet.reading = proposal.reading
 }
 
@@ -127,6 +150,7 @@ pub fn Drawing.dismiss(edit self) {
   claim @sheet.row.is_empty()
 
   @sheet.row.clear()
+  @sheet.extent = :row
   @sheet.ends_at_outline = false
 }
 
@@ -156,7 +180,7 @@ spec fn stroke_count(sheet: Sheet) -> Int {
 // Inks the offered guesses that are at these positions, as one step.
 pub fn Drawing.accept(edit self, chosen: [Int]) {
   spec was = old @sheet
-  spec on_offer = min(was.row.size, 12)
+  spec on_offer = count_offered(was)
   claim identical(@sheet.ink, was.ink + batch(was.row, chosen, on_offer))
 
   // The row keeps just the other guesses, in their order.

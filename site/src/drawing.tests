@@ -1,4 +1,6 @@
+import ./desk
 import ./doodles { more_scales, nth_scale, position_of }
+import ./walls { five_bricks, the_box }
 
 fn with_guesses(count: Int) -> Drawing {
   var drawing = Drawing([])
@@ -49,4 +51,29 @@ test "erasing takes out just the strokes that it's asked to, and never a printed
   for i in 1..5 { drawing.draw(nth_scale(i)) }
   drawing.erase([3, 0, 1, 3, 99])
   expect inked(drawing) == [0, 2, 4]
+}
+
+test "a fill is offered all at once, isn't topped up, and is no step to undo" {
+  var drawing = Drawing([the_box()])
+  for brick in five_bricks() { desk.draw_and_guess(edit drawing, brick) }
+  before = copy drawing.sheet
+  desk.offer_fill(edit drawing)
+  expect drawing.offered().size == 48 and drawing.sheet.ink == before.ink
+
+  drawing.accept([47, 20])
+  expect drawing.offered().size == 46 and drawing.sheet.ink.size == 8
+  drawing.undo()
+  expect drawing.offered().size == 48 and drawing.sheet.ink == before.ink
+  drawing.undo()
+  expect drawing.sheet.ink == before.ink[..5]
+}
+
+test "asking for a fill doesn't lose what can be redone" {
+  var drawing = Drawing([the_box()] + five_bricks())
+  desk.offer_fill(edit drawing)
+  drawing.accept([0])
+  drawing.undo()
+  desk.offer_fill(edit drawing)
+  drawing.redo()
+  expect drawing.sheet.ink.size == 7 and drawing.offered().size == 47
 }

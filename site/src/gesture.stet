@@ -42,7 +42,12 @@ pub fn Gesture.move_to(edit self, point: Vec, offered: [Guess]) {
   }
 
   @trail.push(point)
-  @has_run_along = @has_run_along or sweep.runs_along(@trail, offered, @reached, @reach())
+  @has_run_along = @has_run_along
+    or sweep.in_any_row(
+      offered,
+      @reached,
+      (row, reached) => sweep.runs_along(@trail, row, reached, @reach()),
+    )
   @is_sweep = @is_sweep or (@has_run_along and sweep.is_larger_than_a_mark(@trail, @reach()))
 }
 
@@ -56,7 +61,11 @@ pub fn Gesture.chosen(self, offered: [Guess]) -> List<Int> {
 
   // A sweep that's no larger than a mark has to be straight, which only shows once it's finished.
   is_short_sweep = (@has_run_along and sweep.is_straight(@trail))
-    or sweep.is_flick(@trail, offered, @reached, @reach())
+    or sweep.in_any_row(
+      offered,
+      @reached,
+      (row, reached) => sweep.is_flick(@trail, row, reached, @reach()),
+    )
   if @is_sweep or is_short_sweep { return @reached }
   if curves.length_of(@trail) > longest_tap * @pixel { return [] }
 

@@ -1,5 +1,6 @@
 import ./curves { vec }
-import ./doodles { Doodle, between, shaky, straight }
+import ./doodles { Doodle, between, shaky, spaced, straight }
+import ./walls { fill_of, level, marks, the_box }
 
 fn offer_of(kind: Doodle, spacing: F64, degrees: F64 = 0.0) -> List<Guess> {
   List.filled_by(12, i => Guess([
@@ -130,4 +131,47 @@ test "no line that cuts across a row at 40 degrees or more accepts anything" (
   ends = [-between(0.0, 1500.0, shares[4]), between(100.0, 1500.0, shares[5])]
   trail = curves.resample(ends.map(way => crossing + heading * way), 40)
   expect chosen_by(trail, offered).is_empty()
+}
+
+// Rows at y = 1300, 1700 and so on, with marks every 400 from x = 1300, apart from the first five.
+fn fill_with(kind: Doodle) -> List<Guess> {
+  places = level(3, 1300.0, 1300.0, 400.0) + level(2, 1300.0, 1700.0, 400.0)
+  fill_of([the_box()] + marks(kind, 240.0, places))
+}
+
+fn places_chosen_by(trail: [Vec], offered: [Guess]) -> List<Vec> {
+  chosen_by(trail, offered).map(i => walls.place_of(offered[i].strokes[0]))
+}
+
+test "a sweep along any row of a fill takes what it passes over, either way" {
+  (offered, y) = (fill_with(each(Doodle.all)), each(spaced(5, 1300.0, 400.0)))
+  trail = curves.resample(straight(2800.0, y, 4200.0, y), each(2, 60))
+  expect walls.are_at(
+    places_chosen_by(each(trail, trail.reversed()), offered),
+    level(4, 2900.0, y, 400.0),
+  )
+}
+
+test "a sweep that turns back along the next row takes both" {
+  turns = [vec(2900.0, 2100.0), vec(4100.0, 2100.0), vec(4100.0, 2500.0), vec(2900.0, 2500.0)]
+  expect chosen_by(curves.resample(turns, 80), fill_with(:ring)).size == 8
+}
+
+test "a line across a fill's rows is drawing, however many guesses it meets" (
+  kind: Doodle,
+  shares: [u8; 2],
+) {
+  way = curves.toward(between(40.0, 140.0, shares[0]).to_radians())
+  middle = vec(between(3300.0, 3700.0, shares[1]), 2100.0)
+  expect chosen_by(
+    curves.resample([middle - way * 1200.0, middle + way * 1200.0], 60),
+    fill_with(kind),
+  ).is_empty()
+  expect chosen_by(straight(3300.0, 2100.0, 3300.0, 2500.0), fill_with(kind)).is_empty()
+}
+
+test "a tap takes one guess of a fill, even a dot" {
+  expect walls.are_at(places_chosen_by([vec(3300.0, 2100.0)], fill_with(each(Doodle.all))), [
+    vec(3300.0, 2100.0),
+  ])
 }

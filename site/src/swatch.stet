@@ -94,12 +94,14 @@ fn neighbor(earlier: [Stroke], found: Run, model: Stroke, keys: [Vec]) -> Stroke
       and one.is_like(model)
   })
 
-  abreast.min_by(one => (misfit(near, found, one.center() - model.center()), not run.are_fellows(one, model)))
+  abreast.min_by(
+    one => (misfit(near, found, one.center() - model.center()), not run.are_fellows(one, model))
+  )
 }
 
 // How far a mark may be from where its row would put it: a share of a step along the row, and a
-// distance aside. Unless the artist's marks change fast, one that faces another way is in a row that
-// crosses theirs.
+// distance aside. Unless the artist's marks change fast, one that faces another way is in a row
+// that crosses theirs.
 data Leeway { along: F64, aside: F64, may_change: Bool }
 
 // The marks that carry a row on from this one.

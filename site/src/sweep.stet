@@ -85,10 +85,31 @@ pub fn is_larger_than_a_mark(trail: [Vec], reach: F64) -> Bool {
   trail.any(point => curves.distance(trail[0], point) > widest_mark * reach)
 }
 
+// Whether a test holds for any one row that was reached. It's given that row's guesses, and the
+// positions among those of the ones that were. So a line across a fill's rows is no sweep.
+pub fn in_any_row(offered: [Guess], reached: [Int], holds: fn([Guess], [Int]) -> Bool) -> Bool {
+  var tried = Set<Int?>()
+  for at in reached {
+    row = offered[at].row
+    if not tried.add(row) { continue }
+
+    var from = at, to = at + 1
+    while from > 0 and offered[from - 1].row == row { from -= 1 }
+    while to < offered.size and offered[to].row == row { to += 1 }
+    if holds(offered[from..to], reached.filter(i => from <= i < to).map(i => i - from)) {
+      return true
+    }
+  }
+
+  false
+}
+
 // The guess that a tap accepts. There's none while the next of several is a dot, since a tap is how
-// the artist would draw that.
+// the artist would draw that. A fill has no next.
 pub fn tapped(point: Vec, offered: [Guess], reach: F64) -> Int? {
-  if offered is [next, _, ..] and next.strokes.any(stroke => stroke.shape.is_dot()) { return none }
+  if offered is [next, _, ..] and next.row is none and next.strokes.any(one => one.shape.is_dot()) {
+    return none
+  }
 
   under = List.filled_by(offered.size, i => i).filter(i => reaches(point, point, offered[i], reach))
   under.min_by(i => curves.distance(point, offered[i].center).to_int_clamped())
