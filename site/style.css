@@ -85,6 +85,14 @@ h1 em { color: var(--primary-text); font-weight: 400 }
 /* Its height is fixed, so that the sheet never moves under the pen. */
 .prompt { height: 3.25rem; outline: none; align-items: center; gap: 0.5rem; padding: 0.5rem 0.5rem 0.5rem 1rem }
 .prompt p { flex: 1; margin: 0; font-size: 1rem; line-height: 1.2 }
+.prompt .ready { color: var(--primary-text); border-color: currentColor }
+
+/* Where the advice and three buttons don't fit side by side, the buttons go underneath. */
+
+@media (max-width: 76rem) {
+  .prompt { height: 5.75rem; flex-wrap: wrap; justify-content: end; align-content: space-between; row-gap: 0 }
+  .prompt p { flex-basis: 100% }
+}
 
 /* The notes */
 
@@ -111,7 +119,7 @@ aside .fingers { padding-block: 0.75rem }
 
 @media (max-width: 60rem) {
   .studio {
-    grid-template: "top" "tools" "sheet" minmax(20rem, min(100vw + 5rem, 100dvh - 13rem)) "notes" / minmax(0, 1fr);
+    grid-template: "top" "tools" "sheet" minmax(21.75rem, min(100vw + 6.75rem, 100dvh - 11.25rem)) "notes" / minmax(0, 1fr);
     gap: 0.5rem;
     height: auto;
     padding: 0.5rem;
@@ -129,7 +137,7 @@ aside .fingers { padding-block: 0.75rem }
   .toolbar > div + div { border: 0 }
   .easel { padding: 0.25rem }
 
-  .prompt { height: 4rem; gap: 0.25rem; padding-inline-start: 0.75rem }
+  .prompt { column-gap: 0.25rem; padding-inline-start: 0.75rem }
   .prompt p { font-size: 0.85rem }
   .prompt kbd { display: none }
 }

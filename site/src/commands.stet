@@ -12,6 +12,7 @@ import ./undoing { is_one_step_after, redone, undone }
 
 pub type Command =
   | accept_all
+  | fill
   | clear
   | download
   | show_me
@@ -23,6 +24,7 @@ pub type Command =
 
 pub const with_keys: List<shortcuts.Command<Command>> = [
   shortcuts.Command { id: :accept_all, label: "Accept all the guesses", keys: "a" },
+  shortcuts.Command { id: :fill, label: "Fill the area", keys: "f" },
   shortcuts.Command { id: :dismiss, label: "Dismiss the guesses", keys: "escape" },
   shortcuts.Command { id: :undo, label: "Undo", keys: "mod+z" },
   shortcuts.Command { id: :redo, label: "Redo", keys: "mod+shift+z" },
@@ -62,7 +64,7 @@ fn Command.apply_to(self, edit drawing: Drawing) {
     :dismiss => drawing.dismiss()
     :undo => drawing.undo()
     :redo => drawing.redo()
-    :download | :show_me | :pick(_) | :turn_to(_) => {}
+    :fill | :download | :show_me | :pick(_) | :turn_to(_) => {}
   }
 }
 
@@ -78,6 +80,7 @@ pub fn run(command: Command) {
   match command {
     :accept_all | :clear | :dismiss | :undo | :redo =>
       desk.change(drawing => command.apply_to(edit drawing))
+    :fill => desk.ask_for_fill()
     :download => download()
     :show_me => demo.play()
     :pick(tool) => desk.pick_tool(tool)
@@ -93,7 +96,7 @@ pub fn run_by_key(command: Command, event: KeyEvent) {
   // A key that's held down would accept each dozen before it could be seen.
   if event.repeat and command is not (:undo | :redo) { return }
 
-  // An A that comes before the pen has lifted would throw its stroke away.
-  if command is :accept_all and pointer.held is not :nothing { return }
+  // An A or an F that comes before the pen has lifted would throw its stroke away.
+  if command is (:accept_all | :fill) and pointer.held is not :nothing { return }
   run(command)
 }

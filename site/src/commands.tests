@@ -86,6 +86,7 @@ test "of all the buttons, only Accept all inks a guess" {
   set_time_limit(120s)
   label = each(
     "Accept all",
+    "Fill the area",
     "Dismiss",
     "Undo",
     "Clear",

@@ -7,6 +7,7 @@ import ./pointer
 import ./saved { Sketchbook }
 import ./stroke { Guess, Pen, Stroke }
 import ./subjects { Subject }
+import ./swatch
 import ./undoing { is_one_step_after }
 
 pub type Tool = pen | eraser | hand
@@ -18,9 +19,13 @@ pub var subject = Subject.fish
 pub var tool = Tool.pen
 pub var pen = Pen {}
 
+// Whether the last thing that the artist did was to ask for a fill.
+pub var has_just_asked = false
+
 pub live current = @drawings[Int(@subject)]
 pub live offered: List<Guess> = @current.offered()
 pub live is_untouched = @current.sheet.ink.all(stroke => stroke.origin == :printed)
+pub live can_fill = swatch.find(@current.sheet.ink) is not none
 
 fn opened(sheet: Subject, book: Sketchbook) -> Drawing {
   Drawing(sheet.outlines() + book.ink_of(sheet.name))
@@ -42,6 +47,7 @@ pub fn refresh() { @sketchbook.read_again() }
 // Changes the sheet that's showing, and saves it.
 pub fn change(make_change: fn(edit Drawing)) {
   refresh()
+  @has_just_asked = false
   make_change(edit @drawings[Int(@subject)])
   (name, strokes) = (@subject.name, saved.pack(@current.sheet.ink))
   @sketchbook.change(book => book.sheets[name] = copy strokes)
@@ -87,9 +93,22 @@ pub fn offer_fill(edit drawing: Drawing) {
   if filler.propose(drawing.sheet.ink) is some(proposal) { drawing.offer_fill(proposal) }
 }
 
-pub fn turn_to(picked: Subject) { @subject = picked }
+// There's nothing to save, since the ink stays as it is.
+pub fn ask_for_fill() {
+  refresh()
+  offer_fill(edit @drawings[Int(@subject)])
+  @has_just_asked = true
+}
 
-pub fn pick_tool(picked: Tool) { @tool = picked }
+pub fn turn_to(picked: Subject) {
+  @subject = picked
+  @has_just_asked = false
+}
+
+pub fn pick_tool(picked: Tool) {
+  @tool = picked
+  @has_just_asked = false
+}
 
 pub fn pick_pen(picked: Pen) {
   @pen = picked

@@ -52,6 +52,10 @@ view Help(on.close) {
         <b>"Drag along the guesses"</b>
         " to accept them, or tap just one. If they're wrong, keep drawing, and the pen thinks again."
       </li>
+      <li>
+        <b>"Fill the area"</b>
+        " once you've started a second row beside the first. Pale rows cover all the paper that can be reached from your last mark, up to 500 guesses at a time. They go round any outline, and you accept them in the same ways."
+      </li>
       <li><b>"Changed your mind?"</b> " One undo takes back the whole sweep."</li>
     </ol>
     <shortcuts.Sheet commands={commands.with_keys}/>

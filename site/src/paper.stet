@@ -6,7 +6,7 @@ import ./desk
 import ./geometry { sheet_height, sheet_width }
 import ./paths
 import ./pointer
-import ./stroke { Stroke }
+import ./stroke { Guess, Stroke }
 
 // A press that draws doesn't focus the frame, and holding the pen or a palm still opens no menu.
 pub view Paper() {
@@ -61,12 +61,20 @@ view Washes() {
   }
 }
 
-// Until the artist has accepted something, a dot runs along the guesses to show how.
+// Until the artist has accepted something, a dot runs along a row's guesses to show how.
 view SweepCue() {
-  if desk.offered.size > 1 and desk.current.sheet.ink.all(stroke => stroke.origin != :guessed) {
+  if desk.current.sheet.extent == :row
+      and desk.offered.size > 1
+      and desk.current.sheet.ink.all(stroke => stroke.origin != :guessed) {
     route = curves.through(desk.offered.map(guess => guess.center), 4)
     <path class="cue" d={paths.polyline(route)} pathLength="100"/>
   }
+}
+
+// A row's guesses fade in one after another. A fill's come all at once, and stay as others are
+// taken.
+fn turn_of(guess: Guess, position: Int) -> Int {
+  if guess.row is none { position } else { 0 }
 }
 
 view Guesses() {
@@ -77,9 +85,13 @@ view Guesses() {
   }
 
   <g class="guesses">
-    for i, guess in desk.offered key "{i} {guess.center.x} {guess.center.y}" {
+    for i, guess in desk.offered key "{turn_of(guess, i)} {guess.center.x} {guess.center.y}" {
       for n, stroke in guess.strokes key n {
-        <Mark stroke={stroke} class.swept={@swept.has(i)} style.animation-delay="{i * 25}ms"/>
+        <Mark
+          stroke={stroke}
+          class.swept={@swept.has(i)}
+          style.animation-delay="{turn_of(guess, i) * 25}ms"
+        />
       }
     }
   </g>

@@ -6,11 +6,19 @@ import ./desk
 import ./drawing { Sheet }
 import ./offer
 
+live shows_fill = desk.current.sheet.extent != :row
+
 live advice: Text = match desk.tool {
+  _ if desk.has_just_asked and not desk.can_fill =>
+    "To fill the area, draw a row of marks, then start a second row beside it."
+  _ if @shows_fill and (desk.has_just_asked or desk.tool == :pen) =>
+    what_is_filled(desk.current.sheet)
   :eraser => "Rub over your own strokes to take them out."
   :hand => "Zoom in, then drag the sheet to move it."
-  :pen if desk.offered.is_empty() => how_to_get_guesses(desk.current.sheet)
-  :pen => what_is_offered(desk.current.sheet, desk.offered.size)
+  :pen if not desk.offered.is_empty() =>
+    what_is_offered(desk.current.sheet, desk.offered.size, desk.can_fill)
+  :pen if desk.can_fill => "Two rows are enough. Fill the area, or keep drawing."
+  :pen => how_to_get_guesses(desk.current.sheet)
 }
 
 fn how_to_get_guesses(sheet: Sheet) -> Text {
@@ -31,7 +39,7 @@ fn how_to_get_guesses(sheet: Sheet) -> Text {
   }
 }
 
-fn what_is_offered(sheet: Sheet, count: Int) -> Text {
+fn what_is_offered(sheet: Sheet, count: Int, can_fill: Bool) -> Text {
   extent = if sheet.ends_at_outline and count == sheet.row.size {
     "up to the outline"
   } else {
@@ -39,7 +47,23 @@ fn what_is_offered(sheet: Sheet, count: Int) -> Text {
   }
 
   gesture = if count == 1 { "Tap it" } else { "Drag along them" }
-  "{count.with_noun("guess", "guesses")} {extent}. {gesture} to accept, or keep drawing."
+  otherwise = if can_fill { "fill the area" } else { "keep drawing" }
+  "{count.with_noun("guess", "guesses")} {extent}. {gesture} to accept, or {otherwise}."
+}
+
+fn what_is_filled(sheet: Sheet) -> Text {
+  (count, has_more) = (sheet.row.size, sheet.extent == :part_of_area)
+  if count == 0 {
+    return if has_more {
+      "There are more to come. Fill the area again."
+    } else {
+      "The area is full."
+    }
+  }
+
+  extent = if has_more { "nearby, and there are more" } else { "to fill the area" }
+  gesture = if count == 1 { "Tap it" } else { "Drag along a row" }
+  "{count.with_noun("guess", "guesses")} {extent}. {gesture} to accept."
 }
 
 pub view Prompt() {
@@ -57,5 +81,20 @@ pub view Prompt() {
         <Icon name={icons.play}/>"Show me"
       </button>
     }
+    <button
+      class={
+        if not desk.can_fill {
+          "ghost"
+        } else if desk.offered.is_empty() {
+          "primary"
+        } else {
+          "ready"
+        }
+      }
+      aria-label="Fill the area"
+      on.click={commands.run(:fill)}
+    >
+      "Fill the area" <KeyCaps keys="f"/>
+    </button>
   </div>
 }

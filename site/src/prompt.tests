@@ -1,0 +1,156 @@
+import test_tabs { BrowserTab, css, open_blank_tab, role }
+import ./artist { blank_sheet, drag, middles_in, paths_in }
+import ./curves { vec }
+import ./doodles { Doodle, straight }
+import ./stroke { Stroke }
+import ./walls { are_at, five_bricks, level, marks, the_box, wall }
+
+with test_tabs
+
+// Escape is pressed first, so that the strokes can't be taken for sweeps.
+fn draw(tab: BrowserTab, strokes: [Stroke]) {
+  tab.press("escape")
+  for stroke in strokes { drag(tab, stroke.curve()) }
+}
+
+fn with_five_bricks() -> BrowserTab {
+  tab = blank_sheet()
+  draw(tab, [the_box()] + five_bricks()[..3])
+  draw(tab, five_bricks()[3..])
+  tab
+}
+
+fn advice_in(tab: BrowserTab) -> Text { tab.texts(css(".prompt p"))[0] }
+
+// How many guesses show, and how many strokes the tally gives the artist and the pen.
+fn counts(tab: BrowserTab) -> List<Text> {
+  ["{tab.count(css(".guesses > .mark"))}"] + tab.texts(css(".savings dd"))[..2]
+}
+
+test "F says what to draw first, and fills the box once a second row has been started" {
+  set_time_limit(120s)
+  tab = blank_sheet()
+  draw(tab, [the_box()] + five_bricks()[..3])
+  row = paths_in(tab, ".guesses")
+  tab.press("f")
+  expect row.size == 5 and paths_in(tab, ".guesses") == row
+  expect advice_in(tab)
+    == "To fill the area, draw a row of marks, then start a second row beside it."
+
+  draw(tab, five_bricks()[3..])
+  expect advice_in(tab)
+    == "5 guesses up to the outline. Drag along them to accept, or fill the area."
+  tab.press("escape")
+  expect advice_in(tab) == "Two rows are enough. Fill the area, or keep drawing."
+
+  ink = paths_in(tab, ".ink")
+  tab.press("f")
+  expect advice_in(tab) == "48 guesses to fill the area. Drag along a row to accept."
+  expect paths_in(tab, ".ink") == ink
+  expect are_at(middles_in(tab, ".ink")[1..] + middles_in(tab, ".guesses"), wall())
+  expect tab.texts(css(".noticed dd"))
+    == ["One mark", "Along an outline", "Steady", "Steady", "Steady"]
+}
+
+test "a tap, a sweep and A each accept one batch of a fill, until the area is full" {
+  set_time_limit(120s)
+  tab = with_five_bricks()
+  tab.press("f")
+  drag(tab, [vec(4400.0, 2400.0)])
+  expect counts(tab) == ["47", "6", "1"]
+  drag(tab, straight(1500.0, 2700.0, 5500.0, 2700.0))
+  expect counts(tab) == ["40", "6", "8"]
+  tab.press("a")
+  expect counts(tab) == ["0", "6", "48"]
+  tab.press("f")
+  expect counts(tab) == ["0", "6", "48"] and advice_in(tab) == "The area is full."
+
+  tab.press("ctrl+z")
+  expect counts(tab) == ["40", "6", "8"]
+  tab.press("ctrl+z")
+  expect counts(tab) == ["47", "6", "1"]
+  tab.press("ctrl+shift+z")
+  expect counts(tab) == ["40", "6", "8"]
+}
+
+test "Escape, drawing and erasing each dismiss a fill" {
+  set_time_limit(120s)
+  tab = with_five_bricks()
+  tab.click("Fill the area")
+  tab.press("escape")
+  expect counts(tab) == ["0", "6", "0"]
+
+  tab.click("Fill the area")
+  expect counts(tab) == ["48", "6", "0"]
+  drag(tab, straight(4400.0, 1100.0, 4400.0, 3100.0))
+  expect counts(tab) == ["0", "7", "0"]
+
+  tab.press("ctrl+z")
+  tab.click("Eraser")
+  expect counts(tab) == ["48", "6", "0"]
+  drag(tab, [vec(2300.0, 1600.0)])
+  expect counts(tab) == ["0", "5", "0"]
+}
+
+test "a pale fill isn't saved or downloaded, and can be finished after a reload" {
+  set_time_limit(120s)
+  tab = with_five_bricks()
+  tab.press("f")
+  drag(tab, straight(1500.0, 2700.0, 5500.0, 2700.0))
+  pale = paths_in(tab, ".guesses")
+  tab.click("Download")
+  expect tab.downloads()[0].text().split_text("stroke-width=").list().size == 1 + 6 + 7
+
+  tab.reload()
+  tab.click("Blank")
+  expect counts(tab) == ["0", "6", "7"]
+  tab.press("f")
+  expect paths_in(tab, ".guesses") == pale
+}
+
+test "the page says when there are more than 500, with any tool, and then offers more" {
+  set_time_limit(120s)
+  tab = blank_sheet()
+  draw(tab, marks(:ring, 120.0, level(3, 5750.0, 4000.0, 250.0)))
+  draw(tab, marks(:ring, 120.0, level(2, 5750.0, 4250.0, 250.0)))
+  tab.press(each("p", "m"))
+  tab.press("f")
+  expect advice_in(tab) == "500 guesses nearby, and there are more. Drag along a row to accept."
+  tab.press("p")
+  tab.press("a")
+  expect counts(tab) == ["0", "5", "500"]
+  expect advice_in(tab) == "There are more to come. Fill the area again."
+  tab.press("f")
+  expect counts(tab) == ["500", "5", "500"]
+}
+
+test "the help explains filling" {
+  tab = blank_sheet()
+  tab.click("Help")
+  expect tab.has_text(role(:dialog), "Fill the area once you've started a second row")
+}
+
+test "on a phone, a finger can ask for a fill and accept it, and the sheet never moves" {
+  set_time_limit(120s)
+  tab = open_blank_tab()
+  tab.add_touch_screen()
+  tab.resize(each(320, 390), 800)
+  tab.visit("/")
+  tab.tap("Blank")
+  sheet = tab.bounding_box(css("#paper"))
+  for at in level(3, 1500.0, 1500.0, 1500.0) + level(2, 2250.0, 2700.0, 1500.0) {
+    curve = Doodle.vee.at(at.x, at.y, size: 900.0)
+    tab.finger_down(css("#paper"), curve[0].x, curve[0].y)
+    for point in curve[1..] { tab.finger_move(css("#paper"), point.x, point.y) }
+    tab.finger_up()
+  }
+
+  tab.tap("Fill the area")
+  shown = counts(tab)[0]
+  expect (shown.to_int() else 0) > 35
+  expect not tab.overflows_horizontally(css("html"))
+    and not tab.overflows_horizontally(css(".prompt"))
+  expect tab.bounding_box(css("#paper")) == sheet
+  tab.tap("Accept all")
+  expect counts(tab) == ["0", "5", shown]
+}
