@@ -20,6 +20,9 @@ const wobble = 60.0
 // A shorter row can't show how much of its bend is only the shaking of a hand.
 const shortest_telling = 6
 
+// A row that turns by this much at each repeat plainly bends.
+const plain_turn = 9.0.to_radians()
+
 pub table Source | label: Str {
   straight       | "Straight on"
   arc            | "Round a curve"
@@ -197,6 +200,16 @@ fn along_outline(outline: Stroke, row: [Vec]) -> Course? {
   smoothest(curves.resample(side, count), leeway, is_loop, :outline)
 }
 
+// Whether the rows keep to this course about as well as to their own, from which they stray by
+// `shake`. Where it bends plainly, so must they, or a wall would be laid in rings round a porthole.
+fn Course.leads(self, rows: [List<Vec>], drawn: [Vec], shake: F64, apart: F64) -> Bool {
+  (first, last) = (drawn[0], drawn[drawn.size - 1])
+  turn = curves.turn_between(@heading_at(first), @heading_at(last)).abs() / F64(drawn.size - 1)
+  leeway = 1.5 * shake + wobble * if turn > plain_turn { 0.25 } else { 0.75 }
+  @misfit(rows) <= min(leeway, 0.4 * apart)
+    and curves.turn_between(@heading_at(first.mix(last, 0.5)), last - first).abs() < 40.0.to_radians()
+}
+
 // An outline shows where short rows will bend, so the nearest one that both keep beside leads them.
 pub fn find(ink: [Stroke], found: Swatch) -> Course {
   proved require found.run.ends(ink)
@@ -222,7 +235,7 @@ pub fn find(ink: [Stroke], found: Swatch) -> Course {
     if not offer.is_outline(ink, index, found.run) { continue }
     for start in starts {
       led = along_outline(ink[index], start) else continue
-      if led.misfit(rows) <= 0.75 * wobble + 1.5 * min(own.misfit(rows), wobble) { return led }
+      if led.leads(rows, drawn, min(own.misfit(rows), wobble), found.apart.abs()) { return led }
     }
   }
 

@@ -44,6 +44,19 @@ test "rows don't follow an outline that they aren't parallel to" {
   expect course_of([Stroke(outline)] + five_bricks()).source == :straight
 }
 
+test "straight rows aren't bent round a porthole that they pass, or a ring that they're amid" {
+  rings = marks(:ring, 240.0, level(3, 1600.0, 1200.0, 400.0) + level(2, 1800.0, 1600.0, 400.0))
+  porthole = Stroke(curves.through(Doodle.ring.at(2000.0, 2900.0, size: 1200.0), 8))
+  expect course_of([porthole] + rings).source == :straight
+
+  dots = marks(:dot, 0.0, level(3, 1968.0, 2900.0, 32.0) + level(2, 1968.0, 2932.0, 32.0))
+  expect course_of([porthole] + dots).source == :straight
+}
+
+test "a shaky hand's scales follow the fish's back" (seed: u16) {
+  expect course_of(Subject.fish.outlines() + by_shaky_hand(five_scales(), seed)).source == :outline
+}
+
 test "the fish's scales follow its back, both ways" {
   outlines = Subject.fish.outlines()
   course = course_of(outlines + five_scales())

@@ -78,7 +78,10 @@ pub fn Layout.new(found: Swatch, take path: Course) -> Layout {
   (own, beside) = (middles_of(found.own), middles_of(found.beside))
   keys = found.keys()
   aside = aside_of(own, path)
-  apart = aside - aside_of(beside, path)
+
+  // Rows that close in on each other further on are as far apart as where the artist is drawing.
+  usual = aside - aside_of(beside, path)
+  apart = if usual.is_near(found.apart, 0.4 * found.apart.abs()) { usual } else { found.apart }
   stamps = stencil.stamps_of(found, path, apart.abs())
 
   // A spacing that was changing stays as it last was.

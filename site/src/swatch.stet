@@ -21,6 +21,8 @@ pub data Swatch {
   // The key strokes of each row, in the direction that the run goes.
   own: List<Stroke>,
   beside: List<Stroke>,
+  // How far the run is to the right of the other row, where they're nearest.
+  apart: F64,
 }
 
 pub spec fn Swatch.is_from(self, ink: [Stroke]) -> Bool {
@@ -135,13 +137,13 @@ fn row_through(marks: [Stroke], mark: Stroke, step: Vec, leeway: Leeway) -> List
   behind[..lap else behind.size].reversed() + onward
 }
 
-// Whether the keys are all about as far from the row as the nearest is. Past its ends, where it
-// can only be guessed at, it's enough that they don't carry it on.
-fn keeps_beside(row: [Vec], keys: [Vec], found: Run) -> Bool {
+// How far the nearest key is to the right of the row, if they're all about as far. Past its ends,
+// where it can only be guessed at, it's enough that they don't carry it on.
+fn kept_apart(row: [Vec], keys: [Vec], found: Run) -> F64? {
   nearest = keys.min_by(key => curves.distance_to(row, key).to_int_clamped()) else panic("no keys")
   apart = curves.aside_of(row, nearest)
   leeway = min(0.6 * apart.abs(), max(0.3 * found.stride(), 2.0 * run.slip(found.mark_size())))
-  apart.abs() >= least_apart and keys.all(key => {
+  is_kept = keys.all(key => {
     aside = curves.aside_of(row, key)
     if 0.0 < curves.nearest_place(row, key) < F64(row.size - 1) {
       (aside - apart).abs() <= leeway
@@ -149,6 +151,8 @@ fn keeps_beside(row: [Vec], keys: [Vec], found: Run) -> Bool {
       aside / apart > 0.4 or curves.distance_to(row, key) > apart.abs() + 2.0 * found.stride()
     }
   })
+
+  if is_kept and apart.abs() >= least_apart { apart } else { none }
 }
 
 fn swatch_of(ink: [Stroke], found: Run) -> Swatch? {
@@ -159,7 +163,7 @@ fn swatch_of(ink: [Stroke], found: Run) -> Swatch? {
   own = List.filled_by(found.repeats(), i => found.repeat(i)[key])
   (earlier, keys) = (ink[..ink.size - found.strokes.size], middles_of(own))
   mark = try neighbor(earlier, found, own[own.size - 1], keys)
-  apart = curves.aside_of(keys, mark.center()).abs()
+  aside = curves.aside_of(keys, mark.center()).abs()
 
   // A row of one mark may have a spacing of its own. In a pattern, that would be some other stroke.
   var step = curves.steps_of(keys)[
@@ -169,7 +173,7 @@ fn swatch_of(ink: [Stroke], found: Run) -> Swatch? {
     in_line = earlier.filter(one => {
       offset = one.center() - mark.center()
       offset.length() < 3.0 * step.length()
-        and offset.cross(step).abs() < 0.7 * apart * step.length()
+        and offset.cross(step).abs() < 0.7 * aside * step.length()
         and one.is_like(mark)
     })
 
@@ -183,12 +187,13 @@ fn swatch_of(ink: [Stroke], found: Run) -> Swatch? {
 
   leeway = Leeway {
     along: 0.6 / F64(found.marks().size),
-    aside: min(max(0.55 * step.length(), run.slip(mark.size())), 0.7 * apart),
+    aside: min(max(0.55 * step.length(), run.slip(mark.size())), 0.7 * aside),
     may_change: not run.are_fellows(own[0], own[own.size - 1]),
   }
 
   beside = row_through(earlier, mark, step, leeway)
-  if beside.size < 2 or not keeps_beside(middles_of(beside), keys, found) { return none }
+  if beside.size < 2 { return none }
+  apart = try kept_apart(middles_of(beside), keys, found)
 
   // Two marks are only a row if they started one beside another.
   position = earlier.find_where(one => one.center() == mark.center()) else panic("not in the ink")
@@ -197,7 +202,7 @@ fn swatch_of(ink: [Stroke], found: Run) -> Swatch? {
   taken = middles_of(beside)
   behind =
     walk(earlier.filter(one => not taken.has(one.center())), own[0], keys[0] - keys[1], leeway)
-  Swatch { drawn: ink.size, run: found, key, own: behind.reversed() + own, beside }
+  Swatch { drawn: ink.size, run: found, key, own: behind.reversed() + own, beside, apart }
 }
 
 // Whether the repeat is itself a shorter one over again, as any two bricks are.
