@@ -1,6 +1,6 @@
 // The paper that can be reached from the artist's last mark. It's explored along the sides of the
 // barriers' cells, which are small enough to get through any opening that isn't plugged.
-import ./barriers { Barriers, cell_size, columns, rows }
+import ./barriers { Barriers, cell_size, columns, point_of, rows }
 import ./curves { Vec }
 import ./geometry { Line, Point }
 import ./stroke { Guess, Stroke }
@@ -14,10 +14,6 @@ type Node = unseen | outside | first | after(Int)
 pub data Stop { point: Point, node: Int }
 
 pub type Area { barriers: Barriers, start: Point, nodes: List<Node> }
-
-fn point_of(node: Int) -> Point {
-  Point { x: node % columns * cell_size, y: node / columns * cell_size }
-}
 
 // The nodes that are within this many cells of the point.
 fn nodes_round(point: Point, reach: Int) -> List<Int> {
@@ -50,7 +46,7 @@ fn Area.spread(edit self, from: Int, how: Node) {
   waiting.push_back(from)
   while waiting.pop_front() is some(node) {
     for next in neighbors_of(node) {
-      if @nodes[next] == :unseen and @barriers.passage(point_of(node), point_of(next)) == :open {
+      if @nodes[next] == :unseen and @barriers.is_plainly_open(point_of(node), point_of(next)) {
         @nodes[next] = :after(node)
         waiting.push_back(next)
       }
@@ -69,7 +65,7 @@ pub fn Area.new(ink: [Stroke], found: Swatch) -> Area {
   }
 
   for node in nodes_round(start, 2) {
-    if not area.is_reached(node) and area.barriers.let_through(start, point_of(node)) {
+    if not area.is_reached(node) and area.barriers.let_through([start, point_of(node)]) {
       area.spread(node, :first)
     }
   }
@@ -111,7 +107,7 @@ fn Area.reaches(edit self, goal: Int) -> Bool {
     trail = @likely_trail(goal) else break
     for i in 1..trail.size {
       if @is_reached(trail[i]) { continue }
-      if not @barriers.let_through(point_of(trail[i - 1]), point_of(trail[i])) { break }
+      if not @barriers.let_through([point_of(trail[i - 1]), point_of(trail[i])]) { break }
       @spread(trail[i], :after(trail[i - 1]))
     }
   }
@@ -128,7 +124,7 @@ pub fn Area.is_far_from(self, spot: Vec) -> Bool {
 fn Area.stop_on(edit self, line: Line) -> Stop? {
   for point in line.points {
     for node in nodes_round(point, 1) {
-      if @is_reached(node) and @barriers.passage(point, point_of(node)) == :open {
+      if @is_reached(node) and @barriers.is_plainly_open(point, point_of(node)) {
         return Stop { point, node }
       }
     }
@@ -136,7 +132,7 @@ fn Area.stop_on(edit self, line: Line) -> Stop? {
 
   for point in line.points {
     for node in nodes_round(point, 2) {
-      if @reaches(node) and @barriers.let_through(point, point_of(node)) {
+      if @reaches(node) and @barriers.let_through([point, point_of(node)]) {
         return Stop { point, node }
       }
     }
@@ -152,11 +148,7 @@ pub fn Area.stops_for(edit self, guess: Guess) -> List<Stop>? {
 
   var stops = List<Stop>()
   for stroke in guess.strokes {
-    points = stroke.line.points
-    for i in 1..points.size {
-      if not @barriers.let_through(points[i - 1], points[i]) { return none }
-    }
-
+    if not @barriers.let_through(stroke.line.points) { return none }
     stops.push(try @stop_on(stroke.line))
   }
 

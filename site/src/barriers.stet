@@ -1,5 +1,4 @@
 // What a fill can't cross: the outlines, and a plug in each opening that's too narrow.
-import ./curves { Vec, vec }
 import ./fill
 import ./geometry { Bounds, Point, segments_meet, sheet_height, sheet_width }
 import ./offer
@@ -12,6 +11,11 @@ pub const narrowest_opening = 120
 pub const cell_size = 80
 pub const columns = sheet_width / cell_size + 1
 pub const rows = sheet_height / cell_size + 1
+
+// The top left corner of a cell.
+pub fn point_of(cell: Int) -> Point {
+  Point { x: cell % columns * cell_size, y: cell / columns * cell_size }
+}
 
 // Telling whether a hand-drawn mark is in a row is slow, so it stays doubtful until that matters.
 pub type Passage = open | doubtful | closed
@@ -47,83 +51,95 @@ fn Outlines.has(edit self, index: Int) -> Bool {
   @passages[index] == :closed
 }
 
-pub type Barriers { outlines: Outlines, all: List<Barrier>, cells: List<List<Int>> }
+// Finding plugs is slow among many strokes, so a cell is only searched when something comes near
+// it.
+data Cell { segments: List<Int> = [], plugs: List<Barrier> = [], is_searched: Bool = false }
+
+pub type Barriers { outlines: Outlines, segments: List<Barrier>, cells: List<Cell> }
 
 // The cells that have any of the sheet that's within `margin` of the box round two points.
-fn cells_round(from: Point, to: Point, margin: Int) -> Bounds {
-  Bounds {
-    left: max(min(from.x, to.x) - margin, 0) / cell_size,
-    top: max(min(from.y, to.y) - margin, 0) / cell_size,
-    right: min((max(from.x, to.x) + margin) / cell_size, columns - 1),
-    bottom: min((max(from.y, to.y) + margin) / cell_size, rows - 1),
-  }
-}
-
-fn Barriers.add(edit self, barrier: Barrier) {
-  cells = cells_round(barrier.from, barrier.to, 0)
-  for row in cells.top..=cells.bottom {
-    for column in cells.left..=cells.right { @cells[row * columns + column].push(@all.size) }
+fn cells_round(from: Point, to: Point, margin: Int) -> List<Int> {
+  (left, top) = (max(min(from.x, to.x) - margin, 0), max(min(from.y, to.y) - margin, 0))
+  right = min(max(from.x, to.x) + margin, sheet_width)
+  bottom = min(max(from.y, to.y) + margin, sheet_height)
+  var cells = List<Int>()
+  for row in top / cell_size..=bottom / cell_size {
+    for column in left / cell_size..=right / cell_size { cells.push(row * columns + column) }
   }
 
-  @all.push(barrier)
+  cells
 }
 
-fn spot_of(point: Point) -> Vec { vec(F64(point.x), F64(point.y)) }
+pub fn Barriers.new(ink: [Stroke], found: Swatch) -> Barriers {
+  proved require found.is_from(ink)
 
-// A point of a stroke, with the ways from it to the points before and after. At an end, one is
-// zero.
-data Corner { at: Vec, back: Vec, on: Vec }
+  outlines = Outlines(ink, found)
+  var segments = List<Barrier>(), cells = List.filled_by(rows * columns, _ => Cell {})
+  for index, stroke in ink {
+    if outlines.passages[index] == :open { continue }
 
-fn corner_after(segments: [Barrier], index: Int, is_end: Bool) -> Corner {
+    // A point that's repeated would hide which way the stroke goes on, unless that's all there is.
+    (points, before) = (stroke.line.points, segments.size)
+    for i in 1..points.size {
+      if points[i - 1] == points[i] and (i < points.size - 1 or segments.size > before) { continue }
+      for cell in cells_round(points[i - 1], points[i], 0) {
+        cells[cell].segments.push(segments.size)
+      }
+
+      segments.push(Barrier { from: points[i - 1], to: points[i], first: index, second: index })
+    }
+  }
+
+  Barriers { outlines, segments, cells }
+}
+
+// A point of a stroke, with those on each side of it. At an end, one of them is the point itself.
+data Corner { at: Point, near: Point, far: Point }
+
+fn corner_of(segments: [Barrier], index: Int, is_end: Bool) -> Corner {
   segment = segments[index]
-  (near, far) = if is_end { (segment.to, segment.from) } else { (segment.from, segment.to) }
-  other = segments.get(if is_end { index + 1 } else { index - 1 })
-  beyond = match other {
+  (at, near) = if is_end { (segment.to, segment.from) } else { (segment.from, segment.to) }
+  far = match segments.get(if is_end { index + 1 } else { index - 1 }) {
     some(next) if next.first == segment.first => if is_end { next.to } else { next.from }
-    else => near
+    else => at
   }
 
-  Corner {
-    at: spot_of(near),
-    back: spot_of(far) - spot_of(near),
-    on: spot_of(beyond) - spot_of(near),
-  }
+  Corner { at, near, far }
 }
 
-// Whether the stroke comes no nearer to the point on either side of here.
-fn Corner.faces(self, point: Vec) -> Bool {
-  @back.dot(point - @at) <= 0.0 and @on.dot(point - @at) <= 0.0
+// Whether the stroke goes no further this way on either side of here.
+fn Corner.faces(self, x: F64, y: F64) -> Bool {
+  F64(@near.x - @at.x) * x + F64(@near.y - @at.y) * y <= 0.0
+    and F64(@far.x - @at.x) * x + F64(@far.y - @at.y) * y <= 0.0
 }
 
-// The plug from a corner to this segment, if that's the narrowest part of a narrow opening. So a
-// nook, where two lines meet, has none.
-fn plug_between(corner: Corner, segments: [Barrier], index: Int) -> Vec? {
-  (from, to) = (spot_of(segments[index].from), spot_of(segments[index].to))
-  share =
-    ((corner.at - from).dot(to - from) / max((to - from).length_squared(), 1.0)).clamp(0.0, 1.0)
-  nearest = from.mix(to, share)
-  width = (nearest - corner.at).length_squared()
-  is_plug = 0.0 < width < F64(narrowest_opening * narrowest_opening)
-    and corner.faces(nearest)
-    and (0.0 < share < 1.0 or corner_after(segments, index, share == 1.0).faces(corner.at))
+// Where a plug from the corner ends on this segment, if that's the narrowest part of a narrow
+// opening. So a nook, where two lines meet, has none.
+fn plug_end(corner: Corner, segments: [Barrier], index: Int) -> Point? {
+  (from, to) = (segments[index].from, segments[index].to)
+  (step_x, step_y) = (F64(to.x - from.x), F64(to.y - from.y))
+  (from_x, from_y) = (F64(from.x - corner.at.x), F64(from.y - corner.at.y))
+  along = -(from_x * step_x + from_y * step_y) / max(step_x * step_x + step_y * step_y, 1.0)
+  share = if along < 0.0 { 0.0 } else if along > 1.0 { 1.0 } else { along }
+  (x, y) = (from_x + step_x * share, from_y + step_y * share)
+  square = x * x + y * y
+  is_plug = 0.0 < square < F64(narrowest_opening * narrowest_opening)
+    and corner.faces(x, y)
+    and (0.0 < share < 1.0 or corner_of(segments, index, share == 1.0).faces(-x, -y))
+  if not is_plug { return none }
 
   // It goes a little too far, so that rounding can't leave a crack.
-  if is_plug { nearest + (nearest - corner.at) * (1.5 / width.sqrt()) } else { none }
+  stretch = 1.0 + 1.5 / square.sqrt()
+  Point.nearest(F64(corner.at.x) + x * stretch, F64(corner.at.y) + y * stretch)
 }
 
-// The plugs from a corner of this stroke to other strokes, to itself and to the edges of the sheet.
-fn Barriers.plugs_from(self, corner: Corner, first: Int) -> List<Barrier> {
-  from = Point.nearest(corner.at.x, corner.at.y)
+// The plugs from a corner of a stroke to these segments, and to the edges of the sheet.
+fn plugs_from(corner: Corner, first: Int, segments: [Barrier], near: [Int]) -> List<Barrier> {
+  from = corner.at
   var plugs = List<Barrier>()
-  cells = cells_round(from, from, narrowest_opening)
-  for row in cells.top..=cells.bottom {
-    for column in cells.left..=cells.right {
-      for index in @cells[row * columns + column] {
-        to = plug_between(corner, @all, index) else continue
-        plug = Barrier { from, to: Point.nearest(to.x, to.y), first, second: @all[index].first }
-        if not plugs.has(plug) { plugs.push(plug) }
-      }
-    }
+  for index in near {
+    to = plug_end(corner, segments, index) else continue
+    plugs.push(Barrier { from, to, first, second: segments[index].first })
   }
 
   edges = [
@@ -134,8 +150,8 @@ fn Barriers.plugs_from(self, corner: Corner, first: Int) -> List<Barrier> {
   ]
 
   for to in edges {
-    is_narrow = (to.x - from.x).abs() + (to.y - from.y).abs() < narrowest_opening
-    if is_narrow and corner.faces(spot_of(to)) {
+    (x, y) = (to.x - from.x, to.y - from.y)
+    if x.abs() + y.abs() < narrowest_opening and corner.faces(F64(x), F64(y)) {
       plugs.push(Barrier { from, to, first, second: first })
     }
   }
@@ -143,54 +159,55 @@ fn Barriers.plugs_from(self, corner: Corner, first: Int) -> List<Barrier> {
   plugs
 }
 
-pub fn Barriers.new(ink: [Stroke], found: Swatch) -> Barriers {
-  proved require found.is_from(ink)
-
-  var barriers = Barriers {
-    outlines: Outlines(ink, found),
-    all: [],
-    cells: List.filled(rows * columns, []),
-  }
-
-  for index, stroke in ink {
-    if barriers.outlines.passages[index] == :open { continue }
-
-    // A point that's repeated would hide which way the stroke goes on, unless that's all there is.
-    (points, before) = (stroke.line.points, barriers.all.size)
-    for i in 1..points.size {
-      if points[i - 1] != points[i] or (i == points.size - 1 and barriers.all.size == before) {
-        barriers.add(Barrier { from: points[i - 1], to: points[i], first: index, second: index })
+// The plugs from each corner that's in this cell.
+fn Barriers.plugs_in(self, cell: Int) -> List<Barrier> {
+  low = point_of(cell)
+  high = Point { x: low.x + cell_size - 1, y: low.y + cell_size - 1 }
+  near = cells_round(low, high, narrowest_opening).flat_map(other => @cells[other].segments)
+  var plugs = List<Barrier>()
+  for index in @cells[cell].segments {
+    stroke = @segments[index].first
+    for is_end in [false, true] {
+      if is_end and @segments.get(index + 1)?.first == stroke { continue }
+      corner = corner_of(@segments, index, is_end)
+      if Bounds.between(low, high).has(corner.at) {
+        plugs.append(plugs_from(corner, stroke, @segments, near))
       }
     }
   }
 
-  var plugs = List<Barrier>()
-  for i, segment in barriers.all {
-    plugs.append(barriers.plugs_from(corner_after(barriers.all, i, false), segment.first))
-    if barriers.all.get(i + 1)?.first != segment.first {
-      plugs.append(barriers.plugs_from(corner_after(barriers.all, i, true), segment.first))
+  plugs
+}
+
+// Finds any plug that could be in the way between two points.
+fn Barriers.search_round(edit self, from: Point, to: Point) {
+  for cell in cells_round(from, to, narrowest_opening + 2) {
+    if @cells[cell].is_searched or @cells[cell].segments.is_empty() { continue }
+
+    @cells[cell].is_searched = true
+    for plug in @plugs_in(cell) {
+      for other in cells_round(plug.from, plug.to, 0) { @cells[other].plugs.push(plug) }
     }
   }
-
-  for plug in plugs { barriers.add(plug) }
-  barriers
 }
 
 fn Barriers.met_by(self, from: Point, to: Point) -> List<Barrier> {
   var met = List<Barrier>()
-  cells = cells_round(from, to, 0)
-  for row in cells.top..=cells.bottom {
-    for column in cells.left..=cells.right {
-      for index in @cells[row * columns + column] {
-        if segments_meet(from, to, @all[index].from, @all[index].to) { met.push(@all[index]) }
-      }
+  for cell in cells_round(from, to, 0) {
+    for index in @cells[cell].segments {
+      segment = @segments[index]
+      if segments_meet(from, to, segment.from, segment.to) { met.push(segment) }
+    }
+
+    for plug in @cells[cell].plugs {
+      if segments_meet(from, to, plug.from, plug.to) { met.push(plug) }
     }
   }
 
   met
 }
 
-// What's known so far of the straight way between two points.
+// What's known so far of the straight way between two points. There may yet be a plug in it.
 pub fn Barriers.passage(self, from: Point, to: Point) -> Passage {
   var known = Passage.open
   for barrier in @met_by(from, to) {
@@ -203,10 +220,27 @@ pub fn Barriers.passage(self, from: Point, to: Point) -> Passage {
   known
 }
 
-// Settles any doubt about it.
-pub fn Barriers.let_through(edit self, from: Point, to: Point) -> Bool {
-  for barrier in @met_by(from, to) {
-    if @outlines.has(barrier.first) and @outlines.has(barrier.second) { return false }
+// Whether it's open, whatever the doubtful strokes turn out to be.
+pub fn Barriers.is_plainly_open(edit self, from: Point, to: Point) -> Bool {
+  if @passage(from, to) != :open { return false }
+
+  @search_round(from, to)
+  @passage(from, to) == :open
+}
+
+// Whether the way through these points is open, with any doubt settled. What's quickest to tell is
+// asked first.
+pub fn Barriers.let_through(edit self, points: [Point]) -> Bool {
+  for i in 1..points.size {
+    if @passage(points[i - 1], points[i]) == :closed { return false }
+  }
+
+  for i in 1..points.size {
+    @search_round(points[i - 1], points[i])
+    for barrier in @met_by(points[i - 1], points[i]) {
+      if @outlines.passages[barrier.second] == :open { continue }
+      if @outlines.has(barrier.first) and @outlines.has(barrier.second) { return false }
+    }
   }
 
   true

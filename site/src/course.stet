@@ -207,7 +207,8 @@ fn Course.leads(self, rows: [List<Vec>], drawn: [Vec], shake: F64, apart: F64) -
   turn = curves.turn_between(@heading_at(first), @heading_at(last)).abs() / F64(drawn.size - 1)
   leeway = 1.5 * shake + wobble * if turn > plain_turn { 0.25 } else { 0.75 }
   @misfit(rows) <= min(leeway, 0.4 * apart)
-    and curves.turn_between(@heading_at(first.mix(last, 0.5)), last - first).abs() < 40.0.to_radians()
+    and curves.turn_between(@heading_at(first.mix(last, 0.5)), last - first).abs()
+      < 40.0.to_radians()
 }
 
 // An outline shows where short rows will bend, so the nearest one that both keep beside leads them.

@@ -66,18 +66,19 @@ fn Fit.cost(self) -> F64 {
 }
 
 // Pairs the points up, starting `shift` points along the second form, and finds the best turn.
-fn fit_in_order(from: [Vec], to: [Vec], shift: Int, is_backward: Bool) -> Fit {
-  var agreement = vec(0.0, 0.0)
-  for i, point in from {
-    index = (i + shift) % to.size
+// There's none if its mismatch alone would cost too much. A fill compares thousands of shapes, so
+// this makes no vectors.
+fn fit_in_order(from: [Vec], to: [Vec], shift: Int, is_backward: Bool, to_beat: F64) -> Fit? {
+  var along = 0.0, across = 0.0, index = shift
+  for point in from {
     partner = to[if is_backward { to.size - 1 - index } else { index }]
-    agreement += vec(point.dot(partner), point.cross(partner))
+    along += point.x * partner.x + point.y * partner.y
+    across += point.x * partner.y - point.y * partner.x
+    index = if index + 1 < to.size { index + 1 } else { 0 }
   }
 
-  Fit {
-    turn: curves.angle_of(agreement),
-    mismatch: max(1.0 - agreement.length_squared(), 0.0).sqrt(),
-  }
+  mismatch = max(1.0 - (along * along + across * across), 0.0).sqrt()
+  if mismatch < to_beat { Fit { turn: across.atan2(along), mismatch } } else { none }
 }
 
 // A mark may be drawn from either end, and a loop from anywhere on it.
@@ -91,7 +92,7 @@ pub fn fit(from: Shape, to: Shape) -> Fit {
   var best = Fit { turn: 0.0, mismatch: 1.0 }
   for shift in 0..shifts {
     for is_backward in [false, true] {
-      tried = fit_in_order(from.form, to.form, shift, is_backward)
+      tried = fit_in_order(from.form, to.form, shift, is_backward, best.cost()) else continue
       if tried.cost() < best.cost() { best = tried }
     }
   }
