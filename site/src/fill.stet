@@ -101,6 +101,14 @@ pub fn doubles(guess: Guess, strokes: [Stroke]) -> Bool {
     or guess.strokes.any(part => strokes.any(other => part.line.points == other.line.points))
 }
 
+// Whether this guess or its way touches the other stroke.
+fn Proposal.runs_into(self, index: Int, other: Stroke) -> Bool {
+  require 0 <= index < min(@guesses.size, @ways.size)
+
+  other.line.touches(@ways[index])
+    or @guesses[index].strokes.any(stroke => other.line.touches(stroke.line))
+}
+
 // How many of the guesses come before the first that isn't shown to be in the area.
 fn count_in_area(ink: [Stroke], proposal: Proposal) -> Int {
   proved require proposal.swatch.is_from(ink)
@@ -109,18 +117,24 @@ fn count_in_area(ink: [Stroke], proposal: Proposal) -> Int {
 
   (guesses, ways, start) = (proposal.guesses, proposal.ways, proposal.swatch.start())
   var count = 0
-  while count < min(guesses.size, most_guesses) and proposal.is_linked(count, start) { count += 1 }
+  while count < min(guesses.size, most_guesses) and proposal.is_linked(count, start) {
+    invariant every i in 0..count { proposal.is_linked(i, start) }
+
+    count += 1
+  }
 
   // Telling whether a stroke is an outline is slow, so that's asked once, and only if it's met.
   for index, other in ink {
-    var clear = 0
-    while clear < count {
-      is_met = other.line.touches(ways[clear])
-        or guesses[clear].strokes.any(stroke => other.line.touches(stroke.line))
-      if is_met { break }
-      clear += 1
+    invariant 0 <= count <= min(guesses.size, 500) and count <= ways.size
+    invariant every i in 0..count { proposal.is_linked(i, start) }
+    invariant every done in 0..index {
+      every i in 0..count {
+        not (proposal.runs_into(i, ink[done]) and must_stop_at(ink, done, proposal.swatch))
+      }
     }
 
+    var clear = 0
+    while clear < count and not proposal.runs_into(clear, other) { clear += 1 }
     if clear < count and is_outline(ink, index, proposal.swatch) { count = clear }
   }
 

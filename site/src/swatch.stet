@@ -232,11 +232,15 @@ fn readings(ink: [Stroke]) -> List<Run> {
   // The end of one row can look like the start of the next, so each shorter run is tried too.
   if run.find(ink) is some(found) {
     for repeats in 2..=found.repeats() {
+      invariant every one in plain { one.ends(ink) }
+
       plain.push(run.last_repeats(found.strokes, found.period, repeats))
     }
   }
 
   for period in 1..=run.longest_period {
+    invariant (every one in plain { one.ends(ink) }) and every one in padded { one.ends(ink) }
+
     pair = run.pair_of(ink, period) else continue
     if not moves_as_one(pair) { continue }
     if is_padded(pair.latest()) {
