@@ -183,6 +183,14 @@ test "a mark of several strokes is filled whole, and isn't doubled once a part h
   expect fill_of(ink + filled(ink)[each(1..mark.size)..]).is_empty()
 }
 
+test "shaky bricks of four strokes are as far apart as the rows that were drawn" (seed: u16) {
+  for shake in [Int(seed), 260, 1890, 36522] {
+    found =
+      swatch.find(by_shaky_hand(two_rows(brick_in_four(), 500.0, 300.0, 0.0), shake)) else continue
+    expect found.apart.is_near(300.0, 100.0)
+  }
+}
+
 test "rows that were drawn overlapping still overlap, in a shaky hand too" (seed: u16) {
   drawn = two_rows([Doodle.scale.at(0.0, 0.0, size: 600.0)], 480.0, 220.0, 240.0)
   scales = filled([the_box()] + drawn)

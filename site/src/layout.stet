@@ -82,19 +82,15 @@ pub fn Layout.new(found: Swatch, take path: Course) -> Layout {
   // Rows that close in on each other further on are as far apart as where the artist is drawing.
   usual = aside - aside_of(beside, path)
   apart = if usual.is_near(found.apart, 0.4 * found.apart.abs()) { usual } else { found.apart }
-  stamps = stencil.stamps_of(found, path, apart.abs())
 
   // A spacing that was changing stays as it last was.
   gaps = curves.gaps_of(middles_of(keys))
-  change = trend.of_spacing(found.run, gaps, trend.of_size(found.run))
-  is_uneven = spacing.is_meant_to_change(keys) and spacing.is_meant_to_change(found.beside)
-  drawn = if is_uneven { gaps[gaps.size - 1] } else { change.level }
-  stride = if is_uneven or change.slope != 0.0 {
-    drawn
-  } else {
-    steady_stride([found.own, found.beside], path, drawn)
-  }
+  is_changing = trend.of_spacing(found.run, gaps, trend.of_size(found.run)).slope != 0.0
+    or (spacing.is_meant_to_change(keys) and spacing.is_meant_to_change(found.beside))
+  drawn = if is_changing { gaps[gaps.size - 1] } else { curves.mean(gaps) }
+  stride = if is_changing { drawn } else { steady_stride([found.own, found.beside], path, drawn) }
 
+  stamps = stencil.stamps_of(found, path, apart.abs(), drawn, is_changing)
   stagger = stagger_of(middles_of(keys), beside, path, stride, stamps.size)
   anchor = keys[keys.size - 1].center()
   Layout { path, stamps, own, beside, anchor, aside, apart, drawn_stride: drawn, stride, stagger }

@@ -133,3 +133,9 @@ test "marks turn with a bend, unless the artist's stayed upright" {
     expect curves.turn_between(way, mark.chord()).abs() < 0.06
   }
 }
+
+test "a row that closed up to almost nothing goes on at its last gap" {
+  xs = [1000.0, 1400.0, 1620.0, 1742.0, 1810.0, 1848.0]
+  ink = marks(:dot, 0.0, [1000.0, 1300.0].flat_map(y => xs.map(x => vec(x, y))))
+  expect layout_of(ink).stride.is_near(38.0, 1.0)
+}

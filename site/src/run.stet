@@ -328,14 +328,14 @@ pub fn are_fellows(a: Stroke, b: Stroke) -> Bool {
 
 // Just two repeats, both drawn by hand and closely alike. That's too few to set a course by, but
 // it's enough to start a row beside an earlier one.
-pub fn pair_of(ink: [Stroke], period: Int) -> Run? {
+pub fn pair_of(ink: [Stroke], period: Int, are_close: fn(Stroke, Stroke) -> Bool) -> Run? {
   require 1 <= period <= longest_period
   claim if result is some(pair) { pair.ends(ink) and pair.strokes.size == 2 * pair.period }
 
   if ink.size < 2 * period { return none }
   pair = last_repeats(ink, period, 2)
   are_twins =
-    List.filled_by(period, i => i).all(i => are_fellows(pair.strokes[i], pair.strokes[i + period]))
+    List.filled_by(period, i => i).all(i => are_close(pair.strokes[i], pair.strokes[i + period]))
   is_by_hand = pair.strokes.all(one => one.is_by_hand())
   is_pair = are_twins and is_by_hand and reach(pair.strokes, period) == 2 * period
   if is_pair { pair } else { none }
@@ -346,7 +346,7 @@ pub fn find_pair(ink: [Stroke]) -> Run? {
   claim if result is some(pair) { pair.ends(ink) and pair.strokes.size == 2 * pair.period }
 
   for period in 1..=longest_period {
-    if pair_of(ink, period) is some(pair) { return pair }
+    if pair_of(ink, period, are_fellows) is some(pair) { return pair }
   }
 
   none

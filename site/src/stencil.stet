@@ -40,8 +40,15 @@ fn turning_of(row: Run, path: Course) -> trend.Turning {
   trend.of_angle(row, row.centers().map(center => curves.angle_of(path.heading_at(center))))
 }
 
-// `apart` is the distance between the rows.
-pub fn stamps_of(found: Swatch, path: Course, apart: F64) -> List<Stamp> {
+// `apart` is the distance between the rows, and `stride` between the repeats, which may be
+// changing.
+pub fn stamps_of(
+  found: Swatch,
+  path: Course,
+  apart: F64,
+  stride: F64,
+  is_spreading: Bool,
+) -> List<Stamp> {
   (own, key) = (found.run, found.key)
   last = own.latest()[key]
   keys = found.keys()
@@ -65,8 +72,6 @@ pub fn stamps_of(found: Swatch, path: Course, apart: F64) -> List<Stamp> {
     i == recent[0] or is_growing or own.repeat(i).all(one => offer.resembles(one, own.latest()))
   })
 
-  gaps = curves.gaps_of(middles_of(keys))
-  spacing = trend.of_spacing(own, gaps, trend.of_size(own))
   usual_aside = curves.mean(middles_of(keys).map(center => curves.aside_of(path.points, center)))
   own.marks().map(((first, end)) => {
     // Where the mark is from its key in each repeat, along the row and across it.
@@ -78,7 +83,7 @@ pub fn stamps_of(found: Swatch, path: Course, apart: F64) -> List<Stamp> {
       )
     })
 
-    is_changing = is_growing or spacing.slope != 0.0
+    is_changing = is_growing or is_spreading
     offset = if is_changing { offsets[offsets.size - 1] } else { curves.center_of(offsets) }
     samples = sources.map(i => {
       strokes = own.repeat(i)[first..end]
@@ -103,7 +108,7 @@ pub fn stamps_of(found: Swatch, path: Course, apart: F64) -> List<Stamp> {
     })
 
     Stamp {
-      lead: offset.x / spacing.level,
+      lead: offset.x / stride,
       aside: offset.y,
       has_key: first <= key < end,
       follows_row,

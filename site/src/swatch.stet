@@ -47,21 +47,41 @@ pub fn Swatch.keys(self) -> List<Stroke> {
 
 pub fn middles_of(strokes: [Stroke]) -> List<Vec> { strokes.map(one => one.center()) }
 
+fn is_round(mark: Stroke) -> Bool {
+  mark.shape.is_loop and curves.distance_to(mark.curve(), mark.center()) > 0.27 * mark.size()
+}
+
+// Alike in size and angle too. A ring has no angle, but for the shaking of a hand.
+fn look_the_same(a: Stroke, b: Stroke) -> Bool {
+  run.are_fellows(a, b)
+    or ((a.size() / b.size()).ln().abs() < 0.45 and is_round(a) and is_round(b) and a.is_like(b))
+}
+
 // How badly the run's repeat fits the strokes, once it's been moved by `shift`. A part that's there
 // in another color, size or angle counts for less than one that's missing.
 fn misfit(near: [Stroke], found: Run, shift: Vec) -> Int {
   repeat = found.latest()
   is_one_pen = repeat.all(part => part.pen == repeat[0].pen)
-  repeat.sum(part => {
-    there = near.filter(other => {
-      curves.distance(other.center(), part.center() + shift) < 2.0 * run.slip(part.size())
-        and other.is_like(part)
+
+  // Each stroke is only used once, or the bottom of a brick could pass for its top as well.
+  var used = List<Int>(), total = 0
+  for part in repeat {
+    goal = part.center() + shift
+    there = List.filled_by(near.size, i => i).filter(i => {
+      curves.distance(near[i].center(), goal) < 2.0 * run.slip(found.mark_size())
+        and not used.has(i)
+        and near[i].is_like(part)
     })
 
-    is_matched =
-      there.any(other => (is_one_pen or other.pen == part.pen) and run.are_fellows(other, part))
-    if is_matched { 0 } else if there.is_empty() { 2 } else { 1 }
-  })
+    same =
+      there.filter(i => (is_one_pen or near[i].pen == part.pen) and look_the_same(near[i], part))
+    match same.min_by(i => curves.distance(near[i].center(), goal).to_int_clamped()) {
+      some(i) => used.push(i)
+      none => total += if there.is_empty() { 2 } else { 1 }
+    }
+  }
+
+  total
 }
 
 // The key stroke of the nearest repeat that's abreast of the run, of those that match it best.
@@ -76,14 +96,7 @@ fn neighbor(earlier: [Stroke], found: Run, model: Stroke, keys: [Vec]) -> Stroke
   near.sort_by(one => curves.distance_to(keys, one.center()).to_int_clamped())
   near.truncate(most_neighbors)
 
-  // The order isn't compared here, since a row that was drawn the other way has it backward.
   marks = found.marks()
-  has_same_marks = marks.all(((from, to)) => {
-    mark = found.latest()[from..to]
-    if mark is [only] { near.any(one => one.is_like(only)) } else { rows.has_whole(near, mark) }
-  })
-
-  if not has_same_marks { return none }
   abreast = near.filter(one => {
     (along, aside) =
       ((one.center() - keys[0]).dot(heading), curves.aside_of(keys, one.center()).abs())
@@ -96,31 +109,48 @@ fn neighbor(earlier: [Stroke], found: Run, model: Stroke, keys: [Vec]) -> Stroke
       and one.is_like(model)
   })
 
-  abreast.min_by(
-    one => (misfit(near, found, one.center() - model.center()), not run.are_fellows(one, model))
-  )
+  best = try abreast.min_by(one => {
+    (misfit(near, found, one.center() - model.center()), not look_the_same(one, model))
+  })
+
+  // A row that was drawn the other way has the same marks, though their order is backward.
+  is_same = misfit(near, found, best.center() - model.center()) == 0 or marks.all(((from, to)) => {
+    mark = found.latest()[from..to]
+    if mark is [only] { near.any(one => one.is_like(only)) } else { rows.has_whole(near, mark) }
+  })
+
+  if is_same { best } else { none }
 }
 
-// How far a mark may be from where its row would put it: a share of a step along the row, and a
-// distance aside. Unless the artist's marks change fast, one that faces another way is in a row
-// that crosses theirs.
-data Leeway { along: F64, aside: F64, may_change: Bool }
+// A search for the run's key, and how far that may be from where its row would put it: a share of a
+// step along the row, and a distance aside. Unless the artist's marks change fast, one that faces
+// another way is in a row that crosses theirs.
+data Search { run: Run, key: Int, along: F64, aside: F64, may_change: Bool }
 
 // The marks that carry a row on from this one.
-fn walk(marks: [Stroke], from: Stroke, first: Vec, leeway: Leeway) -> List<Stroke> {
+fn walk(marks: [Stroke], from: Stroke, first: Vec, search: Search) -> List<Stroke> {
   var row: List<Stroke> = [from], step = first
   loop {
     last = copy row[row.size - 1]
     (goal, length) = (last.center() + step, step.length())
     ahead = marks.filter(one => {
       miss = one.center() - goal
-      (along, aside) = (miss.dot(step) / (leeway.along * length), miss.cross(step) / leeway.aside)
+      (along, aside) = (miss.dot(step) / (search.along * length), miss.cross(step) / search.aside)
       along * along + aside * aside < length * length
         and one.origin != :printed
-        and if leeway.may_change { one.is_like(last) } else { run.are_fellows(one, last) }
+        and if search.may_change { one.is_like(last) } else { look_the_same(one, last) }
     })
 
-    next = ahead.min_by(one => curves.distance(one.center(), goal).to_int_clamped()) else break
+    // Where there's a choice, the rest of the repeat tells its key from a stroke that's like it.
+    next = ahead.min_by(one => {
+      shift = one.center() - search.run.latest()[search.key].center()
+      is_choice = ahead.size > 1 and search.run.period > 1
+      (
+        if is_choice { misfit(marks, search.run, shift) } else { 0 },
+        curves.distance(one.center(), goal).to_int_clamped(),
+      )
+    }) else break
+
     if row.any(one => one.center() == next.center()) { break }
     step = step.mix(next.center() - last.center(), 0.7)
     row.push(next)
@@ -130,22 +160,28 @@ fn walk(marks: [Stroke], from: Stroke, first: Vec, leeway: Leeway) -> List<Strok
 }
 
 // The whole row that goes through this mark. If it's a loop, it goes round once.
-fn row_through(marks: [Stroke], mark: Stroke, step: Vec, leeway: Leeway) -> List<Stroke> {
-  onward = [mark] + walk(marks, mark, step, leeway)
-  behind = walk(marks, mark, -step, leeway)
+fn row_through(marks: [Stroke], mark: Stroke, step: Vec, search: Search) -> List<Stroke> {
+  onward = [mark] + walk(marks, mark, step, search)
+  behind = walk(marks, mark, -step, search)
   lap = behind.find_where(one => onward.any(other => other.center() == one.center()))
   behind[..lap else behind.size].reversed() + onward
+}
+
+fn is_abreast(row: [Vec], key: Vec) -> Bool {
+  0.0 < curves.nearest_place(row, key) < F64(row.size - 1)
 }
 
 // How far the nearest key is to the right of the row, if they're all about as far. Past its ends,
 // where it can only be guessed at, it's enough that they don't carry it on.
 fn kept_apart(row: [Vec], keys: [Vec], found: Run) -> F64? {
-  nearest = keys.min_by(key => curves.distance_to(row, key).to_int_clamped()) else panic("no keys")
+  nearest = keys.min_by(
+    key => (not is_abreast(row, key), curves.distance_to(row, key).to_int_clamped())
+  ) else panic("no keys")
   apart = curves.aside_of(row, nearest)
   leeway = min(0.6 * apart.abs(), max(0.3 * found.stride(), 2.0 * run.slip(found.mark_size())))
   is_kept = keys.all(key => {
     aside = curves.aside_of(row, key)
-    if 0.0 < curves.nearest_place(row, key) < F64(row.size - 1) {
+    if is_abreast(row, key) {
       (aside - apart).abs() <= leeway
     } else {
       aside / apart > 0.4 or curves.distance_to(row, key) > apart.abs() + 2.0 * found.stride()
@@ -162,13 +198,14 @@ fn swatch_of(ink: [Stroke], found: Run) -> Swatch? {
   key = found.latest().find_where(one => one.size() == found.mark_size()) else panic("no largest")
   own = List.filled_by(found.repeats(), i => found.repeat(i)[key])
   (earlier, keys) = (ink[..ink.size - found.strokes.size], middles_of(own))
-  mark = try neighbor(earlier, found, own[own.size - 1], keys)
+  model = found.latest()[key]
+  mark = try neighbor(earlier, found, model, keys)
   aside = curves.aside_of(keys, mark.center()).abs()
 
   // A row of one mark may have a spacing of its own. In a pattern, that would be some other stroke.
-  var step = curves.steps_of(keys)[
-    curves.nearest_place(keys, mark.center()).to_int_clamped(0, keys.size - 2)
-  ]
+  nearest = curves.nearest_place(keys, mark.center()).round().to_int_clamped()
+  (from, to) = (max(nearest - 1, 0), min(nearest + 1, keys.size - 1))
+  var step = (keys[to] - keys[from]) / F64(to - from)
   if found.period == 1 {
     in_line = earlier.filter(one => {
       offset = one.center() - mark.center()
@@ -177,21 +214,20 @@ fn swatch_of(ink: [Stroke], found: Run) -> Swatch? {
         and one.is_like(mark)
     })
 
-    step = try rows.first_step(
-      middles_of(in_line),
-      mark.center(),
-      step.normalize_or_zero(),
-      0.3 * step.length(),
-    )
+    heading = step.normalize_or_zero()
+    step =
+      rows.first_step(middles_of(in_line), mark.center(), heading, 0.3 * step.length()) else step
   }
 
-  leeway = Leeway {
-    along: 0.6 / F64(found.marks().size),
+  search = Search {
+    run: found,
+    key,
+    along: 0.6 / F64(1 + found.latest().count(one => one != model and look_the_same(one, model))),
     aside: min(max(0.55 * step.length(), run.slip(mark.size())), 0.7 * aside),
-    may_change: not run.are_fellows(own[0], own[own.size - 1]),
+    may_change: not look_the_same(own[0], own[own.size - 1]),
   }
 
-  beside = row_through(earlier, mark, step, leeway)
+  beside = row_through(earlier, mark, step, search)
   if beside.size < 2 { return none }
   apart = try kept_apart(middles_of(beside), keys, found)
 
@@ -201,7 +237,7 @@ fn swatch_of(ink: [Stroke], found: Run) -> Swatch? {
 
   taken = middles_of(beside)
   behind =
-    walk(earlier.filter(one => not taken.has(one.center())), own[0], keys[0] - keys[1], leeway)
+    walk(earlier.filter(one => not taken.has(one.center())), own[0], keys[0] - keys[1], search)
   Swatch { drawn: ink.size, run: found, key, own: behind.reversed() + own, beside, apart }
 }
 
@@ -209,7 +245,7 @@ fn swatch_of(ink: [Stroke], found: Run) -> Swatch? {
 fn is_padded(repeat: [Stroke]) -> Bool {
   List.filled_by(repeat.size / 2, i => i + 1).any(period => {
     repeat.size % period == 0 and List.filled_by(repeat.size - period, i => i).all(i => {
-      repeat[i].pen == repeat[i + period].pen and run.are_fellows(repeat[i], repeat[i + period])
+      repeat[i].pen == repeat[i + period].pen and look_the_same(repeat[i], repeat[i + period])
     })
   })
 }
@@ -241,12 +277,13 @@ fn readings(ink: [Stroke]) -> List<Run> {
   for period in 1..=run.longest_period {
     invariant (every one in plain { one.ends(ink) }) and every one in padded { one.ends(ink) }
 
-    pair = run.pair_of(ink, period) else continue
+    pair = run.pair_of(ink, period, look_the_same) else continue
     if not moves_as_one(pair) { continue }
     if is_padded(pair.latest()) {
       padded.push(pair)
     } else if not plain.any(found => found.period == period) {
-      plain.push(pair)
+      // It wins a tie, since two repeats of a herringbone can also be read as one mark that spins.
+      plain.insert(0, pair)
     }
   }
 

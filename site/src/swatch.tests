@@ -102,3 +102,22 @@ test "rows of hatching are told from the hatching that they cross" {
 
   expect find(under + over)?.beside == over[..4]
 }
+
+test "a shaky hand's small rings are a row, whichever way they seem to face" {
+  rings = marks(:ring, 120.0, level(3, 2000.0, 3800.0, 250.0) + level(2, 2000.0, 4050.0, 250.0))
+  expect sizes(by_shaky_hand(rings, each(5, 59, 84, 92, 124))) == (1, 2, 3)
+}
+
+test "two repeats of a herringbone aren't one mark that spins" (seed: u16) {
+  places = level(6, 2000.0, 3800.0, 300.0) + level(4, 2000.0, 4150.0, 300.0)
+  bones = List.filled_by(10, i => {
+    Stroke(Doodle.dash.at(places[i].x, places[i].y, degrees: if i % 2 == 0 { 50.0 } else { -50.0 }))
+  })
+
+  for shake in [Int(seed), 31350] { expect sizes(by_shaky_hand(bones, shake)) == (2, 2, 3) }
+}
+
+test "a row that ends askew is measured from where the other is abreast of it" {
+  dots = marks(:dot, 0.0, level(3, 2000.0, 3800.0, 200.0) + level(3, 2100.0, 4000.0, 200.0))
+  expect sizes(by_shaky_hand(dots, each(43, 111))) == (1, 3, 3)
+}
