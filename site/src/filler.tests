@@ -268,3 +268,34 @@ test "the check takes nothing away from what the filler proposes" (kind: Doodle,
   proposal = propose(ink) else return
   expect proposal.guesses.size > 80 and fill.allowed(ink, proposal).size == proposal.guesses.size
 }
+
+// Whatever is made of the rows, nothing may panic or hang, and the rules hold.
+test "any two rows, however tight, bent or uneven, give a fill that's clear of the outlines" (
+  kinds: [Doodle; 2],
+  shares: [u8; 8],
+  seed: u16,
+) {
+  (size, gap) = (between(60.0, 900.0, shares[0]), between(60.0, 900.0, shares[1]))
+  (apart, turn) = (between(-700.0, 700.0, shares[2]), between(-0.5, 0.5, shares[3]))
+  (growth, period) = (between(0.7, 1.3, shares[4]), 1 + Int(shares[5]) % 2)
+  var ink = Subject.all[seed % 4].outlines()
+  for row, count in [3 + Int(shares[6]) % 14, 2 + Int(shares[7]) % 6] {
+    var at = vec(5000.0, 3000.0 + apart * F64(row)), marks_drawn = List<Stroke>()
+    for i in 0..count * period {
+      marks_drawn.push(Stroke(kinds[i % period].at(at.x, at.y, size: size)))
+      at += curves.toward(turn * F64(i)) * gap * growth.powi(min(i, 6))
+    }
+
+    // The pointer keeps a stroke on the sheet.
+    drawn = if seed % 3 == 0 { marks_drawn } else { by_shaky_hand(marks_drawn, seed + row) }
+    ink += drawn.map(one => Stroke(one.curve().map(point => point.max(vec(0.0, 0.0)).min(vec(12000.0, 8000.0)))))
+    if seed % 5 == 0 { ink = accepted(ink) }
+  }
+
+  proposal = propose(ink) else return
+  shown = fill.allowed(ink, proposal)
+  expect shown.size == proposal.guesses.size
+  for one in shown.flat_map(guess => guess.strokes) {
+    expect not ink.any(other => other.origin == :printed and other.line.touches(one.line))
+  }
+}

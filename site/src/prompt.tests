@@ -124,6 +124,41 @@ test "the page says when there are more than 500, with any tool, and then offers
   expect counts(tab) == ["500", "5", "500"]
 }
 
+test "on the page, a pattern fills its box" {
+  set_time_limit(120s)
+  tab = blank_sheet()
+  draw(tab, [the_box()])
+  for i, mark in walls.checkers() {
+    if i == 8 { tab.press("escape") }
+    tab.click(css("[aria-label='{mark.pen.color.label} ink']"))
+    drag(tab, mark.curve())
+  }
+
+  tab.press("f")
+  tab.press("a")
+  expect counts(tab) == ["0", "13", "48"]
+  expect tab.count(css(".ink > [style*='200, 64, 42']")) == 30
+}
+
+test "on the page, the cottage and the fish are each filled from five marks" {
+  set_time_limit(120s)
+  tab = test_tabs.open_tab("/")
+  draw(tab, walls.five_scales()[..3])
+  draw(tab, walls.five_scales()[3..])
+  tab.press("f")
+  expect counts(tab) == ["80", "5", "0"]
+
+  tab.click("Bricks")
+  for row in [level(3, 2900.0, 6830.0, 600.0), level(2, 3200.0, 6530.0, 600.0)] {
+    draw(tab, walls.bricks(row))
+    tab.press("a")
+  }
+
+  tab.press("f")
+  tab.press("a")
+  expect tab.count(css(".ink > :not(.printed)")) >= 65
+}
+
 test "the help explains filling" {
   tab = blank_sheet()
   tab.click("Help")
