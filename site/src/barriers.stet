@@ -5,7 +5,7 @@ import ./offer
 import ./stroke { Stroke }
 import ./swatch { Swatch }
 
-pub const narrowest_opening = 120
+const narrowest_opening = 120
 
 // The barriers are filed by the square cells that they may pass through.
 pub const cell_size = 80

@@ -28,7 +28,7 @@ pub fn Bounds.is_on_sheet(self) -> Bool {
   @left >= 0 and @top >= 0 and @right <= sheet_width and @bottom <= sheet_height
 }
 
-pub fn Bounds.overlaps(self, other: Bounds) -> Bool {
+fn Bounds.overlaps(self, other: Bounds) -> Bool {
   @left <= other.right and other.left <= @right and @top <= other.bottom and other.top <= @bottom
 }
 

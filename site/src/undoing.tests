@@ -1,15 +1,19 @@
 import ./doodles { more_scales, nth_scale, position_of }
+import ./fill
+import ./geometry { Line }
+import ./swatch { Swatch }
 
 type Position = Int where -1 <= it <= 14
-type Step = start_row | accept([Position; 2]) | erase(Position) | dismiss | undo | redo
+type Step = start_row | start_fill | accept([Position; 2]) | erase(Position) | dismiss | undo | redo
 
 // A sheet, as the positions of its scales along the row.
-data Model { ink: List<Int> = [], row: List<Int> = [] }
+data Model { ink: List<Int> = [], row: List<Int> = [], is_fill: Bool = false }
 
 fn model_of(drawing: Drawing) -> Model {
   Model {
     ink: drawing.sheet.ink.map(position_of),
     row: drawing.sheet.row.map(guess => position_of(guess.strokes[0])),
+    is_fill: drawing.sheet.extent != :row,
   }
 }
 
@@ -22,26 +26,56 @@ fn Timeline.add(edit self, sheet: Model) {
   @now += 1
 }
 
-fn Timeline.follow(edit self, step: Step) {
+fn Timeline.follow(edit self, step: Step, y: F64) {
   sheet = copy @sheets[@now]
   match step {
     :start_row => {
       for count in 1..=3 { @add(Model { ink: sheet.ink + [0, 1, 2][..count] }) }
       @sheets[@now].row = List.filled_by(15, i => 3 + i)
     }
+    :start_fill => {
+      @follow(:start_row, y)
+      @sheets[@now].is_fill = true
+      if y > 8000.0 { @sheets[@now].row.clear() }
+    }
     :accept(chosen) => {
-      offered = List.filled_by(min(sheet.row.size, 12), i => i)
+      offered =
+        List.filled_by(if sheet.is_fill { sheet.row.size } else { min(sheet.row.size, 12) }, i => i)
       batch = offered.filter(i => chosen.any(one => one == i)).map(i => sheet.row[i])
       if batch.is_empty() { return }
-      @add(Model { ink: sheet.ink + batch, row: sheet.row.filter(one => not batch.has(one)) })
+      @add(Model {
+        ..sheet,
+        ink: sheet.ink + batch,
+        row: sheet.row.filter(one => not batch.has(one)),
+      })
     }
     :erase(at) => {
       kept = List.filled_by(sheet.ink.size, i => i).filter(i => i != at)
       @add(Model { ink: kept.map(i => sheet.ink[i]) })
     }
-    :dismiss => @sheets[@now].row.clear()
+    :dismiss => @sheets[@now] = Model { ink: sheet.ink }
     :undo => @now = max(@now - 1, 0)
     :redo => @now = min(@now + 1, @sheets.size - 1)
+  }
+}
+
+// A fill of the same 15 scales that the row's guesses are.
+fn fill_of_scales(drawn: Int, y: F64) -> fill.Proposal {
+  row = more_scales(15, y: y)
+  found = Swatch {
+    drawn,
+    run: row.run,
+    key: 0,
+    own: row.run.strokes,
+    beside: row.run.strokes,
+    apart: 0.0,
+  }
+
+  stops = [found.start()] + row.guesses.map(guess => guess.strokes[0].line.points[0])
+  fill.Proposal {
+    swatch: found,
+    guesses: row.guesses,
+    ways: List.filled_by(15, i => Line(stops[i..=i + 1])),
   }
 }
 
@@ -51,6 +85,10 @@ fn take_step(edit drawing: Drawing, step: Step, y: F64) {
     :start_row => {
       for i in 0..3 { drawing.draw(nth_scale(i, y: y)) }
       drawing.suggest(more_scales(15, y: y))
+    }
+    :start_fill => {
+      take_step(edit drawing, :start_row, y)
+      drawing.offer_fill(fill_of_scales(drawing.sheet.ink.size, y))
     }
     :accept(chosen) => drawing.accept(chosen.map(one => Int(one)))
     :erase(at) => drawing.erase([at])
@@ -66,7 +104,7 @@ test "any history agrees with a plain list of sheets, all the way back" (steps: 
   var drawing = Drawing([]), timeline = Timeline {}
   for i, step in [Step.start_row] + steps + List.filled(3 * steps.size + 4, Step.undo) {
     take_step(edit drawing, step, 300.0 * F64(i))
-    timeline.follow(step)
+    timeline.follow(step, 300.0 * F64(i))
     expect model_of(drawing) == timeline.sheets[timeline.now]
     expect drawing.can_undo() == (timeline.now > 0)
     expect drawing.can_redo() == (timeline.now < timeline.sheets.size - 1)
