@@ -36,17 +36,23 @@ guesses and undo history don't outlast a reload. *Download* gives an SVG file.
 ## Filling an area
 
 A fill is ready when the last marks that you drew by hand start a row beside another of the same marks,
-whatever became of their guesses. Until then, asking changes nothing, and the page says what to draw.
+whatever became of their guesses, and even after a reload. Until then, asking changes nothing, and the
+page says what to draw.
 
 - **The area** is the paper that can be reached from the middle of your last mark without crossing an
-  outline or leaving the sheet. **An opening under 120 wide counts as closed.** That's about ten pixels,
-  on a sheet of 12,000 by 8,000.
-- **The rows** follow the course of yours, as far apart as yours, and keep your spacing to within a
-  quarter. Straight rows keep your stagger. Marks that were growing, spinning or closing up stay as they
-  last were.
+  outline or leaving the sheet. **An opening under 120 wide counts as closed,** including one at the edge of
+  the sheet. That's about ten pixels, on a sheet of 12,000 by 8,000.
+- **The course** is that of the nearest outline that both rows keep beside, from corner to corner.
+  Otherwise it's the rows' own: straight, round a circle, or as they wave. Past its ends it goes straight on.
+- **The rows** are as far apart as yours, and keep your spacing to within a quarter. Each straight row is
+  staggered from the last as your second was from your first.
+- **The marks** copy the last three repeats of your second row, in its colors. If they were growing,
+  spinning or closing up, they stay as you last drew them by hand.
 - **A guess is left out** if it would touch an outline, even a seam, or land on a mark. Its neighbors keep
-  their places.
+  their places. Hatching still crosses hatching.
 - **At most 500 guesses show,** those nearest your last mark. Ask again for what's still missing.
+- **A sweep** has to run along one of the rows, so a line across them is drawing. A tap takes a guess even
+  if it's a dot.
 - **Escape, drawing and erasing** dismiss a fill. Asking is no step to undo.
 
 ## Limits
@@ -57,13 +63,19 @@ whatever became of their guesses. Until then, asking changes nothing, and the pa
 - **A scale and a vee are similar marks.** So scale, vee, scale brings guesses, which seldom alternate
   until there are six.
 - **A row's own first mark may stop it,** if the marks overlap and it's over half as large again as the last.
-- **The keyboard** can accept all, undo or clear. It can't draw, accept one guess or erase one stroke.
+- **A fill needs its two rows close together,** at most twice a mark's size and 400 more apart, with one of
+  your last six repeats abreast of the first row.
+- **A fill can be uneven where its rows meet,** down the middle of a loop or inside a sharp bend. It may
+  leave a strip bare there, or let long marks overlap.
+- **The keyboard** can accept all, fill, undo or clear. It can't draw, accept one guess or erase one stroke.
 - **Work can be lost.** *Clear* can't be undone after a reload, a browser that's killed can lose a minute,
   and a full one shows a notice but lets the tab close.
 
 ## The rules that it keeps
 
-The guesser can propose anything, and a small proved check, `offer.allowed`, decides what's shown.
+The guesser can propose anything, and a small proved check, `offer.allowed`, decides what's shown. What's
+said here of suggesting and of outlines is about a row's guesses. A fill has its own check, `fill.allowed`,
+and [its own rules](#the-rules-of-a-fill).
 
 **Nothing is suggested until three similar marks have been drawn.** It's proved that no guess is
 allowed until each stroke of the pattern has three like it on the sheet, drawn by hand. It's also
@@ -80,7 +92,7 @@ has been made three times as a whole.
   shortcut for that command.
 - Accepting moves just the chosen guesses from the row to the ink, and leaves the others in order.
 - Drawing adds just the stroke that was drawn. Erasing takes out just the strokes that it's given,
-  apart from printed ones. Suggesting and dismissing leave the ink alone.
+  apart from printed ones. Suggesting, filling and dismissing leave the ink alone.
 - The only other ways that the pen's strokes reach the ink are undo, redo and reading what was saved.
 
 Telling a sweep from a stroke, which guesses and strokes a gesture passed over, and that each button
@@ -128,6 +140,29 @@ down.
 
 Where the guesses go, and all that the page shows, are only tested. The proofs are about calls that
 finish, and don't rule out a panic.
+
+### The rules of a fill
+
+What's proved above of accepting, undo and the tally holds for a fill's guesses too. It's also proved that
+offering a fill leaves the ink and the undo history as they were, and shows at most 500 guesses.
+
+**No guess of a fill touches an outline, or lies outside the area.** It's proved that no stroke of a guess
+touches an outline, even a seam, and that an unbroken path leads to each from your last mark without
+touching one or leaving the sheet. An outline is what would have stopped your row when you drew it, and
+any guess accepted since that would. Apart from that rule, it's proved that no guess touches a stroke
+that's unlike your marks. Finding the middle of your last mark, where the path starts, is only tested. So is
+that **an opening under 120 is closed,** against a slow model that slides a coin about.
+
+**A fill never doubles a mark.** It's proved that no guess has the very same line as a stroke of the ink,
+and that none retraces the ink or an earlier guess, to within 15 in all its strokes. That it keeps further off
+than that, and that asking again offers just what's missing, are only tested.
+
+**A fill needs three similar marks by hand.** It's proved that it shows nothing until each stroke of the
+pattern has three like it, drawn by hand. That it also needs two rows is only tested.
+
+A fill that showed nothing would keep all these rules. That it covers the area, where its guesses go, that
+they copy your marks and that they're the nearest are only tested. test/crowded.mjs times it in Chromium, on
+17 sheets of 2,500 strokes. Most took under half a second, and the slowest from 0.7 to 1.
 
 ## How rows are spaced
 
@@ -191,11 +226,13 @@ It's all in site/src.
 
 | Files | Their job |
 |-|-|
-| geometry, offer, drawing, tally | The rules, with their claims |
+| geometry, offer, fill, drawing, tally | The rules, with their claims |
 | crossing, undoing | Proofs of when segments meet, and of undo and redo |
 | curves, shape, stroke | Strokes, and when two are alike |
 | guesser, run, trend, track, edges, rows, forecast, reading | Finding a pattern and carrying it on |
 | spacing | Whether guesses keep the artist's spacing |
+| filler, swatch, course, layout, stencil | Finding two rows, and laying out a fill from them |
+| area, barriers | The paper that a fill can reach |
 | membership | Whether a stroke is in a row |
 | gesture, sweep | Telling a sweep from a stroke |
 | desk, pointer, commands, demo, saved | The page's state, and what each press does to it |
