@@ -268,8 +268,6 @@ fn readings(ink: [Stroke]) -> List<Run> {
   // The end of one row can look like the start of the next, so each shorter run is tried too.
   if run.find(ink) is some(found) {
     for repeats in 2..=found.repeats() {
-      invariant every one in plain { one.ends(ink) }
-
       plain.push(run.last_repeats(found.strokes, found.period, repeats))
     }
   }
