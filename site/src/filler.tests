@@ -288,7 +288,9 @@ test "any two rows, however tight, bent or uneven, give a fill that's clear of t
 
     // The pointer keeps a stroke on the sheet.
     drawn = if seed % 3 == 0 { marks_drawn } else { by_shaky_hand(marks_drawn, seed + row) }
-    ink += drawn.map(one => Stroke(one.curve().map(point => point.max(vec(0.0, 0.0)).min(vec(12000.0, 8000.0)))))
+    ink += drawn.map(
+      one => Stroke(one.curve().map(point => point.max(vec(0.0, 0.0)).min(vec(12000.0, 8000.0))))
+    )
     if seed % 5 == 0 { ink = accepted(ink) }
   }
 
