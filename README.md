@@ -162,7 +162,7 @@ pattern has three like it, drawn by hand. That it also needs two rows is only te
 
 A fill that showed nothing would keep all these rules. That it covers the area, where its guesses go, that
 they copy your marks and that they're the nearest are only tested. test/crowded.mjs times it in Chromium, on
-17 sheets of 2,500 strokes. Most took under half a second, and the slowest from 0.7 to 1.
+17 sheets of 2,500 strokes. Most took under half a second, and the slowest from 0.6 to 1, as the machine was idle or busy.
 
 ## How rows are spaced
 
