@@ -3,8 +3,9 @@ import ./curves { Vec, vec }
 import ./doodles { Doodle, between, box, by_shaky_hand, sides_of, spaced, straight }
 import ./subjects { Subject }
 import ./walls {
-  accepted, are_at, bricks, checkers, fill_of, filled, five_bricks, five_scales, in_turn, level,
-  marks, place_of, ring_and_vee, the_box, wall,
+  brick_drawn_round, brick_with_ends_last, drawn_at, five_downward, middles_of_marks, accepted,
+  are_at, bricks, checkers, fill_of, filled, five_bricks, five_scales, in_turn, level, marks,
+  place_of, ring_and_vee, the_box, wall,
 }
 
 // The places of the artist's marks and of their fill.
@@ -21,11 +22,24 @@ test "five bricks fill the box, from a corner or from the middle" {
   )
 }
 
+fn window() -> Stroke { Stroke(box(3000.0, 1800.0, 4600.0, 2400.0)) }
+
+fn wall_round_window() -> List<Vec> {
+  wall_without(
+    [3200.0, 3800.0, 4400.0].flat_map(x => [(x, 1800.0), (x, 2400.0)])
+      + spaced(4, 2900.0, 600.0).map(x => (x, 2100.0))
+  )
+}
+
 test "a fill goes round a window, and its rows resume beyond it" {
-  window = Stroke(box(3000.0, 1800.0, 4600.0, 2400.0))
-  gaps = [3200.0, 3800.0, 4400.0].flat_map(x => [(x, 1800.0), (x, 2400.0)])
-    + spaced(4, 2900.0, 600.0).map(x => (x, 2100.0))
-  expect are_at(covered([the_box(), window], five_bricks()), wall_without(gaps))
+  expect are_at(covered([the_box(), window()], five_bricks()), wall_round_window())
+}
+
+test "bricks of four strokes are left out whole round a window, even with their ends drawn last" {
+  brick = each(brick_drawn_round(), brick_with_ends_last())
+  guesses = fill_of([the_box(), window()] + drawn_at(brick, five_downward()))
+  expect guesses.size == 38 and guesses.all(guess => guess.strokes.size == 4)
+  expect are_at(five_downward() + middles_of_marks(guesses), wall_round_window())
 }
 
 test "a wall with an opening of 60 stops a fill, and one with a wide opening doesn't" {

@@ -159,6 +159,21 @@ test "on the page, the cottage and the fish are each filled from five marks" {
   expect tab.count(css(".ink > :not(.printed)")) >= 65
 }
 
+test "on the page, a brick with its ends drawn last is offered, inked and undone whole" {
+  set_time_limit(120s)
+  tab = blank_sheet()
+  brick = walls.brick_with_ends_last()
+  draw(tab, walls.drawn_at(brick, level(3, 1400.0, 1200.0, 600.0)))
+  expect tab.texts(css(".noticed dd"))[0] == "A mark of 4 strokes"
+  dozen = walls.drawn_at(brick, level(12, 3200.0, 1200.0, 600.0)).map(walls.place_of)
+  expect are_at(middles_in(tab, ".guesses"), dozen)
+
+  drag(tab, [vec(3200.0, 1100.0)])
+  expect counts(tab)[1..] == ["12", "4"] and are_at(middles_in(tab, ".ink")[12..], dozen[..4])
+  tab.press("ctrl+z")
+  expect counts(tab) == ["48", "12", "0"] and are_at(middles_in(tab, ".guesses"), dozen)
+}
+
 test "the help explains filling" {
   tab = blank_sheet()
   tab.click("Help")

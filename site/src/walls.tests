@@ -1,6 +1,6 @@
 // What the tests of a fill draw before they ask for one.
 import ./curves { Vec, vec }
-import ./doodles { Doodle, spaced }
+import ./doodles { Doodle, spaced, straight }
 import ./fill
 import ./filler
 import ./stroke { Color, Guess, Pen, Stroke }
@@ -72,3 +72,32 @@ pub fn wall() -> List<Vec> {
   spaced(4, 1200.0, 600.0).flat_map(y => level(8, 1400.0, y, 600.0))
     + spaced(3, 1500.0, 600.0).flat_map(y => level(7, 1700.0, y, 600.0))
 }
+
+// The strokes of a mark that takes several, round the origin and in the order that they're drawn.
+pub type Figure = List<List<Vec>>
+
+pub fn drawn_at(figure: Figure, places: [Vec]) -> List<Stroke> {
+  places.flat_map(at => figure.map(curve => Stroke(curve.map(point => point + at))))
+}
+
+// A brick of 500 by 200, drawn clockwise. Its top and bottom may stick out at each end.
+pub fn brick_drawn_round(top: F64 = 0.0, bottom: F64 = 0.0) -> Figure {
+  [
+    straight(-250.0 - top, -100.0, 250.0 + top, -100.0),
+    straight(250.0, -100.0, 250.0, 100.0),
+    straight(250.0 + bottom, 100.0, -250.0 - bottom, 100.0),
+    straight(-250.0, 100.0, -250.0, -100.0),
+  ]
+}
+
+pub fn brick_with_ends_last(bottom: F64 = 0.0) -> Figure {
+  sides = brick_drawn_round(bottom: bottom)
+  [sides[0], sides[2].reversed(), sides[3].reversed(), sides[1]]
+}
+
+// Three places along the top of the box, and two staggered below them.
+pub fn five_downward() -> List<Vec> {
+  level(3, 1400.0, 1200.0, 600.0) + level(2, 1700.0, 1500.0, 600.0)
+}
+
+pub fn middles_of_marks(guesses: [Guess]) -> List<Vec> { guesses.map(guess => guess.center) }
