@@ -1,4 +1,5 @@
 // What the tests of a fill draw before they ask for one.
+import random
 import ./curves { Vec, vec }
 import ./doodles { Doodle, spaced, straight }
 import ./fill
@@ -78,6 +79,14 @@ pub type Figure = List<List<Vec>>
 
 pub fn drawn_at(figure: Figure, places: [Vec]) -> List<Stroke> {
   places.flat_map(at => figure.map(curve => Stroke(curve.map(point => point + at))))
+}
+
+// The same strokes in some other order, with some of them drawn from the other end.
+pub fn in_any_order(figure: Figure, seed: Int) -> Figure {
+  var rng = random.new(u64(seed)), strokes = Figure()
+  for curve in figure { strokes.push(if rng.below(2) == 0 { curve } else { curve.reversed() }) }
+  rng.shuffle(edit strokes)
+  strokes
 }
 
 // A brick of 500 by 200, drawn clockwise. Its top and bottom may stick out at each end.
