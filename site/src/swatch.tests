@@ -23,6 +23,11 @@ test "one row is never two, however long, shaky or bent" (kind: Doodle, seed: u1
   for count in 0..=row.size { expect find(row[..count]) is none }
 }
 
+test "one row of bricks is never two, in whatever order their strokes are drawn" (seed: u16) {
+  brick = walls.in_any_order(walls.brick_drawn_round(), seed)
+  expect find(walls.drawn_at(brick, level(each(1..=5), 1400.0, 1200.0, 600.0))) is none
+}
+
 test "it doesn't matter whether either row's guesses were accepted" {
   first = [the_box()] + five_bricks()[..3]
   (earlier, count) = each((first, 3), (accepted(first), 8))
