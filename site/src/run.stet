@@ -66,22 +66,41 @@ pub fn Run.mark_size(self) -> F64 {
 // close together, as in hatching, that can be a large part of the gap.
 pub fn slip(size: F64) -> F64 { 30.0 + 0.15 * size }
 
-fn are_one_mark(a: Stroke, b: Stroke) -> Bool {
-  size = max(a.size(), b.size())
-  curve = a.curve()
-  a.line.touches(b.line)
-    or curves.distance(a.center(), b.center()) < 0.3 * size
-    or b.curve().any(point => curves.distance_to(curve, point) < 0.1 * size)
+fn comes_near(stroke: Stroke, other: Stroke, gap: F64) -> Bool {
+  curve = other.curve()
+  stroke.curve().any(point => curves.distance_to(curve, point) < gap)
 }
 
-// The range of a repeat's strokes that each of its marks takes. Strokes that join are one mark.
+fn do_join(a: Stroke, b: Stroke) -> Bool {
+  (size, apart) = (max(a.size(), b.size()), curves.distance(a.center(), b.center()))
+  if apart > a.size() + b.size() { return false }
+
+  a.line.touches(b.line)
+    or apart < 0.3 * size
+    or comes_near(a, b, 0.1 * size)
+    or comes_near(b, a, 0.1 * size)
+}
+
+// Two strokes may be joined only by a later one, as a brick's top and bottom are by its ends.
+fn are_one_mark(strokes: [Stroke]) -> Bool {
+  var joined: List<Stroke> = strokes[..1], loose: List<Stroke> = strokes[1..]
+  while loose.find_where(one => joined.any(other => do_join(one, other))) is some(next) {
+    joined.push(loose.remove(next))
+  }
+
+  loose.is_empty()
+}
+
+// The range of a repeat's strokes that each of its marks takes. A mark is as many strokes as come
+// one after another and join up.
 pub fn Run.marks(self) -> List<(Int, Int)> {
   claim every mark in result { 0 <= mark.0 < mark.1 <= @period }
 
   latest = @latest()
   var marks = List<(Int, Int)>(), from = 0
-  for to in 1..=@period {
-    if to < @period and latest[from..to].any(one => are_one_mark(one, latest[to])) { continue }
+  while from < @period {
+    var to = @period
+    while to > from + 1 and not are_one_mark(latest[from..to]) { to -= 1 }
     marks.push((from, to))
     from = to
   }
@@ -326,6 +345,50 @@ pub fn are_fellows(a: Stroke, b: Stroke) -> Bool {
   a.is_like(b) and difference.growth.abs() < 0.45 and difference.turn.abs() < 35.0.to_radians()
 }
 
+// Whether each stroke moves on by about the same step. They don't where a pair spans two rows.
+pub fn moves_as_one(pair: Run) -> Bool {
+  steps = List.filled_by(pair.period, i => pair.repeat(1)[i].center() - pair.repeat(0)[i].center())
+  steps.all(
+    step => curves.distance(step, steps[0]) < 0.25 * pair.stride() + 2.0 * slip(pair.mark_size())
+  )
+}
+
+// Whether the stroke could be one more of these marks, however it may be turned. A line that's
+// square to them couldn't.
+fn is_kind_of(stroke: Stroke, marks: [Stroke]) -> Bool {
+  marks.any(mark => {
+    is_across =
+      stroke.is_straight() and mark.is_straight() and stroke.slant_to(mark) > 45.0.to_radians()
+    stroke.is_like(mark) and not is_across
+  })
+}
+
+// Whether the pair's repeats are only parts of one mark, such as the two ends of a brick.
+fn is_part_of_a_mark(ink: [Stroke], pair: Run) -> Bool {
+  // A brick that's drawn round is the same corner twice.
+  if not moves_as_one(pair) and are_one_mark(pair.strokes) { return true }
+
+  // A line that's longer than the pair reaches is something that it follows, such as a seam.
+  last = ink[ink.size - 1].center()
+  for count in pair.strokes.size + 1..=min(longest_period, ink.size) {
+    figure = ink[ink.size - count..]
+    if not figure[0].is_by_hand() { return false }
+
+    var span = 0.0, longest_other: F64? = none
+    for one in figure {
+      if is_kind_of(one, pair.strokes) {
+        span = max(span, curves.distance(one.center(), last) + one.size())
+      } else {
+        longest_other = max(one.size(), longest_other else 0.0)
+      }
+    }
+
+    if longest_other is some(length) and length <= span and are_one_mark(figure) { return true }
+  }
+
+  false
+}
+
 // Just two repeats, both drawn by hand and closely alike. That's too few to set a course by, but
 // it's enough to start a row beside an earlier one.
 pub fn pair_of(ink: [Stroke], period: Int, are_close: fn(Stroke, Stroke) -> Bool) -> Run? {
@@ -338,7 +401,7 @@ pub fn pair_of(ink: [Stroke], period: Int, are_close: fn(Stroke, Stroke) -> Bool
     List.filled_by(period, i => i).all(i => are_close(pair.strokes[i], pair.strokes[i + period]))
   is_by_hand = pair.strokes.all(one => one.is_by_hand())
   is_pair = are_twins and is_by_hand and reach(pair.strokes, period) == 2 * period
-  if is_pair { pair } else { none }
+  if is_pair and not is_part_of_a_mark(ink, pair) { pair } else { none }
 }
 
 // The pair with the simplest pattern.

@@ -250,15 +250,6 @@ fn is_padded(repeat: [Stroke]) -> Bool {
   })
 }
 
-// Whether each stroke moves on by about the same step. They don't where a pair spans two rows.
-fn moves_as_one(pair: Run) -> Bool {
-  steps = List.filled_by(pair.period, i => pair.repeat(1)[i].center() - pair.repeat(0)[i].center())
-  steps.all(
-    step => curves.distance(step, steps[0])
-      < 0.25 * pair.stride() + 2.0 * run.slip(pair.mark_size())
-  )
-}
-
 // The ways to read the end of the ink as a run, with the likeliest first.
 fn readings(ink: [Stroke]) -> List<Run> {
   claim every found in result { found.ends(ink) }
@@ -276,7 +267,7 @@ fn readings(ink: [Stroke]) -> List<Run> {
     invariant (every one in plain { one.ends(ink) }) and every one in padded { one.ends(ink) }
 
     pair = run.pair_of(ink, period, look_the_same) else continue
-    if not moves_as_one(pair) { continue }
+    if not run.moves_as_one(pair) { continue }
     if is_padded(pair.latest()) {
       padded.push(pair)
     } else if not plain.any(found => found.period == period) {
