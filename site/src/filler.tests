@@ -3,9 +3,9 @@ import ./curves { Vec, vec }
 import ./doodles { Doodle, between, box, by_shaky_hand, sides_of, spaced, straight }
 import ./subjects { Subject }
 import ./walls {
-  brick_drawn_round, brick_with_ends_last, drawn_at, five_downward, middles_of_marks, accepted,
-  are_at, bricks, checkers, fill_of, filled, five_bricks, five_scales, in_turn, level, marks,
-  place_of, ring_and_vee, the_box, wall,
+  five_upward, are_strokes, by_steady_hand, pair_of_lines, brick_drawn_round, brick_with_ends_last,
+  drawn_at, five_downward, middles_of_marks, accepted, are_at, bricks, checkers, fill_of, filled,
+  five_bricks, five_scales, in_turn, level, marks, place_of, ring_and_vee, the_box, wall,
 }
 
 // The places of the artist's marks and of their fill.
@@ -40,6 +40,41 @@ test "bricks of four strokes are left out whole round a window, even with their 
   guesses = fill_of([the_box(), window()] + drawn_at(brick, five_downward()))
   expect guesses.size == 38 and guesses.all(guess => guess.strokes.size == 4)
   expect are_at(five_downward() + middles_of_marks(guesses), wall_round_window())
+}
+
+test "bricks of four strokes keep their rows, upward or downward, whichever stroke is longest" {
+  brick = each(brick_drawn_round(bottom: 10.0), brick_drawn_round(top: 10.0))
+  drawn = drawn_at(brick, each(five_upward(), five_downward()))
+  guesses = fill_of([the_box()] + drawn)
+  expect guesses.size == 48 and guesses.all(guess => guess.strokes.size == 4)
+  all = drawn + guesses.flat_map(guess => guess.strokes)
+  expect are_strokes(all, drawn_at(brick, wall()))
+  expect fill_of([the_box()] + all).is_empty()
+}
+
+test "the cottage's wall is built upward in whole bricks that don't touch" {
+  brick = each(brick_drawn_round(bottom: 10.0), brick_with_ends_last(bottom: 10.0))
+  drawn = drawn_at(brick, level(3, 2900.0, 6830.0, 600.0) + level(2, 3200.0, 6530.0, 600.0))
+  guesses = fill_of(Subject.cottage.outlines() + drawn)
+  expect 65 <= guesses.size <= 85
+  all = drawn + guesses.flat_map(guess => guess.strokes)
+  for guess in guesses {
+    expect guess.strokes.size == 4 and (6830.0 + 10.0 - guess.center.y).floor_mod(300.0) < 20.0
+    expect all.count(other => guess.strokes.any(one => one.line.touches(other.line))) == 4
+  }
+}
+
+test "a nearly steady hand's wall is built upward in its 53 places" (seed: u16) {
+  brick = each(brick_drawn_round(), brick_with_ends_last())
+  places = level(4, 1400.0, 3000.0, 600.0) + level(3, 1700.0, 2700.0, 600.0)
+  guesses = fill_of([the_box()] + by_steady_hand(drawn_at(brick, places), seed))
+  expect guesses.size == 46 and guesses.all(guess => guess.strokes.size == 4)
+  expect are_at(places + middles_of_marks(guesses), wall())
+}
+
+test "pairs of lines keep their rows, upward or downward" {
+  drawn = drawn_at(pair_of_lines(), each(five_upward(), five_downward()))
+  expect are_strokes(drawn + filled([the_box()] + drawn), drawn_at(pair_of_lines(), wall()))
 }
 
 test "a wall with an opening of 60 stops a fill, and one with a wide opening doesn't" {

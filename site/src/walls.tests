@@ -84,7 +84,10 @@ pub fn drawn_at(figure: Figure, places: [Vec]) -> List<Stroke> {
 // The same strokes in some other order, with some of them drawn from the other end.
 pub fn in_any_order(figure: Figure, seed: Int) -> Figure {
   var rng = random.new(u64(seed)), strokes = Figure()
-  for curve in figure { strokes.push(if rng.below(2) == 0 { curve } else { curve.reversed() }) }
+  for curve in figure {
+    strokes.push(if rng.below(2) == 0 { curve } else { curve.reversed() })
+  }
+
   rng.shuffle(edit strokes)
   strokes
 }
@@ -107,6 +110,41 @@ pub fn brick_with_ends_last(bottom: F64 = 0.0) -> Figure {
 // Three places along the top of the box, and two staggered below them.
 pub fn five_downward() -> List<Vec> {
   level(3, 1400.0, 1200.0, 600.0) + level(2, 1700.0, 1500.0, 600.0)
+}
+
+pub fn five_upward() -> List<Vec> {
+  level(3, 1400.0, 3000.0, 600.0) + level(2, 1700.0, 2700.0, 600.0)
+}
+
+// A line, and a slightly longer one below it.
+pub fn pair_of_lines() -> Figure {
+  [straight(-200.0, -50.0, 200.0, -50.0), straight(-210.0, 50.0, 210.0, 50.0)]
+}
+
+// The same straight strokes, with each end off by up to 10 each way.
+pub fn by_steady_hand(ink: [Stroke], seed: Int) -> List<Stroke> {
+  var rng = random.new(u64(seed)), drawn = List<Stroke>()
+  for one in ink {
+    var ends = List<Vec>()
+    for end in one.ends() {
+      ends.push(end + vec(rng.float() - 0.5, rng.float() - 0.5) * 20.0)
+    }
+
+    drawn.push(Stroke(ends))
+  }
+
+  drawn
+}
+
+// Whether a straight stroke lies along another, with each end off by no more than this.
+pub fn lies_along(found: Stroke, meant: Stroke, leeway: F64) -> Bool {
+  found.ends().all(end => meant.ends().any(goal => curves.distance(end, goal) <= leeway))
+}
+
+// Whether the strokes are just those that were meant, in any order.
+pub fn are_strokes(found: [Stroke], meant: [Stroke]) -> Bool {
+  found.size == meant.size
+    and meant.all(goal => found.count(one => lies_along(one, goal, 50.0)) == 1)
 }
 
 pub fn middles_of_marks(guesses: [Guess]) -> List<Vec> { guesses.map(guess => guess.center) }
