@@ -3,9 +3,10 @@ import ./curves { Vec, vec }
 import ./doodles { Doodle, between, box, by_shaky_hand, sides_of, spaced, straight }
 import ./subjects { Subject }
 import ./walls {
-  five_upward, are_strokes, by_steady_hand, pair_of_lines, brick_drawn_round, brick_with_ends_last,
-  drawn_at, five_downward, middles_of_marks, accepted, are_at, bricks, checkers, fill_of, filled,
-  five_bricks, five_scales, in_turn, level, marks, place_of, ring_and_vee, the_box, wall,
+  Figure, in_any_order, lies_along, five_upward, are_strokes, by_steady_hand, pair_of_lines,
+  brick_drawn_round, brick_with_ends_last, drawn_at, five_downward, middles_of_marks, accepted,
+  are_at, bricks, checkers, fill_of, filled, five_bricks, five_scales, in_turn, level, marks,
+  place_of, ring_and_vee, the_box, wall,
 }
 
 // The places of the artist's marks and of their fill.
@@ -230,6 +231,86 @@ test "a mark of several strokes is filled whole, and isn't doubled once a part h
   guesses = fill_of(ink)
   expect guesses.size == 41 and guesses.all(guess => guess.strokes.size == mark.size)
   expect fill_of(ink + filled(ink)[each(1..mark.size)..]).is_empty()
+}
+
+// Two rows in the middle of a box. The first has a mark at the origin, and runs due right until
+// the whole drawing is turned.
+data Rows { counts: (Int, Int), gap: F64, apart: F64, stagger: F64, degrees: F64, turns_back: Bool }
+
+// The stagger is none, half a gap, or too far from those to be taken for a slip.
+fn any_rows(shares: [u8; 6]) -> Rows {
+  gap = between(600.0, 750.0, shares[0])
+  Rows {
+    counts: [(3, 2), (4, 2), (4, 3), (3, 4)][shares[1] % 4],
+    gap,
+    apart: between(280.0, 450.0, shares[2]) * if shares[2] % 2 == 0 { 1.0 } else { -1.0 },
+    stagger: gap * [0.0, 0.5, 0.13, 0.21, 0.3, 0.38][shares[3] % 6],
+    degrees: [0.0, 180.0, 90.0, 30.0, -125.0][shares[4] % 5],
+    turns_back: shares[5] % 2 == 1,
+  }
+}
+
+fn Rows.on_sheet(self, ink: [Stroke]) -> List<Stroke> {
+  way = curves.toward(@degrees.to_radians())
+  ink.map(one => Stroke(one.curve().map(point => vec(6000.0, 4000.0) + point.rotate(way))))
+}
+
+fn Rows.places(self, row: Int, from: Int, count: Int) -> List<Vec> {
+  level(count, F64(from) * @gap + F64(row) * @stagger, F64(row) * @apart, @gap)
+}
+
+fn Rows.outline(self) -> List<Stroke> { @on_sheet([Stroke(box(-1500.0, -1400.0, 3300.0, 1400.0))]) }
+
+fn Rows.drawn(self, first: Figure, second: Figure) -> List<Stroke> {
+  places = @places(1, 0, @counts.1)
+  @on_sheet(
+    drawn_at(first, @places(0, 0, @counts.0))
+      + drawn_at(second, if @turns_back { places.reversed() } else { places })
+  )
+}
+
+// Whether each stroke is where the rows would have one, and each that's well inside the box is
+// there just once.
+fn Rows.are_kept_by(self, all: [Stroke], figure: Figure) -> Bool {
+  places = List.filled_by(11, i => i - 5).flat_map(row => @places(row, -6, 16))
+  meant = @on_sheet(drawn_at(figure, places))
+  inside = @on_sheet(
+    drawn_at(figure, places.filter(at => -1100.0 < at.x < 2900.0 and at.y.abs() < 1100.0))
+  )
+  all.all(one => meant.any(goal => lies_along(one, goal, 30.0)))
+    and inside.all(goal => all.count(one => lies_along(one, goal, 30.0)) == 1)
+}
+
+// The figure in any order, with one of its strokes a little longer at each end.
+fn one_try_at(figure: Figure, seed: Int) -> Figure {
+  var strokes = in_any_order(figure, seed)
+  edit longer = strokes[seed % figure.size]
+  over = (longer[1] - longer[0]).normalize_or_zero() * 10.0
+  longer = [longer[0] - over, longer[1] + over]
+  strokes
+}
+
+// Lines of this length, one above another.
+fn stack(count: Int, length: F64, gap: F64) -> Figure {
+  spaced(count, -gap * F64(count - 1) / 2.0, gap)
+    .map(y => straight(-length / 2.0, y, length / 2.0, y))
+}
+
+test "a fill keeps the distance and stagger of any two rows, however each row's marks were drawn" (
+  shares: [u8; 6],
+  seeds: [u16; 2],
+) {
+  figure = each(
+    brick_drawn_round(),
+    doodles.sides_of(box(-100.0, -100.0, 100.0, 100.0)).map(side => side.curve()),
+    stack(3, 400.0, 90.0) + [straight(0.0, -90.0, 0.0, 90.0)],
+    stack(2, 400.0, 80.0),
+    cross(),
+  )
+
+  rows = any_rows(shares)
+  drawn = rows.drawn(one_try_at(figure, seeds[0]), one_try_at(figure, seeds[1]))
+  expect rows.are_kept_by(drawn + filled(rows.outline() + drawn), figure)
 }
 
 test "shaky bricks of four strokes are as far apart as the rows that were drawn" (seed: u16) {
