@@ -2,10 +2,11 @@
 import ./curves { Vec, vec }
 import ./edges
 import ./geometry { sheet_height, sheet_width }
+import ./matching { middles_of }
 import ./offer
 import ./run
 import ./stroke { Stroke }
-import ./swatch { Swatch, middles_of }
+import ./swatch { Swatch }
 import ./track
 
 // A course has a point about this often.
@@ -220,7 +221,7 @@ pub fn find(ink: [Stroke], found: Swatch) -> Course {
   own = of_rows(rows, run.slip(size))
 
   // Where the artist drew, and the marks of the other row that are nearest to that.
-  drawn = middles_of(found.keys())
+  drawn = middles_of(found.in_run)
   abreast = curves.nearest_place(rows[1], drawn[0]).to_int_clamped(0, rows[1].size - 2)
   starts: List<List<Vec>> = [drawn, drawn[drawn.size - 2..], rows[1][abreast..abreast + 2]]
 

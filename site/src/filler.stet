@@ -28,10 +28,12 @@ fn carried_on(ink: [Stroke], found: Swatch) -> Swatch {
   if not accepted.is_empty()
       and guesser.propose(ink[..found.drawn]) is some(ahead)
       and ahead.run.period == found.run.period {
-    strokes = ahead.guesses.flat_map(guess => guess.strokes)
-    for i in found.key..strokes.size by found.run.period {
-      if not accepted.any(one => one.line.points == strokes[i].line.points) { break }
-      own.push(strokes[i])
+    for repeat in ahead.guesses.flat_map(guess => guess.strokes).chunks(found.run.period) {
+      last = copy own[own.size - 1]
+      key = repeat.get(last.key_at) else break
+      inked = repeat.filter(part => accepted.any(one => one.line.points == part.line.points))
+      if not inked.has(key) { break }
+      own.push(last.found_at(key, inked))
     }
   }
 

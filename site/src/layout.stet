@@ -3,10 +3,11 @@
 import ./course { Course, Parallels }
 import ./curves { Vec, vec }
 import ./geometry { sheet_height, sheet_width }
+import ./matching { Repeat, keys_of, middles_of }
 import ./spacing
 import ./stencil { Stamp }
-import ./stroke { Guess, Stroke }
-import ./swatch { Swatch, middles_of }
+import ./stroke { Guess }
+import ./swatch { Swatch }
 import ./trend
 
 // A stagger that's this near to none or to half a gap was probably meant to be.
@@ -20,9 +21,9 @@ pub data Slot { center: Vec, heading: Vec, stamp: Int, row: Int, turn: Int }
 pub type Layout {
   pub readonly path: Course,
   stamps: List<Stamp>,
-  // The keys of the artist's row and of the one beside it, and the last that was drawn by hand.
-  own: List<Vec>,
-  beside: List<Vec>,
+  // The artist's row, the one beside it, and the middle of the last repeat that was drawn by hand.
+  own: List<Repeat>,
+  beside: List<Repeat>,
   anchor: Vec,
   // How far the artist's row is to the right of the course, and of the row beside.
   aside: F64,
@@ -42,7 +43,7 @@ fn is_close_to(stride: F64, drawn: F64) -> Bool { stride.is_near(drawn, spacing_
 
 // A long row measures a stride far better than a short one, so each row counts by its length,
 // unless it has a spacing of its own.
-fn steady_stride(rows: [List<Stroke>], path: Course, drawn: F64) -> F64 {
+fn steady_stride(rows: [List<Repeat>], path: Course, drawn: F64) -> F64 {
   var sum = 0.0, weights = 0.0
   for row in rows {
     centers = middles_of(row)
@@ -50,7 +51,7 @@ fn steady_stride(rows: [List<Stroke>], path: Course, drawn: F64) -> F64 {
       (centers[i + 1] - centers[i]).dot(path.heading_at(centers[i].mix(centers[i + 1], 0.5)))
     }))
 
-    if not is_close_to(stride, drawn) or spacing.is_meant_to_change(row) { continue }
+    if not is_close_to(stride, drawn) or spacing.is_meant_to_change(keys_of(row)) { continue }
     weight = F64(row.size * (row.size * row.size - 1))
     sum += weight * stride
     weights += weight
@@ -59,12 +60,12 @@ fn steady_stride(rows: [List<Stroke>], path: Course, drawn: F64) -> F64 {
   if weights > 0.0 { sum / weights } else { drawn }
 }
 
-// How far the keys are ahead of the nearest ones beside them, less any whole strides.
-fn stagger_of(keys: [Vec], beside: [Vec], path: Course, stride: F64, marks: Int) -> F64 {
+// How far the repeats are ahead of the nearest ones beside them, less any whole strides.
+fn stagger_of(middles: [Vec], beside: [Vec], path: Course, stride: F64, marks: Int) -> F64 {
   per_stride = 360.0.to_radians() / stride
-  phases = keys.map(key => {
-    other = beside.min_by(one => curves.distance(one, key).to_int_clamped()) else panic("no row")
-    ahead = (key - other).dot(path.heading_at(key.mix(other, 0.5)))
+  phases = middles.map(middle => {
+    other = beside.min_by(one => curves.distance(one, middle).to_int_clamped()) else panic("no row")
+    ahead = (middle - other).dot(path.heading_at(middle.mix(other, 0.5)))
     curves.toward(ahead * per_stride) / max(ahead.abs() / stride, 1.0)
   })
 
@@ -76,7 +77,7 @@ fn stagger_of(keys: [Vec], beside: [Vec], path: Course, stride: F64, marks: Int)
 
 pub fn Layout.new(found: Swatch, take path: Course) -> Layout {
   (own, beside) = (middles_of(found.own), middles_of(found.beside))
-  keys = found.keys()
+  middles = middles_of(found.in_run)
   aside = aside_of(own, path)
 
   // Rows that close in on each other further on are as far apart as where the artist is drawing.
@@ -84,16 +85,27 @@ pub fn Layout.new(found: Swatch, take path: Course) -> Layout {
   apart = if usual.is_near(found.apart, 0.4 * found.apart.abs()) { usual } else { found.apart }
 
   // A spacing that was changing stays as it last was.
-  gaps = curves.gaps_of(middles_of(keys))
+  gaps = curves.gaps_of(middles)
   is_changing = trend.of_spacing(found.run, gaps, trend.of_size(found.run)).slope != 0.0
-    or (spacing.is_meant_to_change(keys) and spacing.is_meant_to_change(found.beside))
+    or [found.in_run, found.beside].all(row => spacing.is_meant_to_change(keys_of(row)))
   drawn = if is_changing { gaps[gaps.size - 1] } else { curves.mean(gaps) }
   stride = if is_changing { drawn } else { steady_stride([found.own, found.beside], path, drawn) }
 
   stamps = stencil.stamps_of(found, path, apart.abs(), drawn, is_changing)
-  stagger = stagger_of(middles_of(keys), beside, path, stride, stamps.size)
-  anchor = keys[keys.size - 1].center()
-  Layout { path, stamps, own, beside, anchor, aside, apart, drawn_stride: drawn, stride, stagger }
+  bodies = if found.in_run[0].is_one_body() { 1 } else { stamps.size }
+  stagger = stagger_of(middles, beside, path, stride, bodies)
+  Layout {
+    path,
+    stamps,
+    own: found.own,
+    beside: found.beside,
+    anchor: middles[middles.size - 1],
+    aside,
+    apart,
+    drawn_stride: drawn,
+    stride,
+    stagger,
+  }
 }
 
 fn is_near_sheet(point: Vec, margin: F64) -> Bool {
@@ -128,13 +140,13 @@ fn paced(line: [Vec], gap: F64) -> List<Vec> {
   knots
 }
 
-// A row has a knot for each mark of each repeat. The one at `first` is the first of its keys. A
-// loop has a spare knot at each end, which repeats one at the other.
+// A row has a knot for each mark of each repeat. The one at `first` is the middle of its first
+// repeat. A loop has a spare knot at each end, which repeats one at the other.
 data Row { knots: List<Vec>, first: Int, spare: F64 = 0.0 }
 
-// The row along this line that has keys at these points, and goes on evenly from them both ways.
-fn Layout.row_on(self, piece: [Vec], keys: [Vec]) -> Row {
-  (marks, start) = (@stamps.size, curves.nearest_place(piece, keys[0]))
+// The row along this line that has repeats at these points, and goes on evenly from them both ways.
+fn Layout.row_on(self, piece: [Vec], middles: [Vec]) -> Row {
+  (marks, start) = (@stamps.size, curves.nearest_place(piece, middles[0]))
   is_loop = curves.distance(piece[0], piece[piece.size - 1]) < @stride
   line: List<Vec> = if is_loop {
     onward(piece, start) + backward(piece, start).reversed()
@@ -142,13 +154,13 @@ fn Layout.row_on(self, piece: [Vec], keys: [Vec]) -> Row {
     copy piece
   }
 
-  places = List.filled_by(keys.size, i => if i == 0 and is_loop {
+  places = List.filled_by(middles.size, i => if i == 0 and is_loop {
     0.0
   } else {
-    curves.nearest_place(line, keys[i])
+    curves.nearest_place(line, middles[i])
   })
 
-  known = List.filled_by((keys.size - 1) * marks + 1, i => {
+  known = List.filled_by((middles.size - 1) * marks + 1, i => {
     (from, to) = (places[i / marks], places[i.ceil_div(marks)])
     curves.point_at(line, from + (to - from) * F64(i % marks) / F64(marks))
   })
@@ -167,15 +179,15 @@ fn Layout.row_on(self, piece: [Vec], keys: [Vec]) -> Row {
   Row { knots: behind.reversed() + known + paced(rest, @stride / F64(marks)), first: behind.size }
 }
 
-// Where a row that the artist hasn't begun has the key that's nearest to their last.
-fn Layout.first_key(self, piece: [Vec], number: Int) -> Vec {
+// Where a row that the artist hasn't begun has the repeat that's nearest to their last.
+fn Layout.first_middle(self, piece: [Vec], number: Int) -> Vec {
   across = @path.heading_at(@anchor).perpendicular() * (@apart * F64(number))
   place = curves.nearest_place(piece, @anchor + across)
   ahead = (@stagger * F64(number) + @stride / 2.0).floor_mod(@stride) - @stride / 2.0
   curves.point_at(piece, place) + curves.heading_at(piece, place) * ahead
 }
 
-// All the places that are on the sheet, row by row, apart from those of the two rows' own keys.
+// All the places that are on the sheet, row by row, apart from those of the two rows' own marks.
 pub fn Layout.slots(self) -> List<Slot> {
   (parallels, marks) = (Parallels(copy @path), @stamps.size)
   most = (course.diagonal / @apart.abs()).to_int_clamped()
@@ -184,16 +196,22 @@ pub fn Layout.slots(self) -> List<Slot> {
     for piece in parallels.at(@aside + @apart * F64(number)) {
       if not piece.any(point => is_near_sheet(point, @stride + 500.0)) { continue }
 
-      begun: [Vec] = if number == 0 { @own } else if number == -1 { @beside } else { [] }
-      inked = begun.filter(key => curves.distance_to(piece, key) < @apart.abs())
-      keys: List<Vec> = if inked.is_empty() { [@first_key(piece, number)] } else { copy inked }
-      Row { knots, first, spare } = @row_on(piece, keys)
+      begun: [Repeat] = if number == 0 { @own } else if number == -1 { @beside } else { [] }
+      inked = begun.filter(one => curves.distance_to(piece, one.middle()) < @apart.abs())
+      middles: List<Vec> = if inked.is_empty() {
+        [@first_middle(piece, number)]
+      } else {
+        middles_of(inked)
+      }
+
+      Row { knots, first, spare } = @row_on(piece, middles)
       if knots.size < 2 { continue }
 
       for repeat in -first / marks - 2..=(knots.size - first) / marks + 1 {
         for i, stamp in @stamps {
           place = F64(first) + (F64(repeat) + stamp.lead) * F64(marks)
-          is_inked = stamp.has_key and 0 <= repeat < inked.size
+          is_inked =
+            0 <= repeat < inked.size and inked[repeat].is_inked(stamp.parts.0, stamp.parts.1)
           if is_inked or not (spare - 0.5 < place < F64(knots.size) - spare - 0.5) { continue }
 
           heading = curves.heading_at(knots, place)
@@ -253,5 +271,5 @@ pub fn Layout.rooms(self) -> List<F64> {
 
 // Whether a spot is on one of the artist's two rows.
 pub fn Layout.is_on_own_rows(self, spot: Vec) -> Bool {
-  min(curves.distance_to(@own, spot), curves.distance_to(@beside, spot)) < 0.4 * @apart.abs()
+  [@own, @beside].any(row => curves.distance_to(middles_of(row), spot) < 0.4 * @apart.abs())
 }

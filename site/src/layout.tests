@@ -1,4 +1,5 @@
 import ./doodles { Doodle, between, by_shaky_hand, spaced, strokes }
+import ./stroke { Stroke }
 import ./subjects { Subject }
 import ./walls { accepted, bricks, five_bricks, five_scales, level, marks, the_box }
 
@@ -22,7 +23,7 @@ test "straight rows keep their spacing, distance and stagger all over the sheet"
   ink = marks(:ring, 200.0, drawn.map(at => origin + at.rotate(way)))
 
   var taken = Set<(Int, Int)>()
-  for center in rows_of(ink).flat_map(row => row) + middles_of(ink) {
+  for center in rows_of(ink).flat_map(row => row) + ink.map(one => one.center()) {
     row = way.cross(center - origin) / apart
     column = (way.dot(center - origin) - row.round() * stagger) / gap
     expect row.is_near(row.round(), 0.1) and column.is_near(column.round(), 0.1)

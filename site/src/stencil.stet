@@ -2,11 +2,12 @@
 import ./course { Course }
 import ./curves { Vec, vec }
 import ./forecast
+import ./matching { keys_of, middles_of }
 import ./offer
 import ./run { Run }
 import ./shape
 import ./stroke { Stroke }
-import ./swatch { Swatch, middles_of }
+import ./swatch { Swatch }
 import ./trend
 
 // A copy strays from its row by at most this share of the way to the next.
@@ -15,12 +16,13 @@ const most_straying = 0.06
 // One of the artist's tries at a mark. `twist` turns and scales it for a row that runs due right.
 data Sample { strokes: List<Stroke>, twist: Vec, straying: F64 }
 
-// One mark of the pattern. It's `lead` of a stride ahead of its repeat's key, and `aside` to the
+// One mark of the pattern. It's `lead` of a stride ahead of its repeat's middle, and `aside` to the
 // right.
 pub type Stamp {
   pub readonly lead: F64,
   pub readonly aside: F64,
-  pub readonly has_key: Bool,
+  // The range of a repeat's strokes that it takes.
+  pub readonly parts: (Int, Int),
   follows_row: Bool,
   samples: List<Sample>,
 }
@@ -49,22 +51,22 @@ pub fn stamps_of(
   stride: F64,
   is_spreading: Bool,
 ) -> List<Stamp> {
-  (own, key) = (found.run, found.key)
-  last = own.latest()[key]
-  keys = found.keys()
+  (own, keys, middles) = (found.run, keys_of(found.in_run), middles_of(found.in_run))
+  (last, keys_beside) = (keys[keys.size - 1], keys_of(found.beside))
 
   // Two repeats can't show a change by themselves, but the row beside them can.
-  abreast = curves.nearest_place(middles_of(found.beside), last.center()).to_int_clamped()
+  abreast =
+    curves.nearest_place(middles_of(found.beside), middles[middles.size - 1]).to_int_clamped()
   from = (abreast - run.repeats_kept / 2).clamp(0, max(found.beside.size - run.repeats_kept, 0))
   beside = Run {
-    strokes: found.beside[from..min(from + run.repeats_kept, found.beside.size)],
+    strokes: keys_beside[from..min(from + run.repeats_kept, found.beside.size)],
     period: 1,
   }
 
   is_growing = trend.of_size(own).slope != 0.0 or trend.of_size(beside).slope != 0.0
   is_spinning = turning_of(own, path).spin != 0.0 or turning_of(beside, path).spin != 0.0
   follows_row = turning_of(own, path).follows_row
-    and turning_of(Run { strokes: found.beside, period: 1 }, path).follows_row
+    and turning_of(Run { strokes: keys_beside, period: 1 }, path).follows_row
 
   // A copy that wasn't like the latest repeat would be an outline, once it had been accepted.
   recent = List.filled_by(min(own.repeats(), forecast.repeats_copied), i => own.repeats() - 1 - i)
@@ -72,11 +74,11 @@ pub fn stamps_of(
     i == recent[0] or is_growing or own.repeat(i).all(one => offer.resembles(one, own.latest()))
   })
 
-  usual_aside = curves.mean(middles_of(keys).map(center => curves.aside_of(path.points, center)))
+  usual_aside = curves.mean(middles.map(center => curves.aside_of(path.points, center)))
   own.marks().map(((first, end)) => {
-    // Where the mark is from its key in each repeat, along the row and across it.
+    // Where the mark is from the middle of each repeat, along the row and across it.
     offsets = List.filled_by(own.repeats(), i => {
-      (center, base) = (stroke.center_of(own.repeat(i)[first..end]), keys[i].center())
+      (center, base) = (stroke.center_of(own.repeat(i)[first..end]), middles[i])
       vec(
         (center - base).dot(path.heading_at(center.mix(base, 0.5))),
         curves.aside_of(path.points, center) - curves.aside_of(path.points, base),
@@ -107,12 +109,6 @@ pub fn stamps_of(
       }
     })
 
-    Stamp {
-      lead: offset.x / stride,
-      aside: offset.y,
-      has_key: first <= key < end,
-      follows_row,
-      samples,
-    }
+    Stamp { lead: offset.x / stride, aside: offset.y, parts: (first, end), follows_row, samples }
   })
 }

@@ -1,6 +1,7 @@
 // Finds the two rows that a fill carries on: the artist's latest, and the one that it's beside.
 import ./curves { Vec }
 import ./geometry { Point }
+import ./matching { Repeat, keys_of, look_the_same, middles_of }
 import ./offer
 import ./rows
 import ./run { Run }
@@ -16,12 +17,12 @@ pub data Swatch {
   // The ink up to here ends with the run. All that comes later was accepted.
   drawn: Int,
   run: Run,
-  // Each repeat is known by one of its strokes, which is at this position in it.
-  key: Int,
-  // The key strokes of each row, in the direction that the run goes.
-  own: List<Stroke>,
-  beside: List<Stroke>,
-  // How far the run is to the right of the other row, where they're nearest.
+  // The run's repeats, all those of its row, and those of the row beside. Each list goes in the
+  // direction that the run does.
+  in_run: List<Repeat>,
+  own: List<Repeat>,
+  beside: List<Repeat>,
+  // How far the run is to the right of the other row, from middle to middle, where they're nearest.
   apart: F64,
 }
 
@@ -40,52 +41,10 @@ pub fn Swatch.start(self) -> Point {
   Point.nearest(start.x, start.y)
 }
 
-// The key strokes of the run alone.
-pub fn Swatch.keys(self) -> List<Stroke> {
-  List.filled_by(@run.repeats(), i => @run.repeat(i)[@key])
-}
+fn centers_of(strokes: [Stroke]) -> List<Vec> { strokes.map(one => one.center()) }
 
-pub fn middles_of(strokes: [Stroke]) -> List<Vec> { strokes.map(one => one.center()) }
-
-fn is_round(mark: Stroke) -> Bool {
-  mark.shape.is_loop and curves.distance_to(mark.curve(), mark.center()) > 0.27 * mark.size()
-}
-
-// Alike in size and angle too. A ring has no angle, but for the shaking of a hand.
-fn look_the_same(a: Stroke, b: Stroke) -> Bool {
-  run.are_fellows(a, b)
-    or ((a.size() / b.size()).ln().abs() < 0.45 and is_round(a) and is_round(b) and a.is_like(b))
-}
-
-// How badly the run's repeat fits the strokes, once it's been moved by `shift`. A part that's there
-// in another color, size or angle counts for less than one that's missing.
-fn misfit(near: [Stroke], found: Run, shift: Vec) -> Int {
-  repeat = found.latest()
-  is_one_pen = repeat.all(part => part.pen == repeat[0].pen)
-
-  // Each stroke is only used once, or the bottom of a brick could pass for its top as well.
-  var used = List<Int>(), total = 0
-  for part in repeat {
-    goal = part.center() + shift
-    there = List.filled_by(near.size, i => i).filter(i => {
-      curves.distance(near[i].center(), goal) < 2.0 * run.slip(found.mark_size())
-        and not used.has(i)
-        and near[i].is_like(part)
-    })
-
-    same =
-      there.filter(i => (is_one_pen or near[i].pen == part.pen) and look_the_same(near[i], part))
-    match same.min_by(i => curves.distance(near[i].center(), goal).to_int_clamped()) {
-      some(i) => used.push(i)
-      none => total += if there.is_empty() { 2 } else { 1 }
-    }
-  }
-
-  total
-}
-
-// The key stroke of the nearest repeat that's abreast of the run, of those that match it best.
-fn neighbor(earlier: [Stroke], found: Run, model: Stroke, keys: [Vec]) -> Stroke? {
+// The nearest repeat that's abreast of the run, of those that match it best.
+fn neighbor(earlier: [Stroke], found: Run, model: Repeat, keys: [Vec]) -> Repeat? {
   (stride, span) = (found.stride(), keys[keys.size - 1] - keys[0])
   heading = try span.normalize()
   farthest = 2.0 * stride + 3.0 * found.mark_size() + 400.0
@@ -106,15 +65,13 @@ fn neighbor(earlier: [Stroke], found: Run, model: Stroke, keys: [Vec]) -> Stroke
     -0.7 * stride / F64(marks.size) <= along <= span.length() + 1.1 * stride
       and aside >= least
       and rows.is_beside(aside, found.mark_size())
-      and one.is_like(model)
+      and one.is_like(model.key())
   })
 
-  best = try abreast.min_by(one => {
-    (misfit(near, found, one.center() - model.center()), not look_the_same(one, model))
-  })
+  best = try model.found_among(abreast.sorted_by(one => not look_the_same(one, model.key())), near)
 
   // A row that was drawn the other way has the same marks, though their order is backward.
-  is_same = misfit(near, found, best.center() - model.center()) == 0 or marks.all(((from, to)) => {
+  is_same = model.is_matched_by(best) or marks.all(((from, to)) => {
     mark = found.latest()[from..to]
     if mark is [only] { near.any(one => one.is_like(only)) } else { rows.has_whole(near, mark) }
   })
@@ -125,66 +82,63 @@ fn neighbor(earlier: [Stroke], found: Run, model: Stroke, keys: [Vec]) -> Stroke
 // A search for the run's key, and how far that may be from where its row would put it: a share of a
 // step along the row, and a distance aside. Unless the artist's marks change fast, one that faces
 // another way is in a row that crosses theirs.
-data Search { run: Run, key: Int, along: F64, aside: F64, may_change: Bool }
+data Search { along: F64, aside: F64, may_change: Bool }
 
-// The marks that carry a row on from this one.
-fn walk(marks: [Stroke], from: Stroke, first: Vec, search: Search) -> List<Stroke> {
-  var row: List<Stroke> = [from], step = first
+// The repeats that carry a row on from this one.
+fn walk(marks: [Stroke], from: Repeat, first: Vec, search: Search) -> List<Repeat> {
+  var row: List<Repeat> = [from], step = first
   loop {
     last = copy row[row.size - 1]
-    (goal, length) = (last.center() + step, step.length())
-    ahead = marks.filter(one => {
+    (goal, length) = (last.key().center() + step, step.length())
+    reach = length + search.aside + last.reach()
+    near = marks.filter(one => (one.center() - goal).length_squared() < reach * reach)
+    ahead = near.filter(one => {
       miss = one.center() - goal
       (along, aside) = (miss.dot(step) / (search.along * length), miss.cross(step) / search.aside)
       along * along + aside * aside < length * length
         and one.origin != :printed
-        and if search.may_change { one.is_like(last) } else { look_the_same(one, last) }
+        and if search.may_change { one.is_like(last.key()) } else { look_the_same(one, last.key()) }
     })
 
-    // Where there's a choice, the rest of the repeat tells its key from a stroke that's like it.
-    next = ahead.min_by(one => {
-      shift = one.center() - search.run.latest()[search.key].center()
-      is_choice = ahead.size > 1 and search.run.period > 1
-      (
-        if is_choice { misfit(marks, search.run, shift) } else { 0 },
-        curves.distance(one.center(), goal).to_int_clamped(),
-      )
-    }) else break
-
-    if row.any(one => one.center() == next.center()) { break }
-    step = step.mix(next.center() - last.center(), 0.7)
+    keys = ahead.sorted_by(one => curves.distance(one.center(), goal).to_int_clamped())
+    next = last.found_among(keys, near) else break
+    if is_in(row, next) { break }
+    step = step.mix(next.key().center() - last.key().center(), 0.7)
     row.push(next)
   }
 
   row[1..]
 }
 
-// The whole row that goes through this mark. If it's a loop, it goes round once.
-fn row_through(marks: [Stroke], mark: Stroke, step: Vec, search: Search) -> List<Stroke> {
-  onward = [mark] + walk(marks, mark, step, search)
-  behind = walk(marks, mark, -step, search)
-  lap = behind.find_where(one => onward.any(other => other.center() == one.center()))
-  behind[..lap else behind.size].reversed() + onward
+fn is_in(row: [Repeat], repeat: Repeat) -> Bool {
+  row.any(one => one.key().center() == repeat.key().center())
 }
 
-fn is_abreast(row: [Vec], key: Vec) -> Bool {
-  0.0 < curves.nearest_place(row, key) < F64(row.size - 1)
+// The whole row that goes through this repeat. If it's a loop, it goes round once.
+fn row_through(marks: [Stroke], repeat: Repeat, step: Vec, search: Search) -> List<Repeat> {
+  onward = [repeat] + walk(marks, repeat, step, search)
+  behind = walk(marks, repeat, -step, search)
+  behind[..behind.find_where(one => is_in(onward, one)) else behind.size].reversed() + onward
 }
 
-// How far the nearest key is to the right of the row, if they're all about as far. Past its ends,
-// where it can only be guessed at, it's enough that they don't carry it on.
-fn kept_apart(row: [Vec], keys: [Vec], found: Run) -> F64? {
-  nearest = keys.min_by(
-    key => (not is_abreast(row, key), curves.distance_to(row, key).to_int_clamped())
-  ) else panic("no keys")
+fn is_abreast(row: [Vec], middle: Vec) -> Bool {
+  0.0 < curves.nearest_place(row, middle) < F64(row.size - 1)
+}
+
+// How far the nearest middle is to the right of the row, if they're all about as far. Past its
+// ends, where it can only be guessed at, it's enough that they don't carry it on.
+fn kept_apart(row: [Vec], middles: [Vec], found: Run) -> F64? {
+  nearest = middles.min_by(
+    middle => (not is_abreast(row, middle), curves.distance_to(row, middle).to_int_clamped())
+  ) else panic("no middles")
   apart = curves.aside_of(row, nearest)
   leeway = min(0.6 * apart.abs(), max(0.3 * found.stride(), 2.0 * run.slip(found.mark_size())))
-  is_kept = keys.all(key => {
-    aside = curves.aside_of(row, key)
-    if is_abreast(row, key) {
+  is_kept = middles.all(middle => {
+    aside = curves.aside_of(row, middle)
+    if is_abreast(row, middle) {
       (aside - apart).abs() <= leeway
     } else {
-      aside / apart > 0.4 or curves.distance_to(row, key) > apart.abs() + 2.0 * found.stride()
+      aside / apart > 0.4 or curves.distance_to(row, middle) > apart.abs() + 2.0 * found.stride()
     }
   })
 
@@ -195,11 +149,11 @@ fn swatch_of(ink: [Stroke], found: Run) -> Swatch? {
   proved require found.ends(ink)
   claim if result is some(swatch) { swatch.drawn == ink.size and identical(swatch.run, found) }
 
-  key = found.latest().find_where(one => one.size() == found.mark_size()) else panic("no largest")
-  own = List.filled_by(found.repeats(), i => found.repeat(i)[key])
-  (earlier, keys) = (ink[..ink.size - found.strokes.size], middles_of(own))
-  model = found.latest()[key]
-  mark = try neighbor(earlier, found, model, keys)
+  in_run = matching.repeats_of(found)
+  (earlier, keys) = (ink[..ink.size - found.strokes.size], centers_of(keys_of(in_run)))
+  latest = in_run[in_run.size - 1]
+  abreast = try neighbor(earlier, found, latest, keys)
+  (model, mark) = (latest.key(), abreast.key())
   aside = curves.aside_of(keys, mark.center()).abs()
 
   // A row of one mark may have a spacing of its own. In a pattern, that would be some other stroke.
@@ -216,29 +170,27 @@ fn swatch_of(ink: [Stroke], found: Run) -> Swatch? {
 
     heading = step.normalize_or_zero()
     step =
-      rows.first_step(middles_of(in_line), mark.center(), heading, 0.3 * step.length()) else step
+      rows.first_step(centers_of(in_line), mark.center(), heading, 0.3 * step.length()) else step
   }
 
   search = Search {
-    run: found,
-    key,
     along: 0.6 / F64(1 + found.latest().count(one => one != model and look_the_same(one, model))),
     aside: min(max(0.55 * step.length(), run.slip(mark.size())), 0.7 * aside),
-    may_change: not look_the_same(own[0], own[own.size - 1]),
+    may_change: not look_the_same(in_run[0].key(), model),
   }
 
-  beside = row_through(earlier, mark, step, search)
+  beside = row_through(earlier, abreast, step, search)
   if beside.size < 2 { return none }
-  apart = try kept_apart(middles_of(beside), keys, found)
+  apart = try kept_apart(middles_of(beside), middles_of(in_run), found)
 
   // Two marks are only a row if they started one beside another.
   position = earlier.find_where(one => one.center() == mark.center()) else panic("not in the ink")
   if beside.size == 2 and offer.is_outline(ink, position, found) { return none }
 
-  taken = middles_of(beside)
+  taken = centers_of(keys_of(beside))
   behind =
-    walk(earlier.filter(one => not taken.has(one.center())), own[0], keys[0] - keys[1], search)
-  Swatch { drawn: ink.size, run: found, key, own: behind.reversed() + own, beside, apart }
+    walk(earlier.filter(one => not taken.has(one.center())), in_run[0], keys[0] - keys[1], search)
+  Swatch { drawn: ink.size, run: found, in_run, own: behind.reversed() + in_run, beside, apart }
 }
 
 // Whether the repeat is itself a shorter one over again, as any two bricks are.

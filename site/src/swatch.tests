@@ -87,7 +87,7 @@ test "a pattern's rows are matched up by shape and by color" {
   ink = in_turn(pattern, level(9, 1300.0, 1300.0, 400.0) + level(6, 1700.0, 1700.0, 400.0))
   found = find(ink) else panic("no swatch")
   expect found.run.period == 3 and found.beside.size == 3
-  expect found.beside.all(one => one.pen == found.own[0].pen)
+  expect found.beside.all(one => one.key().pen == found.own[0].key().pen)
 }
 
 test "two crosses need a row of whole crosses beside them" {
@@ -105,7 +105,7 @@ test "rows of hatching are told from the hatching that they cross" {
     Stroke(Doodle.dash.at(at.x, at.y, size: 400.0, degrees: -45.0))
   })
 
-  expect find(under + over)?.beside == over[..4]
+  expect find(under + over).map(found => keys_of(found.beside)) == over[..4]
 }
 
 test "a shaky hand's small rings are a row, whichever way they seem to face" {

@@ -1,6 +1,7 @@
 import ./doodles { more_scales, nth_scale, position_of }
 import ./fill
 import ./geometry { Line }
+import ./matching
 import ./swatch { Swatch }
 
 type Position = Int where -1 <= it <= 14
@@ -62,15 +63,8 @@ fn Timeline.follow(edit self, step: Step, y: F64) {
 // A fill of the same 15 scales that the row's guesses are.
 fn fill_of_scales(drawn: Int, y: F64) -> fill.Proposal {
   row = more_scales(15, y: y)
-  found = Swatch {
-    drawn,
-    run: row.run,
-    key: 0,
-    own: row.run.strokes,
-    beside: row.run.strokes,
-    apart: 0.0,
-  }
-
+  repeats = matching.repeats_of(row.run)
+  found = Swatch { drawn, run: row.run, in_run: repeats, own: repeats, beside: repeats, apart: 0.0 }
   stops = [found.start()] + row.guesses.map(guess => guess.strokes[0].line.points[0])
   fill.Proposal {
     swatch: found,
