@@ -3,7 +3,7 @@ import ./curves { Vec, vec }
 import ./doodles { Doodle, between, box, by_shaky_hand, sides_of, spaced, straight }
 import ./subjects { Subject }
 import ./walls {
-  Figure, in_any_order, lies_along, five_upward, are_strokes, by_steady_hand, pair_of_lines,
+  tuft, Figure, in_any_order, lies_along, five_upward, are_strokes, by_steady_hand, pair_of_lines,
   brick_drawn_round, brick_with_ends_last, drawn_at, five_downward, middles_of_marks, accepted,
   are_at, bricks, checkers, fill_of, filled, five_bricks, five_scales, in_turn, level, marks,
   place_of, ring_and_vee, the_box, wall,
@@ -76,6 +76,17 @@ test "a nearly steady hand's wall is built upward in its 53 places" (seed: u16) 
 test "pairs of lines keep their rows, upward or downward" {
   drawn = drawn_at(pair_of_lines(), each(five_upward(), five_downward()))
   expect are_strokes(drawn + filled([the_box()] + drawn), drawn_at(pair_of_lines(), wall()))
+}
+
+test "five tufts fill the box with tufts, and with the blades that fit at its sides" {
+  drawn = drawn_at(tuft(), each(five_upward(), five_downward()))
+  blades = filled([the_box()] + drawn)
+  at_sides = [1500.0, 2100.0, 2700.0].flat_map(y => {
+    drawn_at(tuft()[1..], [vec(1100.0, y)]) + drawn_at(tuft()[..2], [vec(5900.0, y)])
+  })
+
+  expect blades.size == 156 and are_strokes(drawn + blades, drawn_at(tuft(), wall()) + at_sides)
+  expect fill_of([the_box()] + drawn + blades).is_empty()
 }
 
 test "a wall with an opening of 60 stops a fill, and one with a wide opening doesn't" {

@@ -121,6 +121,15 @@ pub fn pair_of_lines() -> Figure {
   [straight(-200.0, -50.0, 200.0, -50.0), straight(-210.0, 50.0, 210.0, 50.0)]
 }
 
+// Three blades that don't join.
+pub fn tuft() -> Figure {
+  [
+    straight(-60.0, 100.0, -160.0, -80.0),
+    straight(0.0, 100.0, 0.0, -110.0),
+    straight(60.0, 100.0, 160.0, -80.0),
+  ]
+}
+
 // The same straight strokes, with each end off by up to 10 each way.
 pub fn by_steady_hand(ink: [Stroke], seed: Int) -> List<Stroke> {
   var rng = random.new(u64(seed)), drawn = List<Stroke>()
