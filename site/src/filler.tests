@@ -324,6 +324,35 @@ test "a fill keeps the distance and stagger of any two rows, however each row's 
   expect rows.are_kept_by(drawn + filled(rows.outline() + drawn), figure)
 }
 
+// Upright blades whose middles are this far apart, and which each lean this much more than the
+// last.
+fn fan(count: Int, gap: F64, degrees: F64) -> Figure {
+  spaced(count, -F64(count - 1) / 2.0, 1.0).map(n => {
+    Doodle.dash.at(gap * n, 0.0, size: 200.0, degrees: 90.0 + degrees * n)
+  })
+}
+
+test "a fill repeats a whole pattern, however alike its strokes are" (
+  shares: [u8; 6],
+  spread: u8,
+  seeds: [u16; 2],
+) {
+  rows = any_rows(shares)
+  figure = each(
+    fan(2 + spread % 4, 85.0, between(0.0, 20.0, spread)),
+    fan(3, rows.gap / 3.0, between(15.0, 33.0, spread)),
+    fan(6, 75.0, 0.0),
+    stack(3, 200.0, 70.0),
+    [
+      Doodle.dash.at(-rows.gap / 4.0, 0.0, size: 160.0),
+      Doodle.dash.at(rows.gap / 4.0, 0.0, size: 230.0),
+    ],
+  )
+
+  drawn = rows.drawn(in_any_order(figure, seeds[0]), in_any_order(figure, seeds[1]))
+  expect rows.are_kept_by(drawn + filled(rows.outline() + drawn), figure)
+}
+
 test "shaky bricks of four strokes are as far apart as the rows that were drawn" (seed: u16) {
   for shake in [Int(seed), 260, 1890, 36522] {
     found =

@@ -1,9 +1,9 @@
 import ./curves { vec }
-import ./doodles { Doodle, between, by_shaky_hand, crosses, strokes }
+import ./doodles { Doodle, between, by_shaky_hand, crosses, spaced, strokes }
 import ./stroke { Color }
 import ./subjects { Subject }
 import ./walls {
-  accepted, bricks, checkers, five_bricks, five_scales, in_turn, level, marks, the_box,
+  Figure, accepted, bricks, checkers, five_bricks, five_scales, in_turn, level, marks, the_box,
 }
 
 // The period of the pattern, and how many repeats were found in the artist's row and the other.
@@ -125,4 +125,31 @@ test "two repeats of a herringbone aren't one mark that spins" (seed: u16) {
 test "a row that ends askew is measured from where the other is abreast of it" {
   dots = marks(:dot, 0.0, level(3, 2000.0, 3800.0, 200.0) + level(3, 2100.0, 4000.0, 200.0))
   expect sizes(by_shaky_hand(dots, each(43, 111))) == (1, 3, 3)
+}
+
+test "tufts are found whole, however many blades the second row has got to" (seed: u16) {
+  places = level(each(3, 6), 1400.0, 3000.0, 600.0) + level(4, 1700.0, 2700.0, 600.0)
+  ink = walls.by_steady_hand(walls.drawn_at(walls.tuft(), places), seed)
+  expect find(ink[..ink.size - each(0..=6)])?.run.period == 3
+}
+
+test "hatching is one mark, even beside its own guesses or a row of tufts" (seed: u16) {
+  line: Figure = [Doodle.dash.at(0.0, 0.0, size: 210.0, degrees: 90.0)]
+  row = by_shaky_hand(walls.drawn_at(line, level(18, 1400.0, 3000.0, 200.0)), seed)
+  first =
+    each(row, accepted(row[..3]), walls.drawn_at(walls.tuft(), level(6, 1400.0, 3000.0, 600.0)))
+  second =
+    by_shaky_hand(walls.drawn_at(line, level(each(4, 6, 12), 1500.0, 2700.0, 200.0)), seed + 1)
+  plain = run.find(first + second) else return
+  if plain.period == 1 and swatch_of(first + second, plain) is not none {
+    expect find(first + second)?.run.period == 1
+  }
+}
+
+test "two rows of three marks are one mark, even next to a field of them" {
+  field = spaced(6, 1000.0, 300.0).flat_map(y => level(8, 1000.0, y, 150.0))
+  places = field + level(3, 2300.0, 1600.0, 150.0) + level(3, 2300.0, 1900.0, 150.0)
+  expect sizes(places.map(at => Stroke(Doodle.dash.at(at.x, at.y, size: 200.0, degrees: 90.0))))
+      .map(found => found.0)
+    == 1
 }
