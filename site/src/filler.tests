@@ -332,25 +332,40 @@ fn fan(count: Int, gap: F64, degrees: F64) -> Figure {
   })
 }
 
-test "a fill repeats a whole pattern, however alike its strokes are" (
+fn fills_with(figure: Figure, rows: Rows, seeds: [u16; 2]) -> Bool {
+  drawn = rows.drawn(in_any_order(figure, seeds[0]), in_any_order(figure, seeds[1]))
+  rows.are_kept_by(drawn + filled(rows.outline() + drawn), figure)
+}
+
+test "a fill repeats a whole huddle, however alike its strokes are" (
   shares: [u8; 6],
   spread: u8,
   seeds: [u16; 2],
 ) {
-  rows = any_rows(shares)
   figure = each(
     fan(2 + spread % 4, 85.0, between(0.0, 20.0, spread)),
-    fan(3, rows.gap / 3.0, between(15.0, 33.0, spread)),
     fan(6, 75.0, 0.0),
     stack(3, 200.0, 70.0),
-    [
-      Doodle.dash.at(-rows.gap / 4.0, 0.0, size: 160.0),
-      Doodle.dash.at(rows.gap / 4.0, 0.0, size: 230.0),
-    ],
   )
 
-  drawn = rows.drawn(in_any_order(figure, seeds[0]), in_any_order(figure, seeds[1]))
-  expect rows.are_kept_by(drawn + filled(rows.outline() + drawn), figure)
+  expect fills_with(figure, any_rows(shares), seeds)
+}
+
+test "a fill repeats a whole pattern of evenly spaced strokes, however alike they are" (
+  shares: [u8; 6],
+  spread: u8,
+  seeds: [u16; 2],
+) {
+  var rows = any_rows(shares)
+  dashes = [(-0.25, 160.0), (0.25, 230.0)].map(
+    ((x, size)) => Doodle.dash.at(x * rows.gap, 0.0, size: size)
+  )
+  figure = each(fan(3, rows.gap / 3.0, between(15.0, 33.0, spread)), dashes)
+
+  // Here a gap is from one stroke to the next, and a stagger near half of that is taken for it.
+  half_gap = rows.gap / F64(2 * figure.size)
+  rows.stagger = (rows.stagger / half_gap).round() * half_gap
+  expect fills_with(figure, rows, seeds)
 }
 
 test "shaky bricks of four strokes are as far apart as the rows that were drawn" (seed: u16) {

@@ -45,6 +45,8 @@ pub fn middles_of(row: [Repeat]) -> List<Vec> { row.map(one => one.middle()) }
 // Whether it looks like one mark, however many it has.
 pub fn Repeat.is_one_body(self) -> Bool { @body == (0, @strokes.size) }
 
+pub fn Repeat.is_whole(self) -> Bool { @missing.is_empty() }
+
 // Whether any of the strokes in this range is in the ink.
 pub fn Repeat.is_inked(self, from: Int, to: Int) -> Bool {
   @missing.count(part => from <= part < to) < to - from
@@ -69,6 +71,18 @@ pub fn look_the_same(a: Stroke, b: Stroke) -> Bool {
     or ((a.size() / b.size()).ln().abs() < 0.45 and is_round(a) and is_round(b) and a.is_like(b))
 }
 
+// How far a stroke is from the model once that's been moved, in place, size and angle. Each adds
+// about 1 for a hand's slip, and four times that for twice the slip.
+fn slips_from(model: Stroke, shift: Vec, one: Stroke) -> F64 {
+  slips = [
+    curves.distance(one.center(), model.center() + shift) / run.slip(0.0),
+    (one.size() / model.size()).ln() / 0.1,
+    if is_round(model) { 0.0 } else { shape.fit(model.shape, one.shape).turn / 0.15 },
+  ]
+
+  slips.sum(slip => slip * slip)
+}
+
 // Color only counts where it's part of the pattern.
 fn Repeat.could_have(self, one: Stroke, part: Int) -> Bool {
   is_one_pen = @strokes.all(other => other.pen == @strokes[0].pen)
@@ -79,28 +93,41 @@ fn Repeat.could_have(self, one: Stroke, part: Int) -> Bool {
 // another color, size or angle counts for less than one that's missing.
 data Cast { strokes: List<Stroke?>, flaws: Int }
 
+// A stroke that could play a part.
+data Offer { part: Int, stroke: Int, is_flawed: Bool, slips: F64 }
+
 // The cast that's round this stroke, if it plays this part. The best matches are made first, and
 // each stroke is only used once, or the bottom of a brick could pass for its top as well.
 fn Repeat.cast_round(self, given: Stroke, given_part: Int, near: [Stroke]) -> Cast {
   (shift, leeway) = (given.center() - @strokes[given_part].center(), @leeway())
-  var offers = List<(Bool, Int, Int, Int)>()
+  var offers = List<Offer>()
   for part, model in @strokes {
     if part == given_part { continue }
     goal = model.center() + shift
     for i, one in near {
-      miss = curves.distance(one.center(), goal)
-      if miss < leeway and one.origin != :printed and one != given and one.is_like(model) {
-        offers.push((not @could_have(one, part), miss.to_int_clamped(), part, i))
+      if curves.distance(one.center(), goal) >= leeway
+          or one.origin == :printed
+          or one == given
+          or not one.is_like(model) {
+        continue
       }
+
+      offers.push(Offer {
+        part,
+        stroke: i,
+        is_flawed: not @could_have(one, part),
+        slips: slips_from(model, shift, one),
+      })
     }
   }
 
+  offers.sort_by(offer => (offer.is_flawed, (100.0 * offer.slips).to_int_clamped()))
   var strokes = List<Stroke?>.filled(@strokes.size, none), used = Set<Int>(), flaws = 0
   strokes[given_part] = given
-  for (is_flawed, _, part, i) in offers.sorted() {
-    if strokes[part] is not none or not used.add(i) { continue }
-    strokes[part] = near[i]
-    if is_flawed { flaws += 1 }
+  for offer in offers {
+    if strokes[offer.part] is not none or not used.add(offer.stroke) { continue }
+    strokes[offer.part] = near[offer.stroke]
+    if offer.is_flawed { flaws += 1 }
   }
 
   flaws += 2 * strokes.count(one => one is none)
@@ -118,18 +145,11 @@ fn shift_of(pairs: [(Stroke, Stroke)]) -> Vec {
   curves.center_of(pairs.map(((model, one)) => one.center() - model.center()))
 }
 
-// How badly the cast fits: its flaws, and then how far its strokes are out of place, size and
-// angle, each as a share of a hand's slip.
+// How badly the cast fits: its flaws, and then its slips.
 fn Repeat.misfit(self, cast: Cast) -> (Int, F64) {
   pairs = @paired_with(cast)
   shift = shift_of(pairs)
-  slips = pairs.flat_map(((model, one)) => [
-    curves.distance(one.center(), model.center() + shift) / run.slip(0.0),
-    (one.size() / model.size()).ln() / 0.1,
-    if is_round(model) { 0.0 } else { shape.fit(model.shape, one.shape).turn / 0.15 },
-  ])
-
-  (cast.flaws, slips.sum(slip => slip * slip))
+  (cast.flaws, pairs.sum(((model, one)) => slips_from(model, shift, one)))
 }
 
 // The part that a stroke plays best, given its cast as the key. The top of a brick is much like its
@@ -181,6 +201,6 @@ pub fn Repeat.found_among(self, keys: [Stroke], near: [Stroke]) -> Repeat? {
 
 // Whether all of the other's strokes are in the ink, and look the same as these.
 pub fn Repeat.is_matched_by(self, other: Repeat) -> Bool {
-  other.missing.is_empty()
+  other.is_whole()
     and List.filled_by(@strokes.size, i => i).all(part => @could_have(other.strokes[part], part))
 }

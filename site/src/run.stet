@@ -268,9 +268,12 @@ fn Run.without_strays(self) -> Run {
   self
 }
 
-fn Run.changes(self) -> List<Change> {
-  List.filled_by(@strokes.size - @period, i => change(@strokes[i], @strokes[i + @period]))
+// What happens from each stroke to the one that comes this many later.
+fn Run.changes_over(self, count: Int) -> List<Change> {
+  List.filled_by(@strokes.size - count, i => change(@strokes[i], @strokes[i + count]))
 }
+
+fn Run.changes(self) -> List<Change> { @changes_over(@period) }
 
 // How far the repeats are from being evenly spaced copies of each other.
 fn Run.roughness(self) -> F64 {
@@ -313,6 +316,32 @@ fn fits_better(ink: [Stroke], longer: Int, simpler: Int) -> Bool {
   // vee.
   2.0 * long.roughness() + 0.1 < short.roughness()
     or 1.5 * long.mismatch() + 0.04 < short.mismatch()
+}
+
+fn typical(jolts: [F64]) -> F64 { curves.mean(jolts.map(one => one * one)).sqrt() }
+
+// Whether two runs have a pattern in common that isn't just a shorter one over again. Read as any
+// shorter one, each has to jolt far more than it differs from the other, as tufts do between their
+// last blade and the next one's first. A shaky hand jolts too, but not in the same way each time.
+pub fn share_a_pattern(a: Run, b: Run) -> Bool {
+  require a.period == b.period
+
+  for shorter in 1..=a.period / 2 {
+    if a.period % shorter != 0 { continue }
+
+    (ours, theirs) = (a.changes_over(shorter), b.changes_over(shorter))
+    var slips = List<F64>()
+    for i, one in ours {
+      for j in i % a.period..theirs.size by a.period { slips.push(jolt(one, theirs[j])) }
+    }
+
+    for changes in [ours, theirs] {
+      jolts = List.filled_by(changes.size - shorter, i => jolt(changes[i], changes[i + shorter]))
+      if typical(jolts) <= least_jolt + 1.75 * typical(slips) { return false }
+    }
+  }
+
+  true
 }
 
 // The simplest pattern that has come three times, unless a longer one goes back further or fits

@@ -231,14 +231,59 @@ fn readings(ink: [Stroke]) -> List<Run> {
   plain.sorted_by(found => -found.strokes.size) + padded
 }
 
+// Whether these repeats were inked one straight after another. Any few marks across a field of them
+// look like a repeat too, but weren't made as one.
+fn came_in_turn(ink: [Stroke], row: [Repeat]) -> Bool {
+  period = row[0].strokes.size
+  List.filled_by(period, i => i).any(part => {
+    positions = row.filter_map(one => ink.find(one.strokes[part]))
+    positions.size == row.size
+      and List
+        .filled_by(row.size - 1, i => positions[i + 1] - positions[i])
+        .all(step => step.abs() == period)
+  })
+}
+
+// Whether the row beside has the run's whole pattern three times. Only its nearest repeats are
+// compared with the run, since it may bend or change further on.
+fn Swatch.is_borne_out(self, ink: [Stroke]) -> Bool {
+  (last, needed) = (@in_run[@in_run.size - 1].middle(), offer.marks_needed)
+  var twos = List.filled_by(@beside.size - 1, i => (@beside[i], @beside[i + 1]))
+  twos.retain(((a, b)) => a.is_whole() and b.is_whole())
+  twos.sort_by(((a, b)) => curves.distance(a.middle().mix(b.middle(), 0.5), last).to_int_clamped())
+  twos.truncate(2)
+  is_shared = not twos.is_empty() and twos.all(((a, b)) => {
+    run.share_a_pattern(@run, Run { strokes: a.strokes + b.strokes, period: @run.period })
+  })
+
+  is_shared
+    and List
+      .filled_by(max(@beside.size + 1 - needed, 0), i => i)
+      .any(from => came_in_turn(ink, @beside[from..from + needed]))
+}
+
+// The likeliest reading that has a row beside it, unless both rows bear out a longer pattern. The
+// last three blades of two tufts could pass for a row of their own.
 pub fn find(ink: [Stroke]) -> Swatch? {
   claim if result is some(swatch) { swatch.is_from(ink) }
 
   drawn = ink[..=try ink.find_last_where(one => one.is_by_hand())]
+  var best: Swatch? = none
   for found in readings(drawn) {
+    invariant if best is some(swatch) { swatch.is_from(ink) }
+
+    // Looking for a row beside is slow, so the run first has to show its pattern by itself.
+    if best is some(simpler)
+        and not (found.period > simpler.run.period and run.share_a_pattern(found, found)) {
+      continue
+    }
+
     swatch = swatch_of(drawn, found) else continue
-    if offer.has_seen_enough(drawn, found.latest()) { return swatch }
+    if offer.has_seen_enough(drawn, found.latest())
+        and (best is none or swatch.is_borne_out(drawn)) {
+      best = swatch
+    }
   }
 
-  none
+  best
 }
