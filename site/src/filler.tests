@@ -417,6 +417,16 @@ test "a guess that would land on a mark is left out, and its neighbors keep thei
   expect are_at(covered([the_box()] + others, five_bricks()), wall_without(gaps))
 }
 
+fn touches_any(strokes: [Stroke], others: [Stroke]) -> Bool {
+  strokes.any(one => others.any(other => other.line.touches(one.line)))
+}
+
+test "no guess runs through bricks or tufts that are out of step with the fill" {
+  (figure, x, y) = each((brick_drawn_round(), 3350.0, 2250.0), (tuft(), 3350.0, 2400.0))
+  earlier = drawn_at(figure, level(3, x, y, 600.0))
+  expect not touches_any(filled([the_box()] + earlier + drawn_at(figure, five_downward())), earlier)
+}
+
 test "hatching crosses the hatching that filled the area before it" {
   line = Doodle.dash.at(0.0, 0.0, size: 400.0, degrees: 45.0)
   first = [the_box()] + two_rows([line], 200.0, 400.0, 0.0)
