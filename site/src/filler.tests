@@ -217,7 +217,7 @@ test "however often a fill is asked for and partly accepted, it offers just what
   shares: [u8; 3],
   seed: u16,
 ) {
-  mark = each<List<List<Vec>>>([kind.at(0.0, 0.0)], cross(), brick_in_four())
+  mark = each<List<List<Vec>>>([kind.at(0.0, 0.0)], cross(), brick_in_four(), tuft())
   (gap, apart) = (between(500.0, 700.0, shares[0]), between(300.0, 450.0, shares[1]))
   drawn = by_shaky_hand(two_rows(mark, gap, apart, between(0.0, gap, shares[2])), seed)
   var ink = [the_box(), Stroke(Doodle.ring.at(4800.0, 2300.0, size: 900.0))] + drawn
@@ -425,6 +425,32 @@ test "no guess runs through bricks or tufts that are out of step with the fill" 
   (figure, x, y) = each((brick_drawn_round(), 3350.0, 2250.0), (tuft(), 3350.0, 2400.0))
   earlier = drawn_at(figure, level(3, x, y, 600.0))
   expect not touches_any(filled([the_box()] + earlier + drawn_at(figure, five_downward())), earlier)
+}
+
+test "a fill keeps off an earlier row wherever it lies, however many strokes a mark takes" (
+  shares: [u8; 2],
+  seed: u16,
+) {
+  figure = in_any_order(
+    each<Figure>(
+      [box(-250.0, -100.0, 250.0, 100.0)],
+      brick_drawn_round(),
+      pair_of_lines(),
+      cross(),
+      tuft(),
+    ),
+    seed,
+  )
+  places = level(3, between(3000.0, 3600.0, shares[0]), between(2200.0, 2500.0, shares[1]), 600.0)
+  (earlier, drawn) = (drawn_at(figure, places), drawn_at(figure, five_downward()))
+  shown = filled([the_box()] + earlier + drawn)
+  expect not touches_any(shown, earlier)
+
+  // All the places that it doesn't overlap are still filled.
+  free = wall().filter(
+    at => places.all(other => (at.x - other.x).abs() >= 600.0 or (at.y - other.y).abs() >= 300.0)
+  )
+  expect drawn_at(figure, free).all(goal => (drawn + shown).any(one => lies_along(one, goal, 50.0)))
 }
 
 test "hatching crosses the hatching that filled the area before it" {
