@@ -6,9 +6,10 @@ import ./fill { Proposal }
 import ./geometry { Point }
 import ./guesser
 import ./layout { Layout, Slot }
+import ./matching
 import ./reading { Reading }
 import ./rows
-import ./run { Run }
+import ./run { Run, slip }
 import ./stroke { Guess, Stroke }
 import ./swatch { Swatch }
 
@@ -38,6 +39,32 @@ fn carried_on(ink: [Stroke], found: Swatch) -> Swatch {
   }
 
   Swatch { ..found, own }
+}
+
+// A mark of several strokes, or a huddle of marks, is given the same room as one of a single
+// stroke. Another stroke shows where its own mark is by how far it is from its fellow in this one.
+fn crowds_body(earlier: [Stroke], guess: Guess, slot: Slot, plan: Layout) -> Bool {
+  body = plan.body_at(slot, guess)
+  body.size > 1 and earlier.any(other => {
+    is_close = body.any(
+      part => plan.bodies_in(other.center() - part.center(), slot.heading) < least_room_touching
+    )
+    if not is_close or other.origin == :printed { return false }
+
+    // One that's just where its fellow goes is part of this very huddle.
+    fellows = body.filter(part => matching.look_the_same(part, other))
+    if fellows.any(part => curves.distance(part.center(), other.center()) < slip(part.size())) {
+      return false
+    }
+
+    // Where it has several fellows, it has to be too close whichever is the true one.
+    shares = fellows.map(part => plan.bodies_in(other.center() - part.center(), slot.heading))
+    share = shares.max() else return false
+    share < least_room
+      or (share < least_room_touching
+        and guess.strokes.any(part => part.line.touches(other.line))
+        and not plan.is_on_own_rows(other.center()))
+  })
 }
 
 // Whether the guess for this slot would land on one of the strokes.
@@ -75,6 +102,10 @@ fn lands_on(near: [Stroke], guess: Guess, slot: Slot, room: F64, plan: Layout, f
     )
 }
 
+fn within(reach: F64, slot: Slot, strokes: [Stroke]) -> List<Stroke> {
+  strokes.filter(one => (one.center() - slot.center).length_squared() < reach * reach)
+}
+
 // `order` is its slot's position, row by row.
 data Placed { order: Int, guess: Guess, stops: List<Stop> }
 
@@ -88,14 +119,18 @@ pub fn propose(ink: [Stroke]) -> Proposal? {
   gaps = slots.map(slot => curves.distance(slot.center, start).to_int_clamped())
 
   // One more than can show is looked for, to tell whether there are more.
-  var paper = Area(ink, found), taken: List<Stroke> = ink, placed = List<Placed>()
+  var paper = Area(ink, found), taken: List<Stroke> = ink[found.drawn..], placed = List<Placed>()
   for order in List.filled_by(slots.size, i => i).sorted_by(i => gaps[i]) {
     slot = slots[order]
     if paper.is_far_from(slot.center) { continue }
 
     guess = plan.guess_at(slot)
-    near = taken.filter(other => (other.center() - slot.center).length_squared() < reach * reach)
+    earlier = within(reach, slot, ink[..found.drawn])
+    near = earlier + within(reach, slot, taken)
     if lands_on(near, guess, slot, rooms[slot.stamp], plan, found.run) { continue }
+
+    // Only what was there before the fill can be out of step with it.
+    if crowds_body(earlier, guess, slot, plan) { continue }
 
     stops = paper.stops_for(guess) else continue
     taken.extend(guess.strokes)

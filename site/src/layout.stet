@@ -6,7 +6,7 @@ import ./geometry { sheet_height, sheet_width }
 import ./matching { Repeat, keys_of, middles_of }
 import ./spacing
 import ./stencil { Stamp }
-import ./stroke { Guess }
+import ./stroke { Guess, Stroke }
 import ./swatch { Swatch }
 import ./trend
 
@@ -21,6 +21,8 @@ pub data Slot { center: Vec, heading: Vec, stamp: Int, row: Int, turn: Int }
 pub type Layout {
   pub readonly path: Course,
   stamps: List<Stamp>,
+  // How many separate things a repeat looks like. Marks that huddle count as one.
+  bodies: Int,
   // The artist's row, the one beside it, and the middle of the last repeat that was drawn by hand.
   own: List<Repeat>,
   beside: List<Repeat>,
@@ -97,6 +99,7 @@ pub fn Layout.new(found: Swatch, take path: Course) -> Layout {
   Layout {
     path,
     stamps,
+    bodies,
     own: found.own,
     beside: found.beside,
     anchor: middles[middles.size - 1],
@@ -233,13 +236,29 @@ pub fn Layout.guess_at(self, slot: Slot) -> Guess {
   Guess(@stamps[slot.stamp].copy_at(slot.center, slot.heading, slot.turn), row: slot.row)
 }
 
-// How far a move goes along a row or across it, whichever is more. The next mark is about 1 away.
-pub fn Layout.cells_in(self, move: Vec, heading: Vec) -> F64 {
-  max(
-    move.dot(heading).abs() * F64(@stamps.size) / @stride,
-    move.cross(heading).abs() / @apart.abs(),
-  )
+// The strokes of a slot's guess, and of any marks that it huddles with.
+pub fn Layout.body_at(self, slot: Slot, guess: Guess) -> List<Stroke> {
+  if @bodies == @stamps.size { return guess.strokes }
+
+  own = @stamps[slot.stamp]
+  @stamps.flat_map(stamp => {
+    move = vec((stamp.lead - own.lead) * @stride, stamp.aside - own.aside).rotate(slot.heading)
+    stamp.copy_at(slot.center + move, slot.heading, slot.turn)
+  })
 }
+
+// How far a move goes along a row or across it, whichever is more, if a repeat has this many steps.
+fn Layout.steps_in(self, move: Vec, heading: Vec, steps: Int) -> F64 {
+  max(move.dot(heading).abs() * F64(steps) / @stride, move.cross(heading).abs() / @apart.abs())
+}
+
+// The next mark is about 1 away.
+pub fn Layout.cells_in(self, move: Vec, heading: Vec) -> F64 {
+  @steps_in(move, heading, @stamps.size)
+}
+
+// The next body is about 1 away.
+pub fn Layout.bodies_in(self, move: Vec, heading: Vec) -> F64 { @steps_in(move, heading, @bodies) }
 
 // The distance from a mark to the corner of the cell that's round it.
 pub fn Layout.cell_reach(self) -> F64 { vec(@stride / F64(@stamps.size), @apart).length() }
