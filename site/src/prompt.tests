@@ -1,9 +1,9 @@
 import test_tabs { BrowserTab, css, open_blank_tab, role }
 import ./artist { blank_sheet, drag, middles_in, paths_in }
-import ./curves { vec }
+import ./curves { Vec, vec }
 import ./doodles { Doodle, straight }
 import ./stroke { Stroke }
-import ./walls { are_at, five_bricks, level, marks, the_box, wall }
+import ./walls { Figure, are_at, drawn_at, five_bricks, level, marks, the_box, wall }
 
 with test_tabs
 
@@ -172,6 +172,47 @@ test "on the page, a brick with its ends drawn last is offered, inked and undone
   expect counts(tab)[1..] == ["12", "4"] and are_at(middles_in(tab, ".ink")[12..], dozen[..4])
   tab.press("ctrl+z")
   expect counts(tab) == ["48", "12", "0"] and are_at(middles_in(tab, ".guesses"), dozen)
+}
+
+// The first three places are one row, and the rest are a second.
+fn draw_two_rows(tab: BrowserTab, figure: Figure, places: [Vec]) {
+  draw(tab, drawn_at(figure, places[..3]))
+  draw(tab, drawn_at(figure, places[3..]))
+}
+
+test "on the page, bricks, pairs and tufts are built upward until the box is full" {
+  set_time_limit(120s)
+  (figure, pattern, count) = each(
+    (walls.brick_drawn_round(bottom: 10.0), "A mark of 4 strokes", 192),
+    (walls.brick_with_ends_last(), "A mark of 4 strokes", 192),
+    (walls.pair_of_lines(), "A mark of 2 strokes", 96),
+    (walls.tuft(), "3 marks in turn", 156),
+  )
+
+  tab = blank_sheet()
+  draw(tab, [the_box()])
+  draw_two_rows(tab, figure, walls.five_upward())
+  tab.press("f")
+  expect counts(tab) == ["{count}", "{1 + 5 * figure.size}", "0"]
+  expect tab.texts(css(".noticed dd"))[0] == pattern
+
+  tab.press("a")
+  inked = middles_in(tab, ".ink")
+  expect drawn_at(figure, wall())
+    .all(one => inked.any(at => curves.distance(at, one.center()) <= 50.0))
+  tab.press("f")
+  expect advice_in(tab) == "The area is full."
+}
+
+test "on the page, the cottage's wall is built upward in bricks of four strokes" {
+  set_time_limit(120s)
+  tab = test_tabs.open_tab("/")
+  tab.click("Bricks")
+  brick = each(walls.brick_drawn_round(bottom: 10.0), walls.brick_with_ends_last(bottom: 10.0))
+  draw_two_rows(tab, brick, level(3, 2900.0, 6830.0, 600.0) + level(2, 3200.0, 6530.0, 600.0))
+  tab.press("f")
+  expect advice_in(tab) == "72 guesses to fill the area. Drag along a row to accept."
+  expect counts(tab) == ["288", "20", "0"]
 }
 
 test "the help explains filling" {
