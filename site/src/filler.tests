@@ -316,6 +316,7 @@ test "a fill keeps the distance and stagger of any two rows, however each row's 
     doodles.sides_of(box(-100.0, -100.0, 100.0, 100.0)).map(side => side.curve()),
     stack(3, 400.0, 90.0) + [straight(0.0, -90.0, 0.0, 90.0)],
     stack(2, 400.0, 80.0),
+    stack(2, 260.0, 100.0) + fan(2, 160.0, 0.0),
     cross(),
   )
 
@@ -346,6 +347,7 @@ test "a fill repeats a whole huddle, however alike its strokes are" (
     fan(2 + spread % 4, 85.0, between(0.0, 20.0, spread)),
     fan(6, 75.0, 0.0),
     stack(3, 200.0, 70.0),
+    stack(2, 300.0, 130.0),
   )
 
   expect fills_with(figure, any_rows(shares), seeds)

@@ -23,7 +23,12 @@ pub fn repeats_of(found: Run) -> List<Repeat> {
   (latest, marks) = (found.latest(), found.marks())
   key_at = latest.find_where(one => one.size() == found.mark_size()) else panic("no largest")
   heading = curves.steps_of(found.centers())[found.repeats() - 2].normalize_or_zero()
-  along = marks.map(((from, to)) => stroke.center_of(latest[from..to]).dot(heading)).sorted()
+
+  // Two repeats are measured, so that one slip can't make a huddle.
+  before = found.repeat(found.repeats() - 2)
+  along = marks
+    .map(((from, to)) => stroke.center_of(before[from..to] + latest[from..to]).dot(heading))
+    .sorted()
   even_width = found.stride() * F64(marks.size - 1) / F64(marks.size)
   body = if along[along.size - 1] - along[0] < widest_huddle * even_width {
     (0, found.period)
@@ -69,6 +74,11 @@ fn is_round(mark: Stroke) -> Bool {
 pub fn look_the_same(a: Stroke, b: Stroke) -> Bool {
   run.are_fellows(a, b)
     or ((a.size() / b.size()).ln().abs() < 0.45 and is_round(a) and is_round(b) and a.is_like(b))
+}
+
+// How many strokes of the repeat could be taken for its key. Those of its own body are told apart.
+pub fn Repeat.twins_of_key(self) -> Int {
+  (@strokes[..@body.0] + @strokes[@body.1..]).count(one => look_the_same(one, @key()))
 }
 
 // How far a stroke is from the model once that's been moved, in place, size and angle. Each adds

@@ -327,7 +327,11 @@ pub fn share_a_pattern(a: Run, b: Run) -> Bool {
   require a.period == b.period
 
   for shorter in 1..=a.period / 2 {
-    if a.period % shorter != 0 { continue }
+    could_pass = a.period % shorter == 0
+      and List
+        .filled_by(a.period - shorter, i => i)
+        .all(i => is_kind_of(a.latest()[i], [a.latest()[i + shorter]]))
+    if not could_pass { continue }
 
     (ours, theirs) = (a.changes_over(shorter), b.changes_over(shorter))
     var slips = List<F64>()

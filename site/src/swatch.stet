@@ -174,7 +174,7 @@ fn swatch_of(ink: [Stroke], found: Run) -> Swatch? {
   }
 
   search = Search {
-    along: 0.6 / F64(1 + found.latest().count(one => one != model and look_the_same(one, model))),
+    along: 0.6 / F64(1 + latest.twins_of_key()),
     aside: min(max(0.55 * step.length(), run.slip(mark.size())), 0.7 * aside),
     may_change: not look_the_same(in_run[0].key(), model),
   }
@@ -187,7 +187,7 @@ fn swatch_of(ink: [Stroke], found: Run) -> Swatch? {
   position = earlier.find_where(one => one.center() == mark.center()) else panic("not in the ink")
   if beside.size == 2 and offer.is_outline(ink, position, found) { return none }
 
-  taken = centers_of(keys_of(beside))
+  taken = beside.flat_map(one => centers_of(one.strokes))
   behind =
     walk(earlier.filter(one => not taken.has(one.center())), in_run[0], keys[0] - keys[1], search)
   Swatch { drawn: ink.size, run: found, in_run, own: behind.reversed() + in_run, beside, apart }
