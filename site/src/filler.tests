@@ -524,3 +524,10 @@ test "any two rows, however tight, bent or uneven, give a fill that's clear of t
     expect not ink.any(other => other.origin == :printed and other.line.touches(one.line))
   }
 }
+
+test "a second row of bricks of four strokes is carried on in step, and then filled" {
+  brick = each(brick_drawn_round(), brick_with_ends_last())
+  places = level(4, 1400.0, 3000.0, 600.0) + level(3, 1700.0, 2700.0, 600.0)
+  ink = accepted([the_box()] + drawn_at(brick, places))
+  expect ink.size > 1 + 4 * 7 and are_strokes(ink[1..] + filled(ink), drawn_at(brick, wall()))
+}
