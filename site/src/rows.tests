@@ -1,5 +1,6 @@
 import ./curves { vec }
 import ./doodles { Doodle, by_shaky_hand, crosses, guesses, row_of, between, spaced, strokes }
+import ./walls { Figure, drawn_at, in_any_order, level }
 
 fn second_row(count: Int, spacing: F64) -> List<Stroke> {
   strokes(count, n => Doodle.brick.at(1200.0 + spacing * n, 1200.0))
@@ -83,4 +84,24 @@ test "two marks of several strokes are enough beside a row of that mark, but not
   parts = marks_at(mark[1..], spaced(3, 1000.0, 400.0), 5000.0)
     + marks_at(mark[..1], spaced(15, 1000.0, 400.0), 1000.0)
   expect guesses(parts + two).is_empty()
+}
+
+test "a row beside marks of several strokes keeps its line and its spacing, however they're drawn" (
+  shares: [u8; 3],
+  seeds: [u16; 2],
+) {
+  (gap, apart) =
+    (between(600.0, 750.0, shares[0]), between(280.0, 450.0, shares[1]) * each(1.0, -1.0))
+  figure = each<Figure>(walls.brick_drawn_round(), walls.pair_of_lines())
+  first = level(each(4, 7), 1000.0, 4000.0, gap)
+  second = level(3, 1000.0 + between(0.0, gap / 2.0, shares[2]), 4000.0 + apart, gap)
+  row = guesses(
+    drawn_at(in_any_order(figure, seeds[0]), first)
+      + drawn_at(in_any_order(figure, seeds[1]), second)
+  )
+  expect row.size >= 10
+  expect walls.are_at(
+    walls.middles_of_marks(row),
+    level(row.size, second[2].x + gap, second[2].y, gap),
+  )
 }
