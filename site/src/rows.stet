@@ -3,6 +3,7 @@ import ./curves { Vec }
 import ./run { Run }
 import ./spacing
 import ./stroke { Stroke }
+import ./swatch
 import ./track { Track }
 
 // A course is carried this many steps past each end of the row that it's taken from.
@@ -70,8 +71,22 @@ fn walk(marks: [Stroke], from: Int, first: Vec, most_steps: Int) -> List<Stroke>
   visited[1..].map(i => marks[i])
 }
 
+// Whether some mark has a stroke that's well away from its first, as a brick does and a cross
+// doesn't.
+fn is_spread_out(repeats: Run) -> Bool {
+  latest = repeats.latest()
+  repeats.marks().any(((from, to)) => {
+    latest[from..to].any(
+      one => curves.distance(one.center(), latest[from].center()) > 2.0 * run.slip(0.0)
+    )
+  })
+}
+
 // The earlier row's marks, from behind the run to the row's end.
-fn earlier_row(earlier: [Stroke], run: Run) -> List<Stroke>? {
+fn earlier_row(before: [Stroke], run: Run) -> List<Stroke>? {
+  // Going from one brick's left end to the next one's right would put the row out of step.
+  keys = if is_spread_out(run) { swatch.keys_beside(before, run) } else { none }
+  earlier: [Stroke] = if keys is some(some_keys) { some_keys } else { before }
   heading = try (try curves.steps_of(run.centers()).last()).normalize()
   beside = try neighbor(earlier, run, heading)
   if run.is_pair() and not run.latest().any(mark => mark.is_like(beside)) { return none }

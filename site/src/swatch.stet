@@ -145,12 +145,11 @@ fn kept_apart(row: [Vec], middles: [Vec], found: Run) -> F64? {
   if is_kept and apart.abs() >= least_apart { apart } else { none }
 }
 
-fn swatch_of(ink: [Stroke], found: Run) -> Swatch? {
-  proved require found.ends(ink)
-  claim if result is some(swatch) { swatch.drawn == ink.size and identical(swatch.run, found) }
+// A row that a run is beside, the key that it was found by, and the search that followed it.
+data Found { row: List<Repeat>, mark: Stroke, search: Search }
 
-  in_run = matching.repeats_of(found)
-  (earlier, keys) = (ink[..ink.size - found.strokes.size], centers_of(keys_of(in_run)))
+fn row_beside(earlier: [Stroke], found: Run, in_run: [Repeat]) -> Found? {
+  keys = centers_of(keys_of(in_run))
   latest = in_run[in_run.size - 1]
   abreast = try neighbor(earlier, found, latest, keys)
   (model, mark) = (latest.key(), abreast.key())
@@ -179,7 +178,21 @@ fn swatch_of(ink: [Stroke], found: Run) -> Swatch? {
     may_change: not look_the_same(in_run[0].key(), model),
   }
 
-  beside = row_through(earlier, abreast, step, search)
+  Found { row: row_through(earlier, abreast, step, search), mark, search }
+}
+
+// One stroke for each repeat of the run's own pattern in the row beside it, and always the same
+// one.
+pub fn keys_beside(earlier: [Stroke], found: Run) -> List<Stroke>? {
+  keys_of((try row_beside(earlier, found, matching.repeats_of(found))).row)
+}
+
+fn swatch_of(ink: [Stroke], found: Run) -> Swatch? {
+  proved require found.ends(ink)
+  claim if result is some(swatch) { swatch.drawn == ink.size and identical(swatch.run, found) }
+
+  (earlier, in_run) = (ink[..ink.size - found.strokes.size], matching.repeats_of(found))
+  Found { row: beside, mark, search } = try row_beside(earlier, found, in_run)
   if beside.size < 2 { return none }
   apart = try kept_apart(middles_of(beside), middles_of(in_run), found)
 
@@ -188,8 +201,8 @@ fn swatch_of(ink: [Stroke], found: Run) -> Swatch? {
   if beside.size == 2 and offer.is_outline(ink, position, found) { return none }
 
   taken = beside.flat_map(one => centers_of(one.strokes))
-  behind =
-    walk(earlier.filter(one => not taken.has(one.center())), in_run[0], keys[0] - keys[1], search)
+  back = in_run[0].key().center() - in_run[1].key().center()
+  behind = walk(earlier.filter(one => not taken.has(one.center())), in_run[0], back, search)
   Swatch { drawn: ink.size, run: found, in_run, own: behind.reversed() + in_run, beside, apart }
 }
 
