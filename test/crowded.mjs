@@ -48,6 +48,17 @@ const twoRows = (mark, gap, apart = gap) =>
   [[-1, 0], [0, 0], [1, 0], [-1, 1], [0, 1]].map(([i, j]) => [mark(6000 + gap * i, 4000 + apart * j), false]);
 const stars = places => places.flatMap(at => times(6, i => [line(200 * Math.cos(i / 2), 200 * Math.sin(i / 2))(...at), false]));
 
+// Each stroke of a figure is given by its middle and the way from one end to the other.
+const figures = (strokes, places) =>
+  places.flatMap(([x, y]) => strokes.map(([dx, dy, across, down]) => [line(across, down)(x + dx, y + dy), false]));
+const brick = [[0, -40, 200, 0], [0, 40, 200, 0], [-100, 0, 0, 80], [100, 0, 0, 80]];
+const tuft = [[-55, 5, -50, -90], [0, 0, 0, -105], [55, 5, 50, -90]];
+const inCourses = times(1500, i => [300 + 300 * (i % 38) + 150 * (Math.floor(i / 38) % 2), 1900 + 150 * Math.floor(i / 38)]).filter(isClear);
+const amongTheirLike = (strokes, places) => [
+  ...figures(strokes, places).slice(0, 2500 - 5 * strokes.length),
+  ...figures(strokes, [[5700, 4150], [6000, 4150], [6300, 4150], [5850, 4000], [6150, 4000]]),
+];
+
 const sheets = {
   "rings in rows by hand": [...crowd(ring, inRows(160)), ...twoRows(ring, 250)],
   "rings in rows by the pen": [...crowd(ring, inRows(160), true), ...twoRows(ring, 250)],
@@ -70,6 +81,10 @@ const sheets = {
   "scattered hatching": [...crowd(hatch, scattered()), ...twoRows(hatch, 100, 500)],
   "long waves, scattered": [...crowd(wave, scattered(9000).filter(([, y]) => Math.abs(y - 4100) > 600)), ...twoRows(ring, 250)],
   "small dots in a small ring": [...crowd(scale, inRows(160)).slice(1), [arc(1, 700)(6000, 4000), false], ...twoRows(dot, 32)],
+  "bricks of four strokes in courses": amongTheirLike(brick, inCourses),
+  "bricks of four strokes, scattered": amongTheirLike(brick, scattered()),
+  "tufts in rows": amongTheirLike(tuft, inCourses),
+  "scattered tufts": amongTheirLike(tuft, scattered()),
 };
 
 function saved([points, was_guessed]) {
