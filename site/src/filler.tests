@@ -531,3 +531,9 @@ test "a second row of bricks of four strokes is carried on in step, and then fil
   ink = accepted([the_box()] + drawn_at(brick, places))
   expect ink.size > 1 + 4 * 7 and are_strokes(ink[1..] + filled(ink), drawn_at(brick, wall()))
 }
+
+test "a fill leaves no stray top line if it's asked for in the middle of a brick" {
+  begun = drawn_at(brick_drawn_round(), [vec(2900.0, 1500.0)])[..1]
+  guesses = fill_of([the_box(), window()] + drawn_at(brick_drawn_round(), five_downward()) + begun)
+  expect guesses.size == 37 and guesses.all(guess => guess.strokes.size == 4)
+}

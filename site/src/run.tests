@@ -208,3 +208,8 @@ test "two bricks start a row beside another, in whatever order their strokes are
   row = doodles.guesses(drawn_at(in_any_order(walls.brick_drawn_round(), seed), places))
   expect row.size >= 3 and doodles.are_at(row, doodles.spaced(row.size, 2900.0, 600.0))
 }
+
+test "in the middle of a brick, the guesses are the rest of it and then whole ones" {
+  bricks = drawn_at(walls.brick_drawn_round(), walls.level(4, 1400.0, 1200.0, 600.0))
+  expect doodles.guesses(bricks[..13]).map(guess => guess.strokes.size)[..3] == [3, 4, 4]
+}
