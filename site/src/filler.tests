@@ -537,3 +537,17 @@ test "a fill leaves no stray top line if it's asked for in the middle of a brick
   guesses = fill_of([the_box(), window()] + drawn_at(brick_drawn_round(), five_downward()) + begun)
   expect guesses.size == 37 and guesses.all(guess => guess.strokes.size == 4)
 }
+
+test "bricks are guessed and filled whole, in any order and wherever the hand has got to" (
+  seed: u16,
+) {
+  (brick, begun) = (in_any_order(brick_drawn_round(), seed), each(1..=3))
+  row = drawn_at(brick, level(4, 1400.0, 1200.0, 600.0))[..12 + begun]
+  expect doodles.guesses([the_box()] + row).map(guess => guess.strokes.size)
+    == [4 - begun, 4, 4, 4, 4]
+
+  places = five_downward() + [vec(2900.0, 1500.0)]
+  guesses = fill_of([the_box(), window()] + drawn_at(brick, places)[..20 + begun])
+  expect guesses.all(guess => guess.strokes.size == 4)
+  expect are_at(places + middles_of_marks(guesses), wall_round_window())
+}
