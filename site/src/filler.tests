@@ -543,8 +543,7 @@ test "bricks are guessed and filled whole, in any order and wherever the hand ha
 ) {
   (brick, begun) = (in_any_order(brick_drawn_round(), seed), each(1..=3))
   row = drawn_at(brick, level(4, 1400.0, 1200.0, 600.0))[..12 + begun]
-  expect doodles.guesses([the_box()] + row).map(guess => guess.strokes.size)
-    == [4 - begun, 4, 4, 4, 4]
+  expect doodles.guesses(row).map(guess => guess.strokes.size) == [4 - begun] + List.filled(14, 4)
 
   places = five_downward() + [vec(2900.0, 1500.0)]
   guesses = fill_of([the_box(), window()] + drawn_at(brick, places)[..20 + begun])

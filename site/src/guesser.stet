@@ -34,8 +34,11 @@ pub fn look_ahead(ink: [Stroke]) -> Forecast? {
   found = run.find(ink) else return next_row(ink)
   if guided_track(ink, found) is some(guided) { return Forecast(found, guided) }
 
-  // The end of one row and the first two marks of the next can look like three that bend.
-  next_row(ink) else Forecast(found, track.freehand(found))
+  // The end of one row and the first two marks of the next can look like three that bend. But two
+  // strokes that begin the run's next mark are no row.
+  (begun, _) = found.whole_marks()
+  if begun == 0 and next_row(ink) is some(next) { return next }
+  Forecast(found, track.freehand(found))
 }
 
 // Whether a mark would be crowded by being put where this stroke is. The middle of a larger shape
@@ -108,19 +111,38 @@ fn keeps_spacing(ink: [Stroke], proposal: Proposal, leeway: F64) -> Bool {
   offer.allowed(ink, so_far).size <= misplaced
 }
 
+// The same strokes, with the rest of any mark that's been begun as one guess, and then whole marks.
+fn regrouped(guesses: [Guess], found: Run) -> List<Guess> {
+  proved require every guess in guesses { guess.copies(found.strokes) }
+  claim every guess in result { guess.copies(found.strokes) }
+
+  (begun, marks) = found.whole_marks()
+  if begun == 0 { return guesses }
+
+  var whole = List<Guess>(), mark = List<Stroke>(), part = begun
+  for guess in guesses {
+    for one in guess.strokes {
+      mark.push(one)
+      part = part % found.period + 1
+      if marks.any(((_, to)) => to == part) { whole.push(Guess(replace(edit mark, []))) }
+    }
+  }
+
+  whole
+}
+
 pub fn propose(ink: [Stroke]) -> Proposal? {
   claim if result is some(proposal) { proposal.carries_on(ink) }
 
   outlook = try look_ahead(ink)
   var proposal = proposal_for(ink, outlook)
-  if outlook.track.guide is not :row(_) or keeps_spacing(ink, proposal, spacing.bend_leeway) {
-    return proposal
+  if outlook.track.guide is :row(_) and not keeps_spacing(ink, proposal, spacing.bend_leeway) {
+    for steadier in rows.steadier_tracks(ink, outlook.run) {
+      proposal = proposal_for(ink, Forecast(copy outlook.run, steadier))
+      if keeps_spacing(ink, proposal, spacing.most_leeway) { break }
+    }
   }
 
-  for steadier in rows.steadier_tracks(ink, outlook.run) {
-    proposal = proposal_for(ink, Forecast(copy outlook.run, steadier))
-    if keeps_spacing(ink, proposal, spacing.most_leeway) { break }
-  }
-
+  proposal.guesses = regrouped(proposal.guesses, proposal.run)
   proposal
 }

@@ -91,21 +91,43 @@ fn are_one_mark(strokes: [Stroke]) -> Bool {
   loose.is_empty()
 }
 
-// The range of a repeat's strokes that each of its marks takes. A mark is as many strokes as come
-// one after another and join up.
-pub fn Run.marks(self) -> List<(Int, Int)> {
-  claim every mark in result { 0 <= mark.0 < mark.1 <= @period }
+// The range of these strokes that each mark takes. A mark is as many strokes as come one after
+// another and join up.
+fn marks_of(strokes: [Stroke]) -> List<(Int, Int)> {
+  claim every mark in result { 0 <= mark.0 < mark.1 <= strokes.size }
 
-  latest = @latest()
   var marks = List<(Int, Int)>(), from = 0
-  while from < @period {
-    var to = @period
-    while to > from + 1 and not are_one_mark(latest[from..to]) { to -= 1 }
+  while from < strokes.size {
+    var to = strokes.size
+    while to > from + 1 and not are_one_mark(strokes[from..to]) { to -= 1 }
     marks.push((from, to))
     from = to
   }
 
   marks
+}
+
+// The range of a repeat's strokes that each of its marks takes.
+pub fn Run.marks(self) -> List<(Int, Int)> {
+  claim every mark in result { 0 <= mark.0 < mark.1 <= @period }
+
+  marks_of(@latest())
+}
+
+// A run that ends in the middle of a mark cuts one in two at each repeat. This is how many of its
+// last strokes have only begun a mark, and the marks of the repeat that ends just before them.
+pub fn Run.whole_marks(self) -> (Int, List<(Int, Int)>) {
+  var begun = 0, marks = @marks()
+  for count in 1..@period {
+    if marks.size == 1 { break }
+    earlier = marks_of(@strokes[@strokes.size - count - @period..@strokes.size - count])
+    if earlier.size < marks.size {
+      begun = count
+      marks = earlier
+    }
+  }
+
+  (begun, marks)
 }
 
 // What happened to a stroke from one repeat to the next. `growth` is a logarithm.

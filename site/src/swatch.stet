@@ -14,7 +14,7 @@ const least_apart = 30.0
 const most_neighbors = 60
 
 pub data Swatch {
-  // The ink up to here ends with the run. All that comes later was accepted.
+  // The ink up to here ends with the run. All that comes later was accepted, or only begins a mark.
   drawn: Int,
   run: Run,
   // The run's repeats, all those of its row, and those of the row beside. Each list goes in the
@@ -277,13 +277,12 @@ fn Swatch.is_borne_out(self, ink: [Stroke]) -> Bool {
 
 // The likeliest reading that has a row beside it, unless both rows bear out a longer pattern. The
 // last three blades of two tufts could pass for a row of their own.
-pub fn find(ink: [Stroke]) -> Swatch? {
-  claim if result is some(swatch) { swatch.is_from(ink) }
+fn at_end_of(drawn: [Stroke]) -> Swatch? {
+  claim if result is some(swatch) { swatch.drawn == drawn.size and swatch.run.ends(drawn) }
 
-  drawn = ink[..=try ink.find_last_where(one => one.is_by_hand())]
   var best: Swatch? = none
   for found in readings(drawn) {
-    invariant if best is some(swatch) { swatch.is_from(ink) }
+    invariant if best is some(swatch) { swatch.drawn == drawn.size and swatch.run.ends(drawn) }
 
     // Looking for a row beside is slow, so the run first has to show its pattern by itself.
     if best is some(simpler)
@@ -299,4 +298,14 @@ pub fn find(ink: [Stroke]) -> Swatch? {
   }
 
   best
+}
+
+// A mark that's only been begun is no part of the rows.
+pub fn find(ink: [Stroke]) -> Swatch? {
+  claim if result is some(swatch) { swatch.is_from(ink) }
+
+  drawn = ink[..=try ink.find_last_where(one => one.is_by_hand())]
+  found = try at_end_of(drawn)
+  (begun, _) = found.run.whole_marks()
+  if begun == 0 { found } else { at_end_of(drawn[..drawn.size - begun]) else found }
 }
