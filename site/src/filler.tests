@@ -197,18 +197,18 @@ test "a shaky hand's fish is covered too" (seed: u16) {
 }
 
 // Two rows of a mark that takes these strokes, which are given round the origin.
-fn two_rows(mark: [List<Vec>], gap: F64, apart: F64, stagger: F64) -> List<Stroke> {
+fn two_rows(mark: Figure, gap: F64, apart: F64, stagger: F64) -> List<Stroke> {
   places = level(4, 2000.0, 1800.0, gap) + level(3, 2000.0 + stagger, 1800.0 + apart, gap)
-  places.flat_map(at => mark.map(curve => Stroke(curve.map(point => point + at))))
+  drawn_at(mark, places)
 }
 
 fn lines_of(ink: [Stroke]) -> Set<List<Point>> { Set.of(ink.map(one => one.line.points)) }
 
-fn brick_in_four() -> List<List<Vec>> {
+fn brick_in_four() -> Figure {
   sides_of(Doodle.brick.at(0.0, 0.0, size: 400.0)).map(side => side.curve())
 }
 
-fn cross() -> List<List<Vec>> {
+fn cross() -> Figure {
   [45.0, 135.0].map(degrees => Doodle.dash.at(0.0, 0.0, degrees: degrees))
 }
 
@@ -217,7 +217,7 @@ test "however often a fill is asked for and partly accepted, it offers just what
   shares: [u8; 3],
   seed: u16,
 ) {
-  mark = each<List<List<Vec>>>([kind.at(0.0, 0.0)], cross(), brick_in_four(), tuft())
+  mark = each<Figure>([kind.at(0.0, 0.0)], cross(), brick_in_four(), tuft())
   (gap, apart) = (between(500.0, 700.0, shares[0]), between(300.0, 450.0, shares[1]))
   drawn = by_shaky_hand(two_rows(mark, gap, apart, between(0.0, gap, shares[2])), seed)
   var ink = [the_box(), Stroke(Doodle.ring.at(4800.0, 2300.0, size: 900.0))] + drawn
