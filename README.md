@@ -18,6 +18,8 @@ in Chromium, with simulated hands.
   guesses is a dot, a tap draws a dot.
 - **Patterns** can have up to six strokes, which may differ in shape, size, angle or color. Draw the
   whole pattern three times. Beside a row of the same marks, twice is usually enough.
+- **Strokes that join up are one mark,** if you draw them one after another, in any order. They're offered,
+  left out and accepted together. In the middle of a mark, the first guess is the rest of it.
 - **Start a second row beside the first,** and press *Fill the area* or F. Pale rows
   [cover the whole area](#filling-an-area), and you accept them in the same ways.
 - **Escape, undo and redo** cancel a stroke that's under way. A and F do nothing until the pen has lifted.
@@ -45,11 +47,14 @@ page says what to draw.
 - **The course** is that of the nearest outline that both rows keep beside, from corner to corner.
   Otherwise it's the rows' own: straight, round a circle, or as they wave. Past its ends it goes straight on.
 - **The rows** are as far apart as yours, and keep your spacing to within a quarter. Each straight row is
-  staggered from the last as your second was from your first.
+  staggered from the last as your second was from your first. Both are measured between the middles of
+  whole marks, or of marks that huddle, such as the blades of a tuft.
+- **The pattern** is the whole of one that your second row has twice or more and the row beside has three
+  times, however alike its strokes are. A row that's really of one mark, as in hatching, fills with that mark.
 - **The marks** copy the last three repeats of your second row, in its colors. If they were growing,
   spinning or closing up, they stay as you last drew them by hand.
 - **A guess is left out** if it would touch an outline, even a seam, or land on a mark. Its neighbors keep
-  their places. Hatching still crosses hatching.
+  their places. Hatching still crosses hatching. A mark that you've only begun is left for you to finish.
 - **At most 500 guesses show,** those nearest your last mark. Ask again for what's still missing.
 - **A sweep** has to run along one of the rows, so a line across them is drawing. A tap takes a guess even
   if it's a dot.
@@ -65,6 +70,11 @@ page says what to draw.
 - **A row's own first mark may stop it,** if the marks overlap and it's over half as large again as the last.
 - **A fill needs its two rows close together,** at most twice a mark's size and 400 more apart, with one of
   your last six repeats abreast of the first row.
+- **Strokes that don't join are separate marks,** such as the blades of a tuft. So a fill may leave part of a
+  tuft beside an outline or another mark.
+- **All the marks of one row need their strokes in the same order,** though the next row's may differ.
+- **Like strokes that don't join are only a pattern if it's plainer than your hand's slips.** Otherwise they're
+  filled as hatching. A row's own guesses need three tufts, even beside a row of them.
 - **A fill can be uneven where its rows meet,** down the middle of a loop or inside a sharp bend. It may
   leave a strip bare there, or let long marks overlap.
 - **The keyboard** can accept all, fill, undo or clear. It can't draw, accept one guess or erase one stroke.
@@ -148,10 +158,11 @@ offering a fill leaves the ink and the undo history as they were, and shows at m
 
 **No guess of a fill touches an outline, or lies outside the area.** It's proved that no stroke of a guess
 touches an outline, even a seam, and that an unbroken path leads to each from your last mark without
-touching one or leaving the sheet. An outline is what would have stopped your row when you drew it, and
-any guess accepted since that would. Apart from that rule, it's proved that no guess touches a stroke
-that's unlike your marks. Finding the middle of your last mark, where the path starts, is only tested. So is
-that **an opening under 120 is closed,** against a slow model that slides a coin about.
+touching one or leaving the sheet. An outline is what would have stopped your row when you drew it, any
+guess accepted since that would, and a mark that you've only begun. Apart from that rule, it's proved that
+no guess touches a stroke that's unlike your marks. Finding the middle of your last whole mark, where the path
+starts, is only tested. So is that **an opening under 120 is closed,** against a slow model that slides a
+coin about.
 
 **A fill never doubles a mark.** It's proved that no guess has the very same line as a stroke of the ink,
 and that none retraces the ink or an earlier guess, to within 15 in all its strokes. That it keeps further off
@@ -160,9 +171,14 @@ than that, and that asking again offers just what's missing, are only tested.
 **A fill needs three similar marks by hand.** It's proved that it shows nothing until each stroke of the
 pattern has three like it, drawn by hand. That it also needs two rows is only tested.
 
-A fill that showed nothing would keep all these rules. That it covers the area, where its guesses go, that
+**A fill keeps your pattern and your distance between rows, whether a mark takes one stroke or several.** This is
+only tested, on generated rows of bricks, pairs, fans and tufts, with their strokes in any order. So is that
+**strokes that join are offered, left out and accepted together,** in a row's guesses too.
+
+A fill that showed nothing would keep all the proved rules. That it covers the area, where its guesses go, that
 they copy your marks and that they're the nearest are only tested. test/crowded.mjs times it in Chromium, on
-17 sheets of 2,500 strokes. Most took under half a second, and the slowest from 0.6 to 1, as the machine was idle or busy.
+21 sheets of 2,500 strokes, and allows a second, or more as the machine is slow. On one that ran at a little over
+half speed, most took under 0.8 seconds, and the slowest 1.2.
 
 ## How rows are spaced
 
@@ -231,7 +247,7 @@ It's all in site/src.
 | curves, shape, stroke | Strokes, and when two are alike |
 | guesser, run, trend, track, edges, rows, forecast, reading | Finding a pattern and carrying it on |
 | spacing | Whether guesses keep the artist's spacing |
-| filler, swatch, course, layout, stencil | Finding two rows, and laying out a fill from them |
+| filler, swatch, matching, course, layout, stencil | Finding two rows, and laying out a fill from them |
 | area, barriers | The paper that a fill can reach |
 | membership | Whether a stroke is in a row |
 | gesture, sweep | Telling a sweep from a stroke |
