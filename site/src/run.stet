@@ -114,14 +114,25 @@ pub fn Run.marks(self) -> List<(Int, Int)> {
   marks_of(@latest())
 }
 
-// A run that ends in the middle of a mark cuts one in two at each repeat. This is how many of its
-// last strokes have only begun a mark, and the marks of the repeat that ends just before them.
+// How many marks each repeat has, if they're taken to end this many strokes earlier.
+fn Run.mark_counts(self, earlier: Int) -> List<Int> {
+  List.filled_by((@strokes.size - earlier) / @period, i => {
+    end = @strokes.size - earlier - i * @period
+    marks_of(@strokes[end - @period..end]).size
+  })
+}
+
+// A run that ends in the middle of a mark cuts one in two at every repeat, where marks that touch
+// by chance only join at some. This is how many of its last strokes have only begun a mark, and the
+// marks of the repeat that ends just before them.
 pub fn Run.whole_marks(self) -> (Int, List<(Int, Int)>) {
   var begun = 0, marks = @marks()
   for count in 1..@period {
     if marks.size == 1 { break }
     earlier = marks_of(@strokes[@strokes.size - count - @period..@strokes.size - count])
-    if earlier.size < marks.size {
+    if earlier.size < marks.size
+        and @mark_counts(count).all(size => size <= earlier.size)
+        and @mark_counts(0).all(size => size > earlier.size) {
       begun = count
       marks = earlier
     }

@@ -307,5 +307,11 @@ pub fn find(ink: [Stroke]) -> Swatch? {
   drawn = ink[..=try ink.find_last_where(one => one.is_by_hand())]
   found = try at_end_of(drawn)
   (begun, _) = found.run.whole_marks()
-  if begun == 0 { found } else { at_end_of(drawn[..drawn.size - begun]) else found }
+  if begun > 0
+      and at_end_of(drawn[..drawn.size - begun]) is some(before)
+      and before.run.period == found.run.period {
+    return before
+  }
+
+  found
 }

@@ -119,7 +119,7 @@ test "two repeats of a herringbone aren't one mark that spins" (seed: u16) {
     Stroke(Doodle.dash.at(places[i].x, places[i].y, degrees: if i % 2 == 0 { 50.0 } else { -50.0 }))
   })
 
-  for shake in [Int(seed), 31350] { expect sizes(by_shaky_hand(bones, shake)) == (2, 2, 3) }
+  for shake in [Int(seed), 11089, 31350] { expect sizes(by_shaky_hand(bones, shake)) == (2, 2, 3) }
 }
 
 test "a row that ends askew is measured from where the other is abreast of it" {
