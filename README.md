@@ -22,7 +22,8 @@ in Chromium, with simulated hands.
   left out and accepted together. In the middle of a mark, the first guess is the rest of it.
 - **Start a second row beside the first,** and press *Fill the area* or F. Pale rows
   [cover the whole area](#filling-an-area), and you accept them in the same ways.
-- **Escape, undo and redo** cancel a stroke that's under way. A and F do nothing until the pen has lifted.
+- **Press *Smaller* or *Larger*,** or [ or ], to [resize the guesses](#resizing-the-guesses) of a row or a fill.
+- **Escape, undo and redo** cancel a stroke that's under way. A, F, [ and ] do nothing until the pen has lifted.
 - **Once a stylus has touched a sheet,** a touch on any sheet does nothing with the pen or the eraser, so
   your hand can rest there. Touches still work the buttons, *Move the sheet* and the border round the
   sheet, which pans and zooms. A switch appears, *Fingers draw*, which lets them draw again until you turn
@@ -59,6 +60,21 @@ page says what to draw.
 - **A sweep** has to run along one of the rows, so a line across them is drawing. A tap takes a guess even
   if it's a dot.
 - **Escape, drawing and erasing** dismiss a fill. Asking is no step to undo.
+
+## Resizing the guesses
+
+Each press changes the size by a tenth of what was first offered, from 50% to 150%, and the toolbar shows the
+percentage. A press past either end does nothing, and nor does one with nothing to resize.
+
+- **Each guess shrinks or grows about its own middle,** and keeps its place, angle, color and nib. A mark of
+  several strokes is resized as a whole. The rest of a mark that you've only begun keeps its size.
+- **Resizing offers no new places, and outlines still stop the guesses.** A row ends before the first that would
+  touch one at this size, or leave the sheet. A fill leaves out each that would, or that would double a mark.
+  They come back at a size that has room for them. Larger guesses may overlap each other and your rows.
+- **The size lasts for that offer,** through a row's later dozens or the rest of a fill. Drawing, erasing, Escape
+  and a new fill each go back to 100%.
+- **Resizing is no step to undo,** and doesn't lose a redo. Undoing an accept brings the guesses back at the size
+  that they had just before it, or just before you redid it.
 
 ## Limits
 
