@@ -3,6 +3,7 @@ import extra/undo
 import ./fill
 import ./offer { Proposal }
 import ./reading { Reading }
+import ./resizing { Change, FirstOffer, Percent, numbered }
 import ./stroke { Guess, Stroke }
 import ./undoing { is_one_step_after }
 
@@ -19,7 +20,15 @@ pub data Sheet {
   extent: Extent = :row,
   ends_at_outline: Bool = false,
   reading: Reading? = none,
+  // The row is made from these guesses, at this size. Those whose numbers are in `left_out` have no
+  // room at it, and any others that aren't in the row have been accepted.
+  first_offer: Frozen<FirstOffer>? = none,
+  percent: Percent = 100,
+  left_out: List<Int> = [],
 }
+
+// The numbers of the guesses that haven't been accepted.
+pub fn Sheet.waiting(self) -> List<Int> { @row.map(guess => guess.number) + @left_out }
 
 pub type Drawing { pub readonly sheet: Sheet, history: undo.History<Sheet> }
   claim @history.max_steps == 200
@@ -27,8 +36,9 @@ pub type Drawing { pub readonly sheet: Sheet, history: undo.History<Sheet> }
   // Only accepting inks a guess. Undo and redo bring back whole sheets, as undoing.stet says.
   claim every pub method except [accept, undo, redo] { inks_no_guess(old @sheet.ink, @sheet.ink) }
 
-  // Only suggesting and filling add to the guesses, and they ask offer.allowed and fill.allowed.
-  claim every pub method except [suggest, offer_fill, undo, redo] {
+  // Only suggesting, filling and resizing add to the guesses, and they ask offer.allowed and
+  // fill.allowed.
+  claim every pub method except [suggest, offer_fill, resize, undo, redo] {
     every left in @sheet.row {
       any guess in old @sheet.row { identical(left, guess) }
     }
@@ -121,12 +131,20 @@ pub fn Drawing.erase(edit self, positions: [Int]) {
   @step_to(Sheet { ink })
 }
 
+fn Sheet.start_offer(edit self, take first: FirstOffer) {
+  @row = first.guesses
+  @first_offer = Frozen.of(first)
+  @percent = 100
+  @left_out.clear()
+}
+
 pub fn Drawing.suggest(edit self, proposal: Proposal) {
   proved require proposal.carries_on(@sheet.ink)
   claim identical(@sheet.ink, old @sheet.ink) and identical(@history, old @history)
-  claim identical(@sheet.row, offer.allowed(@sheet.ink, proposal)) and @sheet.extent == :row
+  claim identical(@sheet.row, numbered(offer.allowed(@sheet.ink, proposal)))
+    and @sheet.extent == :row
 
-  @sheet.row = offer.allowed(@sheet.ink, proposal)
+  @sheet.start_offer(FirstOffer.of_row(@sheet.ink, proposal))
   @sheet.extent = :row
   @sheet.ends_at_outline =
     @sheet.row.size < proposal.guesses.size and offer.has_seen_enough(@sheet.ink, proposal.models())
@@ -139,6 +157,7 @@ pub fn Drawing.offer_fill(edit self, proposal: fill.Proposal) {
   claim identical(@sheet.ink, old @sheet.ink) and identical(@history, old @history)
   claim identical(@sheet.row, fill.allowed(@sheet.ink, proposal)) and @sheet.extent != :row
 
+  @dismiss()
   @sheet.row = fill.allowed(@sheet.ink, proposal)
   @sheet.extent = if proposal.has_more { :part_of_area } else { :area }
   @sheet.ends_at_outline = false
@@ -149,9 +168,26 @@ pub fn Drawing.dismiss(edit self) {
   claim identical(@sheet.ink, old @sheet.ink) and identical(@history, old @history)
   claim @sheet.row.is_empty()
 
-  @sheet.row.clear()
-  @sheet.extent = :row
-  @sheet.ends_at_outline = false
+  @sheet = Sheet { ink: @sheet.ink }
+}
+
+pub fn Drawing.can_resize(self, change: Change) -> Bool {
+  has_any = @sheet.row.any(guess => not guess.finishes_a_mark) or not @sheet.left_out.is_empty()
+  has_any
+    and @sheet.first_offer is not none
+    and Percent.of(@sheet.percent + change.step) is not none
+}
+
+// This is no step to undo.
+pub fn Drawing.resize(edit self, change: Change) {
+  claim identical(@sheet.ink, old @sheet.ink) and identical(@history, old @history)
+
+  if not @can_resize(change) { return }
+  first = @sheet.first_offer else panic("there's no offer")
+  waiting = @sheet.waiting()
+  @sheet.percent += change.step
+  @sheet.row = first.at(@sheet.percent, waiting)
+  @sheet.left_out = waiting.filter(number => not @sheet.row.any(guess => guess.number == number))
 }
 
 // The strokes of those of the first `count` guesses that were chosen.

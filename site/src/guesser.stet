@@ -124,7 +124,9 @@ fn regrouped(guesses: [Guess], found: Run) -> List<Guess> {
     for one in guess.strokes {
       mark.push(one)
       part = part % found.period + 1
-      if marks.any(((_, to)) => to == part) { whole.push(Guess(replace(edit mark, []))) }
+      if marks.any(((_, to)) => to == part) {
+        whole.push(Guess(replace(edit mark, []), finishes_a_mark: whole.is_empty()))
+      }
     }
   }
 

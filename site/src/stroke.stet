@@ -90,15 +90,34 @@ pub type Guess {
   pub readonly center: Vec,
   // Which row of a fill it's in, if it's part of one.
   pub readonly row: Int?,
+  // Whether it's the rest of a mark that the artist has begun.
+  pub readonly finishes_a_mark: Bool,
+  // Its position among the guesses as they were first offered, which it keeps at any size.
+  pub readonly number: Int = 0,
 }
   // So accepting one never adds to what counts as drawn by hand.
   claim every stroke in @strokes { stroke.origin == :guessed }
 
-pub fn Guess.new(take strokes: List<Stroke>, row: Int? = none) -> Guess {
+pub fn Guess.new(take strokes: List<Stroke>, row: Int? = none, finishes_a_mark: Bool = false) -> Guess {
   proved require every stroke in strokes { stroke.origin == :guessed }
 
   center = center_of(strokes)
-  Guess { strokes, center, row }
+  Guess { strokes, center, row, finishes_a_mark }
+}
+
+pub fn Guess.numbered(self, number: Int) -> Guess { Guess { ..self, number } }
+
+// The same guess, shrunk or grown about its middle. The rest of a mark has to meet what's been drawn.
+pub fn Guess.resized(self, percent: Int) -> Guess {
+  claim identical(result, Guess { ..self, strokes: result.strokes })
+  claim result.strokes.size == @strokes.size
+  claim every i in 0..@strokes.size { result.strokes[i].is_copy_of(@strokes[i]) }
+  claim if percent == 100 or @finishes_a_mark { identical(result, self) }
+
+  if percent == 100 or @finishes_a_mark { return self }
+  scale = F64(percent) / 100.0
+  strokes = @strokes.map(one => one.guessed_at(point => @center + (point - @center) * scale))
+  Guess { ..self, strokes }
 }
 
 pub fn Guess.is_on_sheet(self) -> Bool { @strokes.all(stroke => stroke.line.bounds.is_on_sheet()) }

@@ -1,0 +1,181 @@
+import ./curves { Vec, vec }
+import ./desk
+import ./doodles { Doodle, between, by_shaky_hand, spaced, straight }
+import ./drawing { Drawing }
+import ./stroke { Pen }
+import ./walls {
+  are_at, are_strokes, brick_drawn_round, drawn_at, in_any_order, level, marks, middles_of_marks,
+}
+
+// The ink, with the guesses that its last stroke brings.
+fn after_drawing(ink: [Stroke]) -> Drawing {
+  var drawing = Drawing(ink[..ink.size - 1])
+  desk.draw_and_guess(edit drawing, ink[ink.size - 1])
+  drawing
+}
+
+fn resize_to(edit drawing: Drawing, percent: Int) {
+  steps = (percent - drawing.sheet.percent) / 10
+  for _ in 0..steps.abs() {
+    drawing.resize(if steps < 0 { :smaller } else { :larger })
+  }
+
+  expect drawing.sheet.percent == percent
+}
+
+fn any_size(share: u8) -> Int { 50 + 10 * (Int(share) % 11) }
+
+// They're 300 across, and bring a guess every 500 from x = 2500 to 11500.
+fn the_rings(y: F64 = 2000.0) -> List<Stroke> { marks(:ring, 300.0, level(3, 1000.0, y, 500.0)) }
+
+fn strokes_of(guesses: [Guess]) -> List<Stroke> { guesses.flat_map(guess => guess.strokes) }
+
+fn widths_of(strokes: [Stroke]) -> List<Int> {
+  strokes.map(one => one.line.bounds.right - one.line.bounds.left)
+}
+
+fn places_of(drawing: Drawing) -> List<Vec> { middles_of_marks(drawing.sheet.row) }
+
+test "each point of a guess moves straight to or from its middle, and the pen stays" (
+  kind: Doodle,
+  pen: Pen,
+  shares: [u8; 2],
+  seed: u16,
+) {
+  row = doodles.strokes(
+    3,
+    n => kind.at(1000.0 + 600.0 * n, 2000.0, degrees: between(0.0, 360.0, shares[0])),
+  )
+  var drawing = after_drawing(by_shaky_hand(row, seed).map(one => Stroke(one.curve(), pen: pen)))
+  (first, percent) = (strokes_of(drawing.offered()), any_size(shares[1]))
+  if first.is_empty() { return }
+
+  resize_to(edit drawing, percent)
+  for i, one in strokes_of(drawing.offered()) {
+    expect one.pen == pen and curves.distance(one.center(), first[i].center()) < 3.0
+    for n, point in one.curve() {
+      expect curves.distance(
+        point,
+        first[i].center().mix(first[i].curve()[n], F64(percent) / 100.0),
+      ) < 1.0
+    }
+  }
+}
+
+test "the size goes by tenths from 50% to 150%, and comes back to the very first guesses" {
+  var drawing = after_drawing(the_rings())
+  first = copy drawing.sheet
+  for width in [330, 360, 390, 420, 450, 450, 450] {
+    drawing.resize(:larger)
+    expect widths_of(strokes_of(drawing.sheet.row)) == List.filled(19, width)
+  }
+
+  for _ in 0..12 { drawing.resize(:smaller) }
+  expect widths_of(strokes_of(drawing.sheet.row)) == List.filled(19, 150)
+  for _ in 0..5 { drawing.resize(:larger) }
+  expect drawing.sheet == first
+}
+
+test "a brick is resized whole, and the rest of one that's begun keeps its size" (seed: u16) {
+  (brick, begun) = (in_any_order(brick_drawn_round(), seed), each(0..=3))
+  var drawing = after_drawing(drawn_at(brick, level(4, 1400.0, 1200.0, 600.0))[..12 + begun])
+  resize_to(edit drawing, 50)
+  half = brick.map(curve => curve.map(point => point * 0.5))
+  next = drawn_at(if begun == 0 { half } else { brick[begun..] }, [vec(3200.0, 1200.0)])
+  expect are_strokes(drawing.offered()[0].strokes, next)
+  expect are_strokes(
+    strokes_of(drawing.offered()[1..]),
+    drawn_at(half, level(11, 3800.0, 1200.0, 600.0)),
+  )
+
+  // Once the rest has been accepted, the next guess doesn't take its place.
+  drawing.accept([0])
+  resize_to(edit drawing, 100)
+  resize_to(edit drawing, 50)
+  expect are_strokes(drawing.offered()[0].strokes, drawn_at(half, [vec(3800.0, 1200.0)]))
+}
+
+test "there's nothing to resize with no guesses, or with just the rest of a mark" {
+  fence = Stroke(straight(3520.0, 0.0, 3520.0, 4000.0))
+  bricks = drawn_at(brick_drawn_round(), level(4, 1400.0, 1200.0, 600.0))
+  (ink, count) = each((the_rings()[..2], 0), ([fence] + bricks[..14], 1))
+  var drawing = after_drawing(ink)
+  before = copy drawing.sheet
+  drawing.resize(each(Change.all))
+  expect drawing.offered().size == count and drawing.sheet == before
+}
+
+// Its tip is 190 from the middle of the guess at x = 4000.
+fn spike() -> Stroke { Stroke(straight(4000.0, 2190.0, 4000.0, 4000.0)) }
+
+test "a row ends before a guess that has grown into an outline, until that has room again" {
+  var drawing = after_drawing([spike()] + the_rings())
+  resize_to(edit drawing, 130)
+  expect are_at(places_of(drawing), level(3, 2500.0, 2000.0, 500.0))
+  drawing.accept([0, 1, 2])
+  expect drawing.offered().is_empty()
+  resize_to(edit drawing, 120)
+  expect are_at(places_of(drawing), level(16, 4000.0, 2000.0, 500.0))
+}
+
+test "a row ends before a guess that has shrunk onto an outline" {
+  // It hangs into the scale at x = 4000.
+  icicle = Stroke(straight(4070.0, 0.0, 4070.0, 2010.0))
+  var drawing = after_drawing([icicle] + marks(:scale, 300.0, level(3, 1000.0, 2000.0, 500.0)))
+  expect drawing.sheet.row.size == 19
+  resize_to(edit drawing, 50)
+  expect are_at(places_of(drawing), level(3, 2500.0, 2000.0, 500.0))
+}
+
+test "a guess that has been accepted isn't offered again, and doesn't stop the row" {
+  var drawing = after_drawing([spike()] + the_rings())
+  drawing.accept([3])
+  resize_to(edit drawing, 150)
+  drawing.accept([3])
+  resize_to(edit drawing, each(50, 100, 140))
+  expect are_at(
+    places_of(drawing),
+    level(3, 2500.0, 2000.0, 500.0) + level(14, 5000.0, 2000.0, 500.0),
+  )
+}
+
+test "smaller guesses don't go on to a place that had no room before" {
+  var drawing = after_drawing([Stroke(straight(4100.0, 0.0, 4100.0, 4000.0))] + the_rings())
+  resize_to(edit drawing, 50)
+  expect are_at(places_of(drawing), level(3, 2500.0, 2000.0, 500.0))
+}
+
+test "no guess of a row grows off the sheet" {
+  var drawing = after_drawing(the_rings(y: 190.0))
+  resize_to(edit drawing, 150)
+  expect drawing.offered().is_empty()
+  resize_to(edit drawing, 120)
+  expect drawing.sheet.row.size == 19
+}
+
+test "stitches cross their seam at any size" {
+  seam = Stroke(straight(500.0, 2000.0, 6000.0, 2000.0))
+  stitches = spaced(3, 1000.0, 400.0).map(x => Stroke(Doodle.dash.at(x, 2000.0, degrees: 70.0)))
+  var drawing = after_drawing([seam] + stitches)
+  places = places_of(drawing)
+  resize_to(edit drawing, each(50, 150))
+  expect places.size >= 10 and places_of(drawing) == places
+}
+
+test "resizing is no step to undo and keeps a redo, and an undo brings back the size" {
+  var drawing = after_drawing(the_rings())
+  resize_to(edit drawing, 80)
+  before = copy drawing.sheet
+  drawing.accept([0, 1])
+  resize_to(edit drawing, 120)
+  drawing.undo()
+  expect drawing.sheet == before
+
+  resize_to(edit drawing, 50)
+  drawing.redo()
+  expect widths_of(drawing.sheet.ink) == [300, 300, 300, 240, 240] and drawing.sheet.percent == 120
+  drawing.undo()
+  expect drawing.sheet.percent == 50
+  drawing.undo()
+  expect drawing.sheet.ink == the_rings()[..2]
+}
