@@ -155,10 +155,10 @@ pub fn Drawing.suggest(edit self, proposal: Proposal) {
 pub fn Drawing.offer_fill(edit self, proposal: fill.Proposal) {
   proved require proposal.swatch.is_from(@sheet.ink)
   claim identical(@sheet.ink, old @sheet.ink) and identical(@history, old @history)
-  claim identical(@sheet.row, fill.allowed(@sheet.ink, proposal)) and @sheet.extent != :row
+  claim identical(@sheet.row, numbered(fill.allowed(@sheet.ink, proposal)))
+    and @sheet.extent != :row
 
-  @dismiss()
-  @sheet.row = fill.allowed(@sheet.ink, proposal)
+  @sheet.start_offer(FirstOffer.of_fill(@sheet.ink, proposal))
   @sheet.extent = if proposal.has_more { :part_of_area } else { :area }
   @sheet.ends_at_outline = false
   @sheet.reading = proposal.reading
@@ -186,7 +186,7 @@ pub fn Drawing.resize(edit self, change: Change) {
   first = @sheet.first_offer else panic("there's no offer")
   waiting = @sheet.waiting()
   @sheet.percent += change.step
-  @sheet.row = first.at(@sheet.percent, waiting)
+  @sheet.row = first.at(@sheet.percent, waiting, @sheet.ink[first.ink.size..])
   @sheet.left_out = waiting.filter(number => not @sheet.row.any(guess => guess.number == number))
 }
 

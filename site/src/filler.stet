@@ -147,3 +147,18 @@ pub fn propose(ink: [Stroke]) -> Proposal? {
     reading: Reading.steady(found.run, plan.path.source.label),
   }
 }
+
+// The same fill with other guesses in its places, less any that aren't in the area.
+pub fn propose_again(ink: [Stroke], found: Swatch, guesses: [Guess]) -> Proposal {
+  proved require found.is_from(ink)
+  claim identical(result.swatch, found)
+  claim every kept in result.guesses { any guess in guesses { identical(kept, guess) } }
+
+  var paper = Area(ink, found), inside = List<Guess>(), stops = List<List<Stop>>()
+  for guess in guesses {
+    stops.push(paper.stops_for(guess) else continue)
+    inside.push(guess)
+  }
+
+  Proposal { swatch: found, guesses: inside, ways: paper.ways_through(stops) }
+}

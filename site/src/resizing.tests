@@ -3,8 +3,10 @@ import ./desk
 import ./doodles { Doodle, between, by_shaky_hand, spaced, straight }
 import ./drawing { Drawing }
 import ./stroke { Pen }
+import ./subjects { Subject }
 import ./walls {
-  are_at, are_strokes, brick_drawn_round, drawn_at, in_any_order, level, marks, middles_of_marks,
+  five_bricks, five_downward, the_box, wall, bricks, brick_with_ends_last, are_at, are_strokes,
+  brick_drawn_round, drawn_at, in_any_order, level, marks, middles_of_marks,
 }
 
 // The ink, with the guesses that its last stroke brings.
@@ -97,8 +99,8 @@ test "a brick is resized whole, and the rest of one that's begun keeps its size"
 
 test "there's nothing to resize with no guesses, or with just the rest of a mark" {
   fence = Stroke(straight(3520.0, 0.0, 3520.0, 4000.0))
-  bricks = drawn_at(brick_drawn_round(), level(4, 1400.0, 1200.0, 600.0))
-  (ink, count) = each((the_rings()[..2], 0), ([fence] + bricks[..14], 1))
+  row = drawn_at(brick_drawn_round(), level(4, 1400.0, 1200.0, 600.0))
+  (ink, count) = each((the_rings()[..2], 0), ([fence] + row[..14], 1))
   var drawing = after_drawing(ink)
   before = copy drawing.sheet
   drawing.resize(each(Change.all))
@@ -178,4 +180,92 @@ test "resizing is no step to undo and keeps a redo, and an undo brings back the 
   expect drawing.sheet.percent == 50
   drawing.undo()
   expect drawing.sheet.ink == the_rings()[..2]
+}
+
+fn after_filling(ink: [Stroke]) -> Drawing {
+  var drawing = Drawing(ink)
+  desk.offer_fill(edit drawing)
+  drawing
+}
+
+test "a fill keeps its places and its rows at every size, and a new one is at 100%" {
+  var drawing = after_filling([the_box()] + five_bricks())
+  (first, percent) = (copy drawing.sheet, 10 * each(5..=15))
+  resize_to(edit drawing, percent)
+  expect drawing.offered().map(one => (one.center, one.row))
+    == first.row.map(one => (one.center, one.row))
+  expect widths_of(strokes_of(drawing.offered())) == List.filled(48, 5 * percent)
+  desk.offer_fill(edit drawing)
+  expect drawing.sheet == first
+}
+
+test "a fill leaves out just the guesses that have grown into an outline, until they have room" {
+  var drawing = after_filling([Stroke(doodles.box(1000.0, 1000.0, 5900.0, 3140.0))] + five_bricks())
+  first = copy drawing.sheet
+  resize_to(edit drawing, 150)
+  expect are_at(
+    five_downward() + places_of(drawing),
+    wall().filter(at => at.x < 5600.0 and at.y < 3000.0),
+  )
+  resize_to(edit drawing, 100)
+  expect drawing.sheet == first and first.row.size == 48
+}
+
+test "the rest of a fill can be resized, even where it overlaps the guesses that were accepted" {
+  var drawing = after_filling([the_box()] + by_shaky_hand(five_bricks(), 1))
+  var untouched = copy drawing
+  resize_to(edit drawing, 150)
+  taken = [10, 11, 20].map(i => drawing.offered()[i].center)
+  drawing.accept([10, 11, 20])
+  percent = each(50, 100, 110, 140)
+  resize_to(edit drawing, percent)
+  resize_to(edit untouched, percent)
+  expect drawing.offered().size > 25
+  expect drawing.offered() == untouched.offered().filter(guess => not taken.has(guess.center))
+}
+
+test "bricks that have grown until they share a side never ink it twice" {
+  var drawing = after_filling([the_box()] + drawn_at(brick_with_ends_last(), five_downward()))
+  for _ in 0..2 {
+    resize_to(edit drawing, 110)
+    resize_to(edit drawing, 120)
+    drawing.accept(List.filled_by(48, i => i))
+  }
+
+  ink = drawing.sheet.ink
+  expect ink.size > 100 and Set.of(ink.map(one => one.line.points)).size == ink.size
+}
+
+type Press = resize_to(u8) | accept([u8; 4]) | undo | redo
+type Presses = List<Press> where it.size <= 8
+
+test "whatever is pressed, each guess is in a free place of the first offer, and clear of the outlines" (
+  kind: Doodle,
+  is_fill: Bool,
+  presses: Presses,
+  seed: u16,
+) {
+  outlines = Subject.cottage.outlines()
+  rows = level(3, 2900.0, 6800.0, 500.0) + level(3, 3150.0, 6400.0, 500.0)
+  ink = outlines + by_shaky_hand(marks(kind, 300.0, rows[..if is_fill { 6 } else { 3 }]), seed)
+  var drawing = if is_fill { after_filling(ink) } else { after_drawing(ink) }
+  first = places_of(drawing)
+  for press in presses {
+    match press {
+      :resize_to(share) => if not drawing.sheet.waiting().is_empty() {
+        resize_to(edit drawing, any_size(share))
+      }
+      :accept(chosen) => drawing.accept(chosen.map(i => Int(i) % max(drawing.offered().size, 1)))
+      :undo => if drawing.sheet.ink.size > ink.size { drawing.undo() }
+      :redo => drawing.redo()
+    }
+
+    inked = drawing.sheet.ink[ink.size..].map(one => one.center())
+    free = first.filter(at => not inked.any(one => curves.distance(one, at) < 30.0))
+    expect places_of(drawing).all(at => free.has(at))
+    expect drawing.sheet.percent != 100 or places_of(drawing) == free
+    for one in strokes_of(drawing.sheet.row) {
+      expect not outlines.any(outline => outline.line.touches(one.line))
+    }
+  }
 }
