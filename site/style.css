@@ -24,6 +24,7 @@ html, body { background: var(--desk) }
 
 .actions { display: flex; margin-inline-start: auto }
 .toasts { --toasts-inset: auto 1rem 5rem auto }
+.help h2 { outline: none }
 .help li + li { margin-top: 0.5rem }
 
 h1 { margin: 0; font-size: 1.5rem; font-weight: 600 }
@@ -79,8 +80,17 @@ h1 em { color: var(--primary-text); font-weight: 400 }
 .toolbar > div + div { border-top: 1px solid var(--border) }
 .toolbar [aria-pressed="true"] { background: color-mix(in srgb, var(--guess) 18%, transparent); box-shadow: inset 0 0 0 1.5px var(--guess) }
 
+.sizes { touch-action: manipulation }
+.sizes span { align-self: center; font-size: 0.75rem; font-variant-numeric: tabular-nums; text-align: center; width: 2rem }
+
 .nib { width: 1.25rem; fill: none; stroke: currentColor; stroke-linecap: round }
 .swatch { width: 1.15rem; height: 1.15rem; border-radius: 50%; box-shadow: 0 0 0 1.5px var(--paper) }
+
+/* A finger's buttons give up some height, so that all fifteen fit beside a tablet's sheet. */
+
+@media (pointer: coarse) and (width > 60rem) {
+  .toolbar button { min-height: 0; height: clamp(2rem, (100dvh - 13.5rem) / 15, 2.75rem) }
+}
 
 /* Its height is fixed, so that the sheet never moves under the pen. */
 .prompt { height: 3.25rem; outline: none; align-items: center; gap: 0.5rem; padding: 0.5rem 0.5rem 0.5rem 1rem }
@@ -142,7 +152,12 @@ aside .fingers { padding-block: 0.75rem }
   .prompt kbd { display: none }
 }
 
+/* On a phone, the toolbar is two rows of eight. */
+
 @media (max-width: 32rem) {
-  .toolbar { display: grid; grid-template-columns: auto auto; justify-content: space-between }
-  .toolbar > div:nth-child(even) { justify-self: end }
+  .toolbar { display: grid; grid-template-columns: repeat(8, minmax(0, 1fr)) }
+  .toolbar > div { grid-column: span 3 }
+  .toolbar > div:first-child { grid-column: span 2 }
+  .toolbar > div:last-child { grid-column: span 5 }
+  .toolbar > div > * { flex: 1; min-width: 0 }
 }

@@ -27,7 +27,8 @@ pub fn paths_in(tab: BrowserTab, layer: Str) -> List<Text> {
   })
 }
 
-fn middle_of(path: Str) -> Vec {
+// The top left and bottom right corners of the box round a path.
+fn corners_of(path: Str) -> (Vec, Vec) {
   var low = vec(1e9, 1e9), high = vec(-1e9, -1e9)
   for pair in path[1..path.size - 1].split(' ') {
     numbers = pair.split(',').list().map(number => number.to_float() else panic("not a number"))
@@ -35,11 +36,15 @@ fn middle_of(path: Str) -> Vec {
     high = high.max(vec(numbers[0], numbers[1]))
   }
 
-  (low + high) / 2.0
+  (low, high)
+}
+
+pub fn boxes_in(tab: BrowserTab, layer: Str) -> List<(Vec, Vec)> {
+  paths_in(tab, layer).map(path => corners_of(path))
 }
 
 pub fn middles_in(tab: BrowserTab, layer: Str) -> List<Vec> {
-  paths_in(tab, layer).map(path => middle_of(path))
+  boxes_in(tab, layer).map(((low, high)) => (low + high) / 2.0)
 }
 
 // The middle of each mark in a layer, to the nearest hundred.

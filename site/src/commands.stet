@@ -7,12 +7,14 @@ import ./desk { Tool }
 import ./drawing { Drawing }
 import ./export
 import ./pointer
+import ./resizing { Change }
 import ./subjects { Subject }
 import ./undoing { is_one_step_after, redone, undone }
 
 pub type Command =
   | accept_all
   | fill
+  | resize(Change)
   | clear
   | download
   | show_me
@@ -25,6 +27,8 @@ pub type Command =
 pub const with_keys: List<shortcuts.Command<Command>> = [
   shortcuts.Command { id: :accept_all, label: "Accept all the guesses", keys: "a" },
   shortcuts.Command { id: :fill, label: "Fill the area", keys: "f" },
+  shortcuts.Command { id: :resize(:smaller), label: "Smaller guesses", keys: "[" },
+  shortcuts.Command { id: :resize(:larger), label: "Larger guesses", keys: "]" },
   shortcuts.Command { id: :dismiss, label: "Dismiss the guesses", keys: "escape" },
   shortcuts.Command { id: :undo, label: "Undo", keys: "mod+z" },
   shortcuts.Command { id: :redo, label: "Redo", keys: "mod+shift+z" },
@@ -64,7 +68,7 @@ fn Command.apply_to(self, edit drawing: Drawing) {
     :dismiss => drawing.dismiss()
     :undo => drawing.undo()
     :redo => drawing.redo()
-    :fill | :download | :show_me | :pick(_) | :turn_to(_) => {}
+    :fill | :resize(_) | :download | :show_me | :pick(_) | :turn_to(_) => {}
   }
 }
 
@@ -74,6 +78,9 @@ fn download() {
 }
 
 pub fn run(command: Command) {
+  // A press that resizes nothing mustn't stop a stroke or "Show me" either.
+  if command is :resize(change) and not desk.current.can_resize(change) { return }
+
   // A gesture that's under way was aimed at the sheet as it was.
   if command is not (:pick(_) | :download) { pointer.abandon() }
   demo.stop()
@@ -81,6 +88,7 @@ pub fn run(command: Command) {
     :accept_all | :clear | :dismiss | :undo | :redo =>
       desk.change(drawing => command.apply_to(edit drawing))
     :fill => desk.ask_for_fill()
+    :resize(change) => desk.resize(change)
     :download => download()
     :show_me => demo.play()
     :pick(tool) => desk.pick_tool(tool)
@@ -96,7 +104,7 @@ pub fn run_by_key(command: Command, event: KeyEvent) {
   // A key that's held down would accept each dozen before it could be seen.
   if event.repeat and command is not (:undo | :redo) { return }
 
-  // An A or an F that comes before the pen has lifted would throw its stroke away.
-  if command is (:accept_all | :fill) and pointer.held is not :nothing { return }
+  // Before the pen has lifted, these would throw its stroke away.
+  if command is (:accept_all | :fill | :resize(_)) and pointer.held is not :nothing { return }
   run(command)
 }

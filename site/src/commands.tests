@@ -87,6 +87,8 @@ test "of all the buttons, only Accept all inks a guess" {
   label = each(
     "Accept all",
     "Fill the area",
+    "Smaller",
+    "Larger",
     "Dismiss",
     "Undo",
     "Clear",
@@ -110,7 +112,10 @@ test "of all the buttons, only Accept all inks a guess" {
 test "of all the keys, only A inks a guess" {
   tab = with_guesses()
   letters = "bcdefghijklmnopqrstuvwxyz".chars.list().map(letter => "{letter}")
-  for key in letters + ["enter", "space", "right", "ctrl+a", "ctrl+shift+z"] { tab.press(key) }
+  for key in letters + ["[", "]", "enter", "space", "right", "ctrl+a", "ctrl+shift+z"] {
+    tab.press(key)
+  }
+
   expect tab.count(css(".ink > .guessed")) == 0
   tab.press("a")
   expect tab.count(css(".ink > .guessed")) == 12

@@ -4,6 +4,7 @@ import ./drawing { Drawing, inks_no_guess, spared }
 import ./filler
 import ./guesser
 import ./pointer
+import ./resizing { Change }
 import ./saved { Sketchbook }
 import ./stroke { Guess, Pen, Stroke }
 import ./subjects { Subject }
@@ -24,6 +25,7 @@ pub var has_just_asked = false
 
 pub live current = @drawings[Int(@subject)]
 pub live offered: List<Guess> = @current.offered()
+pub live has_offer = not @current.sheet.waiting().is_empty()
 pub live is_untouched = @current.sheet.ink.all(stroke => stroke.origin == :printed)
 pub live can_fill = swatch.find(@current.sheet.ink) is not none
 
@@ -98,6 +100,12 @@ pub fn ask_for_fill() {
   refresh()
   offer_fill(edit @drawings[Int(@subject)])
   @has_just_asked = true
+}
+
+pub fn resize(how: Change) {
+  refresh()
+  @drawings[Int(@subject)].resize(how)
+  @has_just_asked = false
 }
 
 pub fn turn_to(picked: Subject) {

@@ -152,7 +152,9 @@ pub fn propose(ink: [Stroke]) -> Proposal? {
 pub fn propose_again(ink: [Stroke], found: Swatch, guesses: [Guess]) -> Proposal {
   proved require found.is_from(ink)
   claim identical(result.swatch, found)
-  claim every kept in result.guesses { any guess in guesses { identical(kept, guess) } }
+  claim every kept in result.guesses {
+    any guess in guesses { identical(kept, guess) }
+  }
 
   var paper = Area(ink, found), inside = List<Guess>(), stops = List<List<Stop>>()
   for guess in guesses {

@@ -42,7 +42,8 @@ pub view Header() {
 
 view Help(on.close) {
   <dialog.Dialog class="help" aria-label="Help" on.close={on.close()}>
-    <h2>"How the pen works"</h2>
+    // With the focus here, help that's taller than the window opens at its top.
+    <h2 tabindex="-1" autofocus>"How the pen works"</h2>
     <ol>
       <li>
         <b>"Draw a mark three times."</b>
@@ -55,6 +56,10 @@ view Help(on.close) {
       <li>
         <b>"Fill the area"</b>
         " once you've started a second row beside the first. Pale rows cover all the paper that can be reached from your last mark, up to 500 guesses at a time. They go round any outline, and you accept them in the same ways."
+      </li>
+      <li>
+        <b>"Smaller and Larger"</b>
+        " resize the guesses, from 50% to 150%. They're in the toolbar, on each side of the percentage. Outlines still stop the guesses, so some may go until they have room again."
       </li>
       <li><b>"Changed your mind?"</b> " One undo takes back the whole sweep."</li>
     </ol>

@@ -11,6 +11,7 @@ live shows_fill = desk.current.sheet.extent != :row
 live advice: Text = match desk.tool {
   _ if desk.has_just_asked and not desk.can_fill =>
     "To fill the area, draw a row of marks, then start a second row beside it."
+  :pen if desk.has_offer and desk.offered.is_empty() => how_to_make_room(desk.current.sheet)
   _ if @shows_fill and (desk.has_just_asked or desk.tool == :pen) =>
     what_is_filled(desk.current.sheet)
   :eraser => "Rub over your own strokes to take them out."
@@ -39,8 +40,14 @@ fn how_to_get_guesses(sheet: Sheet) -> Text {
   }
 }
 
+fn how_to_make_room(sheet: Sheet) -> Text {
+  "No guess has room at this size. Try {if sheet.percent > 100 { "Smaller" } else { "Larger" }}."
+}
+
 fn what_is_offered(sheet: Sheet, count: Int, can_fill: Bool) -> Text {
-  extent = if sheet.ends_at_outline and count == sheet.row.size {
+  extent = if count == sheet.row.size and not sheet.left_out.is_empty() {
+    "with room at this size"
+  } else if sheet.ends_at_outline and count == sheet.row.size {
     "up to the outline"
   } else {
     "ahead"
@@ -61,7 +68,14 @@ fn what_is_filled(sheet: Sheet) -> Text {
     }
   }
 
-  extent = if has_more { "nearby, and there are more" } else { "to fill the area" }
+  extent = if has_more {
+    "nearby, and there are more"
+  } else if not sheet.left_out.is_empty() {
+    "with room at this size"
+  } else {
+    "to fill the area"
+  }
+
   gesture = if count == 1 { "Tap it" } else { "Drag along a row" }
   "{count.with_noun("guess", "guesses")} {extent}. {gesture} to accept."
 }

@@ -98,7 +98,11 @@ pub type Guess {
   // So accepting one never adds to what counts as drawn by hand.
   claim every stroke in @strokes { stroke.origin == :guessed }
 
-pub fn Guess.new(take strokes: List<Stroke>, row: Int? = none, finishes_a_mark: Bool = false) -> Guess {
+pub fn Guess.new(
+  take strokes: List<Stroke>,
+  row: Int? = none,
+  finishes_a_mark: Bool = false,
+) -> Guess {
   proved require every stroke in strokes { stroke.origin == :guessed }
 
   center = center_of(strokes)
@@ -107,7 +111,8 @@ pub fn Guess.new(take strokes: List<Stroke>, row: Int? = none, finishes_a_mark: 
 
 pub fn Guess.numbered(self, number: Int) -> Guess { Guess { ..self, number } }
 
-// The same guess, shrunk or grown about its middle. The rest of a mark has to meet what's been drawn.
+// The same guess, shrunk or grown about its middle. The rest of a mark has to meet what's been
+// drawn.
 pub fn Guess.resized(self, percent: Int) -> Guess {
   claim identical(result, Guess { ..self, strokes: result.strokes })
   claim result.strokes.size == @strokes.size

@@ -1,6 +1,7 @@
 import icons { Icon }
 import ./commands
 import ./desk { Tool }
+import ./resizing { Change }
 import ./stroke { Color, Nib, Pen }
 
 pub view Toolbar() {
@@ -12,6 +13,13 @@ pub view Toolbar() {
       <Button label="Redo" disabled={not desk.current.can_redo()} on.click={commands.run(:redo)}>
         <Icon name={icons.redo_2}/>
       </Button>
+    </div>
+    <div class="sizes" role="group" aria-label="Size of the guesses">
+      <SizeButton change={:smaller}><Icon name={icons.shrink}/></SizeButton>
+      <span class.muted={not desk.has_offer} aria-live="polite">
+        "{if desk.has_offer { desk.current.sheet.percent } else { 100 }}%"
+      </span>
+      <SizeButton change={:larger}><Icon name={icons.expand}/></SizeButton>
     </div>
     <div role="group" aria-label="Tool">
       <ToolButton tool={:pen} label="Pen"><Icon name={icons.pen_tool}/></ToolButton>
@@ -35,6 +43,16 @@ pub view Toolbar() {
       }
     </div>
   </div>
+}
+
+view SizeButton(change: Change, children: view()) {
+  <Button
+    label={change.label}
+    disabled={not desk.current.can_resize(change)}
+    on.click={commands.run(:resize(change))}
+  >
+    children()
+  </Button>
 }
 
 view ToolButton(tool: Tool, label: Str, children: view()) {
