@@ -1,13 +1,14 @@
 // Works out a fill. What it proposes is only shown if fill.stet allows it.
 import ./area { Area, Stop }
 import ./course
-import ./curves
+import ./curves { Vec }
 import ./fill { Proposal }
 import ./geometry { Point }
 import ./guesser
 import ./layout { Layout, Slot }
 import ./matching
 import ./reading { Reading }
+import ./resizing
 import ./rows
 import ./run { Run, slip }
 import ./stroke { Guess, Stroke }
@@ -19,8 +20,13 @@ import ./swatch { Swatch }
 const least_room = 0.6
 const least_room_touching = 0.85
 
-// The swatch, with those of its row's own guesses that were accepted. A fill's guesses are left
-// out, since accepting them mustn't move the rows.
+// Whether this stroke of a guess was accepted, at any size.
+fn is_among(accepted: [Stroke], part: Stroke, middle: Vec) -> Bool {
+  accepted.any(one => resizing.sizes.any(percent => one.is_resized_from(part, middle, percent)))
+}
+
+// The swatch, with those of its row's own guesses that were accepted, at whatever size. A fill's
+// guesses are left out, since accepting them mustn't move the rows.
 fn carried_on(ink: [Stroke], found: Swatch) -> Swatch {
   claim identical(result, Swatch { ..found, own: result.own })
 
@@ -29,10 +35,12 @@ fn carried_on(ink: [Stroke], found: Swatch) -> Swatch {
   if not accepted.is_empty()
       and guesser.propose(ink[..found.drawn]) is some(ahead)
       and ahead.run.period == found.run.period {
-    for repeat in ahead.guesses.flat_map(guess => guess.strokes).chunks(found.run.period) {
+    parts = ahead.guesses.flat_map(guess => guess.strokes.map(part => (part, guess.center)))
+    for repeat in parts.chunks(found.run.period) {
       last = copy own[own.size - 1]
-      key = repeat.get(last.key_at) else break
-      inked = repeat.filter(part => accepted.any(one => one.line.points == part.line.points))
+      (key, _) = repeat.get(last.key_at) else break
+      inked =
+        repeat.filter(((part, middle)) => is_among(accepted, part, middle)).map(((part, _)) => part)
       if not inked.has(key) { break }
       own.push(last.found_at(key, inked))
     }

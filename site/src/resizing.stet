@@ -8,6 +8,8 @@ import ./swatch { Swatch }
 
 pub type Percent = Int where 50 <= it <= 150
 
+pub const sizes = List.filled_by(11, i => 50 + 10 * i)
+
 pub table Change | label: Str | step: Int {
   smaller        | "Smaller"  | -10
   larger         | "Larger"   | 10

@@ -5,8 +5,8 @@ import ./drawing { Drawing }
 import ./stroke { Pen }
 import ./subjects { Subject }
 import ./walls {
-  five_bricks, five_downward, the_box, wall, bricks, brick_with_ends_last, are_at, are_strokes,
-  brick_drawn_round, drawn_at, in_any_order, level, marks, middles_of_marks,
+  Figure, five_bricks, five_downward, the_box, wall, bricks, brick_with_ends_last, are_at,
+  are_strokes, brick_drawn_round, drawn_at, in_any_order, level, marks, middles_of_marks,
 }
 
 // The ink, with the guesses that its last stroke brings.
@@ -268,4 +268,43 @@ test "whatever is pressed, each guess is in a free place of the first offer, and
       expect not outlines.any(outline => outline.line.touches(one.line))
     }
   }
+}
+
+// Four marks and then three, in a shaky hand.
+fn two_rows(figure: Figure, seed: Int) -> List<Stroke> {
+  places = level(4, 1500.0, 1400.0, 600.0) + level(3, 1800.0, 1750.0, 600.0)
+  [the_box()] + by_shaky_hand(drawn_at(figure, places), seed)
+}
+
+// Accepts those of the guesses that have room at this size and are wanted, at it or else at 100%.
+fn ink_after(
+  take drawing: Drawing,
+  percent: Int,
+  is_resized: Bool,
+  is_wanted: fn(Int) -> Bool,
+) -> List<Stroke> {
+  if drawing.offered().is_empty() { return drawing.sheet.ink }
+  resize_to(edit drawing, percent)
+  numbers = drawing.offered().map(guess => guess.number).filter(is_wanted)
+  if not is_resized { resize_to(edit drawing, 100) }
+  drawing.accept(
+    List
+      .filled_by(drawing.offered().size, i => i)
+      .filter(i => numbers.has(drawing.offered()[i].number))
+  )
+  drawing.sheet.ink
+}
+
+// Past 120%, a copy of a shaky hand's larger mark can be half as large again as its last. That
+// makes it an outline once it's been accepted.
+test "a fill carries on from a row's guesses in the same way, if they were accepted at another size" (
+  kind: Doodle,
+  share: u8,
+  seed: u16,
+) {
+  (drawing, percent) =
+    (after_drawing(two_rows([kind.at(0.0, 0.0)], seed)), 50 + 10 * (Int(share) % 8))
+  resized = after_filling(ink_after(drawing, percent, true, _ => true))
+  plain = after_filling(ink_after(drawing, percent, false, _ => true))
+  expect resized.offered() == plain.offered()
 }

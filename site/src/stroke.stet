@@ -1,5 +1,5 @@
 import ./curves { Vec }
-import ./geometry { Line }
+import ./geometry { Line, Point }
 import ./shape { Shape }
 
 pub table Color | label: Str | css: Literal {
@@ -80,6 +80,22 @@ pub fn Stroke.guessed_at(self, move: fn(Vec) -> Vec) -> Stroke {
   Stroke(@curve().map(move), pen: @pen, origin: :guessed, millis: @millis)
 }
 
+fn scaled(point: Vec, middle: Vec, percent: Int) -> Vec {
+  middle + (point - middle) * (F64(percent) / 100.0)
+}
+
+// Whether it has the very line that the other would, in a guess that was resized about this middle.
+pub fn Stroke.is_resized_from(self, other: Stroke, middle: Vec, percent: Int) -> Bool {
+  if @line.points.size != other.line.points.size { return false }
+
+  for i, point in other.line.points {
+    moved = scaled(curves.vec(F64(point.x), F64(point.y)), middle, percent)
+    if @line.points[i] != Point.nearest(moved.x, moved.y) { return false }
+  }
+
+  true
+}
+
 pub fn center_of(strokes: [Stroke]) -> Vec {
   curves.center_of(strokes.map(stroke => stroke.center()))
 }
@@ -120,9 +136,7 @@ pub fn Guess.resized(self, percent: Int) -> Guess {
   claim if percent == 100 or @finishes_a_mark { identical(result, self) }
 
   if percent == 100 or @finishes_a_mark { return self }
-  scale = F64(percent) / 100.0
-  strokes = @strokes.map(one => one.guessed_at(point => @center + (point - @center) * scale))
-  Guess { ..self, strokes }
+  Guess { ..self, strokes: @strokes.map(one => one.guessed_at(point => scaled(point, @center, percent))) }
 }
 
 pub fn Guess.is_on_sheet(self) -> Bool { @strokes.all(stroke => stroke.line.bounds.is_on_sheet()) }
