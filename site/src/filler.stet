@@ -110,6 +110,21 @@ fn lands_on(near: [Stroke], guess: Guess, slot: Slot, room: F64, plan: Layout, f
     )
 }
 
+// Whether a smaller or larger mark like the guess has been accepted about here. That may have no
+// stroke near any of the guess's, but its strokes were inked one after another.
+fn lands_on_resized(accepted: [Stroke], guess: Guess, slot: Slot, plan: Layout) -> Bool {
+  count = guess.strokes.size
+  for from in 0..=accepted.size - count {
+    mark = accepted[from..from + count]
+    if plan.cells_in(stroke.center_of(mark) - guess.center, slot.heading) >= least_room { continue }
+
+    scale = mark.sum(one => one.size()) / guess.strokes.sum(one => one.size())
+    if rows.has_whole(mark, guess.resized((100.0 * scale).to_int_clamped()).strokes) { return true }
+  }
+
+  false
+}
+
 fn within(reach: F64, slot: Slot, strokes: [Stroke]) -> List<Stroke> {
   strokes.filter(one => (one.center() - slot.center).length_squared() < reach * reach)
 }
@@ -136,6 +151,10 @@ pub fn propose(ink: [Stroke]) -> Proposal? {
     earlier = within(reach, slot, ink[..found.drawn])
     near = earlier + within(reach, slot, taken)
     if lands_on(near, guess, slot, rooms[slot.stamp], plan, found.run) { continue }
+    if guess.strokes.size > 1
+        and lands_on_resized(within(reach, slot, ink[found.drawn..]), guess, slot, plan) {
+      continue
+    }
 
     // Only what was there before the fill can be out of step with it.
     if crowds_body(earlier, guess, slot, plan) { continue }

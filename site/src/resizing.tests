@@ -308,3 +308,34 @@ test "a fill carries on from a row's guesses in the same way, if they were accep
   plain = after_filling(ink_after(drawing, percent, false, _ => true))
   expect resized.offered() == plain.offered()
 }
+
+test "asking for a fill again offers just what's missing, and never doubles a resized mark" (
+  kind: Doodle,
+  share: u8,
+  seed: u16,
+) {
+  figure = each<Figure>(
+    [kind.at(0.0, 0.0)],
+    in_any_order(brick_drawn_round(), seed),
+    walls.pair_of_lines(),
+    walls.tuft(),
+  )
+  drawn = drawn_at(figure, five_downward())
+  ink = [the_box()]
+    + if figure.size == 1 { by_shaky_hand(drawn, seed) } else { walls.by_steady_hand(drawn, seed) }
+  (drawing, percent) = (after_filling(ink), any_size(share))
+  missing = after_filling(ink_after(drawing, percent, false, number => (number + seed) % 3 != 0))
+  again = after_filling(ink_after(drawing, percent, true, number => (number + seed) % 3 != 0))
+  expect places_of(again).all(at => places_of(missing).has(at))
+  if percent <= 120 { expect again.offered() == missing.offered() }
+}
+
+test "a fill doesn't double resized bricks that were accepted further along a row" {
+  var drawing = after_drawing([the_box()] + drawn_at(brick_drawn_round(), five_downward()))
+  resize_to(edit drawing, each(50, 70, 130, 140, 150))
+  drawing.accept([1, 3])
+  desk.offer_fill(edit drawing)
+  expect drawing.offered().size > 30
+  expect not places_of(drawing)
+    .any(at => at.y.is_near(1500.0, 50.0) and [3500.0, 4700.0].any(x => at.x.is_near(x, 50.0)))
+}

@@ -136,7 +136,10 @@ pub fn Guess.resized(self, percent: Int) -> Guess {
   claim if percent == 100 or @finishes_a_mark { identical(result, self) }
 
   if percent == 100 or @finishes_a_mark { return self }
-  Guess { ..self, strokes: @strokes.map(one => one.guessed_at(point => scaled(point, @center, percent))) }
+  Guess {
+    ..self,
+    strokes: @strokes.map(one => one.guessed_at(point => scaled(point, @center, percent))),
+  }
 }
 
 pub fn Guess.is_on_sheet(self) -> Bool { @strokes.all(stroke => stroke.line.bounds.is_on_sheet()) }
