@@ -1,5 +1,5 @@
 #!/usr/bin/env node
-// How long a fill takes to appear in the built page, on sheets of 2,500 strokes.
+// How long a fill takes to appear, and to be resized, in the built page, on sheets of 2,500 strokes.
 import { ok } from "node:assert/strict";
 import { after, test } from "node:test";
 import { openTablet } from "./helpers/tablet.mjs";
@@ -94,12 +94,12 @@ function saved([points, was_guessed]) {
 }
 
 // From the press until the page has been painted.
-const timeFill = () => tablet.ask(async () => {
+const timePress = label => tablet.ask(async label => {
   const began = performance.now();
-  document.querySelector("[aria-label='Fill the area']").click();
+  document.querySelector(`[aria-label='${label}']`).click();
   await new Promise(painted => requestAnimationFrame(() => setTimeout(painted)));
   return [performance.now() - began, document.querySelector(".prompt p").textContent];
-});
+}, label);
 
 // How many times slower the browser is just now than it should be, when this takes about 60 ms.
 const slowness = () => tablet.ask(() => {
@@ -110,18 +110,21 @@ const slowness = () => tablet.ask(() => {
 });
 
 for (const [name, strokes] of Object.entries(sheets)) {
-  test(`a fill appears within a second among ${name}`, async context => {
+  test(`a fill appears and is resized, each within a second, among ${name}`, async context => {
     ok(strokes.length === 2500);
     await tablet.startAfresh();
     await tablet.ask(book => localStorage.setItem("sketchbook", book), JSON.stringify({ sheets: { blank: strokes.map(saved) } }));
     await tablet.reload();
     await tablet.mouse.press("Blank");
     await tablet.until(() => document.querySelectorAll(".ink > .mark").length === 2500);
-    const before = await slowness();
-    const [millis, advice] = await timeFill();
-    const limit = 1000 * Math.max(before, await slowness());
-    context.diagnostic(`${Math.round(millis)} ms of ${Math.round(limit)}: ${advice}`);
-    ok(/^\d+ guess/.test(advice), advice);
-    ok(millis < limit, `it took ${Math.round(millis)} ms`);
+    for (const [label, percent] of [["Fill the area", "100%"], ["Larger", "110%"]]) {
+      const before = await slowness();
+      const [millis, advice] = await timePress(label);
+      const limit = 1000 * Math.max(before, await slowness());
+      context.diagnostic(`${label} took ${Math.round(millis)} ms of ${Math.round(limit)}: ${advice}`);
+      ok(/^\d+ guess/.test(advice), advice);
+      ok(await tablet.ask(() => document.querySelector(".sizes span").textContent) === percent);
+      ok(millis < limit, `${label} took ${Math.round(millis)} ms`);
+    }
   });
 }

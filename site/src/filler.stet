@@ -183,11 +183,19 @@ pub fn propose_again(ink: [Stroke], found: Swatch, guesses: [Guess]) -> Proposal
     any guess in guesses { identical(kept, guess) }
   }
 
-  var paper = Area(ink, found), inside = List<Guess>(), stops = List<List<Stop>>()
-  for guess in guesses {
-    stops.push(paper.stops_for(guess) else continue)
+  // The nearest come first here too. The way to a far one can be slow to find until then.
+  start = curves.vec(F64(found.start().x), F64(found.start().y))
+  gaps = guesses.map(guess => curves.distance(guess.center, start).to_int_clamped())
+  var paper = Area(ink, found), stops = List<List<Stop>?>.filled(guesses.size, none)
+  for i in List.filled_by(guesses.size, n => n).sorted_by(n => gaps[n]) {
+    stops[i] = paper.stops_for(guesses[i])
+  }
+
+  var inside = List<Guess>(), route = List<List<Stop>>()
+  for i, guess in guesses {
+    route.push(stops[i] else continue)
     inside.push(guess)
   }
 
-  Proposal { swatch: found, guesses: inside, ways: paper.ways_through(stops) }
+  Proposal { swatch: found, guesses: inside, ways: paper.ways_through(route) }
 }
