@@ -27,8 +27,24 @@ pub data Sheet {
   left_out: List<Int> = [],
 }
 
+spec fn Sheet.is_waiting(self, number: Int) -> Bool {
+  @left_out.has(number) or any guess in @row { guess.number == number }
+}
+
 // The numbers of the guesses that haven't been accepted.
-pub fn Sheet.waiting(self) -> List<Int> { @row.map(guess => guess.number) + @left_out }
+pub fn Sheet.waiting(self) -> List<Int> {
+  claim every number: Int { result.has(number) == @is_waiting(number) }
+
+  @row.map(guess => guess.number) + @left_out
+}
+
+// None of the guesses that were first offered has been accepted, and at 100% the row is just those.
+spec fn Sheet.has_whole_offer(self) -> Bool {
+  @first_offer is some(first)
+    and identical(@ink, first.ink)
+    and (every i in 0..first.guesses.size { @is_waiting(i) })
+    and (@percent != 100 or identical(@row, first.guesses))
+}
 
 pub type Drawing { pub readonly sheet: Sheet, history: undo.History<Sheet> }
   claim @history.max_steps == 200
@@ -43,6 +59,9 @@ pub type Drawing { pub readonly sheet: Sheet, history: undo.History<Sheet> }
       any guess in old @sheet.row { identical(left, guess) }
     }
   }
+
+  // A size lasts for one offer.
+  claim every pub method except [resize, accept, undo, redo] { @sheet.percent == 100 }
 
   // Any change to the ink is one step to undo, and leaves the sheet's own outlines.
   claim every pub method except [undo, redo] {
@@ -143,6 +162,7 @@ pub fn Drawing.suggest(edit self, proposal: Proposal) {
   claim identical(@sheet.ink, old @sheet.ink) and identical(@history, old @history)
   claim identical(@sheet.row, numbered(offer.allowed(@sheet.ink, proposal)))
     and @sheet.extent == :row
+  claim @sheet.has_whole_offer()
 
   @sheet.start_offer(FirstOffer.of_row(@sheet.ink, proposal))
   @sheet.extent = :row
@@ -157,6 +177,7 @@ pub fn Drawing.offer_fill(edit self, proposal: fill.Proposal) {
   claim identical(@sheet.ink, old @sheet.ink) and identical(@history, old @history)
   claim identical(@sheet.row, numbered(fill.allowed(@sheet.ink, proposal)))
     and @sheet.extent != :row
+  claim @sheet.has_whole_offer()
 
   @sheet.start_offer(FirstOffer.of_fill(@sheet.ink, proposal))
   @sheet.extent = if proposal.has_more { :part_of_area } else { :area }
@@ -181,6 +202,23 @@ pub fn Drawing.can_resize(self, change: Change) -> Bool {
 // This is no step to undo.
 pub fn Drawing.resize(edit self, change: Change) {
   claim identical(@sheet.ink, old @sheet.ink) and identical(@history, old @history)
+  claim if old @can_resize(change) {
+    @sheet.percent == old @sheet.percent + change.step
+      and @sheet.first_offer is some(offered)
+      and every guess in @sheet.row {
+        offered.gave(guess, @sheet.percent) and offered.has_room_for(guess)
+      }
+  } else {
+    identical(self, old self)
+  }
+
+  // No guess is lost for want of room, and none that was accepted comes back.
+  claim every number: Int { @sheet.is_waiting(number) == (old @sheet).is_waiting(number) }
+
+  // So after any presses with nothing accepted, 100% brings the very guesses that were first
+  // offered.
+  claim identical(@sheet.first_offer, old @sheet.first_offer)
+  claim if (old @sheet).has_whole_offer() { @sheet.has_whole_offer() }
 
   if not @can_resize(change) { return }
   first = @sheet.first_offer else panic("there's no offer")
@@ -221,6 +259,9 @@ pub fn Drawing.accept(edit self, chosen: [Int]) {
 
   // The row keeps just the other guesses, in their order.
   claim identical(@sheet.row, unchosen(was.row, chosen, on_offer) + was.row[on_offer..])
+
+  // They stay at the same size.
+  claim @sheet.percent == was.percent and identical(@sheet.first_offer, was.first_offer)
 
   // No guess is lost, or is left to be inked a second time.
   claim stroke_count(@sheet) == stroke_count(was)

@@ -49,7 +49,7 @@ pub fn is_outline(ink: [Stroke], index: Int, found: Swatch) -> Bool {
   not is_a_mark or membership.is_side_or_piece(ink, index, found.run)
 }
 
-spec fn is_clear(line: Line, ink: [Stroke], found: Swatch) -> Bool {
+pub spec fn is_clear(line: Line, ink: [Stroke], found: Swatch) -> Bool {
   require found.is_from(ink)
 
   every i in 0..ink.size {

@@ -116,7 +116,7 @@ spec fn is_on_seam(seam: Stretch?, stroke: Int, segment: Int) -> Bool {
 }
 
 // No segment of the line meets any segment of any outline, apart from those on the seam.
-spec fn is_clear(line: Line, ink: [Stroke], run: Run, seam: Stretch?) -> Bool {
+pub spec fn is_clear(line: Line, ink: [Stroke], run: Run, seam: Stretch?) -> Bool {
   require run.ends(ink)
 
   every i in 0..ink.size {
