@@ -2,17 +2,46 @@ import ./doodles { more_scales, nth_scale, position_of }
 import ./fill
 import ./geometry { Line }
 import ./matching
+import ./resizing { Change }
+import ./stroke { Stroke }
 import ./swatch { Swatch }
 
 type Position = Int where -1 <= it <= 14
-type Step = start_row | start_fill | accept([Position; 2]) | erase(Position) | dismiss | undo | redo
+
+type Step =
+  | start_row
+  | start_fill
+  | accept([Position; 2])
+  | erase(Position)
+  | resize(Change)
+  | dismiss
+  | undo
+  | redo
 
 // A sheet, as the positions of its scales along the row.
-data Model { ink: List<Int> = [], row: List<Int> = [], is_fill: Bool = false }
+data Model {
+  ink: List<Int> = [],
+  // The size of each scale of the ink, and of the guesses, as a percentage.
+  sizes: List<Int> = [],
+  percent: Int = 100,
+  row: List<Int> = [],
+  is_fill: Bool = false,
+  // A row that's off the sheet only shows at 100%, and is hidden at any other size.
+  is_off_sheet: Bool = false,
+  hidden: List<Int> = [],
+}
+
+fn size_of(scale: Stroke) -> Int { (scale.line.bounds.right - scale.line.bounds.left) / 3 }
 
 fn model_of(drawing: Drawing) -> Model {
+  expect drawing.sheet.row.all(guess => size_of(guess.strokes[0]) == drawing.sheet.percent)
   Model {
     ink: drawing.sheet.ink.map(position_of),
+    sizes: drawing.sheet.ink.map(size_of),
+    percent: drawing.sheet.percent,
+    is_off_sheet: drawing.sheet.first_offer is some(first)
+      and not first.ink[first.ink.size - 1].line.bounds.is_on_sheet(),
+    hidden: drawing.sheet.left_out.map(number => 3 + number),
     row: drawing.sheet.row.map(guess => position_of(guess.strokes[0])),
     is_fill: drawing.sheet.extent != :row,
   }
@@ -31,7 +60,14 @@ fn Timeline.follow(edit self, step: Step, y: F64) {
   sheet = copy @sheets[@now]
   match step {
     :start_row => {
-      for count in 1..=3 { @add(Model { ink: sheet.ink + [0, 1, 2][..count] }) }
+      for count in 1..=3 {
+        @add(Model {
+          ink: sheet.ink + [0, 1, 2][..count],
+          sizes: sheet.sizes + List.filled(count, 100),
+        })
+      }
+
+      @sheets[@now].is_off_sheet = not (0.0 < y < 8000.0)
       @sheets[@now].row = List.filled_by(15, i => 3 + i)
     }
     :start_fill => {
@@ -47,14 +83,25 @@ fn Timeline.follow(edit self, step: Step, y: F64) {
       @add(Model {
         ..sheet,
         ink: sheet.ink + batch,
+        sizes: sheet.sizes + List.filled(batch.size, sheet.percent),
         row: sheet.row.filter(one => not batch.has(one)),
       })
     }
     :erase(at) => {
       kept = List.filled_by(sheet.ink.size, i => i).filter(i => i != at)
-      @add(Model { ink: kept.map(i => sheet.ink[i]) })
+      @add(Model { ink: kept.map(i => sheet.ink[i]), sizes: kept.map(i => sheet.sizes[i]) })
     }
-    :dismiss => @sheets[@now] = Model { ink: sheet.ink }
+    :resize(change) => {
+      (percent, waiting) =
+        (sheet.percent + if change == :larger { 10 } else { -10 }, sheet.row + sheet.hidden)
+      if waiting.is_empty() or percent < 50 or percent > 150 { return }
+      @sheets[@now] = if sheet.is_off_sheet and percent != 100 {
+        Model { ..sheet, percent, row: [], hidden: waiting }
+      } else {
+        Model { ..sheet, percent, row: waiting, hidden: [] }
+      }
+    }
+    :dismiss => @sheets[@now] = Model { ink: sheet.ink, sizes: sheet.sizes }
     :undo => @now = max(@now - 1, 0)
     :redo => @now = min(@now + 1, @sheets.size - 1)
   }
@@ -86,6 +133,7 @@ fn take_step(edit drawing: Drawing, step: Step, y: F64) {
     }
     :accept(chosen) => drawing.accept(chosen.map(one => Int(one)))
     :erase(at) => drawing.erase([at])
+    :resize(change) => drawing.resize(change)
     :dismiss => drawing.dismiss()
     :undo => drawing.undo()
     :redo => drawing.redo()
