@@ -54,7 +54,9 @@ pub fn nth_scale(position: Int, origin: Origin = :drawn, y: F64 = 1000.0) -> Str
   Stroke(Doodle.scale.at(1000.0 + 400.0 * F64(position), y), origin: origin, millis: 500)
 }
 
-pub fn position_of(scale: Stroke) -> Int { (scale.line.bounds.left + scale.line.bounds.right - 1600) / 800 }
+pub fn position_of(scale: Stroke) -> Int {
+  (scale.line.bounds.left + scale.line.bounds.right - 1600) / 800
+}
 
 // A proposal to carry that row on from its third scale.
 pub fn more_scales(count: Int, y: F64 = 1000.0) -> Proposal {

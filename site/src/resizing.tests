@@ -4,6 +4,7 @@ import ./doodles { Doodle, between, by_shaky_hand, spaced, straight }
 import ./drawing { Drawing }
 import ./stroke { Pen }
 import ./subjects { Subject }
+import ./sweep
 import ./walls {
   Figure, five_bricks, five_downward, the_box, wall, bricks, brick_with_ends_last, are_at,
   are_strokes, brick_drawn_round, drawn_at, in_any_order, level, marks, middles_of_marks,
@@ -105,6 +106,13 @@ test "there's nothing to resize with no guesses, or with just the rest of a mark
   before = copy drawing.sheet
   drawing.resize(each(Change.all))
   expect drawing.offered().size == count and drawing.sheet == before
+}
+
+test "a tap still takes a small ring that has shrunk to a dot" {
+  var drawing = after_drawing(marks(:ring, 90.0, level(3, 1000.0, 2000.0, 200.0)))
+  resize_to(edit drawing, 50)
+  expect drawing.offered()[0].strokes[0].shape.is_dot()
+  expect sweep.tapped(vec(1800.0, 2000.0), drawing.offered(), 70.0) == 1
 }
 
 // Its tip is 190 from the middle of the guess at x = 4000.

@@ -106,6 +106,8 @@ pub type Guess {
   pub readonly center: Vec,
   // Which row of a fill it's in, if it's part of one.
   pub readonly row: Int?,
+  // Whether it had a dot before any resizing. A small ring that has shrunk to one doesn't count.
+  pub readonly has_a_dot: Bool,
   // Whether it's the rest of a mark that the artist has begun.
   pub readonly finishes_a_mark: Bool,
   // Its position among the guesses as they were first offered, which it keeps at any size.
@@ -122,7 +124,8 @@ pub fn Guess.new(
   proved require every stroke in strokes { stroke.origin == :guessed }
 
   center = center_of(strokes)
-  Guess { strokes, center, row, finishes_a_mark }
+  has_a_dot = strokes.any(stroke => stroke.shape.is_dot())
+  Guess { strokes, center, row, has_a_dot, finishes_a_mark }
 }
 
 pub fn Guess.numbered(self, number: Int) -> Guess { Guess { ..self, number } }
