@@ -203,7 +203,7 @@ pub fn Drawing.can_resize(self, change: Change) -> Bool {
 pub fn Drawing.resize(edit self, change: Change) {
   claim identical(@sheet.ink, old @sheet.ink) and identical(@history, old @history)
   claim if old @can_resize(change) {
-    @sheet.percent == old @sheet.percent + change.step
+    @sheet.percent == old @sheet.percent + (if change == :larger { 10 } else { -10 })
       and @sheet.first_offer is some(offered)
       and every guess in @sheet.row {
         offered.gave(guess, @sheet.percent) and offered.has_room_for(guess)

@@ -8,6 +8,7 @@ import ./swatch { Swatch }
 
 pub type Percent = Int where 50 <= it <= 150
 
+// Every percentage that the presses can reach.
 pub const sizes = List.filled_by(11, i => 50 + 10 * i)
 
 pub table Change | label: Str | step: Int {
@@ -59,6 +60,12 @@ pub spec fn FirstOffer.gave(self, guess: Guess, percent: Int) -> Bool {
 }
 
 pub fn numbered(guesses: [Guess]) -> List<Guess> {
+  claim result.size == guesses.size
+  claim every i in 0..guesses.size {
+    identical(result[i].numbered(guesses[i].number), guesses[i])
+      and identical(result[i].strokes, guesses[i].strokes)
+  }
+
   List.filled_by(guesses.size, i => guesses[i].numbered(i))
 }
 
