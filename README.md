@@ -93,7 +93,12 @@ percentage. A press past either end does nothing, and nor does one with nothing 
   filled as hatching. A row's own guesses need three tufts, even beside a row of them.
 - **A fill can be uneven where its rows meet,** down the middle of a loop or inside a sharp bend. It may
   leave a strip bare there, or let long marks overlap.
-- **The keyboard** can accept all, fill, undo or clear. It can't draw, accept one guess or erase one stroke.
+- **The pen reads resized guesses as they were inked,** once you've accepted them. So if you carry their row on by
+  hand at another size, its next guesses mix the two sizes, or there are none. One that's over half as large again
+  as your latest mark is an outline to later offers, as it can be from about 130%.
+- **A fill may put a whole mark over what's left of a resized one,** if you've erased some of its strokes.
+- **The keyboard** can accept all, fill, resize, undo or clear. It can't draw, accept one guess or erase one
+  stroke.
 - **Work can be lost.** *Clear* can't be undone after a reload, a browser that's killed can lose a minute,
   and a full one shows a notice but lets the tab close.
 
@@ -118,7 +123,7 @@ has been made three times as a whole.
   shortcut for that command.
 - Accepting moves just the chosen guesses from the row to the ink, and leaves the others in order.
 - Drawing adds just the stroke that was drawn. Erasing takes out just the strokes that it's given,
-  apart from printed ones. Suggesting, filling and dismissing leave the ink alone.
+  apart from printed ones. Suggesting, filling, resizing and dismissing leave the ink alone.
 - The only other ways that the pen's strokes reach the ink are undo, redo and reading what was saved.
 
 Telling a sweep from a stroke, which guesses and strokes a gesture passed over, and that each button
@@ -196,6 +201,28 @@ they copy your marks and that they're the nearest are only tested. test/crowded.
 21 sheets of 2,500 strokes, and allows a second, or more as the machine is slow. On one that ran at a little over
 half speed, most took under 0.8 seconds, and the slowest 1.2.
 
+### The rules of resizing
+
+**Resizing never changes the ink.** It's proved that it leaves the ink and the undo history as they were, that a
+press moves the size by just 10 points within 50% to 150% or changes nothing, and that drawing, erasing, dismissing
+and a new offer each leave it at 100%. That a press does take effect, where there's something to resize, is only
+tested.
+
+**What you accept is exactly what you saw pale.** What's proved above of accepting, undo and the tally holds at any
+size, and so does that accepting keeps the size. That the page draws the guesses that are on offer is only tested.
+
+**If you've accepted none, going back to 100% brings the very guesses that were first offered.** This is proved,
+after any presses. It's also proved that each guess is one of those, resized, with its pen and number of points,
+and that resizing never brings back one that has left the offer. Where its points go, and finding the rest of a
+begun mark, are only tested.
+
+**A resized guess touches no outline.** It's proved that none touches what was an outline when it was first offered,
+apart from a row's seam, and that none of a fill's doubles a mark that was there then. Guesses that you've accepted
+from the same offer don't stop the rest. Each size also goes through `offer.allowed` or `fill.allowed` again, but
+that this ends a row or keeps a fill in its area is only tested. So are that a guess is kept wherever it has room,
+and that a later fill keeps off resized marks. test/crowded.mjs gives a press the same time as a fill, and it
+usually takes less.
+
 ## How rows are spaced
 
 A row that starts in step with the one beside it stays in step, so that staggered rows stay staggered.
@@ -259,6 +286,7 @@ It's all in site/src.
 | Files | Their job |
 |-|-|
 | geometry, offer, fill, drawing, tally | The rules, with their claims |
+| resizing | The guesses at another size, with its claims |
 | crossing, undoing | Proofs of when segments meet, and of undo and redo |
 | curves, shape, stroke | Strokes, and when two are alike |
 | guesser, run, trend, track, edges, rows, forecast, reading | Finding a pattern and carrying it on |
