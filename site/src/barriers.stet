@@ -113,6 +113,15 @@ fn Corner.faces(self, x: F64, y: F64) -> Bool {
     and F64(@far.x - @at.x) * x + F64(@far.y - @at.y) * y <= 0.0
 }
 
+// Whether it may face some of this cell. It faces none of one that's all ahead or all behind.
+fn Corner.may_face(self, cell: Int) -> Bool {
+  low = point_of(cell)
+  [@near, @far].all(next => {
+    (x, y) = (next.x - @at.x, next.y - @at.y)
+    (low.x - @at.x) * x + (low.y - @at.y) * y + cell_size * (min(x, 0) + min(y, 0)) <= 0
+  })
+}
+
 // Where a plug from the corner ends on this segment, if that's the narrowest part of a narrow
 // opening. So a nook, where two lines meet, has none.
 fn plug_end(corner: Corner, segments: [Barrier], index: Int) -> Point? {
@@ -163,16 +172,20 @@ fn plugs_from(corner: Corner, first: Int, segments: [Barrier], near: [Int]) -> L
 fn Barriers.plugs_in(self, cell: Int) -> List<Barrier> {
   low = point_of(cell)
   high = Point { x: low.x + cell_size - 1, y: low.y + cell_size - 1 }
-  near = cells_round(low, high, narrowest_opening).flat_map(other => @cells[other].segments)
   var plugs = List<Barrier>()
   for index in @cells[cell].segments {
     stroke = @segments[index].first
     for is_end in [false, true] {
       if is_end and @segments.get(index + 1)?.first == stroke { continue }
       corner = corner_of(@segments, index, is_end)
-      if Bounds.between(low, high).has(corner.at) {
-        plugs.append(plugs_from(corner, stroke, @segments, near))
+      if not Bounds.between(low, high).has(corner.at) { continue }
+
+      var near = List<Int>()
+      for other in cells_round(corner.at, corner.at, narrowest_opening) {
+        if corner.may_face(other) { near.extend(@cells[other].segments) }
       }
+
+      plugs.append(plugs_from(corner, stroke, @segments, near))
     }
   }
 

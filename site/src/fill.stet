@@ -94,11 +94,18 @@ fn retraces(line: Line, other: Line) -> Bool {
     and line.points.all(a => other.points.any(b => is_near(a.x, b.x) and is_near(a.y, b.y)))
 }
 
+// Most lines are far apart, which is quicker to tell.
+fn is_same(line: Line, other: Line) -> Bool {
+  claim result == (line.points == other.points)
+
+  other.bounds.has(line.points[0]) and line.points == other.points
+}
+
 // Whether the guess would go over these strokes again. Marks that abut can share a side, so where
 // only a part of it would, that has to be the very same line.
 pub fn doubles(guess: Guess, strokes: [Stroke]) -> Bool {
   guess.strokes.all(part => strokes.any(other => retraces(part.line, other.line)))
-    or guess.strokes.any(part => strokes.any(other => part.line.points == other.line.points))
+    or strokes.any(other => guess.strokes.any(part => is_same(part.line, other.line)))
 }
 
 // Whether this guess or its way touches the other stroke.

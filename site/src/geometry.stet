@@ -32,6 +32,14 @@ fn Bounds.overlaps(self, other: Bounds) -> Bool {
   @left <= other.right and other.left <= @right and @top <= other.bottom and other.top <= @bottom
 }
 
+// Whether this overlaps the box round two points. It's asked so often that the box isn't built.
+fn Bounds.overlaps_between(self, a: Point, b: Point) -> Bool {
+  (@left <= a.x or @left <= b.x)
+    and (a.x <= @right or b.x <= @right)
+    and (@top <= a.y or @top <= b.y)
+    and (a.y <= @bottom or b.y <= @bottom)
+}
+
 pub fn Bounds.between(a: Point, b: Point) -> Bounds {
   Bounds { left: min(a.x, b.x), top: min(a.y, b.y), right: max(a.x, b.x), bottom: max(a.y, b.y) }
 }
@@ -65,7 +73,7 @@ pub fn segments_meet(a: Point, b: Point, c: Point, d: Point) -> Bool {
   claim result == crossing.share_a_point(a, b, c, d)
 
   proof crossing.sides_decide(a, b, c, d)
-  Bounds.between(a, b).overlaps(Bounds.between(c, d))
+  Bounds.between(a, b).overlaps_between(c, d)
     and not are_on_one_side(side(a, b, c), side(a, b, d))
     and not are_on_one_side(side(c, d, a), side(c, d, b))
 }
@@ -92,7 +100,7 @@ pub fn Line.meets_segment(self, other: Line, at: Int) -> Bool {
   }
 
   (from, to) = (other.points[at], other.points[at + 1])
-  if not @bounds.overlaps(Bounds.between(from, to)) { return false }
+  if not @bounds.overlaps_between(from, to) { return false }
   for i in 0..@points.size - 1 {
     if segments_meet(@points[i], @points[i + 1], from, to) { return true }
   }
