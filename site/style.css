@@ -86,10 +86,20 @@ h1 em { color: var(--primary-text); font-weight: 400 }
 .nib { width: 1.25rem; fill: none; stroke: currentColor; stroke-linecap: round }
 .swatch { width: 1.15rem; height: 1.15rem; border-radius: 50%; box-shadow: 0 0 0 1.5px var(--paper) }
 
-/* A finger's buttons give up some height, so that all fifteen fit beside a tablet's sheet. */
+/* The buttons give up some height, so that all fifteen fit beside the sheet. */
 
-@media (pointer: coarse) and (width > 60rem) {
-  .toolbar button { min-height: 0; height: clamp(2rem, (100dvh - 13.5rem) / 15, 2.75rem) }
+@media (width > 60rem) {
+  .toolbar button { min-height: 0; height: clamp(1.5rem, (100dvh - 12.75rem) / 15, 2rem) }
+}
+
+@media (width > 60rem) and (pointer: coarse) {
+  .toolbar button { height: clamp(2rem, (100dvh - 13.5rem) / 15, 2.75rem) }
+}
+
+/* Where they still don't fit, a scrollbar has its room from the start, so that it never moves the sheet. */
+
+@media (width > 60rem) and ((height < 35.5rem) or ((pointer: coarse) and (height < 43.5rem))) {
+  .toolbar { overflow-y: scroll }
 }
 
 /* Its height is fixed, so that the sheet never moves under the pen. */

@@ -193,7 +193,7 @@ test("a palm that rests for long opens no menu", async () => {
 });
 
 test("the switch doesn't move the sheet from under the stylus as it appears", async () => {
-  for (const [width, height] of [[1280, 800], [1024, 600], [820, 1180], [390, 800]]) {
+  for (const [width, height] of [[1280, 800], [1366, 650], [1024, 600], [1024, 500], [820, 1180], [390, 800]]) {
     await tablet.startAfresh(width, height);
     const before = await sheetBox();
     await stylus.putDown([1000, 1000]);
