@@ -220,8 +220,8 @@ begun mark, are only tested.
 apart from a row's seam, and that none of a fill's doubles a mark that was there then. Guesses that you've accepted
 from the same offer don't stop the rest. Each size also goes through `offer.allowed` or `fill.allowed` again, but
 that this ends a row or keeps a fill in its area is only tested. So are that a guess is kept wherever it has room,
-and that a later fill keeps off resized marks. test/crowded.mjs gives a press the same time as a fill, and it
-usually takes less.
+and that a later fill keeps off resized marks. slow/resizing.mjs gives a press the same time as a fill, and it
+usually takes less. That script is run by hand, as its first lines say.
 
 ## How rows are spaced
 
