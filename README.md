@@ -104,62 +104,65 @@ percentage. A press past either end does nothing, and nor does one with nothing 
 
 ## The rules that it keeps
 
-The guesser can propose anything, and a small proved check, `offer.allowed`, decides what's shown. What's
-said here of suggesting and of outlines is about a row's guesses. A fill has its own check, `fill.allowed`,
-and [its own rules](#the-rules-of-a-fill).
+The guesser can propose anything, and a small proved check decides what's shown: `offer.allowed` for a row, and
+`fill.allowed` for [a fill](#the-rules-of-a-fill). Each rule below says how much of it is proved. These gaps apply
+to them all:
 
-**Nothing is suggested until three similar marks have been drawn.** It's proved that no guess is
-allowed until each stroke of the pattern has three like it on the sheet, drawn by hand. It's also
-proved that the marks that are carried on are the last on the sheet, that each is like its fellow in
-the next repeat, and that each guessed stroke has the pen, the time and the number of points of one of
-them. What counts as alike, that a pattern is found at all, and that a guess keeps its mark's shape are
-only tested. The proof counts strokes, so it's also only tested that a mark of several, such as a cross,
-has been made three times as a whole.
+- **Where the guesses go, and all that the page shows, are only tested.** That includes how thick a stroke is
+  painted. [REVIEWS.md](REVIEWS.md) has cases that the tests miss.
+- **Which strokes are alike, and which make up one mark, are only tested.** The proofs take those answers on trust.
+- **Two strokes touch if their center lines meet,** however thick they are.
+- **The rules on outlines and areas are proved of the guesses as they're first offered.** Less is proved
+  [at other sizes](#the-rules-of-resizing).
+- **The proofs don't rule out a panic,** or a call that never finishes.
+
+**Nothing is suggested until three similar marks have been drawn.** It's proved that a row has no guesses until
+each stroke of its pattern has been drawn by hand three times. It's also proved that the row carries on the last
+strokes that were inked, that those repeat, and that each guessed stroke takes its color, nib and time from one of
+them. It's only tested that a pattern is found at all, that a guess keeps its mark's shape, and that a mark of
+several strokes, such as a cross, has been made three times as a whole.
 
 **Guesses never become ink without being accepted.** These are proved:
 
-- Whatever is pressed, the page can only accept guesses by the command *Accept all*, which inks just
-  those on offer, or by lifting the pen, which inks just those that its gesture chose. A is the only
-  shortcut for that command.
-- Accepting moves just the chosen guesses from the row to the ink, and leaves the others in order.
+- There are just two ways to accept. *Accept all* inks just the guesses on offer, and A is its only shortcut.
+  Lifting the pen inks just those that its gesture chose.
+- Accepting moves just the chosen guesses to the ink, and leaves the others in order.
 - Drawing adds just the stroke that was drawn. Erasing takes out just the strokes that it's given,
   apart from printed ones. Suggesting, filling, resizing and dismissing leave the ink alone.
 - The only other ways that the pen's strokes reach the ink are undo, redo and reading what was saved.
 
-Telling a sweep from a stroke, which guesses and strokes a gesture passed over, and that each button
-and event runs the right command are only tested. So are the download, and that only ink is saved.
+Telling a sweep from a stroke is only tested, and a stroke that's taken for a sweep does accept guesses. Also only
+tested are which guesses and strokes a gesture passed over, that each button and event runs the right command, and
+that only ink is saved and downloaded.
 
-**Guesses stop at an existing outline.** It's proved that a proposed row is cut just before the first
-guess that would touch an outline or step over one. To touch is to share a point, by the lines' middles
-and not their thickness. The steps are straight, from the middle of your last stroke to the middle of
-each guess in turn, and from there through the middles of its own strokes. Finding those middles, and
-rounding them to the grid, are only tested.
+**Guesses stop at an existing outline.** It's proved that a row is cut just before the first guess that would
+touch an outline or step over one. A step is a straight line from the middle of one mark to the middle of the next,
+and on through the middles of that one's strokes. Finding those middles is only tested.
 
-- It's proved that an outline is any stroke of the ink, except one of yours or the pen's that's like
-  the row's own marks, is at most half as large again, and is found to be
-  [in a row](#what-counts-as-a-row). Finding its row is only tested.
-- Apart from that rule, it's proved that no guess touches a stroke that's unlike the row's marks, whoever
-  inked it, unless it's the one that the row follows.
-- Stitches cross the edge that they follow. So if your latest repeat touches the stretch of outline that
-  the row runs along, its guesses may touch that stretch too. It's proved that this takes such a touch.
-  That the stretch ends at the next corner is only tested.
-- An outline that resembles the marks is only followed if your latest repeat touches it, which is only
+- **Every stroke of the ink is an outline,** except one of yours or the pen's that's like the row's own marks, is at
+  most half as large again, and is [in a row](#what-counts-as-a-row). That's proved, but finding its row is only
   tested.
+- **No guess touches a stroke that's unlike the row's marks,** unless it's the one that the row follows. That's
+  proved too, and doesn't depend on finding rows.
+- **Stitches may cross their seam,** which is the stretch of outline that the row runs along. It's proved that
+  they only do if your latest repeat touches it. It's only tested that a seam ends at the next corner.
+- **An outline that resembles the marks** is only followed if your latest repeat touches it. That's only tested.
 
-The guesser ends a row sooner at the edge of the sheet, at the end of what it follows, after one lap of
-a loop, and where a guess would land on a mark that's already there, unless they're straight lines that
-cross. So that a row goes on as far as an outline is only tested.
+It's only tested that a row goes on as far as an outline. It ends sooner at the edge of the sheet, at the end of
+what it follows, after one lap of a loop, and where a guess would land on a mark that's already there, unless
+they're straight lines that cross.
 
 **One undo removes exactly the batch that was last accepted.** It's proved that an undo after accepting
 puts the sheet back exactly as it was, with those guesses pale again, even if you've dismissed the rest.
 If you've drawn, erased or accepted once since, the first undo takes that back, and the second the
 batch. It's also proved that undo and redo cancel each other exactly. Going back more than two steps is
-only tested, as far as the 200 that are kept.
+only tested, as far as the 200 that are kept. After a reload, or once another tab has changed the same sheet, the
+earlier steps can't be undone.
 
-**After a stylus, no touch changes the ink or the guesses unless *Fingers draw* is on.** It's proved that
-while the switch is off, no gesture that's recorded as a touch's is under way, even one that began
-earlier. Telling a touch from a stylus, that a stylus turns the switch off, and that a touch can't lift
-another pointer's gesture or move the sheet are only tested. Stet's page tests have no stylus, so
+**After a stylus, no touch on the sheet changes the ink or the guesses unless *Fingers draw* is on.** Touches still
+work the buttons. It's proved that while the switch is off, nothing that the page takes for a touch is drawing or
+erasing, even if it began earlier. Telling a touch from a stylus, that a stylus turns the switch off, and that a
+touch can't end another pointer's stroke or move the sheet are only tested. Stet's page tests have no stylus, so
 test/stylus.mjs sends Chromium the events of one.
 
 **Beside evenly spaced rows, the guesses keep your spacing to within a quarter.** This is only tested.
@@ -169,59 +172,63 @@ test/stylus.mjs sends Chromium the events of one.
 accept is counted as the pen's and none as yours, and that the percentage is the pen's share, rounded
 down.
 
-Where the guesses go, and all that the page shows, are only tested. The proofs are about calls that
-finish, and don't rule out a panic.
-
 ### The rules of a fill
 
 What's proved above of accepting, undo and the tally holds for a fill's guesses too. It's also proved that
 offering a fill leaves the ink and the undo history as they were, and shows at most 500 guesses.
 
-**No guess of a fill touches an outline, or lies outside the area.** It's proved that no stroke of a guess
-touches an outline, even a seam, and that an unbroken path leads to each from your last mark without
-touching one or leaving the sheet. An outline is what would have stopped your row when you drew it, any
-guess accepted since that would, and a mark that you've only begun. Apart from that rule, it's proved that
-no guess touches a stroke that's unlike your marks. Finding the middle of your last whole mark, where the path
-starts, is only tested. So is that **an opening under 120 is closed,** against a slow model that slides a
-coin about.
+**No guess of a fill touches an outline, or lies outside the area.** It's proved that no guess touches an outline,
+even a seam, or any stroke that's unlike your marks. It's also proved that a path leads to each guess from your last
+mark, without touching an outline or leaving the sheet. Here an outline is any stroke that would stop your row,
+including an accepted guess, or a mark that you've only begun. Finding the middle of your last mark, where the path
+starts, is only tested.
 
-**A fill never doubles a mark.** It's proved that no guess has the very same line as a stroke of the ink,
-and that none retraces the ink or an earlier guess, to within 15 in all its strokes. That it keeps further off
-than that, and that asking again offers just what's missing, are only tested.
+**An opening under 120 wide is closed.** This is only tested, against a slow model that slides a coin about.
+
+**A fill never doubles a mark.** It's proved that no stroke of a guess is an exact copy of one that's already inked
+in that place. It's also proved that each guess passes a check for retracing the ink or another guess, to within 15.
+That check itself is only tested. So is keeping further off than that, or off a mark of another size.
 
 **A fill needs three similar marks by hand.** It's proved that it shows nothing until each stroke of the
-pattern has three like it, drawn by hand. That it also needs two rows is only tested.
+pattern has been drawn by hand three times. That it also needs two rows is only tested.
 
 **A fill keeps your pattern and your distance between rows, whether a mark takes one stroke or several.** This is
-only tested, on generated rows of bricks, pairs, fans and tufts, with their strokes in any order. So is that
-**strokes that join are offered, left out and accepted together,** in a row's guesses too.
+only tested, on generated rows of bricks, pairs, fans and tufts, with their strokes in any order.
 
-A fill that showed nothing would keep all the proved rules. That it covers the area, where its guesses go, that
-they copy your marks and that they're the nearest are only tested. test/crowded.mjs times it in Chromium, on
-21 sheets of 2,500 strokes, and allows a second, or more as the machine is slow. On one that ran at a little over
-half speed, most took under 0.8 seconds, and the slowest 1.2.
+**Strokes that join are offered, left out and accepted together,** in a row or a fill. This is only tested.
+
+**A fill covers the area.** This is only tested, since a fill that showed nothing would keep all the proved rules.
+So "The area is full" isn't proved. Nor is it proved that the guesses copy your marks, that they're the nearest, or
+that asking again offers just what's missing.
+
+test/crowded.mjs times a fill in Chromium, on 21 sheets of 2,500 strokes, and allows a second, or more as the
+machine is slow. On one that ran at a little over half speed, most took under 0.8 seconds, and the slowest 1.2.
 
 ### The rules of resizing
 
-**Resizing never changes the ink.** It's proved that it leaves the ink and the undo history as they were, that a
-press moves the size by just 10 points within 50% to 150% or changes nothing, and that drawing, erasing, dismissing
-and a new offer each leave it at 100%. That a press does take effect, where there's something to resize, is only
-tested.
+**Resizing never changes the ink.** This is proved, and so is that it leaves the undo history alone.
+
+**The size goes by tenths from 50% to 150%, and lasts for one offer.** It's proved that a press moves the percentage
+by 10 or changes nothing, that accepting keeps it, and that drawing, erasing, dismissing and a new offer each put it
+back to 100%. It's only tested that a press takes effect when it should.
+
+**Each guess shrinks or grows about its own middle, as a whole.** This is only tested, and so is that the rest of a
+begun mark keeps its size. It's proved that each is made from one of the first guesses, with the same color and nib,
+and that one you've accepted isn't offered again.
 
 **What you accept is exactly what you saw pale.** What's proved above of accepting, undo and the tally holds at any
-size, and so does that accepting keeps the size. That the page draws the guesses that are on offer is only tested.
+size. That the page shows the guesses that are on offer is only tested.
 
 **If you've accepted none, going back to 100% brings the very guesses that were first offered.** This is proved,
-after any presses. It's also proved that each guess is one of those, resized, with its pen and number of points,
-and that resizing never brings back one that has left the offer. Where its points go, and finding the rest of a
-begun mark, are only tested.
+however often you've pressed *Smaller* and *Larger*.
 
-**A resized guess touches no outline.** It's proved that none touches what was an outline when it was first offered,
-apart from a row's seam, and that none of a fill's doubles a mark that was there then. Guesses that you've accepted
-from the same offer don't stop the rest. Each size also goes through `offer.allowed` or `fill.allowed` again, but
-that this ends a row or keeps a fill in its area is only tested. So are that a guess is kept wherever it has room,
-and that a later fill keeps off resized marks. slow/resizing.mjs gives a press the same time as a fill, and it
-usually takes less. That script is run by hand, as its first lines say.
+**A resized guess touches no outline.** This is proved of the outlines that were there when it was first offered,
+apart from a row's seam. Guesses that you've accepted from the same offer don't count as outlines. It's also proved
+that a resized fill passes the same check against doubling a mark. It's only tested that a resized row never steps
+over an outline, that a resized fill stays in its area, and that a guess is kept wherever it has room.
+
+slow/resizing.mjs gives a press the same time as a fill, and it usually takes less. That script is run by hand, as
+its first lines say.
 
 ## How rows are spaced
 
