@@ -66,3 +66,71 @@ already answered, such as fences and *Clear*.
   changes.
 - **Should two tufts beside a row of them bring any guesses?** They bring twelve single blades that spin. If those
   are accepted, a fill puts blades across some of them.
+
+## 2027-01-08, a second look, away from resizing (e949355)
+
+I drove the built page in Chromium, and looked at erasing, zooming, other windows and keyboards, long rows, and marks
+that are tiny or scribbled. These behaved: sweeps round a circle, refilling an erased patch, a second row beside one
+with a hole, *Download*, and two tabs while storage is full. I also made about 9,000 random strokes and presses on 228
+sheets. None panicked, each *Accept all* inked just what was pale, its undo was exact, and a reload kept the ink. The
+slowest was a fill of 2,000 strokes, which took 4 seconds on a busy machine. I saw no proved rule fail.
+
+Each case starts on an empty Blank sheet, in a window of 1280 by 800, unless it says otherwise. "The rings" are the
+ticket's: 300 across, at y = 2000 and x = 1000, 1500 and 2000.
+
+### Bugs
+
+**1. Erasing or skipping one mark of an even row makes the rest of its guesses uneven.**
+
+- **Input:** Draw the rings, and press A. Seven more are pale, every 500 from x = 8500. Erase the ring at x = 5500.
+- **Right:** Those same seven, or none. Every ring on the sheet is still on the same steps of 500, and nothing
+  alternates. README.md says that the guesses carry on a plain change of spacing, and there's been none.
+- **Seen:** The pen reads "2 marks in turn", and offers rings at x = 8350, 9350, 9700, 10200, 10800, 11300 and 11650.
+  So the gaps run from 350 to 1000. Erasing any other ring from x = 2500 to 7500 also puts them out of step.
+- **Bricks too:** Draw one-stroke bricks 500 by 200, at x = 1000, 1600 and 2200. Sweep as far as x = 7000, and erase
+  the one at 5800. The guesses start at 7750 and not 7600, and are 600 and 750 apart in turn.
+- **Without the eraser:** Draw the rings. Sweep from x = 2500 to 4500 and from 5500 to 7000, and draw a ring at 7500.
+  The guesses are at x = 7850, 8850, 9200, 9700 and so on.
+
+**2. In a wide window, zooming and moving can put the whole sheet out of sight.**
+
+- **Input:** In a window of 1366 by 650 or 1920 by 950, open Scales. Press *Zoom in* three times, pick *Move the
+  sheet*, and drag across it to the left three times.
+- **Right:** The sheet stops when its right edge meets the frame's, as it does at 1280 by 800. The guide to
+  extra/zoomable says that the picture can't be lost, and that it covers the frame or is in the middle of it.
+- **Seen:** The frame is empty, with the sheet's right edge about 500 pixels or more beyond its left side. No ink is
+  lost, and dragging back finds it. Before any zooming, the sheet is at the left of the frame and not in the middle.
+- **A phone on its side** (844 by 390) needs no drag. Three presses of *Zoom in* leave only a strip of the sheet's
+  right edge, about 110 pixels wide, and the rest of the frame is bare.
+
+**3. Zoomed in, three different marks bring guesses, and are painted as blobs.**
+
+- **Input:** Press *Zoom in* three times, and pick the fine nib. At y = 4000, draw a ring 48 across at x = 5400, an
+  upright dash 48 long at 5500, and a vee 40 by 30 at 5600. Each is about 20 pixels on the screen.
+- **Right:** No guesses, since SPEC.md says that nothing is suggested until three similar marks have been drawn. The
+  same marks a fifth larger bring none, and are painted as thin lines.
+- **Seen:** Twelve guesses. The three strokes are painted so thick that the ring is nearly solid, and larger than a
+  ring that's drawn 58 across. The painting is like the last review's third bug, but here it's the artist's own ink.
+
+**4. A long row ends in open paper.**
+
+- **Input:** Draw three upright lines 400 long, at y = 1200 and x = 500, 550 and 600. Press A until nothing is pale.
+- **Right:** Hatching up to the edge of the sheet. README.md lists where a row ends, and gives no limit on its length.
+- **Seen:** It ends at x = 8450, after 160 lines, and the page says to start another row. One more line by hand sets
+  it going again. Stitches 100 apart, just inside a circle 7000 across, end after 200 guesses and leave a gap.
+
+### For the owner to decide
+
+- **Should a tap that trembles still accept a guess?** Put a stylus on a pale ring, and let it move half a pixel to
+  and fro ten times. That inks a dot and dismisses the guesses. The second click of a double click does so too. After
+  that, F no longer brings a fill back, though an undo does.
+- **Should hatching that touches both sides of a band bring guesses?** Draw level lines at y = 2000 and 2600, and three
+  uprights 300 apart that overshoot both by 40. There are none, and the page says "The row has reached an outline."
+  It's the same for rings on each side of a stem in turn, if they don't touch it. README.md's rules allow both.
+- **Should [ and ] work where they're typed with Option?** A [ that comes with Alt held, as a German Mac sends it, does
+  nothing. I only simulated that key. The buttons work.
+- **Should a stroke that leaves the sheet draw along its edge?** Go from (2000, 1000) up off the sheet, and come back
+  at (8000, 1000). The two parts are joined by a line along the top.
+- **Should a short sweep accept on a phone?** At 390 wide, press *Show me* and accept two dozen. A drag from the middle
+  of the last leaf to that of the last berry is inked as a line, though the page says to drag along them. At 1280 it
+  accepts both.
