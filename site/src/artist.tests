@@ -2,6 +2,8 @@
 import test_tabs { BrowserTab, css, open_tab }
 import ./curves { Vec, vec }
 import ./doodles { Doodle }
+import ./stroke { Stroke }
+import ./walls { level, marks }
 
 pub fn blank_sheet() -> BrowserTab {
   tab = open_tab("/")
@@ -64,3 +66,48 @@ pub fn draw_three_scales(tab: BrowserTab) {
 pub fn row(from: Int, to: Int) -> List<(Int, Int)> {
   List.filled_by((to - from) / 400 + 1, i => (from + 400 * i, 1000))
 }
+
+pub fn draw(tab: BrowserTab, strokes: [Stroke]) {
+  for stroke in strokes { drag(tab, stroke.curve()) }
+}
+
+// A circle with enough points that it keeps its width when it's smoothed.
+pub fn circle(x: F64, y: F64 = 2000.0, across: F64 = 300.0) -> List<Vec> {
+  List.filled_by(25, i => vec(x, y) + curves.toward((15.0 * F64(i)).to_radians()) * (across / 2.0))
+}
+
+pub fn draw_the_rings(tab: BrowserTab) {
+  for x in [1000.0, 1500.0, 2000.0] { drag(tab, circle(x)) }
+}
+
+pub fn with_the_rings() -> BrowserTab {
+  tab = blank_sheet()
+  draw_the_rings(tab)
+  tab
+}
+
+pub fn press(tab: BrowserTab, key: Str, times: Int) {
+  for _ in 0..times { tab.press(key) }
+}
+
+pub fn tally_in(tab: BrowserTab) -> List<Text> { tab.texts(css(".savings dd"))[..2] }
+
+// Whether the boxes are those of these marks, give or take 30 in place and 15 in size. A mark's
+// ribbon is wider than its line, by up to `swell`.
+pub fn are_round(boxes: [(Vec, Vec)], meant: [Stroke], swell: F64 = 16.2) -> Bool {
+  boxes.size == meant.size and meant.all(mark => {
+    bounds = mark.line.bounds
+    size = vec(F64(bounds.right - bounds.left), F64(bounds.bottom - bounds.top))
+    boxes.any(((low, high)) => {
+      over = high - low - size
+      curves.distance((low + high) / 2.0, walls.place_of(mark)) <= 30.0
+        and [over.x, over.y].all(more => -15.0 <= more <= 15.0 + swell)
+    })
+  })
+}
+
+pub fn rings(count: Int, from: F64, across: F64) -> List<Stroke> {
+  marks(:ring, across, level(count, from, 2000.0, 500.0))
+}
+
+pub fn shows(tab: BrowserTab, meant: [Stroke]) -> Bool { are_round(boxes_in(tab, ".guesses"), meant) }

@@ -1,58 +1,16 @@
 import test_tabs { BrowserTab, css, open_blank_tab, role, wait }
-import ./artist { blank_sheet, boxes_in, drag, paths_in, put_down }
-import ./curves { Vec, vec }
+import ./artist {
+  are_round, blank_sheet, boxes_in, circle, drag, draw, draw_the_rings, paths_in, press, put_down,
+  rings, shows, tally_in, with_the_rings,
+}
+import ./curves { vec }
 import ./doodles { straight }
 import ./stroke { Stroke }
 import ./walls { brick_with_ends_last, drawn_at, five_bricks, level, marks, the_box, wall }
 
 with test_tabs
 
-fn draw(tab: BrowserTab, strokes: [Stroke]) {
-  for stroke in strokes { drag(tab, stroke.curve()) }
-}
-
-// A circle with enough points that it keeps its width when it's smoothed.
-fn circle(x: F64) -> List<Vec> {
-  List.filled_by(25, i => vec(x, 2000.0) + curves.toward((15.0 * F64(i)).to_radians()) * 150.0)
-}
-
-fn draw_the_rings(tab: BrowserTab) {
-  for x in [1000.0, 1500.0, 2000.0] { drag(tab, circle(x)) }
-}
-
-fn with_the_rings() -> BrowserTab {
-  tab = blank_sheet()
-  draw_the_rings(tab)
-  tab
-}
-
-fn press(tab: BrowserTab, key: Str, times: Int) {
-  for _ in 0..times { tab.press(key) }
-}
-
 fn percent_in(tab: BrowserTab) -> Text { tab.texts(css(".sizes span"))[0] }
-
-fn tally_in(tab: BrowserTab) -> List<Text> { tab.texts(css(".savings dd"))[..2] }
-
-// Whether the boxes are those of these marks, give or take 30 in place and 15 in size. A mark's
-// ribbon is wider than its line, by up to `swell`.
-fn are_round(boxes: [(Vec, Vec)], meant: [Stroke], swell: F64 = 16.2) -> Bool {
-  boxes.size == meant.size and meant.all(mark => {
-    bounds = mark.line.bounds
-    size = vec(F64(bounds.right - bounds.left), F64(bounds.bottom - bounds.top))
-    boxes.any(((low, high)) => {
-      over = high - low - size
-      curves.distance((low + high) / 2.0, walls.place_of(mark)) <= 30.0
-        and [over.x, over.y].all(more => -15.0 <= more <= 15.0 + swell)
-    })
-  })
-}
-
-fn rings(count: Int, from: F64, across: F64) -> List<Stroke> {
-  marks(:ring, across, level(count, from, 2000.0, 500.0))
-}
-
-fn shows(tab: BrowserTab, meant: [Stroke]) -> Bool { are_round(boxes_in(tab, ".guesses"), meant) }
 
 test "smaller guesses keep their places, and a tap inks one as it was shown, with its pen" {
   set_time_limit(120s)
