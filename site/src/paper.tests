@@ -1,5 +1,6 @@
 import test_tabs { BrowserTab, css, open_tab, wait }
 import ./curves { Vec, vec }
+import ./artist
 
 with test_tabs
 
@@ -30,4 +31,58 @@ test "on a phone on its side, zooming in keeps the middle of the sheet in view" 
   tab = in_window(844, 390)
   for _ in 0..3 { zoom_in(tab) }
   expect curves.distance(Framing(tab).middle(), vec(6000.0, 4000.0)) < 30.0
+}
+
+// Across and down, the sheet covers its frame or is in the middle of it, and it isn't stretched.
+fn Framing.is_right(self) -> Bool {
+  (size, beyond) = (@high - @low, @frame - @high)
+  size.x.is_near(1.5 * size.y, 1.0)
+    and [(@low.x, beyond.x), (@low.y, beyond.y)].all(((before, after)) => {
+      max(before, after) < 1.0 or before.is_near(after, 2.0)
+    })
+}
+
+const windows = [
+  (1366, 650), (1920, 950), (1440, 790), (844, 390), (390, 800), (2560, 500), (1000, 1400),
+]
+
+test "in any window, the sheet covers its frame or is in the middle, and zooming keeps the middle" {
+  set_time_limit(120s)
+  (width, height) = each(windows)
+  tab = in_window(width, height)
+  whole = Framing(tab)
+  expect whole.is_right() and min(whole.low.x, whole.low.y).is_near(0.0, 1.0)
+  for _ in 0..3 {
+    zoom_in(tab)
+    expect Framing(tab).is_right()
+    expect curves.distance(Framing(tab).middle(), vec(6000.0, 4000.0)) < 30.0
+  }
+}
+
+// The points are in the frame's pixels.
+fn drag_in_frame(tab: BrowserTab, from: Vec, to: Vec) {
+  tab.point_at(css(".zoomable-frame"), from.x, from.y)
+  tab.pointer_down()
+  tab.point_at(css(".zoomable-frame"), to.x, to.y)
+  wait(200ms)
+  tab.pointer_up()
+}
+
+test "in any window, moving stops with a corner of the sheet in the frame's, and ink lands under the pen" {
+  set_time_limit(120s)
+  (width, height) = each(windows)
+  tab = in_window(width, height)
+  for _ in 0..3 { zoom_in(tab) }
+  frame = Framing(tab).frame
+  for (from, to, drags) in [(0.7, 0.1, 6), (0.1, 0.9, 8)] {
+    tab.click("Move the sheet")
+    for _ in 0..drags { drag_in_frame(tab, frame * from, frame * to) }
+    moved = Framing(tab)
+    expect (if from < to { moved.low } else { moved.high - frame }).length() < 2.0
+
+    tab.click("Pen")
+    drag_in_frame(tab, frame * 0.4, frame * 0.6)
+    inked = artist.middles_in(tab, ".ink").last() else panic("no ink")
+    expect curves.distance(inked, moved.middle()) < 15.0
+  }
 }
