@@ -30,6 +30,8 @@ in Chromium, with simulated hands.
   it off. A reload starts afresh, so a palm can still draw before the first stylus stroke.
 - **A mouse** always works, and brings no switch. While fingers can draw, a stylus or a mouse takes over
   from a touch that's down.
+- **In any window, the sheet covers its frame or is in the middle of it,** across and down. *Zoom in* keeps the
+  middle of the view, and *Move the sheet* stops at the sheet's edges.
 - **The tally** counts the strokes on the sheet. The time saved is how long the pen was down for the
   strokes that were copied. The marks of *Show me* count as drawn by hand.
 

@@ -34,6 +34,10 @@ h1 em { color: var(--primary-text); font-weight: 400 }
 
 .easel { margin: 0; padding: 0.75rem; background: light-dark(#ded5c3, #161513); border-radius: 0.875rem; overflow: hidden }
 
+/* Zoomable measures and moves the box round the sheet, so that has to have the sheet's shape in any frame. */
+.easel { container-type: size }
+.easel .zoomable-fit { width: min(100cqw, 100cqh * 3 / 2); margin-inline: auto }
+
 #paper { background: var(--paper); cursor: crosshair; touch-action: none; user-select: none }
 
 .mark {
