@@ -86,3 +86,15 @@ test "in any window, moving stops with a corner of the sheet in the frame's, and
     expect curves.distance(inked, moved.middle()) < 15.0
   }
 }
+
+test "a sheet that was zoomed and moved still fits its frame once the phone has been turned" {
+  (before, after) = each(((390, 800), (844, 390)), ((844, 390), (390, 800)))
+  tab = in_window(before.0, before.1)
+  for _ in 0..each(1, 3) { zoom_in(tab) }
+  tab.click("Move the sheet")
+  frame = Framing(tab).frame
+  for _ in 0..4 { drag_in_frame(tab, frame * 0.1, frame * 0.9) }
+  tab.resize(after.0, after.1)
+  wait(1s)
+  expect Framing(tab).is_right()
+}
