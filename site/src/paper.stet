@@ -1,5 +1,8 @@
 // The sheet, and all that's drawn on it.
+import browser
+import extra/gestures { Motion }
 import extra/zoomable { Zoomable }
+import extra/zoomable/zoom { Extent, Zoom }
 import ./curves
 import ./demo
 import ./desk
@@ -8,9 +11,34 @@ import ./paths
 import ./pointer
 import ./stroke { Guess, Stroke }
 
+const most_zoom = 6.0
+
+// Zoomable only stops the sheet at the frame's edges as it moves, so this is a move of no distance.
+fn fit_to_frame(edit shown: Zoom, width: F64, height: F64) {
+  scale = min(width / F64(sheet_width), height / F64(sheet_height))
+  across = Extent(width, scale * F64(sheet_width))
+  down = Extent(height, scale * F64(sheet_height))
+  shown.follow(Motion { x: width / 2.0, y: height / 2.0 }, across, down, most_zoom)
+}
+
 // A press that draws doesn't focus the frame, and holding the pen or a palm still opens no menu.
 pub view Paper() {
-  <Zoomable label="Sheet" most={6.0} fills={true}>
+  var shown = Zoom()
+
+  fn watch_size(frame: HTMLElement) {
+    ResizeObserver(_ => {
+      box = frame.get_bounding_client_rect()
+      fit_to_frame(edit @shown, box.width, box.height)
+    }).observe(frame)
+  }
+
+  <Zoomable
+    label="Sheet"
+    zoom={edit @shown}
+    most={most_zoom}
+    fills={true}
+    on.mount={watch_size(element)}
+  >
     <svg
       id="paper"
       data-tool={desk.tool.name}
