@@ -1,0 +1,58 @@
+import test_tabs { BrowserTab, css, open_blank_tab }
+import ./artist { blank_sheet, circle, drag, middles_in }
+import ./curves { vec }
+import ./doodles { straight }
+import ./walls { are_at, five_bricks, level, the_box }
+
+with test_tabs
+
+fn drag_a_finger(tab: BrowserTab, curve: [Vec]) {
+  tab.finger_down(css("#paper"), curve[0].x, curve[0].y)
+  for point in curve[1..] { tab.finger_move(css("#paper"), point.x, point.y) }
+  tab.finger_up()
+}
+
+test "on a phone, a sweep inks just the rows of bricks that it goes along" {
+  set_time_limit(120s)
+  tab = open_blank_tab()
+  tab.add_touch_screen()
+  tab.resize(390, 800)
+  tab.visit("/")
+  tab.tap("Blank")
+  for one in [the_box()] + five_bricks() {
+    tab.press("escape")
+    drag_a_finger(tab, one.curve())
+  }
+
+  tab.press("f")
+  (along, row) = (straight(1500.0, 2700.0, 5500.0, 2700.0), level(7, 1700.0, 2700.0, 600.0))
+  drag_a_finger(tab, along)
+  expect middles_in(tab, ".guesses").size == 41 and are_at(middles_in(tab, ".ink")[6..], row)
+
+  tab.press("ctrl+z")
+  drag_a_finger(tab, along + straight(5500.0, 2400.0, 1500.0, 2400.0))
+  expect are_at(middles_in(tab, ".ink")[6..], row + level(8, 1400.0, 2400.0, 600.0))
+
+  tab.press("ctrl+z")
+  drag_a_finger(tab, [vec(3500.0, 2700.0)])
+  expect are_at(middles_in(tab, ".ink")[6..], [vec(3500.0, 2700.0)])
+
+  // The second time, the row has nothing left to take.
+  for _ in 0..2 {
+    drag_a_finger(tab, along)
+    expect middles_in(tab, ".guesses").size == 41 and are_at(middles_in(tab, ".ink")[6..], row)
+  }
+}
+
+test "with a mouse, a sweep shows and inks one row of small rings" {
+  set_time_limit(120s)
+  tab = blank_sheet()
+  for x in [1000.0, 1300.0, 1600.0] { drag(tab, circle(x, y: 1000.0, across: 120.0)) }
+  tab.press("escape")
+  for x in [1150.0, 1450.0] { drag(tab, circle(x, y: 1130.0, across: 120.0)) }
+  tab.press("f")
+  artist.put_down(tab, straight(1000.0, 1520.0, 3100.0, 1520.0))
+  expect tab.count(css(".swept")) == 8
+  tab.pointer_up()
+  expect are_at(middles_in(tab, ".ink")[5..], level(8, 1000.0, 1520.0, 300.0))
+}
