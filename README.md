@@ -61,6 +61,9 @@ page says what to draw.
 - **At most 500 guesses show,** those nearest your last mark. Ask again for what's still missing.
 - **A sweep** has to run along one of the rows, so a line across them is drawing. A tap takes a guess even
   if it's a dot.
+- **Where several rows are in reach, a sweep takes only the one whose line of middles is nearest.** That line goes on
+  through gaps and past the row's ends, and a row that's already inked counts too. If the sweep turns and goes along
+  another row, it takes both, but not any that it crossed on the way.
 - **Escape, drawing and erasing** dismiss a fill. Asking is no step to undo.
 
 ## Resizing the guesses
@@ -88,6 +91,10 @@ percentage. A press past either end does nothing, and nor does one with nothing 
 - **A row's own first mark may stop it,** if the marks overlap and it's over half as large again as the last.
 - **A fill needs its two rows close together,** at most twice a mark's size and 400 more apart, with one of
   your last six repeats abreast of the first row.
+- **A sweep only takes a second row after 14 pixels along it,** or 42 if it never comes within a quarter of the way
+  from that row's line to the next. Less than that is taken for a hand that strayed.
+- **A row whose marks are high and low in turn has one line of middles,** between them. If the rows interlock, sweep
+  along that line.
 - **Strokes that don't join are separate marks,** such as the blades of a tuft. So a fill may leave part of a
   tuft beside an outline or another mark.
 - **All the marks of one row need their strokes in the same order,** though the next row's may differ.
@@ -199,6 +206,8 @@ only tested, on generated rows of bricks, pairs, fans and tufts, with their stro
 
 **Strokes that join are offered, left out and accepted together,** in a row or a fill. This is only tested.
 
+**A sweep along one row of a fill inks nothing from another row.** This is only tested, on generated fills and screens.
+
 **A fill covers the area.** This is only tested, since a fill that showed nothing would keep all the proved rules.
 So "The area is full" isn't proved. Nor is it proved that the guesses copy your marks, that they're the nearest, or
 that asking again offers just what's missing.
@@ -303,7 +312,7 @@ It's all in site/src.
 | filler, swatch, matching, course, layout, stencil | Finding two rows, and laying out a fill from them |
 | area, barriers | The paper that a fill can reach |
 | membership | Whether a stroke is in a row |
-| gesture, sweep | Telling a sweep from a stroke |
+| gesture, sweep, lanes | Telling a sweep from a stroke, and which rows it goes along |
 | desk, pointer, commands, demo, saved | The page's state, and what each press does to it |
 | app, header, toolbar, paper, prompt, notes, paths, export | What's drawn |
 | subjects, lessons, art/ | The practice sheets |

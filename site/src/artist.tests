@@ -110,4 +110,6 @@ pub fn rings(count: Int, from: F64, across: F64) -> List<Stroke> {
   marks(:ring, across, level(count, from, 2000.0, 500.0))
 }
 
-pub fn shows(tab: BrowserTab, meant: [Stroke]) -> Bool { are_round(boxes_in(tab, ".guesses"), meant) }
+pub fn shows(tab: BrowserTab, meant: [Stroke]) -> Bool {
+  are_round(boxes_in(tab, ".guesses"), meant)
+}

@@ -1,6 +1,7 @@
 // The ink, the guesses, and every way in which either can change.
 import extra/undo
 import ./fill
+import ./lanes { Lane }
 import ./offer { Proposal }
 import ./reading { Reading }
 import ./resizing { Change, FirstOffer, Percent, numbered }
@@ -18,6 +19,8 @@ pub data Sheet {
   // offered at once, row by row.
   row: List<Guess> = [],
   extent: Extent = :row,
+  // A fill's rows, for a sweep to choose among.
+  lanes: Frozen<List<Lane>> = Frozen.of(List<Lane>()),
   ends_at_outline: Bool = false,
   reading: Reading? = none,
   // The row is made from these guesses, at this size. Those whose numbers are in `left_out` have no
@@ -181,6 +184,7 @@ pub fn Drawing.offer_fill(edit self, proposal: fill.Proposal) {
 
   @sheet.start_offer(FirstOffer.of_fill(@sheet.ink, proposal))
   @sheet.extent = if proposal.has_more { :part_of_area } else { :area }
+  @sheet.lanes = Frozen.of(proposal.lanes)
   @sheet.ends_at_outline = false
   @sheet.reading = proposal.reading
 }

@@ -1,5 +1,6 @@
 // The rules on what a fill may show. The filler can propose anything, and this decides.
 import ./geometry { Line, Point }
+import ./lanes { Lane }
 import ./membership
 import ./offer
 import ./reading { Reading }
@@ -17,6 +18,7 @@ pub data Proposal {
   // Each guess's way sets out from the end of the last one's, and visits each of its strokes.
   // Together they show that the guesses are in the area.
   ways: List<Line>,
+  lanes: List<Lane> = [],
   // Whether more would fit than these.
   has_more: Bool = false,
   reading: Reading? = none,

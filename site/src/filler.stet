@@ -137,7 +137,9 @@ pub fn propose(ink: [Stroke]) -> Proposal? {
 
   found = carried_on(ink, try swatch.find(ink))
   plan = Layout(found, course.find(ink[..found.drawn], found))
-  (slots, rooms, reach) = (plan.slots(), plan.rooms(), plan.cell_reach() + found.run.mark_size())
+  (slots, bare_lanes) = plan.slots()
+  var lanes = bare_lanes
+  (rooms, reach) = (plan.rooms(), plan.cell_reach() + found.run.mark_size())
   start = curves.vec(F64(found.start().x), F64(found.start().y))
   gaps = slots.map(slot => curves.distance(slot.center, start).to_int_clamped())
 
@@ -150,9 +152,11 @@ pub fn propose(ink: [Stroke]) -> Proposal? {
     guess = plan.guess_at(slot)
     earlier = within(reach, slot, ink[..found.drawn])
     near = earlier + within(reach, slot, taken)
-    if lands_on(near, guess, slot, rooms[slot.stamp], plan, found.run) { continue }
-    if guess.strokes.size > 1
-        and lands_on_resized(within(reach, slot, ink[found.drawn..]), guess, slot, plan) {
+    is_taken = lands_on(near, guess, slot, rooms[slot.stamp], plan, found.run)
+      or (guess.strokes.size > 1
+        and lands_on_resized(within(reach, slot, ink[found.drawn..]), guess, slot, plan))
+    if is_taken {
+      lanes[slot.row].marks.push(slot.center)
       continue
     }
 
@@ -166,10 +170,13 @@ pub fn propose(ink: [Stroke]) -> Proposal? {
   }
 
   shown = placed[..min(placed.size, fill.most_guesses)].sorted_by(one => one.order)
+  for one in shown { lanes[slots[one.order].row].marks.push(one.guess.center) }
+
   Proposal {
     swatch: found,
     guesses: shown.map(one => one.guess),
     ways: paper.ways_through(shown.map(one => one.stops)),
+    lanes: lanes.filter(lane => not lane.marks.is_empty()),
     has_more: placed.size > shown.size,
     reading: Reading.steady(found.run, plan.path.source.label),
   }

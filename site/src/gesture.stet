@@ -1,5 +1,6 @@
 // What the pen does between touching the sheet and leaving it.
 import ./curves { Vec }
+import ./lanes { Lane, Route }
 import ./stroke { Guess, Pen, Stroke }
 import ./sweep
 
@@ -15,6 +16,7 @@ pub type Gesture {
   pixel: F64,
   // The positions of the offered guesses that the pen has passed over.
   reached: List<Int> = [],
+  route: Route = Route(),
   has_run_along: Bool = false,
   // Once the page has shown a gesture as a sweep, it stays one.
   pub readonly is_sweep: Bool = false,
@@ -29,7 +31,7 @@ pub fn Gesture.new(point: Vec, time: F64, pixel: F64) -> Gesture {
 
 pub fn Gesture.reach(self) -> F64 { reach_in_pixels * @pixel }
 
-pub fn Gesture.move_to(edit self, point: Vec, offered: [Guess]) {
+pub fn Gesture.move_to(edit self, point: Vec, offered: [Guess], rows: [Lane]) {
   claim every i in @reached {
     (old @reached).has(i)
       or (0 <= i < offered.size
@@ -37,10 +39,14 @@ pub fn Gesture.move_to(edit self, point: Vec, offered: [Guess]) {
   }
 
   from = @trail[@trail.size - 1]
-  for i, guess in offered {
-    if not @reached.has(i) and sweep.reaches(from, point, guess, @reach()) { @reached.push(i) }
+  passed = List
+    .filled_by(offered.size, i => i)
+    .filter(i => sweep.reaches(from, point, offered[i], @reach()))
+  for i in passed {
+    if not @reached.has(i) { @reached.push(i) }
   }
 
+  if not rows.is_empty() { @route.move_to(from, point, passed, offered, rows, @reach()) }
   @trail.push(point)
   @has_run_along = @has_run_along
     or sweep.in_any_row(
@@ -51,7 +57,19 @@ pub fn Gesture.move_to(edit self, point: Vec, offered: [Guess]) {
   @is_sweep = @is_sweep or (@has_run_along and sweep.is_larger_than_a_mark(@trail, @reach()))
 }
 
-// The guesses that lifting the pen now would accept. If there are none, it would leave a stroke.
+// Whether it would be a sweep if the pen lifted now. One that's no larger than a mark has to be
+// straight, which only shows once it's finished.
+pub fn Gesture.ends_as_sweep(self, offered: [Guess]) -> Bool {
+  @is_sweep
+    or (@has_run_along and sweep.is_straight(@trail))
+    or sweep.in_any_row(
+      offered,
+      @reached,
+      (row, reached) => sweep.is_flick(@trail, row, reached, @reach()),
+    )
+}
+
+// The guesses that lifting the pen now would accept.
 pub fn Gesture.chosen(self, offered: [Guess]) -> List<Int> {
   // A guess is only chosen if the pen came within reach of it.
   claim every i in result {
@@ -59,14 +77,11 @@ pub fn Gesture.chosen(self, offered: [Guess]) -> List<Int> {
       or (0 <= i < offered.size and sweep.reaches(@trail[0], @trail[0], offered[i], @reach()))
   }
 
-  // A sweep that's no larger than a mark has to be straight, which only shows once it's finished.
-  is_short_sweep = (@has_run_along and sweep.is_straight(@trail))
-    or sweep.in_any_row(
-      offered,
-      @reached,
-      (row, reached) => sweep.is_flick(@trail, row, reached, @reach()),
-    )
-  if @is_sweep or is_short_sweep { return @reached }
+  if @ends_as_sweep(offered) {
+    taken = @route.taken(offered, @reach())
+    return @reached.filter(i => offered[i].row is none or taken.has(i))
+  }
+
   if curves.length_of(@trail) > longest_tap * @pixel { return [] }
 
   [sweep.tapped(@trail[0], offered, @reach()) else return []]

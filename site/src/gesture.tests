@@ -2,7 +2,7 @@ import ./curves { vec }
 import ./desk
 import ./drawing { Drawing }
 import ./doodles { Doodle, between, shaky, spaced, straight }
-import ./walls { fill_of, level, marks, the_box }
+import ./walls { level, marks, the_box }
 
 fn offer_of(kind: Doodle, spacing: F64, degrees: F64 = 0.0) -> List<Guess> {
   List.filled_by(12, i => Guess([
@@ -10,9 +10,9 @@ fn offer_of(kind: Doodle, spacing: F64, degrees: F64 = 0.0) -> List<Guess> {
   ]))
 }
 
-fn chosen_by(trail: [Vec], offered: [Guess]) -> List<Int> {
+fn chosen_by(trail: [Vec], offered: [Guess], rows: [Lane] = []) -> List<Int> {
   var gesture = Gesture(trail[0], 0.0, 12.0)
-  for point in trail[1..] { gesture.move_to(point, offered) }
+  for point in trail[1..] { gesture.move_to(point, offered, rows) }
   gesture.chosen(offered).sorted()
 }
 
@@ -136,27 +136,29 @@ test "no line that cuts across a row at 40 degrees or more accepts anything" (
 }
 
 // Rows at y = 1300, 1700 and so on, with marks every 400 from x = 1300, apart from the first five.
-fn fill_with(kind: Doodle) -> List<Guess> {
+fn fill_with(kind: Doodle) -> Drawing {
   places = level(3, 1300.0, 1300.0, 400.0) + level(2, 1300.0, 1700.0, 400.0)
-  fill_of([the_box()] + marks(kind, 240.0, places))
+  filled([the_box()] + marks(kind, 240.0, places))
 }
 
-fn places_chosen_by(trail: [Vec], offered: [Guess]) -> List<Vec> {
-  chosen_by(trail, offered).map(i => walls.place_of(offered[i].strokes[0]))
+fn places_chosen_by(trail: [Vec], drawing: Drawing) -> List<Vec> {
+  offered = drawing.offered()
+  chosen_by(trail, offered, rows: drawing.sheet.lanes)
+    .map(i => walls.place_of(offered[i].strokes[0]))
 }
 
 test "a sweep along any row of a fill takes what it passes over, either way" {
-  (offered, y) = (fill_with(each(Doodle.all)), each(spaced(5, 1300.0, 400.0)))
+  (drawing, y) = (fill_with(each(Doodle.all)), each(spaced(5, 1300.0, 400.0)))
   trail = curves.resample(straight(2800.0, y, 4200.0, y), each(2, 60))
   expect walls.are_at(
-    places_chosen_by(each(trail, trail.reversed()), offered),
+    places_chosen_by(each(trail, trail.reversed()), drawing),
     level(4, 2900.0, y, 400.0),
   )
 }
 
 test "a sweep that turns back along the next row takes both" {
   turns = [vec(2900.0, 2100.0), vec(4100.0, 2100.0), vec(4100.0, 2500.0), vec(2900.0, 2500.0)]
-  expect chosen_by(curves.resample(turns, 80), fill_with(:ring)).size == 8
+  expect places_chosen_by(curves.resample(turns, 80), fill_with(:ring)).size == 8
 }
 
 test "a line across a fill's rows is drawing, however many guesses it meets" (
@@ -165,11 +167,11 @@ test "a line across a fill's rows is drawing, however many guesses it meets" (
 ) {
   way = curves.toward(between(40.0, 140.0, shares[0]).to_radians())
   middle = vec(between(3300.0, 3700.0, shares[1]), 2100.0)
-  expect chosen_by(
+  expect places_chosen_by(
     curves.resample([middle - way * 1200.0, middle + way * 1200.0], 60),
     fill_with(kind),
   ).is_empty()
-  expect chosen_by(straight(3300.0, 2100.0, 3300.0, 2500.0), fill_with(kind)).is_empty()
+  expect places_chosen_by(straight(3300.0, 2100.0, 3300.0, 2500.0), fill_with(kind)).is_empty()
 }
 
 test "a tap takes one guess of a fill, even a dot" {
@@ -195,7 +197,7 @@ fn swept(turns: [Vec], drawing: Drawing, pixel: F64 = 33.0, step: F64 = 50.0) ->
   var gesture = Gesture(turns[0], 0.0, pixel)
   for i in 1..turns.size {
     for point in curves.resample_every(turns[i - 1..=i], step) {
-      gesture.move_to(point, drawing.offered())
+      gesture.move_to(point, drawing.offered(), drawing.sheet.lanes)
     }
   }
 

@@ -3,6 +3,7 @@
 import ./course { Course, Parallels }
 import ./curves { Vec, vec }
 import ./geometry { sheet_height, sheet_width }
+import ./lanes { Lane }
 import ./matching { Repeat, keys_of, middles_of }
 import ./spacing
 import ./stencil { Stamp }
@@ -191,10 +192,12 @@ fn Layout.first_middle(self, piece: [Vec], number: Int) -> Vec {
 }
 
 // All the places that are on the sheet, row by row, apart from those of the two rows' own marks.
-pub fn Layout.slots(self) -> List<Slot> {
+// Each row also has a lane, with just those marks in it.
+pub fn Layout.slots(self) -> (List<Slot>, List<Lane>) {
   (parallels, marks) = (Parallels(copy @path), @stamps.size)
   most = (course.diagonal / @apart.abs()).to_int_clamped()
-  var slots = List<Slot>(), rows = 0
+  aside = curves.mean(@stamps.map(stamp => stamp.aside))
+  var slots = List<Slot>(), rows = List<Lane>()
   for number in -most..=most {
     for piece in parallels.at(@aside + @apart * F64(number)) {
       if not piece.any(point => is_near_sheet(point, @stride + 500.0)) { continue }
@@ -220,16 +223,22 @@ pub fn Layout.slots(self) -> List<Slot> {
           heading = curves.heading_at(knots, place)
           center = curves.point_at(knots, place) + heading.perpendicular() * stamp.aside
           if is_near_sheet(center, 0.0) {
-            slots.push(Slot { center, heading, stamp: i, row: rows, turn: repeat + number })
+            slots.push(Slot { center, heading, stamp: i, row: rows.size, turn: repeat + number })
           }
         }
       }
 
-      rows += 1
+      rows.push(Lane {
+        row: rows.size,
+        line: piece,
+        aside,
+        width: @apart.abs(),
+        marks: middles_of(inked),
+      })
     }
   }
 
-  slots
+  (slots, rows)
 }
 
 pub fn Layout.guess_at(self, slot: Slot) -> Guess {

@@ -78,7 +78,7 @@ pub fn move(event: PointerEvent) {
 
   if event.id != @grip.pointer_id or @held is :nothing { return }
   match edit @grip.held {
-    :pen(gesture) => gesture.move_to(point_of(event), desk.offered)
+    :pen(gesture) => gesture.move_to(point_of(event), desk.offered, desk.current.sheet.lanes)
     :eraser(rubbing) => rubbing.move_to(point_of(event), desk.current.sheet.ink, pixel_of(event))
     :nothing => {}
   }
@@ -93,18 +93,22 @@ fn Held.finish(self, edit drawing: Drawing, pen: Pen, time: F64) {
     inks_no_guess(old drawing.sheet.ink, drawing.sheet.ink)
   }
 
-  // A gesture that chose none leaves its own stroke, and nothing else.
+  // A gesture that chose none leaves its own stroke and nothing else, unless it's a sweep.
   claim if self is :pen(gesture) and gesture.chosen(old drawing.offered()).is_empty() {
-    identical(drawing.sheet.ink, old drawing.sheet.ink + [gesture.stroke(pen, time)])
+    if gesture.ends_as_sweep(old drawing.offered()) {
+      identical(drawing, old drawing)
+    } else {
+      identical(drawing.sheet.ink, old drawing.sheet.ink + [gesture.stroke(pen, time)])
+    }
   }
 
   match self {
     :pen(gesture) => {
       chosen = gesture.chosen(drawing.offered())
-      if chosen.is_empty() {
-        desk.draw_and_guess(edit drawing, gesture.stroke(pen, time))
-      } else {
+      if not chosen.is_empty() {
         drawing.accept(chosen)
+      } else if not gesture.ends_as_sweep(drawing.offered()) {
+        desk.draw_and_guess(edit drawing, gesture.stroke(pen, time))
       }
     }
     :eraser(rubbing) => desk.erase_and_guess(edit drawing, rubbing.rubbed)

@@ -8,10 +8,10 @@ import ./stroke { Guess, Stroke }
 const widest_mark = 10.0
 
 // A line that's at more than this to a row cuts across it.
-const widest_slant = 35.0.to_radians()
+pub const widest_slant = 35.0.to_radians()
 
 // The points of a move, close enough together that a fast hand skips nothing within its reach.
-fn points_along(from: Vec, to: Vec, reach: F64) -> List<Vec> {
+pub fn points_along(from: Vec, to: Vec, reach: F64) -> List<Vec> {
   curves.resample([from, to], (2.0 + curves.distance(from, to) / reach).to_int_clamped(2, 2000))
 }
 

@@ -5,7 +5,6 @@ import ./artist {
 }
 import ./curves { vec }
 import ./doodles { straight }
-import ./stroke { Stroke }
 import ./walls { brick_with_ends_last, drawn_at, five_bricks, level, marks, the_box, wall }
 
 with test_tabs
