@@ -138,6 +138,11 @@ pub fn Guess.resized(self, percent: Int) -> Guess {
   claim every i in 0..@strokes.size { result.strokes[i].is_copy_of(@strokes[i]) }
   claim if percent == 100 or @finishes_a_mark { identical(result, self) }
 
+  // It never turns a line into a dot, or a dot into a line.
+  claim every i in 0..@strokes.size {
+    result.strokes[i].shape.is_dot() == @strokes[i].shape.is_dot()
+  }
+
   if percent == 100 or @finishes_a_mark { return self }
   Guess {
     ..self,
