@@ -18,6 +18,9 @@ in Chromium, with simulated hands.
   guesses is a dot, a tap draws a dot.
 - **Patterns** can have up to six strokes, which may differ in shape, size, angle or color. Draw the
   whole pattern three times. Beside a row of the same marks, twice is usually enough.
+- **A stroke that's ten pixels or more across as you draw it is a line,** at any zoom, and so is any that's over 50
+  across on the sheet of 12,000 by 8,000. A line is painted thin, and compared by its shape. Anything smaller is a dot.
+  Each stays what it is when it's guessed, resized, saved or downloaded.
 - **Strokes that join up are one mark,** if you draw them one after another, in any order. They're offered,
   left out and accepted together. In the middle of a mark, the first guess is the rest of it.
 - **Start a second row beside the first,** and press *Fill the area* or F. Pale rows
@@ -88,6 +91,8 @@ percentage. A press past either end does nothing, and nor does one with nothing 
 - **A guess may come up to an outline's middle,** so bold ink can overlap by a few pixels.
 - **A scale and a vee are similar marks.** So scale, vee, scale brings guesses, which seldom alternate
   until there are six.
+- **A line that's under ten pixels and under 80 across also counts as like a dot,** since it may be a tap that slipped.
+- **Ink that an earlier version saved has no record of the zoom,** so there any stroke up to 50 across is a dot.
 - **A row's own first mark may stop it,** if the marks overlap and it's over half as large again as the last.
 - **A fill needs its two rows close together,** at most twice a mark's size and 400 more apart, with one of
   your last six repeats abreast of the first row.
@@ -226,6 +231,10 @@ back to 100%. It's only tested that a press takes effect when it should.
 **Each guess shrinks or grows about its own middle, as a whole.** This is only tested, and so is that the rest of a
 begun mark keeps its size. It's proved that each is made from one of the first guesses, with the same color and nib,
 and that one you've accepted isn't offered again.
+
+**Resizing never turns a line into a dot, or a dot into a line.** This is proved. So is that each stroke is packed for
+saving as the one that it is, and unpacked as the one that was saved. Telling which it is as you draw, and painting it
+so, are only tested.
 
 **What you accept is exactly what you saw pale.** What's proved above of accepting, undo and the tally holds at any
 size. That the page shows the guesses that are on offer is only tested.

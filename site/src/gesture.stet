@@ -1,6 +1,7 @@
 // What the pen does between touching the sheet and leaving it.
 import ./curves { Vec }
 import ./lanes { Lane, Route }
+import ./shape { Kind }
 import ./stroke { Guess, Pen, Stroke }
 import ./sweep
 
@@ -8,10 +9,13 @@ import ./sweep
 const reach_in_pixels = 7.0
 const longest_tap = 4.0
 
+// This is ten, less a little for error in measuring.
+const smallest_line = 9.9
+
 pub type Gesture {
   pub readonly trail: List<Vec>,
   // In milliseconds.
-  began: F64,
+  pub readonly began: F64,
   // The width of one of the screen's pixels, in the sheet's units.
   pixel: F64,
   // The positions of the offered guesses that the pen has passed over.
@@ -88,12 +92,21 @@ pub fn Gesture.chosen(self, offered: [Guess]) -> List<Int> {
 }
 
 // The trail without the stair steps of the screen's pixels.
-pub fn Gesture.curve(self) -> List<Vec> {
+fn Gesture.curve(self) -> List<Vec> {
   curves.smooth(curves.resample_every(@trail, 2.0 * @pixel), 2)
 }
 
+// How far it is across the trail at its widest, in pixels.
+fn Gesture.width(self) -> F64 {
+  widths =
+    List.filled_by(18, i => sweep.extent_along(@trail, curves.toward(F64(10 * i).to_radians())))
+  (widths.max() else panic("no widths")) / @pixel
+}
+
+// What looks like a line on the screen is one, however small it is on the sheet.
 pub fn Gesture.stroke(self, pen: Pen, ended: F64) -> Stroke {
-  Stroke(@curve(), pen: pen, millis: u16((ended - @began).to_int_clamped(0, 60_000)))
+  kind: Kind? = if @width() >= smallest_line { :line } else { none }
+  Stroke(@curve(), pen: pen, millis: u16((ended - @began).to_int_clamped(0, 60_000)), kind: kind)
 }
 
 // The eraser's gesture. `rubbed` has the positions of the strokes that it has passed over.

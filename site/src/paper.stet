@@ -133,7 +133,7 @@ view UnderWay() {
       d={paths.polyline(gesture.trail)}
       stroke-width={2.0 * gesture.reach()}
     />
-    :pen(gesture) => <g class="wet"><Mark stroke={Stroke(gesture.curve(), pen: desk.pen)}/></g>
+    :pen(gesture) => <g class="wet"><Mark stroke={gesture.stroke(desk.pen, gesture.began)}/></g>
     :eraser(rubbing) => <g class="rubbed">
       for i in rubbing.rubbed { <Mark stroke={desk.current.sheet.ink[i]}/> }
     </g>

@@ -108,10 +108,10 @@ test "there's nothing to resize with no guesses, or with just the rest of a mark
   expect drawing.offered().size == count and drawing.sheet == before
 }
 
-test "a tap still takes a small ring that has shrunk to a dot" {
+test "a tap still takes a small ring that has shrunk to the size of a dot" {
   var drawing = after_drawing(marks(:ring, 90.0, level(3, 1000.0, 2000.0, 200.0)))
   resize_to(edit drawing, 50)
-  expect drawing.offered()[0].strokes[0].shape.is_dot()
+  expect drawing.offered()[0].strokes[0].size() < 50.0
   expect sweep.tapped(vec(1800.0, 2000.0), drawing.offered(), 70.0) == 1
 }
 

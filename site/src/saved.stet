@@ -1,6 +1,7 @@
 // The artist's strokes, as they're kept in the browser. Guesses and printed outlines aren't saved.
 import json { Json }
 import ./curves { Vec }
+import ./shape { Kind }
 import ./stroke { Color, Nib, Pen, Stroke }
 
 pub data SavedStroke {
@@ -10,6 +11,8 @@ pub data SavedStroke {
   nib: Nib,
   was_guessed: Bool,
   millis: u16,
+  // Older saves have none, and there it goes by the stroke's size.
+  kind: Kind? = none,
 } where moves.size >= 2
 
 // The key is the name of a sheet's subject.
@@ -29,12 +32,14 @@ fn SavedStroke.new(stroke: Stroke) -> SavedStroke {
     nib: stroke.pen.nib,
     was_guessed: stroke.origin == :guessed,
     millis: stroke.millis,
+    kind: stroke.shape.kind,
   }
 }
 
 fn SavedStroke.restored(self) -> Stroke {
   claim result.origin == if @was_guessed { :guessed } else { :drawn }
   claim result.millis == @millis
+  claim if @kind is some(saved) { result.shape.kind == saved }
 
   var curve = List<Vec>(), point = curves.vec(0.0, 0.0)
   for i in 0..@moves.size / 2 {
@@ -47,6 +52,7 @@ fn SavedStroke.restored(self) -> Stroke {
     pen: Pen { color: @color, nib: @nib },
     origin: if @was_guessed { :guessed } else { :drawn },
     millis: @millis,
+    kind: @kind,
   )
 }
 
@@ -57,6 +63,9 @@ pub fn pack(ink: [Stroke]) -> List<SavedStroke> {
   claim every i in 0..own.size {
     result[i].was_guessed == (own[i].origin == :guessed) and result[i].millis == own[i].millis
   }
+
+  // Nor can it turn a line into a dot.
+  claim every i in 0..own.size { result[i].kind == own[i].shape.kind }
 
   ink.filter(stroke => stroke.origin != :printed).map(stroke => SavedStroke(stroke))
 }

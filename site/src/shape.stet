@@ -3,7 +3,6 @@ import ./curves { Vec, vec }
 
 const sample_count = 17
 
-// A stroke smaller than this is a dot, and its form is only the shaking of a hand.
 const dot_size = 50.0
 
 // One hand's tries at a mark usually differ by under 0.2. A dash and a half circle differ by 0.4.
@@ -20,7 +19,16 @@ const most_slide = 0.5
 // settles it in favor of the smaller turn.
 const cost_of_turning = 0.12
 
+// A dot's form is only the shaking of a hand. A speck is a line so short that it may be a tap that
+// slipped, so it's also like a dot.
+pub type Kind = dot | speck | line
+
+fn kind_by(size: F64) -> Kind {
+  if size <= dot_size { :dot } else if size < 1.6 * dot_size { :speck } else { :line }
+}
+
 pub type Shape {
+  pub readonly kind: Kind,
   pub readonly center: Vec,
   // The width of the circle round the center that holds the whole stroke.
   pub readonly size: F64,
@@ -35,22 +43,25 @@ fn scaled_form(points: [Vec]) -> List<Vec> {
   points.map(point => (point - center) / spread)
 }
 
-pub fn Shape.new(curve: [Vec]) -> Shape {
+// Its kind goes by its size on the sheet, unless it's given.
+pub fn Shape.new(curve: [Vec], kind: Kind? = none) -> Shape {
   samples = curves.resample(curve, sample_count)
 
   // The midpoints weigh each part of a loop once, where its two ends would count twice.
   points = List.filled_by(sample_count - 1, i => samples[i].mix(samples[i + 1], 0.5))
   center = curves.center_of(points)
   radius = samples.map(sample => curves.distance(center, sample)).max() else panic("no samples")
+  settled = kind else kind_by(2.0 * radius)
   Shape {
+    kind: settled,
     center,
-    size: max(2.0 * radius, dot_size),
+    size: max(2.0 * radius, if settled == :dot { dot_size } else { 1.0 }),
     form: scaled_form(points),
     is_loop: curves.distance(samples[0], samples[sample_count - 1]) < 0.6 * radius,
   }
 }
 
-pub fn Shape.is_dot(self) -> Bool { @size <= dot_size }
+pub fn Shape.is_dot(self) -> Bool { @kind == :dot }
 
 // How far one shape has to be turned to lie on another, and how different they are then, from 0
 // to 1.
@@ -84,7 +95,7 @@ fn fit_in_order(from: [Vec], to: [Vec], shift: Int, is_backward: Bool, to_beat: 
 // A mark may be drawn from either end, and a loop from anywhere on it.
 pub fn fit(from: Shape, to: Shape) -> Fit {
   if from.is_dot() or to.is_dot() {
-    are_both_specks = max(from.size, to.size) < 1.6 * dot_size
+    are_both_specks = from.kind != :line and to.kind != :line
     return Fit { turn: 0.0, mismatch: if are_both_specks { 0.0 } else { 1.0 } }
   }
 

@@ -1,6 +1,6 @@
 import ./curves { Vec }
 import ./geometry { Line, Point }
-import ./shape { Shape }
+import ./shape { Kind, Shape }
 
 pub table Color | label: Str | css: Literal {
   black         | "Black"    | "#23232e"
@@ -35,9 +35,10 @@ pub fn Stroke.new(
   pen: Pen = Pen {},
   origin: Origin = :drawn,
   millis: u16 = 0,
+  kind: Kind? = none,
 ) -> Stroke {
   line = curves.to_line(curve)
-  shape = Frozen.of(Shape(curves.from_line(line)))
+  shape = Frozen.of(Shape(curves.from_line(line), kind: kind))
   Stroke { line: Frozen.of(line), shape, pen, origin, millis }
 }
 
@@ -70,6 +71,7 @@ pub spec fn Stroke.is_copy_of(self, source: Stroke) -> Bool {
   @origin == :guessed
     and @pen == source.pen
     and @millis == source.millis
+    and @shape.kind == source.shape.kind
     and @line.points.size == source.line.points.size
 }
 
@@ -77,7 +79,7 @@ pub spec fn Stroke.is_copy_of(self, source: Stroke) -> Bool {
 pub fn Stroke.guessed_at(self, move: fn(Vec) -> Vec) -> Stroke {
   claim result.is_copy_of(self)
 
-  Stroke(@curve().map(move), pen: @pen, origin: :guessed, millis: @millis)
+  Stroke(@curve().map(move), pen: @pen, origin: :guessed, millis: @millis, kind: @shape.kind)
 }
 
 fn scaled(point: Vec, middle: Vec, percent: Int) -> Vec {
@@ -106,8 +108,6 @@ pub type Guess {
   pub readonly center: Vec,
   // Which row of a fill it's in, if it's part of one.
   pub readonly row: Int?,
-  // Whether it had a dot before any resizing. A small ring that has shrunk to one doesn't count.
-  pub readonly has_a_dot: Bool,
   // Whether it's the rest of a mark that the artist has begun.
   pub readonly finishes_a_mark: Bool,
   // Its position among the guesses as they were first offered, which it keeps at any size.
@@ -124,8 +124,7 @@ pub fn Guess.new(
   proved require every stroke in strokes { stroke.origin == :guessed }
 
   center = center_of(strokes)
-  has_a_dot = strokes.any(stroke => stroke.shape.is_dot())
-  Guess { strokes, center, row, has_a_dot, finishes_a_mark }
+  Guess { strokes, center, row, finishes_a_mark }
 }
 
 pub fn Guess.numbered(self, number: Int) -> Guess { Guess { ..self, number } }

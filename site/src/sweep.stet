@@ -27,7 +27,7 @@ pub fn reaches(from: Vec, to: Vec, guess: Guess, reach: F64) -> Bool {
     or guess.strokes.any(stroke => passes_over(from, to, stroke, reach))
 }
 
-fn extent_along(points: [Vec], direction: Vec) -> F64 {
+pub fn extent_along(points: [Vec], direction: Vec) -> F64 {
   distances = points.map(point => point.dot(direction))
   (distances.max() else panic("no points")) - (distances.min() else panic("no points"))
 }
@@ -107,7 +107,7 @@ pub fn in_any_row(offered: [Guess], reached: [Int], holds: fn([Guess], [Int]) ->
 // The guess that a tap accepts. There's none while the next of several is a dot, since a tap is how
 // the artist would draw that. A fill has no next.
 pub fn tapped(point: Vec, offered: [Guess], reach: F64) -> Int? {
-  if offered is [next, _, ..] and next.row is none and next.has_a_dot { return none }
+  if offered is [next, _, ..] and next.row is none and next.strokes.any(one => one.shape.is_dot()) { return none }
 
   under = List.filled_by(offered.size, i => i).filter(i => reaches(point, point, offered[i], reach))
   under.min_by(i => curves.distance(point, offered[i].center).to_int_clamped())
