@@ -209,3 +209,29 @@ test "the help explains resizing, and lists its keys" {
   expect tab.has_text(role(:dialog), "Smaller and Larger resize the guesses")
   expect ["[", "]"].all(key => tab.texts(css("dialog kbd")).has(key))
 }
+
+test "in the middle of a cross that's close to the last, the first guess is just the rest of it" {
+  set_time_limit(120s)
+  (tab, gap) = (blank_sheet(), each(330.0, 300.0))
+  crosses = drawn_at(walls.cross(), level(4, 1000.0, 2000.0, gap))
+  draw(tab, crosses[..7])
+  drag(tab, [vec(1000.0 + 3.0 * gap, 2000.0)])
+  expect are_round(boxes_in(tab, ".ink")[7..], crosses[7..])
+  tab.press("ctrl+z")
+  tab.press("a")
+  expect tally_in(tab) == ["7", "23"]
+  tab.press("ctrl+z")
+  press(tab, "[", 5)
+  smaller = drawn_at(walls.halved(walls.cross()), level(11, 1000.0 + 4.0 * gap, 2000.0, gap))
+  expect shows(tab, crosses[7..] + smaller)
+}
+
+test "in the middle of a brick that's close to the last, the other guesses are whole bricks" {
+  set_time_limit(120s)
+  (tab, drawn) = (blank_sheet(), each(13..=15))
+  row = drawn_at(brick_with_ends_last(), level(4, 1400.0, 1200.0, 540.0))
+  draw(tab, row[..drawn])
+  press(tab, "[", 5)
+  smaller = drawn_at(walls.halved(brick_with_ends_last()), level(11, 3560.0, 1200.0, 540.0))
+  expect shows(tab, row[drawn..] + smaller)
+}

@@ -157,3 +157,10 @@ pub fn are_strokes(found: [Stroke], meant: [Stroke]) -> Bool {
 }
 
 pub fn middles_of_marks(guesses: [Guess]) -> List<Vec> { guesses.map(guess => guess.center) }
+
+// It's 300 by 300.
+pub fn cross() -> Figure {
+  [straight(-150.0, -150.0, 150.0, 150.0), straight(150.0, -150.0, -150.0, 150.0)]
+}
+
+pub fn halved(figure: Figure) -> Figure { figure.map(curve => curve.map(point => point * 0.5)) }
