@@ -22,7 +22,8 @@ in Chromium, with simulated hands.
   across on the sheet of 12,000 by 8,000. A line is painted thin, and compared by its shape. Anything smaller is a dot.
   Each stays what it is when it's guessed, resized, saved or downloaded.
 - **Strokes that join up are one mark,** if you draw them one after another, in any order. They're offered,
-  left out and accepted together. In the middle of a mark, the first guess is the rest of it.
+  left out and accepted together. In the middle of a mark, the first guess is the rest of it, and the others are
+  whole. Where neighbors touch or nearly do, the marks are counted from the start of their row.
 - **Start a second row beside the first,** and press *Fill the area* or F. Pale rows
   [cover the whole area](#filling-an-area), and you accept them in the same ways.
 - **Press *Smaller* or *Larger*,** or [ or ], to [resize the guesses](#resizing-the-guesses) of a row or a fill.
@@ -102,6 +103,9 @@ percentage. A press past either end does nothing, and nor does one with nothing 
   along that line.
 - **Strokes that don't join are separate marks,** such as the blades of a tuft. So a fill may leave part of a
   tuft beside an outline or another mark.
+- **Marks that touch or nearly do can be miscounted if their row starts with part of one,** unless counting from there
+  makes them far wider, as it does crosses.
+- **In the middle of a second row's third mark,** there may be no guesses and no fill until you've finished it.
 - **All the marks of one row need their strokes in the same order,** though the next row's may differ.
 - **Like strokes that don't join are only a pattern if it's plainer than your hand's slips.** Otherwise they're
   filled as hatching. A row's own guesses need three tufts, even beside a row of them.
@@ -209,7 +213,8 @@ pattern has been drawn by hand three times. That it also needs two rows is only 
 **A fill keeps your pattern and your distance between rows, whether a mark takes one stroke or several.** This is
 only tested, on generated rows of bricks, pairs, fans and tufts, with their strokes in any order.
 
-**Strokes that join are offered, left out and accepted together,** in a row or a fill. This is only tested.
+**Strokes that join are offered, left out and accepted together,** in a row or a fill. This is only tested, and so is
+that beginning a mark doesn't change which strokes make up the marks.
 
 **A sweep along one row of a fill inks nothing from another row.** This is only tested, on generated fills and screens.
 

@@ -32,6 +32,11 @@ pub fn center_of(points: [Vec]) -> Vec {
   vec(points.sum(point => point.x), points.sum(point => point.y)) / F64(points.size)
 }
 
+pub fn extent_along(points: [Vec], direction: Vec) -> F64 {
+  distances = points.map(point => point.dot(direction))
+  (distances.max() else panic("no points")) - (distances.min() else panic("no points"))
+}
+
 // The move from each point to the next.
 pub fn steps_of(curve: [Vec]) -> List<Vec> {
   List.filled_by(curve.size - 1, i => curve[i + 1] - curve[i])

@@ -99,7 +99,7 @@ fn Gesture.curve(self) -> List<Vec> {
 // How far it is across the trail at its widest, in pixels.
 fn Gesture.width(self) -> F64 {
   widths =
-    List.filled_by(18, i => sweep.extent_along(@trail, curves.toward(F64(10 * i).to_radians())))
+    List.filled_by(18, i => curves.extent_along(@trail, curves.toward(F64(10 * i).to_radians())))
   (widths.max() else panic("no widths")) / @pixel
 }
 

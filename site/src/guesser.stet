@@ -24,7 +24,7 @@ fn guided_track(ink: [Stroke], found: Run) -> Track? {
 }
 
 fn next_row(ink: [Stroke]) -> Forecast? {
-  pair = try run.find_pair(ink)
+  pair = try run.latest_pair(ink)
   Forecast(pair, try rows.track_in_step(ink, pair))
 }
 
@@ -36,8 +36,7 @@ pub fn look_ahead(ink: [Stroke]) -> Forecast? {
 
   // The end of one row and the first two marks of the next can look like three that bend. But two
   // strokes that begin the run's next mark are no row.
-  (begun, _) = found.whole_marks()
-  if begun == 0 and next_row(ink) is some(next) { return next }
+  if found.begun == 0 and next_row(ink) is some(next) { return next }
   Forecast(found, track.freehand(found))
 }
 
@@ -116,10 +115,10 @@ fn regrouped(guesses: [Guess], found: Run) -> List<Guess> {
   proved require every guess in guesses { guess.copies(found.strokes) }
   claim every guess in result { guess.copies(found.strokes) }
 
-  (begun, marks) = found.whole_marks()
-  if begun == 0 { return guesses }
+  if found.begun == 0 { return guesses }
 
-  var whole = List<Guess>(), mark = List<Stroke>(), part = begun
+  marks = found.whole_marks()
+  var whole = List<Guess>(), mark = List<Stroke>(), part = found.begun
   for guess in guesses {
     for one in guess.strokes {
       mark.push(one)

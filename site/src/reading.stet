@@ -26,7 +26,7 @@ fn change_of(slope: F64, rising: Str, falling: Str) -> Text {
 
 // A fill's marks neither spread, grow nor spin.
 pub fn Reading.steady(run: Run, course: Str) -> Reading {
-  marks = run.whole_marks().1.size
+  marks = run.whole_marks().size
   Reading {
     sample: run.strokes[max(run.strokes.size - 3 * run.period, 0)..],
     pattern: if marks > 1 {

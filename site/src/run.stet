@@ -13,8 +13,12 @@ pub const repeats_kept = 6
 const least_jolt = 0.3
 
 // Whole repeats of a pattern of `period` strokes, oldest first.
-pub data Run { strokes: List<Stroke>, period: Int }
-  where period >= 1 and strokes.size >= 2 * period and strokes.size % period == 0
+pub data Run {
+  strokes: List<Stroke>,
+  period: Int,
+  // How many of its last strokes have only begun a mark.
+  begun: Int = 0,
+} where 0 <= begun < period and strokes.size >= 2 * period and strokes.size % period == 0
 
 // The run is the last strokes of the ink, and no more of them than repeat: each is like the one
 // that's a period later, with the same pen, and none was printed.
@@ -107,11 +111,14 @@ fn marks_of(strokes: [Stroke]) -> List<(Int, Int)> {
   marks
 }
 
-// The range of a repeat's strokes that each of its marks takes.
+// The range of a repeat's strokes that each of its marks takes. One that's begun is kept apart from
+// the one before, even if they touch.
 pub fn Run.marks(self) -> List<(Int, Int)> {
   claim every mark in result { 0 <= mark.0 < mark.1 <= @period }
 
-  marks_of(@latest())
+  cut = @period - @begun
+  marks_of(@latest()[..cut])
+    + marks_of(@latest()[cut..]).map(((from, to)) => (cut + from, cut + to))
 }
 
 // How many marks each repeat has, if they're taken to end this many strokes earlier.
@@ -122,23 +129,68 @@ fn Run.mark_counts(self, earlier: Int) -> List<Int> {
   })
 }
 
-// A run that ends in the middle of a mark cuts one in two at every repeat, where marks that touch
-// by chance only join at some. This is how many of its last strokes have only begun a mark, and the
-// marks of the repeat that ends just before them.
-pub fn Run.whole_marks(self) -> (Int, List<(Int, Int)>) {
-  var begun = 0, marks = @marks()
-  for count in 1..@period {
+// The repeat that ends this many strokes before the run does.
+fn Run.repeat_before(self, count: Int) -> [Stroke] {
+  @strokes[@strokes.size - count - @period..@strokes.size - count]
+}
+
+// The marks of the repeat that ends just before any that's only begun.
+pub fn Run.whole_marks(self) -> List<(Int, Int)> { marks_of(@repeat_before(@begun)) }
+
+// How many strokes are left over, if repeats are counted from where the run's row starts in the
+// ink.
+fn Run.left_over(self, ink: [Stroke]) -> Int {
+  var from = ink.size - @strokes.size
+  while from > 0 and is_repeated_by(ink[from - 1], ink[from - 1 + @period], @period) {
+    own = change(ink[from - 1], ink[from - 1 + @period])
+    next = change(ink[from], ink[from + @period])
+    if jolt(own, next) > 2.0 { break }
+    from -= 1
+  }
+
+  (ink.size - from) % @period
+}
+
+// Where each mark joins the next, they're counted from the start of the row. That may have lost a
+// stroke, so a way of counting wins if it makes them far narrower.
+fn Run.likeliest_end(self, ink: [Stroke]) -> Int {
+  counted = @left_over(ink)
+  heading = curves.steps_of(@centers())[@repeats() - 2].normalize_or_zero()
+  widths = List.filled_by(@period, count => {
+    curves.extent_along(@repeat_before(count).flat_map(one => one.curve()), heading)
+  })
+
+  narrowest = List
+      .filled_by(@period, count => count)
+      .min_by(count => widths[count].round().to_int_clamped())
+    else panic("an empty run")
+  wins = widths[narrowest] < 0.6 * widths[counted]
+    and [counted, narrowest].all(count => are_one_mark(@repeat_before(count)))
+  if wins { narrowest } else { counted }
+}
+
+// The same run, once it's known how much of a mark has been begun. Counting repeats from the middle
+// of a mark cuts one in two at every repeat, where marks that touch by chance only join at some.
+pub fn Run.counted_in(self, ink: [Stroke]) -> Run {
+  claim identical(result, Run { ..self, begun: result.begun })
+
+  if @period == 1 { return self }
+
+  likeliest = @likeliest_end(ink)
+  var end = likeliest, marks = marks_of(@repeat_before(end))
+  for count in 0..@period {
     if marks.size == 1 { break }
-    earlier = marks_of(@strokes[@strokes.size - count - @period..@strokes.size - count])
-    if earlier.size < marks.size
-        and @mark_counts(count).all(size => size <= earlier.size)
-        and @mark_counts(0).all(size => size > earlier.size) {
-      begun = count
-      marks = earlier
+    other = marks_of(@repeat_before(count))
+    if other.size < marks.size
+        and @mark_counts(count).all(size => size <= other.size)
+        and @mark_counts(likeliest).all(size => size > other.size) {
+      end = count
+      marks = other
     }
   }
 
-  (begun, marks)
+  (from, _) = marks.first_where(((_, to)) => end < to) else panic("a stroke is in no mark")
+  Run { ..self, begun: end - from }
 }
 
 // What happened to a stroke from one repeat to the next. `growth` is a logarithm.
@@ -402,7 +454,7 @@ pub fn find(ink: [Stroke]) -> Run? {
     }
   }
 
-  best.map(found => found.without_strays())
+  best.map(found => found.without_strays().counted_in(ink))
 }
 
 // Whether two strokes are alike, and have about the same size and angle.
@@ -479,4 +531,17 @@ pub fn find_pair(ink: [Stroke]) -> Run? {
   }
 
   none
+}
+
+// The same, unless that pair has only begun a mark of a longer one, as the two ends of a brick may.
+pub fn latest_pair(ink: [Stroke]) -> Run? {
+  claim if result is some(pair) { pair.ends(ink) }
+
+  simplest = try find_pair(ink)
+  for period in simplest.strokes.size + 1..=longest_period {
+    longer = (pair_of(ink, period, are_fellows) else continue).counted_in(ink)
+    if longer.begun >= simplest.strokes.size { return longer }
+  }
+
+  simplest.counted_in(ink)
 }

@@ -224,7 +224,7 @@ fn readings(ink: [Stroke]) -> List<Run> {
   // The end of one row can look like the start of the next, so each shorter run is tried too.
   if run.find(ink) is some(found) {
     for repeats in 2..=found.repeats() {
-      plain.push(run.last_repeats(found.strokes, found.period, repeats))
+      plain.push(run.last_repeats(found.strokes, found.period, repeats).counted_in(ink))
     }
   }
 
@@ -234,10 +234,10 @@ fn readings(ink: [Stroke]) -> List<Run> {
     pair = run.pair_of(ink, period, look_the_same) else continue
     if not run.moves_as_one(pair) { continue }
     if is_padded(pair.latest()) {
-      padded.push(pair)
+      padded.push(pair.counted_in(ink))
     } else if not plain.any(found => found.period == period) {
       // It wins a tie, since two repeats of a herringbone can also be read as one mark that spins.
-      plain.insert(0, pair)
+      plain.insert(0, pair.counted_in(ink))
     }
   }
 
@@ -306,7 +306,7 @@ pub fn find(ink: [Stroke]) -> Swatch? {
 
   drawn = ink[..=try ink.find_last_where(one => one.is_by_hand())]
   found = try at_end_of(drawn)
-  (begun, _) = found.run.whole_marks()
+  begun = found.run.begun
   if begun > 0
       and at_end_of(drawn[..drawn.size - begun]) is some(before)
       and before.run.period == found.run.period {

@@ -27,11 +27,6 @@ pub fn reaches(from: Vec, to: Vec, guess: Guess, reach: F64) -> Bool {
     or guess.strokes.any(stroke => passes_over(from, to, stroke, reach))
 }
 
-pub fn extent_along(points: [Vec], direction: Vec) -> F64 {
-  distances = points.map(point => point.dot(direction))
-  (distances.max() else panic("no points")) - (distances.min() else panic("no points"))
-}
-
 // The length of the row between guesses that are `step` apart, and were both reached. A sweep may
 // only meet one mark of each repeat, but it takes three to tell that from crossing the row twice.
 fn length_covered(offered: [Guess], reached: [Int], step: Int) -> F64 {
@@ -67,14 +62,14 @@ pub fn runs_along(trail: [Vec], offered: [Guess], reached: [Int], reach: F64) ->
   // The first two may be abreast, as in a double row.
   along =
     (offered[reached[reached.size - 1]].center - offered[reached[0]].center).normalize_or_zero()
-  traveled = extent_along(trail, along)
+  traveled = curves.extent_along(trail, along)
   is_past_one_mark = reached.all(i => {
-    width = extent_along(offered[i].strokes.flat_map(stroke => stroke.curve()), along)
+    width = curves.extent_along(offered[i].strokes.flat_map(stroke => stroke.curve()), along)
     traveled > 1.4 * width + reach
   })
 
   // A line that only cuts across the row is a new outline, even if it comes back across further on.
-  cuts_across = extent_along(trail, along.perpendicular()) > widest_slant.tan() * traveled
+  cuts_across = curves.extent_along(trail, along.perpendicular()) > widest_slant.tan() * traveled
   steps = List.filled_by(offered.size / 2, i => i + 1)
   is_past_one_mark
     and not cuts_across
@@ -107,7 +102,9 @@ pub fn in_any_row(offered: [Guess], reached: [Int], holds: fn([Guess], [Int]) ->
 // The guess that a tap accepts. There's none while the next of several is a dot, since a tap is how
 // the artist would draw that. A fill has no next.
 pub fn tapped(point: Vec, offered: [Guess], reach: F64) -> Int? {
-  if offered is [next, _, ..] and next.row is none and next.strokes.any(one => one.shape.is_dot()) { return none }
+  if offered is [next, _, ..] and next.row is none and next.strokes.any(one => one.shape.is_dot()) {
+    return none
+  }
 
   under = List.filled_by(offered.size, i => i).filter(i => reaches(point, point, offered[i], reach))
   under.min_by(i => curves.distance(point, offered[i].center).to_int_clamped())
