@@ -1,0 +1,124 @@
+import ./curves { Vec, vec }
+import ./doodles { Doodle, between, by_shaky_hand, guesses }
+import ./stroke { Guess, Stroke }
+import ./walls { Figure, drawn_at, level, marks }
+
+fn strokes_of(row: [Guess]) -> List<Stroke> { row.flat_map(guess => guess.strokes) }
+
+fn without(ink: [Stroke], from: Int, count: Int) -> List<Stroke> {
+  ink[..from] + ink[from + count..]
+}
+
+// Whether the first few guesses are those that the whole row brings.
+fn goes_on_as(ink: [Stroke], whole: [Stroke], leeway: F64 = 30.0) -> Bool {
+  (found, meant) = (guesses(ink), guesses(whole))
+  found.size >= 2 and List.filled_by(min(min(found.size, meant.size), 4), i => i).all(i => {
+    found[i].strokes.size == meant[i].strokes.size
+      and found[i].strokes[0].is_like(meant[i].strokes[0])
+      and curves.distance(found[i].center, meant[i].center) <= leeway
+  })
+}
+
+// Each is a repeat, the gap to the next, and how many strokes make one of its marks.
+fn patterns() -> List<(Figure, F64, Int)> {
+  (ring, vee) = (Doodle.ring.at(0.0, 0.0, size: 200.0), Doodle.vee.at(300.0, 0.0, size: 200.0))
+  [
+    ([Doodle.scale.at(0.0, 0.0)], 280.0, 1),
+    ([Doodle.dot.at(0.0, 0.0)], 100.0, 1),
+    ([Doodle.dash.at(0.0, 0.0, size: 800.0, degrees: 60.0)], 130.0, 1),
+    ([ring], 500.0, 1),
+    ([ring, vee], 600.0, 1),
+    ([ring, Doodle.ring.at(300.0, 150.0, size: 200.0)], 600.0, 1),
+    (walls.cross(), 330.0, 2),
+    (walls.tuft(), 600.0, 3),
+    (walls.brick_with_ends_last(), 600.0, 4),
+  ]
+}
+
+// Three repeats by hand, and then the pen's.
+fn carried_on(figure: Figure, gap: F64, repeats: Int) -> List<Stroke> {
+  walls.accepted(drawn_at(figure, level(3, 600.0, 2000.0, gap)))[..repeats * figure.size]
+}
+
+test "one hole anywhere in an even row changes none of its guesses" (
+  shares: [u8; 3],
+  is_by_hand: Bool,
+) {
+  (figure, gap, mark) = patterns()[shares[0] % 9]
+  (repeats, lost) = (4 + shares[1] % 12, each(1, mark))
+  whole = if is_by_hand {
+    drawn_at(figure, level(repeats, 600.0, 2000.0, gap))
+  } else {
+    carried_on(figure, gap, repeats + 1)
+  }
+
+  first = if is_by_hand { lost } else { 3 * figure.size }
+  hole = first + lost * (shares[2] % ((whole.size - first) / lost - 1))
+  expect goes_on_as(without(whole, hole, lost), whole)
+}
+
+test "whichever guesses are accepted, in whatever order, no later one is out of step" (
+  share: u8,
+  taps: [u8; 8],
+  count: u8,
+  is_in_order: Bool,
+) {
+  (figure, gap, mark) = patterns()[share % 9]
+  drawn = drawn_at(figure, level(3, 600.0, 2000.0, gap))
+  ahead = strokes_of(guesses(drawn))
+  var chosen = List<Int>()
+  for tap in taps[..=count % 8] {
+    if not chosen.has(tap % 12) { chosen.push(tap % 12) }
+  }
+
+  if is_in_order { chosen.sort() }
+  ink = drawn + chosen.flat_map(i => ahead[i * mark..(i + 1) * mark])
+  in_step = drawn_at(figure, level(130, 600.0 - 6.0 * gap, 2000.0, gap))
+  for one in strokes_of(guesses(ink)) {
+    expect in_step.any(
+      meant => curves.distance(one.center(), meant.center()) <= 30.0 and one.is_like(meant)
+    )
+  }
+}
+
+test "a hole in a row that bends, grows or spins changes none of its guesses" {
+  (bend, growth, spin) =
+    each((8.0, 0.0, 8.0), (20.0, 0.0, 20.0), (20.0, 0.0, 0.0), (0.0, 30.0, 0.0), (0.0, 0.0, 15.0))
+  var whole = List<Stroke>(), at = vec(4000.0, 1000.0)
+  for n in doodles.spaced(9, 0.0, 1.0) {
+    whole.push(
+      Stroke(Doodle.dash.at(at.x, at.y, size: 200.0 + growth * n, degrees: 60.0 + spin * n))
+    )
+    at += curves.toward((bend * n).to_radians()) * 500.0
+  }
+
+  expect goes_on_as(without(whole, each(1..8), 1), whole)
+}
+
+// Other marks are copied, and the slips of those that set the spacing add up.
+test "a hole in a shaky hand's row is no change of spacing" (kind: Doodle, share: u8, seed: u16) {
+  whole = walls.accepted(by_shaky_hand(marks(kind, 300.0, level(3, 1000.0, 4000.0, 500.0)), seed))
+  if whole.size < 15 { return }
+  expect goes_on_as(without(whole[..15], 3 + share % 11, 1), whole[..15], leeway: 100.0)
+}
+
+test "gaps that come three times are a pattern, and gaps that grow evenly are a change of spacing" {
+  (steps, next) = each<(List<Int>, List<Int>)>(
+    ([0, 1, 3, 4, 6, 7], [9, 10, 12]),
+    ([0, 1, 2, 4, 5, 6, 8, 9, 10], [12, 13, 14, 16]),
+    ([0, 1, 2, 4, 6, 8], [10, 12]),
+    ([0, 1, 3, 6, 10], [15, 21]),
+  )
+
+  row = guesses(marks(:ring, 200.0, steps.map(step => vec(1000.0 + 300.0 * F64(step), 2000.0))))
+  expect doodles.are_at(row[..next.size], next.map(step => 1000.0 + 300.0 * F64(step)))
+}
+
+test "a fill from a second row with a hole is in step, and fills that too" {
+  places = level(8, 1400.0, 1200.0, 600.0) + level(7, 1700.0, 1500.0, 600.0)
+  ink = without(walls.bricks(places), each(9..14), 1)
+  expect walls.are_at(
+    (ink + walls.filled([walls.the_box()] + ink)).map(walls.place_of),
+    walls.wall(),
+  )
+}
