@@ -18,6 +18,9 @@ in Chromium, with simulated hands.
   guesses is a dot, a tap draws a dot.
 - **Patterns** can have up to six strokes, which may differ in shape, size, angle or color. Draw the
   whole pattern three times. Beside a row of the same marks, twice is usually enough.
+- **Erasing or skipping a mark of an even row** is no change of spacing and no pattern. The guesses carry on in step
+  from the row's end, and the hole isn't offered again, except by a fill. With several holes there may be no guesses.
+  Gaps that come three times are a pattern, and there still have to be three marks by hand.
 - **A stroke that's ten pixels or more across as you draw it is a line,** at any zoom, and so is any that's over 50
   across on the sheet of 12,000 by 8,000. A line is painted thin, and compared by its shape. Anything smaller is a dot.
   Each stays what it is when it's guessed, resized, saved or downloaded.
@@ -94,6 +97,10 @@ percentage. A press past either end does nothing, and nor does one with nothing 
   until there are six.
 - **A line that's under ten pixels and under 80 across also counts as like a dot,** since it may be a tap that slipped.
 - **Ink that an earlier version saved has no record of the zoom,** so there any stroke up to 50 across is a dot.
+- **Holes are told from the ink alone.** A hole is a gap of a whole number of steps, so two marks among the row's last
+  60 strokes still have to be one step apart. Gaps that only grow or shrink evenly, such as one, two and three steps,
+  are a change of spacing. In a short row of close marks, such as hatching, a hole has to be plainer than your hand's
+  slips, and three marks that were up to 120 apart can't show one.
 - **A row's own first mark may stop it,** if the marks overlap and it's over half as large again as the last.
 - **A fill needs its two rows close together,** at most twice a mark's size and 400 more apart, with one of
   your last six repeats abreast of the first row.
@@ -137,7 +144,9 @@ to them all:
 **Nothing is suggested until three similar marks have been drawn.** It's proved that a row has no guesses until
 each stroke of its pattern has been drawn by hand three times. It's also proved that the row carries on the last
 strokes that were inked, that those repeat, and that each guessed stroke takes its color, nib and time from one of
-them. It's only tested that a pattern is found at all, that a guess keeps its mark's shape, and that a mark of
+them. Where a row has holes, copies stand in for the missing strokes, and count as part of its latest repeat. That
+they're copies, and that the rest are the last strokes inked, is checked on every call. It's only tested that different
+marks are told apart at any zoom, that a pattern is found at all, that a guess keeps its mark's shape, and that a mark of
 several strokes, such as a cross, has been made three times as a whole.
 
 **Guesses never become ink without being accepted.** These are proved:
@@ -185,6 +194,11 @@ test/stylus.mjs sends Chromium the events of one.
 
 **Beside evenly spaced rows, the guesses keep your spacing to within a quarter.** This is only tested.
 [How rows are spaced](#how-rows-are-spaced) gives its limits.
+
+**Erasing or skipping marks of an even row never puts its guesses out of step.** This is only tested, on generated rows,
+within [the limits above](#limits).
+
+**The sheet covers its frame or is in the middle of it.** This is only tested, in seven windows.
 
 **The tally.** It's proved that its counts and time are those of the strokes on the sheet, that all you
 accept is counted as the pen's and none as yours, and that the percentage is the pen's share, rounded
@@ -322,6 +336,7 @@ It's all in site/src.
 | crossing, undoing | Proofs of when segments meet, and of undo and redo |
 | curves, shape, stroke | Strokes, and when two are alike |
 | guesser, run, trend, track, edges, rows, forecast, reading | Finding a pattern and carrying it on |
+| holes | Finding the marks that an even row has lost |
 | spacing | Whether guesses keep the artist's spacing |
 | filler, swatch, matching, course, layout, stencil | Finding two rows, and laying out a fill from them |
 | area, barriers | The paper that a fill can reach |

@@ -67,9 +67,10 @@ fn room_for(mark: [Stroke], others: [Stroke], found: Run) -> F64 {
 
 // The guesses before the first that has much less room than the artist gave their own marks.
 fn uncrowded(guesses: [Guess], ink: [Stroke], found: Run) -> List<Guess> {
-  start = ink.size - found.period
+  whole = ink[..ink.size - found.count_inked()] + found.strokes
+  start = whole.size - found.period
   rooms = found.marks().map(((from, to)) => {
-    room_for(found.latest()[from..to], ink[..start + from] + ink[start + to..], found)
+    room_for(found.latest()[from..to], whole[..start + from] + whole[start + to..], found)
   })
 
   least = 0.5 * (rooms.min() else panic("a run has no marks"))

@@ -36,7 +36,10 @@ pub fn repeats_of(found: Run) -> List<Repeat> {
     marks.first_where(((_, to)) => key_at < to) else panic("the key is in no mark")
   }
 
-  List.filled_by(found.repeats(), i => Repeat { strokes: found.repeat(i), key_at, body })
+  List.filled_by(found.repeats(), i => {
+    missing = found.missing.filter(at => at / found.period == i).map(at => at % found.period)
+    Repeat { strokes: found.repeat(i), missing, key_at, body }
+  })
 }
 
 pub fn Repeat.key(self) -> read Stroke { @strokes[@key_at] }

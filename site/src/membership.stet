@@ -128,7 +128,7 @@ pub fn is_in_row(ink: [Stroke], index: Int, new_row: Run) -> Bool {
 
   // No hand-drawn stroke before those is let off unless one of the three kinds of row is found for
   // it.
-  spec own_from = ink.size - new_row.strokes.size
+  spec own_from = ink.size - new_row.count_inked()
   claim if index >= own_from { result }
   claim if index < own_from and result and ink[index].origin != :guessed {
     is_in_run(ink, index, new_row)
@@ -136,7 +136,7 @@ pub fn is_in_row(ink: [Stroke], index: Int, new_row: Run) -> Bool {
       or is_in_pair(ink, index, new_row)
   }
 
-  earlier = ink[..ink.size - new_row.strokes.size]
+  earlier = ink[..ink.size - new_row.count_inked()]
   if index >= earlier.size { return true }
 
   if is_side_or_piece(ink, index, new_row) { return false }

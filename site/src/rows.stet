@@ -130,7 +130,7 @@ fn paced_by(row: [Vec], run: Run) -> Track? {
 }
 
 pub fn track_beside(ink: [Stroke], run: Run) -> Track? {
-  row = try earlier_row(ink[..ink.size - run.strokes.size], run)
+  row = try earlier_row(ink[..ink.size - run.count_inked()], run)
   paced_by(row.map(mark => mark.center()), run)
 }
 
@@ -173,7 +173,7 @@ fn evened(row: [Vec]) -> List<Vec>? {
 // The tracks to try in turn, where keeping pace with the row beside strains the run's spacing. A
 // straight row stays staggered if it can, and one that was meant to close up is followed anyway.
 pub fn steadier_tracks(ink: [Stroke], run: Run) -> List<Track> {
-  marks = earlier_row(ink[..ink.size - run.strokes.size], run) else return []
+  marks = earlier_row(ink[..ink.size - run.count_inked()], run) else return []
   row = marks.map(mark => mark.center())
   var tracks = List<Track>()
   if is_straight(row) {

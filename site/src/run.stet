@@ -1,5 +1,6 @@
 // Finds the pattern that the latest strokes repeat.
 import ./curves { Vec }
+import ./holes
 import ./shape
 import ./stroke { Stroke }
 
@@ -18,13 +19,16 @@ pub data Run {
   period: Int,
   // How many of its last strokes have only begun a mark.
   begun: Int = 0,
+  // The positions of the strokes that were erased or skipped, where copies stand in.
+  missing: List<Int> = [],
 } where 0 <= begun < period and strokes.size >= 2 * period and strokes.size % period == 0
 
-// The run is the last strokes of the ink, and no more of them than repeat: each is like the one
-// that's a period later, with the same pen, and none was printed.
+// The run is the last strokes of the ink, with copies in any holes, and no more of them than
+// repeat: each is like the one that's a period later, with the same pen, and none was printed.
 pub spec fn Run.ends(self, ink: [Stroke]) -> Bool {
-  @strokes.size <= ink.size
-    and identical(@strokes, ink[ink.size - @strokes.size..])
+  0 < @count_inked() <= ink.size
+    and ((@missing.is_empty() and identical(@strokes, ink[ink.size - @strokes.size..]))
+      or @mends_end_of(ink))
     and @period <= 6
     and @strokes.size <= 6 * @period
     and repeat_from(@strokes, 0, @period)
@@ -42,6 +46,19 @@ spec fn is_repeat(earlier: Stroke, later: Stroke) -> Bool {
     and earlier.pen == later.pen
     and earlier.is_like(later)
 }
+
+// Whether it's the last strokes of the ink, with just copies of the ink's strokes put among them.
+fn Run.mends_end_of(self, ink: [Stroke]) -> Bool {
+  inked =
+    List.filled_by(@strokes.size, i => i).filter(i => not @missing.has(i)).map(i => @strokes[i])
+  0 < @count_inked() <= ink.size
+    and inked == ink[ink.size - @count_inked()..]
+    and @missing.all(i => {
+      0 <= i < @strokes.size and ink.any(source => @strokes[i].is_copy_of(source))
+    })
+}
+
+pub fn Run.count_inked(self) -> Int { @strokes.size - @missing.size }
 
 pub fn Run.repeats(self) -> Int { @strokes.size / @period }
 
@@ -206,8 +223,13 @@ fn change(from: Stroke, to: Stroke) -> Change {
   }
 }
 
+fn Change.unlikeness(self) -> F64 { @mismatch + @growth.abs() + @turn.abs() }
+
+// How much two strokes differ in shape, size and angle.
+pub fn unlikeness(a: Stroke, b: Stroke) -> F64 { change(a, b).unlikeness() }
+
 // Going over a mark again doesn't repeat it, and nor does drawing its like across the sheet.
-fn is_repeated_by(earlier: Stroke, later: Stroke, period: Int) -> Bool {
+pub fn is_repeated_by(earlier: Stroke, later: Stroke, period: Int) -> Bool {
   gap = curves.distance(earlier.center(), later.center())
   earlier.origin != :printed
     and later.origin != :printed
@@ -368,8 +390,7 @@ fn Run.roughness(self) -> F64 {
     curves.distance(changes[i].step, changes[i + @period].step) / spacing
   })
 
-  curves.mean(changes.map(one => one.mismatch + one.growth.abs() + one.turn.abs()))
-    + curves.mean(stumbles)
+  curves.mean(changes.map(one => one.unlikeness())) + curves.mean(stumbles)
 }
 
 fn Run.mismatch(self) -> F64 { curves.mean(@changes().map(one => one.mismatch)) }
@@ -435,7 +456,7 @@ pub fn share_a_pattern(a: Run, b: Run) -> Bool {
 
 // The simplest pattern that has come three times, unless a longer one goes back further or fits
 // much better.
-pub fn find(ink: [Stroke]) -> Run? {
+fn find_unbroken(ink: [Stroke]) -> Run? {
   claim if result is some(found) { found.ends(ink) and found.strokes.size >= 3 * found.period }
 
   recent = ink[max(ink.size - strokes_considered, 0)..]
@@ -455,6 +476,55 @@ pub fn find(ink: [Stroke]) -> Run? {
   }
 
   best.map(found => found.without_strays().counted_in(ink))
+}
+
+// The run, told which of its strokes are copies. Those positions count `earlier` strokes before it.
+fn Run.with_holes(self, missing: [Int], earlier: Int, ink: [Stroke]) -> Run {
+  proved require @period <= 6 and @strokes.size <= 6 * @period and repeat_from(@strokes, 0, @period)
+  claim result.ends(ink) and result.period == @period and result.strokes.size == @strokes.size
+
+  holed = Run { ..self, missing: missing.filter(at => at >= earlier).map(at => at - earlier) }
+  if not holed.mends_end_of(ink) { panic("a mended run isn't the end of the ink") }
+  holed
+}
+
+// Just its last few repeats.
+pub fn Run.shortened(self, repeats: Int, ink: [Stroke]) -> Run {
+  require 2 <= repeats <= @repeats()
+  proved require @ends(ink)
+  claim result.ends(ink)
+
+  short = Run { ..last_repeats(@strokes, @period, repeats), begun: @begun }
+  if @missing.is_empty() { return short }
+  short.with_holes(@missing, @strokes.size - short.strokes.size, ink)
+}
+
+fn find_across(row: holes.Row, ink: [Stroke]) -> Run? {
+  claim if result is some(found) { found.ends(ink) and found.strokes.size >= 3 * found.period }
+
+  (whole, missing) = try row.mended(ink)
+  found = try find_unbroken(whole)
+  found.with_holes(missing, whole.size - found.strokes.size, ink)
+}
+
+// The pattern that the ink ends with. An even row is read as it would be without its holes, unless
+// they come in every repeat.
+pub fn find(ink: [Stroke]) -> Run? {
+  claim if result is some(found) { found.ends(ink) and found.strokes.size >= 3 * found.period }
+
+  unbroken = find_unbroken(ink)
+  row = holes.row_ending(ink) else return unbroken
+  across = find_across(row, ink)
+  plain = unbroken else return across
+  if not row.keeps_step(plain.period, plain.strokes.size) { return across }
+  if row.has_hole_among_last(plain.strokes.size) { return plain }
+
+  // The holes are all behind it, but they may have hidden its pattern or the start of its row.
+  if across is some(mended) and (mended.period, mended.begun) != (plain.period, plain.begun) {
+    across
+  } else {
+    plain
+  }
 }
 
 // Whether two strokes are alike, and have about the same size and angle.

@@ -67,7 +67,7 @@ pub fn Stroke.is_by_hand(self) -> Bool { @origin == :drawn }
 pub fn Stroke.is_like(self, other: Stroke) -> Bool { shape.are_similar(@shape, other.shape) }
 
 // Made by the pen from the source, point for point. This doesn't say where the points went.
-pub spec fn Stroke.is_copy_of(self, source: Stroke) -> Bool {
+pub fn Stroke.is_copy_of(self, source: Stroke) -> Bool {
   @origin == :guessed
     and @pen == source.pen
     and @millis == source.millis

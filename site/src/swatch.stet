@@ -191,7 +191,7 @@ fn swatch_of(ink: [Stroke], found: Run) -> Swatch? {
   proved require found.ends(ink)
   claim if result is some(swatch) { swatch.drawn == ink.size and identical(swatch.run, found) }
 
-  (earlier, in_run) = (ink[..ink.size - found.strokes.size], matching.repeats_of(found))
+  (earlier, in_run) = (ink[..ink.size - found.count_inked()], matching.repeats_of(found))
   Found { row: beside, mark, search } = try row_beside(earlier, found, in_run)
   if beside.size < 2 { return none }
   apart = try kept_apart(middles_of(beside), middles_of(in_run), found)
@@ -223,9 +223,7 @@ fn readings(ink: [Stroke]) -> List<Run> {
 
   // The end of one row can look like the start of the next, so each shorter run is tried too.
   if run.find(ink) is some(found) {
-    for repeats in 2..=found.repeats() {
-      plain.push(run.last_repeats(found.strokes, found.period, repeats).counted_in(ink))
-    }
+    for repeats in 2..=found.repeats() { plain.push(found.shortened(repeats, ink)) }
   }
 
   for period in 1..=run.longest_period {
