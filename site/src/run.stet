@@ -516,6 +516,9 @@ pub fn find(ink: [Stroke]) -> Run? {
   row = holes.row_ending(ink) else return unbroken
   across = find_across(row, ink)
   plain = unbroken else return across
+
+  // A row that's drawn by hand may only happen to be in line with earlier marks.
+  if across is none and plain.strokes.all(one => one.is_by_hand()) { return plain }
   if not row.keeps_step(plain.period, plain.strokes.size) { return across }
   if row.has_hole_among_last(plain.strokes.size) { return plain }
 

@@ -122,3 +122,15 @@ test "a fill from a second row with a hole is in step, and fills that too" {
     walls.wall(),
   )
 }
+
+test "hatching that happens to be in line with earlier hatching is a row of its own" {
+  earlier = doodles.strokes(
+    12,
+    n => Doodle.dash.at(6400.0 + 159.8 * n, 4000.0, size: 1200.0, degrees: 30.0),
+  )
+  own = doodles.strokes(
+    3,
+    n => Doodle.dash.at(5500.0 + 151.2 * n, 4000.0, size: 1200.0, degrees: 90.0),
+  )
+  expect guesses(own).size >= 12 and guesses(earlier + own) == guesses(own)
+}
