@@ -1,5 +1,7 @@
 # Reviews
 
+Bugs 1 and 3 of the first review have since been fixed, and so have bugs 1, 2 and 3 of the second.
+
 ## 2027-01-08, after resizing was added (1dc2787)
 
 I drove the built page in Chromium, with a mouse, a finger and a stylus. These all behaved: the ticket's seven
