@@ -47,6 +47,18 @@ test "the pen says that marks are growing, spreading and turning" {
   expect tab.count(css(".noticed dd")) == 0
 }
 
+test "the pen says that marks are shrinking, tightening and turning, until they're dismissed" {
+  tab = blank_sheet()
+  for (x, size, degrees) in [(1000.0, 370.0, 0.0), (1550.0, 310.0, 20.0), (2000.0, 250.0, 40.0)] {
+    drag(tab, Doodle.vee.at(x, 1000.0, size: size, degrees: degrees))
+  }
+
+  expect tab.texts(css(".noticed dd"))
+    == ["One mark", "Straight on", "Tightening", "Shrinking", "Turning right"]
+  tab.press("escape")
+  expect tab.has_text(css(".noticed"), "No row to carry on just now.")
+}
+
 test "the pen says that marks alternate along an outline" {
   tab = blank_sheet()
   drag(tab, straight(500.0, 1300.0, 6000.0, 1300.0))

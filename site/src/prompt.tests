@@ -1,5 +1,5 @@
 import test_tabs { BrowserTab, css, open_blank_tab, role }
-import ./artist { blank_sheet, drag, middles_in, paths_in }
+import ./artist { blank_sheet, circle, drag, draw_the_rings, middles_in, paths_in }
 import ./curves { Vec, vec }
 import ./doodles { Doodle, straight }
 import ./stroke { Stroke }
@@ -244,4 +244,26 @@ test "on a phone, a finger can ask for a fill and accept it, and the sheet never
   expect tab.bounding_box(css("#paper")) == sheet
   tab.tap("Accept all")
   expect counts(tab) == ["0", "5", shown]
+}
+
+test "the page says that a row has reached an outline, and what the eraser and the hand do" {
+  tab = blank_sheet()
+  drag(tab, straight(2250.0, 1000.0, 2250.0, 3000.0))
+  draw_the_rings(tab)
+  expect paths_in(tab, ".guesses").is_empty()
+  expect advice_in(tab) == "The row has reached an outline. Start another beside it."
+  tab.press("e")
+  expect advice_in(tab) == "Rub over your own strokes to take them out."
+  tab.press("m")
+  expect advice_in(tab) == "Zoom in, then drag the sheet to move it."
+}
+
+test "the page says to keep going after three marks that are in no row" {
+  tab = blank_sheet()
+  for (x, y) in [(1000.0, 1000.0), (5000.0, 6000.0), (9000.0, 1000.0)] {
+    drag(tab, circle(x, y: y))
+  }
+
+  expect paths_in(tab, ".guesses").is_empty()
+  expect advice_in(tab) == "Keep going. The pen is watching for an even row."
 }

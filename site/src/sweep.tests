@@ -1,8 +1,8 @@
 import test_tabs { BrowserTab, css, open_blank_tab }
-import ./artist { blank_sheet, circle, drag, middles_in }
+import ./artist { are_round, blank_sheet, boxes_in, circle, drag, middles_in, paths_in }
 import ./curves { vec }
 import ./doodles { straight }
-import ./walls { are_at, five_bricks, level, the_box }
+import ./walls { are_at, five_bricks, level, marks, the_box }
 
 with test_tabs
 
@@ -55,4 +55,29 @@ test "with a mouse, a sweep shows and inks one row of small rings" {
   expect tab.count(css(".swept")) == 8
   tab.pointer_up()
   expect are_at(middles_in(tab, ".ink")[5..], level(8, 1000.0, 1520.0, 300.0))
+}
+
+test "on a phone, a sweep inks just one row of a fill at 50%, and an undo brings it back" {
+  set_time_limit(120s)
+  tab = open_blank_tab()
+  tab.add_touch_screen()
+  tab.resize(390, 800)
+  tab.visit("/")
+  tab.tap("Blank")
+  drag_a_finger(tab, the_box().curve())
+  for row in [five_bricks()[..3], five_bricks()[3..]] {
+    tab.press("escape")
+    for brick in row { drag_a_finger(tab, brick.curve()) }
+  }
+
+  tab.tap("Fill the area")
+  for _ in 0..5 { tab.tap("Smaller") }
+  (ink, pale) = (paths_in(tab, ".ink"), paths_in(tab, ".guesses"))
+  expect pale.size == 48
+  for (y, count, x) in [(2700.0, 7, 1700.0), (2400.0, 8, 1400.0)] {
+    drag_a_finger(tab, straight(1500.0, y, 5500.0, y))
+    expect are_round(boxes_in(tab, ".ink")[6..], marks(:brick, 250.0, level(count, x, y, 600.0)))
+    tab.tap("Undo")
+    expect paths_in(tab, ".ink") == ink and paths_in(tab, ".guesses") == pale
+  }
 }
