@@ -2,9 +2,9 @@
 import ./curves { Vec, vec }
 import ./edges
 import ./geometry { sheet_height, sheet_width }
+import ./hand
 import ./matching { middles_of }
 import ./offer
-import ./run
 import ./stroke { Stroke }
 import ./swatch { Swatch }
 import ./track
@@ -218,7 +218,7 @@ pub fn find(ink: [Stroke], found: Swatch) -> Course {
 
   rows: List<List<Vec>> = [middles_of(found.own), middles_of(found.beside)]
   size = found.run.mark_size()
-  own = of_rows(rows, run.slip(size))
+  own = of_rows(rows, hand.slip(size))
 
   // Where the artist drew, and the marks of the other row that are nearest to that.
   drawn = middles_of(found.in_run)

@@ -5,12 +5,13 @@ import ./curves { Vec }
 import ./fill { Proposal }
 import ./geometry { Point }
 import ./guesser
+import ./hand { slip }
 import ./layout { Layout, Slot }
 import ./matching
 import ./reading { Reading }
 import ./resizing
 import ./rows
-import ./run { Run, slip }
+import ./run { Run }
 import ./stroke { Guess, Stroke }
 import ./swatch { Swatch }
 

@@ -1,7 +1,9 @@
 // Finds where marks have been erased or skipped in an even row, and puts copies there to stand in
 // for them. Those only shape the guesses, and are never shown.
 import ./curves { Vec }
-import ./run { slip }
+import ./hand { least_slip, slip }
+import ./likeness { Difference }
+import ./run
 import ./shape
 import ./stroke { Stroke }
 
@@ -23,7 +25,7 @@ fn Row.stride(self) -> F64 { curves.mean(@single_gaps()) }
 // The length that slips are judged by. In a long pattern, a share of the stride could hide a hole.
 fn Row.pitch(self) -> F64 {
   stride = @stride()
-  max(stride / F64(@period), min(stride, 8.0 * slip(0.0)))
+  max(stride / F64(@period), min(stride, 8.0 * least_slip))
 }
 
 fn Row.fellows(self, slot: Int) -> List<Placed> {
@@ -74,7 +76,7 @@ fn Row.measure(self, move: Vec, fellows: [Placed]) -> (F64, F64) {
   bend = curves.turn_between(arc.step.rotate(curves.toward(-arc.turn / 2.0)) * way, move)
   round = way * move.length() * if bend == 0.0 { 1.0 } else { bend / bend.sin() }
   off_arc = curves.distance(move, arc.step.rotate(span_of(round / arc.step.length(), arc.turn)))
-  if off_arc + slip(0.0) < off_line { (round, off_arc) } else { (way * move.length(), off_line) }
+  if off_arc + least_slip < off_line { (round, off_arc) } else { (way * move.length(), off_line) }
 }
 
 // The stroke as this part of the pattern, if that puts it a whole number of strides from its
@@ -101,14 +103,14 @@ fn Row.placed_as(self, next: Stroke, part: Int, neighbor: Placed) -> Placed? {
   }
 
   fits = miss <= 0.35 * pitch
-    and aside <= most_aside + slip(0.0)
+    and aside <= most_aside + least_slip
     and not fellows.any(one => one.slot == slot)
     and next.origin != :printed
     and next.pen == model.pen
     and model.is_like(next)
   if not fits { return none }
 
-  misfit = (miss + aside) / pitch + run.unlikeness(model, next)
+  misfit = (miss + aside) / pitch + Difference(model, next).unlikeness()
   Placed { stroke: next, slot, steps: steps.abs(), gap: along.abs(), misfit }
 }
 
@@ -126,7 +128,7 @@ fn Row.place_for(self, next: Stroke, neighbor: Placed) -> Placed? {
 // Whether a repeat is a row in itself, so that the next is more of it or another row beside it.
 fn is_a_row(repeat: [Stroke], stride: F64) -> Bool {
   curves.distance(repeat[0].center(), repeat[repeat.size - 1].center()) > 0.6 * stride
-    and [0, repeat.size - 3].all(from => run.begins_at(repeat, from, 1))
+    and [0, repeat.size - 3].all(from => hand.is_steady_from(repeat, from, 1))
 }
 
 // The row whose stride is set by the two repeats that begin here, if it goes on to the last stroke.
@@ -138,14 +140,14 @@ fn row_from(strokes: [Stroke], from: Int, period: Int) -> Row? {
 
   for i in 0..period {
     (earlier, later) = (strokes[from + i], strokes[from + i + period])
-    if not run.is_repeated_by(earlier, later, period) { return none }
+    if not hand.is_repeated_by(earlier, later, period) { return none }
     gap = curves.distance(earlier.center(), later.center())
     row.placed.push(Placed {
       stroke: later,
       slot: period + i,
       steps: 1,
       gap,
-      misfit: run.unlikeness(earlier, later),
+      misfit: Difference(earlier, later).unlikeness(),
     })
   }
 
@@ -212,7 +214,7 @@ fn Row.has_plain_holes(self) -> Bool {
   }
 
   // Between close marks, slips alone can make one gap twice another.
-  (agreeing > 1.0 or stride > 4.0 * slip(0.0))
+  (agreeing > 1.0 or stride > 4.0 * least_slip)
     and curves.mean(misses.map(((_, miss)) => miss)) <= 0.015 * agreeing * pitch
 }
 

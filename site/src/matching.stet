@@ -1,6 +1,8 @@
 // Finds whole repeats of a pattern in the ink, by where their strokes lie and not by the order in
 // which they were drawn.
 import ./curves { Vec }
+import ./hand
+import ./likeness
 import ./run { Run }
 import ./shape
 import ./stroke { Stroke }
@@ -61,7 +63,7 @@ pub fn Repeat.is_inked(self, from: Int, to: Int) -> Bool {
 }
 
 // How far a stroke may be from where another repeat has its fellow.
-fn Repeat.leeway(self) -> F64 { 2.0 * run.slip(@key().size()) }
+fn Repeat.leeway(self) -> F64 { 2.0 * hand.slip(@key().size()) }
 
 // How far from one stroke of a repeat like this its others can be.
 pub fn Repeat.reach(self) -> F64 {
@@ -75,7 +77,7 @@ fn is_round(mark: Stroke) -> Bool {
 
 // Alike in size and angle too. A ring has no angle, but for the shaking of a hand.
 pub fn look_the_same(a: Stroke, b: Stroke) -> Bool {
-  run.are_fellows(a, b)
+  likeness.are_fellows(a, b)
     or ((a.size() / b.size()).ln().abs() < 0.45 and is_round(a) and is_round(b) and a.is_like(b))
 }
 
@@ -88,7 +90,7 @@ pub fn Repeat.twins_of_key(self) -> Int {
 // about 1 for a hand's slip, and four times that for twice the slip.
 fn slips_from(model: Stroke, shift: Vec, one: Stroke) -> F64 {
   slips = [
-    curves.distance(one.center(), model.center() + shift) / run.slip(0.0),
+    curves.distance(one.center(), model.center() + shift) / hand.least_slip,
     (one.size() / model.size()).ln() / 0.1,
     if is_round(model) { 0.0 } else { shape.fit(model.shape, one.shape).turn / 0.15 },
   ]

@@ -1,5 +1,6 @@
 // Whether a stroke is one of a row, or stands alone.
 import ./curves { Vec }
+import ./hand
 import ./rows
 import ./run { Run }
 import ./shape
@@ -24,7 +25,7 @@ fn is_side(ink: [Stroke], index: Int) -> Bool {
   meets_corners = side.ends().all(corner => {
     ink[max(index - 3, 0)..min(index + 4, ink.size)].any(other => {
       other.origin != :printed
-        and other.ends().any(end => curves.distance(end, corner) < run.slip(side.size()))
+        and other.ends().any(end => curves.distance(end, corner) < hand.slip(side.size()))
         and side.slant_to(other) > least_corner
     })
   })
@@ -54,7 +55,7 @@ pub fn is_side_or_piece(ink: [Stroke], index: Int, new_row: Run) -> Bool {
 fn is_in_run(ink: [Stroke], index: Int, new_row: Run) -> Bool {
   for period in 1..=new_row.period {
     for from in max(index + 1 - 3 * period, 0)..=index {
-      if not run.begins_at(ink, from, period) { continue }
+      if not hand.is_steady_from(ink, from, period) { continue }
       if period > 1 or not [from, from + 1, from + 2].any(at => is_side(ink, at)) { return true }
     }
   }
@@ -87,7 +88,7 @@ fn twins_near(earlier: [Stroke], index: Int, farthest: F64) -> List<Vec> {
 // Whether a twin of the mark is in line with it and the next, one step before or after them, with
 // no others between. It may be two steps, where a mark has been erased.
 fn has_third(twins: [Vec], mark: Stroke, next: Vec) -> Bool {
-  leeway = min(run.slip(mark.size()), 0.25 * curves.distance(mark.center(), next))
+  leeway = min(hand.slip(mark.size()), 0.25 * curves.distance(mark.center(), next))
   for (from, by_way_of) in [(mark.center(), next), (next, mark.center())] {
     for to in twins {
       is_in_line =
@@ -114,7 +115,7 @@ fn is_in_pair(ink: [Stroke], index: Int, new_row: Run) -> Bool {
     from = end - pair.strokes.size
     is_started = from <= index
       and pair.stride() <= widest_step * new_row.stride()
-      and not run.stands_out(ink, from, pair.period, 1)
+      and not hand.stands_out(ink, from, pair.period, 1)
       and rows.track_in_step(ink[..end], pair) is not none
     if is_started { return true }
   }

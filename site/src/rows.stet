@@ -1,5 +1,7 @@
 // Finds the earlier row that a run is working along, as with courses of bricks or scales.
 import ./curves { Vec }
+import ./hand
+import ./likeness
 import ./run { Run }
 import ./spacing
 import ./stroke { Stroke }
@@ -77,7 +79,7 @@ fn is_spread_out(repeats: Run) -> Bool {
   latest = repeats.latest()
   repeats.marks().any(((from, to)) => {
     latest[from..to].any(
-      one => curves.distance(one.center(), latest[from].center()) > 2.0 * run.slip(0.0)
+      one => curves.distance(one.center(), latest[from].center()) > 2.0 * hand.least_slip
     )
   })
 }
@@ -195,9 +197,9 @@ pub fn has_whole(strokes: [Stroke], mark: [Stroke]) -> Bool {
     var used = List<Int>()
     for part in mark {
       match_at = List.filled_by(strokes.size, i => i).first_where(i => {
-        curves.distance(strokes[i].center(), part.center() + shift) < run.slip(part.size())
+        curves.distance(strokes[i].center(), part.center() + shift) < hand.slip(part.size())
           and not used.has(i)
-          and run.are_fellows(strokes[i], part)
+          and likeness.are_fellows(strokes[i], part)
       })
 
       used.push(match_at else return false)

@@ -1,7 +1,8 @@
 // Finds the pattern that the latest strokes repeat.
 import ./curves { Vec }
+import ./hand
 import ./holes
-import ./shape
+import ./likeness { Difference, are_fellows, is_kind_of }
 import ./stroke { Stroke }
 
 pub const longest_period = 6
@@ -9,9 +10,6 @@ const strokes_considered = 36
 
 // Only this many repeats shape the guesses, so that they keep up with a hand that changes its mind.
 pub const repeats_kept = 6
-
-// A smaller jolt than this never makes a stroke a stray, however even the other marks are.
-const least_jolt = 0.3
 
 // Whole repeats of a pattern of `period` strokes, oldest first.
 pub data Run {
@@ -82,10 +80,6 @@ pub fn Run.stride(self) -> F64 { curves.length_of(@centers()) / F64(@repeats() -
 pub fn Run.mark_size(self) -> F64 {
   @latest().map(one => one.size()).max() else panic("an empty run")
 }
-
-// How far a hand may put a mark of this size from where it was meant to go. Between marks that are
-// close together, as in hatching, that can be a large part of the gap.
-pub fn slip(size: F64) -> F64 { 30.0 + 0.15 * size }
 
 fn comes_near(stroke: Stroke, other: Stroke, gap: F64) -> Bool {
   curve = other.curve()
@@ -158,10 +152,10 @@ pub fn Run.whole_marks(self) -> List<(Int, Int)> { marks_of(@repeat_before(@begu
 // ink.
 fn Run.left_over(self, ink: [Stroke]) -> Int {
   var from = ink.size - @strokes.size
-  while from > 0 and is_repeated_by(ink[from - 1], ink[from - 1 + @period], @period) {
-    own = change(ink[from - 1], ink[from - 1 + @period])
-    next = change(ink[from], ink[from + @period])
-    if jolt(own, next) > 2.0 { break }
+  while from > 0 and hand.is_repeated_by(ink[from - 1], ink[from - 1 + @period], @period) {
+    own = Difference(ink[from - 1], ink[from - 1 + @period])
+    next = Difference(ink[from], ink[from + @period])
+    if hand.jolt(own, next) > 2.0 { break }
     from -= 1
   }
 
@@ -210,70 +204,6 @@ pub fn Run.counted_in(self, ink: [Stroke]) -> Run {
   Run { ..self, begun: end - from }
 }
 
-// What happened to a stroke from one repeat to the next. `growth` is a logarithm.
-data Change { step: Vec, growth: F64, turn: F64, mismatch: F64 }
-
-fn change(from: Stroke, to: Stroke) -> Change {
-  fit = shape.fit(from.shape, to.shape)
-  Change {
-    step: to.center() - from.center(),
-    growth: (to.size() / from.size()).ln(),
-    turn: fit.turn,
-    mismatch: fit.mismatch,
-  }
-}
-
-fn Change.unlikeness(self) -> F64 { @mismatch + @growth.abs() + @turn.abs() }
-
-// How much two strokes differ in shape, size and angle.
-pub fn unlikeness(a: Stroke, b: Stroke) -> F64 { change(a, b).unlikeness() }
-
-// Going over a mark again doesn't repeat it, and nor does drawing its like across the sheet.
-pub fn is_repeated_by(earlier: Stroke, later: Stroke, period: Int) -> Bool {
-  gap = curves.distance(earlier.center(), later.center())
-  earlier.origin != :printed
-    and later.origin != :printed
-    and earlier.pen == later.pen
-    and earlier.is_like(later)
-    and max(0.05 * later.size(), 30.0) <= gap <= (4.0 * later.size() + 1000.0) * F64(period)
-}
-
-fn bend(first: Change, second: Change) -> F64 { curves.turn_between(first.step, second.step) }
-
-fn is_smooth_course(changes: [Change]) -> Bool {
-  [first, second, ..] = changes else return true
-  has_kink = changes.get(2) is some(third)
-    and (bend(first, second) - bend(second, third)).abs() > 45.0.to_radians()
-  not has_kink
-    and bend(first, second).abs() < 76.0.to_radians()
-    and (second.step.length() / first.step.length()).ln().abs() < 0.6
-}
-
-fn keeps_course(changes: [Change], size: F64) -> Bool {
-  [first, second, ..] = changes else return true
-  is_only_a_slip = first.step.dot(second.step) > 0.0
-    and curves.distance(first.step, second.step) < 2.0 * slip(size)
-  is_only_a_slip or is_smooth_course(changes)
-}
-
-// Whether a stroke's changes over a few repeats agree. The limits are wide enough for a mouse, and
-// still tell a new row from the old one.
-fn are_steady(changes: [Change], size: F64) -> Bool {
-  [first, second, ..] = changes else return true
-  keeps_course(changes, size)
-    and (second.growth - first.growth).abs() < 0.65
-    and curves.shortest(second.turn - first.turn).abs() < 50.0.to_radians()
-}
-
-// Whether the gap after the stroke at this position is anything like the one that's a repeat later.
-fn keeps_layout(strokes: [Stroke], at: Int, period: Int) -> Bool {
-  if period == 1 or at + period + 1 >= strokes.size { return true }
-
-  first = curves.distance(strokes[at].center(), strokes[at + 1].center())
-  second = curves.distance(strokes[at + period].center(), strokes[at + period + 1].center())
-  (first - second).abs() < max(0.6 * max(first, second), 2.0 * slip(strokes[at].size()))
-}
-
 // How many of the latest strokes keep to a pattern with this period.
 fn reach(strokes: [Stroke], period: Int) -> Int {
   require period >= 1
@@ -281,83 +211,16 @@ fn reach(strokes: [Stroke], period: Int) -> Int {
 
   for i in reverse 0..strokes.size - period {
     changes = List.filled_by(min((strokes.size - 1 - i) / period, 3), n => {
-      change(strokes[i + n * period], strokes[i + (n + 1) * period])
+      Difference(strokes[i + n * period], strokes[i + (n + 1) * period])
     })
 
-    keeps_to_it = is_repeated_by(strokes[i], strokes[i + period], period)
-      and are_steady(changes, strokes[i].size())
-      and keeps_layout(strokes, i, period)
+    keeps_to_it = hand.is_repeated_by(strokes[i], strokes[i + period], period)
+      and hand.are_steady(changes, strokes[i].size())
+      and hand.keeps_layout(strokes, i, period)
     if not keeps_to_it { return strokes.size - 1 - i }
   }
 
   strokes.size
-}
-
-// How much two changes in a row differ in step, growth and turn. A shaky hand's is usually under 1.
-fn jolt(first: Change, second: Change) -> F64 {
-  stride = min(first.step.length(), second.step.length())
-  parts = [
-    curves.distance(first.step, second.step) / (120.0 + 0.2 * stride),
-    (second.growth - first.growth) / 0.42,
-    curves.shortest(second.turn - first.turn) / 35.0.to_radians(),
-  ]
-
-  parts.sum(part => part * part).sqrt()
-}
-
-// The worst jolt in the three repeats that begin at this position, or none if they don't keep to
-// one course.
-fn jolt_at(ink: [Stroke], from: Int, period: Int) -> F64? {
-  if from < 0 or from + 3 * period > ink.size { return none }
-
-  var worst = 0.0
-  for i in from..from + period {
-    (first, second, third) = (ink[i], ink[i + period], ink[i + 2 * period])
-    if not is_repeated_by(first, second, period) or not is_repeated_by(second, third, period) {
-      return none
-    }
-
-    changes = [change(first, second), change(second, third)]
-    if not keeps_course(changes, first.size()) { return none }
-    worst = max(worst, jolt(changes[0], changes[1]))
-  }
-
-  worst
-}
-
-// Whether the three repeats at this position are far less even than the rest of their run, which
-// comes after them if `direction` is 1 and before them if it's -1. Three strokes alone are forgiven
-// a lot, so it takes a fourth to show that the one at the end was something else, such as the side
-// of a box. Later guesses are even whatever the hand did, so they show nothing.
-pub fn stands_out(ink: [Stroke], from: Int, period: Int, direction: Int) -> Bool {
-  own = jolt_at(ink, from, period) else return false
-  if own <= least_jolt { return false }
-
-  var compared = 0
-  for repeat in 1..=repeats_kept - 3 {
-    at = from + direction * repeat * period
-    other = jolt_at(ink, at, period) else break
-    if direction > 0 and not ink[at + 3 * period - 1].is_by_hand() { break }
-
-    // The root allows for a shaky hand that has been steady by chance.
-    if own <= least_jolt + 1.5 * max(other, other.sqrt()) { return false }
-    compared += 1
-  }
-
-  compared > 0
-}
-
-// Whether three repeats of a pattern begin at this position, with no stray stroke among them.
-pub fn begins_at(ink: [Stroke], from: Int, period: Int) -> Bool {
-  own = jolt_at(ink, from, period) else return false
-  [1, -1].all(direction => {
-    // Where one run ends on the repeat that another begins with, that belongs to the more even one.
-    is_borrowed = own > least_jolt
-      and jolt_at(ink, from + direction * period, period) is none
-      and jolt_at(ink, from + 2 * direction * period, period) is some(other)
-      and other < own
-    not is_borrowed and not stands_out(ink, from, period, direction)
-  })
 }
 
 // The run without any stray strokes that only happened to come just before its marks.
@@ -367,7 +230,7 @@ fn Run.without_strays(self) -> Run {
   claim identical(result.strokes, @strokes[@strokes.size - result.strokes.size..])
 
   for repeat in reverse 0..@repeats() - 3 {
-    if stands_out(@strokes, repeat * @period, @period, 1) {
+    if hand.stands_out(@strokes, repeat * @period, @period, 1) {
       return last_repeats(@strokes, @period, @repeats() - repeat - 1)
     }
   }
@@ -376,11 +239,11 @@ fn Run.without_strays(self) -> Run {
 }
 
 // What happens from each stroke to the one that comes this many later.
-fn Run.changes_over(self, count: Int) -> List<Change> {
-  List.filled_by(@strokes.size - count, i => change(@strokes[i], @strokes[i + count]))
+fn Run.changes_over(self, count: Int) -> List<Difference> {
+  List.filled_by(@strokes.size - count, i => Difference(@strokes[i], @strokes[i + count]))
 }
 
-fn Run.changes(self) -> List<Change> { @changes_over(@period) }
+fn Run.changes(self) -> List<Difference> { @changes_over(@period) }
 
 // How far the repeats are from being evenly spaced copies of each other.
 fn Run.roughness(self) -> F64 {
@@ -442,12 +305,13 @@ pub fn share_a_pattern(a: Run, b: Run) -> Bool {
     (ours, theirs) = (a.changes_over(shorter), b.changes_over(shorter))
     var slips = List<F64>()
     for i, one in ours {
-      for j in i % a.period..theirs.size by a.period { slips.push(jolt(one, theirs[j])) }
+      for j in i % a.period..theirs.size by a.period { slips.push(hand.jolt(one, theirs[j])) }
     }
 
     for changes in [ours, theirs] {
-      jolts = List.filled_by(changes.size - shorter, i => jolt(changes[i], changes[i + shorter]))
-      if typical(jolts) <= least_jolt + 1.75 * typical(slips) { return false }
+      jolts =
+        List.filled_by(changes.size - shorter, i => hand.jolt(changes[i], changes[i + shorter]))
+      if typical(jolts) <= hand.least_jolt + 1.75 * typical(slips) { return false }
     }
   }
 
@@ -530,28 +394,13 @@ pub fn find(ink: [Stroke]) -> Run? {
   }
 }
 
-// Whether two strokes are alike, and have about the same size and angle.
-pub fn are_fellows(a: Stroke, b: Stroke) -> Bool {
-  difference = change(a, b)
-  a.is_like(b) and difference.growth.abs() < 0.45 and difference.turn.abs() < 35.0.to_radians()
-}
-
 // Whether each stroke moves on by about the same step. They don't where a pair spans two rows.
 pub fn moves_as_one(pair: Run) -> Bool {
   steps = List.filled_by(pair.period, i => pair.repeat(1)[i].center() - pair.repeat(0)[i].center())
   steps.all(
-    step => curves.distance(step, steps[0]) < 0.25 * pair.stride() + 2.0 * slip(pair.mark_size())
+    step => curves.distance(step, steps[0])
+      < 0.25 * pair.stride() + 2.0 * hand.slip(pair.mark_size())
   )
-}
-
-// Whether the stroke could be one more of these marks, however it may be turned. A line that's
-// square to them couldn't.
-fn is_kind_of(stroke: Stroke, marks: [Stroke]) -> Bool {
-  marks.any(mark => {
-    is_across =
-      stroke.is_straight() and mark.is_straight() and stroke.slant_to(mark) > 45.0.to_radians()
-    stroke.is_like(mark) and not is_across
-  })
 }
 
 // Whether the pair's repeats are only parts of one mark, such as the two ends of a brick.

@@ -80,7 +80,7 @@ test "no mark of a run that bends sharply but evenly is a stray" {
     Doodle.ring.at(6000.0 + spot.x, 4000.0 + spot.y, size: 800.0)
   })
 
-  expect find(wreath)?.repeats() == 6 and begins_at(wreath, each(0..=3), 1)
+  expect find(wreath)?.repeats() == 6 and hand.is_steady_from(wreath, each(0..=3), 1)
 }
 
 test "three hatch lines aren't the third repeat of a curve that was drawn in six pieces" {

@@ -1,5 +1,6 @@
 // Whether guesses are as far apart as the artist's own marks.
 import ./curves
+import ./hand
 import ./run { Run }
 import ./stroke { Guess, Stroke }
 
@@ -55,5 +56,5 @@ pub fn is_meant_to_change(row: [Stroke]) -> Bool {
 // Two lengths have four ends, and any of them may have slipped.
 fn varies(lengths: [F64], ratio: F64) -> Bool {
   (least, most) = (lengths.min() else return false, lengths.max() else return false)
-  most > ratio * least and most - least > 4.0 * run.slip(0.0)
+  most > ratio * least and most - least > 4.0 * hand.least_slip
 }

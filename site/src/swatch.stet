@@ -1,6 +1,7 @@
 // Finds the two rows that a fill carries on: the artist's latest, and the one that it's beside.
 import ./curves { Vec }
 import ./geometry { Point }
+import ./hand
 import ./matching { Repeat, keys_of, look_the_same, middles_of }
 import ./offer
 import ./rows
@@ -61,7 +62,7 @@ fn neighbor(earlier: [Stroke], found: Run, model: Repeat, keys: [Vec]) -> Repeat
       ((one.center() - keys[0]).dot(heading), curves.aside_of(keys, one.center()).abs())
 
     // One that's behind the run could be an earlier mark of its own row, which slipped.
-    least = if along < 0.0 { 2.0 * run.slip(one.size()) } else { least_apart }
+    least = if along < 0.0 { 2.0 * hand.slip(one.size()) } else { least_apart }
     -0.7 * stride / F64(marks.size) <= along <= span.length() + 1.1 * stride
       and aside >= least
       and rows.is_beside(aside, found.mark_size())
@@ -132,7 +133,7 @@ fn kept_apart(row: [Vec], middles: [Vec], found: Run) -> F64? {
     middle => (not is_abreast(row, middle), curves.distance_to(row, middle).to_int_clamped())
   ) else panic("no middles")
   apart = curves.aside_of(row, nearest)
-  leeway = min(0.6 * apart.abs(), max(0.3 * found.stride(), 2.0 * run.slip(found.mark_size())))
+  leeway = min(0.6 * apart.abs(), max(0.3 * found.stride(), 2.0 * hand.slip(found.mark_size())))
   is_kept = middles.all(middle => {
     aside = curves.aside_of(row, middle)
     if is_abreast(row, middle) {
@@ -174,7 +175,7 @@ fn row_beside(earlier: [Stroke], found: Run, in_run: [Repeat]) -> Found? {
 
   search = Search {
     along: 0.6 / F64(1 + latest.twins_of_key()),
-    aside: min(max(0.55 * step.length(), run.slip(mark.size())), 0.7 * aside),
+    aside: min(max(0.55 * step.length(), hand.slip(mark.size())), 0.7 * aside),
     may_change: not look_the_same(in_run[0].key(), model),
   }
 

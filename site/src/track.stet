@@ -1,7 +1,8 @@
 // The line that a row of marks runs along.
 import ./curves { Vec }
+import ./hand { slip }
 import ./offer { Stretch }
-import ./run { Run, slip }
+import ./run { Run }
 
 // A track has about this many points for each repeat of the pattern.
 pub const detail = 8

@@ -1,7 +1,8 @@
 // How a run's spacing, size and angle are changing. A hand never repeats itself exactly, and a slip
 // that's carried on for a dozen marks looks absurd, so a change has to be plain to be believed.
 import ./curves
-import ./run { Run, slip }
+import ./hand { slip }
+import ./run { Run }
 import ./shape
 
 // A measure at the latest repeat, and what each repeat adds to it.
