@@ -1,7 +1,9 @@
 // Finds the pattern that the latest strokes repeat.
+import ./begun { with_begun }
 import ./curves { Vec }
 import ./hand
 import ./holes
+import ./joining
 import ./likeness { Difference, are_fellows, is_kind_of }
 import ./stroke { Stroke }
 
@@ -15,7 +17,7 @@ pub const repeats_kept = 6
 pub data Run {
   strokes: List<Stroke>,
   period: Int,
-  // How many of its last strokes have only begun a mark.
+  // How many of its last strokes have only begun a mark, which begun.stet works out.
   begun: Int = 0,
   // The positions of the strokes that were erased or skipped, where copies stand in.
   missing: List<Int> = [],
@@ -81,128 +83,23 @@ pub fn Run.mark_size(self) -> F64 {
   @latest().map(one => one.size()).max() else panic("an empty run")
 }
 
-fn comes_near(stroke: Stroke, other: Stroke, gap: F64) -> Bool {
-  curve = other.curve()
-  stroke.curve().any(point => curves.distance_to(curve, point) < gap)
-}
-
-fn do_join(a: Stroke, b: Stroke) -> Bool {
-  (size, apart) = (max(a.size(), b.size()), curves.distance(a.center(), b.center()))
-  if apart > a.size() + b.size() { return false }
-
-  a.line.touches(b.line)
-    or apart < 0.3 * size
-    or comes_near(a, b, 0.1 * size)
-    or comes_near(b, a, 0.1 * size)
-}
-
-// Two strokes may be joined only by a later one, as a brick's top and bottom are by its ends.
-fn are_one_mark(strokes: [Stroke]) -> Bool {
-  var joined: List<Stroke> = strokes[..1], loose: List<Stroke> = strokes[1..]
-  while loose.find_where(one => joined.any(other => do_join(one, other))) is some(next) {
-    joined.push(loose.remove(next))
-  }
-
-  loose.is_empty()
-}
-
-// The range of these strokes that each mark takes. A mark is as many strokes as come one after
-// another and join up.
-fn marks_of(strokes: [Stroke]) -> List<(Int, Int)> {
-  claim every mark in result { 0 <= mark.0 < mark.1 <= strokes.size }
-
-  var marks = List<(Int, Int)>(), from = 0
-  while from < strokes.size {
-    var to = strokes.size
-    while to > from + 1 and not are_one_mark(strokes[from..to]) { to -= 1 }
-    marks.push((from, to))
-    from = to
-  }
-
-  marks
-}
-
 // The range of a repeat's strokes that each of its marks takes. One that's begun is kept apart from
 // the one before, even if they touch.
 pub fn Run.marks(self) -> List<(Int, Int)> {
   claim every mark in result { 0 <= mark.0 < mark.1 <= @period }
 
   cut = @period - @begun
-  marks_of(@latest()[..cut])
-    + marks_of(@latest()[cut..]).map(((from, to)) => (cut + from, cut + to))
-}
-
-// How many marks each repeat has, if they're taken to end this many strokes earlier.
-fn Run.mark_counts(self, earlier: Int) -> List<Int> {
-  List.filled_by((@strokes.size - earlier) / @period, i => {
-    end = @strokes.size - earlier - i * @period
-    marks_of(@strokes[end - @period..end]).size
-  })
+  joining.marks_of(@latest()[..cut])
+    + joining.marks_of(@latest()[cut..]).map(((from, to)) => (cut + from, cut + to))
 }
 
 // The repeat that ends this many strokes before the run does.
-fn Run.repeat_before(self, count: Int) -> [Stroke] {
+pub fn Run.repeat_before(self, count: Int) -> [Stroke] {
   @strokes[@strokes.size - count - @period..@strokes.size - count]
 }
 
 // The marks of the repeat that ends just before any that's only begun.
-pub fn Run.whole_marks(self) -> List<(Int, Int)> { marks_of(@repeat_before(@begun)) }
-
-// How many strokes are left over, if repeats are counted from where the run's row starts in the
-// ink.
-fn Run.left_over(self, ink: [Stroke]) -> Int {
-  var from = ink.size - @strokes.size
-  while from > 0 and hand.is_repeated_by(ink[from - 1], ink[from - 1 + @period], @period) {
-    own = Difference(ink[from - 1], ink[from - 1 + @period])
-    next = Difference(ink[from], ink[from + @period])
-    if hand.jolt(own, next) > 2.0 { break }
-    from -= 1
-  }
-
-  (ink.size - from) % @period
-}
-
-// Where each mark joins the next, they're counted from the start of the row. That may have lost a
-// stroke, so a way of counting wins if it makes them far narrower.
-fn Run.likeliest_end(self, ink: [Stroke]) -> Int {
-  counted = @left_over(ink)
-  heading = curves.steps_of(@centers())[@repeats() - 2].normalize_or_zero()
-  widths = List.filled_by(@period, count => {
-    curves.extent_along(@repeat_before(count).flat_map(one => one.curve()), heading)
-  })
-
-  narrowest = List
-      .filled_by(@period, count => count)
-      .min_by(count => widths[count].round().to_int_clamped())
-    else panic("an empty run")
-  wins = widths[narrowest] < 0.6 * widths[counted]
-    and [counted, narrowest].all(count => are_one_mark(@repeat_before(count)))
-  if wins { narrowest } else { counted }
-}
-
-// The same run, once it's known how much of a mark has been begun. Counting repeats from the middle
-// of a mark cuts one in two at every repeat, where marks that touch by chance only join at some.
-pub fn Run.counted_in(self, ink: [Stroke]) -> Run {
-  claim identical(result, Run { ..self, begun: result.begun })
-
-  if @period == 1 { return self }
-
-  likeliest = @likeliest_end(ink)
-  var end = likeliest, marks = marks_of(@repeat_before(end))
-  for count in 0..@period {
-    if marks.size == 1 { break }
-    other = marks_of(@repeat_before(count))
-    if other.size < marks.size
-        and @mark_counts(count).all(size => size <= other.size)
-        and @mark_counts(likeliest).all(size => size > other.size) {
-      end = count
-      marks = other
-    }
-  }
-
-  (from, _) = marks.first_where(((_, to)) => end < to) else panic("a stroke is in no mark")
-  Run { ..self, begun: end - from }
-}
+pub fn Run.whole_marks(self) -> List<(Int, Int)> { joining.marks_of(@repeat_before(@begun)) }
 
 // How many of the latest strokes keep to a pattern with this period.
 fn reach(strokes: [Stroke], period: Int) -> Int {
@@ -339,7 +236,7 @@ fn find_unbroken(ink: [Stroke]) -> Run? {
     }
   }
 
-  best.map(found => found.without_strays().counted_in(ink))
+  best.map(found => with_begun(found.without_strays(), ink))
 }
 
 // The run, told which of its strokes are copies. Those positions count `earlier` strokes before it.
@@ -406,7 +303,7 @@ pub fn moves_as_one(pair: Run) -> Bool {
 // Whether the pair's repeats are only parts of one mark, such as the two ends of a brick.
 fn is_part_of_a_mark(ink: [Stroke], pair: Run) -> Bool {
   // A brick that's drawn round is the same corner twice.
-  if not moves_as_one(pair) and are_one_mark(pair.strokes) { return true }
+  if not moves_as_one(pair) and joining.are_one_mark(pair.strokes) { return true }
 
   // A line that's longer than the pair reaches is something that it follows, such as a seam.
   last = ink[ink.size - 1].center()
@@ -423,7 +320,9 @@ fn is_part_of_a_mark(ink: [Stroke], pair: Run) -> Bool {
       }
     }
 
-    if longest_other is some(length) and length <= span and are_one_mark(figure) { return true }
+    if longest_other is some(length) and length <= span and joining.are_one_mark(figure) {
+      return true
+    }
   }
 
   false
@@ -461,9 +360,9 @@ pub fn latest_pair(ink: [Stroke]) -> Run? {
 
   simplest = try find_pair(ink)
   for period in simplest.strokes.size + 1..=longest_period {
-    longer = (pair_of(ink, period, are_fellows) else continue).counted_in(ink)
+    longer = with_begun(pair_of(ink, period, are_fellows) else continue, ink)
     if longer.begun >= simplest.strokes.size { return longer }
   }
 
-  simplest.counted_in(ink)
+  with_begun(simplest, ink)
 }

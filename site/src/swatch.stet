@@ -1,4 +1,5 @@
 // Finds the two rows that a fill carries on: the artist's latest, and the one that it's beside.
+import ./begun { with_begun }
 import ./curves { Vec }
 import ./geometry { Point }
 import ./hand
@@ -233,10 +234,10 @@ fn readings(ink: [Stroke]) -> List<Run> {
     pair = run.pair_of(ink, period, look_the_same) else continue
     if not run.moves_as_one(pair) { continue }
     if is_padded(pair.latest()) {
-      padded.push(pair.counted_in(ink))
+      padded.push(with_begun(pair, ink))
     } else if not plain.any(found => found.period == period) {
       // It wins a tie, since two repeats of a herringbone can also be read as one mark that spins.
-      plain.insert(0, pair.counted_in(ink))
+      plain.insert(0, with_begun(pair, ink))
     }
   }
 

@@ -1,0 +1,47 @@
+import random
+import ./curves { vec }
+import ./doodles
+import ./run { Run }
+import ./walls { Figure, drawn_at, in_any_order }
+
+// Straight strokes, of which each sets out from an end or the middle of one before it.
+fn twig(count: Int, seed: Int) -> Figure {
+  var rng = random.new(u64(seed)), figure = Figure(), from = vec(0.0, 0.0)
+  for _ in 0..count {
+    figure.push([from, from + curves.toward(6.3 * rng.float()) * (120.0 + 80.0 * rng.float())])
+    from = curves.point_at(figure[rng.below(figure.size)], F64(rng.below(3)) / 2.0)
+  }
+
+  figure
+}
+
+test "strokes that join up are one mark in any order, and those that don't are separate" (
+  seed: u16,
+) {
+  sizes = each<List<Int>>([3], [4], [6], [1, 3], [4, 1], [3, 3], [1, 1, 1], [2, 1, 3])
+  var pattern = Figure()
+  for i, size in sizes {
+    figure = in_any_order(twig(size, seed + i), seed)
+    pattern += figure.map(curve => curve.map(point => point + vec(0.0, 2500.0 * F64(i))))
+  }
+
+  ink = drawn_at(pattern, walls.level(3, 1500.0, 1500.0, 1500.0))
+  expect Run { strokes: ink, period: pattern.size }.marks().map(((from, to)) => to - from) == sizes
+}
+
+test "how near two strokes must come to join doesn't depend on which was drawn first" {
+  (gap, count) = each((35.0, 1), (45.0, 2))
+  (bar, stem) = (doodles.straight(-200.0, 0.0, 200.0, 0.0), doodles.straight(0.0, gap, 0.0, 400.0))
+  ink = drawn_at(each<Figure>([bar, stem], [stem, bar]), walls.level(3, 1000.0, 1000.0, 600.0))
+  expect Run { strokes: ink, period: 2 }.marks().size == count
+}
+
+test "a brick of four strokes is guessed whole, in whatever order they're drawn" (seed: u16) {
+  ink = drawn_at(
+    in_any_order(walls.brick_drawn_round(), seed),
+    walls.level(3, 1400.0, 1200.0, 600.0),
+  )
+  row = doodles.guesses(ink)
+  expect doodles.are_at(row, doodles.spaced(15, 3200.0, 600.0))
+  expect row.all(guess => guess.strokes.size == 4)
+}
