@@ -1,8 +1,10 @@
 // Works out what the artist will draw next. What it proposes is only shown if offer.stet allows it.
-import ./curves { Vec }
+import ./curves
 import ./edges
 import ./forecast { Forecast }
 import ./offer { Proposal }
+import ./pairs
+import ./patterns
 import ./reading { Reading }
 import ./rows
 import ./run { Run }
@@ -24,14 +26,14 @@ fn guided_track(ink: [Stroke], found: Run) -> Track? {
 }
 
 fn next_row(ink: [Stroke]) -> Forecast? {
-  pair = try run.latest_pair(ink)
+  pair = try pairs.latest_pair(ink)
   Forecast(pair, try rows.track_in_step(ink, pair))
 }
 
 pub fn look_ahead(ink: [Stroke]) -> Forecast? {
   claim if result is some(outlook) { outlook.run.ends(ink) }
 
-  found = run.find(ink) else return next_row(ink)
+  found = patterns.find(ink) else return next_row(ink)
   if guided_track(ink, found) is some(guided) { return Forecast(found, guided) }
 
   // The end of one row and the first two marks of the next can look like three that bend. But two

@@ -1,6 +1,7 @@
 // Whether a stroke is one of a row, or stands alone.
 import ./curves { Vec }
 import ./hand
+import ./pairs
 import ./rows
 import ./run { Run }
 import ./shape
@@ -111,7 +112,7 @@ fn is_lined_up(earlier: [Stroke], index: Int, new_row: Run) -> Bool {
 // Whether it's in one of the two repeats that started a row beside another.
 fn is_in_pair(ink: [Stroke], index: Int, new_row: Run) -> Bool {
   for end in index + 1..=min(index + 2 * run.longest_period, ink.size) {
-    pair = run.find_pair(ink[..end]) else continue
+    pair = pairs.find_pair(ink[..end]) else continue
     from = end - pair.strokes.size
     is_started = from <= index
       and pair.stride() <= widest_step * new_row.stride()

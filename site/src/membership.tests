@@ -5,6 +5,7 @@ import ./doodles {
   straight, strokes,
 }
 import ./guesser
+import ./patterns
 import ./stroke { Guess, Pen, Stroke }
 
 test "hatching stops at the far side of a box that was drawn in four strokes" {
@@ -229,7 +230,7 @@ test "an earlier row counts even if its marks wobble too much to be carried on" 
 // Whether this stroke is in a row, when the new one is of scales 400 apart, far below it.
 fn is_in_a_row(earlier: [Stroke], index: Int) -> Bool {
   ink = earlier + scales(3, 400.0, 7000.0)
-  is_in_row(ink, index, run.find(ink) else panic("no row was found"))
+  is_in_row(ink, index, patterns.find(ink) else panic("no row was found"))
 }
 
 fn scale_at(x: F64, size: F64 = 400.0, degrees: F64 = 0.0) -> Stroke {
@@ -267,7 +268,7 @@ test "the two that start a row beside another are only a row up to the same dist
 
 test "figures in line aren't a row if they take more strokes than the new row's pattern" {
   figures = [1000.0, 2500.0, 4000.0].flat_map(x => [scale_at(x), Stroke(Doodle.ring.at(x, 1500.0))])
-  expect run.find(figures)?.period == 2 and not is_in_a_row(figures, each(0..6))
+  expect patterns.find(figures)?.period == 2 and not is_in_a_row(figures, each(0..6))
 }
 
 test "a figure guides and stops a row in the same way, whether the artist or the pen drew it" (

@@ -5,6 +5,8 @@ import ./geometry { Point }
 import ./hand
 import ./matching { Repeat, keys_of, look_the_same, middles_of }
 import ./offer
+import ./pairs
+import ./patterns
 import ./rows
 import ./run { Run }
 import ./stroke { Stroke }
@@ -224,15 +226,15 @@ fn readings(ink: [Stroke]) -> List<Run> {
   var plain = List<Run>(), padded = List<Run>()
 
   // The end of one row can look like the start of the next, so each shorter run is tried too.
-  if run.find(ink) is some(found) {
+  if patterns.find(ink) is some(found) {
     for repeats in 2..=found.repeats() { plain.push(found.shortened(repeats, ink)) }
   }
 
   for period in 1..=run.longest_period {
     invariant (every one in plain { one.ends(ink) }) and every one in padded { one.ends(ink) }
 
-    pair = run.pair_of(ink, period, look_the_same) else continue
-    if not run.moves_as_one(pair) { continue }
+    pair = pairs.pair_of(ink, period, look_the_same) else continue
+    if not pairs.moves_as_one(pair) { continue }
     if is_padded(pair.latest()) {
       padded.push(with_begun(pair, ink))
     } else if not plain.any(found => found.period == period) {
@@ -266,7 +268,7 @@ fn Swatch.is_borne_out(self, ink: [Stroke]) -> Bool {
   twos.sort_by(((a, b)) => curves.distance(a.middle().mix(b.middle(), 0.5), last).to_int_clamped())
   twos.truncate(2)
   is_shared = not twos.is_empty() and twos.all(((a, b)) => {
-    run.share_a_pattern(@run, Run { strokes: a.strokes + b.strokes, period: @run.period })
+    patterns.share_a_pattern(@run, Run { strokes: a.strokes + b.strokes, period: @run.period })
   })
 
   is_shared
@@ -286,7 +288,7 @@ fn at_end_of(drawn: [Stroke]) -> Swatch? {
 
     // Looking for a row beside is slow, so the run first has to show its pattern by itself.
     if best is some(simpler)
-        and not (found.period > simpler.run.period and run.share_a_pattern(found, found)) {
+        and not (found.period > simpler.run.period and patterns.share_a_pattern(found, found)) {
       continue
     }
 

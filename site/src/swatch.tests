@@ -140,7 +140,7 @@ test "hatching is one mark, even beside its own guesses or a row of tufts" (seed
     each(row, accepted(row[..3]), walls.drawn_at(walls.tuft(), level(6, 1400.0, 3000.0, 600.0)))
   second =
     by_shaky_hand(walls.drawn_at(line, level(each(4, 6, 12), 1500.0, 2700.0, 200.0)), seed + 1)
-  plain = run.find(first + second) else return
+  plain = patterns.find(first + second) else return
   if plain.period == 1 and swatch_of(first + second, plain) is not none {
     expect find(first + second)?.run.period == 1
   }

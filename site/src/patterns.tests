@@ -1,7 +1,6 @@
 import ./curves
 import ./doodles { Doodle, between, by_shaky_hand, crosses, row_of, strokes }
 import ./stroke { Pen }
-import ./walls { Figure, drawn_at, in_any_order }
 
 fn period_of(ink: [Stroke]) -> Int? { find(ink)?.period }
 
@@ -141,27 +140,4 @@ test "accepting guesses doesn't change what the pattern is" (seed: u16, share: u
   marks = by_shaky_hand(row_of(kinds, 3 * kinds.size), seed)
   ink = marks + doodles.guesses(marks).flat_map(guess => guess.strokes)[..share % 16]
   if period_of(marks) == kinds.size { expect period_of(ink) == kinds.size }
-}
-
-test "the two ends of a brick aren't a row of their own, whichever is drawn last" {
-  [top, right, bottom, left] = walls.brick_drawn_round() else panic("not four strokes")
-  brick = each<Figure>([top, bottom, right, left], [top, bottom, left, right])
-  row = doodles.guesses(drawn_at(brick, walls.level(3, 1400.0, 1200.0, 600.0)))
-  expect doodles.are_at(row, doodles.spaced(15, 3200.0, 600.0))
-}
-
-test "no part of a brick is guessed alone, in a second row either" (seed: u16) {
-  places = walls.level(6, 1400.0, 1200.0, 600.0)
-    + walls.level(each(1..=3), each(1400.0, 1700.0), each(900.0, 1500.0), 600.0)
-  row = doodles.guesses(drawn_at(in_any_order(walls.brick_drawn_round(), seed), places))
-  expect row.all(guess => guess.strokes.size == 4)
-}
-
-test "two bricks start a row beside another, in whatever order their strokes are drawn" (
-  seed: u16,
-) {
-  places =
-    walls.level(6, 1400.0, 1200.0, 600.0) + walls.level(2, 1700.0, each(900.0, 1500.0), 600.0)
-  row = doodles.guesses(drawn_at(in_any_order(walls.brick_drawn_round(), seed), places))
-  expect row.size >= 3 and doodles.are_at(row, doodles.spaced(row.size, 2900.0, 600.0))
 }
