@@ -29,9 +29,11 @@ type Outlines { ink: List<Stroke>, swatch: Swatch, passages: List<Passage> }
 fn Outlines.new(ink: [Stroke], found: Swatch) -> Outlines {
   proved require found.is_from(ink)
 
+  // Where the run has holes this stops short of `Run.ink_before`, so a few more strokes are judged at
+  // once. That's always safe, since doubt only puts a judgment off.
+  doubted_up_to = found.drawn - found.run.strokes.size
   passages = List.filled_by(ink.size, i => {
-    is_earlier = i < found.drawn - found.run.strokes.size
-    if is_earlier and ink[i].is_by_hand() and offer.resembles(ink[i], found.run.latest()) {
+    if i < doubted_up_to and ink[i].is_by_hand() and offer.resembles(ink[i], found.run.latest()) {
       Passage.doubtful
     } else if fill.is_outline(ink, i, found) {
       :closed

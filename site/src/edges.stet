@@ -127,7 +127,7 @@ pub fn tracks(ink: [Stroke], run: Run) -> List<Track> {
   latest = stroke.center_of(run.latest())
   farthest = farthest_followed(run.mark_size())
   var found = List<Track>()
-  for index, outline in ink[..ink.size - run.count_inked()] {
+  for index, outline in run.ink_before(ink) {
     is_near = curves.distance(outline.center(), latest) <= outline.size() + farthest
       and curves.distance_to(outline.curve(), latest) <= farthest
     if not is_near or not can_follow(ink, index, run) { continue }

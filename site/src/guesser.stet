@@ -69,7 +69,7 @@ fn room_for(mark: [Stroke], others: [Stroke], found: Run) -> F64 {
 
 // The guesses before the first that has much less room than the artist gave their own marks.
 fn uncrowded(guesses: [Guess], ink: [Stroke], found: Run) -> List<Guess> {
-  whole = ink[..ink.size - found.count_inked()] + found.strokes
+  whole = found.ink_before(ink) + found.strokes
   start = whole.size - found.period
   rooms = found.marks().map(((from, to)) => {
     room_for(found.latest()[from..to], whole[..start + from] + whole[start + to..], found)

@@ -3,7 +3,7 @@
 import ./curves { Vec }
 import ./hand { least_slip, slip }
 import ./likeness { Difference }
-import ./run
+import ./run { Run }
 import ./shape
 import ./stroke { Stroke }
 
@@ -192,6 +192,10 @@ fn Row.slots_over(self, period: Int, count: Int) -> List<Int> {
   List.filled_by(max(last.size - period, 0), i => last[i + period].slot - last[i].slot)
 }
 
+fn Row.has_hole_among_last(self, count: Int) -> Bool {
+  @slots_over(1, count).any(step => step.abs() != 1)
+}
+
 // Whether its wide gaps are holes, and neither a hand's slips nor a change of spacing.
 fn Row.has_plain_holes(self) -> Bool {
   (stride, pitch, missing) = (@stride(), @pitch(), @count_missing())
@@ -237,15 +241,18 @@ pub fn row_ending(ink: [Stroke]) -> Row? {
   if best is some(row) and row.has_plain_holes() { best } else { none }
 }
 
-// Whether any holes among the last strokes come in every repeat of a pattern, and so are part of
-// it.
-pub fn Row.keeps_step(self, period: Int, count: Int) -> Bool {
-  steps = @slots_over(period, count)
-  steps.all(step => step == steps[0] and step % @period == 0)
-}
+// How a row's holes lie to a run of its last strokes.
+pub type Holes = all_behind | in_every_repeat | out_of_step
 
-pub fn Row.has_hole_among_last(self, count: Int) -> Bool {
-  @slots_over(1, count).any(step => step.abs() != 1)
+pub fn Row.holes_in(self, found: Run) -> Holes {
+  steps = @slots_over(found.period, found.strokes.size)
+  if not steps.all(step => step == steps[0] and step % @period == 0) {
+    :out_of_step
+  } else if @has_hole_among_last(found.strokes.size) {
+    :in_every_repeat
+  } else {
+    :all_behind
+  }
 }
 
 // A copy of the nearest fellow, with the place, size and angle that the row would give this slot.

@@ -138,7 +138,7 @@ pub fn is_in_row(ink: [Stroke], index: Int, new_row: Run) -> Bool {
       or is_in_pair(ink, index, new_row)
   }
 
-  earlier = ink[..ink.size - new_row.count_inked()]
+  earlier = new_row.ink_before(ink)
   if index >= earlier.size { return true }
 
   if is_side_or_piece(ink, index, new_row) { return false }

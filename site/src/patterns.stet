@@ -145,7 +145,8 @@ fn find_unbroken(ink: [Stroke]) -> Run? {
   best.map(found => with_begun(without_strays(found), ink))
 }
 
-fn find_across(row: holes.Row, ink: [Stroke]) -> Run? {
+// The pattern that the row would end with, if its holes were mended.
+fn find_mended(row: holes.Row, ink: [Stroke]) -> Run? {
   claim if result is some(found) { found.ends(ink) and found.strokes.size >= 3 * found.period }
 
   (whole, missing) = try row.mended(ink)
@@ -153,25 +154,28 @@ fn find_across(row: holes.Row, ink: [Stroke]) -> Run? {
   found.with_holes(missing, whole.size - found.strokes.size, ink)
 }
 
-// The pattern that the ink ends with. An even row is read as it would be without its holes, unless
-// they come in every repeat.
+// Whether a run that was found in the ink as it is still stands, given what mending its row finds.
+fn stands_as_inked(inked: Run, row: holes.Row, mended: Run?) -> Bool {
+  match row.holes_in(inked) {
+    // They're part of the pattern.
+    :in_every_repeat => true
+
+    // They may have hidden its pattern or the start of its row.
+    :all_behind =>
+      mended is none or (mended?.period == inked.period and mended?.begun == inked.begun)
+
+    // A row that's drawn by hand may only happen to be in line with earlier marks.
+    :out_of_step => mended is none and inked.strokes.all(one => one.is_by_hand())
+  }
+}
+
+// The pattern that the ink ends with. An even row with holes is read as it would be without them,
+// even if that finds nothing, unless it stands as it was inked.
 pub fn find(ink: [Stroke]) -> Run? {
   claim if result is some(found) { found.ends(ink) and found.strokes.size >= 3 * found.period }
 
-  unbroken = find_unbroken(ink)
-  row = holes.row_ending(ink) else return unbroken
-  across = find_across(row, ink)
-  plain = unbroken else return across
-
-  // A row that's drawn by hand may only happen to be in line with earlier marks.
-  if across is none and plain.strokes.all(one => one.is_by_hand()) { return plain }
-  if not row.keeps_step(plain.period, plain.strokes.size) { return across }
-  if row.has_hole_among_last(plain.strokes.size) { return plain }
-
-  // The holes are all behind it, but they may have hidden its pattern or the start of its row.
-  if across is some(mended) and (mended.period, mended.begun) != (plain.period, plain.begun) {
-    across
-  } else {
-    plain
-  }
+  as_inked = find_unbroken(ink)
+  row = holes.row_ending(ink) else return as_inked
+  mended = find_mended(row, ink)
+  if as_inked is some(inked) and stands_as_inked(inked, row, mended) { as_inked } else { mended }
 }

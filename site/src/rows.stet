@@ -132,7 +132,7 @@ fn paced_by(row: [Vec], run: Run) -> Track? {
 }
 
 pub fn track_beside(ink: [Stroke], run: Run) -> Track? {
-  row = try earlier_row(ink[..ink.size - run.count_inked()], run)
+  row = try earlier_row(run.ink_before(ink), run)
   paced_by(row.map(mark => mark.center()), run)
 }
 
@@ -175,7 +175,7 @@ fn evened(row: [Vec]) -> List<Vec>? {
 // The tracks to try in turn, where keeping pace with the row beside strains the run's spacing. A
 // straight row stays staggered if it can, and one that was meant to close up is followed anyway.
 pub fn steadier_tracks(ink: [Stroke], run: Run) -> List<Track> {
-  marks = earlier_row(ink[..ink.size - run.count_inked()], run) else return []
+  marks = earlier_row(run.ink_before(ink), run) else return []
   row = marks.map(mark => mark.center())
   var tracks = List<Track>()
   if is_straight(row) {
@@ -217,7 +217,7 @@ pub fn track_in_step(ink: [Stroke], pair: Run) -> Track? {
   // offer.stet counts strokes, and two crosses have four. So a third whole cross has to be close
   // by.
   (latest, farthest) = (stroke.center_of(pair.latest()), beside.gap + 3.0 * pair.stride())
-  near = ink[..ink.size - pair.strokes.size].filter(one => {
+  near = pair.ink_before(ink).filter(one => {
     one.origin != :printed and curves.distance(one.center(), latest) <= farthest
   })
 

@@ -55,6 +55,9 @@ fn Run.mends_end_of(self, ink: [Stroke]) -> Bool {
 
 pub fn Run.count_inked(self) -> Int { @strokes.size - @missing.size }
 
+// All that was inked before it. The copies in its holes take up none of the ink.
+pub fn Run.ink_before(self, ink: [Stroke]) -> [Stroke] { ink[..ink.size - @count_inked()] }
+
 pub fn Run.repeats(self) -> Int { @strokes.size / @period }
 
 pub fn Run.is_pair(self) -> Bool { @repeats() == 2 }

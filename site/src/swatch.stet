@@ -195,7 +195,7 @@ fn swatch_of(ink: [Stroke], found: Run) -> Swatch? {
   proved require found.ends(ink)
   claim if result is some(swatch) { swatch.drawn == ink.size and identical(swatch.run, found) }
 
-  (earlier, in_run) = (ink[..ink.size - found.count_inked()], matching.repeats_of(found))
+  (earlier, in_run) = (found.ink_before(ink), matching.repeats_of(found))
   Found { row: beside, mark, search } = try row_beside(earlier, found, in_run)
   if beside.size < 2 { return none }
   apart = try kept_apart(middles_of(beside), middles_of(in_run), found)
