@@ -25,6 +25,7 @@ pub var has_just_asked = false
 
 pub live current = @drawings[Int(@subject)]
 pub live offered: List<Guess> = @current.offered()
+pub live shows_fill = @current.sheet.is_fill()
 pub live has_offer = not @current.sheet.waiting().is_empty()
 pub live is_untouched = @current.sheet.ink.all(stroke => stroke.origin == :printed)
 pub live can_fill = swatch.find(@current.sheet.ink) is not none

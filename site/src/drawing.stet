@@ -10,43 +10,55 @@ import ./undoing { is_one_step_after }
 
 pub const dozen = 12
 
-// Whether the guesses are one row's, or a fill of the whole area, or of just its nearest part.
-pub type Extent = row | area | part_of_area
-
 pub data Sheet {
   ink: List<Stroke>,
-  // All the guesses up to where the row ends, which are offered a dozen at a time. A fill's are all
-  // offered at once, row by row.
-  row: List<Guess> = [],
-  extent: Extent = :row,
-  // A fill's rows, for a sweep to choose among.
-  lanes: Frozen<List<Lane>> = Frozen.of(List<Lane>()),
-  ends_at_outline: Bool = false,
-  reading: Reading? = none,
-  // The row is made from these guesses, at this size. Those whose numbers are in `left_out` have no
-  // room at it, and any others that aren't in the row have been accepted.
+  // All of a row's, up to where it ends, which are offered a dozen at a time. Or all of a fill's,
+  // row by row, which are offered at once.
+  guesses: List<Guess> = [],
+  // They're made from this offer's, at this size. Those whose numbers are in `left_out` have no
+  // room at it, and any others that aren't among them have been accepted.
   first_offer: Frozen<FirstOffer>? = none,
   percent: Percent = 100,
   left_out: List<Int> = [],
 }
 
+pub fn Sheet.is_fill(self) -> Bool {
+  @first_offer is some(first) and first.basis is :fill(_, _, _)
+}
+
+// Whether it's a fill of just the nearest part of the area.
+pub fn Sheet.has_more(self) -> Bool {
+  @first_offer is some(first) and first.basis is :fill(_, _, has_more) and has_more
+}
+
+// A fill's rows, for a sweep to choose among.
+pub fn Sheet.lanes(self) -> Frozen<List<Lane>>? {
+  if @first_offer is some(first) and first.basis is :fill(_, lanes, _) { lanes } else { none }
+}
+
+pub fn Sheet.ends_at_outline(self) -> Bool {
+  @first_offer is some(first) and first.basis is :row(_, is_cut_short) and is_cut_short
+}
+
+pub fn Sheet.reading(self) -> Reading? { (try @first_offer).reading }
+
 spec fn Sheet.is_waiting(self, number: Int) -> Bool {
-  @left_out.has(number) or any guess in @row { guess.number == number }
+  @left_out.has(number) or any guess in @guesses { guess.number == number }
 }
 
 // The numbers of the guesses that haven't been accepted.
 pub fn Sheet.waiting(self) -> List<Int> {
   claim every number: Int { result.has(number) == @is_waiting(number) }
 
-  @row.map(guess => guess.number) + @left_out
+  @guesses.map(guess => guess.number) + @left_out
 }
 
-// None of the guesses that were first offered has been accepted, and at 100% the row is just those.
+// None of the guesses that were first offered has been accepted, and at 100% it has just those.
 spec fn Sheet.has_whole_offer(self) -> Bool {
   @first_offer is some(first)
     and identical(@ink, first.ink)
     and (every i in 0..first.guesses.size { @is_waiting(i) })
-    and (@percent != 100 or identical(@row, first.guesses))
+    and (@percent != 100 or identical(@guesses, first.guesses))
 }
 
 pub type Drawing { pub readonly sheet: Sheet, history: undo.History<Sheet> }
@@ -58,8 +70,8 @@ pub type Drawing { pub readonly sheet: Sheet, history: undo.History<Sheet> }
   // Only suggesting, filling and resizing add to the guesses, and they ask offer.allowed and
   // fill.allowed.
   claim every pub method except [suggest, offer_fill, resize, undo, redo] {
-    every left in @sheet.row {
-      any guess in old @sheet.row { identical(left, guess) }
+    every left in @sheet.guesses {
+      any guess in old @sheet.guesses { identical(left, guess) }
     }
   }
 
@@ -84,20 +96,22 @@ pub spec fn inks_no_guess(before: [Stroke], after: [Stroke]) -> Bool {
 spec fn printed(ink: [Stroke]) -> [Stroke] { ink.filter(stroke => stroke.origin == :printed) }
 
 pub fn Drawing.new(take ink: List<Stroke>) -> Drawing {
-  claim identical(result.sheet.ink, ink) and result.sheet.row.is_empty()
+  claim identical(result.sheet.ink, ink) and result.sheet.guesses.is_empty()
   claim not result.can_undo() and not result.can_redo()
 
   Drawing { sheet: Sheet { ink }, history: undo.History<Sheet>.new(max_steps: 200) }
 }
 
 spec fn count_offered(sheet: Sheet) -> Int {
-  if sheet.extent == :row { min(sheet.row.size, 12) } else { sheet.row.size }
+  if sheet.is_fill() { sheet.guesses.size } else { min(sheet.guesses.size, 12) }
 }
 
 pub fn Drawing.offered(self) -> [Guess] {
-  claim identical(result, @sheet.row[..count_offered(@sheet)])
+  claim identical(result, @sheet.guesses[..count_offered(@sheet)])
 
-  @sheet.row[..if @sheet.extent == :row { min(@sheet.row.size, dozen) } else { @sheet.row.size }]
+  @sheet.guesses[
+    ..if @sheet.is_fill() { @sheet.guesses.size } else { min(@sheet.guesses.size, dozen) }
+  ]
 }
 
 pub fn Drawing.can_undo(self) -> Bool { @history.can_undo() }
@@ -115,7 +129,7 @@ pub fn Drawing.draw(edit self, stroke: Stroke) {
   proved require stroke.origin == :drawn
 
   // Drawing on adds that one stroke, and the guesses that were showing are dropped.
-  claim identical(@sheet.ink, old @sheet.ink + [stroke]) and @sheet.row.is_empty()
+  claim identical(@sheet.ink, old @sheet.ink + [stroke]) and @sheet.guesses.is_empty()
   claim is_one_step_after(self, old self)
 
   @step_to(Sheet { ink: @sheet.ink + [stroke] })
@@ -137,7 +151,7 @@ pub spec fn spared(ink: [Stroke], positions: [Int], count: Int) -> [Stroke] {
 // may rest on those.
 pub fn Drawing.erase(edit self, positions: [Int]) {
   claim identical(@sheet.ink, spared(old @sheet.ink, positions, old @sheet.ink.size))
-  claim @sheet.row.is_empty()
+  claim @sheet.guesses.is_empty()
   claim is_one_step_after(self, old self)
 
   // Whatever it's asked to take out, it adds nothing.
@@ -154,7 +168,7 @@ pub fn Drawing.erase(edit self, positions: [Int]) {
 }
 
 fn Sheet.start_offer(edit self, take first: FirstOffer) {
-  @row = first.guesses
+  @guesses = first.guesses
   @first_offer = Frozen.of(first)
   @percent = 100
   @left_out.clear()
@@ -163,41 +177,32 @@ fn Sheet.start_offer(edit self, take first: FirstOffer) {
 pub fn Drawing.suggest(edit self, proposal: Proposal) {
   proved require proposal.carries_on(@sheet.ink)
   claim identical(@sheet.ink, old @sheet.ink) and identical(@history, old @history)
-  claim identical(@sheet.row, numbered(offer.allowed(@sheet.ink, proposal)))
-    and @sheet.extent == :row
+  claim identical(@sheet.guesses, numbered(offer.allowed(@sheet.ink, proposal)))
+    and not @sheet.is_fill()
   claim @sheet.has_whole_offer()
 
   @sheet.start_offer(FirstOffer.of_row(@sheet.ink, proposal))
-  @sheet.extent = :row
-  @sheet.ends_at_outline =
-    @sheet.row.size < proposal.guesses.size and offer.has_seen_enough(@sheet.ink, proposal.models())
-  @sheet.reading = proposal.reading
 }
 
 // A fill takes the place of any guesses, and is no step to undo.
 pub fn Drawing.offer_fill(edit self, proposal: fill.Proposal) {
   proved require proposal.swatch.is_from(@sheet.ink)
   claim identical(@sheet.ink, old @sheet.ink) and identical(@history, old @history)
-  claim identical(@sheet.row, numbered(fill.allowed(@sheet.ink, proposal)))
-    and @sheet.extent != :row
+  claim identical(@sheet.guesses, numbered(fill.allowed(@sheet.ink, proposal))) and @sheet.is_fill()
   claim @sheet.has_whole_offer()
 
   @sheet.start_offer(FirstOffer.of_fill(@sheet.ink, proposal))
-  @sheet.extent = if proposal.has_more { :part_of_area } else { :area }
-  @sheet.lanes = Frozen.of(proposal.lanes)
-  @sheet.ends_at_outline = false
-  @sheet.reading = proposal.reading
 }
 
 pub fn Drawing.dismiss(edit self) {
   claim identical(@sheet.ink, old @sheet.ink) and identical(@history, old @history)
-  claim @sheet.row.is_empty()
+  claim @sheet.guesses.is_empty()
 
   @sheet = Sheet { ink: @sheet.ink }
 }
 
 pub fn Drawing.can_resize(self, change: Change) -> Bool {
-  has_any = @sheet.row.any(guess => not guess.finishes_a_mark) or not @sheet.left_out.is_empty()
+  has_any = @sheet.guesses.any(guess => not guess.finishes_a_mark) or not @sheet.left_out.is_empty()
   has_any
     and @sheet.first_offer is not none
     and Percent.of(@sheet.percent + change.step) is not none
@@ -209,7 +214,7 @@ pub fn Drawing.resize(edit self, change: Change) {
   claim if old @can_resize(change) {
     @sheet.percent == old @sheet.percent + (if change == :larger { 10 } else { -10 })
       and @sheet.first_offer is some(offered)
-      and every guess in @sheet.row {
+      and every guess in @sheet.guesses {
         offered.gave(guess, @sheet.percent) and offered.has_room_for(guess)
       }
   } else {
@@ -228,41 +233,42 @@ pub fn Drawing.resize(edit self, change: Change) {
   first = @sheet.first_offer else panic("there's no offer")
   waiting = @sheet.waiting()
   @sheet.percent += change.step
-  @sheet.row = first.at(@sheet.percent, waiting, @sheet.ink[first.ink.size..])
-  @sheet.left_out = waiting.filter(number => not @sheet.row.any(guess => guess.number == number))
+  @sheet.guesses = first.at(@sheet.percent, waiting, @sheet.ink[first.ink.size..])
+  @sheet.left_out =
+    waiting.filter(number => not @sheet.guesses.any(guess => guess.number == number))
 }
 
 // The strokes of those of the first `count` guesses that were chosen.
-spec fn batch(row: [Guess], chosen: [Int], count: Int) -> [Stroke] {
+spec fn batch(guesses: [Guess], chosen: [Int], count: Int) -> [Stroke] {
   claim every stroke in result { stroke.origin == :guessed }
-  claim if 0 <= count <= row.size and every i in 0..count { chosen.has(i) } {
-    identical(result, row[..count].flat_map(guess => guess.strokes))
+  claim if 0 <= count <= guesses.size and every i in 0..count { chosen.has(i) } {
+    identical(result, guesses[..count].flat_map(guess => guess.strokes))
   }
 
-  if count <= 0 or count > row.size { return [] }
-  earlier = batch(row, chosen, count - 1)
-  if chosen.has(count - 1) { earlier + row[count - 1].strokes } else { earlier }
+  if count <= 0 or count > guesses.size { return [] }
+  earlier = batch(guesses, chosen, count - 1)
+  if chosen.has(count - 1) { earlier + guesses[count - 1].strokes } else { earlier }
 }
 
 // Those of the first `count` guesses that weren't chosen.
-spec fn unchosen(row: [Guess], chosen: [Int], count: Int) -> [Guess] {
-  if count <= 0 or count > row.size { return [] }
-  earlier = unchosen(row, chosen, count - 1)
-  if chosen.has(count - 1) { earlier } else { earlier + [row[count - 1]] }
+spec fn unchosen(guesses: [Guess], chosen: [Int], count: Int) -> [Guess] {
+  if count <= 0 or count > guesses.size { return [] }
+  earlier = unchosen(guesses, chosen, count - 1)
+  if chosen.has(count - 1) { earlier } else { earlier + [guesses[count - 1]] }
 }
 
 spec fn stroke_count(sheet: Sheet) -> Int {
-  sheet.ink.size + sheet.row.sum(guess => guess.strokes.size)
+  sheet.ink.size + sheet.guesses.sum(guess => guess.strokes.size)
 }
 
 // Inks the offered guesses that are at these positions, as one step.
 pub fn Drawing.accept(edit self, chosen: [Int]) {
   spec was = old @sheet
   spec on_offer = count_offered(was)
-  claim identical(@sheet.ink, was.ink + batch(was.row, chosen, on_offer))
+  claim identical(@sheet.ink, was.ink + batch(was.guesses, chosen, on_offer))
 
-  // The row keeps just the other guesses, in their order.
-  claim identical(@sheet.row, unchosen(was.row, chosen, on_offer) + was.row[on_offer..])
+  // The sheet keeps just the other guesses, in their order.
+  claim identical(@sheet.guesses, unchosen(was.guesses, chosen, on_offer) + was.guesses[on_offer..])
 
   // They stay at the same size.
   claim @sheet.percent == was.percent and identical(@sheet.first_offer, was.first_offer)
@@ -280,10 +286,14 @@ pub fn Drawing.accept(edit self, chosen: [Int]) {
   count = @offered().size
   var ink = @sheet.ink, passed_over = List<Guess>()
   for i in 0..count {
-    if chosen.has(i) { ink.extend(@sheet.row[i].strokes) } else { passed_over.push(@sheet.row[i]) }
+    if chosen.has(i) {
+      ink.extend(@sheet.guesses[i].strokes)
+    } else {
+      passed_over.push(@sheet.guesses[i])
+    }
   }
 
   if chosen.any(i => 0 <= i < count) {
-    @step_to(Sheet { ..@sheet, ink, row: passed_over + @sheet.row[count..] })
+    @step_to(Sheet { ..@sheet, ink, guesses: passed_over + @sheet.guesses[count..] })
   }
 }

@@ -156,7 +156,7 @@ test "the fish is filled from gill to tail and from back to belly, in rows that 
   }
 
   for i in 1..guesses.size {
-    if guesses[i].row != guesses[i - 1].row { continue }
+    if guesses[i].lane != guesses[i - 1].lane { continue }
     (before, after) = (middles[i - 1], middles[i])
     expect curves.distance_to(back, after).is_near(curves.distance_to(back, before), 50.0)
     skips_drawn = five_scales()

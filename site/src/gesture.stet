@@ -20,45 +20,51 @@ pub type Gesture {
   pixel: F64,
   // The positions of the offered guesses that the pen has passed over.
   reached: List<Int> = [],
-  route: Route = Route(),
+  // Over a fill, its way among the lanes.
+  route: Route?,
   has_run_along: Bool = false,
   // Once the page has shown a gesture as a sweep, it stays one.
   pub readonly is_sweep: Bool = false,
 }
   claim @trail.size >= 2
 
-pub fn Gesture.new(point: Vec, time: F64, pixel: F64) -> Gesture {
+// Only a fill has lanes.
+pub fn Gesture.new(
+  point: Vec,
+  time: F64,
+  pixel: F64,
+  lanes: Frozen<List<Lane>>? = none,
+) -> Gesture {
   claim result.reached.is_empty() and not result.is_sweep
 
-  Gesture { trail: [point, point], began: time, pixel }
+  Gesture { trail: [point, point], began: time, pixel, route: lanes.map(all => Route(all)) }
 }
 
 pub fn Gesture.reach(self) -> F64 { reach_in_pixels * @pixel }
 
-pub fn Gesture.move_to(edit self, point: Vec, offered: [Guess], rows: [Lane]) {
+pub fn Gesture.move_to(edit self, point: Vec, offered: [Guess]) {
   claim every i in @reached {
     (old @reached).has(i)
       or (0 <= i < offered.size
         and sweep.reaches((old @trail)[old @trail.size - 1], point, offered[i], @reach()))
   }
 
-  from = @trail[@trail.size - 1]
-  passed = List
-    .filled_by(offered.size, i => i)
-    .filter(i => sweep.reaches(from, point, offered[i], @reach()))
+  (from, reach) = (@trail[@trail.size - 1], @reach())
+  passed =
+    List.filled_by(offered.size, i => i).filter(i => sweep.reaches(from, point, offered[i], reach))
   for i in passed {
     if not @reached.has(i) { @reached.push(i) }
   }
 
-  if not rows.is_empty() { @route.move_to(from, point, passed, offered, rows, @reach()) }
+  if edit @route is some(route) { route.move_to(from, point, passed, offered, reach) }
   @trail.push(point)
   @has_run_along = @has_run_along
     or sweep.in_any_row(
       offered,
       @reached,
-      (row, reached) => sweep.runs_along(@trail, row, reached, @reach()),
+      (row, reached) => sweep.runs_along(@trail, row, reached, reach),
     )
-  @is_sweep = @is_sweep or (@has_run_along and sweep.is_larger_than_a_mark(@trail, @reach()))
+  @is_sweep = @is_sweep or (@has_run_along and sweep.is_larger_than_a_mark(@trail, reach))
 }
 
 // Whether it would be a sweep if the pen lifted now. One that's no larger than a mark has to be
@@ -82,13 +88,14 @@ pub fn Gesture.chosen(self, offered: [Guess]) -> List<Int> {
   }
 
   if @ends_as_sweep(offered) {
-    taken = @route.taken(offered, @reach())
-    return @reached.filter(i => offered[i].row is none or taken.has(i))
+    route = @route else return @reached
+    taken = route.taken(offered, @reach())
+    return @reached.filter(i => taken.has(i))
   }
 
   if curves.length_of(@trail) > longest_tap * @pixel { return [] }
 
-  [sweep.tapped(@trail[0], offered, @reach()) else return []]
+  [sweep.tapped(@trail[0], offered, @reach(), @route is not none) else return []]
 }
 
 // The trail without the stair steps of the screen's pixels.

@@ -12,9 +12,9 @@ fn offer_of(kind: Doodle, spacing: F64, degrees: F64 = 0.0) -> List<Guess> {
   ]))
 }
 
-fn chosen_by(trail: [Vec], offered: [Guess], rows: [Lane] = []) -> List<Int> {
-  var gesture = Gesture(trail[0], 0.0, 12.0)
-  for point in trail[1..] { gesture.move_to(point, offered, rows) }
+fn chosen_by(trail: [Vec], offered: [Guess], lanes: Frozen<List<Lane>>? = none) -> List<Int> {
+  var gesture = Gesture(trail[0], 0.0, 12.0, lanes: lanes)
+  for point in trail[1..] { gesture.move_to(point, offered) }
   gesture.chosen(offered).sorted()
 }
 
@@ -145,7 +145,7 @@ fn fill_with(kind: Doodle) -> Drawing {
 
 fn places_chosen_by(trail: [Vec], drawing: Drawing) -> List<Vec> {
   offered = drawing.offered()
-  chosen_by(trail, offered, rows: drawing.sheet.lanes)
+  chosen_by(trail, offered, lanes: drawing.sheet.lanes())
     .map(i => walls.place_of(offered[i].strokes[0]))
 }
 
@@ -196,10 +196,10 @@ fn close_rows(kind: Doodle, apart: F64, outlines: [Stroke] = []) -> Drawing {
 
 // A pixel is 33 wide on a phone.
 fn swept(turns: [Vec], drawing: Drawing, pixel: F64 = 33.0, step: F64 = 50.0) -> List<Int> {
-  var gesture = Gesture(turns[0], 0.0, pixel)
+  var gesture = Gesture(turns[0], 0.0, pixel, lanes: drawing.sheet.lanes())
   for i in 1..turns.size {
     for point in curves.resample_every(turns[i - 1..=i], step) {
-      gesture.move_to(point, drawing.offered(), drawing.sheet.lanes)
+      gesture.move_to(point, drawing.offered())
     }
   }
 
@@ -285,7 +285,7 @@ fn drawn(kind: Doodle, pixels: F64, position: Int, pixel: F64, degrees: F64 = 0.
   x = 1000.0 + F64(position) * (40.0 + 40.0 * pixel)
   trail = kind.at(x, 2000.0, size: pixels * pixel, degrees: degrees)
   var gesture = Gesture(trail[0], 0.0, pixel)
-  for point in trail { gesture.move_to(point, [], []) }
+  for point in trail { gesture.move_to(point, []) }
   gesture.stroke(Pen {}, 0.0)
 }
 

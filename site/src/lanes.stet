@@ -8,9 +8,10 @@ import ./sweep
 const shortest_pass = 2.0
 const longest_straying = 6.0
 
-// A row of a fill.
+// A row of a fill, as a sweep sees it.
 pub data Lane {
-  row: Int,
+  // Each of its guesses has this as its `lane`.
+  number: Int,
   // Its line of middles is `aside` to the right of this, and goes on through gaps and past its
   // ends.
   line: List<Vec>,
@@ -21,13 +22,13 @@ pub data Lane {
 }
 
 // How a spot lies to a lane's line.
-data Bearing { row: Int, gap: F64, heading: Vec, is_on_line: Bool }
+data Bearing { lane: Int, gap: F64, heading: Vec, is_on_line: Bool }
 
 fn Lane.bearing_of(self, point: Vec) -> Bearing {
   place = curves.nearest_place(@line, point)
   heading = curves.heading_at(@line, place)
   gap = curves.distance(curves.point_at(@line, place) + heading.perpendicular() * @aside, point)
-  Bearing { row: @row, gap, heading, is_on_line: gap < @width / 4.0 }
+  Bearing { lane: @number, gap, heading, is_on_line: gap < @width / 4.0 }
 }
 
 // A point of the pen's trail, and the guesses that it reached on the way from the last.
@@ -39,9 +40,9 @@ fn Spot.compare_with(edit self, lane: Lane) {
 }
 
 // The pen's way among the lanes. Only those count whose marks it has met.
-pub type Route { spots: List<Spot> = [], met: Set<Int> = Set() }
+pub type Route { lanes: Frozen<List<Lane>>, spots: List<Spot> = [], met: Set<Int> = Set() }
 
-pub fn Route.new() -> Route { Route {} }
+pub fn Route.new(take lanes: Frozen<List<Lane>>) -> Route { Route { lanes } }
 
 // `reached` has the positions of the guesses that this whole move passes over.
 pub fn Route.move_to(
@@ -50,7 +51,6 @@ pub fn Route.move_to(
   to: Vec,
   reached: [Int],
   offered: [Guess],
-  lanes: [Lane],
   reach: F64,
 ) {
   (points, first_new) = (sweep.points_along(from, to, reach), @spots.size)
@@ -59,23 +59,23 @@ pub fn Route.move_to(
     @spots.push(Spot { at: points[i], reached: here })
   }
 
-  for lane in lanes {
-    is_met = @met.has(lane.row)
-      or reached.any(at => offered[at].row == lane.row)
+  for lane in @lanes.value {
+    is_met = @met.has(lane.number)
+      or reached.any(at => offered[at].lane == lane.number)
       or lane.marks.any(
         middle => curves.distance_to([from, to], middle) <= reach + lane.width / 2.0
       )
     if not is_met { continue }
 
     // A sweep may set out along a row from well before its first mark.
-    first = if @met.add(lane.row) { 0 } else { first_new }
+    first = if @met.add(lane.number) { 0 } else { first_new }
     for i in first..@spots.size { @spots[i].compare_with(lane) }
   }
 }
 
 // A stretch of the route that's all nearest to one row. `length` is how far it has gone along that.
 data Pass {
-  row: Int,
+  lane: Int,
   from: Vec,
   length: F64 = 0.0,
   was_on_line: Bool = false,
@@ -86,7 +86,7 @@ fn Route.passes(self) -> List<Pass> {
   var passes = List<Pass>()
   for spot in @spots {
     nearest = spot.nearest else continue
-    if passes.last()?.row != nearest.row { passes.push(Pass { row: nearest.row, from: spot.at }) }
+    if passes.last()?.lane != nearest.lane { passes.push(Pass { lane: nearest.lane, from: spot.at }) }
 
     edit pass = passes[passes.size - 1]
     move = spot.at - pass.from
@@ -106,14 +106,14 @@ pub fn Route.taken(self, offered: [Guess], reach: F64) -> Set<Int> {
   longest = passes.map(pass => pass.length).max() else return Set()
   followed = passes.map(pass => {
     least = reach * if pass.was_on_line { shortest_pass } else { longest_straying }
-    if pass.length >= min(least, longest) { some(pass.row) } else { none }
+    if pass.length >= min(least, longest) { some(pass.lane) } else { none }
   })
 
-  var row = followed.filter_map(one => one)[0], taken = Set<Int>()
+  var lane = followed.filter_map(one => one)[0], taken = Set<Int>()
   for i, pass in passes {
-    row = followed[i] else row
+    lane = followed[i] else lane
     for at in pass.reached {
-      if offered[at].row == row { taken.add(at) }
+      if offered[at].lane == lane { taken.add(at) }
     }
   }
 

@@ -229,7 +229,7 @@ pub fn Layout.slots(self) -> (List<Slot>, List<Lane>) {
       }
 
       rows.push(Lane {
-        row: rows.size,
+        number: rows.size,
         line: piece,
         aside,
         width: @apart.abs(),
@@ -242,7 +242,7 @@ pub fn Layout.slots(self) -> (List<Slot>, List<Lane>) {
 }
 
 pub fn Layout.guess_at(self, slot: Slot) -> Guess {
-  Guess(@stamps[slot.stamp].copy_at(slot.center, slot.heading, slot.turn), row: slot.row)
+  Guess(@stamps[slot.stamp].copy_at(slot.center, slot.heading, slot.turn), lane: slot.row)
 }
 
 // The strokes of a slot's guess, and of any marks that it huddles with.

@@ -44,7 +44,7 @@ pub view Savings(edit shows_share: Bool) {
 pub view Noticed() {
   <section class="noticed">
     <h2>"What the pen sees"</h2>
-    if desk.current.sheet.reading is some(reading) and not desk.offered.is_empty() {
+    if desk.current.sheet.reading() is some(reading) and not desk.offered.is_empty() {
       <Sample strokes={reading.sample}/>
       <dl>
         <div><dt>"Pattern"</dt><dd>{reading.pattern}</dd></div>

@@ -9,7 +9,7 @@ import ./desk
 import ./geometry { sheet_height, sheet_width }
 import ./paths
 import ./pointer
-import ./stroke { Guess, Stroke }
+import ./stroke { Stroke }
 
 const most_zoom = 6.0
 
@@ -91,18 +91,12 @@ view Washes() {
 
 // Until the artist has accepted something, a dot runs along a row's guesses to show how.
 view SweepCue() {
-  if desk.current.sheet.extent == :row
+  if not desk.shows_fill
       and desk.offered.size > 1
       and desk.current.sheet.ink.all(stroke => stroke.origin != :guessed) {
     route = curves.through(desk.offered.map(guess => guess.center), 4)
     <path class="cue" d={paths.polyline(route)} pathLength="100"/>
   }
-}
-
-// A row's guesses fade in one after another. A fill's come all at once, and stay as others are
-// taken.
-fn turn_of(guess: Guess, position: Int) -> Int {
-  if guess.row is none { position } else { 0 }
 }
 
 view Guesses() {
@@ -112,13 +106,17 @@ view Guesses() {
     []
   }
 
+  // A row's guesses fade in one after another. A fill's come all at once, and stay as others are
+  // taken.
+  fn turn_of(position: Int) -> Int { if desk.shows_fill { 0 } else { position } }
+
   <g class="guesses">
-    for i, guess in desk.offered key "{turn_of(guess, i)} {guess.center.x} {guess.center.y}" {
+    for i, guess in desk.offered key "{turn_of(i)} {guess.center.x} {guess.center.y}" {
       for n, stroke in guess.strokes key n {
         <Mark
           stroke={stroke}
           class.swept={@swept.has(i)}
-          style.animation-delay="{turn_of(guess, i) * 25}ms"
+          style.animation-delay="{turn_of(i) * 25}ms"
         />
       }
     }

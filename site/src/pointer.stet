@@ -66,7 +66,8 @@ pub fn press(event: PointerEvent) {
   taken: Held = if desk.tool == :eraser {
     :eraser(Rubbing { last: point_of(event) })
   } else {
-    :pen(Gesture(point_of(event), event.time_stamp, pixel_of(event)))
+    lanes = desk.current.sheet.lanes()
+    :pen(Gesture(point_of(event), event.time_stamp, pixel_of(event), lanes: lanes))
   }
 
   @grip = Grip { held: taken, pointer_id: event.id, is_touch: event.touch, fingers: setting }
@@ -78,7 +79,7 @@ pub fn move(event: PointerEvent) {
 
   if event.id != @grip.pointer_id or @held is :nothing { return }
   match edit @grip.held {
-    :pen(gesture) => gesture.move_to(point_of(event), desk.offered, desk.current.sheet.lanes)
+    :pen(gesture) => gesture.move_to(point_of(event), desk.offered)
     :eraser(rubbing) => rubbing.move_to(point_of(event), desk.current.sheet.ink, pixel_of(event))
     :nothing => {}
   }

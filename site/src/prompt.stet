@@ -6,13 +6,11 @@ import ./desk
 import ./drawing { Sheet }
 import ./offer
 
-live shows_fill = desk.current.sheet.extent != :row
-
 live advice: Text = match desk.tool {
   _ if desk.has_just_asked and not desk.can_fill =>
     "To fill the area, draw a row of marks, then start a second row beside it."
   :pen if desk.has_offer and desk.offered.is_empty() => how_to_make_room(desk.current.sheet)
-  _ if @shows_fill and (desk.has_just_asked or desk.tool == :pen) =>
+  _ if desk.shows_fill and (desk.has_just_asked or desk.tool == :pen) =>
     what_is_filled(desk.current.sheet)
   :eraser => "Rub over your own strokes to take them out."
   :hand => "Zoom in, then drag the sheet to move it."
@@ -29,7 +27,7 @@ fn how_to_get_guesses(sheet: Sheet) -> Text {
     return "Start another row beside that one. Two repeats are usually enough."
   }
 
-  if sheet.ends_at_outline {
+  if sheet.ends_at_outline() {
     return "The row has reached an outline. Start another beside it."
   }
 
@@ -45,9 +43,9 @@ fn how_to_make_room(sheet: Sheet) -> Text {
 }
 
 fn what_is_offered(sheet: Sheet, count: Int, can_fill: Bool) -> Text {
-  extent = if count == sheet.row.size and not sheet.left_out.is_empty() {
+  extent = if count == sheet.guesses.size and not sheet.left_out.is_empty() {
     "with room at this size"
-  } else if sheet.ends_at_outline and count == sheet.row.size {
+  } else if sheet.ends_at_outline() and count == sheet.guesses.size {
     "up to the outline"
   } else {
     "ahead"
@@ -59,7 +57,7 @@ fn what_is_offered(sheet: Sheet, count: Int, can_fill: Bool) -> Text {
 }
 
 fn what_is_filled(sheet: Sheet) -> Text {
-  (count, has_more) = (sheet.row.size, sheet.extent == :part_of_area)
+  (count, has_more) = (sheet.guesses.size, sheet.has_more())
   if count == 0 {
     return if has_more {
       "There are more to come. Fill the area again."

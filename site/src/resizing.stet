@@ -1,8 +1,10 @@
-// The guesses at another size. Each size is made afresh from the guesses that were first offered,
-// and has to pass the same check that they did.
+// An offer as it was first made, and its guesses at another size. Each size is made afresh from the
+// first guesses, and has to pass the same check that they did.
 import ./fill
 import ./filler
+import ./lanes { Lane }
 import ./offer
+import ./reading { Reading }
 import ./stroke { Guess, Stroke }
 import ./swatch { Swatch }
 
@@ -16,12 +18,16 @@ pub table Change | label: Str | step: Int {
   larger         | "Larger"   | 10
 }
 
-type Source = row(offer.Proposal) | fill(Swatch)
+// Whether an offer is a row or a fill, and what only that kind has. `has_more` says that more would
+// fit than the fill shows.
+pub type Basis =
+  | row(proposal: offer.Proposal, ends_at_outline: Bool)
+  | fill(found: Swatch, lanes: Frozen<List<Lane>>, has_more: Bool)
 
 // The guess touches no outline, other than a row's seam. A fill's doubles no mark either.
-spec fn Source.has_room_for(self, guess: Guess, ink: [Stroke]) -> Bool {
+spec fn Basis.has_room_for(self, guess: Guess, ink: [Stroke]) -> Bool {
   match self {
-    :row(proposal) => proposal.run.ends(ink) and every stroke in guess.strokes {
+    :row(proposal, _) => proposal.run.ends(ink) and every stroke in guess.strokes {
       offer.is_clear(
         stroke.line,
         ink,
@@ -29,7 +35,7 @@ spec fn Source.has_room_for(self, guess: Guess, ink: [Stroke]) -> Bool {
         offer.seam_of(ink, proposal.models(), proposal.edge),
       )
     }
-    :fill(found) => found.is_from(ink)
+    :fill(found, _, _) => found.is_from(ink)
       and not fill.doubles(guess, ink)
       and every stroke in guess.strokes { fill.is_clear(stroke.line, ink, found) }
   }
@@ -40,19 +46,18 @@ spec fn Source.has_room_for(self, guess: Guess, ink: [Stroke]) -> Bool {
 pub type FirstOffer {
   pub readonly ink: List<Stroke>,
   pub readonly guesses: List<Guess>,
-  source: Source,
+  pub readonly basis: Basis,
+  pub readonly reading: Reading?,
 }
   claim every i in 0..@guesses.size { @guesses[i].number == i }
-  claim every guess in @guesses { @source.has_room_for(guess, @ink) }
-  claim match @source {
-    :row(proposal) => proposal.carries_on(@ink)
+  claim every guess in @guesses { @basis.has_room_for(guess, @ink) }
+  claim match @basis {
+    :row(proposal, _) => proposal.carries_on(@ink)
       and every guess in @guesses { guess.copies(proposal.run.strokes) }
-    :fill(found) => found.is_from(@ink)
+    :fill(found, _, _) => found.is_from(@ink)
   }
 
-pub spec fn FirstOffer.has_room_for(self, guess: Guess) -> Bool {
-  @source.has_room_for(guess, @ink)
-}
+pub spec fn FirstOffer.has_room_for(self, guess: Guess) -> Bool { @basis.has_room_for(guess, @ink) }
 
 // It's one of the first guesses, at this size.
 pub spec fn FirstOffer.gave(self, guess: Guess, percent: Int) -> Bool {
@@ -72,13 +77,21 @@ pub fn numbered(guesses: [Guess]) -> List<Guess> {
 pub fn FirstOffer.of_row(ink: [Stroke], proposal: offer.Proposal) -> FirstOffer {
   proved require proposal.carries_on(ink)
 
-  FirstOffer { ink, guesses: numbered(offer.allowed(ink, proposal)), source: :row(proposal) }
+  guesses = numbered(offer.allowed(ink, proposal))
+  ends_at_outline =
+    guesses.size < proposal.guesses.size and offer.has_seen_enough(ink, proposal.models())
+  FirstOffer { ink, guesses, basis: :row(proposal, ends_at_outline), reading: proposal.reading }
 }
 
 pub fn FirstOffer.of_fill(ink: [Stroke], proposal: fill.Proposal) -> FirstOffer {
   proved require proposal.swatch.is_from(ink)
 
-  FirstOffer { ink, guesses: numbered(fill.allowed(ink, proposal)), source: :fill(proposal.swatch) }
+  FirstOffer {
+    ink,
+    guesses: numbered(fill.allowed(ink, proposal)),
+    basis: :fill(proposal.swatch, Frozen.of(proposal.lanes), proposal.has_more),
+    reading: proposal.reading,
+  }
 }
 
 // The row steps through the guesses that have been accepted too, which can't stop it.
@@ -88,7 +101,7 @@ fn FirstOffer.row_at(
   waiting: [Int],
   proposal: offer.Proposal,
 ) -> List<Guess> {
-  proved require identical(@source, :row(proposal))
+  proved require @basis is :row(own, _) and identical(own, proposal)
   claim every guess in result { @has_room_for(guess) and guess.is_on_sheet() }
   claim every guess in result { not waiting.has(guess.number) or @gave(guess, percent) }
 
@@ -98,7 +111,7 @@ fn FirstOffer.row_at(
 }
 
 fn FirstOffer.fill_at(self, percent: Percent, waiting: [Int], found: Swatch) -> List<Guess> {
-  proved require identical(@source, :fill(found))
+  proved require @basis is :fill(own, _, _) and identical(own, found)
   claim every guess in result { @has_room_for(guess) and guess.is_on_sheet() }
   claim every guess in result { @gave(guess, percent) }
 
@@ -117,7 +130,7 @@ pub fn FirstOffer.at(self, percent: Percent, waiting: [Int], accepted: [Stroke])
     @has_room_for(guess) and (percent == 100 or guess.is_on_sheet())
   }
 
-  claim if @source is :fill(_) {
+  claim if @basis is :fill(_, _, _) {
     every guess in result { not fill.doubles(guess, accepted) }
   }
 
@@ -127,13 +140,13 @@ pub fn FirstOffer.at(self, percent: Percent, waiting: [Int], accepted: [Stroke])
     identical(result, @guesses)
   }
 
-  allowed: List<Guess> = match @source {
+  allowed: List<Guess> = match @basis {
     _ if percent == 100 => @guesses
-    :row(proposal) => @row_at(percent, waiting, proposal)
-    :fill(found) => @fill_at(percent, waiting, found)
+    :row(proposal, _) => @row_at(percent, waiting, proposal)
+    :fill(found, _, _) => @fill_at(percent, waiting, found)
   }
 
   allowed.filter(guess => {
-    waiting.has(guess.number) and not (@source is :fill(_) and fill.doubles(guess, accepted))
+    waiting.has(guess.number) and not (@basis is :fill(_, _, _) and fill.doubles(guess, accepted))
   })
 }

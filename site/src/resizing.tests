@@ -37,7 +37,7 @@ fn widths_of(strokes: [Stroke]) -> List<Int> {
   strokes.map(one => one.line.bounds.right - one.line.bounds.left)
 }
 
-fn places_of(drawing: Drawing) -> List<Vec> { middles_of_marks(drawing.sheet.row) }
+fn places_of(drawing: Drawing) -> List<Vec> { middles_of_marks(drawing.sheet.guesses) }
 
 test "each point of a guess moves straight to or from its middle, and the pen stays" (
   kind: Doodle,
@@ -70,11 +70,11 @@ test "the size goes by tenths from 50% to 150%, and comes back to the very first
   first = copy drawing.sheet
   for width in [330, 360, 390, 420, 450, 450, 450] {
     drawing.resize(:larger)
-    expect widths_of(strokes_of(drawing.sheet.row)) == List.filled(19, width)
+    expect widths_of(strokes_of(drawing.sheet.guesses)) == List.filled(19, width)
   }
 
   for _ in 0..12 { drawing.resize(:smaller) }
-  expect widths_of(strokes_of(drawing.sheet.row)) == List.filled(19, 150)
+  expect widths_of(strokes_of(drawing.sheet.guesses)) == List.filled(19, 150)
   for _ in 0..5 { drawing.resize(:larger) }
   expect drawing.sheet == first
 }
@@ -112,7 +112,7 @@ test "a tap still takes a small ring that has shrunk to the size of a dot" {
   var drawing = after_drawing(marks(:ring, 90.0, level(3, 1000.0, 2000.0, 200.0)))
   resize_to(edit drawing, 50)
   expect drawing.offered()[0].strokes[0].size() < 50.0
-  expect sweep.tapped(vec(1800.0, 2000.0), drawing.offered(), 70.0) == 1
+  expect sweep.tapped(vec(1800.0, 2000.0), drawing.offered(), 70.0, false) == 1
 }
 
 // Its tip is 190 from the middle of the guess at x = 4000.
@@ -132,7 +132,7 @@ test "a row ends before a guess that has shrunk onto an outline" {
   // It hangs into the scale at x = 4000.
   icicle = Stroke(straight(4070.0, 0.0, 4070.0, 2010.0))
   var drawing = after_drawing([icicle] + marks(:scale, 300.0, level(3, 1000.0, 2000.0, 500.0)))
-  expect drawing.sheet.row.size == 19
+  expect drawing.sheet.guesses.size == 19
   resize_to(edit drawing, 50)
   expect are_at(places_of(drawing), level(3, 2500.0, 2000.0, 500.0))
 }
@@ -160,7 +160,7 @@ test "no guess of a row grows off the sheet" {
   resize_to(edit drawing, 150)
   expect drawing.offered().is_empty()
   resize_to(edit drawing, 120)
-  expect drawing.sheet.row.size == 19
+  expect drawing.sheet.guesses.size == 19
 }
 
 test "stitches cross their seam at any size" {
@@ -200,8 +200,8 @@ test "a fill keeps its places and its rows at every size, and a new one is at 10
   var drawing = after_filling([the_box()] + five_bricks())
   (first, percent) = (copy drawing.sheet, 10 * each(5..=15))
   resize_to(edit drawing, percent)
-  expect drawing.offered().map(one => (one.center, one.row))
-    == first.row.map(one => (one.center, one.row))
+  expect drawing.offered().map(one => (one.center, one.lane))
+    == first.guesses.map(one => (one.center, one.lane))
   expect widths_of(strokes_of(drawing.offered())) == List.filled(48, 5 * percent)
   desk.offer_fill(edit drawing)
   expect drawing.sheet == first
@@ -216,7 +216,7 @@ test "a fill leaves out just the guesses that have grown into an outline, until 
     wall().filter(at => at.x < 5600.0 and at.y < 3000.0),
   )
   resize_to(edit drawing, 100)
-  expect drawing.sheet == first and first.row.size == 48
+  expect drawing.sheet == first and first.guesses.size == 48
 }
 
 test "the rest of a fill can be resized, even where it overlaps the guesses that were accepted" {
@@ -272,7 +272,7 @@ test "whatever is pressed, each guess is in a free place of the first offer, and
     free = first.filter(at => not inked.any(one => curves.distance(one, at) < 30.0))
     expect places_of(drawing).all(at => free.has(at))
     expect drawing.sheet.percent != 100 or places_of(drawing) == free
-    for one in strokes_of(drawing.sheet.row) {
+    for one in strokes_of(drawing.sheet.guesses) {
       expect not outlines.any(outline => outline.line.touches(one.line))
     }
   }

@@ -15,12 +15,12 @@ fn fill(ink: [Stroke], marks: [Stroke]) -> Filled {
   var drawing = Drawing(ink + marks[..marks.size - 1])
   desk.draw_and_guess(edit drawing, marks[marks.size - 1])
   sheet = drawing.sheet
-  guessed = sheet.row.flat_map(guess => guess.strokes)
+  guessed = sheet.guesses.flat_map(guess => guess.strokes)
   Filled {
     ink: sheet.ink + guessed,
     row: marks + guessed,
-    spacing: sheet.reading?.spacing else "",
-    ends_at_outline: sheet.ends_at_outline,
+    spacing: sheet.reading()?.spacing else "",
+    ends_at_outline: sheet.ends_at_outline(),
   }
 }
 

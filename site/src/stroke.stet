@@ -106,8 +106,8 @@ pub fn center_of(strokes: [Stroke]) -> Vec {
 pub type Guess {
   pub readonly strokes: List<Stroke>,
   pub readonly center: Vec,
-  // Which row of a fill it's in, if it's part of one.
-  pub readonly row: Int?,
+  // The number of its row among the offer's rows, of which only a fill has several.
+  pub readonly lane: Int,
   // Whether it's the rest of a mark that the artist has begun.
   pub readonly finishes_a_mark: Bool,
   // Its position among the guesses as they were first offered, which it keeps at any size.
@@ -118,13 +118,13 @@ pub type Guess {
 
 pub fn Guess.new(
   take strokes: List<Stroke>,
-  row: Int? = none,
+  lane: Int = 0,
   finishes_a_mark: Bool = false,
 ) -> Guess {
   proved require every stroke in strokes { stroke.origin == :guessed }
 
   center = center_of(strokes)
-  Guess { strokes, center, row, finishes_a_mark }
+  Guess { strokes, center, lane, finishes_a_mark }
 }
 
 pub fn Guess.numbered(self, number: Int) -> Guess { Guess { ..self, number } }

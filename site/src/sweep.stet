@@ -83,14 +83,14 @@ pub fn is_larger_than_a_mark(trail: [Vec], reach: F64) -> Bool {
 // Whether a test holds for any one row that was reached. It's given that row's guesses, and the
 // positions among those of the ones that were. So a line across a fill's rows is no sweep.
 pub fn in_any_row(offered: [Guess], reached: [Int], holds: fn([Guess], [Int]) -> Bool) -> Bool {
-  var tried = Set<Int?>()
+  var tried = Set<Int>()
   for at in reached {
-    row = offered[at].row
-    if not tried.add(row) { continue }
+    lane = offered[at].lane
+    if not tried.add(lane) { continue }
 
     var from = at, to = at + 1
-    while from > 0 and offered[from - 1].row == row { from -= 1 }
-    while to < offered.size and offered[to].row == row { to += 1 }
+    while from > 0 and offered[from - 1].lane == lane { from -= 1 }
+    while to < offered.size and offered[to].lane == lane { to += 1 }
     if holds(offered[from..to], reached.filter(i => from <= i < to).map(i => i - from)) {
       return true
     }
@@ -101,8 +101,8 @@ pub fn in_any_row(offered: [Guess], reached: [Int], holds: fn([Guess], [Int]) ->
 
 // The guess that a tap accepts. There's none while the next of several is a dot, since a tap is how
 // the artist would draw that. A fill has no next.
-pub fn tapped(point: Vec, offered: [Guess], reach: F64) -> Int? {
-  if offered is [next, _, ..] and next.row is none and next.strokes.any(one => one.shape.is_dot()) {
+pub fn tapped(point: Vec, offered: [Guess], reach: F64, is_fill: Bool) -> Int? {
+  if not is_fill and offered is [next, _, ..] and next.strokes.any(one => one.shape.is_dot()) {
     return none
   }
 

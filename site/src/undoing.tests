@@ -34,7 +34,7 @@ data Model {
 fn size_of(scale: Stroke) -> Int { (scale.line.bounds.right - scale.line.bounds.left) / 3 }
 
 fn model_of(drawing: Drawing) -> Model {
-  expect drawing.sheet.row.all(guess => size_of(guess.strokes[0]) == drawing.sheet.percent)
+  expect drawing.sheet.guesses.all(guess => size_of(guess.strokes[0]) == drawing.sheet.percent)
   Model {
     ink: drawing.sheet.ink.map(position_of),
     sizes: drawing.sheet.ink.map(size_of),
@@ -42,8 +42,8 @@ fn model_of(drawing: Drawing) -> Model {
     is_off_sheet: drawing.sheet.first_offer is some(first)
       and not first.ink[first.ink.size - 1].line.bounds.is_on_sheet(),
     hidden: drawing.sheet.left_out.map(number => 3 + number),
-    row: drawing.sheet.row.map(guess => position_of(guess.strokes[0])),
-    is_fill: drawing.sheet.extent != :row,
+    row: drawing.sheet.guesses.map(guess => position_of(guess.strokes[0])),
+    is_fill: drawing.sheet.is_fill(),
   }
 }
 
