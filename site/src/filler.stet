@@ -130,34 +130,36 @@ fn within(reach: F64, slot: Slot, strokes: [Stroke]) -> List<Stroke> {
   strokes.filter(one => (one.center() - slot.center).length_squared() < reach * reach)
 }
 
+// The positions of these items, from the nearest to the artist's last mark to the furthest.
+fn nearest_first<T>(items: [T], found: Swatch, center_of: fn(T) -> Vec) -> List<Int> {
+  start = found.start()
+  from = curves.vec(F64(start.x), F64(start.y))
+  gaps = items.map(item => curves.distance(center_of(item), from).to_int_clamped())
+  List.filled_by(items.size, i => i).sorted_by(i => gaps[i])
+}
+
 // `order` is its slot's position, row by row.
 data Placed { order: Int, guess: Guess, stops: List<Stop> }
 
-pub fn propose(ink: [Stroke]) -> Proposal? {
-  claim if result is some(proposal) { proposal.swatch.is_from(ink) }
+// The guesses that fit, nearest first, and the slots that turned out to have a mark already.
+data Placing { placed: List<Placed> = [], occupied: List<Slot> = [] }
 
-  found = carried_on(ink, try swatch.find(ink))
-  plan = Layout(found, course.find(ink[..found.drawn], found))
-  (slots, bare_lanes) = plan.slots()
-  var lanes = bare_lanes
+// One more than can show is looked for, to tell whether there are more.
+fn place(ink: [Stroke], found: Swatch, plan: Layout, slots: [Slot], edit paper: Area) -> Placing {
   (rooms, reach) = (plan.rooms(), plan.cell_reach() + found.run.mark_size())
-  start = curves.vec(F64(found.start().x), F64(found.start().y))
-  gaps = slots.map(slot => curves.distance(slot.center, start).to_int_clamped())
-
-  // One more than can show is looked for, to tell whether there are more.
-  var paper = Area(ink, found), taken: List<Stroke> = ink[found.drawn..], placed = List<Placed>()
-  for order in List.filled_by(slots.size, i => i).sorted_by(i => gaps[i]) {
+  var placing = Placing {}, taken: List<Stroke> = ink[found.drawn..]
+  for order in nearest_first(slots, found, slot => slot.center) {
     slot = slots[order]
     if paper.is_far_from(slot.center) { continue }
 
     guess = plan.guess_at(slot)
     earlier = within(reach, slot, ink[..found.drawn])
     near = earlier + within(reach, slot, taken)
-    is_taken = lands_on(near, guess, slot, rooms[slot.stamp], plan, found.run)
+    is_occupied = lands_on(near, guess, slot, rooms[slot.stamp], plan, found.run)
       or (guess.strokes.size > 1
         and lands_on_resized(within(reach, slot, ink[found.drawn..]), guess, slot, plan))
-    if is_taken {
-      lanes[slot.row].marks.push(slot.center)
+    if is_occupied {
+      placing.occupied.push(slot)
       continue
     }
 
@@ -166,18 +168,30 @@ pub fn propose(ink: [Stroke]) -> Proposal? {
 
     stops = paper.stops_for(guess) else continue
     taken.extend(guess.strokes)
-    placed.push(Placed { order, guess, stops })
-    if placed.size > fill.most_guesses { break }
+    placing.placed.push(Placed { order, guess, stops })
+    if placing.placed.size > fill.most_guesses { break }
   }
 
+  placing
+}
+
+pub fn propose(ink: [Stroke]) -> Proposal? {
+  claim if result is some(proposal) { proposal.swatch.is_from(ink) }
+
+  found = carried_on(ink, try swatch.find(ink))
+  plan = Layout(found, course.find(ink[..found.drawn], found))
+  grid = plan.grid()
+  var paper = Area(ink, found)
+  Placing { placed, occupied } = place(ink, found, plan, grid.slots, edit paper)
   shown = placed[..min(placed.size, fill.most_guesses)].sorted_by(one => one.order)
-  for one in shown { lanes[slots[one.order].row].marks.push(one.guess.center) }
+  marks = occupied.map(slot => (slot.lane, slot.center))
+    + shown.map(one => (one.guess.lane, one.guess.center))
 
   Proposal {
     swatch: found,
     guesses: shown.map(one => one.guess),
     ways: paper.ways_through(shown.map(one => one.stops)),
-    lanes: lanes.filter(lane => not lane.marks.is_empty()),
+    lanes: grid.lanes(marks),
     has_more: placed.size > shown.size,
     reading: Reading.steady(found.run, plan.path.source.label),
   }
@@ -192,10 +206,8 @@ pub fn propose_again(ink: [Stroke], found: Swatch, guesses: [Guess]) -> Proposal
   }
 
   // The nearest come first here too. The way to a far one can be slow to find until then.
-  start = curves.vec(F64(found.start().x), F64(found.start().y))
-  gaps = guesses.map(guess => curves.distance(guess.center, start).to_int_clamped())
   var paper = Area(ink, found), stops = List<List<Stop>?>.filled(guesses.size, none)
-  for i in List.filled_by(guesses.size, n => n).sorted_by(n => gaps[n]) {
+  for i in nearest_first(guesses, found, guess => guess.center) {
     stops[i] = paper.stops_for(guesses[i])
   }
 

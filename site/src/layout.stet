@@ -17,7 +17,26 @@ const stagger_slip = 40.0
 // A little under the most that a gap may be off, since a copy strays too.
 const spacing_leeway = spacing.most_leeway - 0.02
 
-pub data Slot { center: Vec, heading: Vec, stamp: Int, row: Int, turn: Int }
+// A place for a mark. `lane` is the position of its row in the grid.
+pub data Slot { center: Vec, heading: Vec, stamp: Int, lane: Int, turn: Int }
+
+// The line of a row, and the middles of the repeats that the artist's two rows have on it.
+data Row { line: List<Vec>, inked: List<Vec> }
+
+// All the places that are on the sheet, row by row, apart from those of the two rows' own marks.
+// Each row is `width` wide, and has its middles `aside` to the right of its line.
+pub type Grid { pub readonly slots: List<Slot>, rows: List<Row>, aside: F64, width: F64 }
+
+// A lane for each row that has any marks: the artist's own, or these, which are each given with
+// their slot's `lane`.
+pub fn Grid.lanes(self, others: [(Int, Vec)]) -> List<Lane> {
+  var marks = @rows.map(row => row.inked)
+  for (lane, middle) in others { marks[lane].push(middle) }
+
+  List.filled_by(@rows.size, i => i).filter(i => not marks[i].is_empty()).map(number => {
+    Lane { number, line: @rows[number].line, aside: @aside, width: @width, marks: marks[number] }
+  })
+}
 
 pub type Layout {
   pub readonly path: Course,
@@ -146,10 +165,10 @@ fn paced(line: [Vec], gap: F64) -> List<Vec> {
 
 // A row has a knot for each mark of each repeat. The one at `first` is the middle of its first
 // repeat. A loop has a spare knot at each end, which repeats one at the other.
-data Row { knots: List<Vec>, first: Int, spare: F64 = 0.0 }
+data Knotted { knots: List<Vec>, first: Int, spare: F64 = 0.0 }
 
 // The row along this line that has repeats at these points, and goes on evenly from them both ways.
-fn Layout.row_on(self, piece: [Vec], middles: [Vec]) -> Row {
+fn Layout.row_on(self, piece: [Vec], middles: [Vec]) -> Knotted {
   (marks, start) = (@stamps.size, curves.nearest_place(piece, middles[0]))
   is_loop = curves.distance(piece[0], piece[piece.size - 1]) < @stride
   line: List<Vec> = if is_loop {
@@ -175,12 +194,15 @@ fn Layout.row_on(self, piece: [Vec], middles: [Vec]) -> Row {
     repeats = (curves.length_of(rest) / @stride).round().to_int_clamped()
     if repeats > 2 and is_close_to(curves.length_of(rest) / F64(repeats), @drawn_stride) {
       even = curves.resample(rest, repeats * marks + 1)
-      return Row { knots: [even[even.size - 2]] + known + even[1..], first: 1, spare: 1.0 }
+      return Knotted { knots: [even[even.size - 2]] + known + even[1..], first: 1, spare: 1.0 }
     }
   }
 
   behind = paced(backward(line, places[0]), @stride / F64(marks))
-  Row { knots: behind.reversed() + known + paced(rest, @stride / F64(marks)), first: behind.size }
+  Knotted {
+    knots: behind.reversed() + known + paced(rest, @stride / F64(marks)),
+    first: behind.size,
+  }
 }
 
 // Where a row that the artist hasn't begun has the repeat that's nearest to their last.
@@ -191,13 +213,10 @@ fn Layout.first_middle(self, piece: [Vec], number: Int) -> Vec {
   curves.point_at(piece, place) + curves.heading_at(piece, place) * ahead
 }
 
-// All the places that are on the sheet, row by row, apart from those of the two rows' own marks.
-// Each row also has a lane, with just those marks in it.
-pub fn Layout.slots(self) -> (List<Slot>, List<Lane>) {
+pub fn Layout.grid(self) -> Grid {
   (parallels, marks) = (Parallels(copy @path), @stamps.size)
   most = (course.diagonal / @apart.abs()).to_int_clamped()
-  aside = curves.mean(@stamps.map(stamp => stamp.aside))
-  var slots = List<Slot>(), rows = List<Lane>()
+  var slots = List<Slot>(), rows = List<Row>()
   for number in -most..=most {
     for piece in parallels.at(@aside + @apart * F64(number)) {
       if not piece.any(point => is_near_sheet(point, @stride + 500.0)) { continue }
@@ -210,7 +229,7 @@ pub fn Layout.slots(self) -> (List<Slot>, List<Lane>) {
         middles_of(inked)
       }
 
-      Row { knots, first, spare } = @row_on(piece, middles)
+      Knotted { knots, first, spare } = @row_on(piece, middles)
       if knots.size < 2 { continue }
 
       for repeat in -first / marks - 2..=(knots.size - first) / marks + 1 {
@@ -223,26 +242,20 @@ pub fn Layout.slots(self) -> (List<Slot>, List<Lane>) {
           heading = curves.heading_at(knots, place)
           center = curves.point_at(knots, place) + heading.perpendicular() * stamp.aside
           if is_near_sheet(center, 0.0) {
-            slots.push(Slot { center, heading, stamp: i, row: rows.size, turn: repeat + number })
+            slots.push(Slot { center, heading, stamp: i, lane: rows.size, turn: repeat + number })
           }
         }
       }
 
-      rows.push(Lane {
-        number: rows.size,
-        line: piece,
-        aside,
-        width: @apart.abs(),
-        marks: middles_of(inked),
-      })
+      rows.push(Row { line: piece, inked: middles_of(inked) })
     }
   }
 
-  (slots, rows)
+  Grid { slots, rows, aside: curves.mean(@stamps.map(stamp => stamp.aside)), width: @apart.abs() }
 }
 
 pub fn Layout.guess_at(self, slot: Slot) -> Guess {
-  Guess(@stamps[slot.stamp].copy_at(slot.center, slot.heading, slot.turn), lane: slot.row)
+  Guess(@stamps[slot.stamp].copy_at(slot.center, slot.heading, slot.turn), lane: slot.lane)
 }
 
 // The strokes of a slot's guess, and of any marks that it huddles with.

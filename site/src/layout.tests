@@ -10,7 +10,7 @@ fn layout_of(ink: [Stroke]) -> Layout {
 
 fn rows_of(ink: [Stroke]) -> List<List<Vec>> {
   var rows = Map<Int, List<Vec>>()
-  for slot in layout_of(ink).slots().0 { rows.get_or_insert(slot.row, []).push(slot.center) }
+  for slot in layout_of(ink).grid().slots { rows.get_or_insert(slot.lane, []).push(slot.center) }
   rows.values()
 }
 
@@ -84,7 +84,7 @@ test "a second row with a spacing of its own sets the fill's" {
 fn guesses_after(ink: [Stroke]) -> List<Stroke> {
   plan = layout_of(ink)
   nearest =
-    plan.slots().0.sorted_by(slot => curves.distance(slot.center, plan.anchor).to_int_clamped())
+    plan.grid().slots.sorted_by(slot => curves.distance(slot.center, plan.anchor).to_int_clamped())
   nearest[..60].flat_map(slot => plan.guess_at(slot).strokes)
 }
 
