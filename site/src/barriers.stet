@@ -29,8 +29,8 @@ type Outlines { ink: List<Stroke>, swatch: Swatch, passages: List<Passage> }
 fn Outlines.new(ink: [Stroke], found: Swatch) -> Outlines {
   proved require found.is_from(ink)
 
-  // Where the run has holes this stops short of `Run.ink_before`, so a few more strokes are judged at
-  // once. That's always safe, since doubt only puts a judgment off.
+  // Where the run has holes this stops short of `Run.ink_before`, so a few more strokes are judged
+  // at once. That's always safe, since doubt only puts a judgment off.
   doubted_up_to = found.drawn - found.run.strokes.size
   passages = List.filled_by(ink.size, i => {
     if i < doubted_up_to and ink[i].is_by_hand() and offer.resembles(ink[i], found.run.latest()) {

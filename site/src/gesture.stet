@@ -71,7 +71,7 @@ pub fn Gesture.move_to(edit self, point: Vec, offered: [Guess]) {
 // straight, which only shows once it's finished.
 pub fn Gesture.ends_as_sweep(self, offered: [Guess]) -> Bool {
   @is_sweep
-    or (@has_run_along and sweep.is_straight(@trail))
+    or (@has_run_along and sweep.is_direct(@trail))
     or sweep.in_any_row(
       offered,
       @reached,

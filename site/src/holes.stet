@@ -9,31 +9,51 @@ import ./stroke { Stroke }
 
 const strokes_considered = 60
 
+// A stroke may be this share of the pitch from a whole number of strides along its row.
+const most_miss = 0.35
+
+// It may be this share of the pitch off the row's line, and a slip more. Guesses can be accepted in
+// any order, but they're well in line.
+const most_aside_out_of_turn = 0.05
+const most_aside_past_a_hole = 0.3
+const most_aside_next = 0.5
+
+// Two marks can't show a bend, so the third may be this share of the whole stride off their line.
+const most_aside_third = 0.6
+
+// For each repeat whose gaps agree, a hole may be this share of the pitch from a whole number of
+// strides. Between close marks, the gaps have to be far more exact than that on average.
+const hole_leeway = 0.15
+const close_gap_leeway = 0.015
+
+// One gap between close marks can't show that another is a hole, unless it's wider than this.
+const least_telling_gap = 4.0 * least_slip
+
 // A stroke's `slot` is its position in the row as that would be with no holes. It was found to be
 // `steps` repeats and `gap` away from a fellow, which plays the same part in another repeat.
-data Placed { stroke: Stroke, slot: Int, steps: Int = 0, gap: F64 = 0.0, misfit: F64 = 0.0 }
+data Member { stroke: Stroke, slot: Int, steps: Int = 0, gap: F64 = 0.0, misfit: F64 = 0.0 }
 
 // Strokes that came one after another in the ink, in that order.
-pub type Row { placed: List<Placed>, period: Int }
+pub type EvenRow { members: List<Member>, period: Int }
 
-fn Row.single_gaps(self) -> List<F64> {
-  @placed.filter_map(one => if one.steps == 1 { some(one.gap) } else { none })
+fn EvenRow.single_gaps(self) -> List<F64> {
+  @members.filter_map(one => if one.steps == 1 { some(one.gap) } else { none })
 }
 
-fn Row.stride(self) -> F64 { curves.mean(@single_gaps()) }
+fn EvenRow.stride(self) -> F64 { curves.mean(@single_gaps()) }
 
 // The length that slips are judged by. In a long pattern, a share of the stride could hide a hole.
-fn Row.pitch(self) -> F64 {
+fn EvenRow.pitch(self) -> F64 {
   stride = @stride()
   max(stride / F64(@period), min(stride, 8.0 * least_slip))
 }
 
-fn Row.fellows(self, slot: Int) -> List<Placed> {
-  @placed.filter(one => (one.slot - slot) % @period == 0)
+fn EvenRow.fellows(self, slot: Int) -> List<Member> {
+  @members.filter(one => (one.slot - slot) % @period == 0)
 }
 
-fn Row.count_missing(self) -> Int {
-  slots = @placed.map(one => one.slot).sorted()
+fn EvenRow.count_missing(self) -> Int {
+  slots = @members.map(one => one.slot).sorted()
   slots[slots.size - 1] - slots[0] + 1 - slots.size
 }
 
@@ -47,7 +67,7 @@ fn span_of(steps: F64, turn: F64) -> Vec {
 }
 
 // The arc from the first of these fellows that goes through the second, and any third.
-fn Row.arc_through(self, fellows: [Placed]) -> Arc {
+fn EvenRow.arc_through(self, fellows: [Member]) -> Arc {
   ways = fellows[1..min(fellows.size, 3)].map(one => {
     (one.stroke.center() - fellows[0].stroke.center(), F64((one.slot - fellows[0].slot) / @period))
   })
@@ -65,7 +85,7 @@ fn Row.arc_through(self, fellows: [Placed]) -> Arc {
 
 // How far a move from the first of these fellows goes along their row, and how far off it. A hand's
 // slips look like a bend, so the row is taken as straight unless a bend fits better.
-fn Row.measure(self, move: Vec, fellows: [Placed]) -> (F64, F64) {
+fn EvenRow.measure(self, move: Vec, fellows: [Member]) -> (F64, F64) {
   far = fellows[min(fellows.size - 1, 3)]
   heading = (
     (far.stroke.center() - fellows[0].stroke.center()) / F64(far.slot - fellows[0].slot)
@@ -81,7 +101,7 @@ fn Row.measure(self, move: Vec, fellows: [Placed]) -> (F64, F64) {
 
 // The stroke as this part of the pattern, if that puts it a whole number of strides from its
 // nearest fellow, in an empty slot. It came just before the row's strokes, or just after them.
-fn Row.placed_as(self, next: Stroke, part: Int, neighbor: Placed) -> Placed? {
+fn EvenRow.placed_as(self, next: Stroke, part: Int, neighbor: Member) -> Member? {
   fellows = @fellows(part)
     .sorted_by(one => curves.distance(one.stroke.center(), next.center()).to_int_clamped())
   (model, stride, pitch) = (fellows[0].stroke, @stride(), @pitch())
@@ -89,20 +109,19 @@ fn Row.placed_as(self, next: Stroke, part: Int, neighbor: Placed) -> Placed? {
   steps = (along / stride).round().to_int_clamped(-1000, 1000)
   (slot, miss) = (fellows[0].slot + steps * @period, (along - F64(steps) * stride).abs())
 
-  // Guesses can be accepted in any order, but they're well in line. Two marks can't show a bend.
   is_out_of_turn =
-    @placed.any(one => min(slot, neighbor.slot) < one.slot < max(slot, neighbor.slot))
+    @members.any(one => min(slot, neighbor.slot) < one.slot < max(slot, neighbor.slot))
   most_aside = if is_out_of_turn {
-    0.05 * pitch
+    most_aside_out_of_turn * pitch
   } else if steps.abs() > 1 {
-    0.3 * pitch
+    most_aside_past_a_hole * pitch
   } else if fellows.size > 2 {
-    0.5 * pitch
+    most_aside_next * pitch
   } else {
-    0.6 * stride
+    most_aside_third * stride
   }
 
-  fits = miss <= 0.35 * pitch
+  fits = miss <= most_miss * pitch
     and aside <= most_aside + least_slip
     and not fellows.any(one => one.slot == slot)
     and next.origin != :printed
@@ -111,11 +130,11 @@ fn Row.placed_as(self, next: Stroke, part: Int, neighbor: Placed) -> Placed? {
   if not fits { return none }
 
   misfit = (miss + aside) / pitch + Difference(model, next).unlikeness()
-  Placed { stroke: next, slot, steps: steps.abs(), gap: along.abs(), misfit }
+  Member { stroke: next, slot, steps: steps.abs(), gap: along.abs(), misfit }
 }
 
 // The very next slot wins a close call, as between the ends of two bricks that touch.
-fn Row.place_for(self, next: Stroke, neighbor: Placed) -> Placed? {
+fn EvenRow.place_for(self, next: Stroke, neighbor: Member) -> Member? {
   List
     .filled_by(@period, part => part)
     .filter_map(part => @placed_as(next, part, neighbor))
@@ -132,9 +151,9 @@ fn is_a_row(repeat: [Stroke], stride: F64) -> Bool {
 }
 
 // The row whose stride is set by the two repeats that begin here, if it goes on to the last stroke.
-fn row_from(strokes: [Stroke], from: Int, period: Int) -> Row? {
-  var row = Row {
-    placed: List.filled_by(period, i => Placed { stroke: strokes[from + i], slot: i }),
+fn row_from(strokes: [Stroke], from: Int, period: Int) -> EvenRow? {
+  var row = EvenRow {
+    members: List.filled_by(period, i => Member { stroke: strokes[from + i], slot: i }),
     period,
   }
 
@@ -142,7 +161,7 @@ fn row_from(strokes: [Stroke], from: Int, period: Int) -> Row? {
     (earlier, later) = (strokes[from + i], strokes[from + i + period])
     if not hand.is_repeated_by(earlier, later, period) { return none }
     gap = curves.distance(earlier.center(), later.center())
-    row.placed.push(Placed {
+    row.members.push(Member {
       stroke: later,
       slot: period + i,
       steps: 1,
@@ -156,26 +175,28 @@ fn row_from(strokes: [Stroke], from: Int, period: Int) -> Row? {
 
   // The earlier strokes come first, since they measure the stride that a hole is judged by.
   for i in reverse 0..from {
-    row.placed.insert(0, row.place_for(strokes[i], row.placed[0]) else break)
+    row.members.insert(0, row.place_for(strokes[i], row.members[0]) else break)
   }
 
   for next in strokes[from + 2 * period..] {
-    row.placed.push(try row.place_for(next, row.placed[row.placed.size - 1]))
+    row.members.push(try row.place_for(next, row.members[row.members.size - 1]))
   }
 
   row
 }
 
-fn Row.misfit(self) -> F64 { @placed.sum(one => one.misfit) / F64(@placed.size - @period) }
+fn EvenRow.misfit(self) -> F64 {
+  @members.sum(one => one.misfit) / F64(@members.size - @period)
+}
 
 // The latest two repeats may have a hole between them, so earlier ones are tried too.
-fn longest_row(strokes: [Stroke], period: Int) -> Row? {
-  var best: Row? = none
+fn longest_row(strokes: [Stroke], period: Int) -> EvenRow? {
+  var best: EvenRow? = none
   for from in reverse 0..=strokes.size - 2 * period {
-    if from > strokes.size - (best?.placed.size else 0) { continue }
+    if from > strokes.size - (best?.members.size else 0) { continue }
     row = row_from(strokes, from, period) else continue
     if best is some(other)
-        and row.placed.size == other.placed.size
+        and row.members.size == other.members.size
         and row.misfit() >= other.misfit() {
       continue
     }
@@ -183,23 +204,23 @@ fn longest_row(strokes: [Stroke], period: Int) -> Row? {
     best = row
   }
 
-  if (best?.placed.size else 0) >= 3 * period { best } else { none }
+  if (best?.members.size else 0) >= 3 * period { best } else { none }
 }
 
 // How many slots each of the last strokes is from the one that's this many later.
-fn Row.slots_over(self, period: Int, count: Int) -> List<Int> {
-  last = @placed[max(@placed.size - count, 0)..]
+fn EvenRow.slots_over(self, period: Int, count: Int) -> List<Int> {
+  last = @members[max(@members.size - count, 0)..]
   List.filled_by(max(last.size - period, 0), i => last[i + period].slot - last[i].slot)
 }
 
-fn Row.has_hole_among_last(self, count: Int) -> Bool {
+fn EvenRow.has_hole_among_last(self, count: Int) -> Bool {
   @slots_over(1, count).any(step => step.abs() != 1)
 }
 
 // Whether its wide gaps are holes, and neither a hand's slips nor a change of spacing.
-fn Row.has_plain_holes(self) -> Bool {
+fn EvenRow.has_plain_holes(self) -> Bool {
   (stride, pitch, missing) = (@stride(), @pitch(), @count_missing())
-  steps = @slots_over(@period, @placed.size)
+  steps = @slots_over(@period, @members.size)
   is_spreading = missing > @period
     and List
       .filled_by(steps.size - 1, i => steps[i + 1] - steps[i])
@@ -207,30 +228,31 @@ fn Row.has_plain_holes(self) -> Bool {
 
   // A guess that was skipped and then accepted still leaves a hole in the order of the ink.
   was_skipped =
-    @has_hole_among_last(@placed.size) and not @placed[@placed.size - 1].stroke.is_by_hand()
+    @has_hole_among_last(@members.size) and not @members[@members.size - 1].stroke.is_by_hand()
   if is_spreading or not (missing > 0 or was_skipped) { return false }
 
   // The more gaps agree, the less exact they need be.
   agreeing = F64(@single_gaps().size) / F64(@period)
-  misses = @placed.map(one => (one.steps, (one.gap - F64(one.steps) * stride).abs()))
-  if stride > 2.0 * slip(@placed[@placed.size - 1].stroke.size()) {
-    return misses.all(((count, miss)) => count < 2 or miss <= 0.15 * agreeing * pitch)
+  misses = @members.map(one => (one.steps, (one.gap - F64(one.steps) * stride).abs()))
+  are_far_apart = stride > 2.0 * slip(@members[@members.size - 1].stroke.size())
+  if are_far_apart {
+    return misses.all(((count, miss)) => count < 2 or miss <= hole_leeway * agreeing * pitch)
   }
 
   // Between close marks, slips alone can make one gap twice another.
-  (agreeing > 1.0 or stride > 4.0 * least_slip)
-    and curves.mean(misses.map(((_, miss)) => miss)) <= 0.015 * agreeing * pitch
+  (agreeing > 1.0 or stride > least_telling_gap)
+    and curves.mean(misses.map(((_, miss)) => miss)) <= close_gap_leeway * agreeing * pitch
 }
 
 // The even row that the ink ends with, if it has holes. Its pattern is the simplest, unless a
 // longer one goes back much further or fits much better.
-pub fn row_ending(ink: [Stroke]) -> Row? {
+pub fn row_ending(ink: [Stroke]) -> EvenRow? {
   recent = ink[max(ink.size - strokes_considered, 0)..]
-  var best: Row? = none
+  var best: EvenRow? = none
   for period in 1..=run.longest_period {
     row = longest_row(recent, period) else continue
     if best is some(simpler) {
-      further = row.placed.size - simpler.placed.size
+      further = row.members.size - simpler.members.size
       fits_better = further >= 0 and 2.0 * row.misfit() + 0.1 < simpler.misfit()
       if further < 2 * period and not fits_better { continue }
     }
@@ -244,7 +266,7 @@ pub fn row_ending(ink: [Stroke]) -> Row? {
 // How a row's holes lie to a run of its last strokes.
 pub type Holes = all_behind | in_every_repeat | out_of_step
 
-pub fn Row.holes_in(self, found: Run) -> Holes {
+pub fn EvenRow.holes_in(self, found: Run) -> Holes {
   steps = @slots_over(found.period, found.strokes.size)
   if not steps.all(step => step == steps[0] and step % @period == 0) {
     :out_of_step
@@ -256,7 +278,7 @@ pub fn Row.holes_in(self, found: Run) -> Holes {
 }
 
 // A copy of the nearest fellow, with the place, size and angle that the row would give this slot.
-fn Row.stand_in(self, slot: Int) -> Stroke {
+fn EvenRow.stand_in(self, slot: Int) -> Stroke {
   by_distance = @fellows(slot).sorted_by(one => (one.slot - slot).abs())
   near = by_distance[0]
 
@@ -275,24 +297,24 @@ fn Row.stand_in(self, slot: Int) -> Stroke {
 // The ink with copies in the holes of the row's last stretch, and the positions of those. There's
 // none if the last stroke isn't at an end of the row, since all that's ahead of it is then within
 // it.
-pub fn Row.mended(self, ink: [Stroke]) -> (List<Stroke>, List<Int>)? {
-  last = @placed[@placed.size - 1].slot
-  way = if last > @placed[0].slot { 1 } else { -1 }
-  if @placed.any(one => (one.slot - last) * way > 0) { return none }
+pub fn EvenRow.mended(self, ink: [Stroke]) -> (List<Stroke>, List<Int>)? {
+  last = @members[@members.size - 1].slot
+  way = if last > @members[0].slot { 1 } else { -1 }
+  if @members.any(one => (one.slot - last) * way > 0) { return none }
 
   from =
-    @slots_over(1, @placed.size).find_last_where(step => step * way < 0).map(at => at + 1) else 0
-  if (last - @placed[from].slot).abs() + 1 < 3 * @period { return none }
+    @slots_over(1, @members.size).find_last_where(step => step * way < 0).map(at => at + 1) else 0
+  if (last - @members[from].slot).abs() + 1 < 3 * @period { return none }
 
-  var whole: List<Stroke> = ink[..=ink.size - @placed.size + from], missing = List<Int>()
-  for i in from + 1..@placed.size {
-    before = @placed[i - 1].slot
-    for ahead in 1..(@placed[i].slot - before) * way {
+  var whole: List<Stroke> = ink[..=ink.size - @members.size + from], missing = List<Int>()
+  for i in from + 1..@members.size {
+    before = @members[i - 1].slot
+    for ahead in 1..(@members[i].slot - before) * way {
       missing.push(whole.size)
       whole.push(@stand_in(before + ahead * way))
     }
 
-    whole.push(@placed[i].stroke)
+    whole.push(@members[i].stroke)
   }
 
   (whole, missing)

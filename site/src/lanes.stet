@@ -45,14 +45,7 @@ pub type Route { lanes: Frozen<List<Lane>>, spots: List<Spot> = [], met: Set<Int
 pub fn Route.new(take lanes: Frozen<List<Lane>>) -> Route { Route { lanes } }
 
 // `reached` has the positions of the guesses that this whole move passes over.
-pub fn Route.move_to(
-  edit self,
-  from: Vec,
-  to: Vec,
-  reached: [Int],
-  offered: [Guess],
-  reach: F64,
-) {
+pub fn Route.move_to(edit self, from: Vec, to: Vec, reached: [Int], offered: [Guess], reach: F64) {
   (points, first_new) = (sweep.points_along(from, to, reach), @spots.size)
   for i in 1..points.size {
     here = reached.filter(at => sweep.reaches(points[i - 1], points[i], offered[at], reach))
@@ -86,7 +79,9 @@ fn Route.passes(self) -> List<Pass> {
   var passes = List<Pass>()
   for spot in @spots {
     nearest = spot.nearest else continue
-    if passes.last()?.lane != nearest.lane { passes.push(Pass { lane: nearest.lane, from: spot.at }) }
+    if passes.last()?.lane != nearest.lane {
+      passes.push(Pass { lane: nearest.lane, from: spot.at })
+    }
 
     edit pass = passes[passes.size - 1]
     move = spot.at - pass.from

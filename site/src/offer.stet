@@ -31,9 +31,10 @@ fn Stretch.rest(self) -> Stretch {
 }
 
 pub data Proposal {
-  // The strokes at the end of the ink that the guesses carry on.
+  // The repeats that the guesses carry on. They're the end of the ink, whether drawn or accepted,
+  // with stand-ins in any holes.
   run: Run,
-  // The middle of the artist's latest mark.
+  // The middle of the ink's last stroke, which may be an accepted guess, or just part of a mark.
   start: Vec,
   // The part of an outline that the row runs along.
   edge: Stretch? = none,
@@ -41,14 +42,15 @@ pub data Proposal {
   reading: Reading? = none,
 }
 
-// The artist's latest stroke of each kind that the row repeats, in the order they were drawn.
+// The run's latest repeat, with a stroke for each part of the pattern. Any of them may be an
+// accepted guess or a stand-in.
 pub fn Proposal.models(self) -> [Stroke] {
   claim identical(result, @run.strokes[@run.strokes.size - @run.period..])
 
   @run.latest()
 }
 
-// The run is the end of the ink, the row sets out from its last stroke, and the guesses are copies
+// The run ends the ink, the row sets out from the ink's last stroke, and the guesses are copies
 // of the run's marks.
 pub spec fn Proposal.carries_on(self, ink: [Stroke]) -> Bool {
   @run.ends(ink)
@@ -91,7 +93,7 @@ pub fn is_outline(ink: [Stroke], index: Int, run: Run) -> Bool {
 }
 
 // Stitches cross the edge that they follow, and leaves touch their stem. So that stretch of an
-// outline may be touched by guesses too, but only if one of the artist's own strokes touches it.
+// outline may be touched by guesses too, but only if one of the models touches it.
 pub fn seam_of(ink: [Stroke], models: [Stroke], edge: Stretch?) -> Stretch? {
   claim if result is some(seam) {
     edge == seam

@@ -108,7 +108,9 @@ view Guesses() {
 
   // A row's guesses fade in one after another. A fill's come all at once, and stay as others are
   // taken.
-  fn turn_of(position: Int) -> Int { if desk.shows_fill { 0 } else { position } }
+  fn turn_of(position: Int) -> Int {
+    if desk.shows_fill { 0 } else { position }
+  }
 
   <g class="guesses">
     for i, guess in desk.offered key "{turn_of(i)} {guess.center.x} {guess.center.y}" {

@@ -146,7 +146,7 @@ fn find_unbroken(ink: [Stroke]) -> Run? {
 }
 
 // The pattern that the row would end with, if its holes were mended.
-fn find_mended(row: holes.Row, ink: [Stroke]) -> Run? {
+fn find_mended(row: holes.EvenRow, ink: [Stroke]) -> Run? {
   claim if result is some(found) { found.ends(ink) and found.strokes.size >= 3 * found.period }
 
   (whole, missing) = try row.mended(ink)
@@ -155,7 +155,7 @@ fn find_mended(row: holes.Row, ink: [Stroke]) -> Run? {
 }
 
 // Whether a run that was found in the ink as it is still stands, given what mending its row finds.
-fn stands_as_inked(inked: Run, row: holes.Row, mended: Run?) -> Bool {
+fn stands_as_inked(inked: Run, row: holes.EvenRow, mended: Run?) -> Bool {
   match row.holes_in(inked) {
     // They're part of the pattern.
     :in_every_repeat => true

@@ -160,7 +160,8 @@ fn self_paced(row: [Vec], run: Run) -> Track? {
   if beside.suits(run) { beside } else { none }
 }
 
-fn is_straight(row: [Vec]) -> Bool {
+// Whether no mark is off the line between the row's ends by more than a twentieth of its length.
+fn keeps_to_a_line(row: [Vec]) -> Bool {
   ends = [row[0], row[row.size - 1]]
   row.all(center => curves.distance_to(ends, center) <= curves.distance(ends[0], ends[1]) / 20.0)
 }
@@ -178,7 +179,7 @@ pub fn steadier_tracks(ink: [Stroke], run: Run) -> List<Track> {
   marks = earlier_row(run.ink_before(ink), run) else return []
   row = marks.map(mark => mark.center())
   var tracks = List<Track>()
-  if is_straight(row) {
+  if keeps_to_a_line(row) {
     if spacing.is_meant_to_change(marks) { return [] }
     if paced_by(row, run) is some(staggered) { tracks.push(staggered) }
     if evened(row) is some(even) and paced_by(even, run) is some(staggered) {

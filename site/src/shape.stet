@@ -95,8 +95,8 @@ fn fit_in_order(from: [Vec], to: [Vec], shift: Int, is_backward: Bool, to_beat: 
 // A mark may be drawn from either end, and a loop from anywhere on it.
 pub fn fit(from: Shape, to: Shape) -> Fit {
   if from.is_dot() or to.is_dot() {
-    are_both_specks = from.kind != :line and to.kind != :line
-    return Fit { turn: 0.0, mismatch: if are_both_specks { 0.0 } else { 1.0 } }
+    could_both_be_taps = from.kind != :line and to.kind != :line
+    return Fit { turn: 0.0, mismatch: if could_both_be_taps { 0.0 } else { 1.0 } }
   }
 
   shifts = if from.is_loop and to.is_loop { to.form.size } else { 1 }

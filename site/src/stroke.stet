@@ -51,6 +51,7 @@ pub fn Stroke.ends(self) -> [Vec; 2] {
 
 pub fn Stroke.chord(self) -> Vec { @ends()[1] - @ends()[0] }
 
+// Whether it's less than a tenth longer than its chord.
 pub fn Stroke.is_straight(self) -> Bool { curves.length_of(@curve()) < 1.1 * @chord().length() }
 
 // The angle between the two chords, whichever way each was drawn. It's at most a right angle.

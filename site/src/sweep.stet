@@ -44,14 +44,16 @@ pub fn is_flick(trail: [Vec], offered: [Guess], reached: [Int], reach: F64) -> B
 
   pair = reached.map(i => offered[i])
   gap = curves.distance(pair[0].center, pair[1].center)
-  is_straight(trail)
+  is_direct(trail)
     and gap > 3.0 * reach
     and 0.8 * gap < curves.length_of(trail) < 2.0 * gap
     and pair.all(guess => curves.distance_to(trail, guess.center) <= reach)
-    and not pair.any(guess => guess.strokes.any(stroke => is_straight(stroke.curve())))
+    and not pair.any(guess => guess.strokes.any(stroke => is_direct(stroke.curve())))
 }
 
-pub fn is_straight(curve: [Vec]) -> Bool {
+// Whether it gets from one end to the other without much of a detour. A quick hand is allowed more
+// than `Stroke.is_straight` allows a mark.
+pub fn is_direct(curve: [Vec]) -> Bool {
   curves.distance(curve[0], curve[curve.size - 1]) > 0.85 * curves.length_of(curve)
 }
 
