@@ -72,5 +72,5 @@ test "a fill of close marks is the same whether or not the next has been begun" 
   ink = [walls.the_box()] + drawn_at(figure, places)
   before = walls.middles_of_marks(walls.fill_of(ink[..ink.size - figure.size]))
   after = walls.middles_of_marks(walls.fill_of(ink[..ink.size - each(1..figure.size)]))
-  expect walls.are_at(after + places[places.size - 1..], before)
+  expect walls.are_at_places(after + places[places.size - 1..], before)
 }

@@ -75,19 +75,19 @@ test "rows on an arc, or inside a round outline, go all the way round" {
   expect course.is_loop and is_parallel(course, on_circle(2500.0, spaced(36, 0.0, 10.0)), 40.0)
 }
 
-fn wave(x: F64) -> Vec {
+fn swell_at(x: F64) -> Vec {
   vec(x, 2000.0 + 400.0 * (1.0 - (max(x - 2000.0, 0.0) / 1100.0).cos()))
 }
 
 test "a long row that waves is followed, even in a shaky hand" (seed: u16) {
-  row = curves.resample_every(spaced(190, 1000.0, 50.0).map(x => wave(x)), 400.0)
+  row = curves.resample_every(spaced(190, 1000.0, 50.0).map(x => swell_at(x)), 400.0)
   ink = marks(:ring, 250.0, row + level(2, 1200.0, 2350.0, 400.0))
   expect is_parallel(course_of(ink), row, 30.0)
   expect is_parallel(course_of(by_shaky_hand(ink, seed)), row, 150.0)
 }
 
 test "a parallel keeps its distance, inside any bend" (share: u8) {
-  course = open_course(spaced(190, 1000.0, 50.0).map(x => wave(x)), :rows)
+  course = open_course(spaced(190, 1000.0, 50.0).map(x => swell_at(x)), :rows)
   aside = between(-6000.0, 6000.0, share)
   pieces = Parallels(course).at(aside)
   expect pieces.size == 1

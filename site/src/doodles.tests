@@ -77,17 +77,6 @@ pub fn row_of(kinds: [Doodle], count: Int) -> List<Stroke> {
   List.filled_by(count, i => Stroke(kinds[i % kinds.size].at(1000.0 + 400.0 * F64(i), 1000.0)))
 }
 
-// The same row, of crosses that take two strokes each.
-pub fn crosses(count: Int) -> List<Stroke> {
-  strokes(2 * count, n => {
-    Doodle.dash.at(
-      1000.0 + 400.0 * (n / 2.0).floor(),
-      1000.0,
-      degrees: 45.0 + 90.0 * n.floor_mod(2.0),
-    )
-  })
-}
-
 pub fn by_shaky_hand(ink: [Stroke], seed: Int) -> List<Stroke> {
   List.filled_by(ink.size, i => Stroke(shaky(ink[i].curve(), seed * 100 + i)))
 }
@@ -98,7 +87,7 @@ pub fn guesses(ink: [Stroke]) -> List<Guess> {
 }
 
 // Whether there's one guess at each of these distances across the sheet, give or take 30.
-pub fn are_at(row: [Guess], xs: [F64]) -> Bool {
+pub fn are_at_xs(row: [Guess], xs: [F64]) -> Bool {
   row.size == xs.size
     and List.filled_by(xs.size, i => row[i].center.x - xs[i]).all(miss => miss.abs() <= 30.0)
 }

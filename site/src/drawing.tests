@@ -2,7 +2,7 @@ import ./desk
 import ./doodles { more_scales, nth_scale, position_of }
 import ./walls { five_bricks, the_box }
 
-fn with_guesses(count: Int) -> Drawing {
+fn offering(count: Int) -> Drawing {
   var drawing = Drawing([])
   for i in 0..3 { drawing.draw(nth_scale(i)) }
   drawing.suggest(more_scales(count))
@@ -12,7 +12,7 @@ fn with_guesses(count: Int) -> Drawing {
 fn inked(drawing: Drawing) -> List<Int> { drawing.sheet.ink.map(position_of) }
 
 test "just the chosen guesses are inked, and the offer is topped up to a dozen" {
-  var drawing = with_guesses(30)
+  var drawing = offering(30)
   drawing.accept([2, 0, 2])
   expect inked(drawing) == [0, 1, 2, 3, 5]
   offered = drawing.offered().map(guess => position_of(guess.strokes[0]))
@@ -20,7 +20,7 @@ test "just the chosen guesses are inked, and the offer is topped up to a dozen" 
 }
 
 test "a guess that isn't on offer can't be accepted, and trying leaves no step to undo" {
-  var drawing = with_guesses(30)
+  var drawing = offering(30)
   drawing.accept([-1, 12, 99])
   expect inked(drawing) == [0, 1, 2]
   drawing.undo()
@@ -28,7 +28,7 @@ test "a guess that isn't on offer can't be accepted, and trying leaves no step t
 }
 
 test "each undo takes back one batch, and redo restores it" {
-  var drawing = with_guesses(6)
+  var drawing = offering(6)
   drawing.accept([0, 1])
   drawing.accept([0, 1, 2])
   drawing.dismiss()
@@ -41,7 +41,7 @@ test "each undo takes back one batch, and redo restores it" {
 }
 
 test "drawing on inks none of the guesses" {
-  var drawing = with_guesses(6)
+  var drawing = offering(6)
   drawing.draw(nth_scale(20))
   expect inked(drawing) == [0, 1, 2, 20] and drawing.offered().is_empty()
 }

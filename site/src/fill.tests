@@ -15,18 +15,18 @@ fn proposal_of(ink: [Stroke], places: [Vec]) -> Proposal {
 }
 
 // The bricks are 500 wide, at x = 2900, 3500, 4100 and so on.
-fn count_allowed(outline: [Vec]) -> Int {
+fn bricks_allowed(outline: [Vec]) -> Int {
   ink = [Stroke(outline)] + five_bricks()
   allowed(ink, proposal_of(ink, level(8, 2900.0, 1500.0, 600.0))).size
 }
 
 test "no guess touches an outline" {
-  expect count_allowed(straight(4200.0, 1600.0, 4200.0, 3000.0)) == 2
-  expect count_allowed(straight(4200.0, 1601.0, 4200.0, 3000.0)) == 8
+  expect bricks_allowed(straight(4200.0, 1600.0, 4200.0, 3000.0)) == 2
+  expect bricks_allowed(straight(4200.0, 1601.0, 4200.0, 3000.0)) == 8
 }
 
 test "no guess is reached by crossing an outline" {
-  expect count_allowed(straight(4400.0, 0.0, 4400.0, 3000.0)) == 3
+  expect bricks_allowed(straight(4400.0, 0.0, 4400.0, 3000.0)) == 3
 }
 
 test "a way has to join the last, come to its guess and stay on the sheet" {

@@ -3,10 +3,10 @@ import ./curves { Vec, vec }
 import ./doodles { Doodle, between, box, by_shaky_hand, sides_of, spaced, straight }
 import ./subjects { Subject }
 import ./walls {
-  tuft, Figure, in_any_order, lies_along, five_upward, are_strokes, by_steady_hand, pair_of_lines,
-  brick_drawn_round, brick_with_ends_last, drawn_at, five_downward, middles_of_marks, accepted,
-  are_at, bricks, checkers, fill_of, filled, five_bricks, five_scales, in_turn, level, marks,
-  place_of, ring_and_vee, the_box, wall,
+  Figure, accepted, are_at_places, are_strokes, brick_drawn_round, brick_with_ends_last, bricks,
+  by_steady_hand, checkers, drawn_at, fill_of, filled, five_bricks, five_downward, five_scales,
+  five_upward, in_any_order, in_turn, level, lies_along, marks, middles_of_marks, pair_of_lines,
+  place_of, ring_and_vee, small_cross, the_box, tuft, wall,
 }
 
 // The places of the artist's marks and of their fill.
@@ -17,7 +17,7 @@ fn covered(outlines: [Stroke], drawn: [Stroke]) -> List<Vec> {
 fn wall_without(gaps: [(F64, F64)]) -> List<Vec> { wall().filter(at => not gaps.has((at.x, at.y))) }
 
 test "five bricks fill the box, from a corner or from the middle" {
-  expect are_at(
+  expect are_at_places(
     covered([the_box()], each(five_bricks(), five_bricks(x: 2900.0, y: 2100.0))),
     wall(),
   )
@@ -33,14 +33,14 @@ fn wall_round_window() -> List<Vec> {
 }
 
 test "a fill goes round a window, and its rows resume beyond it" {
-  expect are_at(covered([the_box(), window()], five_bricks()), wall_round_window())
+  expect are_at_places(covered([the_box(), window()], five_bricks()), wall_round_window())
 }
 
 test "bricks of four strokes are left out whole round a window, even with their ends drawn last" {
   brick = each(brick_drawn_round(), brick_with_ends_last())
   guesses = fill_of([the_box(), window()] + drawn_at(brick, five_downward()))
   expect guesses.size == 38 and guesses.all(guess => guess.strokes.size == 4)
-  expect are_at(five_downward() + middles_of_marks(guesses), wall_round_window())
+  expect are_at_places(five_downward() + middles_of_marks(guesses), wall_round_window())
 }
 
 test "bricks of four strokes keep their rows, upward or downward, whichever stroke is longest" {
@@ -70,7 +70,7 @@ test "a nearly steady hand's wall is built upward in its 53 places" (seed: u16) 
   places = level(4, 1400.0, 3000.0, 600.0) + level(3, 1700.0, 2700.0, 600.0)
   guesses = fill_of([the_box()] + by_steady_hand(drawn_at(brick, places), seed))
   expect guesses.size == 46 and guesses.all(guess => guess.strokes.size == 4)
-  expect are_at(places + middles_of_marks(guesses), wall())
+  expect are_at_places(places + middles_of_marks(guesses), wall())
 }
 
 test "pairs of lines keep their rows, upward or downward" {
@@ -95,7 +95,7 @@ test "a wall with an opening of 60 stops a fill, and one with a wide opening doe
 
   open = covered([the_box(), Stroke(straight(3650.0, 1000.0, 3650.0, 2100.0))], five_bricks())
   gaps = [(3800.0, 1200.0), (3800.0, 1800.0), (3500.0, 1500.0), (3500.0, 2100.0)]
-  expect are_at(open, wall_without(gaps))
+  expect are_at_places(open, wall_without(gaps))
 }
 
 test "red rings and blue vees make a checkerboard" {
@@ -208,16 +208,12 @@ fn brick_in_four() -> Figure {
   sides_of(Doodle.brick.at(0.0, 0.0, size: 400.0)).map(side => side.curve())
 }
 
-fn cross() -> Figure {
-  [45.0, 135.0].map(degrees => Doodle.dash.at(0.0, 0.0, degrees: degrees))
-}
-
 test "however often a fill is asked for and partly accepted, it offers just what's missing" (
   kind: Doodle,
   shares: [u8; 3],
   seed: u16,
 ) {
-  mark = each<Figure>([kind.at(0.0, 0.0)], cross(), brick_in_four(), tuft())
+  mark = each<Figure>([kind.at(0.0, 0.0)], small_cross(), brick_in_four(), tuft())
   (gap, apart) = (between(500.0, 700.0, shares[0]), between(300.0, 450.0, shares[1]))
   drawn = by_shaky_hand(two_rows(mark, gap, apart, between(0.0, gap, shares[2])), seed)
   var ink = [the_box(), Stroke(Doodle.ring.at(4800.0, 2300.0, size: 900.0))] + drawn
@@ -237,7 +233,7 @@ test "however often a fill is asked for and partly accepted, it offers just what
 }
 
 test "a mark of several strokes is filled whole, and isn't doubled once a part has been erased" {
-  mark = each(cross(), brick_in_four())
+  mark = each(small_cross(), brick_in_four())
   ink = [the_box()] + two_rows(mark, 500.0, 400.0, 250.0)
   guesses = fill_of(ink)
   expect guesses.size == 41 and guesses.all(guess => guess.strokes.size == mark.size)
@@ -317,7 +313,7 @@ test "a fill keeps the distance and stagger of any two rows, however each row's 
     stack(3, 400.0, 90.0) + [straight(0.0, -90.0, 0.0, 90.0)],
     stack(2, 400.0, 80.0),
     stack(2, 260.0, 100.0) + fan(2, 160.0, 0.0),
-    cross(),
+    small_cross(),
   )
 
   rows = any_rows(shares)
@@ -394,7 +390,7 @@ test "rows that were drawn overlapping still overlap, in a shaky hand too" (seed
 test "no guess touches the seam that the artist's stitches cross, or lies beyond it" {
   seam = Stroke(straight(0.0, 1800.0, 12000.0, 1800.0))
   (apart, is_first_on_seam) = (each(400.0, -400.0), each(true, false))
-  rows = two_rows(cross(), 400.0, apart, 0.0)
+  rows = two_rows(small_cross(), 400.0, apart, 0.0)
   drawn = rows.map(
     one => Stroke(one.curve().map(p => p - vec(0.0, if is_first_on_seam { 0.0 } else { apart })))
   )
@@ -416,7 +412,7 @@ test "a guess that would land on a mark is left out, and its neighbors keep thei
     (bricks(level(3, 3330.0, 2400.0, 600.0)), spaced(4, 3200.0, 600.0).map(x => (x, 2400.0))),
   )
 
-  expect are_at(covered([the_box()] + others, five_bricks()), wall_without(gaps))
+  expect are_at_places(covered([the_box()] + others, five_bricks()), wall_without(gaps))
 }
 
 fn touches_any(strokes: [Stroke], others: [Stroke]) -> Bool {
@@ -438,7 +434,7 @@ test "a fill keeps off an earlier row wherever it lies, however many strokes a m
       [box(-250.0, -100.0, 250.0, 100.0)],
       brick_drawn_round(),
       pair_of_lines(),
-      cross(),
+      small_cross(),
       tuft(),
     ),
     seed,
@@ -548,5 +544,5 @@ test "bricks are guessed and filled whole, in any order and wherever the hand ha
   places = five_downward() + [vec(2900.0, 1500.0)]
   guesses = fill_of([the_box(), window()] + drawn_at(brick, places)[..20 + begun])
   expect guesses.all(guess => guess.strokes.size == 4)
-  expect are_at(places + middles_of_marks(guesses), wall_round_window())
+  expect are_at_places(places + middles_of_marks(guesses), wall_round_window())
 }

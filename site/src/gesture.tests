@@ -1,10 +1,10 @@
 import ./curves { vec }
 import ./desk
-import ./drawing { Drawing }
 import ./doodles { Doodle, between, shaky, spaced, straight }
-import ./walls { level, marks, the_box }
+import ./drawing { Drawing }
 import ./paths
 import ./saved
+import ./walls { after_filling, level, marks, the_box }
 
 fn offer_of(kind: Doodle, spacing: F64, degrees: F64 = 0.0) -> List<Guess> {
   List.filled_by(12, i => Guess([
@@ -140,7 +140,7 @@ test "no line that cuts across a row at 40 degrees or more accepts anything" (
 // Rows at y = 1300, 1700 and so on, with marks every 400 from x = 1300, apart from the first five.
 fn fill_with(kind: Doodle) -> Drawing {
   places = level(3, 1300.0, 1300.0, 400.0) + level(2, 1300.0, 1700.0, 400.0)
-  filled([the_box()] + marks(kind, 240.0, places))
+  after_filling([the_box()] + marks(kind, 240.0, places))
 }
 
 fn places_chosen_by(trail: [Vec], drawing: Drawing) -> List<Vec> {
@@ -152,7 +152,7 @@ fn places_chosen_by(trail: [Vec], drawing: Drawing) -> List<Vec> {
 test "a sweep along any row of a fill takes what it passes over, either way" {
   (drawing, y) = (fill_with(each(Doodle.all)), each(spaced(5, 1300.0, 400.0)))
   trail = curves.resample(straight(2800.0, y, 4200.0, y), each(2, 60))
-  expect walls.are_at(
+  expect walls.are_at_places(
     places_chosen_by(each(trail, trail.reversed()), drawing),
     level(4, 2900.0, y, 400.0),
   )
@@ -177,21 +177,15 @@ test "a line across a fill's rows is drawing, however many guesses it meets" (
 }
 
 test "a tap takes one guess of a fill, even a dot" {
-  expect walls.are_at(places_chosen_by([vec(3300.0, 2100.0)], fill_with(each(Doodle.all))), [
+  expect walls.are_at_places(places_chosen_by([vec(3300.0, 2100.0)], fill_with(each(Doodle.all))), [
     vec(3300.0, 2100.0),
   ])
-}
-
-fn filled(ink: [Stroke]) -> Drawing {
-  var drawing = Drawing(ink)
-  desk.offer_fill(edit drawing)
-  drawing
 }
 
 // Staggered rows of marks 120 across, which are this far apart from y = 1200 down.
 fn close_rows(kind: Doodle, apart: F64, outlines: [Stroke] = []) -> Drawing {
   places = level(3, 1300.0, 1200.0, 300.0) + level(2, 1450.0, 1200.0 + apart, 300.0)
-  filled([the_box()] + outlines + marks(kind, 120.0, places))
+  after_filling([the_box()] + outlines + marks(kind, 120.0, places))
 }
 
 // A pixel is 33 wide on a phone.
@@ -263,7 +257,8 @@ test "a sweep round a curved row of a fill takes just that row" {
     ((out, degrees)) => hub + curves.toward(degrees.to_radians()) * out
   )
   round = List.filled_by(61, i => curves.toward((6.0 * F64(i)).to_radians()))
-  drawing = filled([Stroke(round.map(way => hub + way * 1600.0))] + marks(:ring, 120.0, places))
+  drawing =
+    after_filling([Stroke(round.map(way => hub + way * 1600.0))] + marks(:ring, 120.0, places))
   row = offered_where(drawing, at => curves.distance(at, hub).is_near(radius, 50.0))
   expect row.size > 10 and swept(round.map(way => hub + way * radius), drawing, pixel: 17.0) == row
 }
@@ -275,7 +270,7 @@ test "a sweep takes all of a row whose marks are high and low in turn" {
   ]
   places = level(3, 1300.0, 1200.0, 500.0) + level(2, 1300.0, 1550.0, 500.0)
   (drawing, y) =
-    (filled([the_box()] + walls.drawn_at(figure, places)), each(2200.0, 2325.0, 2450.0))
+    (after_filling([the_box()] + walls.drawn_at(figure, places)), each(2200.0, 2325.0, 2450.0))
   row = offered_where(drawing, at => at.y.is_near(2325.0, 120.0))
   expect row.size > 15 and swept(straight(1000.0, y, 6000.0, y), drawing) == row
 }

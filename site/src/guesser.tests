@@ -1,9 +1,10 @@
 import ./curves { Vec, vec }
 import ./doodles {
-  Doodle, are_at, between, box, by_shaky_hand, crosses, guesses, hatching, row_of, sides_of, spaced,
+  Doodle, are_at_xs, between, box, by_shaky_hand, guesses, hatching, row_of, sides_of, spaced,
   strokes,
 }
 import ./shape
+import ./walls { crosses }
 
 // Whether the guesses after the first `drawn` strokes begin with the rest, point for point.
 fn foresees(whole: [Stroke], drawn: Int, within: F64 = 5.0) -> Bool {
@@ -146,7 +147,7 @@ test "one misplaced mark out of three doesn't make the row tighten" {
 
 test "hatching that starts beside the last side of a box keeps its own spacing" {
   ink = sides_of(box(1000.0, 1000.0, 4000.0, 2000.0)) + hatching(spaced(3, 1500.0, 200.0))
-  expect are_at(guesses(ink), spaced(8, 2100.0, 200.0))
+  expect are_at_xs(guesses(ink), spaced(8, 2100.0, 200.0))
 }
 
 // The guesses before the first that touches the outline or steps over it.
@@ -193,7 +194,7 @@ test "hatching keeps the artist's spacing all across a box of four strokes" (sha
   first = 1000.0 + max(lean.abs(), gap) + between(80.0, 600.0, shares[2])
   marks = hatching(spaced(each(3..=6), first, gap), lean: lean)
   row = guesses(sides_of(box(1000.0, 1000.0, 5000.0, 2000.0)) + marks)
-  expect are_at(row, spaced(row.size, first + gap * F64(marks.size), gap))
+  expect are_at_xs(row, spaced(row.size, first + gap * F64(marks.size), gap))
 
   // One more would touch the far side, or crowd its middle.
   next = row[row.size - 1].center.x + gap
@@ -202,7 +203,7 @@ test "hatching keeps the artist's spacing all across a box of four strokes" (sha
 
 test "hatching goes on past the middle of a box that was drawn in one stroke" {
   ink = [Stroke(box(1000.0, 1000.0, 3000.0, 2000.0))] + hatching(spaced(3, 1450.0, 120.0))
-  expect are_at(guesses(ink), spaced(7, 1810.0, 120.0))
+  expect are_at_xs(guesses(ink), spaced(7, 1810.0, 120.0))
 }
 
 test "cross-hatching goes on where its lines cross the middles of the first" {

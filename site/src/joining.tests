@@ -42,6 +42,6 @@ test "a brick of four strokes is guessed whole, in whatever order they're drawn"
     walls.level(3, 1400.0, 1200.0, 600.0),
   )
   row = doodles.guesses(ink)
-  expect doodles.are_at(row, doodles.spaced(15, 3200.0, 600.0))
+  expect doodles.are_at_xs(row, doodles.spaced(15, 3200.0, 600.0))
   expect row.all(guess => guess.strokes.size == 4)
 }

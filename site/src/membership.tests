@@ -1,7 +1,7 @@
 import random
 import ./curves { vec }
 import ./doodles {
-  Doodle, are_at, between, box, by_shaky_hand, guesses, hatching, row_of, sides_of, spaced,
+  Doodle, are_at_xs, between, box, by_shaky_hand, guesses, hatching, row_of, sides_of, spaced,
   straight, strokes,
 }
 import ./guesser
@@ -10,17 +10,17 @@ import ./stroke { Guess, Pen, Stroke }
 
 test "hatching stops at the far side of a box that was drawn in four strokes" {
   ink = sides_of(box(1000.0, 1000.0, 4000.0, 2000.0)) + hatching(spaced(3, 2300.0, 200.0))
-  expect are_at(guesses(ink), spaced(4, 2900.0, 200.0))
+  expect are_at_xs(guesses(ink), spaced(4, 2900.0, 200.0))
 }
 
 test "dashes stop at an upright line that's hardly longer than they are" {
   dashes = strokes(3, n => straight(500.0 + 900.0 * n, 1100.0, 1250.0 + 900.0 * n, 1100.0))
-  expect are_at(guesses([Stroke(straight(4000.0, 1000.0, 4000.0, 2000.0))] + dashes), [3575.0])
+  expect are_at_xs(guesses([Stroke(straight(4000.0, 1000.0, 4000.0, 2000.0))] + dashes), [3575.0])
 }
 
 test "bubbles stop at a slightly larger circle" {
   circle = Stroke(Doodle.ring.at(4000.0, 1150.0, size: 420.0))
-  expect are_at(guesses([circle] + row_of([Doodle.ring], 3)), spaced(4, 2200.0, 400.0))
+  expect are_at_xs(guesses([circle] + row_of([Doodle.ring], 3)), spaced(4, 2200.0, 400.0))
 }
 
 test "no guess touches or steps over a stroke that stands alone, however like the marks it is" (
@@ -69,7 +69,7 @@ fn scales(count: Int, from: F64, y: F64) -> List<Stroke> {
 
 test "scales overlap an earlier row" {
   ink = scales(10, 1000.0, 1000.0) + scales(3, 1200.0, 1170.0)
-  expect are_at(guesses(ink)[..12], spaced(12, 2400.0, 400.0))
+  expect are_at_xs(guesses(ink)[..12], spaced(12, 2400.0, 400.0))
 }
 
 test "hatching crosses earlier hatching, however open that is" {
@@ -78,7 +78,7 @@ test "hatching crosses earlier hatching, however open that is" {
     strokes(10, n => straight(1900.0 + 1000.0 * n, 1300.0, 1100.0 + 1000.0 * n, 2100.0)),
   )
   ink = earlier + hatching(spaced(3, 1500.0, 200.0), lean: -400.0)
-  expect are_at(guesses(ink)[..12], spaced(12, 2100.0, 200.0))
+  expect are_at_xs(guesses(ink)[..12], spaced(12, 2100.0, 200.0))
 }
 
 fn with_accepted(ink: [Stroke], count: Int) -> List<Stroke> {
@@ -139,14 +139,14 @@ test "an earlier row's guesses don't stop a new one, whichever were accepted and
 
 test "the two that start a row beside another don't stop a third, whatever was accepted" {
   ink = with_accepted(scales(10, 1200.0, 1000.0) + scales(2, 3400.0, 1170.0), each(0, 1, 6))
-  expect are_at(guesses(ink + scales(3, 400.0, 1340.0)), spaced(26, 1600.0, 400.0))
+  expect are_at_xs(guesses(ink + scales(3, 400.0, 1340.0)), spaced(26, 1600.0, 400.0))
 }
 
 test "a circle is still an outline once a row of bubbles has come up to it" {
   circle = Stroke(Doodle.ring.at(3800.0, 1000.0, size: each(300.0, 420.0)))
   ink = with_accepted([circle] + row_of([Doodle.ring], 3), 4)
   second_row = strokes(3, n => Doodle.ring.at(1200.0 + 400.0 * n, 1190.0))
-  expect are_at(guesses(ink + second_row), spaced(3, 2400.0, 400.0))
+  expect are_at_xs(guesses(ink + second_row), spaced(3, 2400.0, 400.0))
 }
 
 test "the sides of three boxes that stand in line aren't a row of hatching" {
@@ -155,13 +155,13 @@ test "the sides of three boxes that stand in line aren't a row of hatching" {
     sides_of(box(1000.0, 1000.0, 4000.0, 2000.0).map(corner => corner + step * n))
   })
 
-  expect are_at(guesses(boxes + hatching(spaced(3, 2300.0, 200.0))), spaced(4, 2900.0, 200.0))
+  expect are_at_xs(guesses(boxes + hatching(spaced(3, 2300.0, 200.0))), spaced(4, 2900.0, 200.0))
 }
 
 test "stitches cross a seam that's hardly longer than they are" {
   seam = Stroke(straight(1000.0, 1500.0, 2100.0, 1500.0))
   stitches = strokes(3, n => straight(1100.0 + 150.0 * n, 1250.0, 1100.0 + 150.0 * n, 2050.0))
-  expect are_at(guesses([seam] + stitches), spaced(4, 1550.0, 150.0))
+  expect are_at_xs(guesses([seam] + stitches), spaced(4, 1550.0, 150.0))
 }
 
 test "bubbles go straight past a stray bubble that isn't in their way" {
@@ -174,7 +174,7 @@ test "a side that's drawn just before or after some hatching still stops a later
   earlier = hatching(spaced(3, 3100.0, 200.0))
   ink = each(earlier + side, side + earlier.reversed())
     + strokes(3, n => straight(1100.0 + 200.0 * n, 1000.0, 1800.0 + 200.0 * n, 1700.0))
-  expect are_at(guesses(ink), spaced(8, 2050.0, 200.0))
+  expect are_at_xs(guesses(ink), spaced(8, 2050.0, 200.0))
 }
 
 test "a box's last side and its first hatch line aren't two that start a row" {
@@ -182,7 +182,7 @@ test "a box's last side and its first hatch line aren't two that start a row" {
   hatched =
     sides_of(box(1000.0, 1000.0, 4000.0, 2000.0)) + hatching(spaced(3, 1400.0, 200.0), lean: 200.0)
   back = strokes(3, n => straight(3300.0 - 200.0 * n, 1050.0, 3700.0 - 200.0 * n, 1750.0))
-  expect are_at(guesses(below + hatched + back), spaced(9, 2900.0, -200.0))
+  expect are_at_xs(guesses(below + hatched + back), spaced(9, 2900.0, -200.0))
 }
 
 test "hatching stays in a box of any proportions, whichever side was drawn first" (
@@ -200,18 +200,18 @@ test "the sides of a hexagon aren't a row, though each repeats the last" {
   corners = spaced(7, 30.0, 60.0)
     .map(degrees => vec(2000.0, 1500.0) + curves.toward(degrees.to_radians()) * 1100.0)
   ink = sides_of(corners) + hatching(spaced(3, 1400.0, 200.0), lean: 200.0)
-  expect are_at(guesses(ink), spaced(4, 2000.0, 200.0))
+  expect are_at_xs(guesses(ink), spaced(4, 2000.0, 200.0))
 }
 
 test "bricks of four strokes each may touch the course before" {
   course = spaced(8, 1000.0, 500.0).flat_map(x => sides_of(box(x, 1000.0, x + 400.0, 1300.0)))
   next = spaced(3, 1250.0, 500.0).flat_map(x => sides_of(box(x, 1280.0, x + 400.0, 1580.0)))
-  expect are_at(guesses(course + next)[..12], spaced(12, 2950.0, 500.0))
+  expect are_at_xs(guesses(course + next)[..12], spaced(12, 2950.0, 500.0))
 }
 
 test "two fences don't make a row with the first mark that's drawn after them" {
   fences = [6000.0, 4000.0].map(x => Stroke(straight(x, 1000.0, x, 2000.0)))
-  expect are_at(guesses(fences + hatching(spaced(3, 2300.0, 200.0))), spaced(4, 2900.0, 200.0))
+  expect are_at_xs(guesses(fences + hatching(spaced(3, 2300.0, 200.0))), spaced(4, 2900.0, 200.0))
 }
 
 test "an earlier row counts even if its marks wobble too much to be carried on" {
@@ -287,7 +287,7 @@ test "a figure guides and stops a row in the same way, whether the artist or the
 
 test "hatching stops at a wall that was drawn in three strokes, end to end" {
   wall = strokes(3, n => straight(4000.0, 1000.0 * n, 4000.0, 1000.0 * (n + 1.0)))
-  expect are_at(guesses(wall + hatching(spaced(3, 2300.0, 200.0))), spaced(4, 2900.0, 200.0))
+  expect are_at_xs(guesses(wall + hatching(spaced(3, 2300.0, 200.0))), spaced(4, 2900.0, 200.0))
 }
 
 test "no guess gets past a line, however many strokes it was drawn in" (shares: [u8; 5]) {

@@ -3,7 +3,7 @@ import ./doodles { Doodle, more_scales, nth_scale, straight, strokes }
 fn three_scales() -> List<Stroke> { List.filled_by(3, i => nth_scale(i)) }
 
 // The guesses are 300 wide, at x = 2200, 2600, 3000 and so on.
-fn count_allowed(other: [Vec], edge: Stretch? = none) -> Int {
+fn scales_allowed(other: [Vec], edge: Stretch? = none) -> Int {
   allowed([Stroke(other)] + three_scales(), Proposal { ..more_scales(10), edge }).size
 }
 
@@ -31,17 +31,17 @@ test "other shapes, printed marks and accepted guesses don't make up the three" 
 }
 
 test "the row stops before the mark that would touch an outline" {
-  expect count_allowed(straight(3150.0, 0.0, 3150.0, 3000.0)) == 2
-  expect count_allowed(straight(3151.0, 0.0, 3151.0, 3000.0)) == 3
+  expect scales_allowed(straight(3150.0, 0.0, 3150.0, 3000.0)) == 2
+  expect scales_allowed(straight(3151.0, 0.0, 3151.0, 3000.0)) == 3
 }
 
 test "the row doesn't step over an outline that lies between two marks" {
-  expect count_allowed(straight(2000.0, 0.0, 2000.0, 3000.0)) == 0
-  expect count_allowed(straight(3600.0, 0.0, 3600.0, 3000.0)) == 4
+  expect scales_allowed(straight(2000.0, 0.0, 2000.0, 3000.0)) == 0
+  expect scales_allowed(straight(3600.0, 0.0, 3600.0, 3000.0)) == 4
 }
 
 test "a small shape that stands alone is an outline too" {
-  expect count_allowed(Doodle.ring.at(3400.0, 1050.0, size: 200.0)) == 3
+  expect scales_allowed(Doodle.ring.at(3400.0, 1050.0, size: 200.0)) == 3
 }
 
 test "an earlier row of marks isn't an outline, but one or two such marks on their own are" {
@@ -52,13 +52,13 @@ test "an earlier row of marks isn't an outline, but one or two such marks on the
 
 test "a seam that the artist's marks cross can be crossed, but the rest of that outline can't" {
   seam_and_corner = straight(0.0, 1000.0, 4100.0, 1000.0) + [curves.vec(4100.0, 3000.0)]
-  expect count_allowed(seam_and_corner) == 0
-  expect count_allowed(seam_and_corner, edge: Stretch { stroke: 0, from: 0, to: 1 }) == 5
+  expect scales_allowed(seam_and_corner) == 0
+  expect scales_allowed(seam_and_corner, edge: Stretch { stroke: 0, from: 0, to: 1 }) == 5
 }
 
 test "an edge that the artist's marks keep off is no seam" {
   slope = straight(0.0, 0.0, 6000.0, 1800.0)
-  expect count_allowed(slope, edge: Stretch { stroke: 0, from: 0, to: 1 }) == 2
+  expect scales_allowed(slope, edge: Stretch { stroke: 0, from: 0, to: 1 }) == 2
 }
 
 test "a row of the very same marks is an outline if it was printed, and isn't if it was accepted" {
@@ -73,7 +73,7 @@ test "short fences are outlines, even when there are three alike" {
 }
 
 test "a curve of the marks' own shape is an outline if it's plainly larger" {
-  expect count_allowed(Doodle.scale.at(3100.0, 1000.0, size: 500.0, degrees: 90.0)) == 2
+  expect scales_allowed(Doodle.scale.at(3100.0, 1000.0, size: 500.0, degrees: 90.0)) == 2
 }
 
 test "a mark of two strokes doesn't straddle an outline" {
@@ -87,5 +87,8 @@ test "hatching stays in a box that the pen drew" {
   boxes = strokes(3, n => doodles.box(500.0 + 2200.0 * n, 1000.0, 2300.0 + 2200.0 * n, 2000.0))
   fourth = doodles.guesses(boxes)[0].strokes
   marks = strokes(3, n => Doodle.dash.at(7300.0 + 200.0 * n, 1200.0, size: 200.0, degrees: 60.0))
-  expect doodles.are_at(doodles.guesses(boxes + fourth + marks), doodles.spaced(5, 7900.0, 200.0))
+  expect doodles.are_at_xs(
+    doodles.guesses(boxes + fourth + marks),
+    doodles.spaced(5, 7900.0, 200.0),
+  )
 }

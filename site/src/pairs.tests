@@ -5,7 +5,7 @@ test "the two ends of a brick aren't a row of their own, whichever is drawn last
   [top, right, bottom, left] = walls.brick_drawn_round() else panic("not four strokes")
   brick = each<Figure>([top, bottom, right, left], [top, bottom, left, right])
   row = doodles.guesses(drawn_at(brick, walls.level(3, 1400.0, 1200.0, 600.0)))
-  expect doodles.are_at(row, doodles.spaced(15, 3200.0, 600.0))
+  expect doodles.are_at_xs(row, doodles.spaced(15, 3200.0, 600.0))
 }
 
 test "no part of a brick is guessed alone, in a second row either" (seed: u16) {
@@ -21,5 +21,5 @@ test "two bricks start a row beside another, in whatever order their strokes are
   places =
     walls.level(6, 1400.0, 1200.0, 600.0) + walls.level(2, 1700.0, each(900.0, 1500.0), 600.0)
   row = doodles.guesses(drawn_at(in_any_order(walls.brick_drawn_round(), seed), places))
-  expect row.size >= 3 and doodles.are_at(row, doodles.spaced(row.size, 2900.0, 600.0))
+  expect row.size >= 3 and doodles.are_at_xs(row, doodles.spaced(row.size, 2900.0, 600.0))
 }

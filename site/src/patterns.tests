@@ -1,6 +1,7 @@
 import ./curves
-import ./doodles { Doodle, between, by_shaky_hand, crosses, row_of, strokes }
+import ./doodles { Doodle, between, by_shaky_hand, row_of, strokes }
 import ./stroke { Pen }
+import ./walls { crosses }
 
 fn period_of(ink: [Stroke]) -> Int? { find(ink)?.period }
 
@@ -119,13 +120,13 @@ test "any two shapes that take turns are told apart, and one shape isn't taken f
 }
 
 // The ink once these marks' first guesses are accepted, and the next is drawn by hand.
-fn carried_on(marks: [Stroke], accepted: Int, seed: Int) -> List<Stroke> {
+fn resumed_by_hand(marks: [Stroke], accepted: Int, seed: Int) -> List<Stroke> {
   row = doodles.guesses(marks).flat_map(guess => guess.strokes)
   marks + row[..accepted] + by_shaky_hand([row[accepted]], seed)
 }
 
 test "a plain row is still one mark after a dozen are accepted and one more is drawn" {
-  expect period_of(carried_on(by_shaky_hand(row_of([Doodle.scale], 3), 1), 12, 2)) == 1
+  expect period_of(resumed_by_hand(by_shaky_hand(row_of([Doodle.scale], 3), 1), 12, 2)) == 1
 }
 
 test "accepting guesses doesn't change what the pattern is" (seed: u16, share: u8) {

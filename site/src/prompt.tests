@@ -3,7 +3,7 @@ import ./artist { blank_sheet, circle, drag, draw_the_rings, middles_in, paths_i
 import ./curves { Vec, vec }
 import ./doodles { Doodle, straight }
 import ./stroke { Stroke }
-import ./walls { Figure, are_at, drawn_at, five_bricks, level, marks, the_box, wall }
+import ./walls { Figure, are_at_places, drawn_at, five_bricks, level, marks, the_box, wall }
 
 with test_tabs
 
@@ -47,7 +47,7 @@ test "F says what to draw first, and fills the box once a second row has been st
   tab.press("f")
   expect advice_in(tab) == "48 guesses to fill the area. Drag along a row to accept."
   expect paths_in(tab, ".ink") == ink
-  expect are_at(middles_in(tab, ".ink")[1..] + middles_in(tab, ".guesses"), wall())
+  expect are_at_places(middles_in(tab, ".ink")[1..] + middles_in(tab, ".guesses"), wall())
   expect tab.texts(css(".noticed dd"))
     == ["One mark", "Along an outline", "Steady", "Steady", "Steady"]
 }
@@ -166,12 +166,13 @@ test "on the page, a brick with its ends drawn last is offered, inked and undone
   draw(tab, walls.drawn_at(brick, level(3, 1400.0, 1200.0, 600.0)))
   expect tab.texts(css(".noticed dd"))[0] == "A mark of 4 strokes"
   dozen = walls.drawn_at(brick, level(12, 3200.0, 1200.0, 600.0)).map(walls.place_of)
-  expect are_at(middles_in(tab, ".guesses"), dozen)
+  expect are_at_places(middles_in(tab, ".guesses"), dozen)
 
   drag(tab, [vec(3200.0, 1100.0)])
-  expect counts(tab)[1..] == ["12", "4"] and are_at(middles_in(tab, ".ink")[12..], dozen[..4])
+  expect counts(tab)[1..] == ["12", "4"]
+    and are_at_places(middles_in(tab, ".ink")[12..], dozen[..4])
   tab.press("ctrl+z")
-  expect counts(tab) == ["48", "12", "0"] and are_at(middles_in(tab, ".guesses"), dozen)
+  expect counts(tab) == ["48", "12", "0"] and are_at_places(middles_in(tab, ".guesses"), dozen)
 }
 
 // The first three places are one row, and the rest are a second.

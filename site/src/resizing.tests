@@ -6,15 +6,9 @@ import ./stroke { Pen }
 import ./subjects { Subject }
 import ./sweep
 import ./walls {
-  Figure, five_bricks, five_downward, the_box, wall, bricks, brick_with_ends_last, are_at,
-  are_strokes, brick_drawn_round, drawn_at, in_any_order, level, marks, middles_of_marks,
-}
-
-// The ink, with the guesses that its last stroke brings.
-fn after_drawing(ink: [Stroke]) -> Drawing {
-  var drawing = Drawing(ink[..ink.size - 1])
-  desk.draw_and_guess(edit drawing, ink[ink.size - 1])
-  drawing
+  Figure, after_drawing, after_filling, are_at_places, are_strokes, brick_drawn_round,
+  brick_with_ends_last, drawn_at, five_bricks, five_downward, in_any_order, level, marks,
+  middles_of_marks, strokes_of, the_box, wall,
 }
 
 fn resize_to(edit drawing: Drawing, percent: Int) {
@@ -30,8 +24,6 @@ fn any_size(share: u8) -> Int { 50 + 10 * (Int(share) % 11) }
 
 // They're 300 across, and bring a guess every 500 from x = 2500 to 11500.
 fn the_rings(y: F64 = 2000.0) -> List<Stroke> { marks(:ring, 300.0, level(3, 1000.0, y, 500.0)) }
-
-fn strokes_of(guesses: [Guess]) -> List<Stroke> { guesses.flat_map(guess => guess.strokes) }
 
 fn widths_of(strokes: [Stroke]) -> List<Int> {
   strokes.map(one => one.line.bounds.right - one.line.bounds.left)
@@ -83,7 +75,7 @@ test "a brick is resized whole, and the rest of one that's begun keeps its size"
   (brick, begun) = (in_any_order(brick_drawn_round(), seed), each(0..=3))
   var drawing = after_drawing(drawn_at(brick, level(4, 1400.0, 1200.0, 600.0))[..12 + begun])
   resize_to(edit drawing, 50)
-  half = brick.map(curve => curve.map(point => point * 0.5))
+  half = walls.halved(brick)
   next = drawn_at(if begun == 0 { half } else { brick[begun..] }, [vec(3200.0, 1200.0)])
   expect are_strokes(drawing.offered()[0].strokes, next)
   expect are_strokes(
@@ -121,11 +113,11 @@ fn spike() -> Stroke { Stroke(straight(4000.0, 2190.0, 4000.0, 4000.0)) }
 test "a row ends before a guess that has grown into an outline, until that has room again" {
   var drawing = after_drawing([spike()] + the_rings())
   resize_to(edit drawing, 130)
-  expect are_at(places_of(drawing), level(3, 2500.0, 2000.0, 500.0))
+  expect are_at_places(places_of(drawing), level(3, 2500.0, 2000.0, 500.0))
   drawing.accept([0, 1, 2])
   expect drawing.offered().is_empty()
   resize_to(edit drawing, 120)
-  expect are_at(places_of(drawing), level(16, 4000.0, 2000.0, 500.0))
+  expect are_at_places(places_of(drawing), level(16, 4000.0, 2000.0, 500.0))
 }
 
 test "a row ends before a guess that has shrunk onto an outline" {
@@ -134,7 +126,7 @@ test "a row ends before a guess that has shrunk onto an outline" {
   var drawing = after_drawing([icicle] + marks(:scale, 300.0, level(3, 1000.0, 2000.0, 500.0)))
   expect drawing.sheet.guesses.size == 19
   resize_to(edit drawing, 50)
-  expect are_at(places_of(drawing), level(3, 2500.0, 2000.0, 500.0))
+  expect are_at_places(places_of(drawing), level(3, 2500.0, 2000.0, 500.0))
 }
 
 test "a guess that has been accepted isn't offered again, and doesn't stop the row" {
@@ -143,7 +135,7 @@ test "a guess that has been accepted isn't offered again, and doesn't stop the r
   resize_to(edit drawing, 150)
   drawing.accept([3])
   resize_to(edit drawing, each(50, 100, 140))
-  expect are_at(
+  expect are_at_places(
     places_of(drawing),
     level(3, 2500.0, 2000.0, 500.0) + level(14, 5000.0, 2000.0, 500.0),
   )
@@ -152,7 +144,7 @@ test "a guess that has been accepted isn't offered again, and doesn't stop the r
 test "smaller guesses don't go on to a place that had no room before" {
   var drawing = after_drawing([Stroke(straight(4100.0, 0.0, 4100.0, 4000.0))] + the_rings())
   resize_to(edit drawing, 50)
-  expect are_at(places_of(drawing), level(3, 2500.0, 2000.0, 500.0))
+  expect are_at_places(places_of(drawing), level(3, 2500.0, 2000.0, 500.0))
 }
 
 test "no guess of a row grows off the sheet" {
@@ -190,12 +182,6 @@ test "resizing is no step to undo and keeps a redo, and an undo brings back the 
   expect drawing.sheet.ink == the_rings()[..2]
 }
 
-fn after_filling(ink: [Stroke]) -> Drawing {
-  var drawing = Drawing(ink)
-  desk.offer_fill(edit drawing)
-  drawing
-}
-
 test "a fill keeps its places and its rows at every size, and a new one is at 100%" {
   var drawing = after_filling([the_box()] + five_bricks())
   (first, percent) = (copy drawing.sheet, 10 * each(5..=15))
@@ -211,7 +197,7 @@ test "a fill leaves out just the guesses that have grown into an outline, until 
   var drawing = after_filling([Stroke(doodles.box(1000.0, 1000.0, 5900.0, 3140.0))] + five_bricks())
   first = copy drawing.sheet
   resize_to(edit drawing, 150)
-  expect are_at(
+  expect are_at_places(
     five_downward() + places_of(drawing),
     wall().filter(at => at.x < 5600.0 and at.y < 3000.0),
   )
@@ -279,7 +265,7 @@ test "whatever is pressed, each guess is in a free place of the first offer, and
 }
 
 // Four marks and then three, in a shaky hand.
-fn two_rows(figure: Figure, seed: Int) -> List<Stroke> {
+fn shaky_rows(figure: Figure, seed: Int) -> List<Stroke> {
   places = level(4, 1500.0, 1400.0, 600.0) + level(3, 1800.0, 1750.0, 600.0)
   [the_box()] + by_shaky_hand(drawn_at(figure, places), seed)
 }
@@ -311,7 +297,7 @@ test "a fill carries on from a row's guesses in the same way, if they were accep
   seed: u16,
 ) {
   (drawing, percent) =
-    (after_drawing(two_rows([kind.at(0.0, 0.0)], seed)), 50 + 10 * (Int(share) % 8))
+    (after_drawing(shaky_rows([kind.at(0.0, 0.0)], seed)), 50 + 10 * (Int(share) % 8))
   resized = after_filling(ink_after(drawing, percent, true, _ => true))
   plain = after_filling(ink_after(drawing, percent, false, _ => true))
   expect resized.offered() == plain.offered()

@@ -1,6 +1,6 @@
 import ./curves { vec }
-import ./doodles { Doodle, by_shaky_hand, crosses, guesses, row_of, between, spaced, strokes }
-import ./walls { Figure, drawn_at, in_any_order, level }
+import ./doodles { Doodle, between, by_shaky_hand, guesses, row_of, strokes }
+import ./walls { Figure, crosses, drawn_at, in_any_order, level }
 
 fn second_row(count: Int, spacing: F64) -> List<Stroke> {
   strokes(count, n => Doodle.brick.at(1200.0 + spacing * n, 1200.0))
@@ -65,11 +65,6 @@ test "two crosses aren't enough beside a row of dashes, though their strokes are
     .is_empty()
 }
 
-// A level row of a mark whose strokes are given round the origin.
-fn marks_at(mark: [List<Vec>], xs: [F64], y: F64) -> List<Stroke> {
-  xs.flat_map(x => mark.map(curve => Stroke(curve.map(point => point + vec(x, y)))))
-}
-
 test "two marks of several strokes are enough beside a row of that mark, but not of its parts" (
   shares: [u8; 2],
 ) {
@@ -77,12 +72,12 @@ test "two marks of several strokes are enough beside a row of that mark, but not
     each([Doodle.dash, :dash], [Doodle.ring, :dash], [Doodle.dash, :zigzag], [Doodle.ring, :dot])
   (slant, turn) = (between(0.0, 180.0, shares[0]), between(60.0, 120.0, shares[1]))
   mark = [kinds[0].at(0.0, 0.0, degrees: slant), kinds[1].at(0.0, 0.0, degrees: slant + turn)]
-  two = marks_at(mark, spaced(2, 1200.0, 400.0), 1400.0)
-  expect guesses(marks_at(mark, spaced(15, 1000.0, 400.0), 1000.0) + two).size >= 12
+  two = drawn_at(mark, level(2, 1200.0, 1400.0, 400.0))
+  expect guesses(drawn_at(mark, level(15, 1000.0, 1000.0, 400.0)) + two).size >= 12
 
   // Each part has been drawn three times, but never with the other.
-  parts = marks_at(mark[1..], spaced(3, 1000.0, 400.0), 5000.0)
-    + marks_at(mark[..1], spaced(15, 1000.0, 400.0), 1000.0)
+  parts = drawn_at(mark[1..], level(3, 1000.0, 5000.0, 400.0))
+    + drawn_at(mark[..1], level(15, 1000.0, 1000.0, 400.0))
   expect guesses(parts + two).is_empty()
 }
 
@@ -100,7 +95,7 @@ test "a row beside marks of several strokes keeps its line and its spacing, howe
       + drawn_at(in_any_order(figure, seeds[1]), second)
   )
   expect row.size >= 10
-  expect walls.are_at(
+  expect walls.are_at_places(
     walls.middles_of_marks(row),
     level(row.size, second[2].x + gap, second[2].y, gap),
   )

@@ -1,34 +1,25 @@
 import test_tabs { css }
 import ./artist { drag, middles_in }
 import ./curves { Vec, vec }
-import ./desk
-import ./doodles { Doodle, are_at, between, by_shaky_hand, guesses, spaced }
-import ./drawing { Drawing }
+import ./doodles { Doodle, are_at_xs, between, by_shaky_hand, guesses, spaced }
 import ./stroke { Stroke }
 import ./subjects { Subject }
+import ./walls { after_drawing, bricks, fish_scales, level, place_of, strokes_of }
 
 // A finished row. `ink` is the whole sheet's, and `spacing` is what the page said of it.
-data Filled { ink: List<Stroke>, row: List<Stroke>, spacing: Text, ends_at_outline: Bool }
+data Finished { ink: List<Stroke>, row: List<Stroke>, spacing: Text, ends_at_outline: Bool }
 
 // Draws the marks, and accepts guesses until there are no more.
-fn fill(ink: [Stroke], marks: [Stroke]) -> Filled {
-  var drawing = Drawing(ink + marks[..marks.size - 1])
-  desk.draw_and_guess(edit drawing, marks[marks.size - 1])
+fn finish_row(ink: [Stroke], marks: [Stroke]) -> Finished {
+  drawing = after_drawing(ink + marks)
   sheet = drawing.sheet
-  guessed = sheet.guesses.flat_map(guess => guess.strokes)
-  Filled {
+  guessed = strokes_of(sheet.guesses)
+  Finished {
     ink: sheet.ink + guessed,
     row: marks + guessed,
     spacing: sheet.reading()?.spacing else "",
     ends_at_outline: sheet.ends_at_outline(),
   }
-}
-
-fn gaps_between(points: [Vec]) -> List<F64> { curves.steps_of(points).map(step => step.length()) }
-
-fn box_middle(mark: Stroke) -> Vec {
-  bounds = mark.line.bounds
-  vec(F64(bounds.left + bounds.right), F64(bounds.top + bounds.bottom)) / 2.0
 }
 
 // Where the scales that start each row go, from the fish's back down.
@@ -43,28 +34,24 @@ const fish_rows: List<List<(F64, F64)>> = [
   [(4280.0, 5637.0), (4650.0, 5659.0)],
 ]
 
-fn fish_scales(places: [(F64, F64)]) -> List<Stroke> {
-  places.map(((x, y)) => Stroke(Doodle.scale.at(x, y, size: 400.0, degrees: -90.0).reversed()))
-}
-
 // The first row follows the back, and so ends where that does, at the tail.
-fn reaches_outline(filled: Filled) -> Bool {
-  filled.ends_at_outline or filled.row[filled.row.size - 1].center().x > 8500.0
+fn reaches_outline(finished: Finished) -> Bool {
+  finished.ends_at_outline or finished.row[finished.row.size - 1].center().x > 8500.0
 }
 
 test "the fish's scales keep their spacing, from its back to its belly" {
   var ink = Subject.fish.outlines()
   for places in fish_rows {
-    filled = fill(ink, fish_scales(places))
-    expect filled.row.size > places.size and reaches_outline(filled)
-    for gap in gaps_between(filled.row.map(box_middle)) { expect 275.0 <= gap <= 465.0 }
-    ink = filled.ink
+    finished = finish_row(ink, fish_scales(places))
+    expect finished.row.size > places.size and reaches_outline(finished)
+    for gap in curves.gaps_of(finished.row.map(place_of)) { expect 275.0 <= gap <= 465.0 }
+    ink = finished.ink
   }
 }
 
 // Whether each gap after the first `drawn` marks is within a quarter of the gap between those.
 fn is_evenly_spaced(row: [Stroke], drawn: Int) -> Bool {
-  gaps = gaps_between(row.map(mark => mark.center()))
+  gaps = curves.gaps_of(row.map(mark => mark.center()))
   own = curves.mean(gaps[..drawn - 1])
   gaps[drawn - 1..].all(gap => 0.75 * own <= gap <= 1.25 * own)
 }
@@ -78,9 +65,9 @@ test "a shaky hand's scales keep their spacing too" (seed: u16) {
 
     // Two that slipped out of step bring no guesses, so the artist draws a third.
     drawn = if guesses(ink + scales[..2]).is_empty() { 3 } else { 2 }
-    filled = fill(ink, scales[..drawn])
-    expect is_evenly_spaced(filled.row, drawn)
-    ink = filled.ink
+    finished = finish_row(ink, scales[..drawn])
+    expect is_evenly_spaced(finished.row, drawn)
+    ink = finished.ink
   }
 }
 
@@ -102,10 +89,6 @@ fn marks_on(points: [Vec], kinds: [Doodle]) -> List<Stroke> {
   List.filled_by(points.size, i => {
     Stroke(kinds[i % kinds.size].at(points[i].x, points[i].y, size: 200.0))
   })
-}
-
-fn level(count: Int, x: F64, y: F64, gap: F64) -> List<Vec> {
-  spaced(count, x, gap).map(across => vec(across, y))
 }
 
 // Whether there's no room for two more repeats between the row's last and the edge of the sheet.
@@ -132,22 +115,22 @@ test "rows keep their spacing to the edge of the sheet, inside or outside any be
   var ink = marks_on(curves.resample_every(course, 370.0), kinds)
   for n in 1..=6 {
     start = level(drawn, 600.0 + 185.0 * F64(n % 2), 4000.0 + apart * F64(n), gap)
-    filled = fill(ink, marks_on(start, kinds))
-    expect is_evenly_spaced(filled.row, drawn) and reaches_edge(filled.row, period: kinds.size)
-    ink = filled.ink
+    finished = finish_row(ink, marks_on(start, kinds))
+    expect is_evenly_spaced(finished.row, drawn) and reaches_edge(finished.row, period: kinds.size)
+    ink = finished.ink
   }
 }
 
 test "a row keeps its spacing to the end of an outline, inside any bend" (shares: [u8; 3]) {
   course = bent_course(between(450.0, 1500.0, shares[0]), between(20.0, 120.0, shares[1]))
   start = level(3, 600.0, 4000.0 + between(200.0, 1000.0, shares[2]), 370.0)
-  row = fill([Stroke(course)], marks_on(start, [:ring])).row
+  row = finish_row([Stroke(course)], marks_on(start, [:ring])).row
   expect is_evenly_spaced(row, 3)
   expect row[row.size - 1].center().y > 6500.0 or row[row.size - 1].center().x > 10500.0
 }
 
 test "a row keeps its spacing where the fold inside an outline's bend is only small" {
-  row = fill([Stroke(bent_course(837.0, 61.2))], marks_on(level(3, 600.0, 4956.0, 370.0), [
+  row = finish_row([Stroke(bent_course(837.0, 61.2))], marks_on(level(3, 600.0, 4956.0, 370.0), [
     :ring,
   ])).row
   expect row.size > 12 and is_evenly_spaced(row, 3)
@@ -155,8 +138,9 @@ test "a row keeps its spacing where the fold inside an outline's bend is only sm
 
 test "beside a straight, even row, the guesses keep whatever spacing was drawn" (share: u8) {
   start = level(each(2, 3), 1200.0, 1300.0, between(250.0, 1000.0, share))
-  filled = fill(marks_on(level(25, 1000.0, 1000.0, 400.0), [:ring]), marks_on(start, [:ring]))
-  expect is_evenly_spaced(filled.row, start.size)
+  finished =
+    finish_row(marks_on(level(25, 1000.0, 1000.0, 400.0), [:ring]), marks_on(start, [:ring]))
+  expect is_evenly_spaced(finished.row, start.size)
 }
 
 test "a slight wave doesn't add up over many rows" (shares: [u8; 3]) {
@@ -168,9 +152,9 @@ test "a slight wave doesn't add up over many rows" (shares: [u8; 3]) {
   var ink = marks_on(curves.resample_every(wave, 370.0), [:ring])
   for n in 1..=14 {
     y = 1000.0 + between(300.0, 420.0, shares[2]) * F64(n)
-    filled = fill(ink, marks_on(level(2, 600.0 + 185.0 * F64(n % 2), y, 370.0), [:ring]))
-    expect is_evenly_spaced(filled.row, 2) and reaches_edge(filled.row)
-    ink = filled.ink
+    finished = finish_row(ink, marks_on(level(2, 600.0 + 185.0 * F64(n % 2), y, 370.0), [:ring]))
+    expect is_evenly_spaced(finished.row, 2) and reaches_edge(finished.row)
+    ink = finished.ink
   }
 }
 
@@ -182,9 +166,9 @@ test "a row goes once round an oval that it can't keep in step with" {
 
   outer = curves.resample_every(oval, 370.0)[1..]
   start = outer[4..6].map(point => point + vec(0.0, 500.0))
-  filled = fill(marks_on(outer, [:ring]), marks_on(start, [:ring]))
-  middles = filled.row.map(mark => mark.center())
-  expect filled.spacing == "Steady" and is_evenly_spaced(filled.row, 2)
+  finished = finish_row(marks_on(outer, [:ring]), marks_on(start, [:ring]))
+  middles = finished.row.map(mark => mark.center())
+  expect finished.spacing == "Steady" and is_evenly_spaced(finished.row, 2)
   expect 275.0 < curves.distance(middles[middles.size - 1], start[0]) < 2.0 * 370.0
   expect middles.count(middle => curves.distance(middle, start[0]) < 275.0) == 1
 }
@@ -195,31 +179,27 @@ test "the page says In step just where each guess is abreast of a mark of the ro
   course = bent_course(between(1500.0, 5000.0, shares[0]), between(-60.0, 60.0, shares[1]))
   beside = curves.resample_every(course, 370.0)
   start = [beside[0], beside[1]].map(point => point + vec(0.0, 500.0))
-  filled = fill(marks_on(beside, [:ring]), marks_on(start, [:ring]))
-  slips = List.filled_by(min(filled.row.size, beside.size - 3), i => {
-    (curves.nearest_place(beside, filled.row[i].center()) - F64(i)).abs()
+  finished = finish_row(marks_on(beside, [:ring]), marks_on(start, [:ring]))
+  slips = List.filled_by(min(finished.row.size, beside.size - 3), i => {
+    (curves.nearest_place(beside, finished.row[i].center()) - F64(i)).abs()
   })
 
-  expect (filled.spacing == "In step") == slips.all(slip => slip < 0.25)
+  expect (finished.spacing == "In step") == slips.all(slip => slip < 0.25)
 }
 
 test "a bend that's beyond an outline doesn't put a row out of step" {
   beside = marks_on(curves.resample_every(bent_course(1500.0, 90.0), 370.0), [:ring])
   start = marks_on(level(2, 600.0, 4500.0, 370.0), [:ring])
   wall = Stroke(doodles.straight(2600.0, 4250.0, 2600.0, 6000.0))
-  expect fill(beside, start).spacing == "Steady"
-  expect fill([wall] + beside, start).spacing == "In step"
-}
-
-fn bricks(places: [Vec]) -> List<Stroke> {
-  places.map(at => Stroke(Doodle.brick.at(at.x, at.y, size: 500.0)))
+  expect finish_row(beside, start).spacing == "Steady"
+  expect finish_row([wall] + beside, start).spacing == "In step"
 }
 
 test "a straight course of bricks stays staggered" {
-  first = fill([], bricks(level(3, 1000.0, 1000.0, 580.0))).ink[..15]
+  first = finish_row([], bricks(level(3, 1000.0, 1000.0, 580.0))).ink[..15]
   second = bricks(level(2, 1290.0, 1285.0, 580.0))
-  expect are_at(guesses(first + second)[..12], spaced(12, 2450.0, 580.0))
-  expect fill(first, second).spacing == "In step"
+  expect are_at_xs(guesses(first + second)[..12], spaced(12, 2450.0, 580.0))
+  expect finish_row(first, second).spacing == "In step"
 }
 
 test "a straight row keeps in step until that's a quarter off the spacing that was drawn" {
@@ -227,29 +207,29 @@ test "a straight row keeps in step until that's a quarter off the spacing that w
     each((315.0, 315.0, "Steady"), (325.0, 400.0, "In step"), (490.0, 400.0, "In step"))
   beside = marks_on(level(25, 1000.0, 1000.0, 400.0), [:ring])
   start = marks_on(level(2, 1200.0, 1300.0, drawn), [:ring])
-  expect are_at(guesses(beside + start)[..12], spaced(12, 1200.0 + drawn + kept, kept))
-  expect fill(beside, start).spacing == spacing
+  expect are_at_xs(guesses(beside + start)[..12], spaced(12, 1200.0 + drawn + kept, kept))
+  expect finish_row(beside, start).spacing == spacing
 }
 
 test "one wide gap in a shaky course doesn't put the next out of step" {
   marks = level(15, 1000.0, 1000.0, 400.0) + level(2, 1200.0, 1200.0, 400.0)
   ink = by_shaky_hand(marks.map(at => Stroke(Doodle.brick.at(at.x, at.y))), each(1732, 2191))
-  filled = fill(ink[..15], ink[15..])
-  expect filled.spacing == "In step" and is_evenly_spaced(filled.row, 2)
+  finished = finish_row(ink[..15], ink[15..])
+  expect finished.spacing == "In step" and is_evenly_spaced(finished.row, 2)
 }
 
-fn rings(xs: [F64], y: F64) -> List<Stroke> {
+fn small_rings(xs: [F64], y: F64) -> List<Stroke> {
   xs.map(x => Stroke(Doodle.ring.at(x, y, size: 150.0)))
 }
 
 test "guesses close up beside a straight row that was drawn closing up, and so does the next row" {
   xs = [1000.0, 1600.0, 2160.0, 2680.0, 3160.0, 3600.0, 4000.0, 4360.0, 4680.0, 4960.0]
-  var ink = rings(xs, 2000.0)
+  var ink = small_rings(xs, 2000.0)
   for y in [2400.0, 2800.0] {
-    expect are_at(guesses(ink + rings(xs[..2], y))[..8], xs[2..])
-    filled = fill(ink, rings(xs[..2], y))
-    expect filled.spacing == "In step"
-    ink = filled.ink
+    expect are_at_xs(guesses(ink + small_rings(xs[..2], y))[..8], xs[2..])
+    finished = finish_row(ink, small_rings(xs[..2], y))
+    expect finished.spacing == "In step"
+    ink = finished.ink
   }
 }
 
@@ -260,14 +240,14 @@ test "guesses follow a straight row that a shaky hand closed up or opened out" (
   // The gaps stay wide enough for the row to be found whole, however the hand slips.
   change = between(20.0, 40.0, share) * each(1.0, -1.0)
   xs = List.filled_by(10, i => 1000.0 + F64(i) * (800.0 + change * F64(i - 1) / 2.0))
-  row = guesses(by_shaky_hand(rings(xs, 2000.0), seed) + rings(xs[..2], 2400.0))
+  row = guesses(by_shaky_hand(small_rings(xs, 2000.0), seed) + small_rings(xs[..2], 2400.0))
   for i, x in xs[2..] { expect row[i].center.x.is_near(x, 130.0) }
 }
 
 test "guesses follow a shaky row that opens out by little more than a quarter" {
   xs = List.filled_by(10, i => 1000.0 + F64(i) * (590.0 + 10.0 * F64(i)))
-  ink = by_shaky_hand(rings(xs, 2000.0), 48168)
-  expect fill(ink, rings(xs[..2], 2400.0)).spacing == "In step"
+  ink = by_shaky_hand(small_rings(xs, 2000.0), 48168)
+  expect finish_row(ink, small_rings(xs[..2], 2400.0)).spacing == "In step"
 }
 
 test "on the page, the fish's scales keep their spacing, and say when they're out of step"
@@ -279,7 +259,7 @@ test "on the page, the fish's scales keep their spacing, and say when they're ou
     for scale in fish_scales(places) { drag(tab, scale.curve()) }
     said.push(tab.texts(css(".noticed dd"))[2])
     middles = [places[places.size - 1]].map(((x, y)) => vec(x, y)) + middles_in(tab, ".guesses")
-    for gap in gaps_between(middles) { expect 275.0 <= gap <= 465.0 }
+    for gap in curves.gaps_of(middles) { expect 275.0 <= gap <= 465.0 }
 
     before = tab.count(css(".ink > .guessed"))
     tab.press("a")

@@ -1,9 +1,10 @@
 import ./curves { vec }
-import ./doodles { Doodle, between, by_shaky_hand, crosses, spaced, strokes }
+import ./doodles { Doodle, between, by_shaky_hand, spaced, strokes }
 import ./stroke { Color }
 import ./subjects { Subject }
 import ./walls {
-  Figure, accepted, bricks, checkers, five_bricks, five_scales, in_turn, level, marks, the_box,
+  Figure, accepted, bricks, checkers, crosses, five_bricks, five_scales, in_turn, level, marks,
+  the_box,
 }
 
 // The period of the pattern, and how many repeats were found in the artist's row and the other.

@@ -2,7 +2,7 @@ import test_tabs { BrowserTab, css, open_blank_tab }
 import ./artist { are_round, blank_sheet, boxes_in, circle, drag, middles_in, paths_in }
 import ./curves { vec }
 import ./doodles { straight }
-import ./walls { are_at, five_bricks, level, marks, the_box }
+import ./walls { are_at_places, five_bricks, level, marks, the_box }
 
 with test_tabs
 
@@ -27,20 +27,21 @@ test "on a phone, a sweep inks just the rows of bricks that it goes along" {
   tab.press("f")
   (along, row) = (straight(1500.0, 2700.0, 5500.0, 2700.0), level(7, 1700.0, 2700.0, 600.0))
   drag_a_finger(tab, along)
-  expect middles_in(tab, ".guesses").size == 41 and are_at(middles_in(tab, ".ink")[6..], row)
+  expect middles_in(tab, ".guesses").size == 41 and are_at_places(middles_in(tab, ".ink")[6..], row)
 
   tab.press("ctrl+z")
   drag_a_finger(tab, along + straight(5500.0, 2400.0, 1500.0, 2400.0))
-  expect are_at(middles_in(tab, ".ink")[6..], row + level(8, 1400.0, 2400.0, 600.0))
+  expect are_at_places(middles_in(tab, ".ink")[6..], row + level(8, 1400.0, 2400.0, 600.0))
 
   tab.press("ctrl+z")
   drag_a_finger(tab, [vec(3500.0, 2700.0)])
-  expect are_at(middles_in(tab, ".ink")[6..], [vec(3500.0, 2700.0)])
+  expect are_at_places(middles_in(tab, ".ink")[6..], [vec(3500.0, 2700.0)])
 
   // The second time, the row has nothing left to take.
   for _ in 0..2 {
     drag_a_finger(tab, along)
-    expect middles_in(tab, ".guesses").size == 41 and are_at(middles_in(tab, ".ink")[6..], row)
+    expect middles_in(tab, ".guesses").size == 41
+      and are_at_places(middles_in(tab, ".ink")[6..], row)
   }
 }
 
@@ -54,7 +55,7 @@ test "with a mouse, a sweep shows and inks one row of small rings" {
   artist.put_down(tab, straight(1000.0, 1520.0, 3100.0, 1520.0))
   expect tab.count(css(".swept")) == 8
   tab.pointer_up()
-  expect are_at(middles_in(tab, ".ink")[5..], level(8, 1000.0, 1520.0, 300.0))
+  expect are_at_places(middles_in(tab, ".ink")[5..], level(8, 1000.0, 1520.0, 300.0))
 }
 
 test "on a phone, a sweep inks just one row of a fill at 50%, and an undo brings it back" {

@@ -85,7 +85,7 @@ test "a brick of four strokes is resized and inked whole" {
   tab = blank_sheet()
   draw(tab, drawn_at(brick_with_ends_last(), level(3, 1400.0, 1200.0, 600.0)))
   press(tab, "[", 5)
-  half = brick_with_ends_last().map(curve => curve.map(point => point * 0.5))
+  half = walls.halved(brick_with_ends_last())
   expect shows(tab, drawn_at(half, level(12, 3200.0, 1200.0, 600.0)))
 
   shown = paths_in(tab, ".guesses")

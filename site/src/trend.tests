@@ -1,9 +1,7 @@
-import ./curves { Vec, vec }
-import ./doodles { Doodle, between, by_shaky_hand, guesses }
-import ./stroke { Guess, Stroke }
-import ./walls { Figure, drawn_at, level, marks }
-
-fn strokes_of(row: [Guess]) -> List<Stroke> { row.flat_map(guess => guess.strokes) }
+import ./curves { vec }
+import ./doodles { Doodle, by_shaky_hand, guesses }
+import ./stroke { Stroke }
+import ./walls { Figure, drawn_at, level, marks, strokes_of }
 
 fn without(ink: [Stroke], from: Int, count: Int) -> List<Stroke> {
   ink[..from] + ink[from + count..]
@@ -36,7 +34,7 @@ fn patterns() -> List<(Figure, F64, Int)> {
 }
 
 // Three repeats by hand, and then the pen's.
-fn carried_on(figure: Figure, gap: F64, repeats: Int) -> List<Stroke> {
+fn begun_by_hand(figure: Figure, gap: F64, repeats: Int) -> List<Stroke> {
   walls.accepted(drawn_at(figure, level(3, 600.0, 2000.0, gap)))[..repeats * figure.size]
 }
 
@@ -49,7 +47,7 @@ test "one hole anywhere in an even row changes none of its guesses" (
   whole = if is_by_hand {
     drawn_at(figure, level(repeats, 600.0, 2000.0, gap))
   } else {
-    carried_on(figure, gap, repeats + 1)
+    begun_by_hand(figure, gap, repeats + 1)
   }
 
   first = if is_by_hand { lost } else { 3 * figure.size }
@@ -111,13 +109,13 @@ test "gaps that come three times are a pattern, and gaps that grow evenly are a 
   )
 
   row = guesses(marks(:ring, 200.0, steps.map(step => vec(1000.0 + 300.0 * F64(step), 2000.0))))
-  expect doodles.are_at(row[..next.size], next.map(step => 1000.0 + 300.0 * F64(step)))
+  expect doodles.are_at_xs(row[..next.size], next.map(step => 1000.0 + 300.0 * F64(step)))
 }
 
 test "a fill from a second row with a hole is in step, and fills that too" {
   places = level(8, 1400.0, 1200.0, 600.0) + level(7, 1700.0, 1500.0, 600.0)
   ink = without(walls.bricks(places), each(9..14), 1)
-  expect walls.are_at(
+  expect walls.are_at_places(
     (ink + walls.filled([walls.the_box()] + ink)).map(walls.place_of),
     walls.wall(),
   )

@@ -1,7 +1,9 @@
 // What the tests of a fill draw before they ask for one.
 import random
 import ./curves { Vec, vec }
+import ./desk
 import ./doodles { Doodle, spaced, straight }
+import ./drawing { Drawing }
 import ./fill
 import ./filler
 import ./stroke { Color, Guess, Pen, Stroke }
@@ -37,17 +39,19 @@ pub fn checkers() -> List<Stroke> {
   in_turn(ring_and_vee, level(8, 1300.0, 1300.0, 400.0) + level(4, 1700.0, 1700.0, 400.0))
 }
 
+pub fn fish_scales(places: [(F64, F64)]) -> List<Stroke> {
+  places.map(((x, y)) => Stroke(Doodle.scale.at(x, y, size: 400.0, degrees: -90.0).reversed()))
+}
+
 pub fn five_scales() -> List<Stroke> {
   places = [
     (4100.0, 2437.0), (4470.0, 2389.0), (4840.0, 2363.0), (4280.0, 2872.0), (4650.0, 2843.0),
   ]
-  places.map(((x, y)) => Stroke(Doodle.scale.at(x, y, size: 400.0, degrees: -90.0).reversed()))
+  fish_scales(places)
 }
 
 // The ink, with all the guesses that its last stroke brings.
-pub fn accepted(ink: [Stroke]) -> List<Stroke> {
-  ink + doodles.guesses(ink).flat_map(guess => guess.strokes)
-}
+pub fn accepted(ink: [Stroke]) -> List<Stroke> { ink + strokes_of(doodles.guesses(ink)) }
 
 // The middle of the box round a mark.
 pub fn place_of(mark: Stroke) -> Vec {
@@ -60,10 +64,10 @@ pub fn fill_of(ink: [Stroke]) -> List<Guess> {
   fill.allowed(ink, filler.propose(ink) else panic("a fill isn't ready"))
 }
 
-pub fn filled(ink: [Stroke]) -> List<Stroke> { fill_of(ink).flat_map(guess => guess.strokes) }
+pub fn filled(ink: [Stroke]) -> List<Stroke> { strokes_of(fill_of(ink)) }
 
 // Whether there's one of these at each place and nowhere else, give or take 50.
-pub fn are_at(found: [Vec], places: [Vec]) -> Bool {
+pub fn are_at_places(found: [Vec], places: [Vec]) -> Bool {
   found.size == places.size
     and places.all(place => found.count(one => curves.distance(one, place) <= 50.0) == 1)
 }
@@ -163,4 +167,30 @@ pub fn cross() -> Figure {
   [straight(-150.0, -150.0, 150.0, 150.0), straight(150.0, -150.0, -150.0, 150.0)]
 }
 
+// Its strokes are 300 long.
+pub fn small_cross() -> Figure {
+  [45.0, 135.0].map(degrees => Doodle.dash.at(0.0, 0.0, degrees: degrees))
+}
+
 pub fn halved(figure: Figure) -> Figure { figure.map(curve => curve.map(point => point * 0.5)) }
+
+// The ink, with the guesses that its last stroke brings.
+pub fn after_drawing(ink: [Stroke]) -> Drawing {
+  var drawing = Drawing(ink[..ink.size - 1])
+  desk.draw_and_guess(edit drawing, ink[ink.size - 1])
+  drawing
+}
+
+pub fn strokes_of(guesses: [Guess]) -> List<Stroke> { guesses.flat_map(guess => guess.strokes) }
+
+// The ink, with the fill that F brings.
+pub fn after_filling(ink: [Stroke]) -> Drawing {
+  var drawing = Drawing(ink)
+  desk.offer_fill(edit drawing)
+  drawing
+}
+
+// A level row of small crosses from (1000, 1000), with one every 400.
+pub fn crosses(count: Int) -> List<Stroke> {
+  drawn_at(small_cross(), level(count, 1000.0, 1000.0, 400.0))
+}
