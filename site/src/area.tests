@@ -1,7 +1,7 @@
 import random
 import ./curves { vec }
-import ./doodles { Doodle, between, box, sides_of, straight, strokes }
-import ./walls { five_bricks, level, marks, the_box }
+import ./doodles { Doodle, between, box, level, marks, sides_of, straight }
+import ./walls { five_bricks, the_box }
 
 fn area_after(outlines: [Stroke], drawn: [Stroke]) -> Area {
   ink = outlines + drawn

@@ -1,9 +1,9 @@
 // Helpers for page tests, which draw as a person would and read back what the sheet shows.
 import test_tabs { BrowserTab, css, open_tab }
+import ./answers
 import ./curves { Vec, vec }
-import ./doodles { Doodle }
+import ./doodles { Doodle, level, marks }
 import ./stroke { Stroke }
-import ./walls { level, marks }
 
 pub fn blank_sheet() -> BrowserTab {
   tab = open_tab("/")
@@ -100,7 +100,7 @@ pub fn are_round(boxes: [(Vec, Vec)], meant: [Stroke], swell: F64 = 16.2) -> Boo
     size = vec(F64(bounds.right - bounds.left), F64(bounds.bottom - bounds.top))
     boxes.any(((low, high)) => {
       over = high - low - size
-      curves.distance((low + high) / 2.0, walls.place_of(mark)) <= 30.0
+      curves.distance((low + high) / 2.0, answers.place_of(mark)) <= 30.0
         and [over.x, over.y].all(more => -15.0 <= more <= 15.0 + swell)
     })
   })

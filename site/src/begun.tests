@@ -1,10 +1,12 @@
+import ./answers
 import ./curves { Vec }
 import ./doodles { between }
-import ./walls { Figure, drawn_at, in_any_order }
+import ./figures { Figure, drawn_at, in_any_order }
+import ./walls
 
 test "in the middle of a brick, the guesses are the rest of it and then whole ones" {
-  bricks = drawn_at(walls.brick_drawn_round(), walls.level(4, 1400.0, 1200.0, 600.0))
-  expect doodles.guesses(bricks[..13]).map(guess => guess.strokes.size)[..3] == [3, 4, 4]
+  bricks = drawn_at(figures.brick_drawn_round(), doodles.level(4, 1400.0, 1200.0, 600.0))
+  expect answers.guesses(bricks[..13]).map(guess => guess.strokes.size)[..3] == [3, 4, 4]
 }
 
 // Marks of several strokes, with their widths.
@@ -13,18 +15,18 @@ fn joined_marks() -> List<(Figure, F64)> {
     doodles.straight(-150.0, -150.0, 0.0, 150.0),
     doodles.straight(0.0, 150.0, 150.0, -150.0),
   ]
-  star = walls.cross() + [doodles.straight(0.0, -180.0, 0.0, 180.0)]
-  [(walls.cross(), 300.0), (vee, 300.0), (star, 300.0), (walls.brick_drawn_round(), 500.0)]
+  star = figures.cross() + [doodles.straight(0.0, -180.0, 0.0, 180.0)]
+  [(figures.cross(), 300.0), (vee, 300.0), (star, 300.0), (figures.brick_drawn_round(), 500.0)]
 }
 
 // Whether the guesses are the rest of the mark at the first place, and then whole marks.
 fn go_on_whole(ink: [Stroke], figure: Figure, begun: Int, places: [Vec]) -> Bool {
-  row = doodles.guesses(ink)
+  row = answers.guesses(ink)
   row.size >= places.size
     and row[1..].all(guess => guess.strokes.size == figure.size)
     and row[0].finishes_a_mark == (begun > 0)
     and List.filled_by(places.size, i => i).all(i => {
-      walls.are_strokes(row[i].strokes, drawn_at(figure[if i == 0 { begun } else { 0 }..], [
+      answers.are_strokes(row[i].strokes, drawn_at(figure[if i == 0 { begun } else { 0 }..], [
         places[i],
       ]))
     })
@@ -36,7 +38,8 @@ test "beginning a mark doesn't change which strokes make the marks, however clos
 ) {
   (mark, width) = joined_marks()[shares[0] % 4]
   (figure, count, begun) = (in_any_order(mark, seed), 3 + shares[1] % 15, shares[2] % mark.size)
-  places = walls.level(count + 3, 500.0, 2000.0, width + each(0.0, between(0.0, 120.0, shares[3])))
+  places =
+    doodles.level(count + 3, 500.0, 2000.0, width + each(0.0, between(0.0, 120.0, shares[3])))
   ink = drawn_at(figure, places)[..count * figure.size + begun]
   expect go_on_whole(ink, figure, begun, places[count..])
 }
@@ -49,9 +52,10 @@ test "nor does it in a second row, even if the first was left in the middle of a
   (figure, count, begun) = (in_any_order(mark, seed), 2 + shares[1] % 3, shares[2] % mark.size)
   gap = width + between(20.0, 120.0, shares[3])
   first =
-    drawn_at(figure, walls.level(10, 500.0, 1500.0, gap))[..9 * mark.size + shares[4] % mark.size]
-  second = drawn_at(figure, walls.level(count + 1, 500.0, 2000.0, gap))[..count * mark.size + begun]
-  sizes = doodles.guesses(first + second).map(guess => guess.strokes.size)
+    drawn_at(figure, doodles.level(10, 500.0, 1500.0, gap))[..9 * mark.size + shares[4] % mark.size]
+  second =
+    drawn_at(figure, doodles.level(count + 1, 500.0, 2000.0, gap))[..count * mark.size + begun]
+  sizes = answers.guesses(first + second).map(guess => guess.strokes.size)
 
   // Two marks and part of a third aren't always enough to find the row beside.
   if sizes.is_empty() and count == 2 and begun > 0 { return }
@@ -59,18 +63,21 @@ test "nor does it in a second row, even if the first was left in the middle of a
 }
 
 test "close marks stay whole if the row's first stroke has been erased" {
-  (figure, gap) =
-    each((walls.cross(), 330.0), (walls.cross(), 300.0), (walls.brick_with_ends_last(), 540.0))
-  (places, begun) = (walls.level(7, 500.0, 2000.0, gap), each(0..figure.size))
+  (figure, gap) = each(
+    (figures.cross(), 330.0),
+    (figures.cross(), 300.0),
+    (figures.brick_with_ends_last(), 540.0),
+  )
+  (places, begun) = (doodles.level(7, 500.0, 2000.0, gap), each(0..figure.size))
   ink = drawn_at(figure, places)[1..4 * figure.size + begun]
   expect go_on_whole(ink, figure, begun, places[4..])
 }
 
 test "a fill of close marks is the same whether or not the next has been begun" {
-  (figure, gap) = each((walls.cross(), 330.0), (walls.brick_with_ends_last(), 540.0))
-  places = walls.level(6, 1400.0, 1300.0, gap) + walls.level(each(4, 5), 1400.0, 1700.0, gap)
+  (figure, gap) = each((figures.cross(), 330.0), (figures.brick_with_ends_last(), 540.0))
+  places = doodles.level(6, 1400.0, 1300.0, gap) + doodles.level(each(4, 5), 1400.0, 1700.0, gap)
   ink = [walls.the_box()] + drawn_at(figure, places)
-  before = walls.middles_of_marks(walls.fill_of(ink[..ink.size - figure.size]))
-  after = walls.middles_of_marks(walls.fill_of(ink[..ink.size - each(1..figure.size)]))
-  expect walls.are_at_places(after + places[places.size - 1..], before)
+  before = answers.middles_of_marks(walls.fill_of(ink[..ink.size - figure.size]))
+  after = answers.middles_of_marks(walls.fill_of(ink[..ink.size - each(1..figure.size)]))
+  expect answers.are_at_places(after + places[places.size - 1..], before)
 }

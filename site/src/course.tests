@@ -1,6 +1,6 @@
-import ./doodles { Doodle, between, by_shaky_hand, spaced }
+import ./doodles { Doodle, between, bricks, by_shaky_hand, level, marks, spaced }
 import ./subjects { Subject }
-import ./walls { bricks, five_bricks, five_scales, level, marks, the_box }
+import ./walls { five_bricks, five_scales, the_box }
 
 fn course_of(ink: [Stroke]) -> Course { find(ink, swatch.find(ink) else panic("no swatch")) }
 

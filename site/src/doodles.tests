@@ -1,7 +1,6 @@
-// Marks for the tests to draw.
+// Marks of one stroke and outlines, for the tests to draw.
 import random
 import ./curves { Vec, vec }
-import ./guesser
 import ./offer { Proposal }
 import ./run { Run }
 import ./stroke { Guess, Origin, Stroke }
@@ -81,17 +80,6 @@ pub fn by_shaky_hand(ink: [Stroke], seed: Int) -> List<Stroke> {
   List.filled_by(ink.size, i => Stroke(shaky(ink[i].curve(), seed * 100 + i)))
 }
 
-// All that the pen would suggest after this ink.
-pub fn guesses(ink: [Stroke]) -> List<Guess> {
-  offer.allowed(ink, guesser.propose(ink) else return [])
-}
-
-// Whether there's one guess at each of these distances across the sheet, give or take 30.
-pub fn are_at_xs(row: [Guess], xs: [F64]) -> Bool {
-  row.size == xs.size
-    and List.filled_by(xs.size, i => row[i].center.x - xs[i]).all(miss => miss.abs() <= 30.0)
-}
-
 pub fn spaced(count: Int, from: F64, gap: F64) -> List<F64> {
   List.filled_by(count, i => from + gap * F64(i))
 }
@@ -113,3 +101,17 @@ pub fn hatching(middles: [F64], lean: F64 = 400.0) -> List<Stroke> {
 
 // A share of a range, so that generated values are spread all over it.
 pub fn between(low: F64, high: F64, share: u8) -> F64 { low + (high - low) * F64(share) / 255.0 }
+
+pub fn level(count: Int, x: F64, y: F64, gap: F64) -> List<Vec> {
+  spaced(count, x, gap).map(across => vec(across, y))
+}
+
+pub fn marks(kind: Doodle, size: F64, places: [Vec]) -> List<Stroke> {
+  places.map(at => Stroke(kind.at(at.x, at.y, size: size)))
+}
+
+pub fn bricks(places: [Vec]) -> List<Stroke> { marks(:brick, 500.0, places) }
+
+pub fn fish_scales(places: [(F64, F64)]) -> List<Stroke> {
+  places.map(((x, y)) => Stroke(Doodle.scale.at(x, y, size: 400.0, degrees: -90.0).reversed()))
+}

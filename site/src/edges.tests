@@ -1,5 +1,6 @@
+import ./answers { guesses }
 import ./curves { vec }
-import ./doodles { Doodle, by_shaky_hand, guesses, row_of, straight, strokes }
+import ./doodles { Doodle, by_shaky_hand, row_of, straight, strokes }
 import ./guesser
 
 const hub = vec(6000.0, 4000.0)

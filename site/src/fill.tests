@@ -1,6 +1,6 @@
 import ./curves { Vec, vec }
-import ./doodles { straight }
-import ./walls { bricks, five_bricks, level }
+import ./doodles { bricks, level, straight }
+import ./walls { five_bricks }
 
 // A proposal of bricks at these places, with a straight way from each to the next.
 fn proposal_of(ink: [Stroke], places: [Vec]) -> Proposal {

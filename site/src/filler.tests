@@ -1,12 +1,17 @@
 import random
+import ./answers { accepted, are_at_places, are_strokes, lies_along, middles_of_marks, place_of }
 import ./curves { Vec, vec }
-import ./doodles { Doodle, between, box, by_shaky_hand, sides_of, spaced, straight }
+import ./doodles {
+  Doodle, between, box, bricks, by_shaky_hand, level, marks, sides_of, spaced, straight,
+}
+import ./figures {
+  Figure, brick_drawn_round, brick_with_ends_last, by_steady_hand, drawn_at, in_any_order,
+  pair_of_lines, small_cross, tuft,
+}
 import ./subjects { Subject }
 import ./walls {
-  Figure, accepted, are_at_places, are_strokes, brick_drawn_round, brick_with_ends_last, bricks,
-  by_steady_hand, checkers, drawn_at, fill_of, filled, five_bricks, five_downward, five_scales,
-  five_upward, in_any_order, in_turn, level, lies_along, marks, middles_of_marks, pair_of_lines,
-  place_of, ring_and_vee, small_cross, the_box, tuft, wall,
+  checkers, fill_of, filled, five_bricks, five_downward, five_scales, five_upward, in_turn,
+  ring_and_vee, the_box, wall,
 }
 
 // The places of the artist's marks and of their fill.
@@ -539,7 +544,7 @@ test "bricks are guessed and filled whole, in any order and wherever the hand ha
 ) {
   (brick, begun) = (in_any_order(brick_drawn_round(), seed), each(1..=3))
   row = drawn_at(brick, level(4, 1400.0, 1200.0, 600.0))[..12 + begun]
-  expect doodles.guesses(row).map(guess => guess.strokes.size) == [4 - begun] + List.filled(14, 4)
+  expect answers.guesses(row).map(guess => guess.strokes.size) == [4 - begun] + List.filled(14, 4)
 
   places = five_downward() + [vec(2900.0, 1500.0)]
   guesses = fill_of([the_box(), window()] + drawn_at(brick, places)[..20 + begun])

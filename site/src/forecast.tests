@@ -3,8 +3,7 @@ import ./artist {
   blank_sheet, circle, drag, places_in, press, rings, shows, tally_in, with_the_rings,
 }
 import ./curves { vec }
-import ./doodles { straight }
-import ./walls { marks }
+import ./doodles { marks, straight }
 
 with test_tabs
 

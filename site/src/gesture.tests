@@ -1,10 +1,12 @@
+import ./answers
 import ./curves { vec }
 import ./desk
-import ./doodles { Doodle, between, shaky, spaced, straight }
+import ./doodles { Doodle, between, level, marks, shaky, spaced, straight }
 import ./drawing { Drawing }
+import ./figures
 import ./paths
 import ./saved
-import ./walls { after_filling, level, marks, the_box }
+import ./walls { after_filling, the_box }
 
 fn offer_of(kind: Doodle, spacing: F64, degrees: F64 = 0.0) -> List<Guess> {
   List.filled_by(12, i => Guess([
@@ -146,13 +148,13 @@ fn fill_with(kind: Doodle) -> Drawing {
 fn places_chosen_by(trail: [Vec], drawing: Drawing) -> List<Vec> {
   offered = drawing.offered()
   chosen_by(trail, offered, lanes: drawing.sheet.lanes())
-    .map(i => walls.place_of(offered[i].strokes[0]))
+    .map(i => answers.place_of(offered[i].strokes[0]))
 }
 
 test "a sweep along any row of a fill takes what it passes over, either way" {
   (drawing, y) = (fill_with(each(Doodle.all)), each(spaced(5, 1300.0, 400.0)))
   trail = curves.resample(straight(2800.0, y, 4200.0, y), each(2, 60))
-  expect walls.are_at_places(
+  expect answers.are_at_places(
     places_chosen_by(each(trail, trail.reversed()), drawing),
     level(4, 2900.0, y, 400.0),
   )
@@ -177,9 +179,10 @@ test "a line across a fill's rows is drawing, however many guesses it meets" (
 }
 
 test "a tap takes one guess of a fill, even a dot" {
-  expect walls.are_at_places(places_chosen_by([vec(3300.0, 2100.0)], fill_with(each(Doodle.all))), [
-    vec(3300.0, 2100.0),
-  ])
+  expect answers.are_at_places(
+    places_chosen_by([vec(3300.0, 2100.0)], fill_with(each(Doodle.all))),
+    [vec(3300.0, 2100.0)],
+  )
 }
 
 // Staggered rows of marks 120 across, which are this far apart from y = 1200 down.
@@ -264,13 +267,13 @@ test "a sweep round a curved row of a fill takes just that row" {
 }
 
 test "a sweep takes all of a row whose marks are high and low in turn" {
-  figure: walls.Figure = [
+  figure: figures.Figure = [
     Doodle.ring.at(0.0, 0.0, size: 160.0),
     Doodle.vee.at(250.0, 150.0, size: 120.0),
   ]
   places = level(3, 1300.0, 1200.0, 500.0) + level(2, 1300.0, 1550.0, 500.0)
   (drawing, y) =
-    (after_filling([the_box()] + walls.drawn_at(figure, places)), each(2200.0, 2325.0, 2450.0))
+    (after_filling([the_box()] + figures.drawn_at(figure, places)), each(2200.0, 2325.0, 2450.0))
   row = offered_where(drawing, at => at.y.is_near(2325.0, 120.0))
   expect row.size > 15 and swept(straight(1000.0, y, 6000.0, y), drawing) == row
 }
@@ -302,7 +305,7 @@ test "at any zoom, ten pixels make a line and a tap makes a dot, and each stays 
   all = ink + guess.resized(50 + 10 * (Int(shares[3]) % 11)).strokes
   expect all.all(one => is_painted_thin(one) == (kind != :dot))
   expect reloaded(all) == all
-  expect doodles.guesses(ink).size >= 12
+  expect answers.guesses(ink).size >= 12
 }
 
 test "resizing never turns a line into a dot, or a dot into a line" (kind: Doodle, share: u8) {
@@ -316,10 +319,10 @@ test "at any zoom, three marks bring no guesses unless they're all alike" (share
   kinds = shares[2..].map(share => choices[Int(share) % choices.size])
   (pixel, pixels) = (between(0.7, 14.0, shares[0]), between(10.0, 30.0, shares[1]))
   ink = [0, 1, 2].map(i => drawn(kinds[i], pixels, i, pixel))
-  expect doodles.guesses(ink).is_empty() == kinds.any(kind => kind != kinds[0])
+  expect answers.guesses(ink).is_empty() == kinds.any(kind => kind != kinds[0])
 }
 
 test "a tap that slips by a few pixels still counts among dots" {
   ink = [drawn(:dot, 0.0, 0, 13.5), drawn(:dash, 5.0, 1, 13.5), drawn(:dot, 0.0, 2, 13.5)]
-  expect is_painted_thin(ink[1]) and doodles.guesses(reloaded(ink)).size >= 12
+  expect is_painted_thin(ink[1]) and answers.guesses(reloaded(ink)).size >= 12
 }

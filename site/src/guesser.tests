@@ -1,10 +1,10 @@
+import ./answers { are_at_xs, guesses }
 import ./curves { Vec, vec }
 import ./doodles {
-  Doodle, are_at_xs, between, box, by_shaky_hand, guesses, hatching, row_of, sides_of, spaced,
-  strokes,
+  Doodle, between, box, by_shaky_hand, hatching, row_of, sides_of, spaced, strokes,
 }
+import ./figures { crosses }
 import ./shape
-import ./walls { crosses }
 
 // Whether the guesses after the first `drawn` strokes begin with the rest, point for point.
 fn foresees(whole: [Stroke], drawn: Int, within: F64 = 5.0) -> Bool {

@@ -1,8 +1,9 @@
 import random
+import ./answers
 import ./curves { vec }
 import ./doodles
+import ./figures { Figure, drawn_at, in_any_order }
 import ./run { Run }
-import ./walls { Figure, drawn_at, in_any_order }
 
 // Straight strokes, of which each sets out from an end or the middle of one before it.
 fn twig(count: Int, seed: Int) -> Figure {
@@ -25,23 +26,23 @@ test "strokes that join up are one mark in any order, and those that don't are s
     pattern += figure.map(curve => curve.map(point => point + vec(0.0, 2500.0 * F64(i))))
   }
 
-  ink = drawn_at(pattern, walls.level(3, 1500.0, 1500.0, 1500.0))
+  ink = drawn_at(pattern, doodles.level(3, 1500.0, 1500.0, 1500.0))
   expect Run { strokes: ink, period: pattern.size }.marks().map(((from, to)) => to - from) == sizes
 }
 
 test "how near two strokes must come to join doesn't depend on which was drawn first" {
   (gap, count) = each((35.0, 1), (45.0, 2))
   (bar, stem) = (doodles.straight(-200.0, 0.0, 200.0, 0.0), doodles.straight(0.0, gap, 0.0, 400.0))
-  ink = drawn_at(each<Figure>([bar, stem], [stem, bar]), walls.level(3, 1000.0, 1000.0, 600.0))
+  ink = drawn_at(each<Figure>([bar, stem], [stem, bar]), doodles.level(3, 1000.0, 1000.0, 600.0))
   expect Run { strokes: ink, period: 2 }.marks().size == count
 }
 
 test "a brick of four strokes is guessed whole, in whatever order they're drawn" (seed: u16) {
   ink = drawn_at(
-    in_any_order(walls.brick_drawn_round(), seed),
-    walls.level(3, 1400.0, 1200.0, 600.0),
+    in_any_order(figures.brick_drawn_round(), seed),
+    doodles.level(3, 1400.0, 1200.0, 600.0),
   )
-  row = doodles.guesses(ink)
-  expect doodles.are_at_xs(row, doodles.spaced(15, 3200.0, 600.0))
+  row = answers.guesses(ink)
+  expect answers.are_at_xs(row, doodles.spaced(15, 3200.0, 600.0))
   expect row.all(guess => guess.strokes.size == 4)
 }

@@ -1,7 +1,7 @@
-import ./doodles { Doodle, between, by_shaky_hand, spaced, strokes }
+import ./doodles { Doodle, between, bricks, by_shaky_hand, level, marks, spaced, strokes }
 import ./stroke { Stroke }
 import ./subjects { Subject }
-import ./walls { accepted, bricks, five_bricks, five_scales, level, marks, the_box }
+import ./walls { five_scales, the_box }
 
 fn layout_of(ink: [Stroke]) -> Layout {
   found = swatch.find(ink) else panic("no swatch")

@@ -1,8 +1,8 @@
 import random
+import ./answers { are_at_xs, guesses }
 import ./curves { vec }
 import ./doodles {
-  Doodle, are_at_xs, between, box, by_shaky_hand, guesses, hatching, row_of, sides_of, spaced,
-  straight, strokes,
+  Doodle, between, box, by_shaky_hand, hatching, row_of, sides_of, spaced, straight, strokes,
 }
 import ./guesser
 import ./patterns

@@ -1,3 +1,4 @@
+import ./answers
 import ./doodles { Doodle, more_scales, nth_scale, straight, strokes }
 
 fn three_scales() -> List<Stroke> { List.filled_by(3, i => nth_scale(i)) }
@@ -85,10 +86,10 @@ test "a mark of two strokes doesn't straddle an outline" {
 
 test "hatching stays in a box that the pen drew" {
   boxes = strokes(3, n => doodles.box(500.0 + 2200.0 * n, 1000.0, 2300.0 + 2200.0 * n, 2000.0))
-  fourth = doodles.guesses(boxes)[0].strokes
+  fourth = answers.guesses(boxes)[0].strokes
   marks = strokes(3, n => Doodle.dash.at(7300.0 + 200.0 * n, 1200.0, size: 200.0, degrees: 60.0))
-  expect doodles.are_at_xs(
-    doodles.guesses(boxes + fourth + marks),
+  expect answers.are_at_xs(
+    answers.guesses(boxes + fourth + marks),
     doodles.spaced(5, 7900.0, 200.0),
   )
 }

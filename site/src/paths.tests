@@ -1,8 +1,8 @@
 import test_tabs { BrowserTab, css, open_blank_tab, wait }
 import ./artist { blank_sheet, circle, drag, press, shows }
 import ./curves { vec }
-import ./doodles { straight }
-import ./walls { drawn_at, level, marks }
+import ./doodles { level, marks, straight }
+import ./figures { drawn_at }
 
 with test_tabs
 

@@ -1,7 +1,8 @@
+import ./answers
 import ./curves
 import ./doodles { Doodle, between, by_shaky_hand, row_of, strokes }
+import ./figures { crosses }
 import ./stroke { Pen }
-import ./walls { crosses }
 
 fn period_of(ink: [Stroke]) -> Int? { find(ink)?.period }
 
@@ -70,7 +71,7 @@ test "a shaky hand's patterns are found" (kind: Doodle, seed: u16) {
 
 test "a shaky zigzag is found even if its corners come early in one mark and late in the next" {
   ink = by_shaky_hand(row_of([Doodle.zigzag], 3), each(25_710, 65_000))
-  expect period_of(ink) == 1 and doodles.guesses(ink).size >= 12
+  expect period_of(ink) == 1 and answers.guesses(ink).size >= 12
 }
 
 test "no mark of a run that bends sharply but evenly is a stray" {
@@ -121,7 +122,7 @@ test "any two shapes that take turns are told apart, and one shape isn't taken f
 
 // The ink once these marks' first guesses are accepted, and the next is drawn by hand.
 fn resumed_by_hand(marks: [Stroke], accepted: Int, seed: Int) -> List<Stroke> {
-  row = doodles.guesses(marks).flat_map(guess => guess.strokes)
+  row = answers.guesses(marks).flat_map(guess => guess.strokes)
   marks + row[..accepted] + by_shaky_hand([row[accepted]], seed)
 }
 
@@ -139,6 +140,6 @@ test "accepting guesses doesn't change what the pattern is" (seed: u16, share: u
     [Doodle.vee, :vee, :scale],
   )
   marks = by_shaky_hand(row_of(kinds, 3 * kinds.size), seed)
-  ink = marks + doodles.guesses(marks).flat_map(guess => guess.strokes)[..share % 16]
+  ink = marks + answers.guesses(marks).flat_map(guess => guess.strokes)[..share % 16]
   if period_of(marks) == kinds.size { expect period_of(ink) == kinds.size }
 }

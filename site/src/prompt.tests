@@ -1,9 +1,11 @@
 import test_tabs { BrowserTab, css, open_blank_tab, role }
+import ./answers { are_at_places }
 import ./artist { blank_sheet, circle, drag, draw_the_rings, middles_in, paths_in }
 import ./curves { Vec, vec }
-import ./doodles { Doodle, straight }
+import ./doodles { Doodle, level, marks, straight }
+import ./figures { Figure, drawn_at }
 import ./stroke { Stroke }
-import ./walls { Figure, are_at_places, drawn_at, five_bricks, level, marks, the_box, wall }
+import ./walls { five_bricks, the_box, wall }
 
 with test_tabs
 
@@ -150,7 +152,7 @@ test "on the page, the cottage and the fish are each filled from five marks" {
 
   tab.click("Bricks")
   for row in [level(3, 2900.0, 6830.0, 600.0), level(2, 3200.0, 6530.0, 600.0)] {
-    draw(tab, walls.bricks(row))
+    draw(tab, doodles.bricks(row))
     tab.press("a")
   }
 
@@ -162,10 +164,10 @@ test "on the page, the cottage and the fish are each filled from five marks" {
 test "on the page, a brick with its ends drawn last is offered, inked and undone whole" {
   set_time_limit(120s)
   tab = blank_sheet()
-  brick = walls.brick_with_ends_last()
-  draw(tab, walls.drawn_at(brick, level(3, 1400.0, 1200.0, 600.0)))
+  brick = figures.brick_with_ends_last()
+  draw(tab, figures.drawn_at(brick, level(3, 1400.0, 1200.0, 600.0)))
   expect tab.texts(css(".noticed dd"))[0] == "A mark of 4 strokes"
-  dozen = walls.drawn_at(brick, level(12, 3200.0, 1200.0, 600.0)).map(walls.place_of)
+  dozen = figures.drawn_at(brick, level(12, 3200.0, 1200.0, 600.0)).map(answers.place_of)
   expect are_at_places(middles_in(tab, ".guesses"), dozen)
 
   drag(tab, [vec(3200.0, 1100.0)])
@@ -184,10 +186,10 @@ fn draw_two_rows(tab: BrowserTab, figure: Figure, places: [Vec]) {
 test "on the page, bricks, pairs and tufts are built upward until the box is full" {
   set_time_limit(120s)
   (figure, pattern, count) = each(
-    (walls.brick_drawn_round(bottom: 10.0), "A mark of 4 strokes", 192),
-    (walls.brick_with_ends_last(), "A mark of 4 strokes", 192),
-    (walls.pair_of_lines(), "A mark of 2 strokes", 96),
-    (walls.tuft(), "3 marks in turn", 156),
+    (figures.brick_drawn_round(bottom: 10.0), "A mark of 4 strokes", 192),
+    (figures.brick_with_ends_last(), "A mark of 4 strokes", 192),
+    (figures.pair_of_lines(), "A mark of 2 strokes", 96),
+    (figures.tuft(), "3 marks in turn", 156),
   )
 
   tab = blank_sheet()
@@ -209,7 +211,7 @@ test "on the page, the cottage's wall is built upward in bricks of four strokes"
   set_time_limit(120s)
   tab = test_tabs.open_tab("/")
   tab.click("Bricks")
-  brick = each(walls.brick_drawn_round(bottom: 10.0), walls.brick_with_ends_last(bottom: 10.0))
+  brick = each(figures.brick_drawn_round(bottom: 10.0), figures.brick_with_ends_last(bottom: 10.0))
   draw_two_rows(tab, brick, level(3, 2900.0, 6830.0, 600.0) + level(2, 3200.0, 6530.0, 600.0))
   tab.press("f")
   expect advice_in(tab) == "72 guesses to fill the area. Drag along a row to accept."

@@ -1,15 +1,13 @@
+import ./answers { after_drawing, are_at_places, are_strokes, middles_of_marks, strokes_of }
 import ./curves { Vec, vec }
 import ./desk
-import ./doodles { Doodle, between, by_shaky_hand, spaced, straight }
+import ./doodles { Doodle, between, by_shaky_hand, level, marks, spaced, straight }
 import ./drawing { Drawing }
+import ./figures { Figure, brick_drawn_round, brick_with_ends_last, drawn_at, in_any_order }
 import ./stroke { Pen }
 import ./subjects { Subject }
 import ./sweep
-import ./walls {
-  Figure, after_drawing, after_filling, are_at_places, are_strokes, brick_drawn_round,
-  brick_with_ends_last, drawn_at, five_bricks, five_downward, in_any_order, level, marks,
-  middles_of_marks, strokes_of, the_box, wall,
-}
+import ./walls { after_filling, five_bricks, five_downward, the_box, wall }
 
 fn resize_to(edit drawing: Drawing, percent: Int) {
   steps = (percent - drawing.sheet.percent) / 10
@@ -75,7 +73,7 @@ test "a brick is resized whole, and the rest of one that's begun keeps its size"
   (brick, begun) = (in_any_order(brick_drawn_round(), seed), each(0..=3))
   var drawing = after_drawing(drawn_at(brick, level(4, 1400.0, 1200.0, 600.0))[..12 + begun])
   resize_to(edit drawing, 50)
-  half = walls.halved(brick)
+  half = figures.halved(brick)
   next = drawn_at(if begun == 0 { half } else { brick[begun..] }, [vec(3200.0, 1200.0)])
   expect are_strokes(drawing.offered()[0].strokes, next)
   expect are_strokes(
@@ -311,12 +309,17 @@ test "asking for a fill again offers just what's missing, and never doubles a re
   figure = each<Figure>(
     [kind.at(0.0, 0.0)],
     in_any_order(brick_drawn_round(), seed),
-    walls.pair_of_lines(),
-    walls.tuft(),
+    figures.pair_of_lines(),
+    figures.tuft(),
   )
   drawn = drawn_at(figure, five_downward())
   ink = [the_box()]
-    + if figure.size == 1 { by_shaky_hand(drawn, seed) } else { walls.by_steady_hand(drawn, seed) }
+    + if figure.size == 1 {
+      by_shaky_hand(drawn, seed)
+    } else {
+      figures.by_steady_hand(drawn, seed)
+    }
+
   (drawing, percent) = (after_filling(ink), any_size(share))
   missing = after_filling(ink_after(drawing, percent, false, number => (number + seed) % 3 != 0))
   again = after_filling(ink_after(drawing, percent, true, number => (number + seed) % 3 != 0))

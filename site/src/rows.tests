@@ -1,6 +1,7 @@
+import ./answers { guesses }
 import ./curves { vec }
-import ./doodles { Doodle, between, by_shaky_hand, guesses, row_of, strokes }
-import ./walls { Figure, crosses, drawn_at, in_any_order, level }
+import ./doodles { Doodle, between, by_shaky_hand, level, row_of, strokes }
+import ./figures { Figure, crosses, drawn_at, in_any_order }
 
 fn second_row(count: Int, spacing: F64) -> List<Stroke> {
   strokes(count, n => Doodle.brick.at(1200.0 + spacing * n, 1200.0))
@@ -87,7 +88,7 @@ test "a row beside marks of several strokes keeps its line and its spacing, howe
 ) {
   (gap, apart) =
     (between(600.0, 750.0, shares[0]), between(280.0, 450.0, shares[1]) * each(1.0, -1.0))
-  figure = each<Figure>(walls.brick_drawn_round(), walls.pair_of_lines())
+  figure = each<Figure>(figures.brick_drawn_round(), figures.pair_of_lines())
   first = level(each(4, 7), 1000.0, 4000.0, gap)
   second = level(3, 1000.0 + between(0.0, gap / 2.0, shares[2]), 4000.0 + apart, gap)
   row = guesses(
@@ -95,8 +96,8 @@ test "a row beside marks of several strokes keeps its line and its spacing, howe
       + drawn_at(in_any_order(figure, seeds[1]), second)
   )
   expect row.size >= 10
-  expect walls.are_at_places(
-    walls.middles_of_marks(row),
+  expect answers.are_at_places(
+    answers.middles_of_marks(row),
     level(row.size, second[2].x + gap, second[2].y, gap),
   )
 }

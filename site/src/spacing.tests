@@ -1,10 +1,10 @@
 import test_tabs { css }
+import ./answers { after_drawing, are_at_xs, guesses, place_of, strokes_of }
 import ./artist { drag, middles_in }
 import ./curves { Vec, vec }
-import ./doodles { Doodle, are_at_xs, between, by_shaky_hand, guesses, spaced }
+import ./doodles { Doodle, between, bricks, by_shaky_hand, fish_scales, level, spaced }
 import ./stroke { Stroke }
 import ./subjects { Subject }
-import ./walls { after_drawing, bricks, fish_scales, level, place_of, strokes_of }
 
 // A finished row. `ink` is the whole sheet's, and `spacing` is what the page said of it.
 data Finished { ink: List<Stroke>, row: List<Stroke>, spacing: Text, ends_at_outline: Bool }

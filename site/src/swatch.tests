@@ -1,11 +1,10 @@
+import ./answers { accepted }
 import ./curves { vec }
-import ./doodles { Doodle, between, by_shaky_hand, spaced, strokes }
+import ./doodles { Doodle, between, bricks, by_shaky_hand, level, marks, spaced, strokes }
+import ./figures { Figure, crosses }
 import ./stroke { Color }
 import ./subjects { Subject }
-import ./walls {
-  Figure, accepted, bricks, checkers, crosses, five_bricks, five_scales, in_turn, level, marks,
-  the_box,
-}
+import ./walls { checkers, five_bricks, five_scales, in_turn, the_box }
 
 // The period of the pattern, and how many repeats were found in the artist's row and the other.
 fn sizes(ink: [Stroke]) -> (Int, Int, Int)? {
@@ -25,8 +24,8 @@ test "one row is never two, however long, shaky or bent" (kind: Doodle, seed: u1
 }
 
 test "one row of bricks is never two, in whatever order their strokes are drawn" (seed: u16) {
-  brick = walls.in_any_order(walls.brick_drawn_round(), seed)
-  expect find(walls.drawn_at(brick, level(each(1..=5), 1400.0, 1200.0, 600.0))) is none
+  brick = figures.in_any_order(figures.brick_drawn_round(), seed)
+  expect find(figures.drawn_at(brick, level(each(1..=5), 1400.0, 1200.0, 600.0))) is none
 }
 
 test "it doesn't matter whether either row's guesses were accepted" {
@@ -70,7 +69,7 @@ test "a stroke after the two rows ends them" {
 test "a shaky hand's two rows are found" (kind: Doodle, seed: u16) {
   ink = marks(kind, 300.0, level(3, 1400.0, 1200.0, 400.0) + level(2, 1600.0, 1550.0, 400.0))
   shaky = by_shaky_hand(ink, seed)
-  if not doodles.guesses(shaky).is_empty() { expect sizes(shaky) == (1, 2, 3) }
+  if not answers.guesses(shaky).is_empty() { expect sizes(shaky) == (1, 2, 3) }
 }
 
 test "a pair that points at the other row's first mark doesn't take it for its own" {
@@ -130,17 +129,17 @@ test "a row that ends askew is measured from where the other is abreast of it" {
 
 test "tufts are found whole, however many blades the second row has got to" (seed: u16) {
   places = level(each(3, 6), 1400.0, 3000.0, 600.0) + level(4, 1700.0, 2700.0, 600.0)
-  ink = walls.by_steady_hand(walls.drawn_at(walls.tuft(), places), seed)
+  ink = figures.by_steady_hand(figures.drawn_at(figures.tuft(), places), seed)
   expect find(ink[..ink.size - each(0..=6)])?.run.period == 3
 }
 
 test "hatching is one mark, even beside its own guesses or a row of tufts" (seed: u16) {
   line: Figure = [Doodle.dash.at(0.0, 0.0, size: 210.0, degrees: 90.0)]
-  row = by_shaky_hand(walls.drawn_at(line, level(18, 1400.0, 3000.0, 200.0)), seed)
+  row = by_shaky_hand(figures.drawn_at(line, level(18, 1400.0, 3000.0, 200.0)), seed)
   first =
-    each(row, accepted(row[..3]), walls.drawn_at(walls.tuft(), level(6, 1400.0, 3000.0, 600.0)))
+    each(row, accepted(row[..3]), figures.drawn_at(figures.tuft(), level(6, 1400.0, 3000.0, 600.0)))
   second =
-    by_shaky_hand(walls.drawn_at(line, level(each(4, 6, 12), 1500.0, 2700.0, 200.0)), seed + 1)
+    by_shaky_hand(figures.drawn_at(line, level(each(4, 6, 12), 1500.0, 2700.0, 200.0)), seed + 1)
   plain = patterns.find(first + second) else return
   if plain.period == 1 and swatch_of(first + second, plain) is not none {
     expect find(first + second)?.run.period == 1

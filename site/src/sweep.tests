@@ -1,8 +1,9 @@
 import test_tabs { BrowserTab, css, open_blank_tab }
+import ./answers { are_at_places }
 import ./artist { are_round, blank_sheet, boxes_in, circle, drag, middles_in, paths_in }
 import ./curves { vec }
-import ./doodles { straight }
-import ./walls { are_at_places, five_bricks, level, marks, the_box }
+import ./doodles { level, marks, straight }
+import ./walls { five_bricks, the_box }
 
 with test_tabs
 

@@ -4,8 +4,9 @@ import ./artist {
   rings, shows, tally_in, with_the_rings,
 }
 import ./curves { vec }
-import ./doodles { straight }
-import ./walls { brick_with_ends_last, drawn_at, five_bricks, level, marks, the_box, wall }
+import ./doodles { level, marks, straight }
+import ./figures { brick_with_ends_last, drawn_at }
+import ./walls { five_bricks, the_box, wall }
 
 with test_tabs
 
@@ -85,7 +86,7 @@ test "a brick of four strokes is resized and inked whole" {
   tab = blank_sheet()
   draw(tab, drawn_at(brick_with_ends_last(), level(3, 1400.0, 1200.0, 600.0)))
   press(tab, "[", 5)
-  half = walls.halved(brick_with_ends_last())
+  half = figures.halved(brick_with_ends_last())
   expect shows(tab, drawn_at(half, level(12, 3200.0, 1200.0, 600.0)))
 
   shown = paths_in(tab, ".guesses")
@@ -213,7 +214,7 @@ test "the help explains resizing, and lists its keys" {
 test "in the middle of a cross that's close to the last, the first guess is just the rest of it" {
   set_time_limit(120s)
   (tab, gap) = (blank_sheet(), each(330.0, 300.0))
-  crosses = drawn_at(walls.cross(), level(4, 1000.0, 2000.0, gap))
+  crosses = drawn_at(figures.cross(), level(4, 1000.0, 2000.0, gap))
   draw(tab, crosses[..7])
   drag(tab, [vec(1000.0 + 3.0 * gap, 2000.0)])
   expect are_round(boxes_in(tab, ".ink")[7..], crosses[7..])
@@ -222,7 +223,7 @@ test "in the middle of a cross that's close to the last, the first guess is just
   expect tally_in(tab) == ["7", "23"]
   tab.press("ctrl+z")
   press(tab, "[", 5)
-  smaller = drawn_at(walls.halved(walls.cross()), level(11, 1000.0 + 4.0 * gap, 2000.0, gap))
+  smaller = drawn_at(figures.halved(figures.cross()), level(11, 1000.0 + 4.0 * gap, 2000.0, gap))
   expect shows(tab, crosses[7..] + smaller)
 }
 
@@ -232,6 +233,6 @@ test "in the middle of a brick that's close to the last, the other guesses are w
   row = drawn_at(brick_with_ends_last(), level(4, 1400.0, 1200.0, 540.0))
   draw(tab, row[..drawn])
   press(tab, "[", 5)
-  smaller = drawn_at(walls.halved(brick_with_ends_last()), level(11, 3560.0, 1200.0, 540.0))
+  smaller = drawn_at(figures.halved(brick_with_ends_last()), level(11, 3560.0, 1200.0, 540.0))
   expect shows(tab, row[drawn..] + smaller)
 }

@@ -1,8 +1,8 @@
 import test_tabs
 import ./artist { are_round, blank_sheet, boxes_in, draw, shows, tally_in }
-import ./doodles
+import ./doodles { level }
+import ./figures { drawn_at }
 import ./stroke { Stroke }
-import ./walls { drawn_at, level }
 
 // Upright lines 400 long, every 50 from this x.
 fn uprights(count: Int, x: F64) -> List<Stroke> {

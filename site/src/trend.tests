@@ -1,7 +1,9 @@
+import ./answers { guesses, strokes_of }
 import ./curves { vec }
-import ./doodles { Doodle, by_shaky_hand, guesses }
+import ./doodles { Doodle, by_shaky_hand, level, marks }
+import ./figures { Figure, drawn_at }
 import ./stroke { Stroke }
-import ./walls { Figure, drawn_at, level, marks, strokes_of }
+import ./walls
 
 fn without(ink: [Stroke], from: Int, count: Int) -> List<Stroke> {
   ink[..from] + ink[from + count..]
@@ -27,15 +29,15 @@ fn patterns() -> List<(Figure, F64, Int)> {
     ([ring], 500.0, 1),
     ([ring, vee], 600.0, 1),
     ([ring, Doodle.ring.at(300.0, 150.0, size: 200.0)], 600.0, 1),
-    (walls.cross(), 330.0, 2),
-    (walls.tuft(), 600.0, 3),
-    (walls.brick_with_ends_last(), 600.0, 4),
+    (figures.cross(), 330.0, 2),
+    (figures.tuft(), 600.0, 3),
+    (figures.brick_with_ends_last(), 600.0, 4),
   ]
 }
 
 // Three repeats by hand, and then the pen's.
 fn begun_by_hand(figure: Figure, gap: F64, repeats: Int) -> List<Stroke> {
-  walls.accepted(drawn_at(figure, level(3, 600.0, 2000.0, gap)))[..repeats * figure.size]
+  answers.accepted(drawn_at(figure, level(3, 600.0, 2000.0, gap)))[..repeats * figure.size]
 }
 
 test "one hole anywhere in an even row changes none of its guesses" (
@@ -95,7 +97,7 @@ test "a hole in a row that bends, grows or spins changes none of its guesses" {
 
 // Other marks are copied, and the slips of those that set the spacing add up.
 test "a hole in a shaky hand's row is no change of spacing" (kind: Doodle, share: u8, seed: u16) {
-  whole = walls.accepted(by_shaky_hand(marks(kind, 300.0, level(3, 1000.0, 4000.0, 500.0)), seed))
+  whole = answers.accepted(by_shaky_hand(marks(kind, 300.0, level(3, 1000.0, 4000.0, 500.0)), seed))
   if whole.size < 15 { return }
   expect goes_on_as(without(whole[..15], 3 + share % 11, 1), whole[..15], leeway: 100.0)
 }
@@ -109,14 +111,14 @@ test "gaps that come three times are a pattern, and gaps that grow evenly are a 
   )
 
   row = guesses(marks(:ring, 200.0, steps.map(step => vec(1000.0 + 300.0 * F64(step), 2000.0))))
-  expect doodles.are_at_xs(row[..next.size], next.map(step => 1000.0 + 300.0 * F64(step)))
+  expect answers.are_at_xs(row[..next.size], next.map(step => 1000.0 + 300.0 * F64(step)))
 }
 
 test "a fill from a second row with a hole is in step, and fills that too" {
   places = level(8, 1400.0, 1200.0, 600.0) + level(7, 1700.0, 1500.0, 600.0)
-  ink = without(walls.bricks(places), each(9..14), 1)
-  expect walls.are_at_places(
-    (ink + walls.filled([walls.the_box()] + ink)).map(walls.place_of),
+  ink = without(doodles.bricks(places), each(9..14), 1)
+  expect answers.are_at_places(
+    (ink + walls.filled([walls.the_box()] + ink)).map(answers.place_of),
     walls.wall(),
   )
 }
