@@ -1,5 +1,8 @@
-import test_tabs { css, open_blank_tab, wait }
-import ./artist { blank_sheet, drag, draw_three_scales, paths_in, places_in, put_down, row }
+import test_tabs { css, wait }
+import ./artist {
+  blank_sheet, blank_sheet_on_a_phone, drag, drag_a_finger, draw_three_scales, paths_in, places_in,
+  put_down, row,
+}
 import ./doodles { Doodle, straight }
 
 with test_tabs
@@ -132,15 +135,9 @@ test "the guesses stop at an outline, even one that's drawn across them afterwar
 }
 
 test "on a phone, the page fits and a finger can draw and sweep" {
-  tab = open_blank_tab()
-  tab.add_touch_screen()
-  tab.resize(390, 800)
-  tab.visit("/")
-  tab.tap("Blank")
+  tab = blank_sheet_on_a_phone()
   for (from, to) in [(500.0, 1500.0), (2000.0, 3000.0), (3500.0, 4500.0), (5000.0, 8500.0)] {
-    tab.finger_down(css("#paper"), from, 3000.0)
-    tab.finger_move(css("#paper"), to, 3000.0)
-    tab.finger_up()
+    drag_a_finger(tab, straight(from, 3000.0, to, 3000.0))
   }
 
   expect places_in(tab, ".ink") == List.filled_by(6, i => (1000 + 1500 * i, 3000))

@@ -1,5 +1,5 @@
 // Helpers for page tests, which draw as a person would and read back what the sheet shows.
-import test_tabs { BrowserTab, css, open_tab }
+import test_tabs { BrowserTab, css, open_blank_tab, open_tab }
 import ./answers
 import ./curves { Vec, vec }
 import ./doodles { Doodle, level, marks }
@@ -8,6 +8,16 @@ import ./stroke { Stroke }
 pub fn blank_sheet() -> BrowserTab {
   tab = open_tab("/")
   tab.click("Blank")
+  tab
+}
+
+// Its screen is 800 tall.
+pub fn blank_sheet_on_a_phone(width: Int = 390) -> BrowserTab {
+  tab = open_blank_tab()
+  tab.add_touch_screen()
+  tab.resize(width, 800)
+  tab.visit("/")
+  tab.tap("Blank")
   tab
 }
 
@@ -20,6 +30,12 @@ pub fn put_down(tab: BrowserTab, curve: [Vec]) {
 pub fn drag(tab: BrowserTab, curve: [Vec]) {
   put_down(tab, curve)
   tab.pointer_up()
+}
+
+pub fn drag_a_finger(tab: BrowserTab, curve: [Vec]) {
+  tab.finger_down(css("#paper"), curve[0].x, curve[0].y)
+  for point in curve[1..] { tab.finger_move(css("#paper"), point.x, point.y) }
+  tab.finger_up()
 }
 
 // The path data of each mark in a layer, such as ".ink".
@@ -71,6 +87,12 @@ pub fn draw(tab: BrowserTab, strokes: [Stroke]) {
   for stroke in strokes { drag(tab, stroke.curve()) }
 }
 
+// Escape is pressed first, so that the strokes can't be taken for sweeps.
+pub fn draw_afresh(tab: BrowserTab, strokes: [Stroke]) {
+  tab.press("escape")
+  draw(tab, strokes)
+}
+
 // A circle with enough points that it keeps its width when it's smoothed.
 pub fn circle(x: F64, y: F64 = 2000.0, across: F64 = 300.0) -> List<Vec> {
   List.filled_by(25, i => vec(x, y) + curves.toward((15.0 * F64(i)).to_radians()) * (across / 2.0))
@@ -89,6 +111,8 @@ pub fn with_the_rings() -> BrowserTab {
 pub fn press(tab: BrowserTab, key: Str, times: Int) {
   for _ in 0..times { tab.press(key) }
 }
+
+pub fn advice_in(tab: BrowserTab) -> Text { tab.texts(css(".prompt p"))[0] }
 
 pub fn tally_in(tab: BrowserTab) -> List<Text> { tab.texts(css(".savings dd"))[..2] }
 

@@ -1,45 +1,39 @@
-import test_tabs { BrowserTab, css, open_blank_tab, role }
+import test_tabs { BrowserTab, css, role }
 import ./answers { are_at_places }
-import ./artist { blank_sheet, circle, drag, draw_the_rings, middles_in, paths_in }
+import ./artist {
+  advice_in, blank_sheet, blank_sheet_on_a_phone, circle, drag, drag_a_finger, draw_afresh,
+  draw_the_rings, middles_in, paths_in, tally_in,
+}
 import ./curves { Vec, vec }
 import ./doodles { Doodle, level, marks, straight }
 import ./figures { Figure, drawn_at }
-import ./stroke { Stroke }
 import ./walls { five_bricks, the_box, wall }
 
 with test_tabs
 
-// Escape is pressed first, so that the strokes can't be taken for sweeps.
-fn draw(tab: BrowserTab, strokes: [Stroke]) {
-  tab.press("escape")
-  for stroke in strokes { drag(tab, stroke.curve()) }
-}
-
 fn with_five_bricks() -> BrowserTab {
   tab = blank_sheet()
-  draw(tab, [the_box()] + five_bricks()[..3])
-  draw(tab, five_bricks()[3..])
+  draw_afresh(tab, [the_box()] + five_bricks()[..3])
+  draw_afresh(tab, five_bricks()[3..])
   tab
 }
 
-fn advice_in(tab: BrowserTab) -> Text { tab.texts(css(".prompt p"))[0] }
-
 // How many guesses show, and how many strokes the tally gives the artist and the pen.
 fn counts(tab: BrowserTab) -> List<Text> {
-  ["{tab.count(css(".guesses > .mark"))}"] + tab.texts(css(".savings dd"))[..2]
+  ["{tab.count(css(".guesses > .mark"))}"] + tally_in(tab)
 }
 
 test "F says what to draw first, and fills the box once a second row has been started" {
   set_time_limit(120s)
   tab = blank_sheet()
-  draw(tab, [the_box()] + five_bricks()[..3])
+  draw_afresh(tab, [the_box()] + five_bricks()[..3])
   row = paths_in(tab, ".guesses")
   tab.press("f")
   expect row.size == 5 and paths_in(tab, ".guesses") == row
   expect advice_in(tab)
     == "To fill the area, draw a row of marks, then start a second row beside it."
 
-  draw(tab, five_bricks()[3..])
+  draw_afresh(tab, five_bricks()[3..])
   expect advice_in(tab)
     == "5 guesses up to the outline. Drag along them to accept, or fill the area."
   tab.press("escape")
@@ -113,8 +107,8 @@ test "a pale fill isn't saved or downloaded, and can be finished after a reload"
 test "the page says when there are more than 500, with any tool, and then offers more" {
   set_time_limit(120s)
   tab = blank_sheet()
-  draw(tab, marks(:ring, 120.0, level(3, 5750.0, 4000.0, 250.0)))
-  draw(tab, marks(:ring, 120.0, level(2, 5750.0, 4250.0, 250.0)))
+  draw_afresh(tab, marks(:ring, 120.0, level(3, 5750.0, 4000.0, 250.0)))
+  draw_afresh(tab, marks(:ring, 120.0, level(2, 5750.0, 4250.0, 250.0)))
   tab.press(each("p", "m"))
   tab.press("f")
   expect advice_in(tab) == "500 guesses nearby, and there are more. Drag along a row to accept."
@@ -129,7 +123,7 @@ test "the page says when there are more than 500, with any tool, and then offers
 test "on the page, a pattern fills its box" {
   set_time_limit(120s)
   tab = blank_sheet()
-  draw(tab, [the_box()])
+  draw_afresh(tab, [the_box()])
   for i, mark in walls.checkers() {
     if i == 8 { tab.press("escape") }
     tab.click(css("[aria-label='{mark.pen.color.label} ink']"))
@@ -145,14 +139,14 @@ test "on the page, a pattern fills its box" {
 test "on the page, the cottage and the fish are each filled from five marks" {
   set_time_limit(120s)
   tab = test_tabs.open_tab("/")
-  draw(tab, walls.five_scales()[..3])
-  draw(tab, walls.five_scales()[3..])
+  draw_afresh(tab, walls.five_scales()[..3])
+  draw_afresh(tab, walls.five_scales()[3..])
   tab.press("f")
   expect counts(tab) == ["80", "5", "0"]
 
   tab.click("Bricks")
   for row in [level(3, 2900.0, 6830.0, 600.0), level(2, 3200.0, 6530.0, 600.0)] {
-    draw(tab, doodles.bricks(row))
+    draw_afresh(tab, doodles.bricks(row))
     tab.press("a")
   }
 
@@ -165,7 +159,7 @@ test "on the page, a brick with its ends drawn last is offered, inked and undone
   set_time_limit(120s)
   tab = blank_sheet()
   brick = figures.brick_with_ends_last()
-  draw(tab, figures.drawn_at(brick, level(3, 1400.0, 1200.0, 600.0)))
+  draw_afresh(tab, figures.drawn_at(brick, level(3, 1400.0, 1200.0, 600.0)))
   expect tab.texts(css(".noticed dd"))[0] == "A mark of 4 strokes"
   dozen = figures.drawn_at(brick, level(12, 3200.0, 1200.0, 600.0)).map(answers.place_of)
   expect are_at_places(middles_in(tab, ".guesses"), dozen)
@@ -179,8 +173,8 @@ test "on the page, a brick with its ends drawn last is offered, inked and undone
 
 // The first three places are one row, and the rest are a second.
 fn draw_two_rows(tab: BrowserTab, figure: Figure, places: [Vec]) {
-  draw(tab, drawn_at(figure, places[..3]))
-  draw(tab, drawn_at(figure, places[3..]))
+  draw_afresh(tab, drawn_at(figure, places[..3]))
+  draw_afresh(tab, drawn_at(figure, places[3..]))
 }
 
 test "on the page, bricks, pairs and tufts are built upward until the box is full" {
@@ -193,7 +187,7 @@ test "on the page, bricks, pairs and tufts are built upward until the box is ful
   )
 
   tab = blank_sheet()
-  draw(tab, [the_box()])
+  draw_afresh(tab, [the_box()])
   draw_two_rows(tab, figure, walls.five_upward())
   tab.press("f")
   expect counts(tab) == ["{count}", "{1 + 5 * figure.size}", "0"]
@@ -226,17 +220,10 @@ test "the help explains filling" {
 
 test "on a phone, a finger can ask for a fill and accept it, and the sheet never moves" {
   set_time_limit(120s)
-  tab = open_blank_tab()
-  tab.add_touch_screen()
-  tab.resize(each(320, 390), 800)
-  tab.visit("/")
-  tab.tap("Blank")
+  tab = blank_sheet_on_a_phone(width: each(320, 390))
   sheet = tab.bounding_box(css("#paper"))
   for at in level(3, 1500.0, 1500.0, 1500.0) + level(2, 2250.0, 2700.0, 1500.0) {
-    curve = Doodle.vee.at(at.x, at.y, size: 900.0)
-    tab.finger_down(css("#paper"), curve[0].x, curve[0].y)
-    for point in curve[1..] { tab.finger_move(css("#paper"), point.x, point.y) }
-    tab.finger_up()
+    drag_a_finger(tab, Doodle.vee.at(at.x, at.y, size: 900.0))
   }
 
   tab.tap("Fill the area")

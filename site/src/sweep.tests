@@ -1,25 +1,18 @@
-import test_tabs { BrowserTab, css, open_blank_tab }
+import test_tabs { css }
 import ./answers { are_at_places }
-import ./artist { are_round, blank_sheet, boxes_in, circle, drag, middles_in, paths_in }
+import ./artist {
+  are_round, blank_sheet, blank_sheet_on_a_phone, boxes_in, circle, drag, drag_a_finger, middles_in,
+  paths_in,
+}
 import ./curves { vec }
 import ./doodles { level, marks, straight }
 import ./walls { five_bricks, the_box }
 
 with test_tabs
 
-fn drag_a_finger(tab: BrowserTab, curve: [Vec]) {
-  tab.finger_down(css("#paper"), curve[0].x, curve[0].y)
-  for point in curve[1..] { tab.finger_move(css("#paper"), point.x, point.y) }
-  tab.finger_up()
-}
-
 test "on a phone, a sweep inks just the rows of bricks that it goes along" {
   set_time_limit(120s)
-  tab = open_blank_tab()
-  tab.add_touch_screen()
-  tab.resize(390, 800)
-  tab.visit("/")
-  tab.tap("Blank")
+  tab = blank_sheet_on_a_phone()
   for one in [the_box()] + five_bricks() {
     tab.press("escape")
     drag_a_finger(tab, one.curve())
@@ -61,11 +54,7 @@ test "with a mouse, a sweep shows and inks one row of small rings" {
 
 test "on a phone, a sweep inks just one row of a fill at 50%, and an undo brings it back" {
   set_time_limit(120s)
-  tab = open_blank_tab()
-  tab.add_touch_screen()
-  tab.resize(390, 800)
-  tab.visit("/")
-  tab.tap("Blank")
+  tab = blank_sheet_on_a_phone()
   drag_a_finger(tab, the_box().curve())
   for row in [five_bricks()[..3], five_bricks()[3..]] {
     tab.press("escape")

@@ -1,7 +1,7 @@
-import test_tabs { BrowserTab, css, open_blank_tab, role, wait }
+import test_tabs { BrowserTab, css, role, wait }
 import ./artist {
-  are_round, blank_sheet, boxes_in, circle, drag, draw, draw_the_rings, paths_in, press, put_down,
-  rings, shows, tally_in, with_the_rings,
+  are_round, blank_sheet, blank_sheet_on_a_phone, boxes_in, circle, drag, drag_a_finger, draw,
+  draw_afresh, draw_the_rings, paths_in, press, put_down, rings, shows, tally_in, with_the_rings,
 }
 import ./curves { vec }
 import ./doodles { level, marks, straight }
@@ -98,10 +98,7 @@ test "a fill is resized in its places, until it's asked for again" {
   set_time_limit(120s)
   tab = blank_sheet()
   draw(tab, [the_box()])
-  for strokes in [five_bricks()[..3], five_bricks()[3..]] {
-    tab.press("escape")
-    draw(tab, strokes)
-  }
+  for strokes in [five_bricks()[..3], five_bricks()[3..]] { draw_afresh(tab, strokes) }
 
   places = wall().filter(at => not walls.five_downward().has(at))
   tab.press("f")
@@ -121,17 +118,10 @@ test "a fill is resized in its places, until it's asked for again" {
 
 test "on a phone, both buttons and the percentage can be seen, and a finger works them" {
   set_time_limit(120s)
-  (tab, width) = (open_blank_tab(), each(320, 390))
-  tab.add_touch_screen()
-  tab.resize(width, 800)
-  tab.visit("/")
-  tab.tap("Blank")
+  width = each(320, 390)
+  tab = blank_sheet_on_a_phone(width: width)
   sheet = tab.bounding_box(css("#paper"))
-  for x in [1000.0, 1500.0, 2000.0] {
-    tab.finger_down(css("#paper"), x + 150.0, 2000.0)
-    for point in circle(x)[1..] { tab.finger_move(css("#paper"), point.x, point.y) }
-    tab.finger_up()
-  }
+  for x in [1000.0, 1500.0, 2000.0] { drag_a_finger(tab, circle(x)) }
 
   first = boxes_in(tab, ".guesses")
   expect tab.is_visible("Smaller") and tab.is_visible("Larger") and tab.is_visible("100%")
