@@ -1,5 +1,5 @@
 import test_tabs { css, open_tab, role, wait }
-import ./artist { paths_in }
+import ./artist { blank_sheet, paths_in }
 
 with test_tabs
 
@@ -36,4 +36,17 @@ test "the help lists the keys, and closing it leaves the guesses" {
   expect tab.has_text(role(:dialog), "Accept all the guesses")
   tab.press("escape")
   expect tab.count(role(:dialog)) == 0 and tab.count(css(".guesses > .mark")) == 12
+}
+
+test "the help explains filling" {
+  tab = blank_sheet()
+  tab.click("Help")
+  expect tab.has_text(role(:dialog), "Fill the area once you've started a second row")
+}
+
+test "the help explains resizing, and lists its keys" {
+  tab = blank_sheet()
+  tab.click("Help")
+  expect tab.has_text(role(:dialog), "Smaller and Larger resize the guesses")
+  expect ["[", "]"].all(key => tab.texts(css("dialog kbd")).has(key))
 }

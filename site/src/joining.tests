@@ -1,7 +1,9 @@
 import random
-import ./answers
+import test_tabs { css }
+import ./answers { are_at_places }
+import ./artist { blank_sheet, drag, draw_afresh, middles_in, tally_in }
 import ./curves { vec }
-import ./doodles
+import ./doodles { level }
 import ./figures { Figure, drawn_at, in_any_order }
 import ./run { Run }
 
@@ -45,4 +47,21 @@ test "a brick of four strokes is guessed whole, in whatever order they're drawn"
   row = answers.guesses(ink)
   expect answers.are_at_xs(row, doodles.spaced(15, 3200.0, 600.0))
   expect row.all(guess => guess.strokes.size == 4)
+}
+
+test "on the page, a brick with its ends drawn last is offered, inked and undone whole"
+    with test_tabs {
+  set_time_limit(120s)
+  tab = blank_sheet()
+  brick = figures.brick_with_ends_last()
+  draw_afresh(tab, figures.drawn_at(brick, level(3, 1400.0, 1200.0, 600.0)))
+  expect tab.texts(css(".noticed dd"))[0] == "A mark of 4 strokes"
+  dozen = figures.drawn_at(brick, level(12, 3200.0, 1200.0, 600.0)).map(answers.place_of)
+  expect are_at_places(middles_in(tab, ".guesses"), dozen)
+
+  drag(tab, [vec(3200.0, 1100.0)])
+  expect tally_in(tab) == ["12", "4"] and are_at_places(middles_in(tab, ".ink")[12..], dozen[..4])
+  tab.press("ctrl+z")
+  expect tab.count(css(".guesses > .mark")) == 48 and tally_in(tab) == ["12", "0"]
+  expect are_at_places(middles_in(tab, ".guesses"), dozen)
 }

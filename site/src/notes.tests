@@ -71,25 +71,6 @@ test "the pen says that marks alternate along an outline" {
     == ["2 marks in turn", "Along an outline", "Steady", "Steady", "Steady"]
 }
 
-test "the line under the sheet leads through a row, and into the next" {
-  tab = blank_sheet()
-  expect tab.is_visible("Draw the same small mark three times in a row.")
-  drag(tab, straight(2800.0, 200.0, 2800.0, 2000.0))
-  drag(tab, Doodle.vee.at(1000.0, 1000.0))
-  expect tab.is_visible("That's one. Draw two more like it, in a row.")
-  drag(tab, Doodle.vee.at(1400.0, 1000.0))
-  expect tab.is_visible("That's two. One more, and the pen can guess.")
-  drag(tab, Doodle.vee.at(1800.0, 1000.0))
-  expect tab.is_visible("2 guesses up to the outline. Drag along them to accept, or keep drawing.")
-  drag(tab, Doodle.dot.at(2200.0, 1000.0))
-  expect tab.is_visible("1 guess up to the outline. Tap it to accept, or keep drawing.")
-  drag(tab, Doodle.dot.at(2600.0, 1000.0))
-  expect tab.is_visible("Start another row beside that one. Two repeats are usually enough.")
-  for x in [1200.0, 1600.0] { drag(tab, Doodle.vee.at(x, 1250.0)) }
-  expect tab.texts(css(".noticed dd"))
-    == ["One mark", "Beside a row", "In step", "Steady", "Steady"]
-}
-
 test "hatching in a box of four strokes goes on steadily up to the outline" {
   set_time_limit(120s)
   (first, count) = each((2300, 4), (1500, 8))

@@ -194,13 +194,6 @@ test "a key with nothing to resize doesn't stop Show me" {
   expect tab.count(css(".guesses > .mark")) == 12 and percent_in(tab) == "100%"
 }
 
-test "the help explains resizing, and lists its keys" {
-  tab = blank_sheet()
-  tab.click("Help")
-  expect tab.has_text(role(:dialog), "Smaller and Larger resize the guesses")
-  expect ["[", "]"].all(key => tab.texts(css("dialog kbd")).has(key))
-}
-
 test "in the middle of a cross that's close to the last, the first guess is just the rest of it" {
   set_time_limit(120s)
   (tab, gap) = (blank_sheet(), each(330.0, 300.0))
