@@ -1,7 +1,9 @@
+import test_tabs
 import ./answers
-import ./curves { Vec }
-import ./doodles { between }
-import ./figures { Figure, drawn_at, in_any_order }
+import ./artist { are_round, blank_sheet, boxes_in, drag, draw, press, shows, tally_in }
+import ./curves { Vec, vec }
+import ./doodles { between, level }
+import ./figures { Figure, brick_with_ends_last, drawn_at, in_any_order }
 import ./walls
 
 test "in the middle of a brick, the guesses are the rest of it and then whole ones" {
@@ -80,4 +82,32 @@ test "a fill of close marks is the same whether or not the next has been begun" 
   before = answers.middles_of_marks(walls.fill_of(ink[..ink.size - figure.size]))
   after = answers.middles_of_marks(walls.fill_of(ink[..ink.size - each(1..figure.size)]))
   expect answers.are_at_places(after + places[places.size - 1..], before)
+}
+
+test "in the middle of a cross that's close to the last, the first guess is just the rest of it"
+    with test_tabs {
+  set_time_limit(120s)
+  (tab, gap) = (blank_sheet(), each(330.0, 300.0))
+  crosses = drawn_at(figures.cross(), level(4, 1000.0, 2000.0, gap))
+  draw(tab, crosses[..7])
+  drag(tab, [vec(1000.0 + 3.0 * gap, 2000.0)])
+  expect are_round(boxes_in(tab, ".ink")[7..], crosses[7..])
+  tab.press("ctrl+z")
+  tab.press("a")
+  expect tally_in(tab) == ["7", "23"]
+  tab.press("ctrl+z")
+  press(tab, "[", 5)
+  smaller = drawn_at(figures.halved(figures.cross()), level(11, 1000.0 + 4.0 * gap, 2000.0, gap))
+  expect shows(tab, crosses[7..] + smaller)
+}
+
+test "in the middle of a brick that's close to the last, the other guesses are whole bricks"
+    with test_tabs {
+  set_time_limit(120s)
+  (tab, drawn) = (blank_sheet(), each(13..=15))
+  row = drawn_at(brick_with_ends_last(), level(4, 1400.0, 1200.0, 540.0))
+  draw(tab, row[..drawn])
+  press(tab, "[", 5)
+  smaller = drawn_at(figures.halved(brick_with_ends_last()), level(11, 3560.0, 1200.0, 540.0))
+  expect shows(tab, row[drawn..] + smaller)
 }
