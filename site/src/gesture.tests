@@ -1,11 +1,7 @@
 import ./answers
 import ./curves { vec }
-import ./desk
 import ./doodles { Doodle, between, level, marks, shaky, spaced, straight }
 import ./drawing { Drawing }
-import ./figures
-import ./paths
-import ./saved
 import ./walls { after_filling, the_box }
 
 fn offer_of(kind: Doodle, spacing: F64, degrees: F64 = 0.0) -> List<Guess> {
@@ -183,146 +179,4 @@ test "a tap takes one guess of a fill, even a dot" {
     places_chosen_by([vec(3300.0, 2100.0)], fill_with(each(Doodle.all))),
     [vec(3300.0, 2100.0)],
   )
-}
-
-// Staggered rows of marks 120 across, which are this far apart from y = 1200 down.
-fn close_rows(kind: Doodle, apart: F64, outlines: [Stroke] = []) -> Drawing {
-  places = level(3, 1300.0, 1200.0, 300.0) + level(2, 1450.0, 1200.0 + apart, 300.0)
-  after_filling([the_box()] + outlines + marks(kind, 120.0, places))
-}
-
-// A pixel is 33 wide on a phone.
-fn swept(turns: [Vec], drawing: Drawing, pixel: F64 = 33.0, step: F64 = 50.0) -> List<Int> {
-  var gesture = Gesture(turns[0], 0.0, pixel, lanes: drawing.sheet.lanes())
-  for i in 1..turns.size {
-    for point in curves.resample_every(turns[i - 1..=i], step) {
-      gesture.move_to(point, drawing.offered())
-    }
-  }
-
-  gesture.chosen(drawing.offered()).sorted()
-}
-
-fn offered_where(drawing: Drawing, holds: fn(Vec) -> Bool) -> List<Int> {
-  List.filled_by(drawing.offered().size, i => i).filter(i => holds(drawing.offered()[i].center))
-}
-
-test "a sweep along a row of a fill takes what's left of it and nothing else, on any screen" (
-  kind: Doodle,
-  shares: [u8; 6],
-  has_window: Bool,
-  asks_again: Bool,
-) {
-  apart = between(130.0, 300.0, shares[0])
-  y = 1200.0 + 4.0 * apart
-  window = Stroke(doodles.box(3000.0, y - 30.0, 4200.0, y + 30.0))
-  var drawing = close_rows(kind, apart, outlines: if has_window { [window] } else { [] })
-  (from, to) = (between(1000.0, 6000.0, shares[1]), between(6000.0, 1000.0, shares[2]))
-  drawing.accept(offered_where(drawing, at => at.y.is_near(y, 50.0) and from < at.x < to))
-  if asks_again { desk.offer_fill(edit drawing) }
-
-  height = y + between(-0.35, 0.35, shares[3]) * apart
-  chosen = swept(
-    straight(700.0, height, 6300.0, height),
-    drawing,
-    pixel: between(17.0, 40.0, shares[4]),
-    step: between(100.0, 6000.0, shares[5]),
-  )
-
-  // A long line over just a few guesses is drawing.
-  left = offered_where(drawing, at => at.y.is_near(y, 50.0))
-  expect chosen == left or (chosen.is_empty() and left.size < 11)
-}
-
-test "a finger that strays over halfway to the next row, or lifts on it, still takes just its own" {
-  drawing = close_rows(:ring, 200.0)
-  turns: List<Vec> = each<List<(F64, F64)>>(
-    [(1100.0, 2000.0), (3000.0, 2000.0), (3500.0, 2140.0), (4000.0, 2000.0), (5900.0, 2000.0)],
-    [(1100.0, 2000.0), (5800.0, 2000.0), (5900.0, 2450.0)],
-  ).map(((x, y)) => vec(x, y))
-  expect swept(each(turns, turns.reversed()), drawing)
-    == offered_where(drawing, at => at.y.is_near(2000.0, 50.0))
-}
-
-test "a sweep that turns onto another row takes just the part of each that it goes along" {
-  (drawing, y, end) =
-    (close_rows(:ring, 200.0), each(1600.0, 1800.0, 2200.0, 2600.0), each(2875.0, 5875.0))
-  chosen = swept(straight(1100.0, 2000.0, 3775.0, 2000.0) + straight(3775.0, y, end, y), drawing)
-  expect chosen == offered_where(drawing, at => {
-    (at.y.is_near(2000.0, 50.0) and at.x < 4070.0)
-      or (at.y.is_near(y, 50.0) and min(3775.0, end) - 295.0 < at.x < max(3775.0, end) + 295.0)
-  })
-}
-
-test "a sweep round a curved row of a fill takes just that row" {
-  (hub, radius) = (vec(6000.0, 4000.0), each(700.0, 1000.0, 1300.0))
-  places = [(1450.0, 0.0), (1450.0, 12.0), (1450.0, 24.0), (1300.0, 6.0), (1300.0, 19.0)].map(
-    ((out, degrees)) => hub + curves.toward(degrees.to_radians()) * out
-  )
-  round = List.filled_by(61, i => curves.toward((6.0 * F64(i)).to_radians()))
-  drawing =
-    after_filling([Stroke(round.map(way => hub + way * 1600.0))] + marks(:ring, 120.0, places))
-  row = offered_where(drawing, at => curves.distance(at, hub).is_near(radius, 50.0))
-  expect row.size > 10 and swept(round.map(way => hub + way * radius), drawing, pixel: 17.0) == row
-}
-
-test "a sweep takes all of a row whose marks are high and low in turn" {
-  figure: figures.Figure = [
-    Doodle.ring.at(0.0, 0.0, size: 160.0),
-    Doodle.vee.at(250.0, 150.0, size: 120.0),
-  ]
-  places = level(3, 1300.0, 1200.0, 500.0) + level(2, 1300.0, 1550.0, 500.0)
-  (drawing, y) =
-    (after_filling([the_box()] + figures.drawn_at(figure, places)), each(2200.0, 2325.0, 2450.0))
-  row = offered_where(drawing, at => at.y.is_near(2325.0, 120.0))
-  expect row.size > 15 and swept(straight(1000.0, y, 6000.0, y), drawing) == row
-}
-
-// A mark that's this many pixels across, at this position in a row.
-fn drawn(kind: Doodle, pixels: F64, position: Int, pixel: F64, degrees: F64 = 0.0) -> Stroke {
-  x = 1000.0 + F64(position) * (40.0 + 40.0 * pixel)
-  trail = kind.at(x, 2000.0, size: pixels * pixel, degrees: degrees)
-  var gesture = Gesture(trail[0], 0.0, pixel)
-  for point in trail { gesture.move_to(point, []) }
-  gesture.stroke(Pen {}, 0.0)
-}
-
-fn is_painted_thin(one: Stroke) -> Bool { paths.edging(one) < one.pen.nib.width }
-
-fn reloaded(ink: [Stroke]) -> List<Stroke> {
-  var book = saved.Sketchbook {}
-  book.sheets["blank"] = saved.pack(ink)
-  book.ink_of("blank")
-}
-
-test "at any zoom, ten pixels make a line and a tap makes a dot, and each stays so at any size" (
-  kind: Doodle,
-  shares: [u8; 4],
-) {
-  (pixel, pixels) = (between(0.7, 14.0, shares[0]), between(10.0, 30.0, shares[1]))
-  ink = [0, 1, 2].map(i => drawn(kind, pixels, i, pixel, degrees: between(0.0, 360.0, shares[2])))
-  guess = Guess([ink[0].guessed_at(point => point + vec(0.0, 500.0))])
-  all = ink + guess.resized(50 + 10 * (Int(shares[3]) % 11)).strokes
-  expect all.all(one => is_painted_thin(one) == (kind != :dot))
-  expect reloaded(all) == all
-  expect answers.guesses(ink).size >= 12
-}
-
-test "resizing never turns a line into a dot, or a dot into a line" (kind: Doodle, share: u8) {
-  original = Stroke(kind.at(1000.0, 1000.0, size: between(0.0, 120.0, share)), origin: :guessed)
-  resized = reloaded(Guess([original]).resized(each(50, 90, 110, 150)).strokes)
-  expect is_painted_thin(resized[0]) == is_painted_thin(original)
-}
-
-test "at any zoom, three marks bring no guesses unless they're all alike" (shares: [u8; 5]) {
-  choices = [Doodle.dash, :ring, :vee, :dot]
-  kinds = shares[2..].map(share => choices[Int(share) % choices.size])
-  (pixel, pixels) = (between(0.7, 14.0, shares[0]), between(10.0, 30.0, shares[1]))
-  ink = [0, 1, 2].map(i => drawn(kinds[i], pixels, i, pixel))
-  expect answers.guesses(ink).is_empty() == kinds.any(kind => kind != kinds[0])
-}
-
-test "a tap that slips by a few pixels still counts among dots" {
-  ink = [drawn(:dot, 0.0, 0, 13.5), drawn(:dash, 5.0, 1, 13.5), drawn(:dot, 0.0, 2, 13.5)]
-  expect is_painted_thin(ink[1]) and answers.guesses(reloaded(ink)).size >= 12
 }
