@@ -122,6 +122,21 @@ percentage. A press past either end does nothing, and nor does one with nothing 
   hand at another size, its next guesses mix the two sizes, or there are none. One that's over half as large again
   as your latest mark is an outline to later offers, as it can be from about 130%.
 - **A fill may put a whole mark over what's left of a resized one,** if you've erased some of its strokes.
+- **A row ends after 160 repeats or 200 guesses,** even in open paper, until you draw one more mark.
+- **After a batch at 150%, a fill can say "The area is full" with half of it bare.**
+- **Beside a row, a begun brick's guesses can be about 40 off.**
+- **Parts of a mark that don't join are resized separately,** so the eyes of a smaller face can end up outside it.
+- **A dot looks the same at every size.**
+- **Two tufts beside a row of them may bring single blades.** If you accept those, a fill may put blades across them.
+- **At 50%, drawing the next of some overlapping marks can be taken for a sweep.**
+- **A tap that trembles, or the second click of a double click, draws a dot,** which dismisses the guesses.
+- **On a phone, a short sweep over two guesses may be inked as a line.**
+- **Hatching that touches both sides of a band brings no guesses,** and nor do marks on each side of a stem in turn
+  that don't touch it.
+- **A touch on a button such as *Smaller* throws away a stylus's stroke** that's under way.
+- **A stroke that leaves the sheet draws along its edge** until it comes back.
+- **[ and ] do nothing with Alt or Option held,** though some keyboards need that to type them.
+- **A fill on a crowded sheet has taken 4 seconds** on a busy machine.
 - **The keyboard** can accept all, fill, resize, undo or clear. It can't draw, accept one guess or erase one
   stroke.
 - **Work can be lost.** *Clear* can't be undone after a reload, a browser that's killed can lose a minute,
@@ -134,7 +149,7 @@ The guesser can propose anything, and a small proved check decides what's shown:
 to them all:
 
 - **Where the guesses go, and all that the page shows, are only tested.** That includes how thick a stroke is
-  painted. [REVIEWS.md](REVIEWS.md) has cases that the tests miss.
+  painted.
 - **Which strokes are alike, and which make up one mark, are only tested.** The proofs take those answers on trust.
 - **Two strokes touch if their center lines meet,** however thick they are.
 - **The rules on outlines and areas are proved of the guesses as they're first offered.** Less is proved
