@@ -1,4 +1,6 @@
 import test_tabs { css, open_tab, wait }
+import ./artist { advice_in, draw, paths_in, tally_in }
+import ./doodles { level, marks }
 
 with test_tabs
 
@@ -26,4 +28,24 @@ test "turning to another sheet stops it" {
   tab.click("Blank")
   wait(10s)
   expect tab.count(css("#paper .mark")) == 0
+}
+
+test "the wall in README.md is built as it says" {
+  set_time_limit(120s)
+  tab = open_tab("/")
+  tab.click("Bricks")
+  tab.click("Show me")
+  wait(5s)
+  expect advice_in(tab)
+    == "4 guesses up to the outline. Drag along them to accept, or keep drawing."
+  tab.press("a")
+  expect tally_in(tab) == ["3", "4"]
+
+  draw(tab, marks(:brick, 590.0, level(2, 3210.0, 6480.0, 680.0)))
+  tab.press("f")
+  pale = paths_in(tab, ".guesses")
+  tab.press("a")
+  expect pale.size == 57 and tally_in(tab) == ["5", "61"]
+  tab.click("Undo")
+  expect paths_in(tab, ".guesses") == pale and tally_in(tab) == ["5", "4"]
 }
